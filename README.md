@@ -1,0 +1,2 @@
+# arena
+An arena allocator, as a Stet package. SPEC.md describes it.

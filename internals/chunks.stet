@@ -1,0 +1,55 @@
+// An arena's memory, and the addresses that point into it.
+
+// Every block and every hole starts and ends on a multiple of this many bytes.
+pub const granule = 8
+
+// A 64-bit process has no more address space than this, which is 128 TiB.
+const max_chunk_size = 1 << 47
+
+// This is more than a chunk can hold, so the end of one chunk is never the start of the next.
+const offset_bits = 48
+
+pub type BlockSize = Int where 0 <= it <= max_chunk_size
+
+// A chunk's number in the high bits, and an offset into that chunk in the low ones.
+pub type Address = Int where it >= 0
+
+// The bytes from start up to end, which are all in one chunk.
+pub data Span { start: Address, end: Address }
+
+pub fn Span.size(self) -> Int { @end - @start }
+
+pub fn chunk_start(chunk: Int) -> Address { chunk << offset_bits }
+pub fn chunk_of(address: Address) -> Int { address >> offset_bits }
+pub fn offset_of(address: Address) -> Int { address & ((1 << offset_bits) - 1) }
+
+// The space that a block takes up. An empty one takes some too, so that its address is its own.
+pub fn footprint(size: BlockSize) -> BlockSize { (max(size, 1) + granule - 1) & ~(granule - 1) }
+
+// The first `in_use` chunks may hold blocks, and the rest are spares.
+pub type Chunks { all: List<List<u8>>, pub readonly in_use: Size }
+
+pub fn Chunks.new(first_size: BlockSize) -> Chunks {
+  Chunks { all: [List.filled(footprint(first_size), u8(0))], in_use: 1 }
+}
+
+pub fn Chunks.count(self) -> Size { @all.size }
+
+pub fn Chunks.capacity(self) -> Int { @all.sum(chunk => chunk.size) }
+
+pub fn Chunks.span_of(self, chunk: Int) -> Span {
+  Span { start: chunk_start(chunk), end: chunk_start(chunk) + @all[chunk].size }
+}
+
+pub fn Chunks.bytes(self, start: Address, size: BlockSize) -> edit [u8] {
+  offset = offset_of(start)
+  @all[chunk_of(start)][offset..offset + size]
+}
+
+// Starts using one more chunk, of at least this size. A new one doubles the capacity or more, which
+// keeps the chunks few. The system only commits a chunk's pages as they're written.
+pub fn Chunks.open(edit self, size: BlockSize) -> Span {
+  @all.push(List.filled(max(size, @capacity()), u8(0)))
+  @in_use += 1
+  @span_of(@in_use - 1)
+}
