@@ -1,4 +1,4 @@
-// An arena allocator that hands out space by advancing a cursor.
+// An arena allocator that hands out space by advancing a cursor, and rewinds to saved marks.
 
 pub module
 
@@ -13,10 +13,27 @@ pub data Options {
   first_chunk_size: BlockSize = 16 * 1024,
 }
 
-// Refers to some bytes in an arena. It can be copied and kept freely.
-pub type Block { start: Address, pub readonly size: BlockSize }
+// Refers to some bytes in an arena. It can be copied and kept freely, and once the block has been
+// freed it refers to nothing, even after its space has been reused.
+pub type Block {
+  start: Address,
+  pub readonly size: BlockSize,
+  // These identify the run that it was bumped in.
+  stamp: Int,
+  slot: u32,
+}
 
 pub Block is Equal
+
+// A moment in an arena's life. It costs the arena nothing, so there's no need to release it.
+pub type Mark { bumped: bumper.Position }
+
+// The block has been freed, by itself or by a rewind.
+pub data Gone {}
+
+Gone is Shown {
+  fn text(self) -> Text { "the block has already been freed" }
+}
 
 // It's unique so that a slip can't copy all of its memory.
 pub unique type Arena { memory: Chunks, bumper: Bumper }
@@ -30,7 +47,7 @@ pub fn Arena.new(options: Options = Options {}) -> Arena {
 pub inline fn Arena.allocate(edit self, size: BlockSize) -> Block {
   needed = footprint(size)
   if not @bumper.has_room(needed) { @bumper.enter(@memory.open(needed)) }
-  Block { start: @bumper.advance(needed), size }
+  Block { start: @bumper.advance(needed), size, stamp: @bumper.stamp, slot: u32(@bumper.run()) }
 }
 
 // Allocates a block that holds a copy of these bytes.
@@ -40,5 +57,25 @@ pub fn Arena.store(edit self, contents: [u8]) -> Block {
   block
 }
 
+// Whether the block is still live.
+pub fn Arena.has(self, block: Block) -> Bool {
+  @bumper.is_live(block.slot, block.stamp, block.start)
+}
+
 // Returns the block's own bytes, which can be changed in place.
-pub fn Arena.bytes(self, block: Block) -> edit [u8] { @memory.bytes(block.start, block.size) }
+pub fn Arena.bytes(self, block: Block) -> edit [u8] fails Gone {
+  if not @has(block) { fail Gone {} }
+  @memory.bytes(block.start, block.size)
+}
+
+pub fn Arena.mark(self) -> Mark { Mark { bumped: @bumper.position() } }
+
+// Frees exactly the blocks that were allocated after the mark was made. A mark can be used any
+// number of times, even after a rewind to an older one.
+pub fn Arena.rewind(edit self, mark: Mark) {
+  @bumper.rewind(mark.bumped)
+  @bumper.enter(@memory.close_after(@bumper.cursor))
+}
+
+// Frees every block, and keeps the chunks.
+pub fn Arena.reset(edit self) { @rewind(Mark { bumped: bumper.origin }) }

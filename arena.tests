@@ -29,3 +29,62 @@ test "a block can be larger than any chunk so far" {
   block = arena.allocate(100_001)
   expect arena.bytes(block).size == 100_001
 }
+
+test "nested marks each drop just what's newer" {
+  var arena = small_arena()
+  depot = arena.store("depot")
+  outer = arena.mark()
+  route = arena.store("route")
+  inner = arena.mark()
+  detour = arena.allocate(1000)
+
+  arena.rewind(inner)
+  expect arena.bytes(detour) fails Gone {}
+  expect arena.bytes(route) == "route".bytes
+
+  arena.rewind(outer)
+  expect not arena.has(route) and arena.bytes(depot) == "depot".bytes
+
+  arena.reset()
+  expect not arena.has(depot)
+}
+
+test "a rewound block isn't mistaken for the one that takes its place" {
+  var arena = small_arena()
+  mark = arena.mark()
+  before = arena.store("before")
+  arena.rewind(mark)
+  after = arena.store("after")
+  expect after.start == before.start and arena.has(after) and not arena.has(before)
+}
+
+test "a mark that has been rewound past still stands for its moment" {
+  var arena = small_arena()
+  depot = arena.store("depot")
+  outer = arena.mark()
+  _ = arena.allocate(100)
+  inner = arena.mark()
+  arena.rewind(outer)
+
+  // This is newer than the inner mark, though it lies below where the cursor was then.
+  route = arena.store("route")
+  arena.rewind(inner)
+  expect arena.has(depot) and not arena.has(route)
+}
+
+test "repeated trials reuse the same chunks" {
+  var arena = small_arena()
+  for sizes in [[200, 200, 5000], [5000, 200, 200], [200, 5000, 200]] {
+    mark = arena.mark()
+    for size in sizes { _ = arena.allocate(size) }
+    arena.rewind(mark)
+  }
+
+  capacity = arena.memory.capacity()
+  for _ in 0..100 {
+    for size in [5000, 200, 200] { _ = arena.allocate(size) }
+    arena.reset()
+  }
+
+  expect arena.memory.capacity() == capacity
+}

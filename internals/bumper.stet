@@ -1,8 +1,26 @@
 // Hands out space by advancing a cursor, and keeps no record of each block.
+//
+// It can still tell exactly which blocks are live. The blocks that are bumped between one rewind
+// and the next are a *run*, and they carry its stamp. A rewind can only cut runs short, so a block
+// has survived if its run is still there, and still reaches past the block's start.
 
 import ./chunks { Address, BlockSize, Span }
 
-pub type Bumper { cursor: Address, limit: Address }
+// A point that the cursor reached in the run with this stamp. Later ones compare as greater.
+pub type Position { stamp: Int, cursor: Address }
+
+pub Position is Equal, Ordered
+
+pub const origin = Position { stamp: 0, cursor: 0 }
+
+pub type Bumper {
+  pub readonly cursor: Address,
+  limit: Address,
+  // The current run's stamp, which no other run ever has.
+  pub readonly stamp: Int = 0,
+  // The end of each earlier run, oldest first. None is empty, so rewinding doesn't pile them up.
+  runs: List<Position> = [],
+}
 
 pub fn Bumper.new(first_chunk: Span) -> Bumper {
   Bumper { cursor: first_chunk.start, limit: first_chunk.end }
@@ -16,8 +34,38 @@ pub inline fn Bumper.advance(edit self, size: BlockSize) -> Address {
   start
 }
 
-// Moves the cursor on to the next chunk.
-pub fn Bumper.enter(edit self, chunk: Span) {
-  @cursor = chunk.start
-  @limit = chunk.end
+// Gives the cursor this free space to advance through.
+pub fn Bumper.enter(edit self, space: Span) {
+  require space.start >= @cursor
+
+  @cursor = space.start
+  @limit = space.end
 }
+
+// The index that the current run will have among the earlier ones.
+pub fn Bumper.run(self) -> Size { @runs.size }
+
+pub fn Bumper.position(self) -> Position { Position { stamp: @stamp, cursor: @cursor } }
+
+pub fn Bumper.is_live(self, run: Int, stamp: Int, start: Address) -> Bool {
+  stamp == @stamp or (@runs.get(run) is some(end) and end.stamp == stamp and start < end.cursor)
+}
+
+// Drops the blocks that were bumped after this position, which may itself have been rewound past.
+// The cursor is left with no room, until `enter` gives it some.
+pub fn Bumper.rewind(edit self, target: Position) {
+  @cut_runs(target)
+  @stamp += 1
+  @cursor = @run_start().cursor
+  @limit = @cursor
+}
+
+// Ends the current run, and keeps only the parts of runs that come before the target.
+fn Bumper.cut_runs(edit self, target: Position) {
+  var end = @position()
+  while end.stamp > target.stamp { end = @runs.pop() else return }
+  if target < end { end = target }
+  if end.cursor > @run_start().cursor { @runs.push(end) }
+}
+
+fn Bumper.run_start(self) -> Position { @runs.last() else origin }

@@ -37,8 +37,11 @@ pub fn Chunks.count(self) -> Size { @all.size }
 
 pub fn Chunks.capacity(self) -> Int { @all.sum(chunk => chunk.size) }
 
-pub fn Chunks.span_of(self, chunk: Int) -> Span {
-  Span { start: chunk_start(chunk), end: chunk_start(chunk) + @all[chunk].size }
+pub fn Chunks.span_of(self, chunk: Int) -> Span { @rest_of_chunk(chunk_start(chunk)) }
+
+pub fn Chunks.rest_of_chunk(self, start: Address) -> Span {
+  chunk = chunk_of(start)
+  Span { start, end: chunk_start(chunk) + @all[chunk].size }
 }
 
 pub fn Chunks.bytes(self, start: Address, size: BlockSize) -> edit [u8] {
@@ -46,10 +49,21 @@ pub fn Chunks.bytes(self, start: Address, size: BlockSize) -> edit [u8] {
   @all[chunk_of(start)][offset..offset + size]
 }
 
-// Starts using one more chunk, of at least this size. A new one doubles the capacity or more, which
-// keeps the chunks few. The system only commits a chunk's pages as they're written.
+// Starts using one more chunk, of at least this size, and prefers a spare. A new one doubles the
+// capacity or more, which keeps the chunks few. The system only commits pages as they're written.
 pub fn Chunks.open(edit self, size: BlockSize) -> Span {
-  @all.push(List.filled(max(size, @capacity()), u8(0)))
+  spare = @all[@in_use..].find_where(chunk => chunk.size >= size) else {
+    @all.push(List.filled(max(size, @capacity()), u8(0)))
+    @all.size - 1 - @in_use
+  }
+
+  @all.swap(@in_use, @in_use + spare)
   @in_use += 1
   @span_of(@in_use - 1)
+}
+
+// Makes spares of the chunks after this address's, and returns the rest of its own chunk.
+pub fn Chunks.close_after(edit self, address: Address) -> Span {
+  @in_use = chunk_of(address) + 1
+  @rest_of_chunk(address)
 }
