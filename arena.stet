@@ -3,7 +3,7 @@
 pub module
 
 import ./internals/bumper { Bumper }
-import ./internals/chunks { Address, Chunks, footprint }
+import ./internals/chunks { Address, Chunks, Span, footprint }
 
 // A number of bytes from 0 to 2^47, which is all the address space that a process has.
 pub type BlockSize = chunks.BlockSize
@@ -33,6 +33,16 @@ pub data Gone {}
 
 Gone is Shown {
   fn text(self) -> Text { "the block has already been freed" }
+}
+
+// A block counts as its size rounded up to a multiple of 8 bytes, and as at least 8.
+pub data Stats {
+  live_bytes: Int,
+  // What has been freed individually.
+  hole_bytes: Int,
+  // The chunks that have been taken from the system, and their total size.
+  chunks: Int,
+  capacity: Int,
 }
 
 // It's unique so that a slip can't copy all of its memory.
@@ -68,6 +78,12 @@ pub fn Arena.bytes(self, block: Block) -> edit [u8] fails Gone {
   @memory.bytes(block.start, block.size)
 }
 
+// Frees one block. If it's already gone, this fails and changes nothing.
+pub fn Arena.free(edit self, block: Block) fails Gone {
+  if not @has(block) { fail Gone {} }
+  @bumper.free(Span { start: block.start, end: block.start + footprint(block.size) })
+}
+
 pub fn Arena.mark(self) -> Mark { Mark { bumped: @bumper.position() } }
 
 // Frees exactly the blocks that were allocated after the mark was made. A mark can be used any
@@ -79,3 +95,12 @@ pub fn Arena.rewind(edit self, mark: Mark) {
 
 // Frees every block, and keeps the chunks.
 pub fn Arena.reset(edit self) { @rewind(Mark { bumped: bumper.origin }) }
+
+pub fn Arena.stats(self) -> Stats {
+  Stats {
+    live_bytes: @bumper.live_bytes(),
+    hole_bytes: @bumper.freed.bytes,
+    chunks: @memory.count(),
+    capacity: @memory.capacity(),
+  }
+}

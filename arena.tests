@@ -88,3 +88,27 @@ test "repeated trials reuse the same chunks" {
 
   expect arena.memory.capacity() == capacity
 }
+
+test "a freed block is gone, and can't be freed again" {
+  var arena = small_arena()
+  [before, freed, after] = ["Elm", "", "Oak"].map(name => arena.store(name)) else panic("three")
+  arena.free(freed)
+  expect arena.bytes(freed) fails Gone {}
+  expect arena.free(freed) fails Gone {}
+  expect arena.bytes(before) == "Elm".bytes and arena.bytes(after) == "Oak".bytes
+  expect arena.stats().live_bytes == 16 and arena.stats().hole_bytes == 8
+}
+
+test "a rewind takes back the holes of newer blocks, and doesn't revive an older block" {
+  var arena = small_arena()
+  older = arena.allocate(16)
+  mark = arena.mark()
+  newer = arena.allocate(40)
+  arena.free(older)
+  arena.free(newer)
+  arena.rewind(mark)
+  expect not arena.has(older) and arena.stats().hole_bytes == 16
+
+  next = arena.allocate(40)
+  expect next.start == newer.start and arena.has(next)
+}

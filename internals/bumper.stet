@@ -1,10 +1,11 @@
-// Hands out space by advancing a cursor, and keeps no record of each block.
+// Hands out space by advancing a cursor, and keeps no record of a block until it's freed.
 //
 // It can still tell exactly which blocks are live. The blocks that are bumped between one rewind
 // and the next are a *run*, and they carry its stamp. A rewind can only cut runs short, so a block
 // has survived if its run is still there, and still reaches past the block's start.
 
-import ./chunks { Address, BlockSize, Span }
+import ./chunks { Address, BlockSize, Span, chunk_of, offset_of }
+import ./freed_blocks { FreedBlocks }
 
 // A point that the cursor reached in the run with this stamp. Later ones compare as greater.
 pub type Position { stamp: Int, cursor: Address }
@@ -20,10 +21,13 @@ pub type Bumper {
   pub readonly stamp: Int = 0,
   // The end of each earlier run, oldest first. None is empty, so rewinding doesn't pile them up.
   runs: List<Position> = [],
+  // Where the cursor stopped in each chunk before its own.
+  stops: List<Address> = [],
+  pub readonly freed: FreedBlocks,
 }
 
 pub fn Bumper.new(first_chunk: Span) -> Bumper {
-  Bumper { cursor: first_chunk.start, limit: first_chunk.end }
+  Bumper { cursor: first_chunk.start, limit: first_chunk.end, freed: FreedBlocks.new() }
 }
 
 pub fn Bumper.has_room(self, size: BlockSize) -> Bool { size <= @limit - @cursor }
@@ -38,6 +42,7 @@ pub inline fn Bumper.advance(edit self, size: BlockSize) -> Address {
 pub fn Bumper.enter(edit self, space: Span) {
   require space.start >= @cursor
 
+  if chunk_of(space.start) > chunk_of(@cursor) { @stops.push(@cursor) }
   @cursor = space.start
   @limit = space.end
 }
@@ -48,7 +53,14 @@ pub fn Bumper.run(self) -> Size { @runs.size }
 pub fn Bumper.position(self) -> Position { Position { stamp: @stamp, cursor: @cursor } }
 
 pub fn Bumper.is_live(self, run: Int, stamp: Int, start: Address) -> Bool {
+  if @freed.has(start) { return false }
   stamp == @stamp or (@runs.get(run) is some(end) and end.stamp == stamp and start < end.cursor)
+}
+
+pub fn Bumper.free(edit self, block: Span) { @freed.add(block) }
+
+pub fn Bumper.live_bytes(self) -> Int {
+  @stops.sum(stop => offset_of(stop)) + offset_of(@cursor) - @freed.bytes
 }
 
 // Drops the blocks that were bumped after this position, which may itself have been rewound past.
@@ -58,6 +70,8 @@ pub fn Bumper.rewind(edit self, target: Position) {
   @stamp += 1
   @cursor = @run_start().cursor
   @limit = @cursor
+  @stops.truncate(chunk_of(@cursor))
+  while @freed.pop_from(@cursor) is not none {}
 }
 
 // Ends the current run, and keeps only the parts of runs that come before the target.
