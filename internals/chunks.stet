@@ -44,9 +44,11 @@ pub fn Chunks.rest_of_chunk(self, start: Address) -> Span {
   Span { start, end: chunk_start(chunk) + @all[chunk].size }
 }
 
+pub fn Chunks.chunk_at(self, address: Address) -> edit [u8] { @all[chunk_of(address)] }
+
 pub fn Chunks.bytes(self, start: Address, size: BlockSize) -> edit [u8] {
   offset = offset_of(start)
-  @all[chunk_of(start)][offset..offset + size]
+  @chunk_at(start)[offset..offset + size]
 }
 
 // Starts using one more chunk, of at least this size, and prefers a spare. A new one doubles the
