@@ -1,32 +1,42 @@
-// An arena allocator that hands out space by advancing a cursor, and rewinds to saved marks.
+// An arena allocator that hands out space by advancing a cursor, starts recycling once individual
+// frees matter, and still rewinds to saved marks.
 
 pub module
 
 import ./internals/bumper { Bumper }
 import ./internals/chunks { Address, Chunks, Span, footprint }
+import ./internals/recycler { Recycler }
 
 // A number of bytes from 0 to 2^47, which is all the address space that a process has.
 pub type BlockSize = chunks.BlockSize
 
+pub type Threshold = Int where it >= 1
+
 pub data Options {
   // Each later chunk is at least as large as all the others together.
   first_chunk_size: BlockSize = 16 * 1024,
+  // The arena starts recycling once it holds this many bytes that were freed individually.
+  recycle_after: Threshold = 64 * 1024,
 }
+
+pub type Mode = bumping | recycling
 
 // Refers to some bytes in an arena. It can be copied and kept freely, and once the block has been
 // freed it refers to nothing, even after its space has been reused.
 pub type Block {
   start: Address,
   pub readonly size: BlockSize,
-  // These identify the run that it was bumped in.
+  // A bumped block has its run's stamp and index, and a recycled one has its own serial number and
+  // slot.
   stamp: Int,
   slot: u32,
+  made_while: Mode,
 }
 
 pub Block is Equal
 
 // A moment in an arena's life. It costs the arena nothing, so there's no need to release it.
-pub type Mark { bumped: bumper.Position }
+pub type Mark { bumped: bumper.Position, next_serial: Int }
 
 // The block has been freed, by itself or by a rewind.
 pub data Gone {}
@@ -37,8 +47,9 @@ Gone is Shown {
 
 // A block counts as its size rounded up to a multiple of 8 bytes, and as at least 8.
 pub data Stats {
+  mode: Mode,
   live_bytes: Int,
-  // What has been freed individually.
+  // While bumping, this is what has been freed individually. While recycling, it's all free space.
   hole_bytes: Int,
   // The chunks that have been taken from the system, and their total size.
   chunks: Int,
@@ -46,18 +57,42 @@ pub data Stats {
 }
 
 // It's unique so that a slip can't copy all of its memory.
-pub unique type Arena { memory: Chunks, bumper: Bumper }
+pub unique type Arena {
+  memory: Chunks,
+  bumper: Bumper,
+  // While there's a recycler the bumper is halted, so every recycled block is newer than every
+  // bumped one.
+  recycler: Recycler? = none,
+  next_serial: Int = 0,
+  recycle_after: Threshold,
+}
 
 pub fn Arena.new(options: Options = Options {}) -> Arena {
   memory = Chunks.new(options.first_chunk_size)
-  Arena { bumper: Bumper.new(memory.span_of(0)), memory }
+  Arena { bumper: Bumper.new(memory.span_of(0)), memory, recycle_after: options.recycle_after }
 }
 
 // Returns a block of this size. It isn't cleared, so it holds whatever was last in its space.
 pub inline fn Arena.allocate(edit self, size: BlockSize) -> Block {
-  needed = footprint(size)
-  if not @bumper.has_room(needed) { @bumper.enter(@memory.open(needed)) }
-  Block { start: @bumper.advance(needed), size, stamp: @bumper.stamp, slot: u32(@bumper.run()) }
+  // A halted bumper has no room, so this one test covers the mode too.
+  if @bumper.has_room(footprint(size)) { @bump(size) } else { @allocate_elsewhere(size) }
+}
+
+inline fn Arena.bump(edit self, size: BlockSize) -> Block {
+  start = @bumper.advance(footprint(size))
+  Block { start, size, stamp: @bumper.stamp, slot: u32(@bumper.run()), made_while: :bumping }
+}
+
+fn Arena.allocate_elsewhere(edit self, size: BlockSize) -> Block {
+  if edit @recycler is some(recycler) {
+    serial = @next_serial
+    @next_serial += 1
+    (start, slot) = recycler.place(edit @memory, footprint(size), serial)
+    return Block { start, size, stamp: serial, slot, made_while: :recycling }
+  }
+
+  @bumper.enter(@memory.open(footprint(size)))
+  @bump(size)
 }
 
 // Allocates a block that holds a copy of these bytes.
@@ -69,7 +104,10 @@ pub fn Arena.store(edit self, contents: [u8]) -> Block {
 
 // Whether the block is still live.
 pub fn Arena.has(self, block: Block) -> Bool {
-  @bumper.is_live(block.slot, block.stamp, block.start)
+  match block.made_while {
+    :bumping => @bumper.is_live(block.slot, block.stamp, block.start)
+    :recycling => @recycler is some(recycler) and recycler.is_live(block.slot, block.stamp)
+  }
 }
 
 // Returns the block's own bytes, which can be changed in place.
@@ -81,25 +119,61 @@ pub fn Arena.bytes(self, block: Block) -> edit [u8] fails Gone {
 // Frees one block. If it's already gone, this fails and changes nothing.
 pub fn Arena.free(edit self, block: Block) fails Gone {
   if not @has(block) { fail Gone {} }
-  @bumper.free(Span { start: block.start, end: block.start + footprint(block.size) })
+
+  span = Span { start: block.start, end: block.start + footprint(block.size) }
+  if block.made_while is :bumping { @bumper.free(span) }
+  if edit @recycler is some(recycler) {
+    match block.made_while {
+      :bumping => recycler.add_hole(edit @memory, span)
+      :recycling => recycler.free(edit @memory, block.slot)
+    }
+  } else if @bumper.freed.bytes >= @recycle_after {
+    @start_recycling()
+  }
 }
 
-pub fn Arena.mark(self) -> Mark { Mark { bumped: @bumper.position() } }
+// Sorts all of the free space into size lists: the freed blocks, the unused end of each chunk, and
+// the spare chunks.
+fn Arena.start_recycling(edit self) {
+  var recycler = Recycler.new()
+  for span in @bumper.freed.unordered() { recycler.add_hole(edit @memory, span) }
+  for stop in @bumper.stops + [@bumper.cursor] {
+    recycler.add_hole(edit @memory, @memory.rest_of_chunk(stop))
+  }
+
+  while @memory.open_spare() is some(chunk) { recycler.add_hole(edit @memory, chunk) }
+  @bumper.halt()
+  @recycler = recycler
+}
+
+pub fn Arena.mark(self) -> Mark {
+  Mark { bumped: @bumper.position(), next_serial: @next_serial }
+}
 
 // Frees exactly the blocks that were allocated after the mark was made. A mark can be used any
 // number of times, even after a rewind to an older one.
 pub fn Arena.rewind(edit self, mark: Mark) {
-  @bumper.rewind(mark.bumped)
-  @bumper.enter(@memory.close_after(@bumper.cursor))
+  if edit @recycler is some(recycler) {
+    @bumper.rewind(mark.bumped, span => recycler.add_hole(edit @memory, span))
+    recycler.rewind(edit @memory, mark.next_serial)
+  } else {
+    @bumper.rewind(mark.bumped, _ => {})
+    @bumper.enter(@memory.close_after(@bumper.cursor))
+  }
 }
 
 // Frees every block, and keeps the chunks.
-pub fn Arena.reset(edit self) { @rewind(Mark { bumped: bumper.origin }) }
+pub fn Arena.reset(edit self) { @rewind(Mark { bumped: bumper.origin, next_serial: 0 }) }
+
+pub fn Arena.mode(self) -> Mode {
+  if @recycler is none { :bumping } else { :recycling }
+}
 
 pub fn Arena.stats(self) -> Stats {
   Stats {
-    live_bytes: @bumper.live_bytes(),
-    hole_bytes: @bumper.freed.bytes,
+    mode: @mode(),
+    live_bytes: @bumper.live_bytes() + (@recycler?.live_bytes() else 0),
+    hole_bytes: @recycler?.hole_bytes() else @bumper.freed.bytes,
     chunks: @memory.count(),
     capacity: @memory.capacity(),
   }

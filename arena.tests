@@ -1,4 +1,6 @@
-fn small_arena() -> Arena { Arena.new(Options { first_chunk_size: 256 }) }
+fn small_arena() -> Arena {
+  Arena.new(Options { first_chunk_size: 256, recycle_after: 64 })
+}
 
 test "blocks are laid one after another, on multiples of eight bytes" {
   var arena = small_arena()
@@ -111,4 +113,70 @@ test "a rewind takes back the holes of newer blocks, and doesn't revive an older
 
   next = arena.allocate(40)
   expect next.start == newer.start and arena.has(next)
+}
+
+// Fills a small arena's first chunk with eight blocks, each of 32 copies of its index.
+fn fill_chunk(edit arena: Arena) -> List<Block> {
+  List.filled_by(8, index => arena.store(List.filled(32, u8(index))))
+}
+
+test "holes are left alone until enough has been freed, and are then reused" {
+  var arena = small_arena()
+  blocks = [56, 8, 8, 8].map(size => arena.allocate(size))
+  arena.free(blocks[0])
+  expect arena.mode() == :bumping and arena.allocate(56).start == 80
+
+  arena.free(blocks[2])
+  expect arena.mode() == :recycling
+  expect arena.allocate(8).start == blocks[2].start and arena.allocate(56).start == blocks[0].start
+  expect not arena.has(blocks[0]) and not arena.has(blocks[2])
+}
+
+test "a new chunk is only taken once no hole fits" {
+  var arena = small_arena()
+  blocks = fill_chunk(edit arena)
+  for index in [1, 2, 5] { arena.free(blocks[index]) }
+  for size in [64, 24] { _ = arena.allocate(size) }
+  expect arena.stats().chunks == 1
+  _ = arena.allocate(9)
+  expect arena.stats().chunks == 2
+}
+
+test "the end of a chunk that the cursor skipped is a hole too" {
+  var arena = small_arena()
+  first = arena.allocate(64)
+  for size in [8, 256] { _ = arena.allocate(size) }
+  arena.free(first)
+  expect arena.allocate(184).start == 72 and arena.stats().chunks == 2
+}
+
+test "a rewind frees a newer block in an older hole, and keeps an older one in the next hole" {
+  var arena = small_arena()
+  blocks = fill_chunk(edit arena)
+  for index in [1, 3] { arena.free(blocks[index]) }
+  older = arena.store(List.filled(32, u8(9)))
+  mark = arena.mark()
+  newer = arena.allocate(32)
+  arena.rewind(mark)
+
+  expect not arena.has(newer) and arena.bytes(older) == List.filled(32, u8(9))
+  for index in [0, 2, 4] {
+    expect arena.bytes(blocks[index]) == List.filled(32, u8(index))
+  }
+
+  expect arena.allocate(32).start == newer.start and not arena.has(newer)
+}
+
+test "a mark from before the recycling frees both bumped and recycled blocks" {
+  var arena = small_arena()
+  blocks = [64, 8].map(size => arena.allocate(size))
+  mark = arena.mark()
+  bumped = [100, 8, 300].map(size => arena.allocate(size))
+  for block in [bumped[1], blocks[0]] { arena.free(block) }
+  recycled = arena.allocate(64)
+  arena.rewind(mark)
+
+  expect not arena.has(recycled) and not bumped.any(block => arena.has(block))
+  expect arena.has(blocks[1]) and arena.stats().live_bytes == 8
+  expect arena.mode() == :recycling and arena.allocate(184).start == 72
 }

@@ -4,7 +4,7 @@
 // and the next are a *run*, and they carry its stamp. A rewind can only cut runs short, so a block
 // has survived if its run is still there, and still reaches past the block's start.
 
-import ./chunks { Address, BlockSize, Span, chunk_of, offset_of }
+import ./chunks { Address, BlockSize, Span, chunk_of, chunk_start, offset_of }
 import ./freed_blocks { FreedBlocks }
 
 // A point that the cursor reached in the run with this stamp. Later ones compare as greater.
@@ -22,7 +22,7 @@ pub type Bumper {
   // The end of each earlier run, oldest first. None is empty, so rewinding doesn't pile them up.
   runs: List<Position> = [],
   // Where the cursor stopped in each chunk before its own.
-  stops: List<Address> = [],
+  pub readonly stops: List<Address> = [],
   pub readonly freed: FreedBlocks,
 }
 
@@ -47,6 +47,9 @@ pub fn Bumper.enter(edit self, space: Span) {
   @limit = space.end
 }
 
+// Leaves the cursor with no room, until `enter` gives it some.
+pub fn Bumper.halt(edit self) { @limit = @cursor }
+
 // The index that the current run will have among the earlier ones.
 pub fn Bumper.run(self) -> Size { @runs.size }
 
@@ -64,14 +67,29 @@ pub fn Bumper.live_bytes(self) -> Int {
 }
 
 // Drops the blocks that were bumped after this position, which may itself have been rewound past.
-// The cursor is left with no room, until `enter` gives it some.
-pub fn Bumper.rewind(edit self, target: Position) {
+// It calls `release` with the space of those that were still live, and leaves the cursor halted.
+pub fn Bumper.rewind(edit self, target: Position, release: fn(Span)) {
   @cut_runs(target)
   @stamp += 1
-  @cursor = @run_start().cursor
-  @limit = @cursor
-  @stops.truncate(chunk_of(@cursor))
-  while @freed.pop_from(@cursor) is not none {}
+  floor = @run_start().cursor
+  while chunk_of(@cursor) > chunk_of(floor) {
+    @retreat(chunk_start(chunk_of(@cursor)), release)
+    @cursor = @stops.pop() else panic("every chunk below the cursor has a stop")
+  }
+
+  @retreat(floor, release)
+  @halt()
+}
+
+// Moves the cursor back within its chunk. What lies between the freed blocks is live.
+fn Bumper.retreat(edit self, floor: Address, release: fn(Span)) {
+  while @freed.pop_from(floor) is some(freed) {
+    release(Span { start: freed.end, end: @cursor })
+    @cursor = freed.start
+  }
+
+  release(Span { start: floor, end: @cursor })
+  @cursor = floor
 }
 
 // Ends the current run, and keeps only the parts of runs that come before the target.

@@ -17,6 +17,8 @@ pub inline fn FreedBlocks.has(self, start: Address) -> Bool {
   @starts.get(chunk_of(start)) is some(starts) and starts.has(granule_of(start))
 }
 
+pub fn FreedBlocks.unordered(self) -> [Span] { @spans.unordered() }
+
 pub fn FreedBlocks.add(edit self, span: Span) {
   @starts.grow_to(chunk_of(span.start) + 1, BitSet.new())
   @starts[chunk_of(span.start)].add(granule_of(span.start))

@@ -1,0 +1,55 @@
+// Places blocks in holes, and makes holes of them again. All of the arena's free space is here.
+
+import ./chunks { Address, BlockSize, Chunks, Span }
+import ./holes { Holes }
+import ./placements { Placements, Slot }
+
+pub type Recycler { holes: Holes, placements: Placements }
+
+pub fn Recycler.new() -> Recycler {
+  Recycler { holes: Holes.new(), placements: Placements.new() }
+}
+
+pub fn Recycler.hole_bytes(self) -> Int { @holes.bytes() }
+
+pub fn Recycler.live_bytes(self) -> Int { @placements.bytes }
+
+pub fn Recycler.is_live(self, slot: Slot, serial: Int) -> Bool { @placements.has(slot, serial) }
+
+pub fn Recycler.add_hole(edit self, edit memory: Chunks, span: Span) {
+  @holes.add(edit memory, span)
+}
+
+pub fn Recycler.place(
+  edit self,
+  edit memory: Chunks,
+  size: BlockSize,
+  serial: Int,
+) -> (Address, Slot) {
+  start = @holes.carve(edit memory, size) else {
+    chunk = memory.open(size)
+    @holes.add(edit memory, Span { start: chunk.start + size, end: chunk.end })
+    chunk.start
+  }
+
+  (start, @placements.add(serial, Span { start, end: start + size }))
+}
+
+pub fn Recycler.free(edit self, edit memory: Chunks, slot: Slot) {
+  @holes.add(edit memory, @placements.remove(slot))
+}
+
+// Frees the blocks that have this serial number or a later one.
+pub fn Recycler.rewind(edit self, edit memory: Chunks, serial: Int) {
+  // Blocks that were placed in a row usually lie in a row, and then they're freed as one.
+  var row = @placements.pop_from(serial) else return
+  while @placements.pop_from(serial) is some(span) {
+    if span.end == row.start {
+      row.start = span.start
+    } else {
+      @holes.add(edit memory, replace(edit row, span))
+    }
+  }
+
+  @holes.add(edit memory, row)
+}
