@@ -15,7 +15,8 @@ pub type Threshold = Int where it >= 1
 pub data Options {
   // Each later chunk is at least as large as all the others together.
   first_chunk_size: BlockSize = 16 * 1024,
-  // The arena starts recycling once it holds this many bytes that were freed individually.
+  // The arena starts recycling once it holds this many bytes that were freed individually. It
+  // bumps again once a rewind leaves less than half as many.
   recycle_after: Threshold = 64 * 1024,
 }
 
@@ -48,12 +49,20 @@ Gone is Shown {
 // A block counts as its size rounded up to a multiple of 8 bytes, and as at least 8.
 pub data Stats {
   mode: Mode,
+  // How many times the mode has changed since the arena was made.
+  mode_changes: Int,
   live_bytes: Int,
   // While bumping, this is what has been freed individually. While recycling, it's all free space.
   hole_bytes: Int,
   // The chunks that have been taken from the system, and their total size.
   chunks: Int,
   capacity: Int,
+}
+
+pub data ModeChange {
+  // The bytes of individually freed blocks, which were compared with `recycle_after`.
+  freed_bytes: Int,
+  after: Stats,
 }
 
 // It's unique so that a slip can't copy all of its memory.
@@ -65,6 +74,8 @@ pub unique type Arena {
   recycler: Recycler? = none,
   next_serial: Int = 0,
   recycle_after: Threshold,
+  change_count: Int = 0,
+  history: List<ModeChange> = [],
 }
 
 pub fn Arena.new(options: Options = Options {}) -> Arena {
@@ -143,7 +154,13 @@ fn Arena.start_recycling(edit self) {
 
   while @memory.open_spare() is some(chunk) { recycler.add_hole(edit @memory, chunk) }
   @bumper.halt()
+  @change_mode(recycler)
+}
+
+fn Arena.change_mode(edit self, take recycler: Recycler?) {
   @recycler = recycler
+  @change_count += 1
+  @history.push(ModeChange { freed_bytes: @bumper.freed.bytes, after: @stats() })
 }
 
 pub fn Arena.mark(self) -> Mark {
@@ -155,11 +172,21 @@ pub fn Arena.mark(self) -> Mark {
 pub fn Arena.rewind(edit self, mark: Mark) {
   if edit @recycler is some(recycler) {
     @bumper.rewind(mark.bumped, span => recycler.add_hole(edit @memory, span))
-    recycler.rewind(edit @memory, mark.next_serial)
+
+    // Stopping at half the threshold keeps an arena that's near it from changing mode on every
+    // trial. Only dropping bumped blocks can take the count that low, and then the mark is older
+    // than every recycled block, so they can all go with the recycler.
+    if @bumper.freed.bytes * 2 >= @recycle_after {
+      recycler.rewind(edit @memory, mark.next_serial)
+      return
+    }
+
+    @change_mode(none)
   } else {
     @bumper.rewind(mark.bumped, _ => {})
-    @bumper.enter(@memory.close_after(@bumper.cursor))
   }
+
+  @bumper.enter(@memory.close_after(@bumper.cursor))
 }
 
 // Frees every block, and keeps the chunks.
@@ -172,9 +199,16 @@ pub fn Arena.mode(self) -> Mode {
 pub fn Arena.stats(self) -> Stats {
   Stats {
     mode: @mode(),
+    mode_changes: @change_count,
     live_bytes: @bumper.live_bytes() + (@recycler?.live_bytes() else 0),
     hole_bytes: @recycler?.hole_bytes() else @bumper.freed.bytes,
     chunks: @memory.count(),
     capacity: @memory.capacity(),
   }
 }
+
+// Every change of mode, oldest first, apart from those that have been taken.
+pub fn Arena.mode_changes(self) -> [ModeChange] { @history }
+
+// Removes and returns the recorded changes, so that an arena that lives long needn't keep them.
+pub fn Arena.take_mode_changes(edit self) -> List<ModeChange> { @history.take() }

@@ -180,3 +180,50 @@ test "a mark from before the recycling frees both bumped and recycled blocks" {
   expect arena.has(blocks[1]) and arena.stats().live_bytes == 8
   expect arena.mode() == :recycling and arena.allocate(184).start == 72
 }
+
+test "a rewind goes back to bumping if it leaves less than half the threshold freed" {
+  var arena = small_arena()
+  older = arena.allocate(each(24, 32))
+  mark = arena.mark()
+  newer = arena.allocate(40)
+  for block in [older, newer] { arena.free(block) }
+  recycled = arena.allocate(24)
+  arena.rewind(mark)
+  expect arena.mode() == if older.size == 24 { :bumping } else { :recycling }
+  expect not arena.has(recycled) and not arena.has(older) and arena.stats().live_bytes == 0
+}
+
+test "a block from one spell of recycling isn't found in the next" {
+  var arena = small_arena()
+  arena.free(arena.allocate(64))
+  first = arena.allocate(8)
+  arena.reset()
+  arena.free(arena.allocate(64))
+  second = arena.allocate(8)
+  expect second.start == first.start and arena.has(second) and not arena.has(first)
+}
+
+test "the statistics show each change of mode" {
+  var arena = small_arena()
+  blocks = fill_chunk(edit arena)
+  for index in [1, 3, 5] { arena.free(blocks[index]) }
+  arena.reset()
+
+  started = Stats {
+    mode: :recycling,
+    mode_changes: 1,
+    live_bytes: 192,
+    hole_bytes: 64,
+    chunks: 1,
+    capacity: 256,
+  }
+
+  stopped = Stats { ..started, mode: :bumping, mode_changes: 2, live_bytes: 0, hole_bytes: 0 }
+  expected = [
+    ModeChange { freed_bytes: 64, after: started },
+    ModeChange { freed_bytes: 0, after: stopped },
+  ]
+  expect arena.mode_changes() == expected
+  expect arena.take_mode_changes() == expected
+  expect arena.mode_changes().is_empty() and arena.stats() == stopped
+}
