@@ -227,3 +227,12 @@ test "the statistics show each change of mode" {
   expect arena.take_mode_changes() == expected
   expect arena.mode_changes().is_empty() and arena.stats() == stopped
 }
+
+// The model in tests/ sees an arena's layout through these two.
+pub fn chunk_and_offset(block: Block) -> (Int, Int) {
+  (chunks.chunk_of(block.start), chunks.offset_of(block.start))
+}
+
+pub fn chunk_sizes(arena: Arena) -> List<Int> {
+  List.filled_by(arena.memory.count(), chunk => arena.memory.span_of(chunk).size())
+}

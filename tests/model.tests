@@ -1,0 +1,220 @@
+// Runs an arena beside a plain version, which is a list of every block that was ever allocated.
+// The plain version finds holes by looking at the gaps between the live blocks.
+
+import arena { Arena, Block, Gone, Mark, Mode, Options, chunk_and_offset, chunk_sizes }
+import random
+
+data Record {
+  block: Block,
+  contents: List<u8>,
+  was_bumped: Bool,
+  is_freed: Bool = false,
+  is_rewound: Bool = false,
+}
+
+fn Record.is_live(self) -> Bool { not @is_freed and not @is_rewound }
+
+fn rounded(size: Int) -> Int {
+  if size == 0 { 8 } else { size.ceil_div(8) * 8 }
+}
+
+data Gap { chunk: Int, offset: Int, size: Int }
+
+unique type Pair {
+  real: Arena,
+  threshold: Int,
+  records: List<Record> = [],
+  // Each mark is kept with the number of blocks that came before it.
+  marks: List<(Mark, Int)> = [],
+  mode: Mode = :bumping,
+  changes: List<(Mode, Int)> = [],
+}
+
+fn Pair.new(options: Options) -> Pair {
+  Pair { real: Arena.new(options), threshold: options.recycle_after }
+}
+
+// This also checks that the live blocks lie inside their chunks, and that none overlap.
+fn Pair.gaps(self) -> List<Gap> {
+  var gaps = List<Gap>(), taken = List<(Int, Int, Int)>()
+  for record in @records {
+    (chunk, offset) = chunk_and_offset(record.block)
+    if record.is_live() { taken.push((chunk, offset, rounded(record.contents.size))) }
+  }
+
+  for chunk, chunk_size in chunk_sizes(@real) {
+    var end = 0
+    for (_, offset, size) in taken.filter(span => span.0 == chunk).sorted()
+        + [(chunk, chunk_size, 0)] {
+      expect offset >= end
+      if offset > end { gaps.push(Gap { chunk, offset: end, size: offset - end }) }
+      end = offset + size
+    }
+  }
+
+  gaps
+}
+
+fn Pair.freed_bytes(self) -> Int {
+  @records.sum(record => {
+    counts = record.was_bumped and record.is_freed and not record.is_rewound
+    if counts { rounded(record.contents.size) } else { 0 }
+  })
+}
+
+// Where the last block that hasn't been rewound ends.
+fn Pair.cursor(self) -> (Int, Int) {
+  last = @records.last_where(record => not record.is_rewound) else return (0, 0)
+  (chunk, offset) = chunk_and_offset(last.block)
+  (chunk, offset + rounded(last.contents.size))
+}
+
+fn Pair.change_mode(edit self, mode: Mode) {
+  @mode = mode
+  @changes.push((mode, @freed_bytes()))
+}
+
+fn Pair.allocate(edit self, size: Int) {
+  sizes_before = chunk_sizes(@real)
+  fitting = @gaps().filter(gap => gap.size >= rounded(size))
+
+  // The contents are small 32-bit numbers, which the arena could mistake for the ids of holes.
+  var contents = [u8(@records.size % 13), 0, 0, 0].repeat(size.ceil_div(4))
+  contents.truncate(size)
+  block = @real.store(contents)
+  place = chunk_and_offset(block)
+
+  if @mode is :bumping {
+    (chunk, offset) = @cursor()
+    has_room = offset + rounded(size) <= sizes_before[chunk]
+    expect place == if has_room { (chunk, offset) } else { (chunk + 1, 0) }
+  } else if fitting.min_by(gap => gap.size) is some(smallest) {
+    expect chunk_sizes(@real) == sizes_before
+    expect fitting.any(gap => (gap.chunk, gap.offset) == place and gap.size == smallest.size)
+  }
+
+  @records.push(Record { block, contents, was_bumped: @mode is :bumping })
+}
+
+fn Pair.free(edit self, index: Int) {
+  if not @records[index].is_live() {
+    expect @real.free(@records[index].block) fails Gone {}
+    return
+  }
+
+  @real.free(@records[index].block)
+  @records[index].is_freed = true
+  if @mode is :bumping and @freed_bytes() >= @threshold { @change_mode(:recycling) }
+}
+
+fn Pair.drop_records_from(edit self, first: Int) {
+  for edit record in @records[first..] { record.is_rewound = true }
+  if @mode is :recycling and F64(@freed_bytes()) < F64(@threshold) / 2.0 { @change_mode(:bumping) }
+}
+
+// A step's number counts back from the newest block or mark.
+type Step =
+  | allocate(u8)
+  | allocate_large(u16)
+  | free_live(u8)
+  | free_any(u8)
+  | mark
+  | rewind(u8)
+  | reset
+
+fn count_back(size: Int, pick: u8) -> Int? {
+  if size == 0 { none } else { size - 1 - Int(pick) % size }
+}
+
+fn Pair.step(edit self, step: Step) {
+  match step {
+    :allocate(size) => @allocate(size)
+    :allocate_large(size) => @allocate(size)
+    :free_live(pick) => {
+      live =
+        List.filled_by(@records.size, index => index).filter(index => @records[index].is_live())
+      if count_back(live.size, pick) is some(at) { @free(live[at]) }
+    }
+    :free_any(pick) => if count_back(@records.size, pick) is some(index) { @free(index) }
+    :mark => @marks.push((@real.mark(), @records.size))
+    :rewind(pick) => if count_back(@marks.size, pick) is some(index) {
+      (mark, older_count) = @marks[index]
+      @real.rewind(mark)
+      @drop_records_from(older_count)
+    }
+    :reset => {
+      @real.reset()
+      @drop_records_from(0)
+    }
+  }
+
+  @compare()
+}
+
+fn Pair.compare(self) {
+  var live_bytes = 0
+  for record in @records {
+    expect @real.has(record.block) == record.is_live()
+    if record.is_live() {
+      expect @real.bytes(record.block) == record.contents
+      live_bytes += rounded(record.contents.size)
+    }
+  }
+
+  stats = @real.stats()
+  gap_bytes = @gaps().sum(gap => gap.size)
+  expect stats.mode == @mode and stats.mode_changes == @changes.size
+  expect stats.live_bytes == live_bytes and stats.capacity == live_bytes + gap_bytes
+  expect stats.hole_bytes == if @mode is :recycling { gap_bytes } else { @freed_bytes() }
+  expect @real.mode_changes().map(change => (change.after.mode, change.freed_bytes)) == @changes
+}
+
+test "any steps agree with the plain version" (
+  first_chunk_size: u8,
+  threshold: u8,
+  steps: List<Step>,
+) {
+  var pair = Pair.new(Options { first_chunk_size, recycle_after: Int(threshold) + 1 })
+  for step in steps { pair.step(step) }
+}
+
+test "every short sequence agrees with the plain version" {
+  steps: List<Step> = [
+    :allocate(8),
+    :allocate(24),
+    :free_live(0),
+    :free_live(1),
+    :mark,
+    :rewind(0),
+    :rewind(1),
+  ]
+  length = 5
+  for number in 0..steps.size.pow(length) {
+    var pair = Pair.new(Options { first_chunk_size: 32, recycle_after: 16 })
+    for step in [Step.allocate(8), :mark, :allocate(8)] { pair.step(step) }
+    for digit in 0..length {
+      pair.step(steps[number / steps.size.pow(digit) % steps.size])
+    }
+  }
+}
+
+fn random_step(edit rng: random.Rng, has_large_blocks: Bool) -> Step {
+  pick = u8(rng.below(256))
+  match rng.below(200) {
+    0..=14 if has_large_blocks => :allocate_large(u16(rng.below(65_536)))
+    0..=99 => :allocate(pick % 80)
+    100..=159 => :free_live(pick)
+    160..=169 => :free_any(pick)
+    170..=184 => :mark
+    185..=196 => :rewind(pick % 3)
+    197..=198 => :rewind(pick)
+    else => :reset
+  }
+}
+
+test "a long run agrees with the plain version" (seed: u32, has_large_blocks: Bool) {
+  var rng = random.new(seed)
+  var pair =
+    Pair.new(Options { first_chunk_size: rng.below(500), recycle_after: 1 + rng.below(800) })
+  for _ in 0..400 { pair.step(random_step(edit rng, has_large_blocks)) }
+}
