@@ -18,6 +18,9 @@ pub data Options {
   // The arena starts recycling once it holds this many bytes that were freed individually. It
   // bumps again once a rewind leaves less than half as many.
   recycle_after: Threshold = 64 * 1024,
+  // An arena refuses the blocks and marks of one that has another id. It can't tell its own from
+  // those of an arena with the same id, so give one to each arena that could be confused.
+  id: u16 = 0,
 }
 
 pub type Mode = bumping | recycling
@@ -32,18 +35,19 @@ pub type Block {
   stamp: Int,
   slot: u32,
   made_while: Mode,
+  arena_id: u16,
 }
 
 pub Block is Equal
 
 // A moment in an arena's life. It costs the arena nothing, so there's no need to release it.
-pub type Mark { bumped: bumper.Position, next_serial: Int }
+pub type Mark { bumped: bumper.Position, next_serial: Int, arena_id: u16 }
 
-// The block has been freed, by itself or by a rewind.
+// The block has been freed, by itself or by a rewind, or it's from an arena with another id.
 pub data Gone {}
 
 Gone is Shown {
-  fn text(self) -> Text { "the block has already been freed" }
+  fn text(self) -> Text { "the block has been freed, or is from another arena" }
 }
 
 // A block counts as its size rounded up to a multiple of 8 bytes, and as at least 8.
@@ -67,6 +71,7 @@ pub data ModeChange {
 
 // It's unique so that a slip can't copy all of its memory.
 pub unique type Arena {
+  id: u16,
   memory: Chunks,
   bumper: Bumper,
   // While there's a recycler the bumper is halted, so every recycled block is newer than every
@@ -80,7 +85,12 @@ pub unique type Arena {
 
 pub fn Arena.new(options: Options = Options {}) -> Arena {
   memory = Chunks.new(options.first_chunk_size)
-  Arena { bumper: Bumper.new(memory.span_of(0)), memory, recycle_after: options.recycle_after }
+  Arena {
+    id: options.id,
+    bumper: Bumper.new(memory.span_of(0)),
+    memory,
+    recycle_after: options.recycle_after,
+  }
 }
 
 // Returns a block of this size. It isn't cleared, so it holds whatever was last in its space.
@@ -91,7 +101,14 @@ pub inline fn Arena.allocate(edit self, size: BlockSize) -> Block {
 
 inline fn Arena.bump(edit self, size: BlockSize) -> Block {
   start = @bumper.advance(footprint(size))
-  Block { start, size, stamp: @bumper.stamp, slot: u32(@bumper.run()), made_while: :bumping }
+  Block {
+    start,
+    size,
+    stamp: @bumper.stamp,
+    slot: u32(@bumper.run()),
+    made_while: :bumping,
+    arena_id: @id,
+  }
 }
 
 fn Arena.allocate_elsewhere(edit self, size: BlockSize) -> Block {
@@ -99,7 +116,7 @@ fn Arena.allocate_elsewhere(edit self, size: BlockSize) -> Block {
     serial = @next_serial
     @next_serial += 1
     (start, slot) = recycler.place(edit @memory, footprint(size), serial)
-    return Block { start, size, stamp: serial, slot, made_while: :recycling }
+    return Block { start, size, stamp: serial, slot, made_while: :recycling, arena_id: @id }
   }
 
   @bumper.enter(@memory.open(footprint(size)))
@@ -115,6 +132,7 @@ pub fn Arena.store(edit self, contents: [u8]) -> Block {
 
 // Whether the block is still live.
 pub fn Arena.has(self, block: Block) -> Bool {
+  if block.arena_id != @id { return false }
   match block.made_while {
     :bumping => @bumper.is_live(block.slot, block.stamp, block.start)
     :recycling => @recycler is some(recycler) and recycler.is_live(block.slot, block.stamp)
@@ -164,12 +182,14 @@ fn Arena.change_mode(edit self, take recycler: Recycler?) {
 }
 
 pub fn Arena.mark(self) -> Mark {
-  Mark { bumped: @bumper.position(), next_serial: @next_serial }
+  Mark { bumped: @bumper.position(), next_serial: @next_serial, arena_id: @id }
 }
 
 // Frees exactly the blocks that were allocated after the mark was made. A mark can be used any
 // number of times, even after a rewind to an older one.
 pub fn Arena.rewind(edit self, mark: Mark) {
+  require mark.arena_id == @id
+
   if edit @recycler is some(recycler) {
     @bumper.rewind(mark.bumped, span => recycler.add_hole(edit @memory, span))
 
@@ -190,7 +210,9 @@ pub fn Arena.rewind(edit self, mark: Mark) {
 }
 
 // Frees every block, and keeps the chunks.
-pub fn Arena.reset(edit self) { @rewind(Mark { bumped: bumper.origin, next_serial: 0 }) }
+pub fn Arena.reset(edit self) {
+  @rewind(Mark { bumped: bumper.origin, next_serial: 0, arena_id: @id })
+}
 
 pub fn Arena.mode(self) -> Mode {
   if @recycler is none { :bumping } else { :recycling }

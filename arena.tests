@@ -1,3 +1,6 @@
+import sim
+import tasks
+
 fn small_arena() -> Arena {
   Arena.new(Options { first_chunk_size: 256, recycle_after: 64 })
 }
@@ -235,4 +238,22 @@ pub fn chunk_and_offset(block: Block) -> (Int, Int) {
 
 pub fn chunk_sizes(arena: Arena) -> List<Int> {
   List.filled_by(arena.memory.count(), chunk => arena.memory.span_of(chunk).size())
+}
+
+test "an arena refuses a block from one with another id" {
+  var north = Arena.new(Options { id: 1 }), south = Arena.new(Options { id: 2 })
+  ours = north.store("Elm Road")
+  theirs = south.store("Oak Lane")
+  expect north.bytes(theirs) fails Gone {}
+  expect north.free(theirs) fails Gone {}
+  expect north.bytes(ours) == "Elm Road".bytes
+}
+
+test "rewinding to a mark from an arena with another id panics" {
+  sim.allow_panics(1)
+  mark = Arena.new(Options { id: 2 }).mark()
+  expect tasks.isolated(() => {
+    var north = Arena.new(Options { id: 1 })
+    north.rewind(mark)
+  }) fails tasks.StopReport { .. }
 }
