@@ -1,0 +1,100 @@
+// Runs the workloads that small tests can't: long ones, and those that would take minutes if some
+// call had to walk all of the holes, the marks or the blocks.
+
+import arena { Arena, Block, Mark }
+import random
+
+fn check(holds: Bool, rule: Str) {
+  if not holds { panic("expected that {rule}") }
+}
+
+fn numbered(edit routes: Arena, size: Int, number: Int) -> Block {
+  block = routes.allocate(size)
+  routes.bytes(block).fill(u8.wrap(number))
+  block
+}
+
+fn check_numbers(routes: Arena, blocks: [Block]) {
+  for number, block in blocks {
+    check(routes.bytes(block).all(byte => byte == u8.wrap(number)), "live blocks keep their bytes")
+  }
+}
+
+fn long_revision() {
+  var routes = Arena.new(), rng = random.new(1), settled_capacity = 0
+  var blocks = List.filled_by(5000, number => numbered(edit routes, rng.below(600), number))
+  for revision in 0..5_000_000 {
+    number = rng.below(blocks.size)
+    mark = routes.mark()
+    revised = numbered(edit routes, rng.below(600), number)
+    if rng.chance(0.5) {
+      routes.rewind(mark)
+    } else {
+      routes.free(replace(edit blocks[number], revised))
+    }
+
+    if revision == 100_000 { settled_capacity = routes.stats().capacity }
+  }
+
+  check_numbers(routes, blocks)
+  check(routes.stats().capacity == settled_capacity, "a long revision takes no more chunks")
+}
+
+fn many_holes_that_nearly_fit() {
+  var routes = Arena.new(), doomed = List<Block>(), walls = List<Block>()
+  for number in 0..200_000 {
+    doomed.push(routes.allocate(if number % 2 == 0 { 1032 } else { 1024 }))
+    walls.push(numbered(edit routes, 8, number))
+  }
+
+  for block in doomed { routes.free(block) }
+  before = routes.stats()
+  mark = routes.mark()
+  var placed = 0
+  while routes.stats().chunks == before.chunks {
+    _ = numbered(edit routes, 1032, placed)
+    placed += 1
+  }
+
+  // Only the holes of 1,024 bytes, and a little at the end of each chunk, can have been too small.
+  usable = before.hole_bytes - 100_000 * 1024 - before.chunks * 1032
+  check(placed * 1032 > usable, "every hole that fits is used before a new chunk")
+  routes.rewind(mark)
+  check(routes.stats().live_bytes == before.live_bytes, "a rewind empties the older holes")
+  check_numbers(routes, walls)
+}
+
+fn deeply_nested_marks() {
+  var routes = Arena.new(), marks = List<Mark>(), blocks = List<Block>()
+  scraps = List.filled_by(200_000, _ => routes.allocate(8))
+  for number in 0..1_000_000 {
+    // Half of the marks are made while bumping, and half while recycling.
+    if number == 500_000 {
+      for index in 0..scraps.size by 2 { routes.free(scraps[index]) }
+    }
+
+    marks.push(routes.mark())
+    blocks.push(numbered(edit routes, number % 24, number))
+  }
+
+  for number, mark in reverse marks {
+    check(routes.has(blocks[number]), "a block outlives the marks after it")
+    routes.rewind(mark)
+    check(not routes.has(blocks[number]), "a block goes with the mark before it")
+    if number % 250_000 == 0 { check_numbers(routes, blocks[..number]) }
+  }
+}
+
+// No hole that this route leaves behind will ever fit it again, unless holes are merged.
+fn one_growing_route() {
+  var routes = Arena.new(), route = routes.allocate(0)
+  for size in 0..4_000_000 by 8 { routes.free(replace(edit route, routes.allocate(size))) }
+  check(routes.stats().capacity <= 8 * route.size, "memory stays in proportion to the route")
+}
+
+fn main() {
+  long_revision()
+  many_holes_that_nearly_fit()
+  deeply_nested_marks()
+  one_growing_route()
+}
