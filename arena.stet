@@ -25,6 +25,9 @@ pub data Options {
 
 pub type Mode = bumping | recycling
 
+// It's never negative, so it can't match a vacant slot's.
+type Stamp = Int where it >= 0
+
 // Refers to some bytes in an arena. It can be copied and kept freely, and once the block has been
 // freed it refers to nothing, even after its space has been reused.
 pub type Block {
@@ -32,7 +35,7 @@ pub type Block {
   pub readonly size: BlockSize,
   // A bumped block has its run's stamp and index, and a recycled one has its own serial number and
   // slot.
-  stamp: Int,
+  stamp: Stamp,
   slot: u32,
   made_while: Mode,
   arena_id: u16,
@@ -82,6 +85,19 @@ pub unique type Arena {
   change_count: Int = 0,
   history: List<ModeChange> = [],
 }
+  // Each change of mode is counted and recorded, and nothing else is.
+  claim every pub method except [bytes] {
+    @change_count == old @change_count + Int(@mode() != (old self).mode())
+  }
+  claim every pub method except [bytes, take_mode_changes] {
+    if @mode() == (old self).mode() {
+      @history == old @history
+    } else {
+      @history.last() is some(change)
+        and change.after.mode == @mode()
+        and @history == old @history + [change]
+    }
+  }
 
 pub fn Arena.new(options: Options = Options {}) -> Arena {
   memory = Chunks.new(options.first_chunk_size)
@@ -95,6 +111,9 @@ pub fn Arena.new(options: Options = Options {}) -> Arena {
 
 // Returns a block of this size. It isn't cleared, so it holds whatever was last in its space.
 pub inline fn Arena.allocate(edit self, size: BlockSize) -> Block {
+  claim result.size == size
+  claim @mode() == (old self).mode()
+
   // A halted bumper has no room, so this one test covers the mode too.
   if @bumper.has_room(footprint(size)) { @bump(size) } else { @allocate_elsewhere(size) }
 }
@@ -147,6 +166,10 @@ pub fn Arena.bytes(self, block: Block) -> edit [u8] fails Gone {
 
 // Frees one block. If it's already gone, this fails and changes nothing.
 pub fn Arena.free(edit self, block: Block) fails Gone {
+  claim fails == not (old self).has(block)
+  claim if fails { identical(self, old self) }
+  claim not @has(block)
+
   if not @has(block) { fail Gone {} }
 
   span = Span { start: block.start, end: block.start + footprint(block.size) }

@@ -24,7 +24,11 @@ pub fn chunk_of(address: Address) -> Int { address >> offset_bits }
 pub fn offset_of(address: Address) -> Int { address & ((1 << offset_bits) - 1) }
 
 // The space that a block takes up. An empty one takes some too, so that its address is its own.
-pub fn footprint(size: BlockSize) -> BlockSize { (max(size, 1) + granule - 1) & ~(granule - 1) }
+pub fn footprint(size: BlockSize) -> BlockSize {
+  claim result % 8 == 0 and max(size, 1) <= result < max(size, 1) + 8
+
+  (max(size, 1) + granule - 1) & ~(granule - 1)
+}
 
 // The first `in_use` chunks may hold blocks, and the rest are spares.
 pub type Chunks { all: List<List<u8>>, pub readonly in_use: Size }

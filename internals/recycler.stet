@@ -26,6 +26,8 @@ pub fn Recycler.place(
   size: BlockSize,
   serial: Int,
 ) -> (Address, Slot) {
+  claim before Chunks.open(_, needed) { Holes.carve(size: needed) returned none }
+
   start = @holes.carve(edit memory, size) else {
     chunk = memory.open(size)
     @holes.add(edit memory, Span { start: chunk.start + size, end: chunk.end })
