@@ -2,8 +2,9 @@
 
 ## Open questions
 - **How many freed bytes are "enough"?** SPEC.md gives no number. It's an option, `recycle_after`, whose default is 64 KiB.
-- **Does a recycling arena ever go back to bumping?** SPEC.md speaks of "each change of mode", but only describes one direction. Here a rewind takes it back, if it undoes most of the frees that started the recycling.
+- **Does a recycling arena ever go back to bumping?** SPEC.md speaks of "each change of mode", but only describes one direction. Here a rewind to before the recycling takes it back, if less than half of `recycle_after` is still freed below the mark.
 - **Do two holes that touch count as one hole that fits?** Here they do, since otherwise hours of revision would grind the memory into small pieces.
+- **Should an arena recognize another arena's blocks by itself?** That would take a random id, and so a port that SPEC.md doesn't call for. Here the caller gives each arena an `id`, and arenas with the same one can't tell their blocks apart.
 
 ## Rules that must always hold
 1. A rewind frees exactly the blocks allocated since the mark, wherever they were placed.
@@ -15,3 +16,8 @@
 
 ## Other rules
 - A chunk never moves or shrinks, and is kept for reuse until the arena is dropped.
+- A new chunk is as large as all the others together, or as the block that needs it if that's larger. If the system can't supply it, the program stops as out of memory.
+- A block takes up its size rounded up to a multiple of 8 bytes, and an empty one takes 8. The threshold and the statistics count those bytes.
+- While recycling, the unused ends of chunks and the spare chunks are holes too. A hole never spans two chunks.
+- A rewind only frees. It doesn't revive an older block that was freed after the mark, or undo a write to one.
+- A mark that has been rewound past still stands for its moment, so rewinding to it frees whatever has been allocated since.

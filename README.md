@@ -1,2 +1,67 @@
 # arena
-An arena allocator, as a Stet package. SPEC.md describes it.
+An arena allocator, as a Stet package. It hands out blocks of bytes by bumping a cursor. Once enough bytes have been freed individually, it sorts the holes into size lists and reuses them. In either mode, rewinding to a mark frees everything that's newer, wherever it was placed.
+
+Add it to a program with `stet add PATH/TO/THIS/FOLDER depot/arena`, where `depot` is any scope that you like.
+
+```stet
+import depot/arena { Arena, Options }
+
+fn main() {
+  var routes = Arena.new(Options { recycle_after: 16 })
+  draft = routes.store("Elm, Oak, School")
+  kept = routes.store("Ash, Fir, School")
+  routes.free(draft)  // That's 16 bytes, so the arena starts recycling.
+
+  mark = routes.mark()
+  trial = routes.store("Oak, Elm, School")  // This goes into the draft's hole.
+  routes.rewind(mark)
+
+  routes.bytes(kept)[..3].copy_from("Yew")
+  Console.print(routes.bytes(kept).utf8_lossy())  // Yew, Fir, School
+  Console.print("{routes.mode()} {routes.has(trial)}")  // recycling false
+}
+```
+
+demo/main.stet is a small school bus planner. Build and run it with `stet build demo/main.stet -o tmp/demo && tmp/demo`.
+
+| Call | What it does |
+|-|-|
+| `Arena.new(options)` | Makes an arena. The options are `first_chunk_size` (16 KiB), `recycle_after` (64 KiB) and `id` (0). |
+| `allocate(size)` | Returns a block. Its bytes aren't cleared. |
+| `store(contents)` | Returns a block that holds a copy of the contents. |
+| `bytes(block)` | Returns the block's bytes, to read or change in place. |
+| `has(block)` | Says whether the block is still live. |
+| `free(block)` | Frees one block. |
+| `mark()`, `rewind(mark)` | Saves a moment, and frees the blocks that were allocated since. Marks nest, can be reused, and needn't be released. |
+| `reset()` | Frees every block. |
+| `mode()`, `stats()` | Give the mode, and counts of bytes, chunks and changes of mode. |
+| `mode_changes()`, `take_mode_changes()` | List each change of mode, with the statistics at that time. The list grows until you take it. |
+
+`bytes` and `free` fail with `Gone` if the block has been freed or rewound, even after its space has been reused. **If you have several arenas, give each its own `id`.** An arena can't recognize a block or a mark from another with the same id, and using one may damage its own blocks.
+
+An arena starts recycling when it holds `recycle_after` bytes of individually freed blocks. From then on it merges holes that touch, and puts each block in the smallest hole that fits. It goes back to bumping when it's rewound to a mark from before the recycling, if that leaves less than half of `recycle_after` freed.
+
+## Speed
+Bumping keeps no record of a block, and a rewind drops any number of untouched blocks at once. These are nanoseconds per block on one machine, from bench/main.stet, for routes of 8 to 120 bytes. Each includes writing to the block, keeping its handle and freeing it.
+
+| Workload | Arena | A `List<u8>` for each route | A bare cursor, with no checks |
+|-|-:|-:|-:|
+| Trials of 5,000 routes, while bumping | 3.5 | 6.4 | 1.3 |
+| The same, while recycling | 20 | 6.4 | |
+| Revising one of 5,000 routes at random | 40 | 30 | |
+| Revising one of 5,000,000 | 830 | 280 | |
+
+Recycling is slower than the general allocator, since it also tracks each block's age and merges holes. A billion revisions of 5,000 routes took the same memory as a million did.
+
+## What's proved
+These hold for every call that returns.
+- Each change of mode is counted and recorded, and nothing else is. Allocating never changes the mode.
+- `free` succeeds exactly when `has` says that the block is live, and right afterward `has` says that it isn't. A refused `free` changes nothing. That `has` gives the right answer is only tested.
+- The recycler only asks for a chunk after its search of the holes has found nothing. That the search misses no hole is only tested.
+- A block has the size that was asked for.
+
+## What's only tested
+- A rewind frees exactly the blocks allocated since its mark, live blocks keep their bytes and never overlap, a block that's gone stays gone, no chunk is taken while recycling if a hole fits, and the mode changes at the right times. tests/model.tests compares all of these, and the statistics, with a plain list of blocks after every step of generated, exhaustive and long random sequences.
+- Long revisions take no more chunks, and the rules hold with 200,000 holes or a million nested marks (test/at_scale.stet).
+
+Indexes and sums that aren't proved safe are checked at run time. A size that's negative or over 2^47 panics, and so does a mark from an arena with another id.
