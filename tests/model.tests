@@ -88,6 +88,8 @@ fn Pair.allocate(edit self, size: Int) {
     (chunk, offset) = @cursor()
     has_room = offset + rounded(size) <= sizes_before[chunk]
     expect place == if has_room { (chunk, offset) } else { (chunk + 1, 0) }
+    has_spare = sizes_before[chunk + 1..].any(spare => spare >= rounded(size))
+    expect @real.stats().chunks == sizes_before.size + if has_room or has_spare { 0 } else { 1 }
   } else if fitting.min_by(gap => gap.size) is some(smallest) {
     expect chunk_sizes(@real) == sizes_before
     expect fitting.any(gap => (gap.chunk, gap.offset) == place and gap.size == smallest.size)
