@@ -111,8 +111,8 @@ pub fn Arena.new(options: Options = Options {}) -> Arena {
 
 // Returns a block of this size. It isn't cleared, so it holds whatever was last in its space.
 pub inline fn Arena.allocate(edit self, size: BlockSize) -> Block {
-  claim result.size == size
-  claim @mode() == (old self).mode()
+  tested claim result.size == size
+  tested claim @mode() == (old self).mode()
 
   // A halted bumper has no room, so this one test covers the mode too.
   if @bumper.has_room(footprint(size)) { @bump(size) } else { @allocate_elsewhere(size) }
@@ -166,14 +166,14 @@ pub fn Arena.bytes(self, block: Block) -> edit [u8] fails Gone {
 
 // Frees one block. If it's already gone, this fails and changes nothing.
 pub fn Arena.free(edit self, block: Block) fails Gone {
-  claim fails == not (old self).has(block)
-  claim if fails { identical(self, old self) }
-  claim not @has(block)
+  tested claim fails == not (old self).has(block)
+  tested claim if fails { identical(self, old self) }
+  tested claim not @has(block)
 
   if not @has(block) { fail Gone {} }
 
   span = Span { start: block.start, end: block.start + footprint(block.size) }
-  if block.made_while is :bumping { @bumper.free(span) }
+  if block.made_while is :bumping { @bumper.free(span, @memory.chunk_at(span.start).size) }
   if edit @recycler is some(recycler) {
     match block.made_while {
       :bumping => recycler.add_hole(edit @memory, span)
@@ -188,7 +188,7 @@ pub fn Arena.free(edit self, block: Block) fails Gone {
 // the spare chunks.
 fn Arena.start_recycling(edit self) {
   var recycler = Recycler.new()
-  for span in @bumper.freed.unordered() { recycler.add_hole(edit @memory, span) }
+  @bumper.freed.each_from(0, span => recycler.add_hole(edit @memory, span))
   for stop in @bumper.stops + [@bumper.cursor] {
     recycler.add_hole(edit @memory, @memory.rest_of_chunk(stop))
   }
@@ -214,21 +214,20 @@ pub fn Arena.rewind(edit self, mark: Mark) {
   require mark.arena_id == @id
 
   if edit @recycler is some(recycler) {
-    @bumper.rewind(mark.bumped, span => recycler.add_hole(edit @memory, span))
-
     // Stopping at half the threshold keeps an arena that's near it from changing mode on every
     // trial. Only dropping bumped blocks can take the count that low, and then the mark is older
     // than every recycled block, so they can all go with the recycler.
-    if @bumper.freed.bytes * 2 >= @recycle_after {
+    floor = @bumper.floor(mark.bumped)
+    if @bumper.freed.bytes_below(floor) * 2 >= @recycle_after {
+      @bumper.each_live_span(floor, span => recycler.add_hole(edit @memory, span))
+      @bumper.rewind(mark.bumped)
       recycler.rewind(edit @memory, mark.next_serial)
       return
     }
-
-    @change_mode(none)
-  } else {
-    @bumper.rewind(mark.bumped, _ => {})
   }
 
+  @bumper.rewind(mark.bumped)
+  if @recycler is not none { @change_mode(none) }
   @bumper.enter(@memory.close_after(@bumper.cursor))
 }
 

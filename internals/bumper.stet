@@ -60,44 +60,59 @@ pub fn Bumper.is_live(self, run: Int, stamp: Int, start: Address) -> Bool {
   stamp == @stamp or (@runs.get(run) is some(end) and end.stamp == stamp and start < end.cursor)
 }
 
-pub fn Bumper.free(edit self, block: Span) { @freed.add(block) }
+pub inline fn Bumper.free(edit self, block: Span, chunk_size: Size) {
+  @freed.add(block, chunk_size)
+}
 
 pub fn Bumper.live_bytes(self) -> Int {
   @stops.sum(stop => offset_of(stop)) + offset_of(@cursor) - @freed.bytes
 }
 
-// Drops the blocks that were bumped after this position, which may itself have been rewound past.
-// It calls `release` with the space of those that were still live, and leaves the cursor halted.
-pub fn Bumper.rewind(edit self, target: Position, release: fn(Span)) {
-  @cut_runs(target)
-  @stamp += 1
-  floor = @run_start().cursor
-  while chunk_of(@cursor) > chunk_of(floor) {
-    @retreat(chunk_start(chunk_of(@cursor)), release)
-    @cursor = @stops.pop() else panic("every chunk below the cursor has a stop")
+// Where a rewind to this position would leave the cursor. It may itself have been rewound past.
+pub fn Bumper.floor(self, target: Position) -> Address { @survivor(target).1.cursor }
+
+// Visits the space that live blocks take up from this address on, which may come in empty pieces.
+pub fn Bumper.each_live_span(self, floor: Address, visit: fn(Span)) {
+  var next = floor
+  @freed.each_from(floor, freed => {
+    @each_bumped_span(next, freed.start, visit)
+    next = freed.end
+  })
+
+  @each_bumped_span(next, @cursor, visit)
+}
+
+// Splits a range of addresses into the part that the cursor went through in each chunk.
+fn Bumper.each_bumped_span(self, from: Address, to: Address, visit: fn(Span)) {
+  var start = from
+  for chunk in chunk_of(from)..chunk_of(to) {
+    visit(Span { start, end: @stops[chunk] })
+    start = chunk_start(chunk + 1)
   }
 
-  @retreat(floor, release)
+  visit(Span { start, end: to })
+}
+
+// Drops the blocks that were bumped after this position, and leaves the cursor halted.
+pub fn Bumper.rewind(edit self, target: Position) {
+  (run, end) = @survivor(target)
+  @runs.truncate(run)
+  if end.cursor > (@runs.last() else origin).cursor { @runs.push(end) }
+  @stamp += 1
+  @freed.drop_from(end.cursor)
+  @stops.truncate(chunk_of(end.cursor))
+  @cursor = end.cursor
   @halt()
 }
 
-// Moves the cursor back within its chunk. What lies between the freed blocks is live.
-fn Bumper.retreat(edit self, floor: Address, release: fn(Span)) {
-  while @freed.pop_from(floor) is some(freed) {
-    release(Span { start: freed.end, end: @cursor })
-    @cursor = freed.start
+// The last position up to the target that hasn't been rewound past, and the index of its run.
+inline fn Bumper.survivor(self, target: Position) -> (Size, Position) {
+  var run = @runs.size, end = @position()
+  while end.stamp > target.stamp {
+    if run == 0 { return (0, origin) }
+    run -= 1
+    end = @runs[run]
   }
 
-  release(Span { start: floor, end: @cursor })
-  @cursor = floor
+  (run, if target < end { target } else { end })
 }
-
-// Ends the current run, and keeps only the parts of runs that come before the target.
-fn Bumper.cut_runs(edit self, target: Position) {
-  var end = @position()
-  while end.stamp > target.stamp { end = @runs.pop() else return }
-  if target < end { end = target }
-  if end.cursor > @run_start().cursor { @runs.push(end) }
-}
-
-fn Bumper.run_start(self) -> Position { @runs.last() else origin }

@@ -4,7 +4,7 @@ test "rewinding many times doesn't pile up runs" {
   for trial in 0..100 {
     mark = bumper.position()
     if trial % 2 == 0 { _ = bumper.advance(8) }
-    bumper.rewind(mark, _ => {})
+    bumper.rewind(mark)
     bumper.enter(Span { start: 8, end: 64 })
   }
 

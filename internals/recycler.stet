@@ -26,7 +26,7 @@ pub fn Recycler.place(
   size: BlockSize,
   serial: Int,
 ) -> (Address, Slot) {
-  claim before Chunks.open(_, needed) { Holes.carve(size: needed) returned none }
+  tested claim before Chunks.open(_, needed) { Holes.carve(size: needed) returned none }
 
   start = @holes.carve(edit memory, size) else {
     chunk = memory.open(size)

@@ -1,0 +1,40 @@
+import random
+
+fn FreedBlocks.list_from(self, floor: Address) -> List<Span> {
+  var spans = List<Span>()
+  @each_from(floor, span => spans.push(span))
+  spans
+}
+
+// These reach across a word of the bitmap, and across a word of its summary.
+const block_sizes: List<Int> = [8, 8, 16, 248, 256, 264, 16_376, 16_384, 40_000]
+
+test "the freed blocks are those of a plain list, wherever the floor is" (seed: u32) {
+  var rng = random.new(seed), freed = FreedBlocks.new(), blocks = List<Span>(), plain = List<Span>()
+  for _ in 0..5 {
+    // A chunk that has been dropped may come back with another size.
+    first_chunk = blocks.last().map(block => chunk_of(block.start) + 1) else 0
+    for chunk in first_chunk..first_chunk + 3 {
+      var end = chunk_start(chunk), doomed = List<Span>()
+      for _ in 0..1 + rng.below(8) {
+        blocks.push(Span { start: end, end: end + block_sizes[rng.below(block_sizes.size)] })
+        end = blocks[blocks.size - 1].end
+        if rng.chance(0.4) { doomed.push(blocks[blocks.size - 1]) }
+      }
+
+      plain.extend(doomed)
+      rng.shuffle(edit doomed)
+      for block in doomed { freed.add(block, offset_of(end)) }
+    }
+
+    for block in blocks { expect freed.has(block.start) == plain.has(block) }
+    floor = blocks[rng.below(blocks.size)].start
+    expect freed.list_from(floor) == plain.filter(block => block.start >= floor)
+
+    blocks.retain(block => block.start < floor)
+    plain.retain(block => block.start < floor)
+    expect freed.bytes_below(floor) == plain.sum(block => block.size())
+    freed.drop_from(floor)
+    expect freed.list_from(0) == plain and freed.bytes == plain.sum(block => block.size())
+  }
+}
