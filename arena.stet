@@ -44,7 +44,7 @@ pub type Block {
 pub Block is Equal
 
 // A moment in an arena's life. It costs the arena nothing, so there's no need to release it.
-pub type Mark { bumped: bumper.Position, next_serial: Int, arena_id: u16 }
+pub type Mark { bumped: bumper.Position, next_serial: Stamp, arena_id: u16 }
 
 // The block has been freed, by itself or by a rewind, or it's from an arena with another id.
 pub data Gone {}
@@ -80,7 +80,7 @@ pub unique type Arena {
   // While there's a recycler the bumper is halted, so every recycled block is newer than every
   // bumped one.
   recycler: Recycler? = none,
-  next_serial: Int = 0,
+  next_serial: Stamp = 0,
   recycle_after: Threshold,
   change_count: Int = 0,
   history: List<ModeChange> = [],
@@ -177,7 +177,7 @@ pub fn Arena.free(edit self, block: Block) fails Gone {
   if edit @recycler is some(recycler) {
     match block.made_while {
       :bumping => recycler.add_hole(edit @memory, span)
-      :recycling => recycler.free(edit @memory, block.slot)
+      :recycling => recycler.free(edit @memory, block.slot, span)
     }
   } else if @bumper.freed.bytes >= @recycle_after {
     @start_recycling()

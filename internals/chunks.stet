@@ -1,7 +1,8 @@
 // An arena's memory, and the addresses that point into it.
 
 // Every block and every hole starts and ends on a multiple of this many bytes.
-pub const granule = 8
+pub const granule = 1 << granule_bits
+pub const granule_bits = 3
 
 // A 64-bit process has no more address space than this, which is 128 TiB.
 const max_chunk_size = 1 << 47

@@ -5,8 +5,8 @@ test "blocks come back newest first, without the one that was removed" {
   slots = List.filled_by(5, serial => placements.add(serial, span_for(serial)))
   removed = each(0..5)
   floor = each(0..6)
-  expect placements.remove(slots[removed]) == span_for(removed)
-  while placements.pop_from(floor) is some(span) { popped.push(span) }
+  placements.remove(slots[removed], 8)
+  while placements.has_any_from(floor) { popped.push(placements.pop()) }
 
   expected = [4, 3, 2, 1, 0].filter(serial => serial >= floor and serial != removed)
   expect popped == expected.map(span_for)
@@ -18,7 +18,39 @@ test "blocks come back newest first, without the one that was removed" {
 test "a slot is reused, and its old block isn't found there" {
   var placements = Placements.new()
   slot = placements.add(0, span_for(0))
-  _ = placements.remove(slot)
+  placements.remove(slot, 8)
   expect placements.add(1, span_for(0)) == slot
   expect not placements.has(slot, 0) and placements.bytes == 8
+}
+
+test "a span comes back whole, however large it is and wherever it lies" {
+  start = chunks.chunk_start(each(0, 63)) + each(0, 8, (1 << 47) - 8)
+  span = Span { start, end: start + each(8, 32_760, 32_768, 32_776, 1 << 47) }
+  var placements = Placements.new()
+  for serial, earlier in [Span { start: 0, end: 1 << 20 }, span_for(0)] {
+    _ = placements.add(serial, earlier)
+    expect placements.pop() == earlier
+  }
+
+  _ = placements.add(2, span)
+  expect placements.pop() == span and placements.bytes == 0
+}
+
+test "blocks stay in order of age as slots are vacated and reused" (picks: List<u8>) {
+  var placements = Placements.new(), live = List<(Slot, Span)>(), most_live = 0
+  for serial, pick in picks {
+    if pick % 4 == 0 and not live.is_empty() {
+      placements.remove(live.remove(Int(pick / 4) % live.size).0, 8)
+    } else if pick % 4 == 1 and live.pop() is some((_, span)) {
+      expect placements.pop() == span
+    } else {
+      span = Span { start: serial * 8, end: serial * 8 + 8 }
+      live.push((placements.add(serial, span), span))
+    }
+
+    most_live = max(most_live, live.size)
+  }
+
+  for (_, span) in reverse live { expect placements.pop() == span }
+  expect not placements.has_any_from(0) and placements.entries.size == most_live + 1
 }

@@ -2,7 +2,7 @@
 
 import ./chunks { Address, BlockSize, Chunks, Span }
 import ./holes { Holes }
-import ./placements { Placements, Slot }
+import ./placements { Placements, Serial, Slot }
 
 pub type Recycler { holes: Holes, placements: Placements }
 
@@ -14,7 +14,7 @@ pub fn Recycler.hole_bytes(self) -> Int { @holes.bytes() }
 
 pub fn Recycler.live_bytes(self) -> Int { @placements.bytes }
 
-pub fn Recycler.is_live(self, slot: Slot, serial: Int) -> Bool { @placements.has(slot, serial) }
+pub fn Recycler.is_live(self, slot: Slot, serial: Serial) -> Bool { @placements.has(slot, serial) }
 
 pub fn Recycler.add_hole(edit self, edit memory: Chunks, span: Span) {
   @holes.add(edit memory, span)
@@ -24,7 +24,7 @@ pub fn Recycler.place(
   edit self,
   edit memory: Chunks,
   size: BlockSize,
-  serial: Int,
+  serial: Serial,
 ) -> (Address, Slot) {
   tested claim before Chunks.open(_, needed) { Holes.carve(size: needed) returned none }
 
@@ -37,15 +37,18 @@ pub fn Recycler.place(
   (start, @placements.add(serial, Span { start, end: start + size }))
 }
 
-pub fn Recycler.free(edit self, edit memory: Chunks, slot: Slot) {
-  @holes.add(edit memory, @placements.remove(slot))
+pub fn Recycler.free(edit self, edit memory: Chunks, slot: Slot, span: Span) {
+  @placements.remove(slot, span.size())
+  @holes.add(edit memory, span)
 }
 
 // Frees the blocks that have this serial number or a later one.
-pub fn Recycler.rewind(edit self, edit memory: Chunks, serial: Int) {
+pub fn Recycler.rewind(edit self, edit memory: Chunks, serial: Serial) {
   // Blocks that were placed in a row usually lie in a row, and then they're freed as one.
-  var row = @placements.pop_from(serial) else return
-  while @placements.pop_from(serial) is some(span) {
+  if not @placements.has_any_from(serial) { return }
+  var row = @placements.pop()
+  while @placements.has_any_from(serial) {
+    span = @placements.pop()
     if span.end == row.start {
       row.start = span.start
     } else {
