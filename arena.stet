@@ -3,6 +3,7 @@
 
 pub module
 
+import hint
 import ./internals/bumper { Bumper }
 import ./internals/chunks { Address, Chunks, Span, footprint }
 import ./internals/recycler { Recycler }
@@ -213,6 +214,16 @@ pub fn Arena.mark(self) -> Mark {
 pub fn Arena.rewind(edit self, mark: Mark) {
   require mark.arena_id == @id
 
+  if edit @recycler is some(recycler) and mark.bumped == @bumper.position() {
+    recycler.rewind(edit @memory, mark.next_serial)
+  } else {
+    @rewind_bumped(mark)
+  }
+}
+
+// Rewinds to a mark that may be older than some of the bumped blocks.
+fn Arena.rewind_bumped(edit self, mark: Mark) {
+  hint.no_inline()
   if edit @recycler is some(recycler) {
     // Stopping at half the threshold keeps an arena that's near it from changing mode on every
     // trial. Only dropping bumped blocks can take the count that low, and then the mark is older
@@ -241,13 +252,15 @@ pub fn Arena.mode(self) -> Mode {
 }
 
 pub fn Arena.stats(self) -> Stats {
+  live_bytes = @bumper.live_bytes() + (@recycler?.live_bytes() else 0)
+  capacity = @memory.capacity()
   Stats {
     mode: @mode(),
     mode_changes: @change_count,
-    live_bytes: @bumper.live_bytes() + (@recycler?.live_bytes() else 0),
-    hole_bytes: @recycler?.hole_bytes() else @bumper.freed.bytes,
+    live_bytes,
+    hole_bytes: if @recycler is none { @bumper.freed.bytes } else { capacity - live_bytes },
     chunks: @memory.count(),
-    capacity: @memory.capacity(),
+    capacity,
   }
 }
 

@@ -231,13 +231,17 @@ test "the statistics show each change of mode" {
   expect arena.mode_changes().is_empty() and arena.stats() == stopped
 }
 
-// The model in tests/ sees an arena's layout through these two.
+// The model in tests/ sees an arena's layout through these three.
 pub fn chunk_and_offset(block: Block) -> (Int, Int) {
   (chunks.chunk_of(block.start), chunks.offset_of(block.start))
 }
 
 pub fn chunk_sizes(arena: Arena) -> List<Int> {
   List.filled_by(arena.memory.count(), chunk => arena.memory.span_of(chunk).size())
+}
+
+pub fn listed_bytes(arena: Arena) -> Int? {
+  arena.recycler.map(recycling => recycler.hole_bytes(recycling))
 }
 
 test "an arena refuses a block from one with another id" {

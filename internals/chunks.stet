@@ -18,6 +18,8 @@ pub type Address = Int where it >= 0
 // The bytes from start up to end, which are all in one chunk.
 pub data Span { start: Address, end: Address }
 
+pub const no_span = Span { start: 0, end: 0 }
+
 pub fn Span.size(self) -> Int { @end - @start }
 
 pub fn chunk_start(chunk: Int) -> Address { chunk << offset_bits }

@@ -3,22 +3,32 @@
 // A hole's first and last four bytes hold its id, which is how a freed block finds its neighbors.
 // Blocks have no headers, so the bytes next to one may be a caller's, and may look like an id. An
 // id is therefore only believed if that hole's own entry says that it touches the block.
+//
+// The hole that was carved last is *open*. Its list and its tags aren't updated until some other
+// hole is needed, so the next blocks can be bumped from it. If they're all given back, as when a
+// revision is discarded, the lists never change at all.
 
-import ./chunks { Address, BlockSize, Chunks, Span, offset_of }
-import ./size_lists { HoleId, SizeLists }
+import hint
+import ./chunks { Address, BlockSize, Chunks, Span, no_span, offset_of }
+import ./size_lists { HoleId, SizeLists, large_size, no_hole }
 
 const tag_size = 4
 
-pub type Holes { lists: SizeLists }
+pub type Holes {
+  lists: SizeLists,
+  open: HoleId = no_hole,
+  // Where the open hole's list says that it starts, and what's really left of it.
+  open_start: Address = 0,
+  rest: Span = no_span,
+}
 
 pub fn Holes.new() -> Holes { Holes { lists: SizeLists.new() } }
-
-pub fn Holes.bytes(self) -> Int { @lists.bytes }
 
 // Makes a hole of a span that has no live block, and isn't part of a hole already.
 pub fn Holes.add(edit self, edit memory: Chunks, span: Span) {
   if span.size() == 0 { return }
 
+  @close(edit memory)
   var merged = span
   edit chunk = memory.chunk_at(span.start)
   below = @ending_at(chunk, span.start)
@@ -34,23 +44,59 @@ pub fn Holes.add(edit self, edit memory: Chunks, span: Span) {
     @lists.add(merged)
   }
 
-  chunk.store_le32(offset_of(merged.start), id)
-  chunk.store_le32(offset_of(merged.end) - tag_size, id)
+  write_tags(edit chunk, merged, id)
+}
+
+// This does what `add` does for a span that isn't empty, and is quicker if it was carved last.
+pub inline fn Holes.give_back(edit self, edit memory: Chunks, span: Span) {
+  if span.end != @rest.start or span.start < @open_start {
+    @add(edit memory, span)
+  } else if span.start > @open_start {
+    @rest.start = span.start
+  } else {
+    write_tags(edit memory.chunk_at(span.start), Span { ..span, end: @rest.end }, @open)
+    @open = no_hole
+    @rest = no_span
+  }
 }
 
 // Takes this many bytes from the start of the smallest hole that has them.
-pub fn Holes.carve(edit self, edit memory: Chunks, size: BlockSize) -> Address? {
-  id = try @lists.best_fit(size)
-  hole = @lists.span(id)
-  rest = Span { start: hole.start + size, end: hole.end }
+pub inline fn Holes.carve(edit self, edit memory: Chunks, size: BlockSize) -> Address? {
+  // A large hole is only open if it's the smallest of them, so only a small one could fit better.
+  if size <= @rest.size() and not @lists.has_small_between(size, @rest.size()) {
+    start = @rest.start
+    @rest.start += size
+    return start
+  }
+
+  @close(edit memory)
+  @open = try @lists.best_fit(size)
+  hole = @lists.span(@open)
+  @open_start = hole.start
+  @rest = Span { start: hole.start + size, end: hole.end }
+  if size >= large_size { @close(edit memory) }
+  hole.start
+}
+
+inline fn Holes.close(edit self, edit memory: Chunks) {
+  if @open != no_hole { @list_rest(edit memory) }
+}
+
+fn Holes.list_rest(edit self, edit memory: Chunks) {
+  hint.no_inline()
+  id = replace(edit @open, no_hole)
+  rest = replace(edit @rest, no_span)
   if rest.size() == 0 {
     @lists.remove(id)
   } else {
     @lists.resize(id, rest)
-    memory.chunk_at(rest.start).store_le32(offset_of(rest.start), id)
+    write_tags(edit memory.chunk_at(rest.start), rest, id)
   }
+}
 
-  hole.start
+inline fn write_tags(edit chunk: [u8], hole: Span, id: HoleId) {
+  chunk.store_le32(offset_of(hole.start), id)
+  chunk.store_le32(offset_of(hole.end) - tag_size, id)
 }
 
 fn Holes.ending_at(self, chunk: [u8], address: Address) -> HoleId? {

@@ -1,5 +1,6 @@
 // Places blocks in holes, and makes holes of them again. All of the arena's free space is here.
 
+import hint
 import ./chunks { Address, BlockSize, Chunks, Span }
 import ./holes { Holes }
 import ./placements { Placements, Serial, Slot }
@@ -10,8 +11,6 @@ pub fn Recycler.new() -> Recycler {
   Recycler { holes: Holes.new(), placements: Placements.new() }
 }
 
-pub fn Recycler.hole_bytes(self) -> Int { @holes.bytes() }
-
 pub fn Recycler.live_bytes(self) -> Int { @placements.bytes }
 
 pub fn Recycler.is_live(self, slot: Slot, serial: Serial) -> Bool { @placements.has(slot, serial) }
@@ -20,7 +19,7 @@ pub fn Recycler.add_hole(edit self, edit memory: Chunks, span: Span) {
   @holes.add(edit memory, span)
 }
 
-pub fn Recycler.place(
+pub inline fn Recycler.place(
   edit self,
   edit memory: Chunks,
   size: BlockSize,
@@ -28,22 +27,25 @@ pub fn Recycler.place(
 ) -> (Address, Slot) {
   tested claim before Chunks.open(_, needed) { Holes.carve(size: needed) returned none }
 
-  start = @holes.carve(edit memory, size) else {
-    chunk = memory.open(size)
-    @holes.add(edit memory, Span { start: chunk.start + size, end: chunk.end })
-    chunk.start
-  }
-
+  start = @holes.carve(edit memory, size) else @take_chunk(edit memory, size)
   (start, @placements.add(serial, Span { start, end: start + size }))
 }
 
-pub fn Recycler.free(edit self, edit memory: Chunks, slot: Slot, span: Span) {
+// Takes this many bytes from the start of a new chunk.
+fn Recycler.take_chunk(edit self, edit memory: Chunks, size: BlockSize) -> Address {
+  hint.no_inline()
+  chunk = memory.open(size)
+  @holes.add(edit memory, Span { start: chunk.start + size, end: chunk.end })
+  chunk.start
+}
+
+pub inline fn Recycler.free(edit self, edit memory: Chunks, slot: Slot, span: Span) {
   @placements.remove(slot, span.size())
   @holes.add(edit memory, span)
 }
 
 // Frees the blocks that have this serial number or a later one.
-pub fn Recycler.rewind(edit self, edit memory: Chunks, serial: Serial) {
+pub inline fn Recycler.rewind(edit self, edit memory: Chunks, serial: Serial) {
   // Blocks that were placed in a row usually lie in a row, and then they're freed as one.
   if not @placements.has_any_from(serial) { return }
   var row = @placements.pop()
@@ -52,9 +54,9 @@ pub fn Recycler.rewind(edit self, edit memory: Chunks, serial: Serial) {
     if span.end == row.start {
       row.start = span.start
     } else {
-      @holes.add(edit memory, replace(edit row, span))
+      @holes.give_back(edit memory, replace(edit row, span))
     }
   }
 
-  @holes.add(edit memory, row)
+  @holes.give_back(edit memory, row)
 }

@@ -4,20 +4,19 @@
 // A list never mixes sizes, as it would then have to be walked to be sure that nothing fits.
 // Larger holes are few, and are kept in a sorted set.
 
+import hint
 import sorted { SortedSet }
-import ./chunks { BlockSize, Span, granule }
+import ./chunks { BlockSize, Span, granule, no_span }
 
 const list_count = 64 * 64
-const large_size = list_count * granule
+pub const large_size = list_count * granule
 
 type ListIndex = Int where 0 <= it < list_count
 
 pub type HoleId = u32
 
 // This ends a list. It has an entry, which spares the tests for it when links are written.
-const no_hole: HoleId = 0
-
-const no_span = Span { start: 0, end: 0 }
+pub const no_hole: HoleId = 0
 
 // An entry that's not in use has an empty span, and its `next` is the next such entry.
 type Hole { span: Span = no_span, previous: HoleId = no_hole, next: HoleId = no_hole }
@@ -35,7 +34,7 @@ fn Occupied.remove(edit self, list: ListIndex) {
   if @words[list / 64] == 0 { @summary &= ~(u64(1) << (list / 64)) }
 }
 
-fn Occupied.first_from(self, list: ListIndex) -> ListIndex? {
+inline fn Occupied.first_from(self, list: ListIndex) -> ListIndex? {
   near = @words[list / 64] >> (list % 64)
   if near != 0 { return list + near.trailing_zeros() }
 
@@ -53,7 +52,6 @@ pub type SizeLists {
   large: SortedSet<(Int, HoleId)>,
   // The large hole that changed last is kept out of the set, since it's likely to change again.
   recent_large: HoleId = no_hole,
-  pub readonly bytes: Int = 0,
 }
 
 pub fn SizeLists.new() -> SizeLists {
@@ -64,13 +62,25 @@ pub fn SizeLists.new() -> SizeLists {
 pub fn SizeLists.span(self, id: HoleId) -> Span { @holes.get(id)?.span else no_span }
 
 // Returns the smallest hole of at least this size.
-pub fn SizeLists.best_fit(self, size: BlockSize) -> HoleId? {
+pub inline fn SizeLists.best_fit(self, size: BlockSize) -> HoleId? {
   require size > 0 and size % granule == 0
 
   if size < large_size and @occupied.first_from(size / granule) is some(list) {
     return @heads[list]
   }
 
+  @best_large_fit(size)
+}
+
+// Whether one of the lists has a hole of at least this size, and less than the limit.
+pub inline fn SizeLists.has_small_between(self, size: BlockSize, limit: Int) -> Bool {
+  size < large_size
+    and @occupied.first_from(size / granule) is some(list)
+    and list * granule < limit
+}
+
+fn SizeLists.best_large_fit(self, size: BlockSize) -> HoleId? {
+  hint.no_inline()
   recent_size = @holes[@recent_large].span.size()
   if @best_in_set(size) is some((set_size, id)) and not size <= recent_size <= set_size {
     return id
@@ -110,7 +120,6 @@ pub fn SizeLists.resize(edit self, id: HoleId, span: Span) {
 }
 
 fn SizeLists.link(edit self, id: HoleId, span: Span) {
-  @bytes += span.size()
   if span.size() >= large_size {
     if @recent_large != no_hole { _ = @large.add((@span(@recent_large).size(), @recent_large)) }
     @recent_large = id
@@ -127,7 +136,6 @@ fn SizeLists.link(edit self, id: HoleId, span: Span) {
 
 fn SizeLists.unlink(edit self, id: HoleId) {
   Hole { span, previous, next } = @holes[id]
-  @bytes -= span.size()
   if span.size() >= large_size {
     if id == @recent_large { @recent_large = no_hole } else { _ = @large.remove((span.size(), id)) }
     return

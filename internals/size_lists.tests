@@ -17,6 +17,8 @@ const edge_sizes: List<Int> = [
   1 << 40,
 ]
 
+pub fn total_size(lists: SizeLists) -> Int { lists.holes.sum(hole => hole.span.size()) }
+
 fn span_of_size(size: Int) -> Span { Span { start: 64, end: 64 + size } }
 
 test "a lone hole is found exactly when it fits" {
@@ -50,7 +52,7 @@ test "the best fit is the one that a search of every hole finds" (seed: u32) {
     wanted = edge_sizes[rng.below(edge_sizes.size)]
     smallest = sizes.values().filter(other => other >= wanted).min()
     expect lists.best_fit(wanted).map(id => lists.span(id).size()) == smallest
-    expect lists.bytes == sizes.values().sum()
+    expect total_size(lists) == sizes.values().sum()
 
     // Entries are reused.
     most_holes = max(most_holes, sizes.size)

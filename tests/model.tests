@@ -1,7 +1,9 @@
 // Runs an arena beside a plain version, which is a list of every block that was ever allocated.
 // The plain version finds holes by looking at the gaps between the live blocks.
 
-import arena { Arena, Block, Gone, Mark, Mode, Options, chunk_and_offset, chunk_sizes }
+import arena {
+  Arena, Block, Gone, Mark, Mode, Options, chunk_and_offset, chunk_sizes, listed_bytes,
+}
 import random
 
 data Record {
@@ -168,6 +170,7 @@ fn Pair.compare(self) {
   expect stats.mode == @mode and stats.mode_changes == @changes.size
   expect stats.live_bytes == live_bytes and stats.capacity == live_bytes + gap_bytes
   expect stats.hole_bytes == if @mode is :recycling { gap_bytes } else { @freed_bytes() }
+  expect listed_bytes(@real) == if @mode is :recycling { some(gap_bytes) } else { none }
   expect @real.mode_changes().map(change => (change.after.mode, change.freed_bytes)) == @changes
 }
 
