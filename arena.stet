@@ -6,6 +6,7 @@ pub module
 import hint
 import ./internals/bumper { Bumper }
 import ./internals/chunks { Address, Chunks, Span, footprint }
+import ./internals/copying { copy_bytes }
 import ./internals/recycler { Recycler }
 
 // A number of bytes from 0 to 2^47, which is all the address space that a process has.
@@ -146,7 +147,7 @@ fn Arena.allocate_elsewhere(edit self, size: BlockSize) -> Block {
 // Allocates a block that holds a copy of these bytes.
 pub fn Arena.store(edit self, contents: [u8]) -> Block {
   block = @allocate(contents.size)
-  @memory.bytes(block.start, block.size).copy_from(contents)
+  copy_bytes(edit @memory.bytes(block.start, block.size), contents)
   block
 }
 
