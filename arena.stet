@@ -4,7 +4,7 @@
 pub module
 
 import hint
-import ./internals/bumper { Bumper }
+import ./internals/bumper { Bumper, Stamp }
 import ./internals/chunks { Address, Chunks, Span, footprint }
 import ./internals/copying { copy_bytes }
 import ./internals/recycler { Recycler }
@@ -27,8 +27,11 @@ pub data Options {
 
 pub type Mode = bumping | recycling
 
-// It's never negative, so it can't match a vacant slot's.
-type Stamp = Int where it >= 0
+// The arena that made a block and the mode that it was in, as one number so that one test covers
+// both.
+type Issuer = u32
+
+fn issuer(arena_id: u16, mode: Mode) -> Issuer { u32(arena_id) + (u32(Int(mode)) << 16) }
 
 // Refers to some bytes in an arena. It can be copied and kept freely, and once the block has been
 // freed it refers to nothing, even after its space has been reused.
@@ -39,8 +42,7 @@ pub type Block {
   // slot.
   stamp: Stamp,
   slot: u32,
-  made_while: Mode,
-  arena_id: u16,
+  issuer: Issuer,
 }
 
 pub Block is Equal
@@ -122,22 +124,16 @@ pub inline fn Arena.allocate(edit self, size: BlockSize) -> Block {
 
 inline fn Arena.bump(edit self, size: BlockSize) -> Block {
   start = @bumper.advance(footprint(size))
-  Block {
-    start,
-    size,
-    stamp: @bumper.stamp,
-    slot: u32(@bumper.run()),
-    made_while: :bumping,
-    arena_id: @id,
-  }
+  Block { start, size, stamp: @bumper.stamp, slot: @bumper.run, issuer: issuer(@id, :bumping) }
 }
 
 fn Arena.allocate_elsewhere(edit self, size: BlockSize) -> Block {
+  hint.no_inline()
   if edit @recycler is some(recycler) {
     serial = @next_serial
     @next_serial += 1
     (start, slot) = recycler.place(edit @memory, footprint(size), serial)
-    return Block { start, size, stamp: serial, slot, made_while: :recycling, arena_id: @id }
+    return Block { start, size, stamp: serial, slot, issuer: issuer(@id, :recycling) }
   }
 
   @bumper.enter(@memory.open(footprint(size)))
@@ -145,23 +141,25 @@ fn Arena.allocate_elsewhere(edit self, size: BlockSize) -> Block {
 }
 
 // Allocates a block that holds a copy of these bytes.
-pub fn Arena.store(edit self, contents: [u8]) -> Block {
+pub inline fn Arena.store(edit self, contents: [u8]) -> Block {
   block = @allocate(contents.size)
   copy_bytes(edit @memory.bytes(block.start, block.size), contents)
   block
 }
 
 // Whether the block is still live.
-pub fn Arena.has(self, block: Block) -> Bool {
-  if block.arena_id != @id { return false }
-  match block.made_while {
-    :bumping => @bumper.is_live(block.slot, block.stamp, block.start)
-    :recycling => @recycler is some(recycler) and recycler.is_live(block.slot, block.stamp)
+pub inline fn Arena.has(self, block: Block) -> Bool {
+  if block.issuer == issuer(@id, :bumping) {
+    return @bumper.is_live(block.slot, block.stamp, block.start)
   }
+
+  block.issuer == issuer(@id, :recycling)
+    and @recycler is some(recycler)
+    and recycler.is_live(block.slot, block.stamp)
 }
 
 // Returns the block's own bytes, which can be changed in place.
-pub fn Arena.bytes(self, block: Block) -> edit [u8] fails Gone {
+pub inline fn Arena.bytes(self, block: Block) -> edit [u8] fails Gone {
   if not @has(block) { fail Gone {} }
   @memory.bytes(block.start, block.size)
 }
@@ -175,11 +173,13 @@ pub fn Arena.free(edit self, block: Block) fails Gone {
   if not @has(block) { fail Gone {} }
 
   span = Span { start: block.start, end: block.start + footprint(block.size) }
-  if block.made_while is :bumping { @bumper.free(span, @memory.chunk_at(span.start).size) }
+  was_bumped = block.issuer == issuer(@id, :bumping)
+  if was_bumped { @bumper.free(span, @memory.chunk_at(span.start).size) }
   if edit @recycler is some(recycler) {
-    match block.made_while {
-      :bumping => recycler.add_hole(edit @memory, span)
-      :recycling => recycler.free(edit @memory, block.slot, span)
+    if was_bumped {
+      recycler.add_hole(edit @memory, span)
+    } else {
+      recycler.free(edit @memory, block.slot, span)
     }
   } else if @bumper.freed.bytes >= @recycle_after {
     @start_recycling()

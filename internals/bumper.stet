@@ -7,6 +7,9 @@
 import ./chunks { Address, BlockSize, Span, chunk_of, chunk_start, offset_of }
 import ./freed_blocks { FreedBlocks }
 
+// It's never negative, so it can't match a vacant slot's.
+pub type Stamp = Int where it >= 0
+
 // A point that the cursor reached in the run with this stamp. Later ones compare as greater.
 pub type Position { stamp: Int, cursor: Address }
 
@@ -18,7 +21,9 @@ pub type Bumper {
   pub readonly cursor: Address,
   limit: Address,
   // The current run's stamp, which no other run ever has.
-  pub readonly stamp: Int = 0,
+  pub readonly stamp: Stamp = 0,
+  // The index that the current run will have among the earlier ones.
+  pub readonly run: u32 = 0,
   // The end of each earlier run, oldest first. None is empty, so rewinding doesn't pile them up.
   runs: List<Position> = [],
   // Where the cursor stopped in each chunk before its own.
@@ -50,12 +55,9 @@ pub fn Bumper.enter(edit self, space: Span) {
 // Leaves the cursor with no room, until `enter` gives it some.
 pub fn Bumper.halt(edit self) { @limit = @cursor }
 
-// The index that the current run will have among the earlier ones.
-pub fn Bumper.run(self) -> Size { @runs.size }
-
 pub fn Bumper.position(self) -> Position { Position { stamp: @stamp, cursor: @cursor } }
 
-pub fn Bumper.is_live(self, run: Int, stamp: Int, start: Address) -> Bool {
+pub inline fn Bumper.is_live(self, run: Int, stamp: Int, start: Address) -> Bool {
   if @freed.has(start) { return false }
   stamp == @stamp or (@runs.get(run) is some(end) and end.stamp == stamp and start < end.cursor)
 }
@@ -99,6 +101,7 @@ pub fn Bumper.rewind(edit self, target: Position) {
   @runs.truncate(run)
   if end.cursor > (@runs.last() else origin).cursor { @runs.push(end) }
   @stamp += 1
+  @run = u32.of(@runs.size) else out_of_memory()
   @freed.drop_from(end.cursor)
   @stops.truncate(chunk_of(end.cursor))
   @cursor = end.cursor
