@@ -31,19 +31,21 @@ pub fn Holes.add(edit self, edit memory: Chunks, span: Span) {
   @close(edit memory)
   var merged = span
   edit chunk = memory.chunk_at(span.start)
-  below = @ending_at(chunk, span.start)
-  above = @starting_at(chunk, span.end)
-  if below is some(id) { merged.start = @lists.span(id).start }
-  if above is some(id) { merged.end = @lists.span(id).end }
-  if below is some(id) and above is not none { @lists.remove(id) }
+  below = @id_at(chunk, offset_of(span.start) - tag_size)
+  above = @id_at(chunk, offset_of(span.end))
 
-  id = if (above else below) is some(neighbor) {
-    @lists.resize(neighbor, merged)
-    neighbor
-  } else {
-    @lists.add(merged)
+  // An entry that isn't in use has an empty span at address 0.
+  if @lists.span(below).end == span.start and span.start > 0 {
+    merged.start = @lists.span(below).start
+    @lists.remove(below)
   }
 
+  if @lists.span(above).start == span.end {
+    merged.end = @lists.span(above).end
+    @lists.remove(above)
+  }
+
+  id = @lists.add(merged)
   write_tags(edit chunk, merged, id)
 }
 
@@ -99,12 +101,7 @@ inline fn write_tags(edit chunk: [u8], hole: Span, id: HoleId) {
   chunk.store_le32(offset_of(hole.end) - tag_size, id)
 }
 
-fn Holes.ending_at(self, chunk: [u8], address: Address) -> HoleId? {
-  id = try chunk.le32(offset_of(address) - tag_size)
-  if @lists.span(id).end == address { id } else { none }
-}
-
-fn Holes.starting_at(self, chunk: [u8], address: Address) -> HoleId? {
-  id = try chunk.le32(offset_of(address))
-  if @lists.span(id).start == address { id } else { none }
+// The id that these four bytes would be, if they were a tag.
+inline fn Holes.id_at(self, chunk: [u8], offset: Int) -> HoleId {
+  @lists.id_from(chunk.le32(offset) else no_hole)
 }

@@ -6,7 +6,7 @@
 
 import hint
 import sorted { SortedSet }
-import ./chunks { BlockSize, Span, granule, no_span }
+import ./chunks { BlockSize, Span, granule, granule_bits, no_span }
 
 const list_count = 64 * 64
 pub const large_size = list_count * granule
@@ -24,14 +24,16 @@ type Hole { span: Span = no_span, previous: HoleId = no_hole, next: HoleId = no_
 // The set of lists that have holes. A bit of the summary is set if that word isn't zero.
 type Occupied { words: [u64; 64] = [0; 64], summary: u64 = 0 }
 
-fn Occupied.add(edit self, list: ListIndex) {
+inline fn Occupied.add(edit self, list: ListIndex) {
   @words[list / 64] |= u64(1) << (list % 64)
   @summary |= u64(1) << (list / 64)
 }
 
-fn Occupied.remove(edit self, list: ListIndex) {
-  @words[list / 64] &= ~(u64(1) << (list % 64))
-  if @words[list / 64] == 0 { @summary &= ~(u64(1) << (list / 64)) }
+// Whether a list has run out is hard to predict, so this doesn't branch on it.
+inline fn Occupied.remove_if(edit self, list: ListIndex, is_empty: Bool) {
+  word = @words[list / 64] & ~(u64(Int(is_empty)) << (list % 64))
+  @words[list / 64] = word
+  @summary &= ~(u64(Int(word == 0)) << (list / 64))
 }
 
 inline fn Occupied.first_from(self, list: ListIndex) -> ListIndex? {
@@ -47,7 +49,7 @@ inline fn Occupied.first_from(self, list: ListIndex) -> ListIndex? {
 pub type SizeLists {
   holes: List<Hole>,
   vacant: HoleId = no_hole,
-  heads: List<HoleId>,
+  heads: Box<[HoleId; list_count]>,
   occupied: Occupied = Occupied {},
   large: SortedSet<(Int, HoleId)>,
   // The large hole that changed last is kept out of the set, since it's likely to change again.
@@ -55,11 +57,16 @@ pub type SizeLists {
 }
 
 pub fn SizeLists.new() -> SizeLists {
-  SizeLists { holes: [Hole {}], heads: List.filled(list_count, no_hole), large: SortedSet.new() }
+  SizeLists { holes: [Hole {}], heads: Box.of([no_hole; list_count]), large: SortedSet.new() }
 }
 
-// Any number may be passed, and the span is empty if it isn't a hole's.
-pub fn SizeLists.span(self, id: HoleId) -> Span { @holes.get(id)?.span else no_span }
+// The span is empty if the id isn't in use.
+pub inline fn SizeLists.span(self, id: HoleId) -> Span { @holes[id].span }
+
+// Returns the number if it's the id of an entry, and otherwise `no_hole`.
+pub inline fn SizeLists.id_from(self, number: u32) -> HoleId {
+  if number < @holes.size { number } else { no_hole }
+}
 
 // Returns the smallest hole of at least this size.
 pub inline fn SizeLists.best_fit(self, size: BlockSize) -> HoleId? {
@@ -96,11 +103,8 @@ fn SizeLists.best_in_set(self, size: Int) -> (Int, HoleId)? {
   none
 }
 
-pub fn SizeLists.add(edit self, span: Span) -> HoleId {
-  if @vacant == no_hole {
-    @vacant = HoleId.of(@holes.size) else out_of_memory()
-    @holes.push(Hole {})
-  }
+pub inline fn SizeLists.add(edit self, span: Span) -> HoleId {
+  if @vacant == no_hole { @add_vacancy() }
 
   id = @vacant
   @vacant = @holes[id].next
@@ -108,46 +112,52 @@ pub fn SizeLists.add(edit self, span: Span) -> HoleId {
   id
 }
 
-pub fn SizeLists.remove(edit self, id: HoleId) {
+fn SizeLists.add_vacancy(edit self) {
+  hint.no_inline()
+  @vacant = HoleId.of(@holes.size) else out_of_memory()
+  @holes.push(Hole {})
+}
+
+pub inline fn SizeLists.remove(edit self, id: HoleId) {
   @unlink(id)
   @holes[id] = Hole { next: @vacant }
   @vacant = id
 }
 
-pub fn SizeLists.resize(edit self, id: HoleId, span: Span) {
+pub inline fn SizeLists.resize(edit self, id: HoleId, span: Span) {
   @unlink(id)
   @link(id, span)
 }
 
-fn SizeLists.link(edit self, id: HoleId, span: Span) {
-  if span.size() >= large_size {
-    if @recent_large != no_hole { _ = @large.add((@span(@recent_large).size(), @recent_large)) }
-    @recent_large = id
-    @holes[id].span = span
-    return
-  }
-
-  list = span.size() / granule
+inline fn SizeLists.link(edit self, id: HoleId, span: Span) {
+  list = ListIndex.of(span.size() >> granule_bits) else return @link_large(id, span)
   next = replace(edit @heads[list], id)
   @holes[id] = Hole { span, next }
   @holes[next].previous = id
   @occupied.add(list)
 }
 
-fn SizeLists.unlink(edit self, id: HoleId) {
+fn SizeLists.link_large(edit self, id: HoleId, span: Span) {
+  hint.no_inline()
+  if @recent_large != no_hole { _ = @large.add((@span(@recent_large).size(), @recent_large)) }
+  @recent_large = id
+  @holes[id].span = span
+}
+
+inline fn SizeLists.unlink(edit self, id: HoleId) {
   Hole { span, previous, next } = @holes[id]
-  if span.size() >= large_size {
-    if id == @recent_large { @recent_large = no_hole } else { _ = @large.remove((span.size(), id)) }
-    return
-  }
+  list = ListIndex.of(span.size() >> granule_bits) else return @unlink_large(id, span.size())
 
+  // Every link is written, even to `no_hole`, which is quicker than guessing which are needed.
   @holes[next].previous = previous
-  if previous != no_hole {
-    @holes[previous].next = next
-    return
-  }
+  @holes[previous].next = next
+  old_head = @heads[list]
+  head = if previous == no_hole { next } else { old_head }
+  @heads[list] = head
+  @occupied.remove_if(list, head == no_hole)
+}
 
-  list = span.size() / granule
-  @heads[list] = next
-  if next == no_hole { @occupied.remove(list) }
+fn SizeLists.unlink_large(edit self, id: HoleId, size: Int) {
+  hint.no_inline()
+  if id == @recent_large { @recent_large = no_hole } else { _ = @large.remove((size, id)) }
 }
