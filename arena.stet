@@ -127,8 +127,7 @@ inline fn Arena.bump(edit self, size: BlockSize) -> Block {
   Block { start, size, stamp: @bumper.stamp, slot: @bumper.run, issuer: issuer(@id, :bumping) }
 }
 
-fn Arena.allocate_elsewhere(edit self, size: BlockSize) -> Block {
-  hint.no_inline()
+inline fn Arena.allocate_elsewhere(edit self, size: BlockSize) -> Block {
   if edit @recycler is some(recycler) {
     serial = @next_serial
     @next_serial += 1
@@ -136,8 +135,13 @@ fn Arena.allocate_elsewhere(edit self, size: BlockSize) -> Block {
     return Block { start, size, stamp: serial, slot, issuer: issuer(@id, :recycling) }
   }
 
-  @bumper.enter(@memory.open(footprint(size)))
+  @enter_chunk(footprint(size))
   @bump(size)
+}
+
+fn Arena.enter_chunk(edit self, size: BlockSize) {
+  hint.no_inline()
+  @bumper.enter(@memory.open(size))
 }
 
 // Allocates a block that holds a copy of these bytes.
@@ -212,7 +216,7 @@ pub fn Arena.mark(self) -> Mark {
 
 // Frees exactly the blocks that were allocated after the mark was made. A mark can be used any
 // number of times, even after a rewind to an older one.
-pub fn Arena.rewind(edit self, mark: Mark) {
+pub inline fn Arena.rewind(edit self, mark: Mark) {
   require mark.arena_id == @id
 
   if edit @recycler is some(recycler) and mark.bumped == @bumper.position() {

@@ -76,7 +76,12 @@ pub fn FreedBlocks.new() -> FreedBlocks { FreedBlocks {} }
 
 // The address has to be the start of a bumped block.
 pub inline fn FreedBlocks.has(self, start: Address) -> Bool {
-  start < @top and @edges[chunk_of(start)].has(bit_of(start))
+  if start < @top {
+    hint.cold_path()
+    return @edges[chunk_of(start)].has(bit_of(start))
+  }
+
+  false
 }
 
 pub inline fn FreedBlocks.add(edit self, span: Span, chunk_size: Size) {

@@ -25,9 +25,9 @@ const size_mask = (1 << size_bits) - 1
 
 // A list leaves its old copies in the runtime's heap as it doubles, until it has about 6 MB and
 // gets a mapping of its own. The entries skip those sizes, and pages that aren't written cost
-// nothing.
+// nothing. They skip a few more, since a mapping loses its huge pages when it's moved.
 const reserve_at = 1 << 15
-const reserved_entries = 1 << 18
+const reserved_entries = 1 << 20
 
 // A vacant entry has no serial number, and its `older` means nothing.
 type Entry { serial: Int = no_serial, packed: Int = 0, older: Slot = anchor, newer: Slot = anchor }
