@@ -6,7 +6,7 @@ fn FreedBlocks.list_from(self, floor: Address) -> List<Span> {
   spans
 }
 
-// These reach across a word of the bitmap, and across a word of its summary.
+// These reach across a word of the first level of bits, and across one of the second.
 const block_sizes: List<Int> = [8, 8, 16, 248, 256, 264, 16_376, 16_384, 40_000]
 
 test "the freed blocks are those of a plain list, wherever the floor is" (seed: u32) {

@@ -1,0 +1,35 @@
+import random
+
+// These lie on both sides of the edge of a word, at each of four levels.
+const edges: List<Int> = [0, 1, 62, 63, 64, 65, 4095, 4096, 4097, 262_143, 262_144, 300_000]
+
+test "a tree has the members of a plain list, in order" (seed: u32) {
+  var rng = random.new(seed), plain = List<Int>()
+  size = edges[rng.below(edges.size)] + 1
+  numbers = edges.filter(number => number < size)
+  var tree = BitTree.new(size)
+  for _ in 0..30 {
+    if rng.chance(0.7) {
+      number = numbers[rng.below(numbers.size)]
+      tree.add(number)
+      plain.push_unique(number)
+      plain.sort()
+    } else {
+      floor = edges[rng.below(edges.size)]
+      var drained = List<Int>()
+      tree.drain_from(floor, member => drained.push(member))
+      expect drained == plain.filter(member => member >= floor)
+      plain.retain(member => member < floor)
+    }
+
+    for floor in edges {
+      var visited = List<Int>()
+      tree.each_from(floor, member => visited.push(member))
+      expect visited == plain.filter(member => member >= floor)
+      expect tree.has(floor) == plain.has(floor)
+    }
+  }
+
+  tree.drain_from(0, _ => {})
+  expect tree.summaries.all(summary => summary.all(word => word == 0))
+}
