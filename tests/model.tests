@@ -223,3 +223,42 @@ test "a long run agrees with the plain version" (seed: u32, has_large_blocks: Bo
     Pair.new(Options { first_chunk_size: rng.below(500), recycle_after: 1 + rng.below(800) })
   for _ in 0..400 { pair.step(random_step(edit rng, has_large_blocks)) }
 }
+
+fn Pair.build_route(edit self, edit rng: random.Rng) {
+  largest = if rng.chance(0.05) { 4096 } else { 120 }
+  @step(:allocate_large(u16(rng.between(8, largest))))
+}
+
+fn Pair.run_trial(edit self, edit rng: random.Rng, frees_half: Bool) {
+  group_count = 4
+  @step(:mark)
+  for _ in 0..group_count {
+    @step(:mark)
+    for _ in 0..5 {
+      @build_route(edit rng)
+      if frees_half and rng.chance(0.5) { @step(:free_live(u8(rng.below(256)))) }
+    }
+
+    if rng.chance(0.5) { @step(:rewind(0)) }
+  }
+
+  @step(:rewind(u8(group_count)))
+}
+
+// This is bench/day.stet in miniature.
+test "a planner's day agrees with the plain version" (seed: u32, has_large_hole: Bool) {
+  var rng = random.new(seed)
+  var pair = Pair.new(Options {
+    first_chunk_size: if has_large_hole { 40_000 } else { 512 },
+    recycle_after: 256,
+  })
+
+  for frees_half in [false, false, true, true] { pair.run_trial(edit rng, frees_half) }
+  for _ in 0..30 { pair.build_route(edit rng) }
+  for revision in 1..=120 {
+    pair.step(:mark)
+    pair.build_route(edit rng)
+    pair.step(if rng.chance(0.75) { :rewind(0) } else { :free_live(u8(rng.between(1, 29))) })
+    if revision % 40 == 0 { pair.run_trial(edit rng, frees_half: false) }
+  }
+}
