@@ -115,8 +115,8 @@ pub fn Arena.new(options: Options = Options {}) -> Arena {
 
 // Returns a block of this size. It isn't cleared, so it holds whatever was last in its space.
 pub inline fn Arena.allocate(edit self, size: BlockSize) -> Block {
-  tested claim result.size == size
-  tested claim @mode() == (old self).mode()
+  claim result.size == size
+  claim @mode() == (old self).mode()
 
   // A halted bumper has no room, so this one test covers the mode too.
   if @bumper.has_room(footprint(size)) { @bump(size) } else { @allocate_elsewhere(size) }
@@ -170,9 +170,9 @@ pub inline fn Arena.bytes(self, block: Block) -> edit [u8] fails Gone {
 
 // Frees one block. If it's already gone, this fails and changes nothing.
 pub fn Arena.free(edit self, block: Block) fails Gone {
-  tested claim fails == not (old self).has(block)
-  tested claim if fails { identical(self, old self) }
-  tested claim not @has(block)
+  claim fails == not (old self).has(block)
+  claim if fails { identical(self, old self) }
+  claim not @has(block)
 
   if not @has(block) { fail Gone {} }
 

@@ -23,9 +23,8 @@ const no_serial = -1
 const size_bits = 12
 const size_mask = (1 << size_bits) - 1
 
-// A list leaves its old copies in the runtime's heap as it doubles, until it has about 6 MB and
-// gets a mapping of its own. The entries skip those sizes, and pages that aren't written cost
-// nothing. They skip a few more, since a mapping loses its huge pages when it's moved.
+// Once there are many entries, room for a lot more is reserved, which costs nothing until it's
+// written. Doubling would leave about 6 MB of old copies in the heap, and then lose huge pages.
 const reserve_at = 1 << 15
 const reserved_entries = 1 << 20
 

@@ -25,7 +25,7 @@ pub inline fn Recycler.place(
   size: BlockSize,
   serial: Serial,
 ) -> (Address, Slot) {
-  tested claim before Chunks.open(_, needed) { Holes.carve(size: needed) returned none }
+  claim before Chunks.open(_, needed) { Holes.carve(size: needed) returned none }
 
   start = @holes.carve(edit memory, size) else @take_chunk(edit memory, size)
   (start, @placements.add(serial, Span { start, end: start + size }))
@@ -46,8 +46,9 @@ pub inline fn Recycler.free(edit self, edit memory: Chunks, slot: Slot, span: Sp
 
 // Frees the blocks that have this serial number or a later one.
 pub inline fn Recycler.rewind(edit self, edit memory: Chunks, serial: Serial) {
-  // Blocks that were placed in a row usually lie in a row, and then they're freed as one.
   if not @placements.has_any_from(serial) { return }
+
+  // Blocks that were placed in a row usually lie in a row, and then they're freed as one.
   var row = @placements.pop()
   while @placements.has_any_from(serial) {
     span = @placements.pop()
