@@ -92,9 +92,22 @@ fn one_growing_route() {
   check(routes.stats().capacity <= 8 * route.size, "memory stays in proportion to the route")
 }
 
+// The block is never written, so it takes address space and next to no memory.
+fn one_huge_route_freed_again_and_again() {
+  size = 1 << 30
+  var routes = Arena.new()
+  for _ in 0..500_000 {
+    routes.free(routes.allocate(size))
+    check(routes.mode() == :recycling, "a huge free starts the recycling")
+    routes.reset()
+    check(routes.take_mode_changes().map(change => change.freed_bytes) == [size, 0], "it all goes")
+  }
+}
+
 fn main() {
   long_revision()
   many_holes_that_nearly_fit()
   deeply_nested_marks()
   one_growing_route()
+  one_huge_route_freed_again_and_again()
 }
