@@ -253,6 +253,17 @@ test "an arena refuses a block from one with another id" {
   expect north.bytes(ours) == "Elm Road".bytes
 }
 
+test "an arena refuses a block from one with another id, whichever mode each is in" {
+  var arenas = [u16(0), 65_535].map(id => Arena.new(Options { id, recycle_after: 8 }))
+  for edit arena in arenas {
+    if each(false, true) { arena.free(arena.allocate(8)) }
+  }
+
+  blocks = [arenas[0].allocate(8), arenas[1].allocate(8)]
+  expect arenas[0].has(blocks[0]) and arenas[1].has(blocks[1])
+  expect not arenas[0].has(blocks[1]) and not arenas[1].has(blocks[0])
+}
+
 test "rewinding to a mark from an arena with another id panics" {
   sim.allow_panics(1)
   mark = Arena.new(Options { id: 2 }).mark()
