@@ -19,5 +19,6 @@
 - A new chunk is as large as all the others together, or as the block that needs it if that's larger. If the system can't supply it, the program stops as out of memory.
 - A block takes up its size rounded up to a multiple of 8 bytes, and an empty one takes 8. The threshold and the statistics count those bytes.
 - While recycling, the unused ends of chunks and the spare chunks are holes too. A hole never spans two chunks.
+- If several holes of the same size fit best, a block may go into any of them. The choice can affect when the next chunk is needed, so `chunks` and `capacity` may differ between versions.
 - A rewind only frees. It doesn't revive an older block that was freed after the mark, or undo a write to one.
 - A mark that has been rewound past still stands for its moment, so rewinding to it frees whatever has been allocated since.

@@ -42,16 +42,27 @@ demo/main.stet is a small school bus planner. Build and run it with `stet build 
 An arena starts recycling when it holds `recycle_after` bytes of individually freed blocks. From then on it merges holes that touch, and puts each block in the smallest hole that fits. It goes back to bumping when it's rewound to a mark from before the recycling, if that leaves less than half of `recycle_after` freed.
 
 ## Speed
-Bumping keeps no record of a block, and a rewind drops any number of untouched blocks at once. These are nanoseconds per block on one machine, from bench/main.stet, for routes of 8 to 120 bytes. Each includes writing to the block, keeping its handle and freeing it.
+Bumping keeps no record of a block, and a rewind drops any number of untouched blocks at once. These are nanoseconds per block on one busy machine, from bench/main.stet, for routes of 8 to 120 bytes. Each includes writing to the block, keeping its handle and freeing it.
 
 | Workload | Arena | A `List<u8>` for each route | A bare cursor, with no checks |
 |-|-:|-:|-:|
-| Trials of 5,000 routes, while bumping | 3.5 | 6.4 | 1.3 |
-| The same, while recycling | 20 | 6.4 | |
-| Revising one of 5,000 routes at random | 40 | 30 | |
-| Revising one of 5,000,000 | 830 | 280 | |
+| Trials of 5,000 routes, while bumping | 4.9 | 16 | 3.1 |
+| The same, while recycling | 18 | 16 | |
+| Revising one of 5,000 routes at random | 70 | 48 | |
+| Revising one of 5,000,000 | 400 | 240 | |
 
 Recycling is slower than the general allocator, since it also tracks each block's age and merges holes. A billion revisions of 5,000 routes took the same memory as a million did.
+
+bench/day.stet is a planner's whole day in one arena, and is the load that the package is tuned on. It writes each route in full and reads it back, and over half of its time goes to the planner's own code. Build and run it with `stet build bench/day.stet -o tmp/day && tmp/day`.
+
+| Part of the day | Seconds |
+|-|-:|
+| 40,000 trials of 5,000 routes | 8.5 |
+| 4,000 trials that free half of their routes | 2.1 |
+| 30 million revisions of 5,000 routes | 4.3 |
+| 10 million revisions of 500,000 routes | 4.6 |
+
+Its peak is 76 MB, of which 44 are the routes and 16 are the planner's `Block`s, at 32 bytes each. The arena keeps 24 bytes for each block that it has placed in a hole, and two bits for every 8 bytes of a chunk in which a bumped block has been freed.
 
 ## What's proved
 These hold for every call that returns.
@@ -61,7 +72,7 @@ These hold for every call that returns.
 - A block has the size that was asked for.
 
 ## What's only tested
-- A rewind frees exactly the blocks allocated since its mark, live blocks keep their bytes and never overlap, a block that's gone stays gone, no chunk is taken while recycling if a hole fits, and the mode changes at the right times. tests/model.tests compares all of these, and the statistics, with a plain list of blocks after every step of generated, exhaustive and long random sequences.
-- Long revisions take no more chunks, and the rules hold with 200,000 holes or a million nested marks (test/at_scale.stet).
+- A rewind frees exactly the blocks allocated since its mark, live blocks keep their bytes and never overlap, a block that's gone stays gone, a recycled block gets the smallest hole that fits, no chunk is taken while recycling if one does, and the mode changes at the right times. tests/model.tests compares all of these, and the statistics, with a plain list of blocks after every step of generated, exhaustive and long random sequences, and of a small planner's day.
+- Long revisions take no more chunks, and the rules hold with 200,000 holes, a million nested marks or a block of 1 GiB (test/at_scale.stet).
 
 Indexes and sums that aren't proved safe are checked at run time. A size that's negative or over 2^47 panics, and so does a mark from an arena with another id.
