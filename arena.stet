@@ -3,7 +3,6 @@
 
 pub module
 
-import hint
 import ./internals/bumper { Bumper, Stamp }
 import ./internals/chunks { Address, Chunks, Span, footprint }
 import ./internals/copying { copy_bytes }
@@ -139,10 +138,7 @@ inline fn Arena.allocate_elsewhere(edit self, size: BlockSize) -> Block {
   @bump(size)
 }
 
-fn Arena.enter_chunk(edit self, size: BlockSize) {
-  hint.no_inline()
-  @bumper.enter(@memory.open(size))
-}
+fn Arena.enter_chunk(edit self, size: BlockSize) { @bumper.enter(@memory.open(size)) }
 
 // Allocates a block that holds a copy of these bytes.
 pub inline fn Arena.store(edit self, contents: [u8]) -> Block {
@@ -228,7 +224,6 @@ pub inline fn Arena.rewind(edit self, mark: Mark) {
 
 // Rewinds to a mark that may be older than some of the bumped blocks.
 fn Arena.rewind_bumped(edit self, mark: Mark) {
-  hint.no_inline()
   if edit @recycler is some(recycler) {
     // Stopping at half the threshold keeps an arena that's near it from changing mode on every
     // trial. Only dropping bumped blocks can take the count that low, and then the mark is older

@@ -4,7 +4,6 @@
 // bytes of such a block. Read upward, the set bits are therefore a start, an end, a start and so
 // on.
 
-import hint
 import ./bit_tree { BitTree, no_bits }
 import ./chunks { Address, Span, chunk_of, chunk_start, offset_of }
 
@@ -21,12 +20,7 @@ pub fn FreedBlocks.new() -> FreedBlocks { FreedBlocks {} }
 
 // The address has to be the start of a bumped block.
 pub inline fn FreedBlocks.has(self, start: Address) -> Bool {
-  if start < @top {
-    hint.cold_path()
-    return @edges[chunk_of(start)].has(bit_of(start))
-  }
-
-  false
+  start < @top and @edges[chunk_of(start)].has(bit_of(start))
 }
 
 pub inline fn FreedBlocks.add(edit self, span: Span, chunk_size: Size) {
@@ -44,7 +38,6 @@ pub inline fn FreedBlocks.add(edit self, span: Span, chunk_size: Size) {
 
 // A tree of another size is empty, since only spare chunks change places.
 fn FreedBlocks.make_edges(edit self, chunk: Size, chunk_size: Size) {
-  hint.no_inline()
   @edges.grow_to(chunk + 1, no_bits)
   @edges[chunk] = BitTree.new(chunk_size / bytes_per_bit)
 }
@@ -78,7 +71,6 @@ pub inline fn FreedBlocks.drop_from(edit self, floor: Address) {
 }
 
 fn FreedBlocks.drain_from(edit self, floor: Address) {
-  hint.no_inline()
   var start: Size? = none, bits = 0
   for chunk in chunk_of(floor)..=chunk_of(@top) {
     @edges[chunk].drain_from(first_bit(chunk, floor), bit => {

@@ -8,7 +8,6 @@
 // hole is needed, so the next blocks can be bumped from it. If they're all given back, as when a
 // revision is discarded, the lists never change at all.
 
-import hint
 import ./chunks { Address, BlockSize, Chunks, Span, no_span, offset_of }
 import ./size_lists { HoleId, SizeLists, large_size, no_hole }
 
@@ -85,7 +84,6 @@ inline fn Holes.close(edit self, edit memory: Chunks) {
 }
 
 fn Holes.list_rest(edit self, edit memory: Chunks) {
-  hint.no_inline()
   id = replace(edit @open, no_hole)
   rest = replace(edit @rest, no_span)
   if rest.size() == 0 {

@@ -6,7 +6,6 @@
 // The vacant entries follow the newest block on the same list. Adding a block or popping one
 // therefore only moves that boundary, and touches no entry but its own.
 
-import hint
 import ./chunks { Address, Span, granule_bits }
 
 pub type Slot = u32
@@ -63,7 +62,6 @@ pub inline fn Placements.add(edit self, serial: Serial, span: Span) -> Slot {
 }
 
 fn Placements.add_vacancy(edit self) -> Slot {
-  hint.no_inline()
   slot = Slot.of(@entries.size) else out_of_memory()
   if slot == reserve_at { @entries.reserve(reserved_entries) }
   @entries.push(Entry {})
@@ -72,7 +70,6 @@ fn Placements.add_vacancy(edit self) -> Slot {
 }
 
 fn Placements.set_large_size(edit self, slot: Slot, size: Int) {
-  hint.no_inline()
   @large_sizes.grow_to(Int(slot) + 1, 0)
   @large_sizes[slot] = size
 }

@@ -1,6 +1,5 @@
 // Places blocks in holes, and makes holes of them again. All of the arena's free space is here.
 
-import hint
 import ./chunks { Address, BlockSize, Chunks, Span }
 import ./holes { Holes }
 import ./placements { Placements, Serial, Slot }
@@ -33,7 +32,6 @@ pub inline fn Recycler.place(
 
 // Takes this many bytes from the start of a new chunk.
 fn Recycler.take_chunk(edit self, edit memory: Chunks, size: BlockSize) -> Address {
-  hint.no_inline()
   chunk = memory.open(size)
   @holes.add(edit memory, Span { start: chunk.start + size, end: chunk.end })
   chunk.start

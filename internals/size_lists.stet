@@ -4,7 +4,6 @@
 // A list never mixes sizes, as it would then have to be walked to be sure that nothing fits.
 // Larger holes are few, and are kept in a sorted set.
 
-import hint
 import sorted { SortedSet }
 import ./chunks { BlockSize, Span, granule, granule_bits, no_span }
 
@@ -87,7 +86,6 @@ pub inline fn SizeLists.has_small_between(self, size: BlockSize, limit: Int) -> 
 }
 
 fn SizeLists.best_large_fit(self, size: BlockSize) -> HoleId? {
-  hint.no_inline()
   recent_size = @holes[@recent_large].span.size()
   if @best_in_set(size) is some((set_size, id)) and not size <= recent_size <= set_size {
     return id
@@ -113,7 +111,6 @@ pub inline fn SizeLists.add(edit self, span: Span) -> HoleId {
 }
 
 fn SizeLists.add_vacancy(edit self) {
-  hint.no_inline()
   @vacant = HoleId.of(@holes.size) else out_of_memory()
   @holes.push(Hole {})
 }
@@ -138,7 +135,6 @@ inline fn SizeLists.link(edit self, id: HoleId, span: Span) {
 }
 
 fn SizeLists.link_large(edit self, id: HoleId, span: Span) {
-  hint.no_inline()
   if @recent_large != no_hole { _ = @large.add((@span(@recent_large).size(), @recent_large)) }
   @recent_large = id
   @holes[id].span = span
@@ -158,6 +154,5 @@ inline fn SizeLists.unlink(edit self, id: HoleId) {
 }
 
 fn SizeLists.unlink_large(edit self, id: HoleId, size: Int) {
-  hint.no_inline()
   if id == @recent_large { @recent_large = no_hole } else { _ = @large.remove((size, id)) }
 }
