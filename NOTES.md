@@ -1,6 +1,7 @@
 # Notes
 
 ## Open questions
+- **Does an arena have to remember every change of mode forever?** SPEC.md says that statistics show each change, but a planner can change mode twice in every trial, and then a full list breaks rule 6. Here every change is counted and is listed when it happens, and the list keeps the latest `listed_changes`, which is 1,024 by default. A caller who wants them all can take the list as it goes, or raise that option.
 - **How many freed bytes are "enough"?** SPEC.md gives no number. It's an option, `recycle_after`, whose default is 64 KiB.
 - **Does a recycling arena ever go back to bumping?** SPEC.md speaks of "each change of mode", but only describes one direction. Here a rewind to before the recycling takes it back, if less than half of `recycle_after` is still freed below the mark.
 - **Do two holes that touch count as one hole that fits?** Here they do, since otherwise hours of revision would grind the memory into small pieces.

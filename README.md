@@ -26,7 +26,7 @@ demo/main.stet is a small school bus planner. Build and run it with `stet build 
 
 | Call | What it does |
 |-|-|
-| `Arena.new(options)` | Makes an arena. The options are `first_chunk_size` (16 KiB), `recycle_after` (64 KiB) and `id` (0). |
+| `Arena.new(options)` | Makes an arena. The options are `first_chunk_size` (16 KiB), `recycle_after` (64 KiB), `id` (0) and `listed_changes` (1,024). |
 | `allocate(size)` | Returns a block. Its bytes aren't cleared. |
 | `store(contents)` | Returns a block that holds a copy of the contents. |
 | `bytes(block)` | Returns the block's bytes, to read or change in place. |
@@ -35,7 +35,7 @@ demo/main.stet is a small school bus planner. Build and run it with `stet build 
 | `mark()`, `rewind(mark)` | Saves a moment, and frees the blocks that were allocated since. Marks nest, can be reused, and needn't be released. |
 | `reset()` | Frees every block. |
 | `mode()`, `stats()` | Give the mode, and counts of bytes, chunks and changes of mode. |
-| `mode_changes()`, `take_mode_changes()` | List each change of mode, with the statistics at that time. The list grows until you take it. |
+| `mode_changes()`, `take_mode_changes()` | List the latest `listed_changes` changes of mode, each with its number and the statistics at that time. Taking the list empties it. |
 
 `bytes` and `free` fail with `Gone` if the block has been freed or rewound, even after its space has been reused. **If you have several arenas, give each its own `id`.** An arena can't recognize a block or a mark from another with the same id, and using one may damage its own blocks.
 

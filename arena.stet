@@ -22,6 +22,8 @@ pub data Options {
   // An arena refuses the blocks and marks of one that has another id. It can't tell its own from
   // those of an arena with the same id, so give one to each arena that could be confused.
   id: u16 = 0,
+  // The arena lists this many of its latest changes of mode, so that the list can't fill memory.
+  listed_changes: Threshold = 1024,
 }
 
 pub type Mode = bumping | recycling
@@ -86,6 +88,9 @@ pub unique type Arena {
   next_serial: Stamp = 0,
   recycle_after: Threshold,
   change_count: Int = 0,
+  listed_changes: Threshold,
+  // This has up to twice as many changes as are listed, so that the old ones are dropped in
+  // batches.
   history: List<ModeChange> = [],
 }
   // Each change of mode is counted and recorded, and nothing else is.
@@ -94,11 +99,13 @@ pub unique type Arena {
   }
   claim every pub method except [bytes, take_mode_changes] {
     if @mode() == (old self).mode() {
-      @history == old @history
+      @mode_changes() == (old self).mode_changes()
     } else {
-      @history.last() is some(change)
+      @mode_changes().last() is some(change)
         and change.after.mode == @mode()
-        and @history == old @history + [change]
+        and change.after.mode_changes == @change_count
+        and @mode_changes()
+          == ((old self).mode_changes() + [change]).last_items(old @listed_changes)
     }
   }
 
@@ -109,6 +116,7 @@ pub fn Arena.new(options: Options = Options {}) -> Arena {
     bumper: Bumper.new(memory.span_of(0)),
     memory,
     recycle_after: options.recycle_after,
+    listed_changes: options.listed_changes,
   }
 }
 
@@ -203,6 +211,7 @@ fn Arena.start_recycling(edit self) {
 fn Arena.change_mode(edit self, take recycler: Recycler?) {
   @recycler = recycler
   @change_count += 1
+  if @history.size / 2 >= @listed_changes { @history.remove_range(0, @listed_changes) }
   @history.push(ModeChange { freed_bytes: @bumper.freed.bytes, after: @stats() })
 }
 
@@ -264,8 +273,15 @@ pub fn Arena.stats(self) -> Stats {
   }
 }
 
-// Every change of mode, oldest first, apart from those that have been taken.
-pub fn Arena.mode_changes(self) -> [ModeChange] { @history }
+// The latest changes of mode, oldest first, apart from those that have been taken. They're numbered
+// by `after.mode_changes`, which shows whether there were more than `listed_changes`.
+pub fn Arena.mode_changes(self) -> [ModeChange] { @history.last_items(@listed_changes) }
 
-// Removes and returns the recorded changes, so that an arena that lives long needn't keep them.
-pub fn Arena.take_mode_changes(edit self) -> List<ModeChange> { @history.take() }
+// Removes and returns the listed changes. A caller that does this often enough sees them all.
+pub fn Arena.take_mode_changes(edit self) -> List<ModeChange> {
+  claim result == (old self).mode_changes() and @mode_changes().is_empty()
+
+  changes = @mode_changes().list()
+  @history.clear()
+  changes
+}

@@ -231,6 +231,19 @@ test "the statistics show each change of mode" {
   expect arena.mode_changes().is_empty() and arena.stats() == stopped
 }
 
+test "the latest changes of mode are listed, and all of them are counted" {
+  listed_changes = each(1, 2, 5)
+  var arena = Arena.new(Options { recycle_after: 8, listed_changes })
+  for count in 1..=30 {
+    if count % 2 == 1 { arena.free(arena.allocate(8)) } else { arena.reset() }
+    expected = List.filled_by(count, index => index + 1).last_items(listed_changes).list()
+    expect arena.mode_changes().map(change => change.after.mode_changes) == expected
+    expect arena.stats().mode_changes == count and arena.history.size <= 2 * listed_changes
+  }
+
+  expect arena.take_mode_changes().size == listed_changes and arena.mode_changes().is_empty()
+}
+
 // The model in tests/ sees an arena's layout through these three.
 pub fn chunk_and_offset(block: Block) -> (Int, Int) {
   (chunks.chunk_of(block.start), chunks.offset_of(block.start))

@@ -1,0 +1,53 @@
+// Runs long workloads under a limit on memory, which counts the arena's bookkeeping as well as its
+// chunks. Each has a million rounds or more, so keeping a few bytes for each would pass the limit.
+
+import arena { Arena, Options }
+import random
+import tasks
+
+const memory_limit = 2 << 20
+
+fn trials_that_change_mode() {
+  var routes = Arena.new()
+  for _ in 0..1_000_000 {
+    mark = routes.mark()
+    routes.free(routes.allocate(70_000))
+    routes.rewind(mark)
+  }
+
+  if routes.stats().mode_changes != 2_000_000 { panic("expected every change to be counted") }
+}
+
+fn trials_that_only_bump() {
+  var routes = Arena.new()
+  for trial in 0..2_000_000 {
+    mark = routes.mark()
+    route = routes.allocate(trial % 500)
+    if trial % 3 == 0 { routes.free(route) }
+    routes.rewind(mark)
+  }
+}
+
+fn revisions(route_count: Size, largest_route: Size) {
+  var routes = Arena.new(Options { recycle_after: 1024 }), rng = random.new(1)
+  var plan = List.filled_by(route_count, _ => routes.allocate(rng.below(largest_route)))
+  for _ in 0..2_000_000 {
+    mark = routes.mark()
+    revised = routes.allocate(rng.below(largest_route))
+    if rng.chance(0.5) {
+      routes.rewind(mark)
+    } else {
+      routes.free(replace(edit plan[rng.below(route_count)], revised))
+    }
+  }
+}
+
+fn main() {
+  limits = tasks.Limits { memory: memory_limit }
+  tasks.isolated(limits: limits, () => trials_that_change_mode())
+  tasks.isolated(limits: limits, () => trials_that_only_bump())
+  tasks.isolated(limits: limits, () => revisions(route_count: 500, largest_route: 600))
+
+  // These leave holes that are too large for the size lists.
+  tasks.isolated(limits: limits, () => revisions(route_count: 6, largest_route: 80_000))
+}
