@@ -1,7 +1,7 @@
 // Runs the workloads that small tests can't: long ones, and those that would take minutes if some
 // call had to walk all of the holes, the marks or the blocks.
 
-import arena { Arena, Block, Mark }
+import arena { Arena, Block, Mark, Options }
 import random
 
 fn check(holds: Bool, rule: Str) {
@@ -104,10 +104,44 @@ fn one_huge_route_freed_again_and_again() {
   }
 }
 
+// Each far route lies exactly 4 GiB after a near one, so an offset that lost its high bits would
+// confuse them. The filler between them is never written.
+fn routes_beyond_four_gibibytes() {
+  distance = 1 << 32
+  var routes = Arena.new(Options { first_chunk_size: distance + 8 * 64, recycle_after: 128 })
+  near = List.filled_by(8, number => numbered(edit routes, 64, number))
+  before_filler = routes.mark()
+  filler = routes.allocate(distance - 8 * 64)
+  far = List.filled_by(8, number => numbered(edit routes, 64, 8 + number))
+  check_numbers(routes, near + far)
+
+  for index in [2, 3] { routes.free(far[index]) }
+  check(near.all(block => routes.has(block)), "freeing a far route leaves the near one live")
+  check(not routes.has(far[2]) and routes.mode() == :recycling, "a far route can be freed")
+
+  before_revision = routes.mark()
+  older = near + far[..2]
+  for size in [64, 128] {
+    revised = numbered(edit routes, size, 99)
+    check(routes.stats().chunks == 1, "the far holes are merged and reused")
+    check_numbers(routes, older)
+    routes.rewind(before_revision)
+    check(not routes.has(revised) and routes.has(far[4]), "a rewind finds a block in a far hole")
+  }
+
+  routes.free(filler)
+  _ = routes.allocate(filler.size)
+  check(routes.stats().chunks == 1, "a hole that reaches past 4 GiB is reused")
+  routes.rewind(before_filler)
+  check(routes.stats().live_bytes == 8 * 64, "a rewind frees the far routes")
+  check_numbers(routes, near)
+}
+
 fn main() {
   long_revision()
   many_holes_that_nearly_fit()
   deeply_nested_marks()
   one_growing_route()
   one_huge_route_freed_again_and_again()
+  routes_beyond_four_gibibytes()
 }
