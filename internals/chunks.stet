@@ -7,13 +7,17 @@ pub const granule_bits = 3
 // A 64-bit process has no more address space than this, which is 128 TiB.
 const max_chunk_size = 1 << 47
 
+// Each chunk doubles the capacity or more, so the address space runs out before this does.
+const max_chunks = 64
+
 // This is more than a chunk can hold, so the end of one chunk is never the start of the next.
 const offset_bits = 48
 
 pub type BlockSize = Int where 0 <= it <= max_chunk_size
+pub type ChunkNumber = Int where 0 <= it < max_chunks
 
 // A chunk's number in the high bits, and an offset into that chunk in the low ones.
-pub type Address = Int where it >= 0
+pub type Address = Int where 0 <= it < max_chunks << offset_bits
 
 // The bytes from start up to end, which are all in one chunk.
 pub data Span { start: Address, end: Address }
@@ -22,9 +26,14 @@ pub const no_span = Span { start: 0, end: 0 }
 
 pub fn Span.size(self) -> Int { @end - @start }
 
-pub fn chunk_start(chunk: Int) -> Address { chunk << offset_bits }
-pub fn chunk_of(address: Address) -> Int { address >> offset_bits }
-pub fn offset_of(address: Address) -> Int { address & ((1 << offset_bits) - 1) }
+pub fn chunk_start(chunk: ChunkNumber) -> Address { chunk << offset_bits }
+pub fn chunk_of(address: Address) -> ChunkNumber { address >> offset_bits }
+
+pub fn offset_of(address: Address) -> Size {
+  claim chunk_start(chunk_of(address)) + result == address
+
+  address & ((1 << offset_bits) - 1)
+}
 
 // The space that a block takes up. An empty one takes some too, so that its address is its own.
 pub fn footprint(size: BlockSize) -> BlockSize {
@@ -34,19 +43,38 @@ pub fn footprint(size: BlockSize) -> BlockSize {
 }
 
 // The first `in_use` chunks may hold blocks, and the rest are spares.
-pub type Chunks { all: List<List<u8>>, pub readonly in_use: Size }
+pub type Chunks {
+  all: List<List<u8>>,
+  pub readonly in_use: Size,
+  // Claims that don't depend on any bytes read this, so that a write leaves them alone.
+  pub readonly layout: ProofOnly<Layout>,
+}
+  claim 1 <= @in_use <= @all.size <= max_chunks
+  claim every chunk in @all { is_chunk_size(chunk.size) }
+  claim @layout.sizes.size == @in_use
+  claim every chunk in 0..@in_use { @layout.sizes[chunk] == @all[chunk].size }
 
 pub fn Chunks.new(first_size: BlockSize) -> Chunks {
-  Chunks { all: [List.filled(footprint(first_size), u8(0))], in_use: 1 }
+  claim result.count() == 1 and result.layout.sizes == [footprint(first_size)]
+
+  size = footprint(first_size)
+  Chunks {
+    all: [List.filled(size, u8(0))],
+    in_use: 1,
+    layout: proof_only(Layout { sizes: [size] }),
+  }
 }
 
 pub fn Chunks.count(self) -> Size { @all.size }
 
 pub fn Chunks.capacity(self) -> Int { @all.sum(chunk => chunk.size) }
 
-pub fn Chunks.span_of(self, chunk: Int) -> Span { @rest_of_chunk(chunk_start(chunk)) }
+pub fn Chunks.span_of(self, chunk: ChunkNumber) -> Span { @rest_of_chunk(chunk_start(chunk)) }
 
 pub fn Chunks.rest_of_chunk(self, start: Address) -> Span {
+  claim result.start == start
+  claim if chunk_of(start) < @in_use { result.end == @layout.end_of(chunk_of(start)) }
+
   chunk = chunk_of(start)
   Span { start, end: chunk_start(chunk) + @all[chunk].size }
 }
@@ -61,12 +89,23 @@ pub fn Chunks.bytes(self, start: Address, size: BlockSize) -> edit [u8] {
 // Starts using one more chunk, of at least this size, and prefers a spare. A new one doubles the
 // capacity or more, which keeps the chunks few. The system only commits pages as they're written.
 pub fn Chunks.open(edit self, size: BlockSize) -> Span {
+  claim @in_use == old @in_use + 1 and @layout.sizes == old @layout.sizes + [result.size()]
+  claim result.start == chunk_start(old @in_use) and result.size() >= size
+  claim @count() == old @count() or @count() == old @count() + 1
+  claim if size == 0 and old @in_use < old @count() { @count() == old @count() }
+  claim every address: Address {
+    if (old @layout).has(address) { @byte(address) == (old self).byte(address) }
+  }
+
   spare = @all[@in_use..].find_where(chunk => chunk.size >= size) else {
-    @all.push(List.filled(max(size, @capacity()), u8(0)))
+    new_size = BlockSize.of(max(size, @capacity())) else out_of_memory()
+    if @all.size == max_chunks { out_of_memory() }
+    @all.push(List.filled(footprint(new_size), u8(0)))
     @all.size - 1 - @in_use
   }
 
   @all.swap(@in_use, @in_use + spare)
+  @layout = proof_only(Layout { sizes: @layout.sizes + [@all[@in_use].size] })
   @in_use += 1
   @span_of(@in_use - 1)
 }
@@ -78,6 +117,45 @@ pub fn Chunks.open_spare(edit self) -> Span? {
 
 // Makes spares of the chunks after this address's, and returns the rest of its own chunk.
 pub fn Chunks.close_after(edit self, address: Address) -> Span {
+  require chunk_of(address) < @in_use
+  claim @layout.sizes == (old @layout.sizes)[..chunk_of(address) + 1]
+  claim result.start == address and result.end == @layout.end_of(chunk_of(address))
+  claim @count() == old @count()
+  claim every other: Address { @byte(other) == (old self).byte(other) }
+
   @in_use = chunk_of(address) + 1
+  @layout = proof_only(Layout { sizes: @layout.sizes[..@in_use] })
   @rest_of_chunk(address)
+}
+
+// The rest is only for claims.
+
+// The sizes of the chunks that are in use.
+pub spec type Layout { pub readonly sizes: List<Int> }
+  claim 1 <= @sizes.size <= max_chunks and every size in @sizes { is_chunk_size(size) }
+
+pub spec fn is_chunk_size(size: Int) -> Bool { 0 < size <= max_chunk_size and size % granule == 0 }
+
+pub spec fn Layout.end_of(self, chunk: ChunkNumber) -> Int {
+  chunk_start(chunk) + (@sizes.get(chunk) else 0)
+}
+
+pub spec fn Layout.has(self, address: Address) -> Bool { address < @end_of(chunk_of(address)) }
+
+// Whether the span is a whole number of granules, at least one, in a chunk that's in use.
+pub spec fn Layout.fits(self, span: Span) -> Bool {
+  span.is_aligned() and span.start < span.end <= @end_of(chunk_of(span.start))
+}
+
+pub spec fn Span.is_aligned(self) -> Bool { @start % granule == 0 and @end % granule == 0 }
+
+pub spec fn Span.has(self, address: Int) -> Bool { @start <= address < @end }
+
+pub spec fn Span.is_apart_from(self, other: Span) -> Bool {
+  @end <= other.start or other.end <= @start
+}
+
+pub spec fn Chunks.byte(self, address: Address) -> u8 {
+  chunk = @all.get(chunk_of(address)) else return 0
+  chunk.get(offset_of(address)) else 0
 }

@@ -6,6 +6,7 @@ const pieces_from_each_end = 4
 
 pub inline fn copy_bytes(edit to: [u8], from: [u8]) {
   require to.size == from.size
+  claim to == from
 
   if piece_size <= from.size <= 2 * pieces_from_each_end * piece_size {
     // Every size takes the same moves, which overlap more in a smaller block.
