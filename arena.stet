@@ -197,8 +197,12 @@ pub fn Arena.free(edit self, block: Block) fails Gone {
 // Sorts all of the free space into size lists: the freed blocks, the unused end of each chunk, and
 // the spare chunks.
 fn Arena.start_recycling(edit self) {
-  var recycler = Recycler.new()
-  @bumper.freed.each_from(0, span => recycler.add_hole(edit @memory, span))
+  var recycler = Recycler.new(), next: Address = 0
+  while @bumper.freed.first_from(next) is some(span) {
+    recycler.add_hole(edit @memory, span)
+    next = span.end
+  }
+
   for stop in @bumper.stops + [@bumper.cursor] {
     recycler.add_hole(edit @memory, @memory.rest_of_chunk(stop))
   }

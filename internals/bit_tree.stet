@@ -1,100 +1,115 @@
 // A set of numbers below a fixed size, which reaches its next member in a few steps however far
 // away that is.
 
+import ./bits { is_set, lowest, lowest_from, with_bit, without_bit_if }
+
 // The first summary has a bit for each word, which is set if that word isn't zero. Each later one
 // does the same for the summary before it, and the last is a single word.
 pub type BitTree { pub readonly size: Size, words: List<u64>, summaries: List<List<u64>> }
+  claim is_summarized(@words, @summaries)
 
 pub const no_bits = BitTree { size: 0, words: [], summaries: [] }
 
 // The system only commits the pages that are written.
 pub fn BitTree.new(size: Size) -> BitTree {
-  var count = size / 64 + 1
-  var tree = BitTree { size, words: List.filled(count, u64(0)), summaries: [] }
-  while count > 1 {
-    count = count.ceil_div(64)
-    tree.summaries.push(List.filled(count, u64(0)))
-  }
+  claim result.size == size and every number: Size { not result.has(number) }
 
-  tree
+  words = List.filled(size / 64 + 1, u64(0))
+  BitTree { size, summaries: empty_summaries(words), words }
+}
+
+fn empty_summaries(words: [u64]) -> List<List<u64>> {
+  proved require every word in words { word == 0 }
+  claim is_summarized(words, result)
+  decreases words.size
+
+  if words.size <= 1 { return [] }
+  summary = List.filled(words.size.ceil_div(64), u64(0))
+  var summaries = empty_summaries(summary)
+  summaries.insert(0, summary)
+  summaries
 }
 
 pub inline fn BitTree.has(self, number: Size) -> Bool {
+  claim result == is_set(@words, number)
+
   @words.get(number / 64) is some(word) and (word >> (number % 64)) & 1 == 1
 }
 
-pub inline fn BitTree.add(edit self, number: Size) {
-  var at = number / 64
-  @words[at] |= bit(number)
-  for edit summary in @summaries {
-    before = summary[at / 64]
-    summary[at / 64] = before | bit(at)
-    if before != 0 { return }
-    at /= 64
+pub fn BitTree.add(edit self, number: Size) {
+  claim @size == old @size
+  claim every other: Size { @has(other) == ((old self).has(other) or other == number) }
+
+  set_bit(edit @words, edit @summaries, number)
+}
+
+pub fn BitTree.remove(edit self, number: Size) {
+  claim @size == old @size
+  claim every other: Size { @has(other) == ((old self).has(other) and other != number) }
+
+  clear_bit(edit @words, edit @summaries, number)
+}
+
+// The lowest member that isn't below this number.
+pub fn BitTree.first_from(self, number: Size) -> Size? {
+  claim if result is some(found) { found >= number and @has(found) }
+  claim every other: Size {
+    if other >= number and @has(other) { result is some(found) and found <= other }
+  }
+
+  first_set(@words, @summaries, number)
+}
+
+fn set_bit(edit words: [u64], edit summaries: [List<u64>], number: Size) {
+  proved require is_summarized(words, summaries)
+  claim is_summarized(words, summaries)
+  claim words == (old words).with_item_at(number / 64, with_bit((old words)[number / 64], number))
+  decreases summaries.size
+
+  index = number / 64
+  before = words[index]
+  words[index] = with_bit(before, number)
+  if before == 0 and not summaries.is_empty() {
+    set_bit(edit summaries[0], edit summaries[1..], index)
   }
 }
 
-// Visits the members from this number upward.
-pub inline fn BitTree.each_from(self, number: Size, visit: fn(Size)) {
-  var index = number / 64, bits = @bits_from(number)
-  loop {
-    each_bit(index, bits, visit)
-    index = @next_word(index) else return
-    bits = @words[index]
+fn clear_bit(edit words: [u64], edit summaries: [List<u64>], number: Size) {
+  proved require is_summarized(words, summaries)
+  claim is_summarized(words, summaries)
+  claim words
+    == (old words).with_item_at(number / 64, without_bit_if((old words)[number / 64], number, true))
+  decreases summaries.size
+
+  index = number / 64
+  words[index] = without_bit_if(words[index], number, true)
+  if words[index] == 0 and not summaries.is_empty() {
+    clear_bit(edit summaries[0], edit summaries[1..], index)
   }
 }
 
-// Visits the members from this number upward, and removes them.
-pub inline fn BitTree.drain_from(edit self, number: Size, visit: fn(Size)) {
-  var index = number / 64, bits = @bits_from(number)
-  loop {
-    each_bit(index, bits, visit)
-    if bits != 0 { @clear(index, bits) }
-    index = @next_word(index) else return
-    bits = @words[index]
+fn first_set(words: [u64], summaries: [List<u64>], number: Size) -> Size? {
+  proved require is_summarized(words, summaries)
+  claim if result is some(found) { found >= number and is_set(words, found) }
+  claim every other in number..(result else words.size * 64) { not is_set(words, other) }
+  decreases summaries.size
+
+  index = number / 64
+  if lowest_from(try words.get(index), number % 64) is some(near) { return index * 64 + near }
+  if summaries.is_empty() { return none }
+  later = try first_set(summaries[0], summaries[1..], index + 1)
+  later * 64 + lowest(words[later])
+}
+
+spec fn is_summarized(words: [u64], summaries: [List<u64>]) -> Bool {
+  decreases summaries.size
+
+  if summaries.is_empty() { return words.size <= 1 }
+  summarizes(summaries[0], words) and is_summarized(summaries[0], summaries[1..])
+}
+
+spec fn summarizes(summary: [u64], words: [u64]) -> Bool {
+  words.size <= summary.size * 64 and every index in 0..summary.size * 64 {
+    is_set(summary, index) == (index < words.size and words[index] != 0)
   }
 }
-
-// The members of this number's word, without those below it.
-inline fn BitTree.bits_from(self, number: Size) -> u64 {
-  (@words.get(number / 64) else return 0) & ~(bit(number) - 1)
-}
-
-inline fn BitTree.clear(edit self, index: Size, bits: u64) {
-  @words[index] &= ~bits
-  if @words[index] != 0 { return }
-
-  var at = index
-  for edit summary in @summaries {
-    summary[at / 64] &= ~bit(at)
-    if summary[at / 64] != 0 { return }
-    at /= 64
-  }
-}
-
-// Returns the index of the first word after this one that isn't zero.
-inline fn BitTree.next_word(self, index: Size) -> Size? {
-  var at = index
-  for depth, summary in @summaries {
-    later = ((try summary.get(at / 64)) >> (at % 64)) >> 1
-    if later != 0 {
-      at += 1 + later.trailing_zeros()
-      for below in reverse @summaries[..depth] { at = at * 64 + below[at].trailing_zeros() }
-      return at
-    }
-
-    at /= 64
-  }
-
-  none
-}
-
-inline fn each_bit(index: Size, word: u64, visit: fn(Size)) {
-  var bits = word
-  while bits != 0 {
-    visit(index * 64 + bits.trailing_zeros())
-    bits &= bits - 1
-  }
-}
-
-inline fn bit(number: Size) -> u64 { u64(1) << (number % 64) }

@@ -1,5 +1,15 @@
 import random
 
+fn BitTree.list_from(self, floor: Size) -> List<Int> {
+  var members = List<Int>(), next = floor
+  while @first_from(next) is some(member) {
+    members.push(member)
+    next = member + 1
+  }
+
+  members
+}
+
 // These lie on both sides of the edge of a word, at each of four levels.
 const edges: List<Int> = [0, 1, 62, 63, 64, 65, 4095, 4096, 4097, 262_143, 262_144, 300_000]
 
@@ -16,20 +26,16 @@ test "a tree has the members of a plain list, in order" (seed: u32) {
       plain.sort()
     } else {
       floor = edges[rng.below(edges.size)]
-      var drained = List<Int>()
-      tree.drain_from(floor, member => drained.push(member))
-      expect drained == plain.filter(member => member >= floor)
+      for member in tree.list_from(floor) { tree.remove(member) }
       plain.retain(member => member < floor)
     }
 
     for floor in edges {
-      var visited = List<Int>()
-      tree.each_from(floor, member => visited.push(member))
-      expect visited == plain.filter(member => member >= floor)
+      expect tree.list_from(floor) == plain.filter(member => member >= floor)
       expect tree.has(floor) == plain.has(floor)
     }
   }
 
-  tree.drain_from(0, _ => {})
+  for member in plain { tree.remove(member) }
   expect tree.summaries.all(summary => summary.all(word => word == 0))
 }

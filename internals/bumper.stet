@@ -75,11 +75,11 @@ pub fn Bumper.floor(self, target: Position) -> Address { @survivor(target).1.cur
 
 // Visits the space that live blocks take up from this address on, which may come in empty pieces.
 pub fn Bumper.each_live_span(self, floor: Address, visit: fn(Span)) {
-  var next = floor
-  @freed.each_from(floor, freed => {
+  var next: Address = floor
+  while @freed.first_from(next) is some(freed) {
     @each_bumped_span(next, freed.start, visit)
     next = freed.end
-  })
+  }
 
   @each_bumped_span(next, @cursor, visit)
 }

@@ -5,7 +5,7 @@
 // on.
 
 import ./bit_tree { BitTree, no_bits }
-import ./chunks { Address, Span, chunk_of, chunk_start, offset_of }
+import ./chunks { Address, ChunkNumber, Span, chunk_of, chunk_start, offset_of }
 
 const bytes_per_bit = 4
 
@@ -42,26 +42,27 @@ fn FreedBlocks.make_edges(edit self, chunk: Size, chunk_size: Size) {
   @edges[chunk] = BitTree.new(chunk_size / bytes_per_bit)
 }
 
-// Visits the blocks at this address and above, lowest first. The address can't be inside one.
-pub inline fn FreedBlocks.each_from(self, floor: Address, visit: fn(Span)) {
-  if floor >= @top { return }
+// The lowest block at this address or above. The address can't be inside one.
+pub fn FreedBlocks.first_from(self, floor: Address) -> Span? {
+  if floor >= @top { return none }
 
-  var start: Address? = none
-  for chunk in chunk_of(floor)..=chunk_of(@top) {
-    @edges[chunk].each_from(first_bit(chunk, floor), bit => {
-      address = chunk_start(chunk) + bit * bytes_per_bit
-      if start.take() is some(start_address) {
-        visit(Span { start: start_address, end: address + bytes_per_bit })
-      } else {
-        start = address
-      }
-    })
+  for chunk in chunk_of(floor)..chunk_of(@top) + 1 {
+    edges = @edges[chunk]
+    first = edges.first_from(bit_of(max(floor, chunk_start(chunk)))) else continue
+    last = edges.first_from(first + 1) else panic("a freed block has an end")
+    return Span { start: address_of(chunk, first), end: address_of(chunk, last + 1) }
   }
+
+  none
 }
 
 pub fn FreedBlocks.bytes_below(self, floor: Address) -> Int {
-  var bytes = @bytes
-  @each_from(floor, span => { bytes -= span.size() })
+  var bytes = @bytes, next: Address = floor
+  while @first_from(next) is some(span) {
+    bytes -= span.size()
+    next = span.end
+  }
+
   bytes
 }
 
@@ -71,18 +72,22 @@ pub inline fn FreedBlocks.drop_from(edit self, floor: Address) {
 }
 
 fn FreedBlocks.drain_from(edit self, floor: Address) {
-  var start: Size? = none, bits = 0
-  for chunk in chunk_of(floor)..=chunk_of(@top) {
-    @edges[chunk].drain_from(first_bit(chunk, floor), bit => {
-      if start.take() is some(start_bit) { bits += bit + 1 - start_bit } else { start = bit }
-    })
+  var next: Address = floor
+  while @first_from(next) is some(span) {
+    @remove(span)
+    next = span.end
   }
 
-  @bytes -= bits * bytes_per_bit
   @top = if @bytes == 0 { 0 } else { floor }
 }
 
-// The first of a chunk's bits that isn't below the floor.
-fn first_bit(chunk: Size, floor: Address) -> Size { bit_of(max(floor, chunk_start(chunk))) }
+fn FreedBlocks.remove(edit self, span: Span) {
+  edit edges = @edges[chunk_of(span.start)]
+  edges.remove(bit_of(span.start))
+  edges.remove(bit_of(span.end) - 1)
+  @bytes -= span.size()
+}
 
 fn bit_of(address: Address) -> Size { offset_of(address) / bytes_per_bit }
+
+fn address_of(chunk: ChunkNumber, bit: Size) -> Address { chunk_start(chunk) + bit * bytes_per_bit }

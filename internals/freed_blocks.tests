@@ -2,7 +2,7 @@ import random
 
 fn FreedBlocks.list_from(self, floor: Address) -> List<Span> {
   var spans = List<Span>()
-  @each_from(floor, span => spans.push(span))
+  while @first_from(spans.last()?.end else floor) is some(span) { spans.push(span) }
   spans
 }
 
