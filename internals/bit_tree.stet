@@ -70,6 +70,7 @@ fn set_bit(edit words: [u64], edit summaries: [List<u64>], number: Size) {
   before = words[index]
   words[index] = with_bit(before, number)
   if before == 0 and not summaries.is_empty() {
+    // allow(deep-input): each level is 64 times smaller, so there are at most nine.
     set_bit(edit summaries[0], edit summaries[1..], index)
   }
 }
@@ -84,6 +85,7 @@ fn clear_bit(edit words: [u64], edit summaries: [List<u64>], number: Size) {
   index = number / 64
   words[index] = without_bit_if(words[index], number, true)
   if words[index] == 0 and not summaries.is_empty() {
+    // allow(deep-input): each level is 64 times smaller, so there are at most nine.
     clear_bit(edit summaries[0], edit summaries[1..], index)
   }
 }
@@ -97,6 +99,8 @@ fn first_set(words: [u64], summaries: [List<u64>], number: Size) -> Size? {
   index = number / 64
   if lowest_from(try words.get(index), number % 64) is some(near) { return index * 64 + near }
   if summaries.is_empty() { return none }
+
+  // allow(deep-input): each level is 64 times smaller, so there are at most nine.
   later = try first_set(summaries[0], summaries[1..], index + 1)
   later * 64 + lowest(words[later])
 }

@@ -8,7 +8,7 @@ pub const granule_bits = 3
 const max_chunk_size = 1 << 47
 
 // Each chunk doubles the capacity or more, so the address space runs out before this does.
-const max_chunks = 64
+pub const max_chunks = 64
 
 // This is more than a chunk can hold, so the end of one chunk is never the start of the next.
 const offset_bits = 48
@@ -142,12 +142,16 @@ pub spec fn Layout.end_of(self, chunk: ChunkNumber) -> Int {
 
 pub spec fn Layout.has(self, address: Address) -> Bool { address < @end_of(chunk_of(address)) }
 
-// Whether the span is a whole number of granules, at least one, in a chunk that's in use.
 pub spec fn Layout.fits(self, span: Span) -> Bool {
-  span.is_aligned() and span.start < span.end <= @end_of(chunk_of(span.start))
+  span.is_whole() and span.end <= @end_of(chunk_of(span.start))
 }
 
-pub spec fn Span.is_aligned(self) -> Bool { @start % granule == 0 and @end % granule == 0 }
+// Whether the span is a whole number of granules, at least one, that a chunk could hold.
+pub spec fn Span.is_whole(self) -> Bool {
+  @start % granule == 0
+    and @end % granule == 0
+    and @start < @end <= chunk_start(chunk_of(@start)) + max_chunk_size
+}
 
 pub spec fn Span.has(self, address: Int) -> Bool { @start <= address < @end }
 

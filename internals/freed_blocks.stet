@@ -1,64 +1,87 @@
 // The blocks below the cursor that were bumped, and then freed individually.
 //
-// Each chunk has a bit for every four bytes, which is set for the first four and the last four
-// bytes of such a block. Read upward, the set bits are therefore a start, an end, a start and so
-// on.
+// Such a block's first four bytes and its last four are its *edges*. Read upward, the edges are
+// therefore a start, an end, a start and so on.
 
-import ./bit_tree { BitTree, no_bits }
-import ./chunks { Address, ChunkNumber, Span, chunk_of, chunk_start, offset_of }
-
-const bytes_per_bit = 4
+import ./chunks { Address, Layout, Span, chunk_of }
+import ./edges { Edges, edge_size }
 
 pub type FreedBlocks {
-  edges: List<BitTree> = [],
+  edges: Edges,
   // No freed block ends above this, which spares the bits while nothing new has been freed.
   top: Address = 0,
   pub readonly bytes: Int = 0,
+  pub readonly spans: ProofOnly<List<Span>> = proof_only([]),
 }
 
-pub fn FreedBlocks.new() -> FreedBlocks { FreedBlocks {} }
+pub fn FreedBlocks.new() -> FreedBlocks {
+  claim result.is_valid() and result.spans.is_empty() and result.bytes == 0
+
+  FreedBlocks { edges: Edges.new() }
+}
 
 // The address has to be the start of a bumped block.
 pub inline fn FreedBlocks.has(self, start: Address) -> Bool {
-  start < @top and @edges[chunk_of(start)].has(bit_of(start))
+  claim if @is_valid() and start % 8 == 0 {
+    result == any span in @spans { span.start == start }
+  }
+
+  start < @top and @edges.has(start)
 }
 
 pub inline fn FreedBlocks.add(edit self, span: Span, chunk_size: Size) {
-  chunk = chunk_of(span.start)
-  if chunk >= @edges.size or @edges[chunk].size != chunk_size / bytes_per_bit {
-    @make_edges(chunk, chunk_size)
+  claim @spans == old @spans + [span] and @bytes == old @bytes + span.size()
+  claim every layout: Layout {
+    if (old self).is_valid()
+        and (old self).lies_in(layout)
+        and layout.fits(span)
+        and layout.sizes[chunk_of(span.start)] == chunk_size
+        and every other in old @spans { other.is_apart_from(span) } {
+      @is_valid() and @lies_in(layout)
+    }
   }
 
-  edit edges = @edges[chunk]
-  edges.add(bit_of(span.start))
-  edges.add(bit_of(span.end) - 1)
+  // A tree of another size is empty, since only spare chunks change places.
+  chunk = chunk_of(span.start)
+  if @edges.room_in(chunk) != chunk_size { @edges.make_room(chunk, chunk_size) }
+
+  @edges.add(span.start)
+  @edges.add(span.end - edge_size)
   @top = max(@top, span.end)
   @bytes += span.size()
-}
-
-// A tree of another size is empty, since only spare chunks change places.
-fn FreedBlocks.make_edges(edit self, chunk: Size, chunk_size: Size) {
-  @edges.grow_to(chunk + 1, no_bits)
-  @edges[chunk] = BitTree.new(chunk_size / bytes_per_bit)
+  @spans = proof_only(@spans + [span])
 }
 
 // The lowest block at this address or above. The address can't be inside one.
 pub fn FreedBlocks.first_from(self, floor: Address) -> Span? {
-  if floor >= @top { return none }
-
-  for chunk in chunk_of(floor)..chunk_of(@top) + 1 {
-    edges = @edges[chunk]
-    first = edges.first_from(bit_of(max(floor, chunk_start(chunk)))) else continue
-    last = edges.first_from(first + 1) else panic("a freed block has an end")
-    return Span { start: address_of(chunk, first), end: address_of(chunk, last + 1) }
+  claim if result is some(span) { span.end > floor }
+  claim if @is_valid() and @is_boundary(floor) {
+    (if result is some(span) { @spans.has(span) and span.start >= floor })
+      and every other in @spans {
+        if other.start >= floor { result is some(span) and span.start <= other.start }
+      }
   }
 
-  none
+  if floor >= @top { return none }
+
+  start = try @edges.first_from(floor)
+  last = @edges.first_from(start + edge_size) else panic("a freed block has an end")
+  Span { start, end: last + edge_size }
 }
 
 pub fn FreedBlocks.bytes_below(self, floor: Address) -> Int {
+  spec is_sound = @is_valid() and @is_boundary(floor)
+
+  claim if is_sound { result == total_below(@spans, floor) }
+
   var bytes = @bytes, next: Address = floor
   while @first_from(next) is some(span) {
+    invariant if is_sound {
+      @is_boundary(next)
+        and bytes == @bytes + total_below(@spans, floor) - total_below(@spans, next)
+    }
+
+    proof if is_sound { total_past(@spans, next, span) }
     bytes -= span.size()
     next = span.end
   }
@@ -68,12 +91,32 @@ pub fn FreedBlocks.bytes_below(self, floor: Address) -> Int {
 
 // Forgets the blocks at this address and above.
 pub inline fn FreedBlocks.drop_from(edit self, floor: Address) {
+  claim if (old self).is_valid() and (old self).is_boundary(floor) {
+    @is_part_below(old self, floor)
+  }
+
   if floor < @top { @drain_from(floor) }
 }
 
 fn FreedBlocks.drain_from(edit self, floor: Address) {
+  spec is_sound = (old self).is_valid() and (old self).is_boundary(floor)
+
+  claim if is_sound { @is_part_below(old self, floor) }
+
   var next: Address = floor
   while @first_from(next) is some(span) {
+    invariant if is_sound {
+      @is_valid()
+        and next >= floor
+        and @is_boundary(next)
+        and total_below(@spans, floor) == total_below(old @spans, floor)
+        and every other: Span {
+          @spans.has(other) == ((old @spans).has(other) and not floor <= other.start < next)
+        }
+    }
+
+    invariant @edges.has_rooms_of(old @edges)
+
     @remove(span)
     next = span.end
   }
@@ -82,12 +125,79 @@ fn FreedBlocks.drain_from(edit self, floor: Address) {
 }
 
 fn FreedBlocks.remove(edit self, span: Span) {
-  edit edges = @edges[chunk_of(span.start)]
-  edges.remove(bit_of(span.start))
-  edges.remove(bit_of(span.end) - 1)
+  claim @edges.has_rooms_of(old @edges)
+  claim if (old self).is_valid() and (old @spans).has(span) {
+    @is_valid() and every other: Span {
+      @spans.has(other) == ((old @spans).has(other) and other != span)
+    }
+  }
+
+  claim every floor: Address {
+    if floor <= span.start { total_below(@spans, floor) == total_below(old @spans, floor) }
+  }
+
+  @edges.remove(span.start)
+  @edges.remove(span.end - edge_size)
   @bytes -= span.size()
+  @spans = proof_only(if @spans.find(span) is some(at) { @spans.without(at) } else { @spans })
 }
 
-fn bit_of(address: Address) -> Size { offset_of(address) / bytes_per_bit }
+// The rest is only for claims.
 
-fn address_of(chunk: ChunkNumber, bit: Size) -> Address { chunk_start(chunk) + bit * bytes_per_bit }
+// The bits, the count of bytes and `top` all agree with `spans`.
+pub spec fn FreedBlocks.is_valid(self) -> Bool {
+  are_apart(@spans)
+    and @bytes == @spans.sum(span => span.end - span.start)
+    and (every span in @spans {
+      span.end <= @top and @edges.holds(span.start) and @edges.holds(span.end - edge_size)
+    })
+    and every edge: Address {
+      if @edges.holds(edge) {
+        any span in @spans { edge == span.start or edge == span.end - edge_size }
+      }
+    }
+}
+
+pub spec fn are_apart(spans: [Span]) -> Bool {
+  (every span in spans { span.is_whole() })
+    and every i in 0..spans.size, j in 0..spans.size { i == j or spans[i].is_apart_from(spans[j]) }
+}
+
+// Each chunk that has a freed block has a tree of its own size.
+pub spec fn FreedBlocks.lies_in(self, layout: Layout) -> Bool {
+  every span in @spans {
+    layout.fits(span) and @edges.room_in(chunk_of(span.start)) == layout.sizes[chunk_of(span.start)]
+  }
+}
+
+pub spec fn FreedBlocks.covers(self, address: Address) -> Bool {
+  any span in @spans { span.has(address) }
+}
+
+pub spec fn FreedBlocks.is_boundary(self, address: Address) -> Bool {
+  address % 8 == 0 and every span in @spans { not span.start < address < span.end }
+}
+
+// Whether these are just the blocks of `whole` that lie below the floor.
+pub spec fn FreedBlocks.is_part_below(self, whole: FreedBlocks, floor: Address) -> Bool {
+  @is_valid()
+    and @edges.has_rooms_of(whole.edges)
+    and @bytes == total_below(whole.spans, floor)
+    and every span: Span {
+      @spans.has(span) == (whole.spans.has(span) and span.start < floor)
+    }
+}
+
+pub spec fn total_below(spans: [Span], floor: Address) -> Int {
+  spans.sum(span => if span.start < floor { span.end - span.start } else { 0 })
+}
+
+// Going past the first span from some address adds just that span's size.
+proof fn total_past(spans: [Span], from: Address, first: Span) {
+  require are_apart(spans), first.is_whole(), from <= first.start
+  require every span in spans { span == first or not from <= span.start < first.end }
+  claim total_below(spans, first.end)
+    == total_below(spans, from) + if spans.has(first) { first.size() } else { 0 }
+
+  if spans.size > 0 { total_past(spans[..spans.size - 1], from, first) }
+}

@@ -1,4 +1,5 @@
 import random
+import ./chunks { chunk_start, offset_of }
 
 fn FreedBlocks.list_from(self, floor: Address) -> List<Span> {
   var spans = List<Span>()
