@@ -6,7 +6,7 @@
 // The vacant entries follow the newest block on the same list. Adding a block or popping one
 // therefore only moves that boundary, and touches no entry but its own.
 
-import ./chunks { Address, Span, granule_bits }
+import ./chunks { Span, granule, granule_bits, no_span }
 
 pub type Slot = u32
 
@@ -22,30 +22,51 @@ const no_serial = -1
 const size_bits = 12
 const size_mask = (1 << size_bits) - 1
 
+type Packed = Int where it >= 0
+
 // Once there are many entries, room for a lot more is reserved, which costs nothing until it's
 // written. Doubling would leave about 6 MB of old copies in the heap, and then lose huge pages.
 const reserve_at = 1 << 15
 const reserved_entries = 1 << 20
 
 // A vacant entry has no serial number, and its `older` means nothing.
-type Entry { serial: Int = no_serial, packed: Int = 0, older: Slot = anchor, newer: Slot = anchor }
+type Entry {
+  serial: Int = no_serial,
+  packed: Packed = 0,
+  older: Slot = anchor,
+  newer: Slot = anchor,
+  span: ProofOnly<Span> = proof_only(no_span),
+}
 
 pub type Placements {
   entries: List<Entry>,
   // By slot, the sizes that are too large to pack. It only grows when there's such a block.
   large_sizes: List<Int> = [],
-  newest: Slot = anchor,
+  pub readonly newest: Slot = anchor,
   pub readonly bytes: Int = 0,
 }
 
-pub fn Placements.new() -> Placements { Placements { entries: [Entry {}] } }
+pub fn Placements.new() -> Placements {
+  claim result.is_valid() and every slot: Slot { not result.is_used(slot) }
+
+  Placements { entries: [Entry {}] }
+}
 
 pub inline fn Placements.has(self, slot: Slot, serial: Serial) -> Bool {
+  claim result == (@serial(slot) == serial)
+
   @entries.get(slot) is some(entry) and entry.serial == serial
 }
 
-// The serial number has to be greater than any that came before.
 pub inline fn Placements.add(edit self, serial: Serial, span: Span) -> Slot {
+  claim if (old self).is_valid() and (old self).is_all_before(serial) and span.is_whole() {
+    @is_valid()
+      and not (old self).is_used(result)
+      and @serial(result) == serial
+      and @span(result) == span
+      and @matches_apart_from(result, old self)
+  }
+
   var slot = @entries[@newest].newer, granules = span.size() >> granule_bits
   @bytes += span.size()
   if slot == anchor { slot = @add_vacancy() }
@@ -56,7 +77,8 @@ pub inline fn Placements.add(edit self, serial: Serial, span: Span) -> Slot {
 
   edit entry = @entries[slot]
   entry.serial = serial
-  entry.packed = (span.start << (size_bits - granule_bits)) | granules
+  entry.packed = (span.start << (size_bits - granule_bits)) + granules
+  entry.span = proof_only(span)
   entry.older = replace(edit @newest, slot)
   slot
 }
@@ -76,6 +98,10 @@ fn Placements.set_large_size(edit self, slot: Slot, size: Int) {
 
 // The size has to be that of the span that was added.
 pub inline fn Placements.remove(edit self, slot: Slot, size: Int) {
+  claim if (old self).is_valid() and (old self).is_used(slot) {
+    @is_valid() and not @is_used(slot) and @matches_apart_from(slot, old self)
+  }
+
   Entry { older, newer, .. } = @entries[slot]
   @entries[older].newer = newer
   @entries[newer].older = older
@@ -88,11 +114,24 @@ pub inline fn Placements.remove(edit self, slot: Slot, size: Int) {
 
 // Whether any block has this serial number or a later one.
 pub inline fn Placements.has_any_from(self, serial: Serial) -> Bool {
+  claim result == (@serial(@newest) >= serial)
+  claim if @is_valid() { result == not @is_all_before(serial) }
+
   @entries[@newest].serial >= serial
 }
 
 // Removes the newest block, of which there has to be one.
 pub inline fn Placements.pop(edit self) -> Span {
+  spec popped = old @newest
+
+  claim if (old self).is_used(popped) { @count() < (old self).count() }
+  claim if (old self).is_valid() and (old self).is_used(popped) {
+    @is_valid()
+      and result == (old self).span(popped)
+      and not @is_used(popped)
+      and @matches_apart_from(popped, old self)
+  }
+
   slot = @newest
   edit entry = @entries[slot]
   entry.serial = no_serial
@@ -103,4 +142,79 @@ pub inline fn Placements.pop(edit self) -> Span {
   size = if granules == 0 { @large_sizes[slot] } else { granules << granule_bits }
   @bytes -= size
   Span { start, end: start + size }
+}
+
+// The rest is only for claims.
+
+pub spec fn Placements.serial(self, slot: Slot) -> Int {
+  if slot < @entries.size { @entries[slot].serial } else { no_serial }
+}
+
+pub spec fn Placements.is_used(self, slot: Slot) -> Bool { @serial(slot) >= 0 }
+
+pub spec fn Placements.count(self) -> Int { @entries.count(entry => entry.serial >= 0) }
+
+pub spec fn Placements.is_all_before(self, serial: Int) -> Bool {
+  every slot: Slot { @serial(slot) < serial }
+}
+
+// Whether every other slot is used by the same block in both, or by none.
+pub spec fn Placements.matches_apart_from(self, changed: Slot, other: Placements) -> Bool {
+  every slot: Slot {
+    slot == changed
+      or @serial(slot) == other.serial(slot)
+        and (not @is_used(slot) or @span(slot) == other.span(slot))
+  }
+}
+
+pub spec fn Placements.span(self, slot: Slot) -> Span {
+  if slot < @entries.size { @entries[slot].span } else { no_span }
+}
+
+pub spec fn Placements.is_valid(self) -> Bool {
+  opaque
+
+  is_ring(@entries) and is_in_order(@entries, @newest) and every slot, entry in @entries {
+    entry.serial < 0 or is_packed(entry, @large_sizes.get(slot) else 0)
+  }
+}
+
+// No two entries are followed by the same one.
+spec fn is_ring(entries: [Entry]) -> Bool {
+  (every entry in entries { entry.newer < entries.size and entry.older < entries.size })
+    and every i in 0..entries.size, j in 0..entries.size {
+      i == j or entries[i].newer != entries[j].newer
+    }
+}
+
+// From the anchor, the ring goes through all of the blocks by age, and then through vacant entries.
+spec fn is_in_order(entries: [Entry], newest: Slot) -> Bool {
+  require is_ring(entries)
+
+  newest < entries.size
+    and entries[anchor].serial == no_serial
+    and (newest == anchor or entries[newest].serial >= 0)
+    and (every slot, entry in entries {
+      has_blocks_after = (slot == anchor or entry.serial >= 0) and slot != newest
+      (entries[entry.newer].serial >= 0) == has_blocks_after
+        and (not has_blocks_after or entries[entry.newer].older == slot)
+        and no_serial <= entry.serial <= entries[newest].serial
+    })
+    and (every slot, entry in entries {
+      if entry.serial >= 0 {
+        entries[entry.older].newer == slot and entries[entry.older].serial < entry.serial
+      }
+    })
+    and every i in 0..entries.size, j in 0..entries.size {
+      if i != j and 0 <= entries[i].serial <= entries[j].serial {
+        entries[i].serial <= entries[entries[j].older].serial
+      }
+    }
+}
+
+spec fn is_packed(entry: Entry, large_size: Int) -> Bool {
+  granules = entry.packed % (1 << size_bits)
+  entry.span.is_whole()
+    and entry.packed / (1 << size_bits) * granule == entry.span.start
+    and entry.span.size() == if granules == 0 { large_size } else { granules * granule }
 }
