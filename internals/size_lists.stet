@@ -4,7 +4,8 @@
 // A list never mixes sizes, as it would then have to be walked to be sure that nothing fits.
 // Larger holes are few, and are kept in a sorted set.
 
-import sorted { SortedSet }
+import sorted { SortedMap }
+import ./bits { is_set, lowest, lowest_from, with_bit, without_bit_if }
 import ./chunks { BlockSize, Span, granule, granule_bits, no_span }
 
 const list_count = 64 * 64
@@ -18,31 +19,53 @@ pub type HoleId = u32
 pub const no_hole: HoleId = 0
 
 // An entry that's not in use has an empty span, and its `next` is the next such entry.
-type Hole { span: Span = no_span, previous: HoleId = no_hole, next: HoleId = no_hole }
+type Hole {
+  span: Span = no_span,
+  previous: HoleId = no_hole,
+  next: HoleId = no_hole,
+  // This grows toward the head of a list, which shows that the list has one.
+  linked_at: ProofOnly<Tick> = proof_only(Tick { count: 0 }),
+}
+
+spec data Tick { count: Int }
 
 // The set of lists that have holes. A bit of the summary is set if that word isn't zero.
 type Occupied { words: [u64; 64] = [0; 64], summary: u64 = 0 }
+  claim every index in 0..64 { has_bit(@summary, index) == (@words[index] != 0) }
+
+spec fn Occupied.has(self, list: Int) -> Bool {
+  opaque
+
+  is_set(@words, list)
+}
 
 inline fn Occupied.add(edit self, list: ListIndex) {
-  @words[list / 64] |= u64(1) << (list % 64)
-  @summary |= u64(1) << (list / 64)
+  claim every other: ListIndex { @has(other) == ((old self).has(other) or other == list) }
+
+  @words[list / 64] = with_bit(@words[list / 64], list)
+  @summary = with_bit(@summary, list / 64)
 }
 
 // Whether a list has run out is hard to predict, so this doesn't branch on it.
 inline fn Occupied.remove_if(edit self, list: ListIndex, is_empty: Bool) {
-  word = @words[list / 64] & ~(u64(Int(is_empty)) << (list % 64))
+  claim every other: ListIndex {
+    @has(other) == ((old self).has(other) and not (is_empty and other == list))
+  }
+
+  word = without_bit_if(@words[list / 64], list, is_empty)
   @words[list / 64] = word
-  @summary &= ~(u64(Int(word == 0)) << (list / 64))
+  @summary = without_bit_if(@summary, list / 64, word == 0)
 }
 
 inline fn Occupied.first_from(self, list: ListIndex) -> ListIndex? {
-  near = @words[list / 64] >> (list % 64)
-  if near != 0 { return list + near.trailing_zeros() }
+  claim if result is some(found) { found >= list and @has(found) }
+  claim every other in list..(result else list_count) { not @has(other) }
 
-  later = (@summary >> (list / 64)) >> 1
-  if later == 0 { return none }
-  word = list / 64 + 1 + later.trailing_zeros()
-  word * 64 + @words[word].trailing_zeros()
+  index = list / 64
+  if lowest_from(@words[index], list % 64) is some(near) { return index * 64 + near }
+  if index == 63 { return none }
+  later = try lowest_from(@summary, index + 1)
+  later * 64 + lowest(@words[later])
 }
 
 pub type SizeLists {
@@ -50,27 +73,38 @@ pub type SizeLists {
   vacant: HoleId = no_hole,
   heads: Box<[HoleId; list_count]>,
   occupied: Occupied = Occupied {},
-  large: SortedSet<(Int, HoleId)>,
+  large: SortedMap<(Int, HoleId), ()>,
   // The large hole that changed last is kept out of the set, since it's likely to change again.
   recent_large: HoleId = no_hole,
+  clock: ProofOnly<Tick> = proof_only(Tick { count: 0 }),
 }
 
 pub fn SizeLists.new() -> SizeLists {
-  SizeLists { holes: [Hole {}], heads: Box.of([no_hole; list_count]), large: SortedSet.new() }
+  claim result.is_valid() and every id: HoleId { result.listed(id) == no_span }
+
+  SizeLists { holes: [Hole {}], heads: Box.of([no_hole; list_count]), large: SortedMap.new() }
 }
 
 // The span is empty if the id isn't in use.
-pub inline fn SizeLists.span(self, id: HoleId) -> Span { @holes[id].span }
+pub inline fn SizeLists.span(self, id: HoleId) -> Span {
+  claim result == @listed(id)
+
+  @holes[id].span
+}
 
 // Returns the number if it's the id of an entry, and otherwise `no_hole`.
 pub inline fn SizeLists.id_from(self, number: u32) -> HoleId {
+  claim result == number or result == no_hole and @listed(number) == no_span
+
   if number < @holes.size { number } else { no_hole }
 }
 
 // Returns the smallest hole of at least this size.
 pub inline fn SizeLists.best_fit(self, size: BlockSize) -> HoleId? {
   require size > 0 and size % granule == 0
+  claim if @is_valid() { @is_best_fit(size, result) }
 
+  proof if @is_valid() { lists_have_heads(self) }
   if size < large_size and @occupied.first_from(size / granule) is some(list) {
     return @heads[list]
   }
@@ -80,12 +114,33 @@ pub inline fn SizeLists.best_fit(self, size: BlockSize) -> HoleId? {
 
 // Whether one of the lists has a hole of at least this size, and less than the limit.
 pub inline fn SizeLists.has_small_between(self, size: BlockSize, limit: Int) -> Bool {
+  claim if @is_valid() and not result {
+    every id: HoleId {
+      not size <= @size_of(id) < min(limit, large_size) or @size_of(id) == 0
+    }
+  }
+
+  proof if @is_valid() { lists_have_heads(self) }
   size < large_size
     and @occupied.first_from(size / granule) is some(list)
     and list * granule < limit
 }
 
 fn SizeLists.best_large_fit(self, size: BlockSize) -> HoleId? {
+  claim if @is_valid() and size > 0 {
+    (if result is some(id) { @size_of(id) >= size }) and every other: HoleId {
+      if @size_of(other) >= max(size, large_size) {
+        result is some(id) and @size_of(id) <= @size_of(other)
+      }
+    }
+  }
+
+  prove if @is_valid() {
+    every id: HoleId {
+      if @size_of(id) >= large_size and id != @recent_large { @large.has((@size_of(id), id)) }
+    }
+  }
+
   recent_size = @holes[@recent_large].span.size()
   if @best_in_set(size) is some((set_size, id)) and not size <= recent_size <= set_size {
     return id
@@ -95,13 +150,26 @@ fn SizeLists.best_large_fit(self, size: BlockSize) -> HoleId? {
 }
 
 fn SizeLists.best_in_set(self, size: Int) -> (Int, HoleId)? {
-  smallest = try @large.first()
+  claim if @large.is_valid() {
+    (if result is some(key) { @large.has(key) and key.0 >= size }) and every other: (Int, HoleId) {
+      if @large.has(other) and other.0 >= size { result is some(key) and key.0 <= other.0 }
+    }
+  }
+
+  smallest = (try @large.first()).key
   if smallest.0 >= size { return smallest }
-  for entry in @large.iter().at_least((size, no_hole)) { return entry }
+  for entry in @large.iter().at_least((size, no_hole)) { return entry.key }
   none
 }
 
 pub inline fn SizeLists.add(edit self, span: Span) -> HoleId {
+  claim if (old self).is_valid() and span.is_whole() {
+    @is_valid()
+      and result != no_hole
+      and (old self).listed(result) == no_span
+      and @is_changed(old self, result, span)
+  }
+
   if @vacant == no_hole { @add_vacancy() }
 
   id = @vacant
@@ -111,37 +179,61 @@ pub inline fn SizeLists.add(edit self, span: Span) -> HoleId {
 }
 
 fn SizeLists.add_vacancy(edit self) {
+  claim if (old self).is_valid() and old @vacant == no_hole {
+    @is_valid() and @vacant != no_hole and every id: HoleId { @listed(id) == (old self).listed(id) }
+  }
+
   @vacant = HoleId.of(@holes.size) else out_of_memory()
   @holes.push(Hole {})
 }
 
 pub inline fn SizeLists.remove(edit self, id: HoleId) {
+  claim if (old self).is_valid() and (old self).listed(id) != no_span {
+    @is_valid() and @is_changed(old self, id, no_span)
+  }
+
   @unlink(id)
   @holes[id] = Hole { next: @vacant }
   @vacant = id
 }
 
 pub inline fn SizeLists.resize(edit self, id: HoleId, span: Span) {
+  claim if (old self).is_valid() and (old self).listed(id) != no_span and span.is_whole() {
+    @is_valid() and @is_changed(old self, id, span)
+  }
+
   @unlink(id)
   @link(id, span)
 }
 
 inline fn SizeLists.link(edit self, id: HoleId, span: Span) {
+  claim if (old self).is_valid_without(id) and id != no_hole and span.is_whole() {
+    @is_valid() and @is_changed(old self, id, span)
+  }
+
   list = ListIndex.of(span.size() >> granule_bits) else return @link_large(id, span)
   next = replace(edit @heads[list], id)
-  @holes[id] = Hole { span, next }
+  @clock = proof_only(Tick { count: @clock.count + 1 })
+  @holes[id] = Hole { span, next, linked_at: @clock }
   @holes[next].previous = id
   @occupied.add(list)
 }
 
 fn SizeLists.link_large(edit self, id: HoleId, span: Span) {
-  if @recent_large != no_hole { _ = @large.add((@span(@recent_large).size(), @recent_large)) }
+  if @recent_large != no_hole {
+    _ = @large.put((@span(@recent_large).size(), @recent_large), ())
+  }
+
   @recent_large = id
   @holes[id].span = span
 }
 
 inline fn SizeLists.unlink(edit self, id: HoleId) {
-  Hole { span, previous, next } = @holes[id]
+  claim if (old self).is_valid() and (old self).listed(id) != no_span {
+    @is_valid_without(id) and every other: HoleId { @listed(other) == (old self).listed(other) }
+  }
+
+  Hole { span, previous, next, .. } = @holes[id]
   list = ListIndex.of(span.size() >> granule_bits) else return @unlink_large(id, span.size())
 
   // Every link is written, even to `no_hole`, which is quicker than guessing which are needed.
@@ -155,4 +247,123 @@ inline fn SizeLists.unlink(edit self, id: HoleId) {
 
 fn SizeLists.unlink_large(edit self, id: HoleId, size: Int) {
   if id == @recent_large { @recent_large = no_hole } else { _ = @large.remove((size, id)) }
+}
+
+// The rest is only for claims.
+
+pub spec fn SizeLists.listed(self, id: HoleId) -> Span {
+  if id < @holes.size { @holes[id].span } else { no_span }
+}
+
+pub spec fn SizeLists.size_of(self, id: HoleId) -> Int { @listed(id).size() }
+
+pub spec fn SizeLists.is_best_fit(self, size: Int, found: HoleId?) -> Bool {
+  (if found is some(id) { @size_of(id) >= size }) and every other: HoleId {
+    if @size_of(other) >= size { found is some(id) and @size_of(id) <= @size_of(other) }
+  }
+}
+
+// Whether this id now has this span, and every other has the one that it had before.
+pub spec fn SizeLists.is_changed(self, before: SizeLists, changed: HoleId, span: Span) -> Bool {
+  every id: HoleId {
+    @listed(id) == if id == changed { span } else { before.listed(id) }
+  }
+}
+
+pub spec fn SizeLists.is_valid(self) -> Bool {
+  opaque
+
+  @is_valid_without(no_hole)
+}
+
+// The loose entry is being moved, and is on no list.
+spec fn SizeLists.is_valid_without(self, loose: HoleId) -> Bool {
+  loose < @holes.size
+    and @listed(no_hole) == no_span
+    and (every id: HoleId { @listed(id) == no_span or @listed(id).is_whole() })
+    and @has_small_lists(loose)
+    and @has_large_set(loose)
+    and @has_vacant_list(loose)
+}
+
+spec fn SizeLists.is_small(self, id: HoleId, loose: HoleId) -> Bool {
+  id < @holes.size and id != loose and 0 < @size_of(id) < large_size
+}
+
+spec fn SizeLists.has_small_lists(self, loose: HoleId) -> Bool {
+  (every list: ListIndex {
+    head = @heads[list]
+    @occupied.has(list) == (head != no_hole)
+      and (head == no_hole
+        or @is_small(head, loose)
+          and @size_of(head) == list * granule
+          and @holes[head].previous == no_hole)
+  })
+    and every id: HoleId {
+      if @is_small(id, loose) {
+        hole = @holes[id]
+        hole.linked_at.count <= @clock.count
+          and (if hole.previous == no_hole {
+            @heads[@size_of(id) / granule] == id
+          } else {
+            @is_link(hole.previous, id, loose)
+          })
+          and (hole.next == no_hole or @is_link(id, hole.next, loose))
+      }
+    }
+}
+
+spec fn SizeLists.is_link(self, first: HoleId, second: HoleId, loose: HoleId) -> Bool {
+  @is_small(first, loose)
+    and @is_small(second, loose)
+    and @size_of(first) == @size_of(second)
+    and @holes[first].next == second
+    and @holes[second].previous == first
+    and @holes[first].linked_at.count > @holes[second].linked_at.count
+}
+
+spec fn SizeLists.has_large_set(self, loose: HoleId) -> Bool {
+  @large.is_valid()
+    and (@recent_large == no_hole
+      or @recent_large != loose and @size_of(@recent_large) >= large_size)
+    and every key: (Int, HoleId) {
+      @large.has(key)
+        == (key.1 != loose
+          and key.1 != @recent_large
+          and key.0 == @size_of(key.1)
+          and key.0 >= large_size)
+    }
+}
+
+spec fn SizeLists.is_vacant(self, id: HoleId, loose: HoleId) -> Bool {
+  id != no_hole and id != loose and id < @holes.size and @listed(id) == no_span
+}
+
+spec fn SizeLists.has_vacant_list(self, loose: HoleId) -> Bool {
+  (@vacant == no_hole or @is_vacant(@vacant, loose)) and every id: HoleId {
+    if @is_vacant(id, loose) and @holes[id].next != no_hole {
+      next = @holes[id].next
+      @is_vacant(next, loose) and next != @vacant and every other: HoleId {
+        if @is_vacant(other, loose) and other != id { @holes[other].next != next }
+      }
+    }
+  }
+}
+
+// No small hole is on a loop that its list's head doesn't lead to.
+proof fn lists_have_heads(lists: SizeLists) {
+  require lists.is_valid()
+  claim every id: HoleId {
+    if lists.is_small(id, no_hole) { lists.occupied.has(lists.size_of(id) / granule) }
+  } by {
+    list_has_head(lists, id)
+  }
+}
+
+proof fn list_has_head(lists: SizeLists, id: HoleId) {
+  require lists.is_valid(), lists.is_small(id, no_hole)
+  decreases lists.clock.count - lists.holes[id].linked_at.count
+  claim lists.occupied.has(lists.size_of(id) / granule)
+
+  if lists.holes[id].previous != no_hole { list_has_head(lists, lists.holes[id].previous) }
 }
