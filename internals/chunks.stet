@@ -121,7 +121,7 @@ pub fn Chunks.close_after(edit self, address: Address) -> Span {
   claim @layout.sizes == (old @layout.sizes)[..chunk_of(address) + 1]
   claim result.start == address and result.end == @layout.end_of(chunk_of(address))
   claim @count() == old @count()
-  claim every other: Address { @byte(other) == (old self).byte(other) }
+  claim every other: Int { @byte(other) == (old self).byte(other) }
 
   @in_use = chunk_of(address) + 1
   @layout = proof_only(Layout { sizes: @layout.sizes[..@in_use] })
@@ -159,7 +159,14 @@ pub spec fn Span.is_apart_from(self, other: Span) -> Bool {
   @end <= other.start or other.end <= @start
 }
 
-pub spec fn Chunks.byte(self, address: Address) -> u8 {
-  chunk = @all.get(chunk_of(address)) else return 0
-  chunk.get(offset_of(address)) else 0
+// Whether the two differ at most in their bytes.
+pub spec fn Chunks.has_chunks_of(self, other: Chunks) -> Bool {
+  @layout == other.layout and @count() == other.count()
+}
+
+pub spec fn Chunks.byte(self, address: Int) -> u8 {
+  opaque
+
+  chunk = @all.get(address.floor_div(1 << offset_bits)) else return 0
+  chunk.get(address.floor_mod(1 << offset_bits)) else 0
 }

@@ -8,10 +8,9 @@
 // hole is needed, so the next blocks can be bumped from it. If they're all given back, as when a
 // revision is discarded, the lists never change at all.
 
-import ./chunks { Address, BlockSize, Chunks, Span, no_span, offset_of }
+import ./chunks { Address, BlockSize, Chunks, Span, granule, no_span }
 import ./size_lists { HoleId, SizeLists, large_size, no_hole }
-
-const tag_size = 4
+import ./tags { has_tags, tags_around, write_tags }
 
 pub type Holes {
   lists: SizeLists,
@@ -21,19 +20,67 @@ pub type Holes {
   rest: Span = no_span,
 }
 
-pub fn Holes.new() -> Holes { Holes { lists: SizeLists.new() } }
+pub fn Holes.new() -> Holes {
+  claim every memory: Chunks { result.is_valid(memory) }
+  claim every address: Address { not result.covers(address) }
 
-// Makes a hole of a span that has no live block, and isn't part of a hole already.
+  Holes { lists: SizeLists.new() }
+}
+
+// Makes a hole of a span, which may be empty.
 pub fn Holes.add(edit self, edit memory: Chunks, span: Span) {
+  claim memory.has_chunks_of(old memory)
+  claim if (old self).can_take(old memory, span) {
+    @has_gained(old self, span) and @is_valid(memory) and @covers_writes(old memory, memory)
+  }
+
   if span.size() == 0 { return }
 
   @close(edit memory)
-  var merged = span
-  edit chunk = memory.chunk_at(span.start)
-  below = @id_at(chunk, offset_of(span.start) - tag_size)
-  above = @id_at(chunk, offset_of(span.end))
+  merged = @absorb_neighbors(memory, span)
+  spec absorbed = self
+  spec untagged = memory
+  id = @lists.add(merged)
+  write_tags(edit memory, merged, id)
+  proof if (old self).can_take(old memory, span) {
+    adding_keeps_valid(absorbed, untagged, self, memory, id, merged)
+  }
+}
+
+// Removes the holes that touch a span, and returns the span that they make together.
+inline fn Holes.absorb_neighbors(edit self, memory: Chunks, span: Span) -> Span {
+  spec is_sound = (old self).can_take(memory, span) and span.size() != 0 and old @open == no_hole
+
+  claim @open == old @open
+  claim if is_sound { @is_valid(memory) and memory.layout.fits(result) }
+  claim if is_sound {
+    every id: HoleId { are_separate(@hole(id), result) }
+  }
+
+  claim if is_sound {
+    every address: Address {
+      (@covers(address) or result.has(address)) == ((old self).covers(address) or span.has(address))
+    }
+  }
+
+  proof if is_sound { misses_every_hole(self, memory, span) }
+  (tag_below, tag_above) = tags_around(memory, span)
+  below = @lists.id_from(tag_below)
+  above = @lists.id_from(tag_above)
+  prove if is_sound {
+    every id: HoleId {
+      if @hole(id).end == span.start and span.start > 0 { id == below }
+    }
+  }
+
+  prove if is_sound {
+    every id: HoleId {
+      if @hole(id).start == span.end { id == above }
+    }
+  }
 
   // An entry that isn't in use has an empty span at address 0.
+  var merged = span
   if @lists.span(below).end == span.start and span.start > 0 {
     merged.start = @lists.span(below).start
     @lists.remove(below)
@@ -44,18 +91,22 @@ pub fn Holes.add(edit self, edit memory: Chunks, span: Span) {
     @lists.remove(above)
   }
 
-  id = @lists.add(merged)
-  write_tags(edit chunk, merged, id)
+  merged
 }
 
 // This does what `add` does for a span that isn't empty, and is quicker if it was carved last.
 pub inline fn Holes.give_back(edit self, edit memory: Chunks, span: Span) {
+  claim memory.has_chunks_of(old memory)
+  claim if (old self).can_take(old memory, span) and span.size() > 0 {
+    @has_gained(old self, span) and @is_valid(memory) and @covers_writes(old memory, memory)
+  }
+
   if span.end != @rest.start or span.start < @open_start {
     @add(edit memory, span)
   } else if span.start > @open_start {
     @rest.start = span.start
   } else {
-    write_tags(edit memory.chunk_at(span.start), Span { ..span, end: @rest.end }, @open)
+    write_tags(edit memory, Span { ..span, end: @rest.end }, @open)
     @open = no_hole
     @rest = no_span
   }
@@ -63,23 +114,68 @@ pub inline fn Holes.give_back(edit self, edit memory: Chunks, span: Span) {
 
 // Takes this many bytes from the start of the smallest hole that has them.
 pub inline fn Holes.carve(edit self, edit memory: Chunks, size: BlockSize) -> Address? {
+  spec is_sound = (old self).is_valid(old memory) and size > 0 and size % granule == 0
+
+  claim memory.has_chunks_of(old memory)
+  claim if is_sound {
+    @is_valid(memory) and (old self).covers_writes(old memory, memory)
+  }
+
+  claim if is_sound { (old self).is_best_fit(size, result) }
+
+  claim if is_sound {
+    every address: Address {
+      is_carved = result is some(start) and start <= address < start + size
+      @covers(address) == ((old self).covers(address) and not is_carved)
+    }
+  }
+
   // A large hole is only open if it's the smallest of them, so only a small one could fit better.
   if size <= @rest.size() and not @lists.has_small_between(size, @rest.size()) {
     start = @rest.start
     @rest.start += size
+    prove if is_sound { @has_lost(old self, @open, size) }
+    proof if is_sound { losing_uncovers(old self, self, old memory, @open, size) }
     return start
   }
 
   @close(edit memory)
-  @open = try @lists.best_fit(size)
-  hole = @lists.span(@open)
+  id = try @lists.best_fit(size)
+  start = @open_hole(id, size)
+  if size >= large_size { @close(edit memory) }
+  prove if is_sound { @has_lost(old self, id, size) }
+  proof if is_sound { losing_uncovers(old self, self, old memory, id, size) }
+  start
+}
+
+// Opens a hole, and takes this many bytes from its start.
+inline fn Holes.open_hole(edit self, id: HoleId, size: BlockSize) -> Address {
+  claim identical(@lists, old @lists) and @open == id and result == @lists.listed(id).start
+  claim every memory: Chunks {
+    if (old self).is_valid(memory)
+        and old @open == no_hole
+        and size > 0
+        and size % granule == 0
+        and @lists.is_best_fit(size, id) {
+      @is_consistent(memory)
+        and (size >= large_size or @is_valid(memory))
+        and @has_lost(old self, id, size)
+    }
+  }
+
+  hole = @lists.span(id)
+  @open = id
   @open_start = hole.start
   @rest = Span { start: hole.start + size, end: hole.end }
-  if size >= large_size { @close(edit memory) }
   hole.start
 }
 
 inline fn Holes.close(edit self, edit memory: Chunks) {
+  claim memory.has_chunks_of(old memory) and @open == no_hole
+  claim if (old self).is_consistent(old memory) {
+    @has_holes_of(old self) and @is_valid(memory) and @covers_writes(old memory, memory)
+  }
+
   if @open != no_hole { @list_rest(edit memory) }
 }
 
@@ -90,16 +186,180 @@ fn Holes.list_rest(edit self, edit memory: Chunks) {
     @lists.remove(id)
   } else {
     @lists.resize(id, rest)
-    write_tags(edit memory.chunk_at(rest.start), rest, id)
+    write_tags(edit memory, rest, id)
   }
 }
 
-inline fn write_tags(edit chunk: [u8], hole: Span, id: HoleId) {
-  chunk.store_le32(offset_of(hole.start), id)
-  chunk.store_le32(offset_of(hole.end) - tag_size, id)
+// The rest is only for claims.
+
+// The space that's really free in the hole with this id, which is empty if there's none.
+spec fn Holes.hole(self, id: HoleId) -> Span {
+  if id != @open { @lists.listed(id) } else if @rest.size() == 0 { no_span } else { @rest }
 }
 
-// The id that these four bytes would be, if they were a tag.
-inline fn Holes.id_at(self, chunk: [u8], offset: Int) -> HoleId {
-  @lists.id_from(chunk.le32(offset) else no_hole)
+pub spec fn Holes.covers(self, address: Address) -> Bool {
+  any id: HoleId { @hole(id).has(address) }
+}
+
+spec fn Holes.has_holes_of(self, other: Holes) -> Bool {
+  every id: HoleId { @hole(id) == other.hole(id) }
+}
+
+// Whether one hole has lost this many bytes from its start, and the others are as they were.
+spec fn Holes.has_lost(self, before: Holes, carved: HoleId, size: Int) -> Bool {
+  whole = before.hole(carved)
+  rest = @hole(carved)
+  0 < size <= whole.size()
+    and (if size == whole.size() {
+      rest == no_span
+    } else {
+      rest.start == whole.start + size and rest.end == whole.end
+    })
+    and every id: HoleId { id == carved or @hole(id) == before.hole(id) }
+}
+
+// Whether this is the start of the smallest hole that fits, or is none and no hole does.
+pub spec fn Holes.is_best_fit(self, size: Int, found: Address?) -> Bool {
+  start = found else return every id: HoleId { @hole(id).size() < size }
+  any best: HoleId {
+    @hole(best).start == start
+      and @hole(best).size() >= size
+      and every id: HoleId { not size <= @hole(id).size() < @hole(best).size() }
+  }
+}
+
+pub spec fn Holes.can_take(self, memory: Chunks, span: Span) -> Bool {
+  @is_valid(memory)
+    and (span.size() == 0 or memory.layout.fits(span))
+    and every address: Address { not (span.has(address) and @covers(address)) }
+}
+
+pub spec fn Holes.has_gained(self, before: Holes, span: Span) -> Bool {
+  every address: Address {
+    @covers(address) == (before.covers(address) or span.has(address))
+  }
+}
+
+// Whether every byte that differs is inside a hole.
+pub spec fn Holes.covers_writes(self, before: Chunks, after: Chunks) -> Bool {
+  every address: Address {
+    @covers(address) or after.byte(address) == before.byte(address)
+  }
+}
+
+// No large hole that's listed is smaller than the open one.
+pub spec fn Holes.is_valid(self, memory: Chunks) -> Bool {
+  opaque
+
+  @is_consistent(memory)
+    and every id: HoleId { not large_size <= @lists.size_of(id) < @lists.size_of(@open) }
+}
+
+spec fn Holes.is_consistent(self, memory: Chunks) -> Bool {
+  opaque
+
+  @lists.is_valid()
+    and (every id: HoleId {
+      listed = @lists.listed(id)
+      listed == no_span
+        or id != no_hole
+          and memory.layout.fits(listed)
+          and (id == @open or has_tags(memory, listed, id))
+    })
+    and (every low: HoleId, high: HoleId {
+      low == high or are_separate(@lists.listed(low), @lists.listed(high))
+    })
+    and if @open == no_hole { @rest == no_span } else { @has_valid_open_hole() }
+}
+
+spec fn Holes.has_valid_open_hole(self) -> Bool {
+  listed = @lists.listed(@open)
+  listed.start == @open_start
+    and @open_start < @rest.start <= @rest.end
+    and @rest.end == listed.end
+    and @rest.start % granule == 0
+}
+
+// Whether two holes neither overlap nor touch.
+spec fn are_separate(one: Span, other: Span) -> Bool {
+  one == no_span or other == no_span or one.end < other.start or other.end < one.start
+}
+
+proof fn adding_keeps_valid(
+  before: Holes,
+  untagged: Chunks,
+  after: Holes,
+  memory: Chunks,
+  id: HoleId,
+  span: Span,
+) {
+  require before.is_valid(untagged),
+    before.open == no_hole,
+    after.open == no_hole,
+    after.rest == before.rest
+  require memory.layout == untagged.layout, memory.layout.fits(span), has_tags(memory, span, id)
+  require every address: Int {
+    span.has(address) or memory.byte(address) == untagged.byte(address)
+  }
+
+  require every other: HoleId { are_separate(before.hole(other), span) }
+  require after.lists.is_valid(), after.lists.is_changed(before.lists, id, span)
+  require id != no_hole, before.lists.listed(id) == no_span
+  claim after.is_valid(memory), after.has_gained(before, span)
+}
+
+proof fn losing_uncovers(before: Holes, after: Holes, memory: Chunks, id: HoleId, size: Int) {
+  require before.is_valid(memory), after.has_lost(before, id, size)
+  claim every address: Address {
+    start = before.hole(id).start
+    after.covers(address) == (before.covers(address) and not start <= address < start + size)
+  }
+}
+
+proof fn misses_every_hole(holes: Holes, memory: Chunks, span: Span) {
+  require holes.can_take(memory, span), span.size() > 0
+  claim every id: HoleId { holes.hole(id).is_apart_from(span) } by {
+    prove holes.hole(id).is_apart_from(span) or holes.covers(max(span.start, holes.hole(id).start))
+  }
+}
+
+// Holes stay valid whatever is written outside them, and however many chunks are added.
+pub proof fn holes_survive(holes: Holes, before: Chunks, after: Chunks) {
+  require holes.is_valid(before), before.layout.sizes.is_prefix_of(after.layout.sizes)
+  require every address: Address {
+    if holes.covers(address) and before.layout.has(address) {
+      after.byte(address) == before.byte(address)
+    }
+  }
+
+  claim holes.is_valid(after)
+
+  prove every id: HoleId, address: Address {
+    if holes.hole(id).has(address) { after.byte(address) == before.byte(address) }
+  }
+}
+
+// Since holes that touch are merged, free space that has no block in it is all one hole.
+pub proof fn finds_any_room(holes: Holes, memory: Chunks, size: Int, room: Span) {
+  require holes.is_valid(memory), holes.is_best_fit(size, none), size > 0
+  require every address: Address {
+    if room.has(address) { holes.covers(address) }
+  }
+
+  claim room.size() < size
+
+  prove room.size() <= 0 or holes.covers(room.start)
+  prove every id: HoleId {
+    not holes.covers(holes.hole(id).end) or holes.hole(id) == no_span
+  }
+}
+
+// The block that's carved lies in one chunk, and was all free.
+pub proof fn best_fit_is_free(holes: Holes, memory: Chunks, span: Span) {
+  require holes.is_valid(memory), holes.is_best_fit(span.size(), span.start)
+  require span.size() > 0, span.size() % granule == 0
+  claim memory.layout.fits(span)
+  claim every address: Address {
+    if span.has(address) { holes.covers(address) }
+  }
 }

@@ -1,0 +1,40 @@
+// Reads and writes the ids that a hole keeps in its first and last four bytes.
+
+import ./chunks { Chunks, Span, offset_of }
+
+pub const tag_size = 4
+
+pub inline fn write_tags(edit memory: Chunks, hole: Span, id: u32) {
+  claim memory.has_chunks_of(old memory)
+  claim if memory.layout.fits(hole) {
+    has_tags(memory, hole, id) and every address: Int {
+      hole.has(address) or memory.byte(address) == (old memory).byte(address)
+    }
+  }
+
+  edit chunk = memory.chunk_at(hole.start)
+  chunk.store_le32(offset_of(hole.start), id)
+  chunk.store_le32(offset_of(hole.end) - tag_size, id)
+}
+
+// The four bytes below a span and the four above it, or 0 where its chunk ends.
+pub inline fn tags_around(memory: Chunks, span: Span) -> (u32, u32) {
+  claim if memory.layout.fits(span) {
+    (offset_of(span.start) == 0 or result.0 == tag_at(memory, span.start - tag_size))
+      and (not memory.layout.has(span.end) or result.1 == tag_at(memory, span.end))
+  }
+
+  chunk = memory.chunk_at(span.start)
+  (chunk.le32(offset_of(span.start) - tag_size) else 0, chunk.le32(offset_of(span.end)) else 0)
+}
+
+pub spec fn has_tags(memory: Chunks, hole: Span, id: u32) -> Bool {
+  tag_at(memory, hole.start) == id and tag_at(memory, hole.end - tag_size) == id
+}
+
+pub spec fn tag_at(memory: Chunks, address: Int) -> Int {
+  Int(memory.byte(address))
+    + 0x100 * Int(memory.byte(address + 1))
+    + 0x1_0000 * Int(memory.byte(address + 2))
+    + 0x100_0000 * Int(memory.byte(address + 3))
+}
