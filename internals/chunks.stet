@@ -164,6 +164,15 @@ pub spec fn Chunks.has_chunks_of(self, other: Chunks) -> Bool {
   @layout == other.layout and @count() == other.count()
 }
 
+// Whether this has all of the chunks that were in use earlier.
+pub spec fn Chunks.has_grown_from(self, earlier: Chunks) -> Bool {
+  earlier.layout.sizes.is_prefix_of(@layout.sizes)
+}
+
+pub spec fn Chunks.has_added(self, earlier: Chunks, address: Address) -> Bool {
+  @layout.has(address) and not earlier.layout.has(address)
+}
+
 pub spec fn Chunks.byte(self, address: Int) -> u8 {
   opaque
 

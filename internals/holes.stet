@@ -8,7 +8,7 @@
 // hole is needed, so the next blocks can be bumped from it. If they're all given back, as when a
 // revision is discarded, the lists never change at all.
 
-import ./chunks { Address, BlockSize, Chunks, Span, granule, no_span }
+import ./chunks { Address, BlockSize, Chunks, Span, chunk_of, granule, no_span }
 import ./size_lists { HoleId, SizeLists, large_size, no_hole }
 import ./tags { has_tags, tags_around, write_tags }
 
@@ -325,11 +325,9 @@ proof fn misses_every_hole(holes: Holes, memory: Chunks, span: Span) {
 
 // Holes stay valid whatever is written outside them, and however many chunks are added.
 pub proof fn holes_survive(holes: Holes, before: Chunks, after: Chunks) {
-  require holes.is_valid(before), before.layout.sizes.is_prefix_of(after.layout.sizes)
+  require holes.is_valid(before), after.has_grown_from(before)
   require every address: Address {
-    if holes.covers(address) and before.layout.has(address) {
-      after.byte(address) == before.byte(address)
-    }
+    if holes.covers(address) { after.byte(address) == before.byte(address) }
   }
 
   claim holes.is_valid(after)
@@ -355,11 +353,10 @@ pub proof fn finds_any_room(holes: Holes, memory: Chunks, size: Int, room: Span)
 }
 
 // The block that's carved lies in one chunk, and was all free.
-pub proof fn best_fit_is_free(holes: Holes, memory: Chunks, span: Span) {
-  require holes.is_valid(memory), holes.is_best_fit(span.size(), span.start)
-  require span.size() > 0, span.size() % granule == 0
-  claim memory.layout.fits(span)
+pub proof fn best_fit_is_free(holes: Holes, memory: Chunks, start: Address, size: Int) {
+  require holes.is_valid(memory), holes.is_best_fit(size, start), size > 0
+  claim start % granule == 0 and start + size <= memory.layout.end_of(chunk_of(start))
   claim every address: Address {
-    if span.has(address) { holes.covers(address) }
+    if start <= address < start + size { holes.covers(address) }
   }
 }

@@ -167,6 +167,15 @@ pub spec fn Placements.matches_apart_from(self, changed: Slot, other: Placements
   }
 }
 
+// Whether this has no block that the other hasn't, and has all of those before the serial number.
+pub spec fn Placements.keeps_older(self, other: Placements, serial: Int) -> Bool {
+  every slot: Slot {
+    if @is_used(slot) or 0 <= other.serial(slot) < serial {
+      @serial(slot) == other.serial(slot) and @span(slot) == other.span(slot)
+    }
+  }
+}
+
 pub spec fn Placements.span(self, slot: Slot) -> Span {
   if slot < @entries.size { @entries[slot].span } else { no_span }
 }
