@@ -6,6 +6,7 @@ pub module
 import ./internals/bumper { Bumper, Stamp }
 import ./internals/chunks { Address, Chunks, Span, footprint }
 import ./internals/copying { copy_bytes }
+import ./internals/handover
 import ./internals/recycler { Recycler }
 
 // A number of bytes from 0 to 2^47, which is all the address space that a process has.
@@ -194,20 +195,8 @@ pub fn Arena.free(edit self, block: Block) fails Gone {
   }
 }
 
-// Sorts all of the free space into size lists: the freed blocks, the unused end of each chunk, and
-// the spare chunks.
 fn Arena.start_recycling(edit self) {
-  var recycler = Recycler.new(), next: Address = 0
-  while @bumper.freed.first_from(next) is some(span) {
-    recycler.add_hole(edit @memory, span)
-    next = span.end
-  }
-
-  for stop in @bumper.stops + [@bumper.cursor] {
-    recycler.add_hole(edit @memory, @memory.rest_of_chunk(stop))
-  }
-
-  while @memory.open_spare() is some(chunk) { recycler.add_hole(edit @memory, chunk) }
+  recycler = handover.recycle_free_space(@bumper, edit @memory)
   @bumper.halt()
   @change_mode(recycler)
 }
@@ -243,7 +232,7 @@ fn Arena.rewind_bumped(edit self, mark: Mark) {
     // than every recycled block, so they can all go with the recycler.
     floor = @bumper.floor(mark.bumped)
     if @bumper.freed.bytes_below(floor) * 2 >= @recycle_after {
-      @bumper.each_live_span(floor, span => recycler.add_hole(edit @memory, span))
+      handover.recycle_blocks_from(floor, @bumper, edit recycler, edit @memory)
       @bumper.rewind(mark.bumped)
       recycler.rewind(edit @memory, mark.next_serial)
       return

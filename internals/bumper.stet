@@ -73,26 +73,19 @@ pub fn Bumper.live_bytes(self) -> Int {
 // Where a rewind to this position would leave the cursor. It may itself have been rewound past.
 pub fn Bumper.floor(self, target: Position) -> Address { @survivor(target).1.cursor }
 
-// Visits the space that live blocks take up from this address on, which may come in empty pieces.
-pub fn Bumper.each_live_span(self, floor: Address, visit: fn(Span)) {
-  var next: Address = floor
-  while @freed.first_from(next) is some(freed) {
-    @each_bumped_span(next, freed.start, visit)
-    next = freed.end
+// Returns the space that live blocks take up from this address on, as far as the next freed block
+// or the last block of the chunk, and where to look for more. The space may be empty.
+pub fn Bumper.live_stretch(self, start: Address) -> (Span, Address) {
+  chunk = chunk_of(start)
+  stop = @stops.get(chunk) else @cursor
+  if @freed.first_from(start) is some(freed) and freed.start < stop {
+    return (Span { start, end: freed.start }, freed.end)
   }
 
-  @each_bumped_span(next, @cursor, visit)
-}
-
-// Splits a range of addresses into the part that the cursor went through in each chunk.
-fn Bumper.each_bumped_span(self, from: Address, to: Address, visit: fn(Span)) {
-  var start = from
-  for chunk in chunk_of(from)..chunk_of(to) {
-    visit(Span { start, end: @stops[chunk] })
-    start = chunk_start(chunk + 1)
-  }
-
-  visit(Span { start, end: to })
+  (
+    Span { start, end: stop },
+    if chunk < chunk_of(@cursor) { chunk_start(chunk + 1) } else { @cursor },
+  )
 }
 
 // Drops the blocks that were bumped after this position, and leaves the cursor halted.

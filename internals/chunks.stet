@@ -110,11 +110,6 @@ pub fn Chunks.open(edit self, size: BlockSize) -> Span {
   @span_of(@in_use - 1)
 }
 
-// Starts using a spare of any size, if there is one.
-pub fn Chunks.open_spare(edit self) -> Span? {
-  if @in_use < @all.size { @open(0) } else { none }
-}
-
 // Makes spares of the chunks after this address's, and returns the rest of its own chunk.
 pub fn Chunks.close_after(edit self, address: Address) -> Span {
   require chunk_of(address) < @in_use
