@@ -137,6 +137,11 @@ pub spec fn Layout.end_of(self, chunk: ChunkNumber) -> Int {
 
 pub spec fn Layout.has(self, address: Address) -> Bool { address < @end_of(chunk_of(address)) }
 
+// Whether the span runs to the end of a chunk that's in use.
+pub spec fn Layout.is_end(self, span: Span) -> Bool {
+  chunk_of(span.start) < @sizes.size and span.end == @end_of(chunk_of(span.start))
+}
+
 pub spec fn Layout.fits(self, span: Span) -> Bool {
   span.is_whole() and span.end <= @end_of(chunk_of(span.start))
 }
@@ -146,6 +151,11 @@ pub spec fn Span.is_whole(self) -> Bool {
   @start % granule == 0
     and @end % granule == 0
     and @start < @end <= chunk_start(chunk_of(@start)) + max_chunk_size
+}
+
+// Whether a block could start or end here.
+pub spec fn is_place(address: Address) -> Bool {
+  address % granule == 0 and address <= chunk_start(chunk_of(address)) + max_chunk_size
 }
 
 pub spec fn Span.has(self, address: Int) -> Bool { @start <= address < @end }
@@ -159,9 +169,10 @@ pub spec fn Chunks.has_chunks_of(self, other: Chunks) -> Bool {
   @layout == other.layout and @count() == other.count()
 }
 
-// Whether this has all of the chunks that were in use earlier.
+// Whether this has all of the chunks that were in use earlier, and no more spares.
 pub spec fn Chunks.has_grown_from(self, earlier: Chunks) -> Bool {
   earlier.layout.sizes.is_prefix_of(@layout.sizes)
+    and @count() - @in_use <= earlier.count() - earlier.in_use
 }
 
 pub spec fn Chunks.has_added(self, earlier: Chunks, address: Address) -> Bool {
