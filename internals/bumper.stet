@@ -421,6 +421,14 @@ pub proof fn blocks_are_held(bumper: Bumper) {
   }
 }
 
+pub proof fn freed_blocks_were_passed(bumper: Bumper) {
+  require bumper.is_valid()
+  claim bumper.freed.is_valid()
+  claim every address: Address {
+    if bumper.freed.covers(address) { bumper.has_passed(address) }
+  }
+}
+
 pub proof fn knows_its_ends(bumper: Bumper) {
   require bumper.is_valid()
   claim bumper.knows(origin) and bumper.knows(bumper.position())

@@ -93,6 +93,7 @@ pub fn Chunks.open(edit self, size: BlockSize) -> Span {
   claim result.start == chunk_start(old @in_use) and result.size() >= size
   claim @count() == old @count() or @count() == old @count() + 1
   claim if size == 0 and old @in_use < old @count() { @count() == old @count() }
+  claim every address: Address { @has_added(old self, address) == result.has(address) }
   claim every address: Address {
     if (old @layout).has(address) { @byte(address) == (old self).byte(address) }
   }

@@ -240,10 +240,12 @@ pub spec fn Holes.has_gained(self, before: Holes, span: Span) -> Bool {
   }
 }
 
-// Whether every byte that differs is inside a hole.
+// Whether every byte of the earlier chunks that differs is inside a hole.
 pub spec fn Holes.covers_writes(self, before: Chunks, after: Chunks) -> Bool {
   every address: Address {
-    @covers(address) or after.byte(address) == before.byte(address)
+    if before.layout.has(address) and not @covers(address) {
+      after.byte(address) == before.byte(address)
+    }
   }
 }
 

@@ -104,7 +104,7 @@ fn Recycler.take_chunk(edit self, edit memory: Chunks, size: BlockSize) -> Addre
 
   claim identical(@placements, old @placements)
   claim if is_sound {
-    memory.has_grown_from(old memory) and (old self).spares_blocks(old memory, memory)
+    memory.has_grown_from(old memory) and (old @holes).covers_writes(old memory, memory)
   }
 
   claim if is_sound {
@@ -269,18 +269,9 @@ pub spec fn Recycler.has_chosen(
   before: Chunks,
   after: Chunks,
 ) -> Bool {
-  @spares_blocks(before, after)
+  @holes.covers_writes(before, after)
     and (@holes.is_best_fit(size, start) and after.has_chunks_of(before)
       or @holes.is_best_fit(size, none))
-}
-
-// Whether every byte that differs was in a hole, or is in a new chunk.
-pub spec fn Recycler.spares_blocks(self, before: Chunks, after: Chunks) -> Bool {
-  every address: Address {
-    if before.layout.has(address) and not @holes.covers(address) {
-      after.byte(address) == before.byte(address)
-    }
-  }
 }
 
 pub proof fn recycler_survives(recycler: Recycler, before: Chunks, after: Chunks) {
