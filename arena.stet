@@ -3,10 +3,13 @@
 
 pub module
 
-import ./internals/bumper { Bumper, Stamp }
+part rules, proofs/arena
+
+import ./internals/bumper { Bumped, Bumper, Stamp }
 import ./internals/chunks { Address, Chunks, Span, footprint }
 import ./internals/copying { copy_bytes }
-import ./internals/handover
+import ./internals/freed_blocks { total_below }
+import ./internals/handover { is_bumping_through, shares_memory }
 import ./internals/recycler { Recycler }
 
 // A number of bytes from 0 to 2^47, which is all the address space that a process has.
@@ -93,6 +96,8 @@ pub unique type Arena {
   // This has up to twice as many changes as are listed, so that the old ones are dropped in
   // batches.
   history: List<ModeChange> = [],
+  // Every block that the arena has ever returned.
+  issued: ProofOnly<List<Block>> = proof_only([]),
 }
   // Each change of mode is counted and recorded, and nothing else is.
   claim every pub method except [bytes] {
@@ -111,6 +116,8 @@ pub unique type Arena {
   }
 
 pub fn Arena.new(options: Options = Options {}) -> Arena {
+  claim result.is_intact() and result.issued.is_empty() and result.mode() is :bumping
+
   memory = Chunks.new(options.first_chunk_size)
   Arena {
     id: options.id,
@@ -125,29 +132,56 @@ pub fn Arena.new(options: Options = Options {}) -> Arena {
 pub inline fn Arena.allocate(edit self, size: BlockSize) -> Block {
   claim result.size == size
   claim @mode() == (old self).mode()
+  claim if (old self).is_intact() { @has_allocated(old self, result) }
 
   // A halted bumper has no room, so this one test covers the mode too.
   if @bumper.has_room(footprint(size)) { @bump(size) } else { @allocate_elsewhere(size) }
 }
 
 inline fn Arena.bump(edit self, size: BlockSize) -> Block {
+  claim result.size == size
+  claim if (old self).is_intact() and (old @bumper).has_room(footprint(size)) {
+    @has_allocated(old self, result)
+  }
+
   start = @bumper.advance(footprint(size))
-  Block { start, size, stamp: @bumper.stamp, slot: @bumper.run, issuer: issuer(@id, :bumping) }
+  block = Block {
+    start,
+    size,
+    stamp: @bumper.stamp,
+    slot: @bumper.run,
+    issuer: issuer(@id, :bumping),
+  }
+
+  @issued = proof_only(@issued + [block])
+  block
 }
 
 inline fn Arena.allocate_elsewhere(edit self, size: BlockSize) -> Block {
+  claim result.size == size and @mode() == (old self).mode()
+  claim if (old self).is_intact() { @has_allocated(old self, result) }
+
   if edit @recycler is some(recycler) {
     serial = @next_serial
     @next_serial += 1
     (start, slot) = recycler.place(edit @memory, footprint(size), serial)
-    return Block { start, size, stamp: serial, slot, issuer: issuer(@id, :recycling) }
+    block = Block { start, size, stamp: serial, slot, issuer: issuer(@id, :recycling) }
+    @issued = proof_only(@issued + [block])
+    proof if (old self).is_intact() { placing_allocates(old self, self, block) }
+    return block
   }
 
   @enter_chunk(footprint(size))
   @bump(size)
 }
 
-fn Arena.enter_chunk(edit self, size: BlockSize) { @bumper.enter(@memory.open(size)) }
+fn Arena.enter_chunk(edit self, size: BlockSize) {
+  claim if (old self).is_intact() and old @recycler is none {
+    @has_blocks_of(old self) and @bumper.has_room(size)
+  }
+
+  @bumper.enter(@memory.open(size))
+}
 
 // Allocates a block that holds a copy of these bytes.
 pub inline fn Arena.store(edit self, contents: [u8]) -> Block {
@@ -178,24 +212,65 @@ pub fn Arena.free(edit self, block: Block) fails Gone {
   claim fails == not (old self).has(block)
   claim if fails { identical(self, old self) }
   claim not @has(block)
+  claim if (old self).is_intact() and (old @issued).has(block) {
+    @follows(old self)
+      and every other in @issued { other == block or @has(other) == (old self).has(other) }
+  }
 
   if not @has(block) { fail Gone {} }
 
   span = Span { start: block.start, end: block.start + footprint(block.size) }
-  was_bumped = block.issuer == issuer(@id, :bumping)
-  if was_bumped { @bumper.free(span, @memory.chunk_at(span.start).size) }
-  if edit @recycler is some(recycler) {
-    if was_bumped {
-      recycler.add_hole(edit @memory, span)
-    } else {
-      recycler.free(edit @memory, block.slot, span)
+  if block.issuer == issuer(@id, :bumping) {
+    @free_bumped(block, span)
+  } else {
+    @free_placed(block, span)
+  }
+
+  proof if (old self).is_intact() and (old @issued).has(block) { dropping_follows(old self, self) }
+}
+
+inline fn Arena.free_bumped(edit self, block: Block, span: Span) {
+  spec is_sound = (old self).can_free(block, span) and (old self).was_bumped(block)
+
+  claim if is_sound { @has_only_dropped(old self) }
+  claim if is_sound { @keeps_all_but(old self, block) }
+
+  proof if is_sound { block_is_in_place(self, block, span) }
+  @bumper.free(span, @memory.chunk_at(span.start).size)
+  prove if is_sound {
+    @bumper.is_valid() and @bumper.lies_in(@memory.layout) and @bumper.knows_marks_of(old @bumper)
+  }
+
+  prove if is_sound {
+    every address: Address {
+      @bumper.holds(address) == ((old @bumper).holds(address) and not span.has(address))
     }
+  }
+
+  prove if is_sound { @keeps_all_but(old self, block) }
+  if edit @recycler is some(recycler) {
+    recycler.add_hole(edit @memory, span)
   } else if @bumper.freed.bytes >= @recycle_after {
     @start_recycling()
   }
 }
 
+inline fn Arena.free_placed(edit self, block: Block, span: Span) {
+  spec is_sound = (old self).can_free(block, span) and not (old self).was_bumped(block)
+
+  claim if is_sound { @has_only_dropped(old self) }
+  claim if is_sound { @keeps_all_but(old self, block) }
+
+  if edit @recycler is some(recycler) { recycler.free(edit @memory, block.slot, span) }
+}
+
 fn Arena.start_recycling(edit self) {
+  spec is_sound =
+    is_bumping_through(old @bumper, old @memory) and old @bumper.freed.bytes >= old @recycle_after
+
+  claim if is_sound { @has_only_dropped(old self) }
+  claim every slot: u32 { @serial_in(slot) < 0 }
+
   recycler = handover.recycle_free_space(@bumper, edit @memory)
   @bumper.halt()
   @change_mode(recycler)
@@ -209,6 +284,11 @@ fn Arena.change_mode(edit self, take recycler: Recycler?) {
 }
 
 pub fn Arena.mark(self) -> Mark {
+  claim if @is_intact() {
+    @knows(result) and every block in @issued { block.is_older_than(result) }
+  }
+
+  proof if @is_intact() { bumper.knows_its_ends(@bumper) }
   Mark { bumped: @bumper.position(), next_serial: @next_serial, arena_id: @id }
 }
 
@@ -216,36 +296,85 @@ pub fn Arena.mark(self) -> Mark {
 // number of times, even after a rewind to an older one.
 pub inline fn Arena.rewind(edit self, mark: Mark) {
   require mark.arena_id == @id
+  claim if (old self).is_intact() and (old self).knows(mark) { @has_rewound(old self, mark) }
 
+  proof if @is_intact() { bumper.knows_its_ends(@bumper) }
   if edit @recycler is some(recycler) and mark.bumped == @bumper.position() {
     recycler.rewind(edit @memory, mark.next_serial)
   } else {
     @rewind_bumped(mark)
   }
+
+  proof if (old self).is_intact() and (old self).knows(mark) {
+    rewinding_is_exact(old self, self, mark)
+  }
 }
 
 // Rewinds to a mark that may be older than some of the bumped blocks.
 fn Arena.rewind_bumped(edit self, mark: Mark) {
-  if edit @recycler is some(recycler) {
+  spec is_sound = (old self).is_intact() and (old self).knows(mark)
+
+  claim if is_sound {
+    @has_only_dropped(old self) and @has_parts_rewound(old self, mark)
+  }
+
+  if @recycler is not none {
     // Stopping at half the threshold keeps an arena that's near it from changing mode on every
     // trial. Only dropping bumped blocks can take the count that low, and then the mark is older
     // than every recycled block, so they can all go with the recycler.
     floor = @bumper.floor(mark.bumped)
     if @bumper.freed.bytes_below(floor) * 2 >= @recycle_after {
-      handover.recycle_blocks_from(floor, @bumper, edit recycler, edit @memory)
-      @bumper.rewind(mark.bumped)
-      recycler.rewind(edit @memory, mark.next_serial)
-      return
+      return @rewind_and_recycle(mark, floor)
     }
+
+    proof if is_sound { mark_predates_recycling(self, mark, floor) }
   }
+
+  @rewind_and_bump(mark)
+}
+
+inline fn Arena.rewind_and_recycle(edit self, mark: Mark, floor: Address) {
+  spec is_sound = (old self).is_intact()
+    and (old self).knows(mark)
+    and old @recycler is not none
+    and floor == (old @bumper).floor(mark.bumped)
+    and total_below(old @bumper.freed.spans, floor) * 2 >= old @recycle_after
+
+  claim if is_sound { @has_only_dropped(old self) }
+  claim if is_sound { @has_parts_rewound(old self, mark) }
+
+  edit recycler = @recycler else return
+  handover.recycle_blocks_from(floor, @bumper, edit recycler, edit @memory)
+  @bumper.rewind(mark.bumped)
+  prove if is_sound { shares_memory(@bumper, recycler, @memory) }
+  recycler.rewind(edit @memory, mark.next_serial)
+}
+
+inline fn Arena.rewind_and_bump(edit self, mark: Mark) {
+  spec is_sound = (old self).is_intact()
+    and (old self).knows(mark)
+    and total_below(old @bumper.freed.spans, (old @bumper).floor(mark.bumped)) < old @recycle_after
+    and every slot: u32 { not 0 <= (old self).serial_in(slot) < mark.next_serial }
+
+  claim if is_sound { @has_only_dropped(old self) }
+  claim if is_sound { @has_parts_rewound(old self, mark) }
 
   @bumper.rewind(mark.bumped)
   if @recycler is not none { @change_mode(none) }
-  @bumper.enter(@memory.close_after(@bumper.cursor))
+  rest = @memory.close_after(@bumper.cursor)
+  prove if is_sound { @bumper.lies_in(@memory.layout) }
+  @bumper.enter(rest)
+  prove @recycler is none
+  prove if is_sound { is_bumping_through(@bumper, @memory) }
 }
 
 // Frees every block, and keeps the chunks.
 pub fn Arena.reset(edit self) {
+  claim if (old self).is_intact() {
+    @follows(old self) and every block in @issued { not @has(block) }
+  }
+
+  proof if @is_intact() { bumper.knows_its_ends(@bumper) }
   @rewind(Mark { bumped: bumper.origin, next_serial: 0, arena_id: @id })
 }
 

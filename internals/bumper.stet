@@ -14,7 +14,7 @@ import ./freed_blocks { FreedBlocks, total_below }
 pub type Stamp = Int where it >= 0
 
 // A point that the cursor reached in the run with this stamp. Later ones compare as greater.
-pub type Position { stamp: Int, cursor: Address }
+pub type Position { pub readonly stamp: Int, pub readonly cursor: Address }
 
 pub Position is Equal, Ordered
 

@@ -1,0 +1,98 @@
+// The lemmas that tie the claims of the arena's parts to its own.
+
+part of arena
+
+spec fn Arena.can_free(self, block: Block, span: Span) -> Bool {
+  @is_intact() and @issued.has(block) and @has(block) and block.fills(span)
+}
+
+spec fn Arena.keeps_all_but(self, earlier: Arena, block: Block) -> Bool {
+  every other in earlier.issued { other == block or @has(other) == earlier.has(other) }
+}
+
+// Whether the parts are sound after a change that added no block.
+spec fn Arena.has_only_dropped(self, earlier: Arena) -> Bool {
+  @has_sound_space()
+    and @id == earlier.id
+    and @issued == earlier.issued
+    and @next_serial == earlier.next_serial
+    and @bumper.blocks == earlier.bumper.blocks
+    and @bumper.knows_marks_of(earlier.bumper)
+    and (every slot: u32 {
+      @serial_in(slot) < 0
+        or @serial_in(slot) == earlier.serial_in(slot) and @span_in(slot) == earlier.span_in(slot)
+    })
+    and every address: Address {
+      if @is_taken(address) and earlier.memory.layout.has(address) {
+        @memory.byte(address) == earlier.memory.byte(address)
+      }
+    }
+}
+
+spec fn Arena.has_parts_rewound(self, earlier: Arena, mark: Mark) -> Bool {
+  (every bumped in @bumper.blocks {
+    @bumper.is_alive(bumped) == (earlier.bumper.is_alive(bumped) and bumped.is_before(mark.bumped))
+  })
+    and every slot: u32 {
+      (@serial_in(slot) >= 0) == (0 <= earlier.serial_in(slot) < mark.next_serial)
+    }
+}
+
+proof fn dropping_follows(earlier: Arena, later: Arena) {
+  require earlier.is_intact(), later.has_only_dropped(earlier)
+  claim later.follows(earlier)
+
+  prove later.has_every_block_on_record()
+}
+
+proof fn rewinding_is_exact(earlier: Arena, later: Arena, mark: Mark) {
+  require earlier.is_intact(), earlier.knows(mark)
+  require later.has_only_dropped(earlier), later.has_parts_rewound(earlier, mark)
+  claim later.has_rewound(earlier, mark)
+
+  dropping_follows(earlier, later)
+}
+
+proof fn mark_predates_recycling(arena: Arena, mark: Mark, floor: Address) {
+  require arena.is_intact(), arena.knows(mark), arena.bumper.is_floor(mark.bumped, floor)
+  require total_below(arena.bumper.freed.spans, floor) != arena.bumper.freed.bytes
+  claim every slot: u32 { not 0 <= arena.serial_in(slot) < mark.next_serial }
+
+  prove any span in arena.bumper.freed.spans { span.start >= floor }
+  prove any bumped in arena.bumper.blocks { not bumped.is_before(mark.bumped) }
+}
+
+proof fn block_is_in_place(arena: Arena, block: Block, span: Span) {
+  require arena.can_free(block, span), arena.was_bumped(block)
+  claim arena.memory.layout.fits(span) and every address: Address {
+    if span.has(address) { arena.bumper.holds(address) }
+  }
+
+  claim any bumped in arena.bumper.blocks {
+    block.is_same_as(bumped) and arena.bumper.is_alive(bumped)
+  }
+
+  bumper.blocks_are_held(arena.bumper)
+}
+
+proof fn placing_allocates(earlier: Arena, later: Arena, block: Block) {
+  require earlier.is_intact(), later.has_sound_space(), earlier.recycler is not none
+  require later.id == earlier.id, identical(later.bumper, earlier.bumper)
+  require later.issued == earlier.issued + [block], later.next_serial == earlier.next_serial + 1
+  require block.issuer == issuer(earlier.id, :recycling), block.stamp == earlier.next_serial
+  require earlier.serial_in(block.slot) < 0, later.serial_in(block.slot) == block.stamp
+  require block.fills(later.span_in(block.slot))
+  require every slot: u32 {
+    slot == block.slot
+      or later.serial_in(slot) == earlier.serial_in(slot)
+        and (later.serial_in(slot) < 0 or later.span_in(slot) == earlier.span_in(slot))
+  }
+
+  require every address: Address {
+    if earlier.is_taken(address) { later.memory.byte(address) == earlier.memory.byte(address) }
+  }
+
+  claim later.has_allocated(earlier, block)
+
+  prove later.has_every_block_on_record()
+}

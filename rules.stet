@@ -1,0 +1,138 @@
+// The words that the arena's claims use. None of this is compiled.
+
+part of arena
+
+// Whether the arena's parts agree with each other. A new arena is intact, and stays so unless it's
+// handed a block or a mark that another arena made.
+spec fn Arena.is_intact(self) -> Bool {
+  opaque
+
+  @has_sound_space() and @has_every_block_on_record()
+}
+
+spec fn Arena.has_sound_space(self) -> Bool {
+  recycler = @recycler
+    else return is_bumping_through(@bumper, @memory) and @bumper.freed.bytes < @recycle_after
+
+  shares_memory(@bumper, recycler, @memory)
+    and @bumper.limit == @bumper.cursor
+    and @bumper.freed.bytes * 2 >= @recycle_after
+    and recycler.placements.is_all_before(@next_serial)
+}
+
+// The blocks that the bumper and the recycler have are just those that were issued.
+spec fn Arena.has_every_block_on_record(self) -> Bool {
+  opaque
+
+  (every block in @issued {
+    if @was_bumped(block) {
+      any bumped in @bumper.blocks { block.is_same_as(bumped) }
+    } else {
+      block.issuer == issuer(@id, :recycling)
+        and block.stamp < @next_serial
+        and (@serial_in(block.slot) != block.stamp or block.fills(@span_in(block.slot)))
+    }
+  })
+    and (every bumped in @bumper.blocks {
+      any block in @issued { @was_bumped(block) and block.is_same_as(bumped) }
+    })
+    and (every slot: u32 {
+      if @serial_in(slot) >= 0 {
+        any block in @issued {
+          not @was_bumped(block) and block.slot == slot and block.stamp == @serial_in(slot)
+        }
+      }
+    })
+    and every one in @issued, other in @issued {
+      if one.issuer == other.issuer
+          and one.stamp == other.stamp
+          and one.slot == other.slot
+          and one.start == other.start {
+        one == other
+      }
+    }
+}
+
+spec fn Arena.was_bumped(self, block: Block) -> Bool { block.issuer == issuer(@id, :bumping) }
+
+spec fn Arena.serial_in(self, slot: u32) -> Int {
+  if @recycler is some(recycler) { recycler.placements.serial(slot) } else { -1 }
+}
+
+spec fn Arena.span_in(self, slot: u32) -> Span {
+  if @recycler is some(recycler) { recycler.placements.span(slot) } else { chunks.no_span }
+}
+
+spec fn Block.fills(self, span: Span) -> Bool {
+  span.start == @start and span.size() == footprint(@size)
+}
+
+spec fn Block.is_same_as(self, bumped: Bumped) -> Bool {
+  @slot == bumped.run and @stamp == bumped.stamp and @fills(bumped.span)
+}
+
+spec fn Block.takes_up(self, address: Int) -> Bool { @start <= address < @start + footprint(@size) }
+
+// Whether this arena could have made the mark, at some moment up to now.
+spec fn Arena.knows(self, mark: Mark) -> Bool {
+  opaque
+
+  mark.arena_id == @id
+    and @bumper.knows(mark.bumped)
+    and mark.next_serial <= @next_serial
+    and ((every bumped in @bumper.blocks { bumped.is_before(mark.bumped) })
+      or every slot: u32 { not 0 <= @serial_in(slot) < mark.next_serial })
+}
+
+// The claims on `mark` and `allocate` show that this is true of just the blocks that were allocated
+// before the mark was made.
+spec fn Block.is_older_than(self, mark: Mark) -> Bool {
+  if @issuer != issuer(mark.arena_id, :bumping) { return @stamp < mark.next_serial }
+  @stamp < mark.bumped.stamp or @stamp == mark.bumped.stamp and @start < mark.bumped.cursor
+}
+
+// Whether the byte is in a live block, going by the arena's parts.
+spec fn Arena.is_taken(self, address: Address) -> Bool {
+  @bumper.holds(address) or @recycler is some(recycler) and recycler.has_placed(address)
+}
+
+// What every change leaves true: the arena is intact, its marks can still be used, and each byte
+// that has stayed in a live block is the same.
+spec fn Arena.follows(self, earlier: Arena) -> Bool {
+  @is_intact()
+    and @id == earlier.id
+    and (every mark: Mark {
+      if earlier.knows(mark) { @knows(mark) }
+    })
+    and every address: Address {
+      if earlier.is_taken(address) and @is_taken(address) {
+        @memory.byte(address) == earlier.memory.byte(address)
+      }
+    }
+}
+
+spec fn Arena.has_blocks_of(self, earlier: Arena) -> Bool {
+  @follows(earlier)
+    and (every block in earlier.issued { @has(block) == earlier.has(block) })
+    and every address: Address { @is_taken(address) == earlier.is_taken(address) }
+}
+
+// Whether the block is new and live, and is newer than every mark, and no other block has come or
+// gone.
+spec fn Arena.has_allocated(self, earlier: Arena, block: Block) -> Bool {
+  @follows(earlier)
+    and @issued == earlier.issued + [block]
+    and not earlier.issued.has(block)
+    and @has(block)
+    and (every other in earlier.issued { @has(other) == earlier.has(other) })
+    and every mark: Mark {
+      if earlier.knows(mark) { not block.is_older_than(mark) }
+    }
+}
+
+// Whether just the blocks that are newer than the mark have gone.
+spec fn Arena.has_rewound(self, earlier: Arena, mark: Mark) -> Bool {
+  @follows(earlier) and @issued == earlier.issued and every block in @issued {
+    @has(block) == (earlier.has(block) and block.is_older_than(mark))
+  }
+}
