@@ -10,6 +10,7 @@ import ./internals/chunks { Address, Chunks, Span, footprint }
 import ./internals/copying { copy_bytes }
 import ./internals/freed_blocks { total_below }
 import ./internals/handover { is_bumping_through, shares_memory }
+import ./internals/holes
 import ./internals/recycler { Recycler }
 
 // A number of bytes from 0 to 2^47, which is all the address space that a process has.
@@ -133,6 +134,7 @@ pub inline fn Arena.allocate(edit self, size: BlockSize) -> Block {
   claim result.size == size
   claim @mode() == (old self).mode()
   claim if (old self).is_intact() { @has_allocated(old self, result) }
+  claim if (old self).is_intact() and @mode() is :recycling { @has_reused_a_hole(old self, result) }
 
   // A halted bumper has no room, so this one test covers the mode too.
   if @bumper.has_room(footprint(size)) { @bump(size) } else { @allocate_elsewhere(size) }
@@ -160,6 +162,7 @@ inline fn Arena.bump(edit self, size: BlockSize) -> Block {
 inline fn Arena.allocate_elsewhere(edit self, size: BlockSize) -> Block {
   claim result.size == size and @mode() == (old self).mode()
   claim if (old self).is_intact() { @has_allocated(old self, result) }
+  claim if (old self).is_intact() and @mode() is :recycling { @has_reused_a_hole(old self, result) }
 
   if edit @recycler is some(recycler) {
     serial = @next_serial
@@ -167,7 +170,11 @@ inline fn Arena.allocate_elsewhere(edit self, size: BlockSize) -> Block {
     (start, slot) = recycler.place(edit @memory, footprint(size), serial)
     block = Block { start, size, stamp: serial, slot, issuer: issuer(@id, :recycling) }
     @issued = proof_only(@issued + [block])
-    proof if (old self).is_intact() { placing_allocates(old self, self, block) }
+    proof if (old self).is_intact() {
+      placing_allocates(old self, self, block)
+      placing_reuses_a_hole(old self, self, block)
+    }
+
     return block
   }
 

@@ -96,6 +96,47 @@ spec fn Arena.is_taken(self, address: Address) -> Bool {
   @bumper.holds(address) or @recycler is some(recycler) and recycler.has_placed(address)
 }
 
+// Whether the byte is in a chunk, and no live block has it.
+spec fn Arena.is_free(self, address: Address) -> Bool {
+  @memory.layout.has(address)
+    and every block in @issued { not (@has(block) and block.takes_up(address)) }
+}
+
+internal spec fn Arena.has_room_for(self, size: BlockSize) -> Bool {
+  any room: Span {
+    room.size() >= footprint(size) and every address: Address {
+      if room.has(address) { @is_free(address) }
+    }
+  }
+}
+
+// Whether the span is free, and reaches a live block or the edge of its chunk on both sides.
+spec fn Arena.is_gap(self, span: Span) -> Bool {
+  span.size() > 0 and every address: Address {
+    if span.start - 1 <= address <= span.end { @is_free(address) == span.has(address) }
+  }
+}
+
+// Whether the block starts the smallest gap that's large enough for it.
+internal spec fn Arena.is_best_place_for(self, block: Block) -> Bool {
+  any best: Span {
+    @is_gap(best)
+      and best.start == block.start
+      and best.size() >= footprint(block.size)
+      and every gap: Span {
+        not (@is_gap(gap) and footprint(block.size) <= gap.size() < best.size())
+      }
+  }
+}
+
+// While recycling there are no spare chunks, so this covers all of the arena's memory.
+internal spec fn Arena.has_reused_a_hole(self, earlier: Arena, block: Block) -> Bool {
+  earlier.memory.in_use == earlier.memory.count()
+    and if earlier.has_room_for(block.size) {
+      @memory.has_chunks_of(earlier.memory) and earlier.is_best_place_for(block)
+    }
+}
+
 // What every change leaves true: the arena is intact, its marks can still be used, and each byte
 // that has stayed in a live block is the same.
 spec fn Arena.follows(self, earlier: Arena) -> Bool {

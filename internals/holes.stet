@@ -228,6 +228,13 @@ pub spec fn Holes.is_best_fit(self, size: Int, found: Address?) -> Bool {
   }
 }
 
+// Whether the span is all free, and the bytes on either side of it aren't.
+pub spec fn Holes.is_gap(self, span: Span) -> Bool {
+  span.size() > 0 and every address: Address {
+    if span.start - 1 <= address <= span.end { @covers(address) == span.has(address) }
+  }
+}
+
 pub spec fn Holes.can_take(self, memory: Chunks, span: Span) -> Bool {
   @is_valid(memory)
     and (span.size() == 0 or memory.layout.fits(span))
@@ -351,6 +358,32 @@ pub proof fn finds_any_room(holes: Holes, memory: Chunks, size: Int, room: Span)
   prove room.size() <= 0 or holes.covers(room.start)
   prove every id: HoleId {
     not holes.covers(holes.hole(id).end) or holes.hole(id) == no_span
+  }
+}
+
+pub proof fn finds_smallest_gap(holes: Holes, memory: Chunks, size: Int, start: Address) {
+  require holes.is_valid(memory), holes.is_best_fit(size, start), size > 0
+  claim any best: Span {
+    holes.is_gap(best)
+      and best.start == start
+      and best.size() >= size
+      and every gap: Span { not (holes.is_gap(gap) and size <= gap.size() < best.size()) }
+  }
+
+  prove every id: HoleId {
+    if holes.hole(id) != no_span { holes.is_gap(holes.hole(id)) }
+  }
+
+  prove every gap: Span {
+    if holes.is_gap(gap) {
+      any id: HoleId { holes.hole(id) == gap }
+    }
+  } by {
+    prove holes.covers(gap.start) and not holes.covers(gap.end)
+    prove gap.start == 0 or not holes.covers(gap.start - 1)
+    prove every id: HoleId {
+      not holes.covers(holes.hole(id).end) or holes.hole(id) == no_span
+    }
   }
 }
 

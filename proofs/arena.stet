@@ -96,3 +96,45 @@ proof fn placing_allocates(earlier: Arena, later: Arena, block: Block) {
 
   prove later.has_every_block_on_record()
 }
+
+// The live blocks are just the bytes that the bumper and the recycler have given out.
+proof fn live_blocks_are_taken(arena: Arena) {
+  require arena.is_intact()
+  claim every address: Address {
+    arena.is_taken(address)
+      == any block in arena.issued { arena.has(block) and block.takes_up(address) }
+  }
+
+  claim every address: Address {
+    if arena.is_taken(address) { arena.memory.layout.has(address) }
+  }
+
+  bumper.blocks_are_held(arena.bumper)
+}
+
+proof fn placing_reuses_a_hole(earlier: Arena, later: Arena, block: Block) {
+  require earlier.is_intact()
+  require earlier.recycler is some(recycler)
+    and recycler.has_chosen(footprint(block.size), block.start, earlier.memory, later.memory)
+  claim later.has_reused_a_hole(earlier, block)
+
+  live_blocks_are_taken(earlier)
+  size = footprint(block.size)
+  if earlier.recycler is some(recycler) {
+    prove every address: Address { earlier.is_free(address) == recycler.holes.covers(address) }
+    prove every gap: Span { earlier.is_gap(gap) == recycler.holes.is_gap(gap) }
+    if recycler.holes.is_best_fit(size, none) {
+      prove every room: Span {
+        if every address: Address {
+          if room.has(address) { earlier.is_free(address) }
+        } {
+          room.size() < size
+        }
+      } by {
+        holes.finds_any_room(recycler.holes, earlier.memory, size, room)
+      }
+    } else {
+      holes.finds_smallest_gap(recycler.holes, earlier.memory, size, block.start)
+    }
+  }
+}
