@@ -192,8 +192,18 @@ fn Arena.enter_chunk(edit self, size: BlockSize) {
 
 // Allocates a block that holds a copy of these bytes.
 pub inline fn Arena.store(edit self, contents: [u8]) -> Block {
+  spec was_intact = (old self).is_intact()
+
+  claim result.size == contents.size and @mode() == (old self).mode()
+  claim if was_intact { @has_allocated(old self, result) }
+  claim if was_intact and @mode() is :recycling { @has_reused_a_hole(old self, result) }
+  claim if was_intact { @contents(result) == contents }
+
   block = @allocate(contents.size)
+  spec blank = self
   copy_bytes(edit @memory.bytes(block.start, block.size), contents)
+  prove @has_only_written(blank, block)
+  proof if was_intact { filling_allocates(old self, blank, self, block) }
   block
 }
 

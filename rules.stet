@@ -4,7 +4,7 @@ part of arena
 
 // Whether the arena's parts agree with each other. A new arena is intact, and stays so unless it's
 // handed a block or a mark that another arena made.
-spec fn Arena.is_intact(self) -> Bool {
+internal spec fn Arena.is_intact(self) -> Bool {
   opaque
 
   @has_sound_space() and @has_every_block_on_record()
@@ -71,10 +71,14 @@ spec fn Block.is_same_as(self, bumped: Bumped) -> Bool {
   @slot == bumped.run and @stamp == bumped.stamp and @fills(bumped.span)
 }
 
+internal spec fn Block.is_apart_from(self, other: Block) -> Bool {
+  @start + footprint(@size) <= other.start or other.start + footprint(other.size) <= @start
+}
+
 spec fn Block.takes_up(self, address: Int) -> Bool { @start <= address < @start + footprint(@size) }
 
 // Whether this arena could have made the mark, at some moment up to now.
-spec fn Arena.knows(self, mark: Mark) -> Bool {
+internal spec fn Arena.knows(self, mark: Mark) -> Bool {
   opaque
 
   mark.arena_id == @id
@@ -86,7 +90,7 @@ spec fn Arena.knows(self, mark: Mark) -> Bool {
 
 // The claims on `mark` and `allocate` show that this is true of just the blocks that were allocated
 // before the mark was made.
-spec fn Block.is_older_than(self, mark: Mark) -> Bool {
+internal spec fn Block.is_older_than(self, mark: Mark) -> Bool {
   if @issuer != issuer(mark.arena_id, :bumping) { return @stamp < mark.next_serial }
   @stamp < mark.bumped.stamp or @stamp == mark.bumped.stamp and @start < mark.bumped.cursor
 }
@@ -137,9 +141,13 @@ internal spec fn Arena.has_reused_a_hole(self, earlier: Arena, block: Block) -> 
     }
 }
 
+internal spec fn Arena.contents(self, block: Block) -> [u8] {
+  @memory.contents(block.start, block.size)
+}
+
 // What every change leaves true: the arena is intact, its marks can still be used, and each byte
 // that has stayed in a live block is the same.
-spec fn Arena.follows(self, earlier: Arena) -> Bool {
+internal spec fn Arena.follows(self, earlier: Arena) -> Bool {
   @is_intact()
     and @id == earlier.id
     and (every mark: Mark {
@@ -149,6 +157,15 @@ spec fn Arena.follows(self, earlier: Arena) -> Bool {
       if earlier.is_taken(address) and @is_taken(address) {
         @memory.byte(address) == earlier.memory.byte(address)
       }
+    }
+}
+
+// Whether nothing differs but this block's bytes.
+internal spec fn Arena.has_only_written(self, earlier: Arena, block: Block) -> Bool {
+  identical(self, Arena { ..earlier, memory: @memory })
+    and @memory.has_chunks_of(earlier.memory)
+    and every address: Address {
+      block.takes_up(address) or @memory.byte(address) == earlier.memory.byte(address)
     }
 }
 
@@ -177,3 +194,5 @@ spec fn Arena.has_rewound(self, earlier: Arena, mark: Mark) -> Bool {
     @has(block) == (earlier.has(block) and block.is_older_than(mark))
   }
 }
+
+internal spec fn Arena.issued_blocks(self) -> [Block] { @issued }

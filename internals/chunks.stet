@@ -186,3 +186,16 @@ pub spec fn Chunks.byte(self, address: Int) -> u8 {
   chunk = @all.get(address.floor_div(1 << offset_bits)) else return 0
   chunk.get(address.floor_mod(1 << offset_bits)) else 0
 }
+
+// The bytes that `bytes` would lend.
+pub spec fn Chunks.contents(self, start: Address, size: BlockSize) -> [u8] {
+  opaque
+
+  claim if start + size <= @layout.end_of(chunk_of(start)) {
+    result.size == size and every at in 0..size { result[at] == @byte(start + at) }
+  }
+
+  chunk = @all.get(chunk_of(start)) else return []
+  offset = offset_of(start)
+  if offset + size <= chunk.size { chunk[offset..offset + size] } else { [] }
+}

@@ -138,3 +138,95 @@ proof fn placing_reuses_a_hole(earlier: Arena, later: Arena, block: Block) {
     }
   }
 }
+
+// Each live block lies inside a chunk, and no two share a byte.
+internal proof fn live_blocks_are_apart(arena: Arena) {
+  require arena.is_intact()
+  claim every block in arena.issued {
+    if arena.has(block) {
+      block.start + footprint(block.size)
+        <= arena.memory.layout.end_of(chunks.chunk_of(block.start))
+    }
+  }
+
+  claim every one in arena.issued, other in arena.issued {
+    if arena.has(one) and arena.has(other) { one == other or one.is_apart_from(other) }
+  } by {
+    pair_is_apart(arena, one, other)
+  }
+
+  bumper.blocks_are_held(arena.bumper)
+}
+
+proof fn pair_is_apart(arena: Arena, one: Block, other: Block) {
+  require arena.is_intact(), arena.issued.has(one), arena.issued.has(other)
+  claim if arena.has(one) and arena.has(other) { one == other or one.is_apart_from(other) }
+
+  bumper.blocks_are_held(arena.bumper)
+  shared = max(one.start, other.start)
+  prove if arena.has(one) and one.takes_up(shared) {
+    arena.bumper.holds(shared) == arena.was_bumped(one)
+  }
+
+  prove if arena.has(other) and other.takes_up(shared) {
+    arena.bumper.holds(shared) == arena.was_bumped(other)
+  }
+}
+
+// A block that's live before and after a change has the same bytes.
+internal proof fn blocks_keep_their_bytes(earlier: Arena, later: Arena) {
+  require earlier.is_intact(), later.follows(earlier), earlier.issued.is_prefix_of(later.issued)
+  claim every block in earlier.issued {
+    if earlier.has(block) and later.has(block) { later.contents(block) == earlier.contents(block) }
+  } by {
+    prove later.issued.has(block)
+    prove every address: Address {
+      if block.takes_up(address) { earlier.is_taken(address) and later.is_taken(address) }
+    }
+  }
+
+  live_blocks_are_apart(earlier)
+  live_blocks_are_apart(later)
+  live_blocks_are_taken(earlier)
+  live_blocks_are_taken(later)
+}
+
+// A caller can write anything in a live block without harm to the arena or to any other block.
+internal proof fn writing_is_harmless(earlier: Arena, later: Arena, block: Block) {
+  require earlier.is_intact(),
+    earlier.issued.has(block),
+    earlier.has(block),
+    later.has_only_written(earlier, block)
+  claim later.is_intact() and every mark: Mark { later.knows(mark) == earlier.knows(mark) }
+  claim every other in earlier.issued {
+    if earlier.has(other) and other != block { later.contents(other) == earlier.contents(other) }
+  }
+
+  live_blocks_are_apart(earlier)
+  live_blocks_are_taken(earlier)
+  prove every address: Address {
+    if block.takes_up(address) { earlier.is_taken(address) }
+  }
+
+  if earlier.recycler is some(recycling) {
+    recycler.recycler_survives(recycling, earlier.memory, later.memory)
+  }
+}
+
+proof fn filling_allocates(earlier: Arena, blank: Arena, filled: Arena, block: Block) {
+  require earlier.is_intact(),
+    blank.has_allocated(earlier, block),
+    filled.has_only_written(blank, block)
+  claim filled.has_allocated(earlier, block)
+
+  writing_is_harmless(blank, filled, block)
+  live_blocks_are_taken(earlier)
+  live_blocks_are_apart(blank)
+  prove every other in earlier.issued {
+    if earlier.has(other) { other.is_apart_from(block) }
+  } by {
+    prove blank.issued.has(other) and blank.issued.has(block)
+  }
+
+  prove every address: Address { not (block.takes_up(address) and earlier.is_taken(address)) }
+}
