@@ -400,6 +400,8 @@ pub fn Arena.mode(self) -> Mode {
 }
 
 pub fn Arena.stats(self) -> Stats {
+  claim result.chunks == @chunk_count()
+
   live_bytes = @bumper.live_bytes() + (@recycler?.live_bytes() else 0)
   capacity = @memory.capacity()
   Stats {
@@ -419,6 +421,7 @@ pub fn Arena.mode_changes(self) -> [ModeChange] { @history.last_items(@listed_ch
 // Removes and returns the listed changes. A caller that does this often enough sees them all.
 pub fn Arena.take_mode_changes(edit self) -> List<ModeChange> {
   claim result == (old self).mode_changes() and @mode_changes().is_empty()
+  claim if (old self).is_intact() { @has_blocks_of(old self) }
 
   changes = @mode_changes().list()
   @history.clear()

@@ -196,3 +196,5 @@ spec fn Arena.has_rewound(self, earlier: Arena, mark: Mark) -> Bool {
 }
 
 internal spec fn Arena.issued_blocks(self) -> [Block] { @issued }
+
+internal spec fn Arena.chunk_count(self) -> Int { @memory.count() }
