@@ -17,7 +17,9 @@ pub type BlockSize = Int where 0 <= it <= max_chunk_size
 pub type ChunkNumber = Int where 0 <= it < max_chunks
 
 // A chunk's number in the high bits, and an offset into that chunk in the low ones.
-pub type Address = Int where 0 <= it < max_chunks << offset_bits
+pub type Address = Int where 0 <= it < address_limit
+
+pub const address_limit = max_chunks << offset_bits
 
 // The bytes from start up to end, which are all in one chunk.
 pub data Span { start: Address, end: Address }

@@ -3,7 +3,7 @@
 // Such a block's first four bytes and its last four are its *edges*. Read upward, the edges are
 // therefore a start, an end, a start and so on.
 
-import ./chunks { Address, Layout, Span, chunk_of }
+import ./chunks { Address, Layout, Span, address_limit, chunk_of }
 import ./edges { Edges, edge_size }
 
 pub type FreedBlocks {
@@ -76,6 +76,7 @@ pub fn FreedBlocks.bytes_below(self, floor: Address) -> Int {
 
   var bytes = @bytes, next: Address = floor
   while @first_from(next) is some(span) {
+    decreases address_limit - next
     invariant if is_sound {
       @is_boundary(next)
         and bytes == @bytes + total_below(@spans, floor) - total_below(@spans, next)
@@ -105,6 +106,7 @@ fn FreedBlocks.drain_from(edit self, floor: Address) {
 
   var next: Address = floor
   while @first_from(next) is some(span) {
+    decreases address_limit - next
     invariant if is_sound {
       @is_valid()
         and next >= floor

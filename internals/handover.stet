@@ -1,7 +1,7 @@
 // Hands the space that a bumper has no more use for to a recycler.
 
 import ./bumper { Bumper, freed_blocks_were_passed }
-import ./chunks { Address, ChunkNumber, Chunks, Span, chunk_of }
+import ./chunks { Address, ChunkNumber, Chunks, Span, address_limit, chunk_of }
 import ./placements { Slot }
 import ./recycler { Recycler, recycler_survives }
 
@@ -60,6 +60,7 @@ fn recycle_freed_blocks(bumper: Bumper, edit memory: Chunks) -> Recycler {
 
   var recycler = Recycler.new(), next: Address = 0
   while bumper.freed.first_from(next) is some(span) {
+    decreases address_limit - next
     invariant memory.has_chunks_of(old memory)
       and every slot: Slot { not recycler.placements.is_used(slot) }
     invariant if is_sound {

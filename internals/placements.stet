@@ -52,6 +52,9 @@ pub fn Placements.new() -> Placements {
   Placements { entries: [Entry {}] }
 }
 
+// There can't be more blocks than this.
+pub inline fn Placements.slot_count(self) -> Size { @entries.size }
+
 pub inline fn Placements.has(self, slot: Slot, serial: Serial) -> Bool {
   claim result == (@serial(slot) == serial)
 

@@ -155,8 +155,8 @@ pub inline fn Recycler.rewind(edit self, edit memory: Chunks, serial: Serial) {
 
   // Blocks that were placed in a row usually lie in a row, and then they're freed as one.
   var row = @pop(memory, serial)
-  while @placements.has_any_from(serial) {
-    decreases @placements.count()
+  for popped in 0..@placements.slot_count() {
+    invariant @placements.count() <= (old @placements).slot_count() - popped
     invariant memory.has_chunks_of(old memory)
     invariant if is_sound { @can_take(memory, row) and row.size() > 0 }
     invariant if is_sound { @placements.keeps_older(old @placements, serial) }
@@ -167,6 +167,7 @@ pub inline fn Recycler.rewind(edit self, edit memory: Chunks, serial: Serial) {
       }
     }
 
+    if not @placements.has_any_from(serial) { break }
     span = @pop(memory, serial)
     if span.end == row.start {
       row.start = span.start
