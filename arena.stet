@@ -3,10 +3,12 @@
 
 pub module
 
+must only panic explicitly
+
 part rules, proofs/arena
 
 import ./internals/bumper { Bumped, Bumper, Stamp }
-import ./internals/chunks { Address, Chunks, Span, footprint }
+import ./internals/chunks { Address, Chunks, Span, footprint, span_at }
 import ./internals/copying { copy_bytes }
 import ./internals/freed_blocks { total_below }
 import ./internals/handover { is_bumping_through, shares_memory }
@@ -141,10 +143,9 @@ pub inline fn Arena.allocate(edit self, size: BlockSize) -> Block {
 }
 
 inline fn Arena.bump(edit self, size: BlockSize) -> Block {
+  proved require @bumper.has_room(footprint(size))
   claim result.size == size
-  claim if (old self).is_intact() and (old @bumper).has_room(footprint(size)) {
-    @has_allocated(old self, result)
-  }
+  claim if (old self).is_intact() { @has_allocated(old self, result) }
 
   start = @bumper.advance(footprint(size))
   block = Block {
@@ -183,9 +184,8 @@ inline fn Arena.allocate_elsewhere(edit self, size: BlockSize) -> Block {
 }
 
 fn Arena.enter_chunk(edit self, size: BlockSize) {
-  claim if (old self).is_intact() and old @recycler is none {
-    @has_blocks_of(old self) and @bumper.has_room(size)
-  }
+  claim @bumper.has_room(size)
+  claim if (old self).is_intact() and old @recycler is none { @has_blocks_of(old self) }
 
   @bumper.enter(@memory.open(size))
 }
@@ -199,7 +199,7 @@ pub inline fn Arena.store(edit self, contents: [u8]) -> Block {
   claim if was_intact and @mode() is :recycling { @has_reused_a_hole(old self, result) }
   claim if was_intact { @contents(result) == contents }
 
-  block = @allocate(contents.size)
+  block = @allocate(BlockSize.of(contents.size) else out_of_memory())
   spec blank = self
   copy_bytes(edit @memory.bytes(block.start, block.size), contents)
   prove @has_only_written(blank, block)
@@ -236,7 +236,7 @@ pub fn Arena.free(edit self, block: Block) fails Gone {
 
   if not @has(block) { fail Gone {} }
 
-  span = Span { start: block.start, end: block.start + footprint(block.size) }
+  span = span_at(block.start, footprint(block.size))
   if block.issuer == issuer(@id, :bumping) {
     @free_bumped(block, span)
   } else {
@@ -249,6 +249,7 @@ pub fn Arena.free(edit self, block: Block) fails Gone {
 inline fn Arena.free_bumped(edit self, block: Block, span: Span) {
   spec is_sound = (old self).can_free(block, span) and (old self).was_bumped(block)
 
+  proved require span.size() >= chunks.granule
   claim if is_sound { @has_only_dropped(old self) }
   claim if is_sound { @keeps_all_but(old self, block) }
 
@@ -275,6 +276,7 @@ inline fn Arena.free_bumped(edit self, block: Block, span: Span) {
 inline fn Arena.free_placed(edit self, block: Block, span: Span) {
   spec is_sound = (old self).can_free(block, span) and not (old self).was_bumped(block)
 
+  proved require span.size() >= 0
   claim if is_sound { @has_only_dropped(old self) }
   claim if is_sound { @keeps_all_but(old self, block) }
 

@@ -6,7 +6,7 @@ import ./bits { is_set, lowest, lowest_from, with_bit, without_bit_if }
 // The first summary has a bit for each word, which is set if that word isn't zero. Each later one
 // does the same for the summary before it, and the last is a single word.
 pub type BitTree { pub readonly size: Size, words: List<u64>, summaries: List<List<u64>> }
-  claim is_summarized(@words, @summaries)
+  claim is_summarized(@words, @summaries) and @size <= @words.size * 64
 
 pub const no_bits = BitTree { size: 0, words: [], summaries: [] }
 
@@ -37,6 +37,7 @@ pub inline fn BitTree.has(self, number: Size) -> Bool {
 }
 
 pub fn BitTree.add(edit self, number: Size) {
+  proved require number < @size
   claim @size == old @size
   claim every other: Size { @has(other) == ((old self).has(other) or other == number) }
 
@@ -44,6 +45,7 @@ pub fn BitTree.add(edit self, number: Size) {
 }
 
 pub fn BitTree.remove(edit self, number: Size) {
+  proved require number < @size
   claim @size == old @size
   claim every other: Size { @has(other) == ((old self).has(other) and other != number) }
 
@@ -61,7 +63,7 @@ pub fn BitTree.first_from(self, number: Size) -> Size? {
 }
 
 fn set_bit(edit words: [u64], edit summaries: [List<u64>], number: Size) {
-  proved require is_summarized(words, summaries)
+  proved require is_summarized(words, summaries) and number < words.size * 64
   claim is_summarized(words, summaries)
   claim words == (old words).with_item_at(number / 64, with_bit((old words)[number / 64], number))
   decreases summaries.size
@@ -76,7 +78,7 @@ fn set_bit(edit words: [u64], edit summaries: [List<u64>], number: Size) {
 }
 
 fn clear_bit(edit words: [u64], edit summaries: [List<u64>], number: Size) {
-  proved require is_summarized(words, summaries)
+  proved require is_summarized(words, summaries) and number < words.size * 64
   claim is_summarized(words, summaries)
   claim words
     == (old words).with_item_at(number / 64, without_bit_if((old words)[number / 64], number, true))

@@ -8,10 +8,11 @@ import ./chunks {
   Address, BlockSize, ChunkNumber, Layout, Span, chunk_of, chunk_start, granule, is_place,
   offset_of,
 }
+import ./damage { ByteCount, byte_count, damaged }
 import ./freed_blocks { FreedBlocks, total_below }
 
 // It's never negative, so it can't match a vacant slot's.
-pub type Stamp = Int where it >= 0
+pub type Stamp = Size
 
 // A point that the cursor reached in the run with this stamp. Later ones compare as greater.
 pub type Position { pub readonly stamp: Int, pub readonly cursor: Address }
@@ -35,6 +36,7 @@ pub type Bumper {
   // Every block that was ever bumped.
   pub readonly blocks: ProofOnly<List<Bumped>> = proof_only([]),
 }
+  claim @stops.size <= chunk_of(@cursor)
 
 pub data Bumped { run: u32, stamp: Stamp, span: Span }
 
@@ -52,14 +54,14 @@ pub fn Bumper.new(first_chunk: Span) -> Bumper {
 pub fn Bumper.has_room(self, size: BlockSize) -> Bool { size <= @limit - @cursor }
 
 pub inline fn Bumper.advance(edit self, size: BlockSize) -> Address {
-  spec is_sound =
-    (old self).is_valid() and (old self).has_room(size) and size > 0 and size % granule == 0
+  spec is_sound = (old self).is_valid() and size > 0 and size % granule == 0
   spec bumped = Bumped {
     run: old @run,
     stamp: old @stamp,
     span: Span { start: old @cursor, end: old @cursor + size },
   }
 
+  proved require @has_room(size)
   claim result == old @cursor and @cursor == result + size
   claim if is_sound { @blocks == old @blocks + [bumped] }
   claim if is_sound {
@@ -97,7 +99,6 @@ pub fn Bumper.enter(edit self, space: Span) {
     and chunk_of(space.end) == chunk_of(space.start)
     and is_place(space.end)
 
-  require space.start >= @cursor
   claim @cursor == space.start and @limit == space.end
   claim if is_sound {
     @is_valid() and @has_blocks_of(old self) and @knows_marks_of(old self)
@@ -107,6 +108,7 @@ pub fn Bumper.enter(edit self, space: Span) {
     if is_sound and (old self).lies_in(layout) and layout.is_end(space) { @lies_in(layout) }
   }
 
+  if space.start < @cursor { damaged() }
   if chunk_of(space.start) > chunk_of(@cursor) { @stops.push(@cursor) }
   @cursor = space.start
   @limit = space.end
@@ -135,7 +137,8 @@ pub inline fn Bumper.is_live(self, run: Int, stamp: Int, start: Address) -> Bool
   stamp == @stamp or (@runs.get(run) is some(end) and end.stamp == stamp and start < end.cursor)
 }
 
-pub inline fn Bumper.free(edit self, span: Span, chunk_size: Size) {
+pub inline fn Bumper.free(edit self, span: Span, chunk_size: BlockSize) {
+  proved require span.size() >= granule
   claim @freed.bytes == old @freed.bytes + span.size()
   claim every freed in @blocks, layout: Layout {
     if (old self).is_valid()
@@ -158,8 +161,8 @@ pub inline fn Bumper.free(edit self, span: Span, chunk_size: Size) {
   @freed.add(span, chunk_size)
 }
 
-pub fn Bumper.live_bytes(self) -> Int {
-  @stops.sum(stop => offset_of(stop)) + offset_of(@cursor) - @freed.bytes
+pub fn Bumper.live_bytes(self) -> ByteCount {
+  byte_count(@stops.sum(stop => offset_of(stop)) + offset_of(@cursor) - @freed.bytes)
 }
 
 // Where a rewind to this position would leave the cursor. It may itself have been rewound past.

@@ -1,11 +1,13 @@
 // An arena's memory, and the addresses that point into it.
 
+import ./damage { damaged }
+
 // Every block and every hole starts and ends on a multiple of this many bytes.
 pub const granule = 1 << granule_bits
 pub const granule_bits = 3
 
 // A 64-bit process has no more address space than this, which is 128 TiB.
-const max_chunk_size = 1 << 47
+pub const max_chunk_size = 1 << 47
 
 // Each chunk doubles the capacity or more, so the address space runs out before this does.
 pub const max_chunks = 64
@@ -27,6 +29,10 @@ pub data Span { start: Address, end: Address }
 pub const no_span = Span { start: 0, end: 0 }
 
 pub fn Span.size(self) -> Int { @end - @start }
+
+pub inline fn span_at(start: Address, size: Size) -> Span {
+  Span { start, end: Address.of(start + size) else damaged() }
+}
 
 pub fn chunk_start(chunk: ChunkNumber) -> Address { chunk << offset_bits }
 pub fn chunk_of(address: Address) -> ChunkNumber { address >> offset_bits }
@@ -69,7 +75,7 @@ pub fn Chunks.new(first_size: BlockSize) -> Chunks {
 
 pub fn Chunks.count(self) -> Size { @all.size }
 
-pub fn Chunks.capacity(self) -> Int { @all.sum(chunk => chunk.size) }
+pub fn Chunks.capacity(self) -> Size { @all.sum(chunk => chunk.size) }
 
 pub fn Chunks.span_of(self, chunk: ChunkNumber) -> Span { @rest_of_chunk(chunk_start(chunk)) }
 
@@ -77,15 +83,18 @@ pub fn Chunks.rest_of_chunk(self, start: Address) -> Span {
   claim result.start == start
   claim if chunk_of(start) < @in_use { result.end == @layout.end_of(chunk_of(start)) }
 
-  chunk = chunk_of(start)
-  Span { start, end: chunk_start(chunk) + @all[chunk].size }
+  Span { start, end: chunk_start(chunk_of(start)) + @chunk_at(start).size }
 }
 
-pub fn Chunks.chunk_at(self, address: Address) -> edit [u8] { @all[chunk_of(address)] }
+pub fn Chunks.chunk_at(self, address: Address) -> edit [u8] {
+  @all.get(chunk_of(address)) else damaged()
+}
 
 pub fn Chunks.bytes(self, start: Address, size: BlockSize) -> edit [u8] {
   offset = offset_of(start)
-  @chunk_at(start)[offset..offset + size]
+  edit chunk = @chunk_at(start)
+  if offset + size > chunk.size { damaged() }
+  chunk[offset..offset + size]
 }
 
 // Starts using one more chunk, of at least this size, and prefers a spare. A new one doubles the
@@ -115,12 +124,13 @@ pub fn Chunks.open(edit self, size: BlockSize) -> Span {
 
 // Makes spares of the chunks after this address's, and returns the rest of its own chunk.
 pub fn Chunks.close_after(edit self, address: Address) -> Span {
-  require chunk_of(address) < @in_use
-  claim @layout.sizes == (old @layout.sizes)[..chunk_of(address) + 1]
+  claim chunk_of(address) < old @in_use
+    and @layout.sizes == (old @layout.sizes)[..chunk_of(address) + 1]
   claim result.start == address and result.end == @layout.end_of(chunk_of(address))
   claim @count() == old @count()
   claim every other: Int { @byte(other) == (old self).byte(other) }
 
+  if chunk_of(address) >= @in_use { damaged() }
   @in_use = chunk_of(address) + 1
   @layout = proof_only(Layout { sizes: @layout.sizes[..@in_use] })
   @rest_of_chunk(address)

@@ -1,15 +1,19 @@
 // A set of addresses that are multiples of four, kept as a tree of bits for each chunk.
 
 import ./bit_tree { BitTree, no_bits }
-import ./chunks { Address, ChunkNumber, chunk_of, chunk_start, max_chunks, offset_of }
+import ./chunks {
+  Address, BlockSize, ChunkNumber, chunk_of, chunk_start, max_chunk_size, max_chunks, offset_of,
+}
+import ./damage { damaged }
 
 pub const edge_size = 4
 
 pub type Edges { trees: List<BitTree> = [] }
   claim @trees.size <= max_chunks
   claim every chunk in 0..@trees.size, bit: Size {
-    if @trees[chunk].has(bit) { bit * edge_size < chunk_start(1) }
+    if @trees[chunk].has(bit) { bit < @trees[chunk].size }
   }
+  claim every tree in @trees { tree.size * edge_size <= max_chunk_size }
 
 pub fn Edges.new() -> Edges {
   claim every address: Address { not result.holds(address) }
@@ -29,7 +33,7 @@ pub inline fn Edges.room_in(self, chunk: ChunkNumber) -> Int {
 }
 
 // Gives a chunk an empty tree.
-pub fn Edges.make_room(edit self, chunk: ChunkNumber, chunk_size: Size) {
+pub fn Edges.make_room(edit self, chunk: ChunkNumber, chunk_size: BlockSize) {
   claim if chunk_size % edge_size == 0 { @room_in(chunk) == chunk_size }
   claim every other: ChunkNumber {
     other == chunk or @room_in(other) == (old self).room_in(other)
@@ -51,7 +55,7 @@ pub inline fn Edges.add(edit self, address: Address) {
     }
   }
 
-  @trees[chunk_of(address)].add(bit_of(address))
+  @tree_for(address).add(bit_of(address))
 }
 
 pub inline fn Edges.remove(edit self, address: Address) {
@@ -62,12 +66,21 @@ pub inline fn Edges.remove(edit self, address: Address) {
     }
   }
 
-  @trees[chunk_of(address)].remove(bit_of(address))
+  @tree_for(address).remove(bit_of(address))
+}
+
+fn Edges.tree_for(self, address: Address) -> edit BitTree {
+  edit tree = @trees.get(chunk_of(address)) else damaged()
+  if bit_of(address) >= tree.size { damaged() }
+  tree
 }
 
 // The lowest member that isn't below the floor.
 pub inline fn Edges.first_from(self, floor: Address) -> Address? {
-  claim if result is some(found) { found > floor - edge_size and @holds(found) }
+  claim if result is some(found) {
+    found > floor - edge_size and @holds(found) and offset_of(found) < max_chunk_size
+  }
+
   claim every other: Address {
     if other >= floor and @holds(other) { result is some(found) and found <= other }
   }

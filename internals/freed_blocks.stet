@@ -3,14 +3,15 @@
 // Such a block's first four bytes and its last four are its *edges*. Read upward, the edges are
 // therefore a start, an end, a start and so on.
 
-import ./chunks { Address, Layout, Span, address_limit, chunk_of }
+import ./chunks { Address, BlockSize, Layout, Span, address_limit, chunk_of }
+import ./damage { ByteCount, byte_count, damaged }
 import ./edges { Edges, edge_size }
 
 pub type FreedBlocks {
   edges: Edges,
   // No freed block ends above this, which spares the bits while nothing new has been freed.
   top: Address = 0,
-  pub readonly bytes: Int = 0,
+  pub readonly bytes: ByteCount = 0,
   pub readonly spans: ProofOnly<List<Span>> = proof_only([]),
 }
 
@@ -29,7 +30,8 @@ pub inline fn FreedBlocks.has(self, start: Address) -> Bool {
   start < @top and @edges.has(start)
 }
 
-pub inline fn FreedBlocks.add(edit self, span: Span, chunk_size: Size) {
+pub inline fn FreedBlocks.add(edit self, span: Span, chunk_size: BlockSize) {
+  proved require span.size() >= edge_size
   claim @spans == old @spans + [span] and @bytes == old @bytes + span.size()
   claim every layout: Layout {
     if (old self).is_valid()
@@ -48,13 +50,13 @@ pub inline fn FreedBlocks.add(edit self, span: Span, chunk_size: Size) {
   @edges.add(span.start)
   @edges.add(span.end - edge_size)
   @top = max(@top, span.end)
-  @bytes += span.size()
+  @bytes = byte_count(@bytes + span.size())
   @spans = proof_only(@spans + [span])
 }
 
 // The lowest block at this address or above. The address can't be inside one.
 pub fn FreedBlocks.first_from(self, floor: Address) -> Span? {
-  claim if result is some(span) { span.end > floor }
+  claim if result is some(span) { span.end > floor and span.size() >= edge_size }
   claim if @is_valid() and @is_boundary(floor) {
     (if result is some(span) { @spans.has(span) and span.start >= floor })
       and every other in @spans {
@@ -65,16 +67,16 @@ pub fn FreedBlocks.first_from(self, floor: Address) -> Span? {
   if floor >= @top { return none }
 
   start = try @edges.first_from(floor)
-  last = @edges.first_from(start + edge_size) else panic("a freed block has an end")
+  last = @edges.first_from(start + edge_size) else damaged()
   Span { start, end: last + edge_size }
 }
 
-pub fn FreedBlocks.bytes_below(self, floor: Address) -> Int {
+pub fn FreedBlocks.bytes_below(self, floor: Address) -> ByteCount {
   spec is_sound = @is_valid() and @is_boundary(floor)
 
   claim if is_sound { result == total_below(@spans, floor) }
 
-  var bytes = @bytes, next: Address = floor
+  var bytes: ByteCount = @bytes, next: Address = floor
   while @first_from(next) is some(span) {
     decreases address_limit - next
     invariant if is_sound {
@@ -83,7 +85,7 @@ pub fn FreedBlocks.bytes_below(self, floor: Address) -> Int {
     }
 
     proof if is_sound { total_past(@spans, next, span) }
-    bytes -= span.size()
+    bytes = byte_count(bytes - span.size())
     next = span.end
   }
 
@@ -127,6 +129,7 @@ fn FreedBlocks.drain_from(edit self, floor: Address) {
 }
 
 fn FreedBlocks.remove(edit self, span: Span) {
+  proved require span.size() >= edge_size
   claim @edges.has_rooms_of(old @edges)
   claim if (old self).is_valid() and (old @spans).has(span) {
     @is_valid() and every other: Span {
@@ -140,7 +143,7 @@ fn FreedBlocks.remove(edit self, span: Span) {
 
   @edges.remove(span.start)
   @edges.remove(span.end - edge_size)
-  @bytes -= span.size()
+  @bytes = byte_count(@bytes - span.size())
   @spans = proof_only(if @spans.find(span) is some(at) { @spans.without(at) } else { @spans })
 }
 

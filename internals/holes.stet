@@ -8,7 +8,7 @@
 // hole is needed, so the next blocks can be bumped from it. If they're all given back, as when a
 // revision is discarded, the lists never change at all.
 
-import ./chunks { Address, BlockSize, Chunks, Span, chunk_of, granule, no_span }
+import ./chunks { Address, BlockSize, Chunks, Span, chunk_of, granule, no_span, span_at }
 import ./size_lists { HoleId, SizeLists, large_size, no_hole }
 import ./tags { has_tags, tags_around, write_tags }
 
@@ -166,7 +166,7 @@ inline fn Holes.open_hole(edit self, id: HoleId, size: BlockSize) -> Address {
   hole = @lists.span(id)
   @open = id
   @open_start = hole.start
-  @rest = Span { start: hole.start + size, end: hole.end }
+  @rest = Span { start: span_at(hole.start, size).end, end: hole.end }
   hole.start
 }
 

@@ -6,14 +6,15 @@
 // The vacant entries follow the newest block on the same list. Adding a block or popping one
 // therefore only moves that boundary, and touches no entry but its own.
 
-import ./chunks { Span, granule, granule_bits, no_span }
+import ./chunks { Span, granule, granule_bits, no_span, span_at }
+import ./damage { ByteCount, byte_count, damaged }
 
 pub type Slot = u32
 
 // The list is a ring through this slot, which never holds a block.
 const anchor: Slot = 0
 
-pub type Serial = Int where it >= 0
+pub type Serial = Size
 
 const no_serial = -1
 
@@ -41,9 +42,9 @@ type Entry {
 pub type Placements {
   entries: List<Entry>,
   // By slot, the sizes that are too large to pack. It only grows when there's such a block.
-  large_sizes: List<Int> = [],
+  large_sizes: List<Size> = [],
   pub readonly newest: Slot = anchor,
-  pub readonly bytes: Int = 0,
+  pub readonly bytes: ByteCount = 0,
 }
 
 pub fn Placements.new() -> Placements {
@@ -51,6 +52,8 @@ pub fn Placements.new() -> Placements {
 
   Placements { entries: [Entry {}] }
 }
+
+fn Placements.entry(self, slot: Slot) -> edit Entry { @entries.get(slot) else damaged() }
 
 // There can't be more blocks than this.
 pub inline fn Placements.slot_count(self) -> Size { @entries.size }
@@ -62,6 +65,7 @@ pub inline fn Placements.has(self, slot: Slot, serial: Serial) -> Bool {
 }
 
 pub inline fn Placements.add(edit self, serial: Serial, span: Span) -> Slot {
+  proved require span.size() >= 0
   claim if (old self).is_valid() and (old self).is_all_before(serial) and span.is_whole() {
     @is_valid()
       and not (old self).is_used(result)
@@ -70,17 +74,17 @@ pub inline fn Placements.add(edit self, serial: Serial, span: Span) -> Slot {
       and @matches_apart_from(result, old self)
   }
 
-  var slot = @entries[@newest].newer, granules = span.size() >> granule_bits
-  @bytes += span.size()
+  var slot = @entry(@newest).newer, granules = span.size() >> granule_bits
+  @bytes = byte_count(@bytes + span.size())
   if slot == anchor { slot = @add_vacancy() }
   if granules > size_mask {
     @set_large_size(slot, span.size())
     granules = 0
   }
 
-  edit entry = @entries[slot]
+  edit entry = @entry(slot)
   entry.serial = serial
-  entry.packed = (span.start << (size_bits - granule_bits)) + granules
+  entry.packed = ((span.start >> granule_bits) << size_bits) + granules
   entry.span = proof_only(span)
   entry.older = replace(edit @newest, slot)
   slot
@@ -90,29 +94,29 @@ fn Placements.add_vacancy(edit self) -> Slot {
   slot = Slot.of(@entries.size) else out_of_memory()
   if slot == reserve_at { @entries.reserve(reserved_entries) }
   @entries.push(Entry {})
-  @entries[@newest].newer = slot
+  @entry(@newest).newer = slot
   slot
 }
 
-fn Placements.set_large_size(edit self, slot: Slot, size: Int) {
+fn Placements.set_large_size(edit self, slot: Slot, size: Size) {
   @large_sizes.grow_to(Int(slot) + 1, 0)
   @large_sizes[slot] = size
 }
 
 // The size has to be that of the span that was added.
-pub inline fn Placements.remove(edit self, slot: Slot, size: Int) {
+pub inline fn Placements.remove(edit self, slot: Slot, size: Size) {
   claim if (old self).is_valid() and (old self).is_used(slot) {
     @is_valid() and not @is_used(slot) and @matches_apart_from(slot, old self)
   }
 
-  Entry { older, newer, .. } = @entries[slot]
-  @entries[older].newer = newer
-  @entries[newer].older = older
+  Entry { older, newer, .. } = @entry(slot)
+  @entry(older).newer = newer
+  @entry(newer).older = older
   if slot == @newest { @newest = older }
 
-  first_vacant = replace(edit @entries[@newest].newer, slot)
-  @entries[slot] = Entry { newer: first_vacant }
-  @bytes -= size
+  first_vacant = replace(edit @entry(@newest).newer, slot)
+  @entry(slot) = Entry { newer: first_vacant }
+  @bytes = byte_count(@bytes - size)
 }
 
 // Whether any block has this serial number or a later one.
@@ -120,7 +124,7 @@ pub inline fn Placements.has_any_from(self, serial: Serial) -> Bool {
   claim result == (@serial(@newest) >= serial)
   claim if @is_valid() { result == not @is_all_before(serial) }
 
-  @entries[@newest].serial >= serial
+  @entry(@newest).serial >= serial
 }
 
 // Removes the newest block, of which there has to be one.
@@ -136,15 +140,20 @@ pub inline fn Placements.pop(edit self) -> Span {
   }
 
   slot = @newest
-  edit entry = @entries[slot]
+  edit entry = @entry(slot)
   entry.serial = no_serial
   @newest = entry.older
 
   granules = entry.packed & size_mask
   start = (entry.packed >> size_bits) << granule_bits
-  size = if granules == 0 { @large_sizes[slot] } else { granules << granule_bits }
-  @bytes -= size
-  Span { start, end: start + size }
+  size = if granules == 0 {
+    @large_sizes.get(slot) else damaged()
+  } else {
+    granules << granule_bits
+  }
+
+  @bytes = byte_count(@bytes - size)
+  span_at(start, size)
 }
 
 // The rest is only for claims.

@@ -1,6 +1,6 @@
 // Places blocks in holes, and makes holes of them again. All of the arena's free space is here.
 
-import ./chunks { Address, BlockSize, Chunks, Span, chunk_of, granule }
+import ./chunks { Address, BlockSize, Chunks, Span, chunk_of, granule, span_at }
 import ./holes { Holes, best_fit_is_free, holes_survive }
 import ./placements { Placements, Serial, Slot }
 
@@ -14,7 +14,7 @@ pub fn Recycler.new() -> Recycler {
   Recycler { holes: Holes.new(), placements: Placements.new() }
 }
 
-pub fn Recycler.live_bytes(self) -> Int { @placements.bytes }
+pub fn Recycler.live_bytes(self) -> Size { @placements.bytes }
 
 pub fn Recycler.is_live(self, slot: Slot, serial: Serial) -> Bool { @placements.has(slot, serial) }
 
@@ -65,7 +65,7 @@ pub inline fn Recycler.place(
   }
 
   start = @find_room(edit memory, size)
-  span = Span { start, end: start + size }
+  span = span_at(start, size)
   spec roomy = self
   slot = @placements.add(serial, span)
   proof if is_sound { placing_keeps_valid(roomy, self, memory, slot, span) }
@@ -130,6 +130,7 @@ pub inline fn Recycler.free(edit self, edit memory: Chunks, slot: Slot, span: Sp
     and (old @placements).is_used(slot)
     and (old @placements).span(slot) == span
 
+  proved require span.size() >= 0
   claim memory.has_chunks_of(old memory)
   claim if is_sound { @has_made_holes(old self, old memory, memory) }
   claim if is_sound {

@@ -7,6 +7,7 @@
 import sorted { SortedMap }
 import ./bits { is_set, lowest, lowest_from, with_bit, without_bit_if }
 import ./chunks { BlockSize, Span, granule, granule_bits, no_span }
+import ./damage { damaged }
 
 const list_count = 64 * 64
 pub const large_size = list_count * granule
@@ -85,11 +86,13 @@ pub fn SizeLists.new() -> SizeLists {
   SizeLists { holes: [Hole {}], heads: Box.of([no_hole; list_count]), large: SortedMap.new() }
 }
 
+fn SizeLists.entry(self, id: HoleId) -> edit Hole { @holes.get(id) else damaged() }
+
 // The span is empty if the id isn't in use.
 pub inline fn SizeLists.span(self, id: HoleId) -> Span {
   claim result == @listed(id)
 
-  @holes[id].span
+  @entry(id).span
 }
 
 // Returns the number if it's the id of an entry, and otherwise `no_hole`.
@@ -101,8 +104,7 @@ pub inline fn SizeLists.id_from(self, number: u32) -> HoleId {
 
 // Returns the smallest hole of at least this size.
 pub inline fn SizeLists.best_fit(self, size: BlockSize) -> HoleId? {
-  require size > 0 and size % granule == 0
-  claim if @is_valid() { @is_best_fit(size, result) }
+  claim if @is_valid() and size > 0 and size % granule == 0 { @is_best_fit(size, result) }
 
   proof if @is_valid() { lists_have_heads(self) }
   if size < large_size and @occupied.first_from(size / granule) is some(list) {
@@ -141,7 +143,7 @@ fn SizeLists.best_large_fit(self, size: BlockSize) -> HoleId? {
     }
   }
 
-  recent_size = @holes[@recent_large].span.size()
+  recent_size = @entry(@recent_large).span.size()
   if @best_in_set(size) is some((set_size, id)) and not size <= recent_size <= set_size {
     return id
   }
@@ -173,7 +175,7 @@ pub inline fn SizeLists.add(edit self, span: Span) -> HoleId {
   if @vacant == no_hole { @add_vacancy() }
 
   id = @vacant
-  @vacant = @holes[id].next
+  @vacant = @entry(id).next
   @link(id, span)
   id
 }
@@ -193,7 +195,7 @@ pub inline fn SizeLists.remove(edit self, id: HoleId) {
   }
 
   @unlink(id)
-  @holes[id] = Hole { next: @vacant }
+  @entry(id) = Hole { next: @vacant }
   @vacant = id
 }
 
@@ -214,8 +216,8 @@ inline fn SizeLists.link(edit self, id: HoleId, span: Span) {
   list = ListIndex.of(span.size() >> granule_bits) else return @link_large(id, span)
   next = replace(edit @heads[list], id)
   @clock = proof_only(Tick { count: @clock.count + 1 })
-  @holes[id] = Hole { span, next, linked_at: @clock }
-  @holes[next].previous = id
+  @entry(id) = Hole { span, next, linked_at: @clock }
+  @entry(next).previous = id
   @occupied.add(list)
 }
 
@@ -225,7 +227,7 @@ fn SizeLists.link_large(edit self, id: HoleId, span: Span) {
   }
 
   @recent_large = id
-  @holes[id].span = span
+  @entry(id).span = span
 }
 
 inline fn SizeLists.unlink(edit self, id: HoleId) {
@@ -233,12 +235,12 @@ inline fn SizeLists.unlink(edit self, id: HoleId) {
     @is_valid_without(id) and every other: HoleId { @listed(other) == (old self).listed(other) }
   }
 
-  Hole { span, previous, next, .. } = @holes[id]
+  Hole { span, previous, next, .. } = @entry(id)
   list = ListIndex.of(span.size() >> granule_bits) else return @unlink_large(id, span.size())
 
   // Every link is written, even to `no_hole`, which is quicker than guessing which are needed.
-  @holes[next].previous = previous
-  @holes[previous].next = next
+  @entry(next).previous = previous
+  @entry(previous).next = next
   old_head = @heads[list]
   head = if previous == no_hole { next } else { old_head }
   @heads[list] = head

@@ -1,6 +1,7 @@
 // Reads and writes the ids that a hole keeps in its first and last four bytes.
 
 import ./chunks { Chunks, Span, offset_of }
+import ./damage { damaged }
 
 pub const tag_size = 4
 
@@ -13,8 +14,11 @@ pub inline fn write_tags(edit memory: Chunks, hole: Span, id: u32) {
   }
 
   edit chunk = memory.chunk_at(hole.start)
-  chunk.store_le32(offset_of(hole.start), id)
-  chunk.store_le32(offset_of(hole.end) - tag_size, id)
+  first = offset_of(hole.start)
+  last = offset_of(hole.end) - tag_size
+  if not first <= last <= chunk.size - tag_size { damaged() }
+  chunk.store_le32(first, id)
+  chunk.store_le32(last, id)
 }
 
 // The four bytes below a span and the four above it, or 0 where its chunk ends.
