@@ -143,7 +143,7 @@ pub inline fn Arena.allocate(edit self, size: BlockSize) -> Block {
 }
 
 inline fn Arena.bump(edit self, size: BlockSize) -> Block {
-  proved require @bumper.has_room(footprint(size))
+  require @bumper.has_room(footprint(size))
   claim result.size == size
   claim if (old self).is_intact() { @has_allocated(old self, result) }
 
@@ -249,7 +249,7 @@ pub fn Arena.free(edit self, block: Block) fails Gone {
 inline fn Arena.free_bumped(edit self, block: Block, span: Span) {
   spec is_sound = (old self).can_free(block, span) and (old self).was_bumped(block)
 
-  proved require span.size() >= chunks.granule
+  require span.size() >= chunks.granule
   claim if is_sound { @has_only_dropped(old self) }
   claim if is_sound { @keeps_all_but(old self, block) }
 
@@ -276,7 +276,7 @@ inline fn Arena.free_bumped(edit self, block: Block, span: Span) {
 inline fn Arena.free_placed(edit self, block: Block, span: Span) {
   spec is_sound = (old self).can_free(block, span) and not (old self).was_bumped(block)
 
-  proved require span.size() >= 0
+  require span.size() >= 0
   claim if is_sound { @has_only_dropped(old self) }
   claim if is_sound { @keeps_all_but(old self, block) }
 

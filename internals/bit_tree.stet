@@ -37,7 +37,7 @@ pub inline fn BitTree.has(self, number: Size) -> Bool {
 }
 
 pub fn BitTree.add(edit self, number: Size) {
-  proved require number < @size
+  require number < @size
   claim @size == old @size
   claim every other: Size { @has(other) == ((old self).has(other) or other == number) }
 
@@ -45,7 +45,7 @@ pub fn BitTree.add(edit self, number: Size) {
 }
 
 pub fn BitTree.remove(edit self, number: Size) {
-  proved require number < @size
+  require number < @size
   claim @size == old @size
   claim every other: Size { @has(other) == ((old self).has(other) and other != number) }
 

@@ -61,7 +61,7 @@ pub inline fn Bumper.advance(edit self, size: BlockSize) -> Address {
     span: Span { start: old @cursor, end: old @cursor + size },
   }
 
-  proved require @has_room(size)
+  require @has_room(size)
   claim result == old @cursor and @cursor == result + size
   claim if is_sound { @blocks == old @blocks + [bumped] }
   claim if is_sound {
@@ -138,7 +138,7 @@ pub inline fn Bumper.is_live(self, run: Int, stamp: Int, start: Address) -> Bool
 }
 
 pub inline fn Bumper.free(edit self, span: Span, chunk_size: BlockSize) {
-  proved require span.size() >= granule
+  require span.size() >= granule
   claim @freed.bytes == old @freed.bytes + span.size()
   claim every freed in @blocks, layout: Layout {
     if (old self).is_valid()

@@ -31,7 +31,7 @@ pub inline fn FreedBlocks.has(self, start: Address) -> Bool {
 }
 
 pub inline fn FreedBlocks.add(edit self, span: Span, chunk_size: BlockSize) {
-  proved require span.size() >= edge_size
+  require span.size() >= edge_size
   claim @spans == old @spans + [span] and @bytes == old @bytes + span.size()
   claim every layout: Layout {
     if (old self).is_valid()
@@ -129,7 +129,7 @@ fn FreedBlocks.drain_from(edit self, floor: Address) {
 }
 
 fn FreedBlocks.remove(edit self, span: Span) {
-  proved require span.size() >= edge_size
+  require span.size() >= edge_size
   claim @edges.has_rooms_of(old @edges)
   claim if (old self).is_valid() and (old @spans).has(span) {
     @is_valid() and every other: Span {

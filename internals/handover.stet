@@ -82,7 +82,7 @@ fn recycle_freed_blocks(bumper: Bumper, edit memory: Chunks) -> Recycler {
 
 // The part of a chunk that the cursor hasn't been through. A spare comes into use for it.
 inline fn unused_end(chunk: ChunkNumber, bumper: Bumper, edit memory: Chunks) -> Span {
-  proved require chunk <= memory.in_use and chunk < memory.count()
+  require chunk <= memory.in_use and chunk < memory.count()
   claim memory.count() == (old memory).count() and memory.has_grown_from(old memory)
   claim memory.in_use == max(chunk + 1, old memory.in_use)
   claim every address: Address {

@@ -65,7 +65,7 @@ pub inline fn Placements.has(self, slot: Slot, serial: Serial) -> Bool {
 }
 
 pub inline fn Placements.add(edit self, serial: Serial, span: Span) -> Slot {
-  proved require span.size() >= 0
+  require span.size() >= 0
   claim if (old self).is_valid() and (old self).is_all_before(serial) and span.is_whole() {
     @is_valid()
       and not (old self).is_used(result)

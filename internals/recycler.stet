@@ -130,7 +130,7 @@ pub inline fn Recycler.free(edit self, edit memory: Chunks, slot: Slot, span: Sp
     and (old @placements).is_used(slot)
     and (old @placements).span(slot) == span
 
-  proved require span.size() >= 0
+  require span.size() >= 0
   claim memory.has_chunks_of(old memory)
   claim if is_sound { @has_made_holes(old self, old memory, memory) }
   claim if is_sound {
