@@ -10,6 +10,7 @@ part rules, proofs/arena
 import ./internals/bumper { Bumped, Bumper, Stamp }
 import ./internals/chunks { Address, Chunks, Span, footprint, span_at }
 import ./internals/copying { copy_bytes }
+import ./internals/damage { damaged }
 import ./internals/freed_blocks { total_below }
 import ./internals/handover { is_bumping_through, shares_memory }
 import ./internals/holes
@@ -133,6 +134,7 @@ pub fn Arena.new(options: Options = Options {}) -> Arena {
 
 // Returns a block of this size. It isn't cleared, so it holds whatever was last in its space.
 pub inline fn Arena.allocate(edit self, size: BlockSize) -> Block {
+  claim if (old self).is_intact() { damaged never called }
   claim result.size == size
   claim @mode() == (old self).mode()
   claim if (old self).is_intact() { @has_allocated(old self, result) }
@@ -161,6 +163,7 @@ inline fn Arena.bump(edit self, size: BlockSize) -> Block {
 }
 
 inline fn Arena.allocate_elsewhere(edit self, size: BlockSize) -> Block {
+  claim if (old self).is_intact() { damaged never called }
   claim result.size == size and @mode() == (old self).mode()
   claim if (old self).is_intact() { @has_allocated(old self, result) }
   claim if (old self).is_intact() and @mode() is :recycling { @has_reused_a_hole(old self, result) }
@@ -184,6 +187,7 @@ inline fn Arena.allocate_elsewhere(edit self, size: BlockSize) -> Block {
 }
 
 fn Arena.enter_chunk(edit self, size: BlockSize) {
+  claim if (old self).is_intact() and old @recycler is none { damaged never called }
   claim @bumper.has_room(size)
   claim if (old self).is_intact() and old @recycler is none { @has_blocks_of(old self) }
 
@@ -194,6 +198,7 @@ fn Arena.enter_chunk(edit self, size: BlockSize) {
 pub inline fn Arena.store(edit self, contents: [u8]) -> Block {
   spec was_intact = (old self).is_intact()
 
+  claim if was_intact { damaged never called }
   claim result.size == contents.size and @mode() == (old self).mode()
   claim if was_intact { @has_allocated(old self, result) }
   claim if was_intact and @mode() is :recycling { @has_reused_a_hole(old self, result) }
@@ -226,6 +231,7 @@ pub inline fn Arena.bytes(self, block: Block) -> edit [u8] fails Gone {
 
 // Frees one block. If it's already gone, this fails and changes nothing.
 pub fn Arena.free(edit self, block: Block) fails Gone {
+  claim if (old self).is_intact() and (old @issued).has(block) { damaged never called }
   claim fails == not (old self).has(block)
   claim if fails { identical(self, old self) }
   claim not @has(block)
@@ -250,6 +256,7 @@ inline fn Arena.free_bumped(edit self, block: Block, span: Span) {
   spec is_sound = (old self).can_free(block, span) and (old self).was_bumped(block)
 
   require span.size() >= chunks.granule
+  claim if is_sound { damaged never called }
   claim if is_sound { @has_only_dropped(old self) }
   claim if is_sound { @keeps_all_but(old self, block) }
 
@@ -277,6 +284,7 @@ inline fn Arena.free_placed(edit self, block: Block, span: Span) {
   spec is_sound = (old self).can_free(block, span) and not (old self).was_bumped(block)
 
   require span.size() >= 0
+  claim if is_sound { damaged never called }
   claim if is_sound { @has_only_dropped(old self) }
   claim if is_sound { @keeps_all_but(old self, block) }
 
@@ -287,6 +295,7 @@ fn Arena.start_recycling(edit self) {
   spec is_sound =
     is_bumping_through(old @bumper, old @memory) and old @bumper.freed.bytes >= old @recycle_after
 
+  claim if is_sound { damaged never called }
   claim if is_sound { @has_only_dropped(old self) }
   claim every slot: u32 { @serial_in(slot) < 0 }
 
@@ -315,6 +324,7 @@ pub fn Arena.mark(self) -> Mark {
 // number of times, even after a rewind to an older one.
 pub inline fn Arena.rewind(edit self, mark: Mark) {
   require mark.arena_id == @id
+  claim if (old self).is_intact() and (old self).knows(mark) { damaged never called }
   claim if (old self).is_intact() and (old self).knows(mark) { @has_rewound(old self, mark) }
 
   proof if @is_intact() { bumper.knows_its_ends(@bumper) }
@@ -333,6 +343,7 @@ pub inline fn Arena.rewind(edit self, mark: Mark) {
 fn Arena.rewind_bumped(edit self, mark: Mark) {
   spec is_sound = (old self).is_intact() and (old self).knows(mark)
 
+  claim if is_sound { damaged never called }
   claim if is_sound {
     @has_only_dropped(old self) and @has_parts_rewound(old self, mark)
   }
@@ -359,6 +370,7 @@ inline fn Arena.rewind_and_recycle(edit self, mark: Mark, floor: Address) {
     and floor == (old @bumper).floor(mark.bumped)
     and total_below(old @bumper.freed.spans, floor) * 2 >= old @recycle_after
 
+  claim if is_sound { damaged never called }
   claim if is_sound { @has_only_dropped(old self) }
   claim if is_sound { @has_parts_rewound(old self, mark) }
 
@@ -375,6 +387,7 @@ inline fn Arena.rewind_and_bump(edit self, mark: Mark) {
     and total_below(old @bumper.freed.spans, (old @bumper).floor(mark.bumped)) < old @recycle_after
     and every slot: u32 { not 0 <= (old self).serial_in(slot) < mark.next_serial }
 
+  claim if is_sound { damaged never called }
   claim if is_sound { @has_only_dropped(old self) }
   claim if is_sound { @has_parts_rewound(old self, mark) }
 
@@ -389,6 +402,7 @@ inline fn Arena.rewind_and_bump(edit self, mark: Mark) {
 
 // Frees every block, and keeps the chunks.
 pub fn Arena.reset(edit self) {
+  claim if (old self).is_intact() { damaged never called }
   claim if (old self).is_intact() {
     @follows(old self) and every block in @issued { not @has(block) }
   }

@@ -285,3 +285,9 @@ test "rewinding to a mark from an arena with another id panics" {
     north.rewind(mark)
   }) fails tasks.StopReport { .. }
 }
+
+test "a block that's outside an arena with the same id panics, and isn't read" {
+  sim.allow_panics(1)
+  stray = Arena.new().allocate(each(300, 100_000))
+  expect tasks.isolated(() => small_arena().bytes(stray).list()) fails tasks.StopReport { .. }
+}

@@ -4,6 +4,7 @@
 //
 // This file is only here for its proofs. It isn't a pub module, so users can't import it.
 
+import ./internals/damage { damaged }
 import ./arena {
   Arena, Block, BlockSize, Mark, Options, blocks_keep_their_bytes, live_blocks_are_apart,
   writing_is_harmless,
@@ -21,6 +22,8 @@ pub unique type Session { real: Arena, records: List<Record> = [], marks: List<S
   claim every record in @records {
     if record.is_live { @real.contents(record.block) == record.contents }
   }
+  // The arena's own checks never fail.
+  claim every method { damaged never called }
   // These carry the proof from one call to the next.
   claim @real.is_intact() and @real.issued_blocks() == @records.map(record => record.block)
   claim every later in 0..@records.size, earlier in 0..later {

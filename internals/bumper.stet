@@ -99,6 +99,7 @@ pub fn Bumper.enter(edit self, space: Span) {
     and chunk_of(space.end) == chunk_of(space.start)
     and is_place(space.end)
 
+  claim if space.start >= old @cursor { damaged never called }
   claim @cursor == space.start and @limit == space.end
   claim if is_sound {
     @is_valid() and @has_blocks_of(old self) and @knows_marks_of(old self)
@@ -179,6 +180,7 @@ pub fn Bumper.floor(self, target: Position) -> Address {
 pub fn Bumper.live_stretch(self, start: Address) -> (Span, Address) {
   spec is_sound = @is_valid() and @can_stop_at(start) and start < @cursor
 
+  claim if is_sound { damaged never called }
   claim if start < @cursor { result.1 > start }
   claim if is_sound {
     @can_stop_at(result.1) and (result.0.size() == 0 or result.0.is_whole())
@@ -206,6 +208,7 @@ pub fn Bumper.live_stretch(self, start: Address) -> (Span, Address) {
 pub fn Bumper.rewind(edit self, target: Position) {
   spec is_sound = (old self).is_valid() and (old self).knows(target)
 
+  claim if is_sound { damaged never called }
   claim @limit == @cursor and @cursor == (old self).floor(target)
   claim if is_sound { @is_valid() and @knows_marks_of(old self) }
   claim if is_sound { @freed.bytes == total_below(old @freed.spans, @cursor) }

@@ -80,6 +80,7 @@ pub fn Chunks.capacity(self) -> Size { @all.sum(chunk => chunk.size) }
 pub fn Chunks.span_of(self, chunk: ChunkNumber) -> Span { @rest_of_chunk(chunk_start(chunk)) }
 
 pub fn Chunks.rest_of_chunk(self, start: Address) -> Span {
+  claim if chunk_of(start) < @in_use { damaged never called }
   claim result.start == start
   claim if chunk_of(start) < @in_use { result.end == @layout.end_of(chunk_of(start)) }
 
@@ -100,6 +101,7 @@ pub fn Chunks.bytes(self, start: Address, size: BlockSize) -> edit [u8] {
 // Starts using one more chunk, of at least this size, and prefers a spare. A new one doubles the
 // capacity or more, which keeps the chunks few. The system only commits pages as they're written.
 pub fn Chunks.open(edit self, size: BlockSize) -> Span {
+  claim damaged never called
   claim @in_use == old @in_use + 1 and @layout.sizes == old @layout.sizes + [result.size()]
   claim result.start == chunk_start(old @in_use) and result.size() >= size
   claim @count() == old @count() or @count() == old @count() + 1
@@ -124,6 +126,7 @@ pub fn Chunks.open(edit self, size: BlockSize) -> Span {
 
 // Makes spares of the chunks after this address's, and returns the rest of its own chunk.
 pub fn Chunks.close_after(edit self, address: Address) -> Span {
+  claim if chunk_of(address) < old @in_use { damaged never called }
   claim chunk_of(address) < old @in_use
     and @layout.sizes == (old @layout.sizes)[..chunk_of(address) + 1]
   claim result.start == address and result.end == @layout.end_of(chunk_of(address))

@@ -1,6 +1,7 @@
 // The ways that an arena can panic. Every index and sum that isn't proved safe leads here.
 
-// Only a block or a mark from elsewhere can make the parts of an arena disagree.
+// Only a block or a mark from elsewhere can make the parts of an arena disagree. proved.stet shows
+// that an arena never gets here on its own.
 pub fn damaged() -> never {
   panic("the arena was given a block or a mark from another arena with the same id")
 }

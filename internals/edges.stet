@@ -48,6 +48,7 @@ pub fn Edges.make_room(edit self, chunk: ChunkNumber, chunk_size: BlockSize) {
 }
 
 pub inline fn Edges.add(edit self, address: Address) {
+  claim if offset_of(address) < (old self).room_in(chunk_of(address)) { damaged never called }
   claim @has_rooms_of(old self)
   claim if address % edge_size == 0 {
     every other: Address {
@@ -59,6 +60,7 @@ pub inline fn Edges.add(edit self, address: Address) {
 }
 
 pub inline fn Edges.remove(edit self, address: Address) {
+  claim if (old self).holds(address) { damaged never called }
   claim @has_rooms_of(old self)
   claim if address % edge_size == 0 {
     every other: Address {

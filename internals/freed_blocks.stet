@@ -3,7 +3,7 @@
 // Such a block's first four bytes and its last four are its *edges*. Read upward, the edges are
 // therefore a start, an end, a start and so on.
 
-import ./chunks { Address, BlockSize, Layout, Span, address_limit, chunk_of }
+import ./chunks { Address, BlockSize, Layout, Span, address_limit, chunk_of, offset_of }
 import ./damage { ByteCount, byte_count, damaged }
 import ./edges { Edges, edge_size }
 
@@ -32,6 +32,10 @@ pub inline fn FreedBlocks.has(self, start: Address) -> Bool {
 
 pub inline fn FreedBlocks.add(edit self, span: Span, chunk_size: BlockSize) {
   require span.size() >= edge_size
+  claim if span.is_whole() and offset_of(span.end) <= chunk_size and chunk_size % edge_size == 0 {
+    damaged never called
+  }
+
   claim @spans == old @spans + [span] and @bytes == old @bytes + span.size()
   claim every layout: Layout {
     if (old self).is_valid()
@@ -56,6 +60,7 @@ pub inline fn FreedBlocks.add(edit self, span: Span, chunk_size: BlockSize) {
 
 // The lowest block at this address or above. The address can't be inside one.
 pub fn FreedBlocks.first_from(self, floor: Address) -> Span? {
+  claim if @is_valid() and @is_boundary(floor) { damaged never called }
   claim if result is some(span) { span.end > floor and span.size() >= edge_size }
   claim if @is_valid() and @is_boundary(floor) {
     (if result is some(span) { @spans.has(span) and span.start >= floor })
@@ -74,6 +79,7 @@ pub fn FreedBlocks.first_from(self, floor: Address) -> Span? {
 pub fn FreedBlocks.bytes_below(self, floor: Address) -> ByteCount {
   spec is_sound = @is_valid() and @is_boundary(floor)
 
+  claim if is_sound { damaged never called }
   claim if is_sound { result == total_below(@spans, floor) }
 
   var bytes: ByteCount = @bytes, next: Address = floor
@@ -94,6 +100,7 @@ pub fn FreedBlocks.bytes_below(self, floor: Address) -> ByteCount {
 
 // Forgets the blocks at this address and above.
 pub inline fn FreedBlocks.drop_from(edit self, floor: Address) {
+  claim if (old self).is_valid() and (old self).is_boundary(floor) { damaged never called }
   claim if (old self).is_valid() and (old self).is_boundary(floor) {
     @is_part_below(old self, floor)
   }
@@ -104,6 +111,7 @@ pub inline fn FreedBlocks.drop_from(edit self, floor: Address) {
 fn FreedBlocks.drain_from(edit self, floor: Address) {
   spec is_sound = (old self).is_valid() and (old self).is_boundary(floor)
 
+  claim if is_sound { damaged never called }
   claim if is_sound { @is_part_below(old self, floor) }
 
   var next: Address = floor
@@ -130,6 +138,7 @@ fn FreedBlocks.drain_from(edit self, floor: Address) {
 
 fn FreedBlocks.remove(edit self, span: Span) {
   require span.size() >= edge_size
+  claim if (old self).is_valid() and (old @spans).has(span) { damaged never called }
   claim @edges.has_rooms_of(old @edges)
   claim if (old self).is_valid() and (old @spans).has(span) {
     @is_valid() and every other: Span {

@@ -2,6 +2,7 @@
 
 import ./bumper { Bumper, freed_blocks_were_passed }
 import ./chunks { Address, ChunkNumber, Chunks, Span, address_limit, chunk_of }
+import ./damage { damaged }
 import ./placements { Slot }
 import ./recycler { Recycler, recycler_survives }
 
@@ -10,6 +11,7 @@ import ./recycler { Recycler, recycler_survives }
 pub fn recycle_free_space(bumper: Bumper, edit memory: Chunks) -> Recycler {
   spec is_sound = is_bumping_through(bumper, old memory)
 
+  claim if is_sound { damaged never called }
   claim memory.count() == (old memory).count() and memory.in_use == memory.count()
   claim memory.has_grown_from(old memory)
     and every slot: Slot { not result.placements.is_used(slot) }
@@ -48,6 +50,7 @@ pub fn recycle_free_space(bumper: Bumper, edit memory: Chunks) -> Recycler {
 fn recycle_freed_blocks(bumper: Bumper, edit memory: Chunks) -> Recycler {
   spec is_sound = bumper.freed.is_valid() and bumper.freed.lies_in(old memory.layout)
 
+  claim if is_sound { damaged never called }
   claim memory.has_chunks_of(old memory)
     and every slot: Slot { not result.placements.is_used(slot) }
   claim if is_sound {
@@ -113,6 +116,7 @@ pub fn recycle_blocks_from(
 ) {
   spec is_sound = shares_memory(bumper, old recycler, old memory) and bumper.can_stop_at(floor)
 
+  claim if is_sound { damaged never called }
   claim memory.has_chunks_of(old memory) and identical(recycler.placements, old recycler.placements)
   claim if is_sound {
     recycler.is_valid(memory) and recycler.holes.covers_writes(old memory, memory)

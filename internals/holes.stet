@@ -9,6 +9,7 @@
 // revision is discarded, the lists never change at all.
 
 import ./chunks { Address, BlockSize, Chunks, Span, chunk_of, granule, no_span, span_at }
+import ./damage { damaged }
 import ./size_lists { HoleId, SizeLists, large_size, no_hole }
 import ./tags { has_tags, tags_around, write_tags }
 
@@ -29,6 +30,7 @@ pub fn Holes.new() -> Holes {
 
 // Makes a hole of a span, which may be empty.
 pub fn Holes.add(edit self, edit memory: Chunks, span: Span) {
+  claim if (old self).can_take(old memory, span) { damaged never called }
   claim memory.has_chunks_of(old memory)
   claim if (old self).can_take(old memory, span) {
     @has_gained(old self, span) and @is_valid(memory) and @covers_writes(old memory, memory)
@@ -51,6 +53,7 @@ pub fn Holes.add(edit self, edit memory: Chunks, span: Span) {
 inline fn Holes.absorb_neighbors(edit self, memory: Chunks, span: Span) -> Span {
   spec is_sound = (old self).can_take(memory, span) and span.size() != 0 and old @open == no_hole
 
+  claim if is_sound { damaged never called }
   claim @open == old @open
   claim if is_sound { @is_valid(memory) and memory.layout.fits(result) }
   claim if is_sound {
@@ -96,6 +99,7 @@ inline fn Holes.absorb_neighbors(edit self, memory: Chunks, span: Span) -> Span 
 
 // This does what `add` does for a span that isn't empty, and is quicker if it was carved last.
 pub inline fn Holes.give_back(edit self, edit memory: Chunks, span: Span) {
+  claim if (old self).can_take(old memory, span) and span.size() > 0 { damaged never called }
   claim memory.has_chunks_of(old memory)
   claim if (old self).can_take(old memory, span) and span.size() > 0 {
     @has_gained(old self, span) and @is_valid(memory) and @covers_writes(old memory, memory)
@@ -116,6 +120,7 @@ pub inline fn Holes.give_back(edit self, edit memory: Chunks, span: Span) {
 pub inline fn Holes.carve(edit self, edit memory: Chunks, size: BlockSize) -> Address? {
   spec is_sound = (old self).is_valid(old memory) and size > 0 and size % granule == 0
 
+  claim if is_sound { damaged never called }
   claim memory.has_chunks_of(old memory)
   claim if is_sound {
     @is_valid(memory) and (old self).covers_writes(old memory, memory)
@@ -150,6 +155,7 @@ pub inline fn Holes.carve(edit self, edit memory: Chunks, size: BlockSize) -> Ad
 
 // Opens a hole, and takes this many bytes from its start.
 inline fn Holes.open_hole(edit self, id: HoleId, size: BlockSize) -> Address {
+  claim if (old @lists).is_valid() and 0 < size <= (old @lists).size_of(id) { damaged never called }
   claim identical(@lists, old @lists) and @open == id and result == @lists.listed(id).start
   claim every memory: Chunks {
     if (old self).is_valid(memory)
@@ -171,6 +177,7 @@ inline fn Holes.open_hole(edit self, id: HoleId, size: BlockSize) -> Address {
 }
 
 inline fn Holes.close(edit self, edit memory: Chunks) {
+  claim if (old self).is_consistent(old memory) { damaged never called }
   claim memory.has_chunks_of(old memory) and @open == no_hole
   claim if (old self).is_consistent(old memory) {
     @has_holes_of(old self) and @is_valid(memory) and @covers_writes(old memory, memory)

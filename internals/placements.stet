@@ -66,6 +66,7 @@ pub inline fn Placements.has(self, slot: Slot, serial: Serial) -> Bool {
 
 pub inline fn Placements.add(edit self, serial: Serial, span: Span) -> Slot {
   require span.size() >= 0
+  claim if (old self).is_valid() { damaged never called }
   claim if (old self).is_valid() and (old self).is_all_before(serial) and span.is_whole() {
     @is_valid()
       and not (old self).is_used(result)
@@ -105,6 +106,7 @@ fn Placements.set_large_size(edit self, slot: Slot, size: Size) {
 
 // The size has to be that of the span that was added.
 pub inline fn Placements.remove(edit self, slot: Slot, size: Size) {
+  claim if (old self).is_valid() and (old self).is_used(slot) { damaged never called }
   claim if (old self).is_valid() and (old self).is_used(slot) {
     @is_valid() and not @is_used(slot) and @matches_apart_from(slot, old self)
   }
@@ -121,6 +123,7 @@ pub inline fn Placements.remove(edit self, slot: Slot, size: Size) {
 
 // Whether any block has this serial number or a later one.
 pub inline fn Placements.has_any_from(self, serial: Serial) -> Bool {
+  claim if @is_valid() { damaged never called }
   claim result == (@serial(@newest) >= serial)
   claim if @is_valid() { result == not @is_all_before(serial) }
 
@@ -131,6 +134,7 @@ pub inline fn Placements.has_any_from(self, serial: Serial) -> Bool {
 pub inline fn Placements.pop(edit self) -> Span {
   spec popped = old @newest
 
+  claim if (old self).is_valid() and (old self).is_used(popped) { damaged never called }
   claim if (old self).is_used(popped) { @count() < (old self).count() }
   claim if (old self).is_valid() and (old self).is_used(popped) {
     @is_valid()

@@ -1,6 +1,7 @@
 // Places blocks in holes, and makes holes of them again. All of the arena's free space is here.
 
 import ./chunks { Address, BlockSize, Chunks, Span, chunk_of, granule, span_at }
+import ./damage { damaged }
 import ./holes { Holes, best_fit_is_free, holes_survive }
 import ./placements { Placements, Serial, Slot }
 
@@ -19,6 +20,7 @@ pub fn Recycler.live_bytes(self) -> Size { @placements.bytes }
 pub fn Recycler.is_live(self, slot: Slot, serial: Serial) -> Bool { @placements.has(slot, serial) }
 
 pub fn Recycler.add_hole(edit self, edit memory: Chunks, span: Span) {
+  claim if (old self).can_take(old memory, span) { damaged never called }
   claim memory.has_chunks_of(old memory) and identical(@placements, old @placements)
   claim if (old self).can_take(old memory, span) { @has_taken(old self, span, old memory, memory) }
 
@@ -27,6 +29,7 @@ pub fn Recycler.add_hole(edit self, edit memory: Chunks, span: Span) {
 
 // This does what `add_hole` does for a span that isn't empty, and is quicker if it was placed last.
 inline fn Recycler.give_back(edit self, edit memory: Chunks, span: Span) {
+  claim if (old self).can_take(old memory, span) and span.size() > 0 { damaged never called }
   claim memory.has_chunks_of(old memory) and identical(@placements, old @placements)
   claim if (old self).can_take(old memory, span) and span.size() > 0 {
     @has_taken(old self, span, old memory, memory)
@@ -46,6 +49,7 @@ pub inline fn Recycler.place(
     and size > 0
     and size % granule == 0
 
+  claim if is_sound { damaged never called }
   claim before Chunks.open(_, needed) { Holes.carve(size: needed) returned none }
   claim if is_sound { @is_valid(memory) and memory.has_grown_from(old memory) }
   claim if is_sound {
@@ -76,6 +80,7 @@ pub inline fn Recycler.place(
 inline fn Recycler.find_room(edit self, edit memory: Chunks, size: BlockSize) -> Address {
   spec is_sound = (old self).is_valid(old memory) and size > 0 and size % granule == 0
 
+  claim if is_sound { damaged never called }
   claim identical(@placements, old @placements)
   claim if is_sound {
     memory.has_grown_from(old memory) and (old self).has_chosen(size, result, old memory, memory)
@@ -102,6 +107,7 @@ inline fn Recycler.find_room(edit self, edit memory: Chunks, size: BlockSize) ->
 fn Recycler.take_chunk(edit self, edit memory: Chunks, size: BlockSize) -> Address {
   spec is_sound = (old self).is_valid(old memory) and size > 0 and size % granule == 0
 
+  claim if is_sound { damaged never called }
   claim identical(@placements, old @placements)
   claim if is_sound {
     memory.has_grown_from(old memory) and (old @holes).covers_writes(old memory, memory)
@@ -131,6 +137,7 @@ pub inline fn Recycler.free(edit self, edit memory: Chunks, slot: Slot, span: Sp
     and (old @placements).span(slot) == span
 
   require span.size() >= 0
+  claim if is_sound { damaged never called }
   claim memory.has_chunks_of(old memory)
   claim if is_sound { @has_made_holes(old self, old memory, memory) }
   claim if is_sound {
@@ -146,6 +153,7 @@ pub inline fn Recycler.free(edit self, edit memory: Chunks, slot: Slot, span: Sp
 pub inline fn Recycler.rewind(edit self, edit memory: Chunks, serial: Serial) {
   spec is_sound = (old self).is_valid(old memory)
 
+  claim if is_sound { damaged never called }
   claim memory.has_chunks_of(old memory)
   claim if is_sound { @has_made_holes(old self, old memory, memory) }
   claim if is_sound {
@@ -185,6 +193,7 @@ inline fn Recycler.pop(edit self, memory: Chunks, serial: Serial) -> Span {
   spec is_sound = (old self).is_valid(memory)
 
   proved require @placements.serial(@placements.newest) >= serial
+  claim if is_sound { damaged never called }
   claim @placements.count() < (old @placements).count() and identical(@holes, old @holes)
   claim if is_sound {
     @has_released(old self, memory, result) and @placements.keeps_older(old @placements, serial)

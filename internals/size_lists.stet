@@ -90,6 +90,10 @@ fn SizeLists.entry(self, id: HoleId) -> edit Hole { @holes.get(id) else damaged(
 
 // The span is empty if the id isn't in use.
 pub inline fn SizeLists.span(self, id: HoleId) -> Span {
+  claim if @is_valid() and (id == no_hole or @listed(id) != no_span) or id < @holes.size {
+    damaged never called
+  }
+
   claim result == @listed(id)
 
   @entry(id).span
@@ -104,6 +108,7 @@ pub inline fn SizeLists.id_from(self, number: u32) -> HoleId {
 
 // Returns the smallest hole of at least this size.
 pub inline fn SizeLists.best_fit(self, size: BlockSize) -> HoleId? {
+  claim if @is_valid() { damaged never called }
   claim if @is_valid() and size > 0 and size % granule == 0 { @is_best_fit(size, result) }
 
   proof if @is_valid() { lists_have_heads(self) }
@@ -129,6 +134,7 @@ pub inline fn SizeLists.has_small_between(self, size: BlockSize, limit: Int) -> 
 }
 
 fn SizeLists.best_large_fit(self, size: BlockSize) -> HoleId? {
+  claim if @is_valid() { damaged never called }
   claim if @is_valid() and size > 0 {
     (if result is some(id) { @size_of(id) >= size }) and every other: HoleId {
       if @size_of(other) >= max(size, large_size) {
@@ -165,6 +171,7 @@ fn SizeLists.best_in_set(self, size: Int) -> (Int, HoleId)? {
 }
 
 pub inline fn SizeLists.add(edit self, span: Span) -> HoleId {
+  claim if (old self).is_valid() and span.is_whole() { damaged never called }
   claim if (old self).is_valid() and span.is_whole() {
     @is_valid()
       and result != no_hole
@@ -190,6 +197,7 @@ fn SizeLists.add_vacancy(edit self) {
 }
 
 pub inline fn SizeLists.remove(edit self, id: HoleId) {
+  claim if (old self).is_valid() and (old self).listed(id) != no_span { damaged never called }
   claim if (old self).is_valid() and (old self).listed(id) != no_span {
     @is_valid() and @is_changed(old self, id, no_span)
   }
@@ -201,6 +209,10 @@ pub inline fn SizeLists.remove(edit self, id: HoleId) {
 
 pub inline fn SizeLists.resize(edit self, id: HoleId, span: Span) {
   claim if (old self).is_valid() and (old self).listed(id) != no_span and span.is_whole() {
+    damaged never called
+  }
+
+  claim if (old self).is_valid() and (old self).listed(id) != no_span and span.is_whole() {
     @is_valid() and @is_changed(old self, id, span)
   }
 
@@ -209,6 +221,7 @@ pub inline fn SizeLists.resize(edit self, id: HoleId, span: Span) {
 }
 
 inline fn SizeLists.link(edit self, id: HoleId, span: Span) {
+  claim if (old self).is_valid_without(id) { damaged never called }
   claim if (old self).is_valid_without(id) and id != no_hole and span.is_whole() {
     @is_valid() and @is_changed(old self, id, span)
   }
@@ -231,6 +244,7 @@ fn SizeLists.link_large(edit self, id: HoleId, span: Span) {
 }
 
 inline fn SizeLists.unlink(edit self, id: HoleId) {
+  claim if (old self).is_valid() and (old self).listed(id) != no_span { damaged never called }
   claim if (old self).is_valid() and (old self).listed(id) != no_span {
     @is_valid_without(id) and every other: HoleId { @listed(other) == (old self).listed(other) }
   }

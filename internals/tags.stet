@@ -6,6 +6,7 @@ import ./damage { damaged }
 pub const tag_size = 4
 
 pub inline fn write_tags(edit memory: Chunks, hole: Span, id: u32) {
+  claim if (old memory).layout.fits(hole) { damaged never called }
   claim memory.has_chunks_of(old memory)
   claim if memory.layout.fits(hole) {
     has_tags(memory, hole, id) and every address: Int {
@@ -23,6 +24,7 @@ pub inline fn write_tags(edit memory: Chunks, hole: Span, id: u32) {
 
 // The four bytes below a span and the four above it, or 0 where its chunk ends.
 pub inline fn tags_around(memory: Chunks, span: Span) -> (u32, u32) {
+  claim if memory.layout.fits(span) { damaged never called }
   claim if memory.layout.fits(span) {
     (offset_of(span.start) == 0 or result.0 == tag_at(memory, span.start - tag_size))
       and (not memory.layout.has(span.end) or result.1 == tag_at(memory, span.end))
