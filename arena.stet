@@ -4,6 +4,7 @@
 pub module
 
 must only panic explicitly
+must terminate
 
 part rules, proofs/arena
 
@@ -235,6 +236,14 @@ pub fn Arena.free(edit self, block: Block) fails Gone {
   claim fails == not (old self).has(block)
   claim if fails { identical(self, old self) }
   claim not @has(block)
+
+  // The recycling starts with just the free that brings the count up to the threshold.
+  claim if succeeds {
+    (@mode() is :recycling)
+      == ((old self).mode() is :recycling
+        or old @bumper.freed.bytes + footprint(block.size) >= old @recycle_after)
+  }
+
   claim if (old self).is_intact() and (old @issued).has(block) {
     @follows(old self)
       and every other in @issued { other == block or @has(other) == (old self).has(other) }
@@ -324,6 +333,7 @@ pub fn Arena.mark(self) -> Mark {
 // number of times, even after a rewind to an older one.
 pub inline fn Arena.rewind(edit self, mark: Mark) {
   require mark.arena_id == @id
+  claim @mode() is :bumping or (old self).mode() is :recycling
   claim if (old self).is_intact() and (old self).knows(mark) { damaged never called }
   claim if (old self).is_intact() and (old self).knows(mark) { @has_rewound(old self, mark) }
 
