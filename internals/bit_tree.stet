@@ -1,17 +1,20 @@
 // A set of numbers below a fixed size, which reaches its next member in a few steps however far
 // away that is.
 
-import ./bits { is_set, lowest, lowest_from, with_bit, without_bit_if }
+import ./bits { is_set, lowest, lowest_from, with_bit, without_bit_if, without_bits_from }
+import ./chunks { BlockSize }
 
 // The first summary has a bit for each word, which is set if that word isn't zero. Each later one
 // does the same for the summary before it, and the last is a single word.
-pub type BitTree { pub readonly size: Size, words: List<u64>, summaries: List<List<u64>> }
-  claim is_summarized(@words, @summaries) and @size <= @words.size * 64
+pub type BitTree { pub readonly size: BlockSize, words: List<u64>, summaries: List<List<u64>> }
+  claim is_summarized(@words, @summaries)
+    and @size <= @words.size * 64
+    and @words.size <= @size / 64 + 1
 
 pub const no_bits = BitTree { size: 0, words: [], summaries: [] }
 
 // The system only commits the pages that are written.
-pub fn BitTree.new(size: Size) -> BitTree {
+pub fn BitTree.new(size: BlockSize) -> BitTree {
   claim result.size == size and every number: Size { not result.has(number) }
 
   words = List.filled(size / 64 + 1, u64(0))
@@ -41,55 +44,55 @@ pub fn BitTree.add(edit self, number: Size) {
   claim @size == old @size
   claim every other: Size { @has(other) == ((old self).has(other) or other == number) }
 
-  set_bit(edit @words, edit @summaries, number)
+  write_word(edit @words, edit @summaries, number / 64, with_bit(@words[number / 64], number))
 }
 
-pub fn BitTree.remove(edit self, number: Size) {
-  require number < @size
+// Removes the members from this number upward, a word at a time.
+pub fn BitTree.remove_from(edit self, floor: Size) {
   claim @size == old @size
-  claim every other: Size { @has(other) == ((old self).has(other) and other != number) }
+  claim every number: Size { @has(number) == ((old self).has(number) and number < floor) }
 
-  clear_bit(edit @words, edit @summaries, number)
+  var next: Size = floor
+  while @first_from(next) is some(member) {
+    decreases @words.size * 64 - next
+    invariant next >= floor and is_summarized(@words, @summaries) and @words.size == old @words.size
+    invariant every number: Size {
+      is_set(@words, number) == (is_set(old @words, number) and not floor <= number < next)
+    }
+
+    index = member / 64
+    write_word(edit @words, edit @summaries, index, without_bits_from(@words[index], member))
+    next = (index + 1) * 64
+  }
 }
 
 // The lowest member that isn't below this number.
-pub fn BitTree.first_from(self, number: Size) -> Size? {
+pub inline fn BitTree.first_from(self, number: Size) -> Size? {
   claim if result is some(found) { found >= number and @has(found) }
   claim every other: Size {
     if other >= number and @has(other) { result is some(found) and found <= other }
   }
 
+  // It's usually in the same word, which spares a call.
+  index = number / 64
+  if lowest_from(try @words.get(index), number % 64) is some(near) { return index * 64 + near }
   first_set(@words, @summaries, number)
 }
 
-fn set_bit(edit words: [u64], edit summaries: [List<u64>], number: Size) {
-  proved require is_summarized(words, summaries) and number < words.size * 64
+fn write_word(edit words: [u64], edit summaries: [List<u64>], index: Size, word: u64) {
+  proved require is_summarized(words, summaries) and index < words.size
   claim is_summarized(words, summaries)
-  claim words == (old words).with_item_at(number / 64, with_bit((old words)[number / 64], number))
+  claim words == (old words).with_item_at(index, word)
   decreases summaries.size
 
-  index = number / 64
-  before = words[index]
-  words[index] = with_bit(before, number)
-  if before == 0 and not summaries.is_empty() {
-    // allow(deep-input): each level is 64 times smaller, so there are at most nine.
-    set_bit(edit summaries[0], edit summaries[1..], index)
-  }
-}
+  was_empty = replace(edit words[index], word) == 0
+  if was_empty == (word == 0) or summaries.is_empty() { return }
 
-fn clear_bit(edit words: [u64], edit summaries: [List<u64>], number: Size) {
-  proved require is_summarized(words, summaries) and number < words.size * 64
-  claim is_summarized(words, summaries)
-  claim words
-    == (old words).with_item_at(number / 64, without_bit_if((old words)[number / 64], number, true))
-  decreases summaries.size
+  above = summaries[0][index / 64]
+  changed = if was_empty { with_bit(above, index) } else { without_bit_if(above, index, true) }
 
-  index = number / 64
-  words[index] = without_bit_if(words[index], number, true)
-  if words[index] == 0 and not summaries.is_empty() {
-    // allow(deep-input): each level is 64 times smaller, so there are at most nine.
-    clear_bit(edit summaries[0], edit summaries[1..], index)
-  }
+  // allow(deep-input): each level is 64 times smaller, so there are at most nine.
+  write_word(edit summaries[0], edit summaries[1..], index / 64, changed)
 }
 
 fn first_set(words: [u64], summaries: [List<u64>], number: Size) -> Size? {

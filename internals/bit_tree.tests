@@ -26,7 +26,7 @@ test "a tree has the members of a plain list, in order" (seed: u32) {
       plain.sort()
     } else {
       floor = edges[rng.below(edges.size)]
-      for member in tree.list_from(floor) { tree.remove(member) }
+      tree.remove_from(floor)
       plain.retain(member => member < floor)
     }
 
@@ -36,6 +36,6 @@ test "a tree has the members of a plain list, in order" (seed: u32) {
     }
   }
 
-  for member in plain { tree.remove(member) }
+  tree.remove_from(0)
   expect tree.summaries.all(summary => summary.all(word => word == 0))
 }

@@ -22,6 +22,12 @@ pub inline fn without_bit_if(word: u64, number: Size, condition: Bool) -> u64 {
   word & ~(u64(Int(condition)) << (number % 64))
 }
 
+pub inline fn without_bits_from(word: u64, number: Size) -> u64 {
+  claim every k in 0..64 { has_bit(result, k) == (has_bit(word, k) and k < number % 64) }
+
+  word & ((u64(1) << (number % 64)) - 1)
+}
+
 // The position of the lowest set bit that isn't below this one.
 pub inline fn lowest_from(word: u64, position: Int) -> Int? {
   require 0 <= position < 64

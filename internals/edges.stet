@@ -56,25 +56,30 @@ pub inline fn Edges.add(edit self, address: Address) {
     }
   }
 
-  @tree_for(address).add(bit_of(address))
+  edit tree = @trees.get(chunk_of(address)) else damaged()
+  if bit_of(address) >= tree.size { damaged() }
+  tree.add(bit_of(address))
 }
 
-pub inline fn Edges.remove(edit self, address: Address) {
-  claim if (old self).holds(address) { damaged never called }
+pub fn Edges.remove_from(edit self, floor: Address) {
   claim @has_rooms_of(old self)
-  claim if address % edge_size == 0 {
-    every other: Address {
-      @holds(other) == ((old self).holds(other) and other != address)
+  claim if floor % edge_size == 0 {
+    every address: Address {
+      @holds(address) == ((old self).holds(address) and address < floor)
     }
   }
 
-  @tree_for(address).remove(bit_of(address))
-}
+  for chunk in chunk_of(floor)..@trees.size {
+    invariant @trees.size == old @trees.size
+    invariant every other in 0..@trees.size { @trees[other].size == (old @trees)[other].size }
+    invariant every other in 0..@trees.size, bit: Size {
+      is_removed = other < chunk
+        and (other > chunk_of(floor) or other == chunk_of(floor) and bit >= bit_of(floor))
+      @trees[other].has(bit) == ((old @trees)[other].has(bit) and not is_removed)
+    }
 
-fn Edges.tree_for(self, address: Address) -> edit BitTree {
-  edit tree = @trees.get(chunk_of(address)) else damaged()
-  if bit_of(address) >= tree.size { damaged() }
-  tree
+    @trees[chunk].remove_from(if chunk == chunk_of(floor) { bit_of(floor) } else { 0 })
+  }
 }
 
 // The lowest member that isn't below the floor.
@@ -87,13 +92,40 @@ pub inline fn Edges.first_from(self, floor: Address) -> Address? {
     if other >= floor and @holds(other) { result is some(found) and found <= other }
   }
 
-  for chunk in chunk_of(floor)..@trees.size {
-    invariant every other: Address {
-      if other >= floor and @holds(other) { chunk_of(other) >= chunk }
-    }
+  @first_in_chunk(floor) else @first_after_chunk(chunk_of(floor))
+}
 
-    bit = @trees[chunk].first_from(bit_of(max(floor, chunk_start(chunk)))) else continue
-    return chunk_start(chunk) + bit * edge_size
+inline fn Edges.first_in_chunk(self, floor: Address) -> Address? {
+  claim if result is some(found) {
+    found > floor - edge_size
+      and @holds(found)
+      and offset_of(found) < max_chunk_size
+      and chunk_of(found) == chunk_of(floor)
+  }
+
+  claim every other: Address {
+    if other >= floor and chunk_of(other) == chunk_of(floor) and @holds(other) {
+      result is some(found) and found <= other
+    }
+  }
+
+  bit = try (try @trees.get(chunk_of(floor))).first_from(bit_of(floor))
+  chunk_start(chunk_of(floor)) + bit * edge_size
+}
+
+fn Edges.first_after_chunk(self, passed: ChunkNumber) -> Address? {
+  claim if result is some(found) {
+    chunk_of(found) > passed and @holds(found) and offset_of(found) < max_chunk_size
+  }
+
+  claim every other: Address {
+    if chunk_of(other) > passed and @holds(other) { result is some(found) and found <= other }
+  }
+
+  for chunk in passed + 1..@trees.size {
+    invariant every other: Address { not (passed < chunk_of(other) < chunk and @holds(other)) }
+
+    if @first_in_chunk(chunk_start(chunk)) is some(found) { return found }
   }
 
   none

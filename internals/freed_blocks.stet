@@ -59,7 +59,7 @@ pub inline fn FreedBlocks.add(edit self, span: Span, chunk_size: BlockSize) {
 }
 
 // The lowest block at this address or above. The address can't be inside one.
-pub fn FreedBlocks.first_from(self, floor: Address) -> Span? {
+pub inline fn FreedBlocks.first_from(self, floor: Address) -> Span? {
   claim if @is_valid() and @is_boundary(floor) { damaged never called }
   claim if result is some(span) { span.end > floor and span.size() >= edge_size }
   claim if @is_valid() and @is_boundary(floor) {
@@ -81,6 +81,9 @@ pub fn FreedBlocks.bytes_below(self, floor: Address) -> ByteCount {
 
   claim if is_sound { damaged never called }
   claim if is_sound { result == total_below(@spans, floor) }
+
+  // Often a whole trial is discarded, with every block that has been freed.
+  if (@edges.first_from(0) else floor) >= floor { return 0 }
 
   var bytes: ByteCount = @bytes, next: Address = floor
   while @first_from(next) is some(span) {
@@ -114,46 +117,10 @@ fn FreedBlocks.drain_from(edit self, floor: Address) {
   claim if is_sound { damaged never called }
   claim if is_sound { @is_part_below(old self, floor) }
 
-  var next: Address = floor
-  while @first_from(next) is some(span) {
-    decreases address_limit - next
-    invariant if is_sound {
-      @is_valid()
-        and next >= floor
-        and @is_boundary(next)
-        and total_below(@spans, floor) == total_below(old @spans, floor)
-        and every other: Span {
-          @spans.has(other) == ((old @spans).has(other) and not floor <= other.start < next)
-        }
-    }
-
-    invariant @edges.has_rooms_of(old @edges)
-
-    @remove(span)
-    next = span.end
-  }
-
+  @bytes = @bytes_below(floor)
+  @edges.remove_from(floor)
+  @spans = proof_only(spans_below(@spans, floor))
   @top = if @bytes == 0 { 0 } else { floor }
-}
-
-fn FreedBlocks.remove(edit self, span: Span) {
-  require span.size() >= edge_size
-  claim if (old self).is_valid() and (old @spans).has(span) { damaged never called }
-  claim @edges.has_rooms_of(old @edges)
-  claim if (old self).is_valid() and (old @spans).has(span) {
-    @is_valid() and every other: Span {
-      @spans.has(other) == ((old @spans).has(other) and other != span)
-    }
-  }
-
-  claim every floor: Address {
-    if floor <= span.start { total_below(@spans, floor) == total_below(old @spans, floor) }
-  }
-
-  @edges.remove(span.start)
-  @edges.remove(span.end - edge_size)
-  @bytes = byte_count(@bytes - span.size())
-  @spans = proof_only(if @spans.find(span) is some(at) { @spans.without(at) } else { @spans })
 }
 
 // The rest is only for claims.
@@ -204,6 +171,16 @@ pub spec fn FreedBlocks.is_part_below(self, whole: FreedBlocks, floor: Address) 
 
 pub spec fn total_below(spans: [Span], floor: Address) -> Int {
   spans.sum(span => if span.start < floor { span.end - span.start } else { 0 })
+}
+
+spec fn spans_below(spans: [Span], floor: Address) -> [Span] {
+  claim every span: Span { result.has(span) == (spans.has(span) and span.start < floor) }
+  claim result.sum(span => span.end - span.start) == total_below(spans, floor)
+  claim if are_apart(spans) { are_apart(result) }
+
+  last = spans.last() else return []
+  earlier = spans_below(spans[..spans.size - 1], floor)
+  if last.start < floor { earlier + [last] } else { earlier }
 }
 
 // Going past the first span from some address adds just that span's size.
