@@ -325,7 +325,6 @@ pub fn Arena.mark(self) -> Mark {
     @knows(result) and every block in @issued { block.is_older_than(result) }
   }
 
-  proof if @is_intact() { bumper.knows_its_ends(@bumper) }
   Mark { bumped: @bumper.position(), next_serial: @next_serial, arena_id: @id }
 }
 

@@ -104,10 +104,7 @@ pub fn Session.reset(edit self) {
   for edit record in @records { record.is_live = false }
 }
 
-pub fn Session.take_mode_changes(edit self) {
-  _ = @real.take_mode_changes()
-  proof blocks_keep_their_bytes(old @real, @real)
-}
+pub fn Session.take_mode_changes(edit self) { _ = @real.take_mode_changes() }
 
 // No two live blocks share a byte.
 pub proof fn no_blocks_overlap(session: Session, one: Size, other: Size) {

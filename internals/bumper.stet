@@ -248,6 +248,7 @@ inline fn Bumper.survivor(self, target: Position) -> (Size, Position) {
 
   var run = @runs.size, end = @position()
   while end.stamp > target.stamp {
+    // Every run after this one is newer than the target.
     invariant 0 <= run <= @runs.size and end == @end_of(run)
     invariant every later in run + 1..=@runs.size { @end_of(later).stamp > target.stamp }
 

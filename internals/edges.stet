@@ -70,6 +70,7 @@ pub fn Edges.remove_from(edit self, floor: Address) {
   }
 
   for chunk in chunk_of(floor)..@trees.size {
+    // The earlier chunks have lost their members from the floor upward, and nothing else.
     invariant @trees.size == old @trees.size
     invariant every other in 0..@trees.size { @trees[other].size == (old @trees)[other].size }
     invariant every other in 0..@trees.size, bit: Size {
@@ -123,6 +124,7 @@ fn Edges.first_after_chunk(self, passed: ChunkNumber) -> Address? {
   }
 
   for chunk in passed + 1..@trees.size {
+    // The chunks so far were empty.
     invariant every other: Address { not (passed < chunk_of(other) < chunk and @holds(other)) }
 
     if @first_in_chunk(chunk_start(chunk)) is some(found) { return found }

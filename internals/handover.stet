@@ -64,8 +64,6 @@ fn recycle_freed_blocks(bumper: Bumper, edit memory: Chunks) -> Recycler {
   var recycler = Recycler.new(), next: Address = 0
   while bumper.freed.first_from(next) is some(span) {
     decreases address_limit - next
-    invariant memory.has_chunks_of(old memory)
-      and every slot: Slot { not recycler.placements.is_used(slot) }
     invariant if is_sound {
       recycler.is_valid(memory) and recycler.holes.covers_writes(old memory, memory)
     }

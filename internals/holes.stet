@@ -70,6 +70,8 @@ inline fn Holes.absorb_neighbors(edit self, memory: Chunks, span: Span) -> Span 
   (tag_below, tag_above) = tags_around(memory, span)
   below = @lists.id_from(tag_below)
   above = @lists.id_from(tag_above)
+
+  // If a hole touches the span, the bytes next to the span are its tag.
   prove if is_sound {
     every id: HoleId {
       if @hole(id).end == span.start and span.start > 0 { id == below }
@@ -139,8 +141,6 @@ pub inline fn Holes.carve(edit self, edit memory: Chunks, size: BlockSize) -> Ad
   if size <= @rest.size() and not @lists.has_small_between(size, @rest.size()) {
     start = @rest.start
     @rest.start += size
-    prove if is_sound { @has_lost(old self, @open, size) }
-    proof if is_sound { losing_uncovers(old self, self, old memory, @open, size) }
     return start
   }
 
@@ -334,9 +334,7 @@ proof fn losing_uncovers(before: Holes, after: Holes, memory: Chunks, id: HoleId
 
 proof fn misses_every_hole(holes: Holes, memory: Chunks, span: Span) {
   require holes.can_take(memory, span), span.size() > 0
-  claim every id: HoleId { holes.hole(id).is_apart_from(span) } by {
-    prove holes.hole(id).is_apart_from(span) or holes.covers(max(span.start, holes.hole(id).start))
-  }
+  claim every id: HoleId { holes.hole(id).is_apart_from(span) }
 }
 
 // Holes stay valid whatever is written outside them, and however many chunks are added.
@@ -347,10 +345,6 @@ pub proof fn holes_survive(holes: Holes, before: Chunks, after: Chunks) {
   }
 
   claim holes.is_valid(after)
-
-  prove every id: HoleId, address: Address {
-    if holes.hole(id).has(address) { after.byte(address) == before.byte(address) }
-  }
 }
 
 // Since holes that touch are merged, free space that has no block in it is all one hole.
@@ -362,7 +356,6 @@ pub proof fn finds_any_room(holes: Holes, memory: Chunks, size: Int, room: Span)
 
   claim room.size() < size
 
-  prove room.size() <= 0 or holes.covers(room.start)
   prove every id: HoleId {
     not holes.covers(holes.hole(id).end) or holes.hole(id) == no_span
   }
@@ -377,10 +370,6 @@ pub proof fn finds_smallest_gap(holes: Holes, memory: Chunks, size: Int, start: 
       and every gap: Span { not (holes.is_gap(gap) and size <= gap.size() < best.size()) }
   }
 
-  prove every id: HoleId {
-    if holes.hole(id) != no_span { holes.is_gap(holes.hole(id)) }
-  }
-
   prove every gap: Span {
     if holes.is_gap(gap) {
       any id: HoleId { holes.hole(id) == gap }
@@ -388,9 +377,6 @@ pub proof fn finds_smallest_gap(holes: Holes, memory: Chunks, size: Int, start: 
   } by {
     prove holes.covers(gap.start) and not holes.covers(gap.end)
     prove gap.start == 0 or not holes.covers(gap.start - 1)
-    prove every id: HoleId {
-      not holes.covers(holes.hole(id).end) or holes.hole(id) == no_span
-    }
   }
 }
 

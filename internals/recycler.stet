@@ -293,6 +293,7 @@ pub proof fn recycler_survives(recycler: Recycler, before: Chunks, after: Chunks
 
   claim recycler.is_valid(after)
 
+  // Only the holes depend on any bytes.
   holes_survive(recycler.holes, before, after)
 }
 

@@ -71,8 +71,6 @@ proof fn block_is_in_place(arena: Arena, block: Block, span: Span) {
   claim any bumped in arena.bumper.blocks {
     block.is_same_as(bumped) and arena.bumper.is_alive(bumped)
   }
-
-  bumper.blocks_are_held(arena.bumper)
 }
 
 proof fn placing_allocates(earlier: Arena, later: Arena, block: Block) {
@@ -121,6 +119,7 @@ proof fn placing_reuses_a_hole(earlier: Arena, later: Arena, block: Block) {
   live_blocks_are_taken(earlier)
   size = footprint(block.size)
   if earlier.recycler is some(recycler) {
+    // The holes are all of the space between the live blocks.
     prove every address: Address { earlier.is_free(address) == recycler.holes.covers(address) }
     prove every gap: Span { earlier.is_gap(gap) == recycler.holes.is_gap(gap) }
     if recycler.holes.is_best_fit(size, none) {
@@ -222,11 +221,6 @@ proof fn filling_allocates(earlier: Arena, blank: Arena, filled: Arena, block: B
   writing_is_harmless(blank, filled, block)
   live_blocks_are_taken(earlier)
   live_blocks_are_apart(blank)
-  prove every other in earlier.issued {
-    if earlier.has(other) { other.is_apart_from(block) }
-  } by {
-    prove blank.issued.has(other) and blank.issued.has(block)
-  }
 
   prove every address: Address { not (block.takes_up(address) and earlier.is_taken(address)) }
 }
