@@ -60,6 +60,7 @@ pub fn Session.store(edit self, contents: [u8]) {
 
 pub fn Session.read(self, index: Size) -> List<u8> {
   require index < @records.size
+  claim damaged never called
   claim fails == not @records[index].is_live
   claim if succeeds { result == @records[index].contents }
 
