@@ -104,6 +104,10 @@ pub unique type Arena {
   // Every block that the arena has ever returned.
   issued: ProofOnly<List<Block>> = proof_only([]),
 }
+  // Only a free can start the recycling.
+  claim every pub method except [bytes, free] {
+    @mode() is :bumping or (old self).mode() is :recycling
+  }
   // Each change of mode is counted and recorded, and nothing else is.
   claim every pub method except [bytes] {
     @change_count == old @change_count + Int(@mode() != (old self).mode())
@@ -332,7 +336,6 @@ pub fn Arena.mark(self) -> Mark {
 // number of times, even after a rewind to an older one.
 pub inline fn Arena.rewind(edit self, mark: Mark) {
   require mark.arena_id == @id
-  claim @mode() is :bumping or (old self).mode() is :recycling
   claim if (old self).is_intact() and (old self).knows(mark) { damaged never called }
   claim if (old self).is_intact() and (old self).knows(mark) { @has_rewound(old self, mark) }
 
