@@ -50,4 +50,8 @@ fn main() {
 
   // These leave holes that are too large for the size lists.
   tasks.isolated(limits: limits, () => revisions(route_count: 6, largest_route: 80_000))
+
+  // The chunks and the plan itself take about 5 MiB of this.
+  roomier = tasks.Limits { memory: 8 << 20 }
+  tasks.isolated(limits: roomier, () => revisions(route_count: 33_000, largest_route: 130))
 }
