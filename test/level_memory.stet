@@ -1,5 +1,6 @@
-// Runs long workloads under a limit on memory, which counts the arena's bookkeeping as well as its
-// chunks. Each has a million rounds or more, so keeping a few bytes for each would pass the limit.
+// Runs workloads under a limit on memory, which counts the arena's bookkeeping as well as its
+// chunks, and counts what's reserved as well as what's written. The long ones have a million rounds
+// or more, so keeping a few bytes for each would pass the limit.
 
 import arena { Arena, Options }
 import random
@@ -42,7 +43,31 @@ fn revisions(route_count: Size, largest_route: Size) {
   }
 }
 
+// The routes are small, so that the chunks don't hide the bookkeeping.
+fn replace_every_route(route_count: Size) {
+  var routes = Arena.new(Options { recycle_after: 1024 }), rng = random.new(1)
+  var plan = List.filled_by(route_count, _ => routes.allocate(rng.below(24)))
+  for _ in 0..3 {
+    for edit route in plan {
+      routes.free(replace(edit route, routes.allocate(rng.below(24))))
+    }
+  }
+}
+
+// A route needs about 16 bytes of a chunk, 24 for its entry and 32 for its handle. Chunks and lists
+// double, so it's allowed twice that, but there's no size of plan at which memory may leap.
+fn plans_of_every_size() {
+  var route_count: Size = 100
+  while route_count < 1_200_000 {
+    limits = tasks.Limits { memory: (128 << 10) + route_count * 2 * (16 + 24 + 32) }
+    tasks.isolated(limits: limits, () => replace_every_route(route_count))
+    route_count += route_count / 4
+  }
+}
+
 fn main() {
+  plans_of_every_size()
+
   limits = tasks.Limits { memory: memory_limit }
   tasks.isolated(limits: limits, () => trials_that_change_mode())
   tasks.isolated(limits: limits, () => trials_that_only_bump())
