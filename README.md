@@ -62,7 +62,7 @@ bench/day.stet is a planner's whole day in one arena, and is the load that the p
 | 30 million revisions of 5,000 routes | 4.3 |
 | 10 million revisions of 500,000 routes | 4.6 |
 
-Its peak is 76 MB, of which 44 are the routes and 16 are the planner's `Block`s, at 32 bytes each. The arena keeps 24 bytes for each block that it has placed in a hole, and two bits for every 8 bytes of a chunk in which a bumped block has been freed.
+Its peak is 82 MB, of which 44 are the routes and 16 are the planner's `Block`s, at 32 bytes each. The arena keeps 24 bytes for each block that it has placed in a hole, and two bits for every 8 bytes of a chunk in which a bumped block has been freed.
 
 ## What's proved
 These hold for any sequence of calls on a new arena, with any options, **as long as it's only given its own blocks and marks.** proved.stet states them against a plain list of blocks, and rules.stet defines the words that the claims in arena.stet use.
@@ -81,7 +81,7 @@ Every loop is proved to end, and every index and sum is either proved safe or le
 
 ## What's only tested
 - The numbers of bytes in the statistics, that the count of freed bytes is the one that the statistics describe, when a rewind goes back to bumping, and where a bumped block goes. tests/model.tests compares these, and the rules above, with a plain list of blocks after every step of generated, exhaustive and long random sequences, and of a small planner's day.
-- Memory stays level. test/level_memory.stet runs millions of trials, revisions and changes of mode under a limit of 2 MiB, which counts the bookkeeping too.
+- Memory stays level. test/level_memory.stet runs millions of trials, revisions and changes of mode under a limit of 2 MiB, which counts the bookkeeping too. It also checks that memory is in proportion to the live blocks, from 100 of them to a million.
 - Calls stay quick with 200,000 holes, a million nested marks or a block of 1 GiB, and blocks work beyond 4 GiB in a chunk (test/at_scale.stet).
 - An arena refuses the blocks and marks of one with another id.
 

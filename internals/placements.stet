@@ -25,11 +25,6 @@ const size_mask = (1 << size_bits) - 1
 
 type Packed = Int where it >= 0
 
-// Once there are many entries, room for a lot more is reserved, which costs nothing until it's
-// written. Doubling would leave about 6 MB of old copies in the heap, and then lose huge pages.
-const reserve_at = 1 << 15
-const reserved_entries = 1 << 20
-
 // A vacant entry has no serial number, and its `older` means nothing.
 type Entry {
   serial: Int = no_serial,
@@ -93,7 +88,6 @@ pub inline fn Placements.add(edit self, serial: Serial, span: Span) -> Slot {
 
 fn Placements.add_vacancy(edit self) -> Slot {
   slot = Slot.of(@entries.size) else out_of_memory()
-  if slot == reserve_at { @entries.reserve(reserved_entries) }
   @entries.push(Entry {})
   @entry(@newest).newer = slot
   slot
