@@ -104,6 +104,12 @@ pub unique type Arena {
   // Every block that the arena has ever returned.
   issued: ProofOnly<List<Block>> = proof_only([]),
 }
+  // The options that the claims below speak of are still the ones that `new` was given.
+  claim every pub method except [bytes] {
+    @id == old @id
+      and @recycle_after == old @recycle_after
+      and @listed_changes == old @listed_changes
+  }
   // Only a free can start the recycling.
   claim every pub method except [bytes, free] {
     @mode() is :bumping or (old self).mode() is :recycling
@@ -126,6 +132,10 @@ pub unique type Arena {
 
 pub fn Arena.new(options: Options = Options {}) -> Arena {
   claim result.is_intact() and result.issued.is_empty() and result.mode() is :bumping
+  claim result.id == options.id
+    and result.recycle_after == options.recycle_after
+    and result.listed_changes == options.listed_changes
+  claim result.change_count == 0 and result.mode_changes().is_empty()
 
   memory = Chunks.new(options.first_chunk_size)
   Arena {
