@@ -110,6 +110,10 @@ pub unique type Arena {
       and @recycle_after == old @recycle_after
       and @listed_changes == old @listed_changes
   }
+  // Only a block that needs room can take a chunk, and `allocate` and `store` say when it may.
+  claim every pub method except [allocate, store, bytes] {
+    @chunk_count() == (old self).chunk_count()
+  }
   // Only a free can start the recycling.
   claim every pub method except [bytes, free] {
     @mode() is :bumping or (old self).mode() is :recycling
