@@ -165,6 +165,7 @@ pub inline fn Arena.allocate(edit self, size: BlockSize) -> Block {
 
 inline fn Arena.bump(edit self, size: BlockSize) -> Block {
   require @bumper.has_room(footprint(size))
+  claim never allocates
   claim result.size == size
   claim if (old self).is_intact() { @has_allocated(old self, result) }
 

@@ -65,7 +65,22 @@ fn plans_of_every_size() {
   }
 }
 
+// A million blocks fill one chunk, and the limit leaves less than a bit for each.
+fn bumping_keeps_no_record() {
+  chunk_size = 8 << 20
+  tasks.isolated(limits: tasks.Limits { memory: chunk_size + (64 << 10) }, () => {
+    var routes = Arena.new(Options { first_chunk_size: chunk_size })
+    for _ in 0..chunk_size by 16 {
+      _ = routes.allocate(8)
+      _ = routes.store("Elm Road")
+    }
+
+    if routes.stats().live_bytes != chunk_size { panic("expected the chunk to be full") }
+  })
+}
+
 fn main() {
+  bumping_keeps_no_record()
   plans_of_every_size()
 
   limits = tasks.Limits { memory: memory_limit }
