@@ -5,6 +5,9 @@ fn small_arena() -> Arena {
   Arena.new(Options { first_chunk_size: 256, recycle_after: 64 })
 }
 
+expect Options {}
+  == Options { first_chunk_size: 16_384, recycle_after: 65_536, id: 0, listed_changes: 1024 }
+
 test "blocks are laid one after another, on multiples of eight bytes" {
   var arena = small_arena()
   blocks = [3, 8, 0, 9, 1].map(size => arena.allocate(size))

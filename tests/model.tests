@@ -33,7 +33,9 @@ unique type Pair {
 }
 
 fn Pair.new(options: Options) -> Pair {
-  Pair { real: Arena.new(options), threshold: options.recycle_after }
+  real = Arena.new(options)
+  expect chunk_sizes(real) == [rounded(options.first_chunk_size)]
+  Pair { real, threshold: options.recycle_after }
 }
 
 // This also checks that the live blocks lie inside their chunks, and that none overlap.
@@ -85,6 +87,12 @@ fn Pair.allocate(edit self, size: Int) {
   contents.truncate(size)
   block = @real.store(contents)
   place = chunk_and_offset(block)
+
+  // The chunks keep their sizes, though a spare may change places.
+  new_chunk = max(sizes_before.sum(), rounded(size))
+  has_grown = @real.stats().chunks > sizes_before.size
+  expected_sizes = if has_grown { sizes_before + [new_chunk] } else { sizes_before }
+  expect chunk_sizes(@real).sorted() == expected_sizes.sorted()
 
   if @mode is :bumping {
     (chunk, offset) = @cursor()
