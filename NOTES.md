@@ -2,10 +2,11 @@
 
 ## Open questions
 - **Does an arena have to remember every change of mode forever?** SPEC.md says that statistics show each change, but a planner can change mode twice in every trial, and then a full list breaks rule 6. Here every change is counted and is listed when it happens, and the list keeps the latest `listed_changes`, which is 1,024 by default. A caller who wants them all can take the list as it goes, or raise that option.
+- **How level does memory have to stay under rule 6?** Here it stays in proportion to the live blocks, but can still rise in two ways. Each bumped block that's replaced by a recycled one gains 24 bytes of bookkeeping. And a plan that fills about nine tenths of its chunks can run out of holes that fit long after it began, which doubles the capacity. Smaller chunks while recycling would soften that, but an arena can only have 64.
 - **How many freed bytes are "enough"?** SPEC.md gives no number. It's an option, `recycle_after`, whose default is 64 KiB.
-- **Does a recycling arena ever go back to bumping?** SPEC.md speaks of "each change of mode", but only describes one direction. Here a rewind to before the recycling takes it back, if less than half of `recycle_after` is still freed below the mark.
+- **Does a recycling arena ever go back to bumping?** SPEC.md speaks of "each change of mode", but only describes one direction. Here a rewind to before the recycling takes it back, if less than half of `recycle_after` is still freed below the mark. So a trial that frees the other half changes mode twice, and sorts all of the older holes again. At worst that's about 0.1 ms a trial with the default threshold, and 34 ms with one of 16 MiB. The alternative is to go back only when no freed block is left, which would leave more arenas on the slower path.
 - **Do two holes that touch count as one hole that fits?** Here they do, since otherwise hours of revision would grind the memory into small pieces.
-- **Should an arena recognize another arena's blocks by itself?** That would take a random id, and so a port that SPEC.md doesn't call for. Here the caller gives each arena an `id`, and arenas with the same one can't tell their blocks apart.
+- **Should an arena recognize another arena's blocks by itself?** That would take a random id, and so a port that SPEC.md doesn't call for. Here the caller gives each arena an `id`, and arenas with the same one can't tell their blocks apart. The default is 0, so if two arenas are made by `Arena.new()`, giving one the other's block can read or free one of its own with no error. The alternatives are to use that port, or to make `id` required, which every caller would have to add.
 
 ## Rules that must always hold
 1. A rewind frees exactly the blocks allocated since the mark, wherever they were placed.

@@ -37,9 +37,9 @@ demo/main.stet is a small school bus planner. Build and run it with `stet build 
 | `mode()`, `stats()` | Give the mode, and counts of bytes, chunks and changes of mode. |
 | `mode_changes()`, `take_mode_changes()` | List the latest `listed_changes` changes of mode, each with its number and the statistics at that time. Taking the list empties it. |
 
-`bytes` and `free` fail with `Gone` if the block has been freed or rewound, even after its space has been reused. **If you have several arenas, give each its own `id`.** An arena can't recognize a block or a mark from another with the same id, and using one may damage its own blocks or panic.
+`bytes` and `free` fail with `Gone` if the block has been freed or rewound, even after its space has been reused. **If you have several arenas, at once or one after another, give each its own `id`.** An arena can't recognize a block or a mark from another with the same id. Using one may read or free one of its own blocks with no error, or panic.
 
-An arena starts recycling when it holds `recycle_after` bytes of individually freed blocks. From then on it merges holes that touch, and puts each block in the smallest hole that fits. It goes back to bumping when it's rewound to a mark from before the recycling, if that leaves less than half of `recycle_after` freed.
+An arena starts recycling when it holds `recycle_after` bytes of individually freed blocks. From then on it merges holes that touch, and puts each block in the smallest hole that fits. It goes back to bumping when it's rewound to a mark from before the recycling, if that leaves less than half of `recycle_after` freed. Each start of the recycling visits every freed block, so it's slow to change mode in every trial while many small blocks stay freed.
 
 ## Speed
 Bumping keeps no record of a block, and a rewind drops any number of untouched blocks at once. These are nanoseconds per block on one busy machine, from bench/main.stet, for routes of 8 to 120 bytes. Each includes writing to the block, keeping its handle and freeing it.
@@ -65,7 +65,7 @@ bench/day.stet is a planner's whole day in one arena, and is the load that the p
 Its peak is 82 MB, of which 44 are the routes and 16 are the planner's `Block`s, at 32 bytes each. The arena keeps 24 bytes for each block that it has placed in a hole, and two bits for every 8 bytes of a chunk in which a bumped block has been freed.
 
 ## What's proved
-These hold for any sequence of calls on a new arena, with any options, **as long as it's only given its own blocks and marks.** proved.stet states them against a plain list of blocks, and rules.stet defines the words that the claims in arena.stet use.
+These hold for any sequence of calls on a new arena, with any options, **as long as it's only given its own blocks and marks.** proved.stet states them against a plain list of blocks, and rules.stet defines the words that the claims in arena.stet use. They say what a call has done when it returns, and don't rule out the stops in the last section.
 - **A rewind frees exactly the blocks allocated since its mark,** in either mode and wherever they were placed, even if the mark has been rewound past. `reset` frees them all.
 - **A live block keeps its bytes,** whatever is allocated, freed, rewound or written in other blocks, and no two live blocks share a byte. `store` copies its contents in full.
 - **No chunk is taken while recycling if the block fits anywhere between the live blocks,** and it then goes at the start of a smallest gap that fits.
@@ -73,17 +73,20 @@ These hold for any sequence of calls on a new arena, with any options, **as long
 - The checks on the arena's own indexes and addresses never fail.
 
 These hold for every call that returns, even after another arena's block has been used.
-- A block has the size that was asked for, and a refused `free` changes nothing.
+- A block's `size` is the one that was asked for, and a refused `free` changes nothing.
+- Freeing and rewinding never take a chunk.
+- `id`, `recycle_after` and `listed_changes` stay as they were given.
 - The recycling starts with just the `free` that brings the arena's count of freed bytes up to `recycle_after`. A rewind never starts it, and allocating never changes the mode.
 - Each change of mode is counted and added to the list, and nothing else is. A change only leaves the list when it's taken, or is no longer among the latest `listed_changes`.
 
-Every loop is proved to end, and every index and sum is either proved safe or leads to one of the panics below.
+Every loop is proved to end, and every index and sum is either proved safe or leads to one of the panics below. `stet add` still counts four loops and some guards, because they need the package's claims, which `stet prove deps` proves.
 
 ## What's only tested
-- The numbers of bytes in the statistics, that the count of freed bytes is the one that the statistics describe, when a rewind goes back to bumping, and where a bumped block goes. tests/model.tests compares these, and the rules above, with a plain list of blocks after every step of generated, exhaustive and long random sequences, and of a small planner's day.
+- The numbers of bytes in the statistics, that the count of freed bytes is the one that the statistics describe, when a rewind goes back to bumping, where a bumped block goes, and how large a chunk is. tests/model.tests compares these, and the rules above, with a plain list of blocks after every step of generated, exhaustive and long random sequences, and of a small planner's day.
 - Memory stays level. test/level_memory.stet runs millions of trials, revisions and changes of mode under a limit of 2 MiB, which counts the bookkeeping too. It also checks that memory is in proportion to the live blocks, from 100 of them to a million.
+- Bumping a million blocks takes no memory but their chunk. That the bump itself never allocates is proved.
 - Calls stay quick with 200,000 holes, a million nested marks or a block of 1 GiB, and blocks work beyond 4 GiB in a chunk (test/at_scale.stet).
 - An arena refuses the blocks and marks of one with another id.
 
 ## What's checked at run time
-An arena panics on a size that's negative or over 2^47, on a mark from an arena with another id, and after 2^56 rewinds or recycled blocks. It also panics if it notices that it has been damaged by a block or a mark from an arena with the same id, or if a count of bytes goes out of range. That the counts stay in range is only tested.
+An arena panics on a size that's negative or over 2^47, on a mark from an arena with another id, and after 2^56 rewinds or recycled blocks. It also panics if it notices that it has been damaged by a block or a mark from an arena with the same id, or if a count of bytes goes out of range. That the counts stay in range is only tested. The program stops as out of memory if the system can't supply a chunk or the bookkeeping, or if the arena would have to keep track of 2^32 recycled blocks, holes or runs of bumped blocks at once.
