@@ -269,6 +269,15 @@ test "an arena refuses a block from one with another id" {
   expect north.bytes(ours) == "Elm Road".bytes
 }
 
+test "a block that's freed in the wrong arena does no harm to either" {
+  var north = Arena.new(Options { id: 0 }), south = Arena.new(Options { id: 1 })
+  elm = north.store("Elm")
+  ash = south.store("Ash")
+  expect not south.has(elm)
+  expect south.free(elm) fails Gone {}
+  expect north.bytes(elm) == "Elm".bytes and south.bytes(ash) == "Ash".bytes
+}
+
 test "an arena refuses a block from one with another id, whichever mode each is in" {
   var arenas = [u16(0), 65_535].map(id => Arena.new(Options { id, recycle_after: 8 }))
   for edit arena in arenas {

@@ -116,3 +116,12 @@ pub proof fn no_blocks_overlap(session: Session, one: Size, other: Size) {
 
   live_blocks_are_apart(session.real)
 }
+
+// Freeing a block in an arena with another id is refused and harmless, whatever state either is in.
+pub fn free_in_wrong_arena(edit north: Arena, edit south: Arena, size: BlockSize) {
+  claim if (old north).given_id() != (old south).given_id() {
+    fails and identical(south, old south)
+  }
+
+  south.free(north.allocate(size))
+}

@@ -198,3 +198,5 @@ spec fn Arena.has_rewound(self, earlier: Arena, mark: Mark) -> Bool {
 internal spec fn Arena.issued_blocks(self) -> [Block] { @issued }
 
 internal spec fn Arena.chunk_count(self) -> Int { @memory.count() }
+
+internal spec fn Arena.given_id(self) -> u16 { @id }

@@ -32,6 +32,27 @@ is_refused() {
   fi
 }
 
+compiles() {
+  if ! report=$(check "$1"); then
+    echo "expected $1 to compile: $report"
+    status=1
+  fi
+}
+
 is_refused 'Arena.new()' arg-count
-is_refused 'Arena.new(Options { recycle_after: 16 })' missing-field
+is_refused 'Arena()' arg-count
+
+# A copy would have its original's id.
+is_refused 'north' use-after-move
+
+# Whichever of the other options are given, it's the id alone that decides.
+for first in '' 'first_chunk_size: 64,'; do
+  for second in '' 'recycle_after: 16,'; do
+    for third in '' 'listed_changes: 4,'; do
+      is_refused "Arena.new(Options { $first $second $third })" missing-field
+      compiles "Arena.new(Options { $first $second $third id: 1 })"
+    done
+  done
+done
+
 exit $status
