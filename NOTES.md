@@ -6,7 +6,6 @@
 - **How many freed bytes are "enough"?** SPEC.md gives no number. It's an option, `recycle_after`, whose default is 64 KiB.
 - **Does a recycling arena ever go back to bumping?** SPEC.md speaks of "each change of mode", but only describes one direction. Here a rewind to before the recycling takes it back, if less than half of `recycle_after` is still freed below the mark. So a trial that frees the other half changes mode twice, and sorts all of the older holes again. At worst that's about 0.1 ms a trial with the default threshold, and 34 ms with one of 16 MiB. The alternative is to go back only when no freed block is left, which would leave more arenas on the slower path.
 - **Do two holes that touch count as one hole that fits?** Here they do, since otherwise hours of revision would grind the memory into small pieces.
-- **Should an arena recognize another arena's blocks by itself?** That would take a random id, and so a port that SPEC.md doesn't call for. Here the caller gives each arena an `id`, and arenas with the same one can't tell their blocks apart. The default is 0, so if two arenas are made by `Arena.new()`, giving one the other's block can read or free one of its own with no error. The alternatives are to use that port, or to make `id` required, which every caller would have to add.
 
 ## Rules that must always hold
 1. A rewind frees exactly the blocks allocated since the mark, wherever they were placed.
@@ -15,6 +14,7 @@
 4. An arena only bumps its cursor until enough bytes have been freed individually, and then it recycles. The statistics show every change of mode: each one is counted, and is listed when it happens.
 5. A block that's gone stays gone: reading it or freeing it again is refused, even after its space has been reused.
 6. Revising for hours takes no more memory than revising for a minute, if the live blocks stay about the same. That includes the arena's bookkeeping.
+7. Nobody gets two arenas with the same id without having written that id. An arena refuses the blocks and marks of one with another id.
 
 ## Other rules
 - A chunk never moves or shrinks, and is kept for reuse until the arena is dropped.

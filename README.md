@@ -7,7 +7,7 @@ Add it to a program with `stet add PATH/TO/THIS/FOLDER depot/arena`, where `depo
 import depot/arena { Arena, Options }
 
 fn main() {
-  var routes = Arena.new(Options { recycle_after: 16 })
+  var routes = Arena.new(Options { id: 0, recycle_after: 16 })
   draft = routes.store("Elm, Oak, School")
   kept = routes.store("Ash, Fir, School")
   routes.free(draft)  // That's 16 bytes, so the arena starts recycling.
@@ -26,7 +26,7 @@ demo/main.stet is a small school bus planner. Build and run it with `stet build 
 
 | Call | What it does |
 |-|-|
-| `Arena.new(options)` | Makes an arena. The options are `first_chunk_size` (16 KiB), `recycle_after` (64 KiB), `id` (0) and `listed_changes` (1,024). |
+| `Arena.new(options)` | Makes an arena. The options need an `id`, from 0 to 65,535. The others have defaults: `first_chunk_size` (16 KiB), `recycle_after` (64 KiB) and `listed_changes` (1,024). |
 | `allocate(size)` | Returns a block. Its bytes aren't cleared. |
 | `store(contents)` | Returns a block that holds a copy of the contents. |
 | `bytes(block)` | Returns the block's bytes, to read or change in place. |
@@ -74,6 +74,7 @@ These hold for any sequence of calls on a new arena, with any options, **as long
 
 These hold for every call that returns, even after another arena's block has been used.
 - A block's `size` is the one that was asked for, and a refused `free` changes nothing.
+- `free` refuses a block that an arena with another id allocated.
 - Freeing and rewinding never take a chunk.
 - `id`, `recycle_after` and `listed_changes` stay as they were given.
 - The recycling starts with just the `free` that brings the arena's count of freed bytes up to `recycle_after`. A rewind never starts it, and allocating never changes the mode.
@@ -86,7 +87,8 @@ Every loop is proved to end, and every index and sum is either proved safe or le
 - Memory stays level. test/level_memory.stet runs millions of trials, revisions and changes of mode under a limit of 2 MiB, which counts the bookkeeping too. It also checks that memory is in proportion to the live blocks, from 100 of them to a million.
 - Bumping a million blocks takes no memory but their chunk. That the bump itself never allocates is proved.
 - Calls stay quick with 200,000 holes, a million nested marks or a block of 1 GiB, and blocks work beyond 4 GiB in a chunk (test/at_scale.stet).
-- An arena refuses the blocks and marks of one with another id.
+- An arena won't read the blocks of one with another id, or rewind to its marks.
+- A program doesn't compile if it makes an arena without an id, or copies one (test/misuse.sh).
 
 ## What's checked at run time
 An arena panics on a size that's negative or over 2^47, on a mark from an arena with another id, and after 2^56 rewinds or recycled blocks. It also panics if it notices that it has been damaged by a block or a mark from an arena with the same id, or if a count of bytes goes out of range. That the counts stay in range is only tested. The program stops as out of memory if the system can't supply a chunk or the bookkeeping, or if the arena would have to keep track of 2^32 recycled blocks, holes or runs of bumped blocks at once.

@@ -29,8 +29,8 @@ pub data Options {
   // bumps again once a rewind leaves less than half as many.
   recycle_after: Threshold = 64 * 1024,
   // An arena refuses the blocks and marks of one that has another id. It can't tell its own from
-  // those of an arena with the same id, so give one to each arena that could be confused.
-  id: u16 = 0,
+  // those of an arena with the same id, so this has no default that two could share by accident.
+  id: u16,
   // The arena lists this many of its latest changes of mode, so that the list can't fill memory.
   listed_changes: Threshold = 1024,
 }
@@ -134,7 +134,7 @@ pub unique type Arena {
     }
   }
 
-pub fn Arena.new(options: Options = Options {}) -> Arena {
+pub fn Arena.new(options: Options) -> Arena {
   claim result.is_intact() and result.issued.is_empty() and result.mode() is :bumping
   claim result.id == options.id
     and result.recycle_after == options.recycle_after

@@ -2,10 +2,10 @@ import sim
 import tasks
 
 fn small_arena() -> Arena {
-  Arena.new(Options { first_chunk_size: 256, recycle_after: 64 })
+  Arena.new(Options { id: 0, first_chunk_size: 256, recycle_after: 64 })
 }
 
-expect Options {}
+expect Options { id: 0 }
   == Options { first_chunk_size: 16_384, recycle_after: 65_536, id: 0, listed_changes: 1024 }
 
 test "blocks are laid one after another, on multiples of eight bytes" {
@@ -236,7 +236,7 @@ test "the statistics show each change of mode" {
 
 test "the latest changes of mode are listed, and all of them are counted" {
   listed_changes = each(1, 2, 5)
-  var arena = Arena.new(Options { recycle_after: 8, listed_changes })
+  var arena = Arena.new(Options { id: 0, recycle_after: 8, listed_changes })
   for count in 1..=30 {
     if count % 2 == 1 { arena.free(arena.allocate(8)) } else { arena.reset() }
     expected = List.filled_by(count, index => index + 1).last_items(listed_changes).list()
@@ -300,6 +300,6 @@ test "rewinding to a mark from an arena with another id panics" {
 
 test "a block that's outside an arena with the same id panics, and isn't read" {
   sim.allow_panics(1)
-  stray = Arena.new().allocate(each(300, 100_000))
+  stray = Arena.new(Options { id: 0 }).allocate(each(300, 100_000))
   expect tasks.isolated(() => small_arena().bytes(stray).list()) fails tasks.StopReport { .. }
 }

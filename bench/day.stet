@@ -2,7 +2,7 @@
 // in full when it's made, and is read back once. The times go to standard error, so that the
 // outputs of two builds can be compared.
 
-import arena { Arena, Block }
+import arena { Arena, Block, Options }
 import random { Rng }
 
 const routes_per_trial = 5000
@@ -110,7 +110,12 @@ fn time<E>(title: Str, work: fn() fails E) fails E {
 
 fn main() {
   var rng = random.new(1)
-  var planner = Planner { routes: Arena.new(), stops: rng.bytes(largest_route), rng }
+  var planner = Planner {
+    routes: Arena.new(Options { id: 0 }),
+    stops: rng.bytes(largest_route),
+    rng,
+  }
+
   time("trials", () => {
     for _ in 0..40_000 { planner.run_trial(frees_half: false) }
   })

@@ -57,8 +57,9 @@ inline fn arena_route(edit routes: Arena, size: u32) -> Block {
 }
 
 fn arena_trials(sizes: [u32], is_recycling: Bool) -> Int {
-  var routes = Arena.new(), blocks = List<Block>()
-  if is_recycling { routes.free(routes.allocate(Options {}.recycle_after)) }
+  options = Options { id: 0 }
+  var routes = Arena.new(options), blocks = List<Block>()
+  if is_recycling { routes.free(routes.allocate(options.recycle_after)) }
   for _ in 0..trial_count {
     mark = routes.mark()
     blocks.clear()
@@ -80,7 +81,7 @@ fn list_revisions(sizes: [u32], live_count: Int, revision_count: Int) -> Int {
 }
 
 fn arena_revisions(sizes: [u32], live_count: Int, revision_count: Int) -> Int {
-  var routes = Arena.new(), rng = random.new(2)
+  var routes = Arena.new(Options { id: 0 }), rng = random.new(2)
   var blocks =
     List.filled_by(live_count, index => arena_route(edit routes, sizes[index % routes_per_trial]))
   for revision in 0..revision_count {

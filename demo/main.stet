@@ -72,7 +72,7 @@ fn report(routes: Arena, event: Str) {
 }
 
 fn main() {
-  var routes = Arena.new(Options { recycle_after: 4096 }), rng = random.new(1)
+  var routes = Arena.new(Options { id: 0, recycle_after: 4096 }), rng = random.new(1)
   var plan = best_of_trials(edit routes, edit rng, 2000)
   report(routes, "best of 2,000 trials is {plan_length(routes, plan)} long")
 

@@ -21,7 +21,7 @@ fn check_numbers(routes: Arena, blocks: [Block]) {
 }
 
 fn long_revision() {
-  var routes = Arena.new(), rng = random.new(1), settled_capacity = 0
+  var routes = Arena.new(Options { id: 0 }), rng = random.new(1), settled_capacity = 0
   var blocks = List.filled_by(5000, number => numbered(edit routes, rng.below(600), number))
   for revision in 0..5_000_000 {
     number = rng.below(blocks.size)
@@ -41,7 +41,7 @@ fn long_revision() {
 }
 
 fn many_holes_that_nearly_fit() {
-  var routes = Arena.new(), doomed = List<Block>(), walls = List<Block>()
+  var routes = Arena.new(Options { id: 0 }), doomed = List<Block>(), walls = List<Block>()
   for number in 0..200_000 {
     doomed.push(routes.allocate(if number % 2 == 0 { 1032 } else { 1024 }))
     walls.push(numbered(edit routes, 8, number))
@@ -65,7 +65,7 @@ fn many_holes_that_nearly_fit() {
 }
 
 fn deeply_nested_marks() {
-  var routes = Arena.new(), marks = List<Mark>(), blocks = List<Block>()
+  var routes = Arena.new(Options { id: 0 }), marks = List<Mark>(), blocks = List<Block>()
   scraps = List.filled_by(200_000, _ => routes.allocate(8))
   for number in 0..1_000_000 {
     // Half of the marks are made while bumping, and half while recycling.
@@ -87,7 +87,7 @@ fn deeply_nested_marks() {
 
 // No hole that this route leaves behind will ever fit it again, unless holes are merged.
 fn one_growing_route() {
-  var routes = Arena.new(), route = routes.allocate(0)
+  var routes = Arena.new(Options { id: 0 }), route = routes.allocate(0)
   for size in 0..4_000_000 by 8 { routes.free(replace(edit route, routes.allocate(size))) }
   check(routes.stats().capacity <= 8 * route.size, "memory stays in proportion to the route")
 }
@@ -95,7 +95,7 @@ fn one_growing_route() {
 // The block is never written, so it takes address space and next to no memory.
 fn one_huge_route_freed_again_and_again() {
   size = 1 << 30
-  var routes = Arena.new()
+  var routes = Arena.new(Options { id: 0 })
   for _ in 0..500_000 {
     routes.free(routes.allocate(size))
     check(routes.mode() == :recycling, "a huge free starts the recycling")
@@ -108,7 +108,7 @@ fn one_huge_route_freed_again_and_again() {
 // confuse them. The filler between them is never written.
 fn routes_beyond_four_gibibytes() {
   distance = 1 << 32
-  var routes = Arena.new(Options { first_chunk_size: distance + 8 * 64, recycle_after: 128 })
+  var routes = Arena.new(Options { id: 0, first_chunk_size: distance + 8 * 64, recycle_after: 128 })
   near = List.filled_by(8, number => numbered(edit routes, 64, number))
   before_filler = routes.mark()
   filler = routes.allocate(distance - 8 * 64)

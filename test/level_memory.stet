@@ -9,7 +9,7 @@ import tasks
 const memory_limit = 2 << 20
 
 fn trials_that_change_mode() {
-  var routes = Arena.new()
+  var routes = Arena.new(Options { id: 0 })
   for _ in 0..1_000_000 {
     mark = routes.mark()
     routes.free(routes.allocate(70_000))
@@ -20,7 +20,7 @@ fn trials_that_change_mode() {
 }
 
 fn trials_that_only_bump() {
-  var routes = Arena.new()
+  var routes = Arena.new(Options { id: 0 })
   for trial in 0..2_000_000 {
     mark = routes.mark()
     route = routes.allocate(trial % 500)
@@ -30,7 +30,7 @@ fn trials_that_only_bump() {
 }
 
 fn revisions(route_count: Size, largest_route: Size) {
-  var routes = Arena.new(Options { recycle_after: 1024 }), rng = random.new(1)
+  var routes = Arena.new(Options { id: 0, recycle_after: 1024 }), rng = random.new(1)
   var plan = List.filled_by(route_count, _ => routes.allocate(rng.below(largest_route)))
   for _ in 0..2_000_000 {
     mark = routes.mark()
@@ -45,7 +45,7 @@ fn revisions(route_count: Size, largest_route: Size) {
 
 // The routes are small, so that the chunks don't hide the bookkeeping.
 fn replace_every_route(route_count: Size) {
-  var routes = Arena.new(Options { recycle_after: 1024 }), rng = random.new(1)
+  var routes = Arena.new(Options { id: 0, recycle_after: 1024 }), rng = random.new(1)
   var plan = List.filled_by(route_count, _ => routes.allocate(rng.below(24)))
   for _ in 0..3 {
     for edit route in plan {
@@ -69,7 +69,7 @@ fn plans_of_every_size() {
 fn bumping_keeps_no_record() {
   chunk_size = 8 << 20
   tasks.isolated(limits: tasks.Limits { memory: chunk_size + (64 << 10) }, () => {
-    var routes = Arena.new(Options { first_chunk_size: chunk_size })
+    var routes = Arena.new(Options { id: 0, first_chunk_size: chunk_size })
     for _ in 0..chunk_size by 16 {
       _ = routes.allocate(8)
       _ = routes.store("Elm Road")

@@ -187,7 +187,7 @@ test "any steps agree with the plain version" (
   threshold: u8,
   steps: List<Step>,
 ) {
-  var pair = Pair.new(Options { first_chunk_size, recycle_after: Int(threshold) + 1 })
+  var pair = Pair.new(Options { id: 0, first_chunk_size, recycle_after: Int(threshold) + 1 })
   for step in steps { pair.step(step) }
 }
 
@@ -203,7 +203,7 @@ test "every short sequence agrees with the plain version" {
   ]
   length = 5
   for number in 0..steps.size.pow(length) {
-    var pair = Pair.new(Options { first_chunk_size: 32, recycle_after: 16 })
+    var pair = Pair.new(Options { id: 0, first_chunk_size: 32, recycle_after: 16 })
     for step in [Step.allocate(8), :mark, :allocate(8)] { pair.step(step) }
     for digit in 0..length {
       pair.step(steps[number / steps.size.pow(digit) % steps.size])
@@ -228,7 +228,7 @@ fn random_step(edit rng: random.Rng, has_large_blocks: Bool) -> Step {
 test "a long run agrees with the plain version" (seed: u32, has_large_blocks: Bool) {
   var rng = random.new(seed)
   var pair =
-    Pair.new(Options { first_chunk_size: rng.below(500), recycle_after: 1 + rng.below(800) })
+    Pair.new(Options { id: 0, first_chunk_size: rng.below(500), recycle_after: 1 + rng.below(800) })
   for _ in 0..400 { pair.step(random_step(edit rng, has_large_blocks)) }
 }
 
@@ -257,6 +257,7 @@ fn Pair.run_trial(edit self, edit rng: random.Rng, frees_half: Bool) {
 test "a planner's day agrees with the plain version" (seed: u32, has_large_hole: Bool) {
   var rng = random.new(seed)
   var pair = Pair.new(Options {
+    id: 0,
     first_chunk_size: if has_large_hole { 40_000 } else { 512 },
     recycle_after: 256,
   })
