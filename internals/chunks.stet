@@ -9,8 +9,9 @@ pub const granule_bits = 3
 // A 64-bit process has no more address space than this, which is 128 TiB.
 pub const max_chunk_size = 1 << 47
 
-// Each chunk doubles the capacity or more, so the address space runs out before this does.
-pub const max_chunks = 64
+// Each chunk adds an eighth to the capacity or more, so the address space runs out before this
+// does.
+pub const max_chunks = 256
 
 // This is more than a chunk can hold, so the end of one chunk is never the start of the next.
 const offset_bits = 48

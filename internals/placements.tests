@@ -24,7 +24,7 @@ test "a slot is reused, and its old block isn't found there" {
 }
 
 test "a span comes back whole, however large it is and wherever it lies" {
-  start = chunks.chunk_start(each(0, 63)) + each(0, 8, (1 << 47) - 8)
+  start = chunks.chunk_start(each(0, 63, 64, 128, 255)) + each(0, 8, (1 << 47) - 8)
   span = Span { start, end: start + each(8, 32_760, 32_768, 32_776, 1 << 47) }
   var placements = Placements.new()
   for serial, earlier in [Span { start: 0, end: 1 << 20 }, span_for(0)] {
