@@ -148,6 +148,36 @@ test "a new chunk is only taken once no hole fits" {
   expect arena.stats().chunks == 2
 }
 
+fn Arena.extent(self) -> (Int, Int) { (@stats().chunks, @stats().capacity) }
+
+test "a chunk adds an eighth while recycling, and doubles the capacity while bumping" {
+  var arena = Arena.new(Options { id: 0, first_chunk_size: 1024, recycle_after: 8 })
+  blocks = List.filled_by(128, _ => arena.allocate(8))
+  arena.free(blocks[0])
+  _ = arena.allocate(16)
+  expect arena.stats() == Stats {
+    mode: :recycling,
+    mode_changes: 1,
+    live_bytes: 1032,
+    hole_bytes: 120,
+    chunks: 2,
+    capacity: 1152,
+  }
+
+  // These take a hole, an exact eighth, an eighth that's rounded up, and the block's rounded size.
+  for (size, extent) in [(112, (2, 1152)), (16, (3, 1296)), (136, (4, 1464)), (1001, (5, 2472))] {
+    _ = arena.allocate(size)
+    expect arena.extent() == extent
+  }
+
+  arena.reset()
+  expect arena.mode() == :bumping and arena.extent() == (5, 2472)
+  _ = arena.allocate(1024)
+  expect arena.extent() == (5, 2472)
+  _ = arena.allocate(1024)
+  expect arena.extent() == (6, 4944)
+}
+
 test "the end of a chunk that the cursor skipped is a hole too" {
   var arena = small_arena()
   first = arena.allocate(64)

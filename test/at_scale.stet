@@ -40,6 +40,37 @@ fn long_revision() {
   check(routes.stats().capacity == settled_capacity, "a long revision takes no more chunks")
 }
 
+// The routes fill about nine tenths of the first 1 MiB, so now and then one fits no hole.
+fn long_revision_of_a_tight_plan() {
+  var routes = Arena.new(Options { id: 0 }), rng = random.new(1)
+  var plan = List.filled_by(750, _ => routes.allocate(rng.between(8, 2400)))
+  for _ in 0..20_000_000 {
+    revised = routes.allocate(rng.between(8, 2400))
+    routes.free(replace(edit plan[rng.below(plan.size)], revised))
+  }
+
+  check(routes.stats().capacity <= 1_179_648, "a tight plan grows by an eighth at most")
+}
+
+fn many_small_chunks() {
+  var routes = Arena.new(Options { id: 0, first_chunk_size: 8, recycle_after: 8 })
+  routes.free(routes.allocate(8))
+  mark = routes.mark()
+  blocks = List.filled_by(1_000_000, number => routes.store(u64(number).le_bytes()))
+  grown = routes.stats()
+  check(grown.chunks == 105 and grown.capacity == 8_681_088, "each chunk adds an eighth")
+  for number, block in blocks {
+    check(routes.bytes(block).le64(0) == u64(number), "live blocks keep their bytes")
+  }
+
+  routes.rewind(mark)
+  check(not blocks.any(block => routes.has(block)), "a rewind frees the blocks in every chunk")
+  check(
+    routes.mode() == :recycling and routes.stats().hole_bytes == 8_681_088,
+    "all of it is holes",
+  )
+}
+
 fn many_holes_that_nearly_fit() {
   var routes = Arena.new(Options { id: 0 }), doomed = List<Block>(), walls = List<Block>()
   for number in 0..200_000 {
@@ -139,6 +170,8 @@ fn routes_beyond_four_gibibytes() {
 
 fn main() {
   long_revision()
+  long_revision_of_a_tight_plan()
+  many_small_chunks()
   many_holes_that_nearly_fit()
   deeply_nested_marks()
   one_growing_route()
