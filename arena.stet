@@ -112,7 +112,7 @@ pub unique type Arena {
   }
   // Only a block that needs room can take a chunk, and `allocate` and `store` say when it may.
   claim every pub method except [allocate, store, bytes] {
-    @chunk_count() == (old self).chunk_count()
+    @chunk_count() == (old self).chunk_count() and @capacity() == (old self).capacity()
   }
   // Only a free can start the recycling.
   claim every pub method except [bytes, free] {
@@ -156,6 +156,7 @@ pub inline fn Arena.allocate(edit self, size: BlockSize) -> Block {
   claim if (old self).is_intact() { damaged never called }
   claim result.size == size
   claim @mode() == (old self).mode()
+  claim @has_grown_by_rule(old self, size)
   claim if (old self).is_intact() { @has_allocated(old self, result) }
   claim if (old self).is_intact() and @mode() is :recycling { @has_reused_a_hole(old self, result) }
 
@@ -185,6 +186,7 @@ inline fn Arena.bump(edit self, size: BlockSize) -> Block {
 inline fn Arena.allocate_elsewhere(edit self, size: BlockSize) -> Block {
   claim if (old self).is_intact() { damaged never called }
   claim result.size == size and @mode() == (old self).mode()
+  claim @has_grown_by_rule(old self, size)
   claim if (old self).is_intact() { @has_allocated(old self, result) }
   claim if (old self).is_intact() and @mode() is :recycling { @has_reused_a_hole(old self, result) }
 
@@ -220,6 +222,7 @@ pub inline fn Arena.store(edit self, contents: [u8]) -> Block {
 
   claim if was_intact { damaged never called }
   claim result.size == contents.size and @mode() == (old self).mode()
+  claim @has_grown_by_rule(old self, result.size)
   claim if was_intact { @has_allocated(old self, result) }
   claim if was_intact and @mode() is :recycling { @has_reused_a_hole(old self, result) }
   claim if was_intact { @contents(result) == contents }
@@ -443,7 +446,7 @@ pub fn Arena.mode(self) -> Mode {
 }
 
 pub fn Arena.stats(self) -> Stats {
-  claim result.chunks == @chunk_count()
+  claim result.chunks == @chunk_count() and result.capacity == @capacity()
 
   live_bytes = @bumper.live_bytes() + (@recycler?.live_bytes() else 0)
   capacity = @memory.capacity()

@@ -141,6 +141,16 @@ internal spec fn Arena.has_reused_a_hole(self, earlier: Arena, block: Block) -> 
     }
 }
 
+// Whether a block of this size took no memory, or one chunk of just the size that its mode allows.
+internal spec fn Arena.has_grown_by_rule(self, earlier: Arena, size: BlockSize) -> Bool {
+  growth = @capacity() - earlier.capacity()
+  if @chunk_count() == earlier.chunk_count() { return growth == 0 }
+
+  eighth = earlier.capacity().ceil_div(8 * 8) * 8
+  step = if earlier.mode() is :recycling { eighth } else { earlier.capacity() }
+  @chunk_count() == earlier.chunk_count() + 1 and growth == max(step, footprint(size))
+}
+
 internal spec fn Arena.contents(self, block: Block) -> [u8] {
   @memory.contents(block.start, block.size)
 }
@@ -198,5 +208,7 @@ spec fn Arena.has_rewound(self, earlier: Arena, mark: Mark) -> Bool {
 internal spec fn Arena.issued_blocks(self) -> [Block] { @issued }
 
 internal spec fn Arena.chunk_count(self) -> Int { @memory.count() }
+
+internal spec fn Arena.capacity(self) -> Int { @memory.capacity() }
 
 internal spec fn Arena.given_id(self) -> u16 { @id }

@@ -89,7 +89,8 @@ fn Pair.allocate(edit self, size: Int) {
   place = chunk_and_offset(block)
 
   // The chunks keep their sizes, though a spare may change places.
-  new_chunk = max(sizes_before.sum(), rounded(size))
+  step = if @mode is :recycling { rounded(sizes_before.sum() / 8) } else { sizes_before.sum() }
+  new_chunk = max(step, rounded(size))
   has_grown = @real.stats().chunks > sizes_before.size
   expected_sizes = if has_grown { sizes_before + [new_chunk] } else { sizes_before }
   expect chunk_sizes(@real).sorted() == expected_sizes.sorted()
