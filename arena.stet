@@ -23,7 +23,8 @@ pub type BlockSize = chunks.BlockSize
 pub type Threshold = Int where it >= 1
 
 pub data Options {
-  // Each later chunk is at least as large as all the others together.
+  // Each later chunk doubles the capacity while bumping, and adds an eighth while recycling. It's
+  // larger if its block needs that.
   first_chunk_size: BlockSize = 16 * 1024,
   // The arena starts recycling once it holds this many bytes that were freed individually. It
   // bumps again once a rewind leaves less than half as many.
@@ -213,7 +214,7 @@ fn Arena.enter_chunk(edit self, size: BlockSize) {
   claim @bumper.has_room(size)
   claim if (old self).is_intact() and old @recycler is none { @has_blocks_of(old self) }
 
-  @bumper.enter(@memory.open(size))
+  @bumper.enter(@memory.open(size, :double))
 }
 
 // Allocates a block that holds a copy of these bytes.

@@ -51,6 +51,9 @@ pub fn footprint(size: BlockSize) -> BlockSize {
   (max(size, 1) + granule - 1) & ~(granule - 1)
 }
 
+// How much a new chunk adds to the capacity, unless its block needs more.
+pub type Growth = double | eighth
+
 // The first `in_use` chunks may hold blocks, and the rest are spares.
 pub type Chunks {
   all: List<List<u8>>,
@@ -99,9 +102,9 @@ pub fn Chunks.bytes(self, start: Address, size: BlockSize) -> edit [u8] {
   chunk[offset..offset + size]
 }
 
-// Starts using one more chunk, of at least this size, and prefers a spare. A new one doubles the
-// capacity or more, which keeps the chunks few. The system only commits pages as they're written.
-pub fn Chunks.open(edit self, size: BlockSize) -> Span {
+// Starts using one more chunk, of at least this size, and prefers a spare. The system only commits
+// a new one's pages as they're written.
+pub fn Chunks.open(edit self, size: BlockSize, growth: Growth) -> Span {
   claim damaged never called
   claim @in_use == old @in_use + 1 and @layout.sizes == old @layout.sizes + [result.size()]
   claim result.start == chunk_start(old @in_use) and result.size() >= size
@@ -113,9 +116,10 @@ pub fn Chunks.open(edit self, size: BlockSize) -> Span {
   }
 
   spare = @all[@in_use..].find_where(chunk => chunk.size >= size) else {
-    new_size = BlockSize.of(max(size, @capacity())) else out_of_memory()
+    capacity = BlockSize.of(@capacity()) else out_of_memory()
+    step = if growth is :double { capacity } else { capacity / 8 }
     if @all.size == max_chunks { out_of_memory() }
-    @all.push(List.filled(footprint(new_size), u8(0)))
+    @all.push(List.filled(footprint(max(size, step)), u8(0)))
     @all.size - 1 - @in_use
   }
 

@@ -101,7 +101,7 @@ inline fn unused_end(chunk: ChunkNumber, bumper: Bumper, edit memory: Chunks) ->
     }
   }
 
-  if chunk >= memory.in_use { return memory.open(0) }
+  if chunk >= memory.in_use { return memory.open(0, :eighth) }
   memory.rest_of_chunk(bumper.stops.get(chunk) else bumper.cursor)
 }
 

@@ -50,7 +50,7 @@ pub inline fn Recycler.place(
     and size % granule == 0
 
   claim if is_sound { damaged never called }
-  claim before Chunks.open(_, needed) { Holes.carve(size: needed) returned none }
+  claim before Chunks.open(_, needed, _) { Holes.carve(size: needed) returned none }
   claim if is_sound { @is_valid(memory) and memory.has_grown_from(old memory) }
   claim if is_sound {
     slot = result.1
@@ -103,7 +103,8 @@ inline fn Recycler.find_room(edit self, edit memory: Chunks, size: BlockSize) ->
   start
 }
 
-// Takes this many bytes from the start of a new chunk.
+// Takes this many bytes from the start of a new chunk. It's a small one, since a plan that hasn't
+// grown can still run out of holes that fit.
 fn Recycler.take_chunk(edit self, edit memory: Chunks, size: BlockSize) -> Address {
   spec is_sound = (old self).is_valid(old memory) and size > 0 and size % granule == 0
 
@@ -125,7 +126,7 @@ fn Recycler.take_chunk(edit self, edit memory: Chunks, size: BlockSize) -> Addre
     }
   }
 
-  chunk = memory.open(size)
+  chunk = memory.open(size, :eighth)
   proof if is_sound { recycler_survives(self, old memory, memory) }
   @add_hole(edit memory, Span { start: chunk.start + size, end: chunk.end })
   chunk.start

@@ -116,11 +116,13 @@ fn deeply_nested_marks() {
   }
 }
 
-// No hole that this route leaves behind will ever fit it again, unless holes are merged.
+// No hole that this route leaves behind will ever fit it again, unless holes are merged. The
+// arena stops growing once its last two chunks can each hold the route. That's at most three steps
+// of an eighth past 8 times the route's size, or 11.4 times.
 fn one_growing_route() {
   var routes = Arena.new(Options { id: 0 }), route = routes.allocate(0)
   for size in 0..4_000_000 by 8 { routes.free(replace(edit route, routes.allocate(size))) }
-  check(routes.stats().capacity <= 8 * route.size, "memory stays in proportion to the route")
+  check(routes.stats().capacity * 10 <= 114 * route.size, "memory stays in proportion to the route")
 }
 
 // The block is never written, so it takes address space and next to no memory.
