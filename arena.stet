@@ -450,7 +450,7 @@ pub fn Arena.stats(self) -> Stats {
   claim result.chunks == @chunk_count() and result.capacity == @capacity()
 
   live_bytes = @bumper.live_bytes() + (@recycler?.live_bytes() else 0)
-  capacity = @memory.capacity()
+  capacity = @memory.capacity
   Stats {
     mode: @mode(),
     mode_changes: @change_count,

@@ -88,13 +88,13 @@ test "repeated trials reuse the same chunks" {
     arena.rewind(mark)
   }
 
-  capacity = arena.memory.capacity()
+  capacity = arena.memory.capacity
   for _ in 0..100 {
     for size in [5000, 200, 200] { _ = arena.allocate(size) }
     arena.reset()
   }
 
-  expect arena.memory.capacity() == capacity
+  expect arena.memory.capacity == capacity
 }
 
 test "a freed block is gone, and can't be freed again" {

@@ -209,6 +209,6 @@ internal spec fn Arena.issued_blocks(self) -> [Block] { @issued }
 
 internal spec fn Arena.chunk_count(self) -> Int { @memory.count() }
 
-internal spec fn Arena.capacity(self) -> Int { @memory.capacity() }
+internal spec fn Arena.capacity(self) -> Int { @memory.capacity }
 
 internal spec fn Arena.given_id(self) -> u16 { @id }

@@ -93,6 +93,35 @@ fn arena_revisions(sizes: [u32], live_count: Int, revision_count: Int) -> Int {
   routes.stats().capacity
 }
 
+// Returns an arena that grew while recycling, and has since bumped through most of its chunks. A
+// block has been freed in each one.
+fn arena_with_chunks(count: Int) -> Arena {
+  var routes = Arena.new(Options { id: 0, first_chunk_size: 8, recycle_after: 4096 })
+  routes.free(routes.allocate(4096))
+  while routes.stats().chunks < count { _ = routes.allocate(routes.stats().capacity / 16) }
+
+  routes.reset()
+  while routes.stats().live_bytes < routes.stats().capacity / 2 {
+    routes.free(routes.allocate(8))
+    _ = routes.allocate(routes.stats().live_bytes / 16)
+  }
+
+  routes
+}
+
+fn poll_stats(edit routes: Arena, count: Int) -> Int {
+  var most = 0
+  for _ in 0..count {
+    mark = routes.mark()
+    _ = routes.allocate(8)
+    stats = routes.stats()
+    most = max(most, stats.capacity - stats.live_bytes)
+    routes.rewind(mark)
+  }
+
+  most
+}
+
 fn main() {
   sizes = random_sizes(8, 120)
   blocks = routes_per_trial * trial_count
@@ -113,4 +142,10 @@ fn main() {
     2_000_000,
     () => arena_revisions(large_sizes, 5000, 2_000_000),
   )
+
+  // These shouldn't depend on the number of chunks.
+  for chunks in [10, 100] {
+    var routes = arena_with_chunks(chunks)
+    time("statistics, {chunks} chunks", 10_000_000, () => poll_stats(edit routes, 10_000_000))
+  }
 }

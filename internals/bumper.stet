@@ -32,11 +32,14 @@ pub type Bumper {
   runs: List<Position> = [],
   // Where the cursor stopped in each chunk before its own.
   pub readonly stops: List<Address> = [],
+  // The bytes that it passed in those chunks, so that the statistics needn't visit each one.
+  earlier_bytes: ByteCount = 0,
   pub readonly freed: FreedBlocks,
   // Every block that was ever bumped.
   pub readonly blocks: ProofOnly<List<Bumped>> = proof_only([]),
 }
   claim @stops.size <= chunk_of(@cursor)
+  claim @earlier_bytes == @stops.sum(stop => offset_of(stop))
 
 pub data Bumped { run: u32, stamp: Stamp, span: Span }
 
@@ -110,7 +113,11 @@ pub fn Bumper.enter(edit self, space: Span) {
   }
 
   if space.start < @cursor { damaged() }
-  if chunk_of(space.start) > chunk_of(@cursor) { @stops.push(@cursor) }
+  if chunk_of(space.start) > chunk_of(@cursor) {
+    @stops.push(@cursor)
+    @earlier_bytes = byte_count(@earlier_bytes + offset_of(@cursor))
+  }
+
   @cursor = space.start
   @limit = space.end
 }
@@ -163,7 +170,7 @@ pub inline fn Bumper.free(edit self, span: Span, chunk_size: BlockSize) {
 }
 
 pub fn Bumper.live_bytes(self) -> ByteCount {
-  byte_count(@stops.sum(stop => offset_of(stop)) + offset_of(@cursor) - @freed.bytes)
+  byte_count(@earlier_bytes + offset_of(@cursor) - @freed.bytes)
 }
 
 // Where a rewind to this position would leave the cursor. It may itself have been rewound past.
@@ -237,9 +244,16 @@ pub fn Bumper.rewind(edit self, target: Position) {
   @stamp += 1
   @run = u32.of(@runs.size) else out_of_memory()
   @freed.drop_from(end.cursor)
-  @stops.truncate(chunk_of(end.cursor))
+  if chunk_of(end.cursor) < @stops.size { @drop_stops_from(chunk_of(end.cursor)) }
   @cursor = end.cursor
   @halt()
+}
+
+fn Bumper.drop_stops_from(edit self, chunk: ChunkNumber) {
+  require chunk <= @stops.size
+
+  @earlier_bytes = byte_count(@earlier_bytes - @stops[chunk..].sum(stop => offset_of(stop)))
+  @stops.truncate(chunk)
 }
 
 // The last position up to the target that hasn't been rewound past, and the index of its run.

@@ -58,11 +58,13 @@ pub type Growth = double | eighth
 pub type Chunks {
   all: List<List<u8>>,
   pub readonly in_use: Size,
+  pub readonly capacity: Size,
   // Claims that don't depend on any bytes read this, so that a write leaves them alone.
   pub readonly layout: ProofOnly<Layout>,
 }
   claim 1 <= @in_use <= @all.size <= max_chunks
   claim every chunk in @all { is_chunk_size(chunk.size) }
+  claim @capacity == @all.sum(chunk => chunk.size)
   claim @layout.sizes.size == @in_use
   claim every chunk in 0..@in_use { @layout.sizes[chunk] == @all[chunk].size }
 
@@ -73,13 +75,12 @@ pub fn Chunks.new(first_size: BlockSize) -> Chunks {
   Chunks {
     all: [List.filled(size, u8(0))],
     in_use: 1,
+    capacity: size,
     layout: proof_only(Layout { sizes: [size] }),
   }
 }
 
 pub fn Chunks.count(self) -> Size { @all.size }
-
-pub fn Chunks.capacity(self) -> Size { @all.sum(chunk => chunk.size) }
 
 pub fn Chunks.span_of(self, chunk: ChunkNumber) -> Span { @rest_of_chunk(chunk_start(chunk)) }
 
@@ -116,10 +117,12 @@ pub fn Chunks.open(edit self, size: BlockSize, growth: Growth) -> Span {
   }
 
   spare = @all[@in_use..].find_where(chunk => chunk.size >= size) else {
-    capacity = BlockSize.of(@capacity()) else out_of_memory()
+    capacity = BlockSize.of(@capacity) else out_of_memory()
     step = if growth is :double { capacity } else { capacity / 8 }
     if @all.size == max_chunks { out_of_memory() }
-    @all.push(List.filled(footprint(max(size, step)), u8(0)))
+    new_size = footprint(max(size, step))
+    @all.push(List.filled(new_size, u8(0)))
+    @capacity += new_size
     @all.size - 1 - @in_use
   }
 
