@@ -122,6 +122,16 @@ fn poll_stats(edit routes: Arena, count: Int) -> Int {
   most
 }
 
+fn trials_that_free(edit routes: Arena, count: Int) -> Int {
+  for _ in 0..count {
+    mark = routes.mark()
+    routes.free(routes.allocate(8))
+    routes.rewind(mark)
+  }
+
+  routes.stats().capacity
+}
+
 fn main() {
   sizes = random_sizes(8, 120)
   blocks = routes_per_trial * trial_count
@@ -146,6 +156,9 @@ fn main() {
   // These shouldn't depend on the number of chunks.
   for chunks in [10, 100] {
     var routes = arena_with_chunks(chunks)
-    time("statistics, {chunks} chunks", 10_000_000, () => poll_stats(edit routes, 10_000_000))
+    rounds = 10_000_000
+    time("statistics, {chunks} chunks", rounds, () => poll_stats(edit routes, rounds))
+    routes.reset()
+    time("trials with a free, {chunks} chunks", rounds, () => trials_that_free(edit routes, rounds))
   }
 }

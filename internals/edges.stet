@@ -8,10 +8,11 @@ import ./damage { damaged }
 
 pub const edge_size = 4
 
-pub type Edges { trees: List<BitTree> = [] }
-  claim @trees.size <= max_chunks
+// The trees from `used` on are empty. They're kept for reuse, but searches needn't visit them.
+pub type Edges { trees: List<BitTree> = [], used: Size = 0 }
+  claim @used <= @trees.size <= max_chunks
   claim every chunk in 0..@trees.size, bit: Size {
-    if @trees[chunk].has(bit) { bit < @trees[chunk].size }
+    if @trees[chunk].has(bit) { chunk < @used and bit < @trees[chunk].size }
   }
   claim every tree in @trees { tree.size * edge_size <= max_chunk_size }
 
@@ -56,6 +57,7 @@ pub inline fn Edges.add(edit self, address: Address) {
     }
   }
 
+  @used = max(@used, chunk_of(address) + 1)
   edit tree = @trees.get(chunk_of(address)) else damaged()
   if bit_of(address) >= tree.size { damaged() }
   tree.add(bit_of(address))
@@ -69,7 +71,7 @@ pub fn Edges.remove_from(edit self, floor: Address) {
     }
   }
 
-  for chunk in chunk_of(floor)..@trees.size {
+  for chunk in chunk_of(floor)..@used {
     // The earlier chunks have lost their members from the floor upward, and nothing else.
     invariant @trees.size == old @trees.size
     invariant every other in 0..@trees.size { @trees[other].size == (old @trees)[other].size }
@@ -81,6 +83,8 @@ pub fn Edges.remove_from(edit self, floor: Address) {
 
     @trees[chunk].remove_from(if chunk == chunk_of(floor) { bit_of(floor) } else { 0 })
   }
+
+  @used = min(@used, chunk_of(floor) + 1)
 }
 
 // The lowest member that isn't below the floor.
@@ -123,7 +127,7 @@ fn Edges.first_after_chunk(self, passed: ChunkNumber) -> Address? {
     if chunk_of(other) > passed and @holds(other) { result is some(found) and found <= other }
   }
 
-  for chunk in passed + 1..@trees.size {
+  for chunk in passed + 1..@used {
     // The chunks so far were empty.
     invariant every other: Address { not (passed < chunk_of(other) < chunk and @holds(other)) }
 

@@ -7,10 +7,14 @@ import ./chunks { Address, BlockSize, Layout, Span, address_limit, chunk_of, off
 import ./damage { ByteCount, byte_count, damaged }
 import ./edges { Edges, edge_size }
 
+const no_bottom = address_limit - 1
+
 pub type FreedBlocks {
   edges: Edges,
   // No freed block ends above this, which spares the bits while nothing new has been freed.
   top: Address = 0,
+  // None starts below this.
+  bottom: Address = no_bottom,
   pub readonly bytes: ByteCount = 0,
   pub readonly spans: ProofOnly<List<Span>> = proof_only([]),
 }
@@ -54,6 +58,7 @@ pub inline fn FreedBlocks.add(edit self, span: Span, chunk_size: BlockSize) {
   @edges.add(span.start)
   @edges.add(span.end - edge_size)
   @top = max(@top, span.end)
+  @bottom = min(@bottom, span.start)
   @bytes = byte_count(@bytes + span.size())
   @spans = proof_only(@spans + [span])
 }
@@ -83,7 +88,7 @@ pub fn FreedBlocks.bytes_below(self, floor: Address) -> ByteCount {
   claim if is_sound { result == total_below(@spans, floor) }
 
   // Often a whole trial is discarded, with every block that has been freed.
-  if (@edges.first_from(0) else floor) >= floor { return 0 }
+  if floor <= @bottom { return 0 }
 
   var bytes: ByteCount = @bytes, next: Address = floor
   while @first_from(next) is some(span) {
@@ -121,16 +126,20 @@ fn FreedBlocks.drain_from(edit self, floor: Address) {
   @edges.remove_from(floor)
   @spans = proof_only(spans_below(@spans, floor))
   @top = if @bytes == 0 { 0 } else { floor }
+  if floor <= @bottom { @bottom = no_bottom }
 }
 
 // The rest is only for claims.
 
-// The bits, the count of bytes and `top` all agree with `spans`.
+// The bits, the count of bytes, `top` and `bottom` all agree with `spans`.
 pub spec fn FreedBlocks.is_valid(self) -> Bool {
   are_apart(@spans)
     and @bytes == @spans.sum(span => span.end - span.start)
     and (every span in @spans {
-      span.end <= @top and @edges.holds(span.start) and @edges.holds(span.end - edge_size)
+      @bottom <= span.start
+        and span.end <= @top
+        and @edges.holds(span.start)
+        and @edges.holds(span.end - edge_size)
     })
     and every edge: Address {
       if @edges.holds(edge) {
