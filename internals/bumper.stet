@@ -5,8 +5,8 @@
 // has survived if its run is still there, and still reaches past the block's start.
 
 import ./chunks {
-  Address, BlockSize, ChunkNumber, Layout, Span, chunk_of, chunk_start, granule, is_place,
-  offset_of,
+  Address, BlockSize, ChunkNumber, ChunkSize, Layout, Span, chunk_of, chunk_start, granule,
+  is_place, offset_of,
 }
 import ./damage { ByteCount, byte_count, damaged }
 import ./freed_blocks { FreedBlocks, total_below }
@@ -145,7 +145,7 @@ pub inline fn Bumper.is_live(self, run: Int, stamp: Int, start: Address) -> Bool
   stamp == @stamp or (@runs.get(run) is some(end) and end.stamp == stamp and start < end.cursor)
 }
 
-pub inline fn Bumper.free(edit self, span: Span, chunk_size: BlockSize) {
+pub inline fn Bumper.free(edit self, span: Span, chunk_size: ChunkSize) {
   require span.size() >= granule
   claim @freed.bytes == old @freed.bytes + span.size()
   claim every freed in @blocks, layout: Layout {

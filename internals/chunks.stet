@@ -7,16 +7,18 @@ pub const granule = 1 << granule_bits
 pub const granule_bits = 3
 
 // A 64-bit process has no more address space than this, which is 128 TiB.
-pub const max_chunk_size = 1 << 47
+const address_space = 1 << offset_bits
+const offset_bits = 47
+
+// No system could supply more, and it keeps the end of one chunk from being the start of the next.
+pub const max_chunk_size = address_space - granule
 
 // Each chunk adds an eighth to the capacity or more, so the address space runs out before this
 // does.
 pub const max_chunks = 256
 
-// This is more than a chunk can hold, so the end of one chunk is never the start of the next.
-const offset_bits = 48
-
-pub type BlockSize = Int where 0 <= it <= max_chunk_size
+pub type BlockSize = Int where 0 <= it <= address_space
+pub type ChunkSize = Int where 0 <= it <= max_chunk_size
 pub type ChunkNumber = Int where 0 <= it < max_chunks
 
 // A chunk's number in the high bits, and an offset into that chunk in the low ones.
@@ -71,7 +73,7 @@ pub type Chunks {
 pub fn Chunks.new(first_size: BlockSize) -> Chunks {
   claim result.count() == 1 and result.layout.sizes == [footprint(first_size)]
 
-  size = footprint(first_size)
+  size = ChunkSize.of(footprint(first_size)) else out_of_memory()
   Chunks {
     all: [List.filled(size, u8(0))],
     in_use: 1,
@@ -120,7 +122,7 @@ pub fn Chunks.open(edit self, size: BlockSize, growth: Growth) -> Span {
     capacity = BlockSize.of(@capacity) else out_of_memory()
     step = if growth is :double { capacity } else { capacity / 8 }
     if @all.size == max_chunks { out_of_memory() }
-    new_size = footprint(max(size, step))
+    new_size = ChunkSize.of(footprint(max(size, step))) else out_of_memory()
     @all.push(List.filled(new_size, u8(0)))
     @capacity += new_size
     @all.size - 1 - @in_use

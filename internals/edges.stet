@@ -2,7 +2,7 @@
 
 import ./bit_tree { BitTree, no_bits }
 import ./chunks {
-  Address, BlockSize, ChunkNumber, chunk_of, chunk_start, max_chunk_size, max_chunks, offset_of,
+  Address, ChunkNumber, ChunkSize, chunk_of, chunk_start, max_chunk_size, max_chunks, offset_of,
 }
 import ./damage { damaged }
 
@@ -34,7 +34,7 @@ pub inline fn Edges.room_in(self, chunk: ChunkNumber) -> Int {
 }
 
 // Gives a chunk an empty tree.
-pub fn Edges.make_room(edit self, chunk: ChunkNumber, chunk_size: BlockSize) {
+pub fn Edges.make_room(edit self, chunk: ChunkNumber, chunk_size: ChunkSize) {
   claim if chunk_size % edge_size == 0 { @room_in(chunk) == chunk_size }
   claim every other: ChunkNumber {
     other == chunk or @room_in(other) == (old self).room_in(other)

@@ -3,7 +3,7 @@
 // Such a block's first four bytes and its last four are its *edges*. Read upward, the edges are
 // therefore a start, an end, a start and so on.
 
-import ./chunks { Address, BlockSize, Layout, Span, address_limit, chunk_of, offset_of }
+import ./chunks { Address, ChunkSize, Layout, Span, address_limit, chunk_of, offset_of }
 import ./damage { ByteCount, byte_count, damaged }
 import ./edges { Edges, edge_size }
 
@@ -34,7 +34,7 @@ pub inline fn FreedBlocks.has(self, start: Address) -> Bool {
   start < @top and @edges.has(start)
 }
 
-pub inline fn FreedBlocks.add(edit self, span: Span, chunk_size: BlockSize) {
+pub inline fn FreedBlocks.add(edit self, span: Span, chunk_size: ChunkSize) {
   require span.size() >= edge_size
   claim if span.is_whole() and offset_of(span.end) <= chunk_size and chunk_size % edge_size == 0 {
     damaged never called

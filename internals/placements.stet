@@ -6,9 +6,7 @@
 // The vacant entries follow the newest block on the same list. Adding a block or popping one
 // therefore only moves that boundary, and touches no entry but its own.
 
-import ./chunks {
-  Address, Span, chunk_of, chunk_start, granule, granule_bits, max_chunk_size, no_span, span_at,
-}
+import ./chunks { Span, granule, granule_bits, no_span, span_at }
 import ./damage { ByteCount, byte_count, damaged }
 
 pub type Slot = u32
@@ -20,32 +18,12 @@ pub type Serial = Size
 
 const no_serial = -1
 
-// An entry packs a block into one word, with 8 bits for its chunk, 44 for its offset and 12 for its
-// size. The offset and the size are in granules.
-const offset_bits = 44
-const offset_mask = (1 << offset_bits) - 1
+// An entry packs a block's start and size into one word, both in granules. The start needs the
+// other 52 bits.
 const size_bits = 12
 const size_mask = (1 << size_bits) - 1
 
 type Packed = u64
-
-inline fn pack(start: Address, granules: Size) -> Packed {
-  require granules <= size_mask
-  claim packed_granules(result) == granules
-  claim if start % granule == 0 and chunks.offset_of(start) < max_chunk_size {
-    packed_start(result) == start
-  }
-
-  place = (chunk_of(start) << offset_bits) + ((start >> granule_bits) & offset_mask)
-  (u64(place) << size_bits) + u64(granules)
-}
-
-inline fn packed_start(packed: Packed) -> Address {
-  place = Int(packed >> size_bits)
-  chunk_start(place >> offset_bits) + ((place & offset_mask) << granule_bits)
-}
-
-inline fn packed_granules(packed: Packed) -> Size { Int(packed & size_mask) }
 
 // A vacant entry has no serial number, and its `older` means nothing.
 type Entry {
@@ -102,7 +80,7 @@ pub inline fn Placements.add(edit self, serial: Serial, span: Span) -> Slot {
 
   edit entry = @entry(slot)
   entry.serial = serial
-  entry.packed = pack(span.start, granules)
+  entry.packed = (u64(span.start >> granule_bits) << size_bits) + u64(granules)
   entry.span = proof_only(span)
   entry.older = replace(edit @newest, slot)
   slot
@@ -164,8 +142,8 @@ pub inline fn Placements.pop(edit self) -> Span {
   entry.serial = no_serial
   @newest = entry.older
 
-  granules = packed_granules(entry.packed)
-  start = packed_start(entry.packed)
+  granules = Int(entry.packed & size_mask)
+  start = Int(entry.packed >> size_bits) << granule_bits
   size = if granules == 0 {
     @large_sizes.get(slot) else damaged()
   } else {
@@ -254,8 +232,8 @@ spec fn is_in_order(entries: [Entry], newest: Slot) -> Bool {
 }
 
 spec fn is_packed(entry: Entry, large_size: Int) -> Bool {
-  granules = packed_granules(entry.packed)
+  granules = Int(entry.packed % (1 << size_bits))
   entry.span.is_whole()
-    and packed_start(entry.packed) == entry.span.start
+    and Int(entry.packed / (1 << size_bits)) * granule == entry.span.start
     and entry.span.size() == if granules == 0 { large_size } else { granules * granule }
 }

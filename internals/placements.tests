@@ -24,8 +24,9 @@ test "a slot is reused, and its old block isn't found there" {
 }
 
 test "a span comes back whole, however large it is and wherever it lies" {
-  start = chunks.chunk_start(each(0, 63, 64, 128, 255)) + each(0, 8, (1 << 47) - 8)
-  span = Span { start, end: start + each(8, 32_760, 32_768, 32_776, 1 << 47) }
+  start = chunks.chunk_start(each(0, 63, 64, 128, 255)) + each(0, 8, chunks.max_chunk_size - 8)
+  size = each(8, 32_760, 32_768, 32_776, chunks.max_chunk_size)
+  span = Span { start, end: min(start + size, chunks.address_limit - 8) }
   var placements = Placements.new()
   for serial, earlier in [Span { start: 0, end: 1 << 20 }, span_for(0)] {
     _ = placements.add(serial, earlier)
