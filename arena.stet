@@ -214,7 +214,12 @@ fn Arena.enter_chunk(edit self, size: BlockSize) {
   claim @bumper.has_room(size)
   claim if (old self).is_intact() and old @recycler is none { @has_blocks_of(old self) }
 
-  @bumper.enter(@memory.open(size, :double))
+  chunk = @memory.open(size, :double)
+  prove if (old self).is_intact() and @recycler is none {
+    @bumper.lies_in(@memory.layout) and @memory.layout.is_end(chunk)
+  }
+
+  @bumper.enter(chunk)
 }
 
 // Allocates a block that holds a copy of these bytes.

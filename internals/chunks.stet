@@ -67,6 +67,7 @@ pub type Chunks {
   claim 1 <= @in_use <= @all.size <= max_chunks
   claim every chunk in @all { is_chunk_size(chunk.size) }
   claim @capacity == @all.sum(chunk => chunk.size)
+  claim @capacity % granule == 0 and @capacity >= least_capacity(@all.size)
   claim @layout.sizes.size == @in_use
   claim every chunk in 0..@in_use { @layout.sizes[chunk] == @all[chunk].size }
 
@@ -111,18 +112,16 @@ pub fn Chunks.open(edit self, size: BlockSize, growth: Growth) -> Span {
   claim damaged never called
   claim @in_use == old @in_use + 1 and @layout.sizes == old @layout.sizes + [result.size()]
   claim result.start == chunk_start(old @in_use) and result.size() >= size
-  claim @count() == old @count() or @count() == old @count() + 1
   claim if size == 0 and old @in_use < old @count() { @count() == old @count() }
+  claim @has_grown_by(old self, growth, size)
   claim every address: Address { @has_added(old self, address) == result.has(address) }
   claim every address: Address {
     if (old @layout).has(address) { @byte(address) == (old self).byte(address) }
   }
 
   spare = @all[@in_use..].find_where(chunk => chunk.size >= size) else {
-    capacity = BlockSize.of(@capacity) else out_of_memory()
-    step = if growth is :double { capacity } else { capacity / 8 }
-    if @all.size == max_chunks { out_of_memory() }
-    new_size = ChunkSize.of(footprint(max(size, step))) else out_of_memory()
+    new_size = next_size(@capacity, growth, size)
+    proof has_room_for_a_chunk(@all.size, @capacity, new_size)
     @all.push(List.filled(new_size, u8(0)))
     @capacity += new_size
     @all.size - 1 - @in_use
@@ -134,13 +133,24 @@ pub fn Chunks.open(edit self, size: BlockSize, growth: Growth) -> Span {
   @span_of(@in_use - 1)
 }
 
+// This only gives up on what the address space couldn't hold.
+fn next_size(capacity: Size, growth: Growth, size: BlockSize) -> ChunkSize {
+  claim capacity <= address_space and is_chunk_size(result) and result >= size
+  claim if capacity % granule == 0 { result == max(growth.step(capacity), footprint(size)) }
+  claim result * 8 >= capacity
+
+  whole = BlockSize.of(capacity) else out_of_memory()
+  step = if growth is :double { whole } else { whole.ceil_div(8) }
+  ChunkSize.of(footprint(max(size, step))) else out_of_memory()
+}
+
 // Makes spares of the chunks after this address's, and returns the rest of its own chunk.
 pub fn Chunks.close_after(edit self, address: Address) -> Span {
   claim if chunk_of(address) < old @in_use { damaged never called }
   claim chunk_of(address) < old @in_use
     and @layout.sizes == (old @layout.sizes)[..chunk_of(address) + 1]
   claim result.start == address and result.end == @layout.end_of(chunk_of(address))
-  claim @count() == old @count()
+  claim @has_size_of(old self)
   claim every other: Int { @byte(other) == (old self).byte(other) }
 
   if chunk_of(address) >= @in_use { damaged() }
@@ -150,6 +160,28 @@ pub fn Chunks.close_after(edit self, address: Address) -> Span {
 }
 
 // The rest is only for claims.
+
+// What this many chunks add up to if each is as small as it can be.
+spec fn least_capacity(count: Int) -> Int {
+  opaque
+
+  if count <= 1 { return granule }
+  earlier = least_capacity(count - 1)
+  earlier + earlier.ceil_div(8 * granule) * granule
+}
+
+// The address space runs out before the chunks' numbers do.
+proof fn has_room_for_a_chunk(count: Int, capacity: Int, size: Int) {
+  require 1 <= count <= max_chunks, least_capacity(count) <= capacity <= address_space
+  require size % granule == 0, size * 8 >= capacity
+  claim count < max_chunks and least_capacity(count + 1) <= capacity + size
+
+  prove least_capacity(max_chunks) > address_space
+}
+
+spec fn Growth.step(self, capacity: Int) -> Int {
+  if self is :double { capacity } else { capacity.ceil_div(8 * granule) * granule }
+}
 
 // The sizes of the chunks that are in use.
 pub spec type Layout { pub readonly sizes: List<Int> }
@@ -192,7 +224,18 @@ pub spec fn Span.is_apart_from(self, other: Span) -> Bool {
 
 // Whether the two differ at most in their bytes.
 pub spec fn Chunks.has_chunks_of(self, other: Chunks) -> Bool {
-  @layout == other.layout and @count() == other.count()
+  @layout == other.layout and @has_size_of(other)
+}
+
+pub spec fn Chunks.has_size_of(self, other: Chunks) -> Bool {
+  @count() == other.count() and @capacity == other.capacity
+}
+
+// Whether it has taken no chunk, or the one that's right for a block of this size.
+pub spec fn Chunks.has_grown_by(self, earlier: Chunks, growth: Growth, size: BlockSize) -> Bool {
+  @has_size_of(earlier)
+    or @count() == earlier.count() + 1
+      and @capacity == earlier.capacity + max(growth.step(earlier.capacity), footprint(size))
 }
 
 // Whether this has all of the chunks that were in use earlier, and no more spares.

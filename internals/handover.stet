@@ -12,7 +12,7 @@ pub fn recycle_free_space(bumper: Bumper, edit memory: Chunks) -> Recycler {
   spec is_sound = is_bumping_through(bumper, old memory)
 
   claim if is_sound { damaged never called }
-  claim memory.count() == (old memory).count() and memory.in_use == memory.count()
+  claim memory.has_size_of(old memory) and memory.in_use == memory.count()
   claim memory.has_grown_from(old memory)
     and every slot: Slot { not result.placements.is_used(slot) }
   claim if is_sound {
@@ -22,7 +22,7 @@ pub fn recycle_free_space(bumper: Bumper, edit memory: Chunks) -> Recycler {
   proof if is_sound { freed_blocks_were_passed(bumper) }
   var recycler = recycle_freed_blocks(bumper, edit memory)
   for chunk in 0..memory.count() {
-    invariant memory.count() == (old memory).count() and memory.has_grown_from(old memory)
+    invariant memory.has_size_of(old memory) and memory.has_grown_from(old memory)
     invariant memory.in_use == max(chunk, old memory.in_use)
     invariant every slot: Slot { not recycler.placements.is_used(slot) }
     invariant if is_sound {
@@ -84,7 +84,7 @@ fn recycle_freed_blocks(bumper: Bumper, edit memory: Chunks) -> Recycler {
 // The part of a chunk that the cursor hasn't been through. A spare comes into use for it.
 inline fn unused_end(chunk: ChunkNumber, bumper: Bumper, edit memory: Chunks) -> Span {
   require chunk <= memory.in_use and chunk < memory.count()
-  claim memory.count() == (old memory).count() and memory.has_grown_from(old memory)
+  claim memory.has_size_of(old memory) and memory.has_grown_from(old memory)
   claim memory.in_use == max(chunk + 1, old memory.in_use)
   claim every address: Address {
     if (old memory).layout.has(address) { memory.byte(address) == (old memory).byte(address) }

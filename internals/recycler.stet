@@ -51,6 +51,7 @@ pub inline fn Recycler.place(
 
   claim if is_sound { damaged never called }
   claim before Chunks.open(_, needed, _) { Holes.carve(size: needed) returned none }
+  claim memory.has_grown_by(old memory, :eighth, size)
   claim if is_sound { @is_valid(memory) and memory.has_grown_from(old memory) }
   claim if is_sound {
     slot = result.1
@@ -81,7 +82,7 @@ inline fn Recycler.find_room(edit self, edit memory: Chunks, size: BlockSize) ->
   spec is_sound = (old self).is_valid(old memory) and size > 0 and size % granule == 0
 
   claim if is_sound { damaged never called }
-  claim identical(@placements, old @placements)
+  claim identical(@placements, old @placements) and memory.has_grown_by(old memory, :eighth, size)
   claim if is_sound {
     memory.has_grown_from(old memory) and (old self).has_chosen(size, result, old memory, memory)
   }
@@ -109,7 +110,7 @@ fn Recycler.take_chunk(edit self, edit memory: Chunks, size: BlockSize) -> Addre
   spec is_sound = (old self).is_valid(old memory) and size > 0 and size % granule == 0
 
   claim if is_sound { damaged never called }
-  claim identical(@placements, old @placements)
+  claim identical(@placements, old @placements) and memory.has_grown_by(old memory, :eighth, size)
   claim if is_sound {
     memory.has_grown_from(old memory) and (old @holes).covers_writes(old memory, memory)
   }
