@@ -71,6 +71,31 @@ fn many_small_chunks() {
   )
 }
 
+// Each route takes a chunk of its own. Only its first bytes are written, so it's mostly address
+// space.
+fn growing_to_gibibytes_by_eighths() {
+  var routes = Arena.new(Options { id: 0, first_chunk_size: 8, recycle_after: 8 })
+  routes.free(routes.allocate(8))
+
+  var blocks = List<Block>(), marks = List<Mark>()
+  while routes.stats().capacity < 1 << 32 {
+    marks.push(routes.mark())
+    block = routes.allocate(max(routes.stats().capacity / 8, 8))
+    routes.bytes(block).store_le64(0, u64(blocks.size))
+    blocks.push(block)
+  }
+
+  check(routes.stats().chunks == blocks.size and blocks.size > 150, "each route takes a chunk")
+  for number, mark in reverse marks {
+    check(routes.bytes(blocks[number]).le64(0) == u64(number), "live blocks keep their bytes")
+    routes.rewind(mark)
+    check(not routes.has(blocks[number]), "a block goes with the mark before it")
+  }
+
+  for block in blocks { _ = routes.allocate(block.size) }
+  check(routes.stats().chunks == blocks.size, "every chunk is reused")
+}
+
 fn many_holes_that_nearly_fit() {
   var routes = Arena.new(Options { id: 0 }), doomed = List<Block>(), walls = List<Block>()
   for number in 0..200_000 {
@@ -174,6 +199,7 @@ fn main() {
   long_revision()
   long_revision_of_a_tight_plan()
   many_small_chunks()
+  growing_to_gibibytes_by_eighths()
   many_holes_that_nearly_fit()
   deeply_nested_marks()
   one_growing_route()

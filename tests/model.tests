@@ -233,6 +233,17 @@ test "a long run agrees with the plain version" (seed: u32, has_large_blocks: Bo
   for _ in 0..400 { pair.step(random_step(edit rng, has_large_blocks)) }
 }
 
+// After a reset, it bumps through the small chunks that it took while recycling.
+test "an arena with many chunks agrees with the plain version" (seed: u32, is_reset: Bool) {
+  var rng = random.new(seed)
+  var pair = Pair.new(Options { id: 0, first_chunk_size: 8, recycle_after: 64 })
+  for step in [Step.mark, :allocate(64), :free_live(0), :mark] { pair.step(step) }
+  while pair.real.stats().chunks < 70 { pair.allocate(pair.real.stats().capacity / 8) }
+
+  if is_reset { pair.step(:reset) }
+  for _ in 0..200 { pair.step(random_step(edit rng, has_large_blocks: true)) }
+}
+
 fn Pair.build_route(edit self, edit rng: random.Rng) {
   largest = if rng.chance(0.05) { 4096 } else { 120 }
   @step(:allocate_large(u16(rng.between(8, largest))))
