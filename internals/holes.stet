@@ -356,6 +356,7 @@ pub proof fn finds_any_room(holes: Holes, memory: Chunks, size: Int, room: Span)
 
   claim room.size() < size
 
+  // The byte after a hole is never free, so the room can't run on into another.
   prove every id: HoleId {
     not holes.covers(holes.hole(id).end) or holes.hole(id) == no_span
   }

@@ -178,7 +178,6 @@ internal proof fn blocks_keep_their_bytes(earlier: Arena, later: Arena) {
   claim every block in earlier.issued {
     if earlier.has(block) and later.has(block) { later.contents(block) == earlier.contents(block) }
   } by {
-    prove later.issued.has(block)
     prove every address: Address {
       if block.takes_up(address) { earlier.is_taken(address) and later.is_taken(address) }
     }
