@@ -1,7 +1,7 @@
 # arena
 An arena allocator, as a Stet package. It hands out blocks of bytes by bumping a cursor. Once enough bytes have been freed individually, it sorts the holes into size lists and reuses them. In either mode, rewinding to a mark frees everything that's newer, wherever it was placed.
 
-Add it to a program with `stet add PATH/TO/THIS/FOLDER depot/arena`, where `depot` is any scope that you like.
+Add it to a program with `stet add PATH/TO/THIS/FOLDER depot/arena`, where `depot` is any scope that you like. **The first build of a program that imports it can take over two minutes,** and much of that wait may come in `stet add`. Stet keeps what it has proved about the package, so later builds take seconds.
 
 ```stet
 import depot/arena { Arena, Options }
@@ -41,6 +41,8 @@ demo/main.stet is a small school bus planner. Build and run it with `stet build 
 
 An arena starts recycling when it holds `recycle_after` bytes of individually freed blocks. From then on it merges holes that touch, and puts each block in the smallest hole that fits. It goes back to bumping when it's rewound to a mark from before the recycling, if that leaves less than half of `recycle_after` freed. Each start of the recycling visits every freed block, so it's slow to change mode in every trial while many small blocks stay freed. At worst that's about 0.1 ms a trial with the default threshold, and 34 ms with one of 16 MiB. It also visits each chunk, at about 20 ns apiece.
 
+A chunk that's taken while bumping doubles the capacity. While recycling, one is only taken if no hole fits, and it adds an eighth. Either is as large as its block if that's more. Chunks are kept until the arena is dropped, and a block can't span two. So a single route that never stops growing leaves a trail of chunks that are too small for it, and the capacity can reach 11.4 times its size.
+
 ## Speed
 Bumping keeps no record of a block, and a rewind drops any number of untouched blocks at once. These are nanoseconds per block on one busy machine, from bench/main.stet, for routes of 8 to 120 bytes. Each includes writing to the block, keeping its handle and freeing it.
 
@@ -76,6 +78,8 @@ These hold for every call that returns, even after another arena's block has bee
 - A block's `size` is the one that was asked for, and a refused `free` changes nothing.
 - `free` refuses a block that an arena with another id allocated.
 - Freeing and rewinding never take a chunk.
+- **Allocating takes one chunk at most, of just the size that's given above for its mode.** The capacity in the statistics is the total of the chunks.
+- An arena can't run out of numbers for its chunks before it has outgrown the address space.
 - `id`, `recycle_after` and `listed_changes` stay as they were given.
 - The recycling starts with just the `free` that brings the arena's count of freed bytes up to `recycle_after`. A rewind never starts it, and allocating never changes the mode.
 - Each change of mode is counted and added to the list, and nothing else is. A change only leaves the list when it's taken, or is no longer among the latest `listed_changes`.
@@ -83,10 +87,10 @@ These hold for every call that returns, even after another arena's block has bee
 Every loop is proved to end, and every index and sum is either proved safe or leads to one of the panics below. `stet add` still counts four loops and some guards, because they need the package's claims, which `stet prove deps` proves.
 
 ## What's only tested
-- The numbers of bytes in the statistics, that the count of freed bytes is the one that the statistics describe, when a rewind goes back to bumping, where a bumped block goes, and how large a chunk is. tests/model.tests compares these, and the rules above, with a plain list of blocks after every step of generated, exhaustive and long random sequences, and of a small planner's day.
-- Memory stays level. test/level_memory.stet runs millions of trials, revisions and changes of mode under a limit of 2 MiB, which counts the bookkeeping too. It also checks that memory is in proportion to the live blocks, from 100 of them to a million.
+- The live bytes and hole bytes in the statistics, that the count of freed bytes is the one that the statistics describe, when a rewind goes back to bumping, where a bumped block goes, when bumping takes a chunk, and how large the first chunk is. tests/model.tests compares these, and the rules above, with a plain list of blocks after every step of generated, exhaustive and long random sequences, of a small planner's day, and of an arena with 70 chunks.
+- Memory stays level. test/level_memory.stet runs millions of trials, revisions and changes of mode under a limit of 2 MiB, which counts the bookkeeping too. It also checks that memory is in proportion to the live blocks, from 100 of them to a million. A plan that fills nine tenths of its chunks grows by an eighth at most in 20 million revisions (test/at_scale.stet).
 - Bumping a million blocks takes no memory but their chunk. That the bump itself never allocates is proved.
-- Calls stay quick with 200,000 holes, a million nested marks or a block of 1 GiB, and blocks work beyond 4 GiB in a chunk (test/at_scale.stet).
+- Calls stay quick with 200,000 holes, a million nested marks or a block of 1 GiB, and blocks work beyond 4 GiB in a chunk, and in over 150 chunks (test/at_scale.stet). That `stats` and a rewind are as quick with 100 chunks as with 10 is only measured, by bench/main.stet.
 - An arena won't read the blocks of one with another id, or rewind to its marks.
 - A program doesn't compile if it makes an arena without an id, or copies one (test/misuse.sh).
 
