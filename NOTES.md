@@ -11,6 +11,9 @@ None.
 5. A block that's gone stays gone: reading it or freeing it again is refused, even after its space has been reused.
 6. Revising for hours takes no more memory than revising for a minute, if the live blocks stay about the same. That includes the arena's bookkeeping. It allows for the small chunks of rule 3, and for 24 bytes for each live recycled block, but for nothing that grows with the number of revisions.
 7. Nobody gets two arenas with the same id without having written that id. An arena refuses the blocks and marks of one with another id.
+8. When `keep` rewinds, every successor has exactly its winner's bytes, wherever the two lie, and blocks older than the mark keep theirs.
+9. After keeping, the only live blocks newer than the mark are the successors, and later rewinds are still exact. A successor is newer than every mark that was made before the call returned.
+10. Keeping the best plan for hours takes no more memory than keeping it for a minute.
 
 ## Other rules
 - A chunk never moves or shrinks, and is kept for reuse until the arena is dropped.
@@ -22,3 +25,8 @@ None.
 - If several holes of the same size fit best, a block may go into any of them. The choice can affect when the next chunk is needed, so `chunks` and `capacity` may differ between versions.
 - A rewind only frees. It doesn't revive an older block that was freed after the mark, or undo a write to one.
 - A mark that has been rewound past still stands for its moment, so rewinding to it frees whatever has been allocated since.
+- `keep` replaces the winners in the planner's own list. If it fails, it changes neither the list nor the arena. A mark from another arena stops the program even if the list would have been refused.
+- Keeping leaves the mode that a plain rewind would. Neither winners nor losers count as freed individually.
+- If keeping leaves the arena recycling, each successor lies where its winner did, and is a recycled block. Otherwise the successors are bumped from the mark in the order of their addresses, and not of the list. Those that lay in holes below the mark come last.
+- Keeping takes no chunk, unless it ends the recycling and a winner that lay in a hole below the mark has no room. That change of mode is listed with the statistics as they are when the call returns.
+- A winner that lay across the mark, in a hole that reached both sides of it, counts as below the mark. It stays in its chunk if it fits above the mark beside that chunk's other winners. If not, the space that it leaves is an unused end of that chunk.
