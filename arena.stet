@@ -6,10 +6,12 @@ pub module
 must only panic explicitly
 must terminate
 
-part rules, proofs/arena
+part keeping, rules, proofs/arena
 
 import ./internals/bumper { Bumped, Bumper, Stamp }
-import ./internals/chunks { Address, Chunks, Span, footprint, span_at }
+import ./internals/chunks {
+  Address, Chunks, Span, chunk_of, chunk_start, footprint, offset_of, span_at,
+}
 import ./internals/copying { copy_bytes }
 import ./internals/damage { damaged }
 import ./internals/freed_blocks { total_below }
@@ -434,6 +436,23 @@ inline fn Arena.rewind_and_bump(edit self, mark: Mark) {
   @bumper.enter(rest)
   prove @recycler is none
   prove if is_sound { is_bumping_through(@bumper, @memory) }
+}
+
+// Rewinds to the mark, and keeps what's in these blocks. Each one that's newer than the mark is a
+// *winner*. It's gone after this, and its place in the list has a *successor*, which is a new block
+// with the same bytes. If any of the blocks is already gone, this fails and changes nothing.
+pub fn Arena.keep(edit self, mark: Mark, edit blocks: [Block]) fails Gone {
+  require mark.arena_id == @id
+  require @recycler is none
+
+  if not blocks.all(block => @has(block)) { fail Gone {} }
+
+  var winners = Winners.among(blocks, mark)
+  @rewind_and_bump(mark)
+  @slide_winners(edit winners.blocks)
+  for index, rank in winners.ranks {
+    if rank is some(found) { blocks[index] = winners.blocks[found] }
+  }
 }
 
 // Frees every block, and keeps the chunks.

@@ -106,6 +106,33 @@ pub fn Chunks.bytes(self, start: Address, size: BlockSize) -> edit [u8] {
   chunk[offset..offset + size]
 }
 
+// Copies bytes from one place to another. They may overlap, and either may be in a spare.
+pub inline fn Chunks.move(edit self, from: Address, to: Address, size: BlockSize) {
+  if from == to { return }
+  if not (@has_space(from, size) and @has_space(to, size)) { damaged() }
+
+  if chunk_of(from) == chunk_of(to) {
+    @all[chunk_of(to)].copy_items(offset_of(from), offset_of(to), size)
+  } else {
+    @all.edit_two(chunk_of(from), chunk_of(to), (source, target) => {
+      target[offset_of(to)..offset_of(to) + size].copy_from(
+        source[offset_of(from)..offset_of(from) + size]
+      )
+    })
+  }
+}
+
+// Whether these bytes are all in one chunk, which may be a spare.
+pub inline fn Chunks.has_space(self, start: Address, size: Int) -> Bool {
+  @all.get(chunk_of(start)) is some(chunk) and size <= chunk.size - offset_of(start)
+}
+
+// The number of the chunk that `open` would use, which is one past the last if it's a new one.
+pub inline fn Chunks.next_to_open(self, size: BlockSize) -> Size {
+  spare = @all[@in_use..].find_where(chunk => chunk.size >= size) else return @all.size
+  @in_use + spare
+}
+
 // Starts using one more chunk, of at least this size, and prefers a spare. The system only commits
 // a new one's pages as they're written.
 pub fn Chunks.open(edit self, size: BlockSize, growth: Growth) -> Span {
@@ -119,15 +146,15 @@ pub fn Chunks.open(edit self, size: BlockSize, growth: Growth) -> Span {
     if (old @layout).has(address) { @byte(address) == (old self).byte(address) }
   }
 
-  spare = @all[@in_use..].find_where(chunk => chunk.size >= size) else {
+  spare = @next_to_open(size)
+  if spare == @all.size {
     new_size = next_size(@capacity, growth, size)
     proof has_room_for_a_chunk(@all.size, @capacity, new_size)
     @all.push(List.filled(new_size, u8(0)))
     @capacity += new_size
-    @all.size - 1 - @in_use
   }
 
-  @all.swap(@in_use, @in_use + spare)
+  @all.swap(@in_use, spare)
   @layout = proof_only(Layout { sizes: @layout.sizes + [@all[@in_use].size] })
   @in_use += 1
   @span_of(@in_use - 1)
