@@ -387,18 +387,20 @@ fn Arena.rewind_bumped(edit self, mark: Mark) {
   }
 
   if @recycler is not none {
-    // Stopping at half the threshold keeps an arena that's near it from changing mode on every
-    // trial. Only dropping bumped blocks can take the count that low, and then the mark is older
-    // than every recycled block, so they can all go with the recycler.
     floor = @bumper.floor(mark.bumped)
-    if @bumper.freed.bytes_below(floor) * 2 >= @recycle_after {
-      return @rewind_and_recycle(mark, floor)
-    }
+    if @stays_recycling(floor) { return @rewind_and_recycle(mark, floor) }
 
     proof if is_sound { mark_predates_recycling(self, mark, floor) }
   }
 
   @rewind_and_bump(mark)
+}
+
+// Stopping at half the threshold keeps an arena that's near it from changing mode on every trial.
+// Only dropping bumped blocks can take the count that low, and then the mark is older than every
+// recycled block, so they can all go with the recycler.
+inline fn Arena.stays_recycling(self, floor: Address) -> Bool {
+  @bumper.freed.bytes_below(floor) * 2 >= @recycle_after
 }
 
 inline fn Arena.rewind_and_recycle(edit self, mark: Mark, floor: Address) {
@@ -413,7 +415,7 @@ inline fn Arena.rewind_and_recycle(edit self, mark: Mark, floor: Address) {
   claim if is_sound { @has_parts_rewound(old self, mark) }
 
   edit recycler = @recycler else return
-  handover.recycle_blocks_from(floor, @bumper, edit recycler, edit @memory)
+  handover.recycle_blocks_between(floor, @bumper.cursor, @bumper, edit recycler, edit @memory)
   @bumper.rewind(mark.bumped)
   prove if is_sound { shares_memory(@bumper, recycler, @memory) }
   recycler.rewind(edit @memory, mark.next_serial)
@@ -443,13 +445,22 @@ inline fn Arena.rewind_and_bump(edit self, mark: Mark) {
 // with the same bytes. If any of the blocks is already gone, this fails and changes nothing.
 pub fn Arena.keep(edit self, mark: Mark, edit blocks: [Block]) fails Gone {
   require mark.arena_id == @id
-  require @recycler is none
 
   if not blocks.all(block => @has(block)) { fail Gone {} }
 
   var winners = Winners.among(blocks, mark)
-  @rewind_and_bump(mark)
-  @slide_winners(edit winners.blocks)
+  if winners.blocks.is_empty() { return @rewind(mark) }
+
+  floor = @bumper.floor(mark.bumped)
+  if @recycler is none {
+    @rewind_and_bump(mark)
+    @slide_winners(edit winners.blocks)
+  } else if @stays_recycling(floor) {
+    @keep_and_recycle(mark, floor, edit winners.blocks)
+  } else {
+    panic("keeping can't end the recycling yet")
+  }
+
   for index, rank in winners.ranks {
     if rank is some(found) { blocks[index] = winners.blocks[found] }
   }

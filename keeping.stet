@@ -29,6 +29,35 @@ inline fn Block.is_newer_than(self, mark: Mark) -> Bool {
   (Int(@stamp), @start) >= (mark.bumped.stamp, mark.bumped.cursor)
 }
 
+inline fn Block.span(self) -> Span { span_at(@start, footprint(@size)) }
+
+// Each successor takes over its winner's space, which is never a hole in between, since a hole's
+// tags would overwrite its bytes.
+fn Arena.keep_and_recycle(edit self, mark: Mark, floor: Address, edit winners: [Block]) {
+  edit recycler = @recycler else return
+  var next = floor
+  for winner in winners {
+    if winner.issuer == issuer(@id, :bumping) {
+      handover.recycle_blocks_between(next, winner.start, @bumper, edit recycler, edit @memory)
+      next = winner.span().end
+    } else {
+      recycler.release(winner.slot, winner.span())
+    }
+  }
+
+  @rewind_and_recycle(mark, next)
+  for edit winner in winners { winner = @adopt(winner) }
+}
+
+inline fn Arena.adopt(edit self, winner: Block) -> Block {
+  edit recycler = @recycler else damaged()
+  slot = recycler.adopt(winner.span(), @next_serial)
+  block = Block { ..winner, stamp: @next_serial, slot, issuer: issuer(@id, :recycling) }
+  @next_serial += 1
+  @issued = proof_only(@issued + [block])
+  block
+}
+
 // Bumps a successor for each of these winners, which have been rewound and lie ahead of the cursor
 // in this order. Each would fit where it lies, so the cursor never overtakes one or needs a new
 // chunk.

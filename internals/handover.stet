@@ -105,9 +105,10 @@ inline fn unused_end(chunk: ChunkNumber, bumper: Bumper, edit memory: Chunks) ->
   memory.rest_of_chunk(bumper.stops.get(chunk) else bumper.cursor)
 }
 
-// Makes holes of the live bumped blocks at this address and above.
-pub fn recycle_blocks_from(
+// Makes holes of the live bumped blocks from the floor up to the ceiling.
+pub fn recycle_blocks_between(
   floor: Address,
+  ceiling: Address,
   bumper: Bumper,
   edit recycler: Recycler,
   edit memory: Chunks,
@@ -128,7 +129,7 @@ pub fn recycle_blocks_from(
   }
 
   var next: Address = floor
-  while next < bumper.cursor {
+  while next < min(ceiling, bumper.cursor) {
     invariant memory.has_chunks_of(old memory)
       and identical(recycler.placements, old recycler.placements)
     invariant if is_sound {
@@ -148,7 +149,7 @@ pub fn recycle_blocks_from(
       prove bumper.holds(stretch.end - 1)
     }
 
-    recycler.add_hole(edit memory, stretch)
+    recycler.add_hole(edit memory, Span { ..stretch, end: min(stretch.end, ceiling) })
     next = after
   }
 }

@@ -77,6 +77,20 @@ pub inline fn Recycler.place(
   (start, slot)
 }
 
+// Places a block in space that's out of the recycler's care, and leaves its bytes as they are.
+pub inline fn Recycler.adopt(edit self, span: Span, serial: Serial) -> Slot {
+  require span.size() >= 0
+
+  @placements.add(serial, span)
+}
+
+// Takes a block's space out of the recycler's care, and leaves its bytes as they are.
+pub inline fn Recycler.release(edit self, slot: Slot, span: Span) {
+  require span.size() >= 0
+
+  @placements.remove(slot, span.size())
+}
+
 // Takes this many bytes out of the recycler's care, and returns their start.
 inline fn Recycler.find_room(edit self, edit memory: Chunks, size: BlockSize) -> Address {
   spec is_sound = (old self).is_valid(old memory) and size > 0 and size % granule == 0

@@ -118,6 +118,37 @@ test "a winner passes over a chunk that's too small, which is bumped through aft
   expect routes.stats().chunks == 3 and live_and_holes(routes) == (88, 0)
 }
 
+test "winners that fill the holes of a recycling arena need no chunk" {
+  var routes = Arena.new(Options { id: 0, first_chunk_size: 72, recycle_after: 8 })
+  older = store_patterns(edit routes, [24, 8, 32, 8])
+  for index in [0, 2] { routes.free(older[index]) }
+  mark = routes.mark()
+  trial = store_patterns(edit routes, [24, 16, 16])
+  kept = keep_and_read(edit routes, mark, [trial[1], trial[2], trial[0]])
+  for index in [1, 3] { expect routes.bytes(older[index]) == pattern(8, index * 61) }
+  expect not trial.any(block => routes.has(block))
+  expect routes.mode() == :recycling and routes.stats().chunks == 1
+  expect live_and_holes(routes) == (72, 0)
+
+  _ = keep_and_read(edit routes, mark, kept[2..])
+  expect live_and_holes(routes) == (40, 32)
+}
+
+test "bumped losers become holes around the winners, if the recycling goes on" {
+  var routes = Arena.new(Options { id: 0, first_chunk_size: 128, recycle_after: 32 })
+  scrap = routes.allocate(32)
+  mark = routes.mark()
+  trial = store_patterns(edit routes, [8, 16, 24, 16, 8, 24])
+  routes.free(scrap)
+  kept = keep_and_read(edit routes, mark, [trial[4], trial[1]])
+  expect routes.mode() == :recycling and live_and_holes(routes) == (24, 104)
+
+  for size in [40, 40, 24] { _ = routes.allocate(size) }
+  expect routes.stats().chunks == 1 and routes.bytes(kept[1]) == pattern(16, 61)
+  routes.rewind(mark)
+  expect not kept.any(block => routes.has(block)) and live_and_holes(routes) == (0, 128)
+}
+
 test "keeping through a mark from an arena with another id panics" {
   sim.allow_panics(1)
   mark = Arena.new(Options { id: 2 }).mark()
