@@ -458,7 +458,13 @@ pub fn Arena.keep(edit self, mark: Mark, edit blocks: [Block]) fails Gone {
   } else if @stays_recycling(floor) {
     @keep_and_recycle(mark, floor, edit winners.blocks)
   } else {
-    panic("keeping can't end the recycling yet")
+    @rewind_and_bump(mark)
+    @bump_scattered_winners(edit winners.blocks)
+
+    // The change of mode is listed with the statistics that the call leaves.
+    after = @stats()
+    edit change = @history.last() else damaged()
+    change.after = after
   }
 
   for index, rank in winners.ranks {

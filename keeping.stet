@@ -79,3 +79,68 @@ fn Arena.slide_winners(edit self, edit winners: [Block]) {
     @memory.move(source, winner.start, winner.size)
   }
 }
+
+// Bumps successors for winners that may lie anywhere, since some were placed in holes. Those that
+// start below the cursor are out of its way, so they go last, and only they can need a chunk.
+fn Arena.bump_scattered_winners(edit self, edit winners: [Block]) {
+  floor = @bumper.cursor
+  var low_count = winners.partition_point(winner => winner.start < floor), tail = chunks.no_span
+
+  // A hole can reach both sides of the mark, and so can one winner.
+  if low_count > 0 and winners[low_count - 1].span().end > floor {
+    end = winners.partition_point(winner => chunk_of(winner.start) <= chunk_of(floor))
+    tail = clear_the_way(edit @memory, floor, edit winners[low_count - 1..end])
+    if tail.size() == 0 {
+      low_count -= 1
+    } else {
+      @bumper.enter(Span { start: floor, end: tail.start })
+    }
+  }
+
+  @slide_winners(edit winners[low_count..])
+  @fetch_winners(edit winners[..low_count])
+  if tail.size() > 0 {
+    successor = winners[low_count - 1].span()
+    @memory.move(tail.start, successor.end - tail.size(), tail.size())
+  }
+}
+
+// The first of these winners lies across the floor, and the others are above it in the same chunk.
+// If they all fit above the floor, this moves them there, and returns an empty span. Otherwise the
+// first will have to leave the chunk, and its *tail*, the part above the floor, is in the others'
+// way. This then packs them from the floor, and returns where it has put the tail, just after them.
+fn clear_the_way(edit memory: Chunks, floor: Address, edit winners: [Block]) -> Span {
+  first = winners[0].span()
+  end = pack(edit memory, first.end, edit winners[1..])
+  if memory.has_space(floor, end - first.start) {
+    memory.move(first.start, floor, end - first.start)
+    for edit winner in winners { winner.start += floor - first.start }
+    return chunks.no_span
+  }
+
+  tail_size = first.end - floor
+  memory.rotate(Span { start: floor, end }, tail_size)
+  for edit winner in winners[1..] { winner.start -= tail_size }
+  Span { start: end - tail_size, end }
+}
+
+// Moves the winners down, to lie in a row from this address, and returns where the row ends.
+fn pack(edit memory: Chunks, start: Address, edit winners: [Block]) -> Address {
+  var end = start
+  for edit winner in winners {
+    memory.move(winner.start, end, footprint(winner.size))
+    winner.start = end
+    end = winner.span().end
+  }
+
+  end
+}
+
+// Bumps a successor for each of these winners, which lie where the cursor won't come.
+fn Arena.fetch_winners(edit self, edit winners: [Block]) {
+  for edit winner in winners {
+    source = winner.start
+    winner = @allocate(winner.size)
+    @memory.move(source, winner.start, footprint(winner.size))
+  }
+}

@@ -122,6 +122,13 @@ pub inline fn Chunks.move(edit self, from: Address, to: Address, size: BlockSize
   }
 }
 
+// Moves the first `count` bytes of a span to its end, and the others down to its start.
+pub fn Chunks.rotate(edit self, span: Span, count: Size) {
+  if not (count <= span.size() and @has_space(span.start, span.size())) { damaged() }
+  offset = offset_of(span.start)
+  @all[chunk_of(span.start)][offset..offset + span.size()].rotate_left(count)
+}
+
 // Whether these bytes are all in one chunk, which may be a spare.
 pub inline fn Chunks.has_space(self, start: Address, size: Int) -> Bool {
   @all.get(chunk_of(start)) is some(chunk) and size <= chunk.size - offset_of(start)

@@ -1,6 +1,6 @@
 // Examples of `keep`, through the calls that a planner has.
 
-import arena { Arena, Block, Gone, Mark, Options }
+import arena { Arena, Block, Gone, Mark, ModeChange, Options, Stats }
 import sim
 import tasks
 
@@ -147,6 +147,61 @@ test "bumped losers become holes around the winners, if the recycling goes on" {
   expect routes.stats().chunks == 1 and routes.bytes(kept[1]) == pattern(16, 61)
   routes.rewind(mark)
   expect not kept.any(block => routes.has(block)) and live_and_holes(routes) == (0, 128)
+}
+
+test "a winner below the mark is bumped when keeping ends the recycling" {
+  var routes = Arena.new(Options { id: 0, first_chunk_size: 64, recycle_after: 40 })
+  older = store_patterns(edit routes, [16, 16])
+  routes.free(older[0])
+  mark = routes.mark()
+  routes.free(routes.allocate(32))
+  expect routes.mode() == :recycling
+  trial = store_patterns(edit routes, [16, 32])
+  _ = keep_and_read(edit routes, mark, trial)
+  expect routes.bytes(older[1]) == pattern(16, 61)
+
+  after = Stats {
+    mode: :bumping,
+    mode_changes: 2,
+    live_bytes: 64,
+    hole_bytes: 16,
+    chunks: 2,
+    capacity: 128,
+  }
+
+  expect routes.stats() == after and routes.mode_changes().size == 2
+  expect routes.mode_changes().last() == ModeChange { freed_bytes: 16, after }
+}
+
+// Returns a mark at byte 16 of an arena whose first chunk, of 128 bytes, is all one hole.
+fn mark_inside_a_hole(edit routes: Arena) -> Mark {
+  below = routes.allocate(16)
+  mark = routes.mark()
+  for block in [below, routes.allocate(112)] { routes.free(block) }
+  mark
+}
+
+test "a winner that lies across the mark only needs a chunk if it doesn't fit above it" {
+  var routes = Arena.new(Options { id: 0, first_chunk_size: 128, recycle_after: 64 })
+  mark = mark_inside_a_hole(edit routes)
+  loser_size = each(8, 16, 24)
+  trial = store_patterns(edit routes, [each(21, 40, 64), 8, loser_size, 19])
+  last = routes.store(pattern(128 - routes.stats().live_bytes, 7))
+  expect routes.stats().chunks == 1
+
+  _ = keep_and_read(edit routes, mark, [last, trial[0], trial[3], trial[1]])
+  expect routes.mode() == :bumping and live_and_holes(routes) == (128 - loser_size, 16)
+  expect routes.stats().chunks == if loser_size >= 16 { 1 } else { 2 }
+}
+
+test "a winner that lies across the mark can follow those of a later chunk into it" {
+  var routes = Arena.new(Options { id: 0, first_chunk_size: 128, recycle_after: 64 })
+  mark = mark_inside_a_hole(edit routes)
+  trial = store_patterns(edit routes, [96, 32, 200])
+  routes.free(trial[2])
+  far = store_patterns(edit routes, [104, 96])
+  _ = keep_and_read(edit routes, mark, [far[1], trial[0], trial[1]])
+  expect routes.stats().chunks == 2 and live_and_holes(routes) == (224, 16)
 }
 
 test "keeping through a mark from an arena with another id panics" {
