@@ -83,8 +83,9 @@ fn Pair.allocate(edit self, size: Int) {
   fitting = @gaps().filter(gap => gap.size >= rounded(size))
 
   // The contents are small 32-bit numbers, which the arena could mistake for the ids of holes.
-  var contents = [u8(@records.size % 13), 0, 0, 0].repeat(size.ceil_div(4))
-  contents.truncate(size)
+  // They count up, so that bytes which have been moved to the wrong place don't look right.
+  contents =
+    List.filled_by(size, at => u8(if at % 4 == 0 { (@records.size + at / 4) % 13 } else { 0 }))
   block = @real.store(contents)
   place = chunk_and_offset(block)
 
@@ -125,6 +126,59 @@ fn Pair.drop_records_from(edit self, first: Int) {
   if @mode is :recycling and F64(@freed_bytes()) < F64(@threshold) / 2.0 { @change_mode(:bumping) }
 }
 
+// Lists the records with these indexes. It's a rewind, and then a new block for each winner.
+fn Pair.keep(edit self, mark: Mark, older_count: Int, indexes: [Int]) {
+  listed = indexes.map(index => @records[index].block)
+  var kept = copy listed
+  if not indexes.all(index => @records[index].is_live()) {
+    expect @real.keep(mark, edit kept) fails Gone {}
+    expect kept == listed
+    return
+  }
+
+  sizes_before = chunk_sizes(@real)
+  mode_before = @mode
+  @real.keep(mark, edit kept)
+  @drop_records_from(older_count)
+  floor = @cursor()
+
+  var successors = List<(Record, Bool)>()
+  for at, index in indexes {
+    Record { block, contents, .. } = @records[index]
+    if index < older_count {
+      expect kept[at] == block
+    } else if indexes[..at].find(index) is some(first) {
+      expect kept[at] == kept[first]
+    } else {
+      successor = Record { block: kept[at], contents, was_bumped: @mode is :bumping }
+      successors.push((successor, chunk_and_offset(block) < floor))
+    }
+  }
+
+  successors.sort_by(((successor, _)) => chunk_and_offset(successor.block))
+  for (successor, _) in successors {
+    (chunk, offset) = @cursor()
+    place = chunk_and_offset(successor.block)
+    if @mode is :bumping { expect place == (chunk, offset) or place == (chunk + 1, 0) }
+    @records.push(successor)
+  }
+
+  // A new chunk doubles the capacity, and is only for winners that lay below the mark.
+  if @real.stats().chunks > sizes_before.size {
+    new_chunk = @cursor().0
+    expect @mode != mode_before and chunk_sizes(@real)[new_chunk] == sizes_before.sum()
+    for (successor, was_below_mark) in successors {
+      expect was_below_mark or chunk_and_offset(successor.block).0 < new_chunk
+    }
+
+    expect chunk_sizes(@real).sorted() == (sizes_before + [sizes_before.sum()]).sorted()
+  } else {
+    expect chunk_sizes(@real).sorted() == sizes_before.sorted()
+  }
+
+  if @mode != mode_before { expect @real.mode_changes().last()?.after == @real.stats() }
+}
+
 // A step's number counts back from the newest block or mark.
 type Step =
   | allocate(u8)
@@ -133,10 +187,28 @@ type Step =
   | free_any(u8)
   | mark
   | rewind(u8)
+  | keep_live(u8, List<u8>)
+  | keep_any(u8, List<u8>)
+  | keep_all(u8)
   | reset
 
 fn count_back(size: Int, pick: u8) -> Int? {
   if size == 0 { none } else { size - 1 - Int(pick) % size }
+}
+
+fn Pair.all_indexes(self) -> List<Int> { List.filled_by(@records.size, index => index) }
+
+fn Pair.live_indexes(self) -> List<Int> {
+  @all_indexes().filter(index => @records[index].is_live())
+}
+
+fn pick_from(indexes: [Int], picks: [u8]) -> List<Int> {
+  picks.filter_map(pick => count_back(indexes.size, pick)).map(at => indexes[at])
+}
+
+fn Pair.keep_through(edit self, pick: u8, indexes: [Int]) {
+  (mark, older_count) = @marks[count_back(@marks.size, pick) else return]
+  @keep(mark, older_count, indexes)
 }
 
 fn Pair.step(edit self, step: Step) {
@@ -144,8 +216,7 @@ fn Pair.step(edit self, step: Step) {
     :allocate(size) => @allocate(size)
     :allocate_large(size) => @allocate(size)
     :free_live(pick) => {
-      live =
-        List.filled_by(@records.size, index => index).filter(index => @records[index].is_live())
+      live = @live_indexes()
       if count_back(live.size, pick) is some(at) { @free(live[at]) }
     }
     :free_any(pick) => if count_back(@records.size, pick) is some(index) { @free(index) }
@@ -155,6 +226,9 @@ fn Pair.step(edit self, step: Step) {
       @real.rewind(mark)
       @drop_records_from(older_count)
     }
+    :keep_live(pick, picks) => @keep_through(pick, pick_from(@live_indexes(), picks))
+    :keep_any(pick, picks) => @keep_through(pick, pick_from(@all_indexes(), picks))
+    :keep_all(pick) => @keep_through(pick, @live_indexes())
     :reset => {
       @real.reset()
       @drop_records_from(0)
@@ -201,6 +275,7 @@ test "every short sequence agrees with the plain version" {
     :mark,
     :rewind(0),
     :rewind(1),
+    :keep_live(0, [0, 2]),
   ]
   length = 5
   for number in 0..steps.size.pow(length) {
@@ -214,7 +289,7 @@ test "every short sequence agrees with the plain version" {
 
 fn random_step(edit rng: random.Rng, has_large_blocks: Bool) -> Step {
   pick = u8(rng.below(256))
-  match rng.below(200) {
+  match rng.below(215) {
     0..=14 if has_large_blocks => :allocate_large(u16(rng.below(65_536)))
     0..=99 => :allocate(pick % 80)
     100..=159 => :free_live(pick)
@@ -222,6 +297,9 @@ fn random_step(edit rng: random.Rng, has_large_blocks: Bool) -> Step {
     170..=184 => :mark
     185..=196 => :rewind(pick % 3)
     197..=198 => :rewind(pick)
+    199..=208 => :keep_live(pick % 3, rng.bytes(rng.below(12)).map(back => back % 16))
+    209..=210 => :keep_any(pick, rng.bytes(rng.below(3)))
+    211..=213 => :keep_all(pick)
     else => :reset
   }
 }
@@ -231,6 +309,30 @@ test "a long run agrees with the plain version" (seed: u32, has_large_blocks: Bo
   var pair =
     Pair.new(Options { id: 0, first_chunk_size: rng.below(500), recycle_after: 1 + rng.below(800) })
   for _ in 0..400 { pair.step(random_step(edit rng, has_large_blocks)) }
+}
+
+// Each trial frees enough to start the recycling, and then fills the holes on both sides of its
+// mark. The chunks are small, so the winners often have no room to spare.
+test "keeping that ends the recycling agrees with the plain version" (seed: u32) {
+  var rng = random.new(seed)
+  for _ in 0..20 {
+    var pair = Pair.new(Options { id: 0, first_chunk_size: rng.below(400), recycle_after: 100 })
+    for _ in 0..rng.between(1, 6) { pair.step(:allocate(u8(rng.below(25)))) }
+    for _ in 0..2 { pair.step(:free_live(u8(rng.below(2)))) }
+    pair.step(:mark)
+    while pair.mode is :bumping {
+      pair.step(:allocate(u8(rng.below(100))))
+      if rng.chance(0.8) { pair.step(:free_live(0)) }
+    }
+
+    for _ in 0..rng.between(1, 12) { pair.step(:allocate(u8(rng.below(100)))) }
+    var listed = pair.live_indexes().filter(_ => rng.chance(0.85))
+    rng.shuffle(edit listed)
+    pair.keep_through(0, listed)
+    expect pair.mode == :bumping
+    pair.compare()
+    for _ in 0..5 { pair.step(random_step(edit rng, has_large_blocks: false)) }
+  }
 }
 
 // After a reset, it bumps through the small chunks that it took while recycling.
