@@ -1,7 +1,7 @@
 // Runs the workloads that small tests can't: long ones, and those that would take minutes if some
 // call had to walk all of the holes, the marks or the blocks.
 
-import arena { Arena, Block, Mark, Options }
+import arena { Arena, Block, Mark, Options, Stats }
 import random
 
 fn check(holds: Bool, rule: Str) {
@@ -195,6 +195,94 @@ fn routes_beyond_four_gibibytes() {
   check_numbers(routes, near)
 }
 
+fn plan_route(plan_number: Int, route_number: Int) -> [u8; 64] {
+  var stops = [u8(0); 64]
+  for at in 0..64 by 8 {
+    stops.store_le64(at, u64((plan_number << 32) + route_number * 64 + at))
+  }
+
+  stops
+}
+
+fn store_plan(edit routes: Arena, plan_number: Int, route_count: Size) -> List<Block> {
+  List.filled_by(route_count, number => routes.store(plan_route(plan_number, number)))
+}
+
+fn check_plan(routes: Arena, plan_number: Int, plan: [Block]) {
+  for number, route in plan {
+    check(routes.bytes(route) == plan_route(plan_number, number), "a kept plan has its bytes")
+  }
+}
+
+fn keeping_the_best_plan() {
+  var routes = Arena.new(Options { id: 0 }), rng = random.new(1)
+  expected = Stats {
+    mode: :bumping,
+    mode_changes: 0,
+    live_bytes: 320_000,
+    hole_bytes: 0,
+    chunks: 7,
+    capacity: 1_048_576,
+  }
+
+  mark = routes.mark()
+  var best = store_plan(edit routes, 0, 5000), best_number = 0
+  for number in 1..=2000 {
+    trial = store_plan(edit routes, number, 5000)
+    if rng.chance(0.5) {
+      best = trial
+      best_number = number
+    }
+
+    routes.keep(mark, edit best)
+    check_plan(routes, best_number, best)
+    check(routes.stats() == expected, "keeping the best plan leaves nothing else behind")
+  }
+}
+
+// Half of the routes are bumped, and half are placed in holes. The rewind ends the recycling if the
+// scrap that started it is newer than the mark.
+fn keeping_a_million_shuffled_routes(ends_recycling: Bool) {
+  var routes = Arena.new(Options { id: 0 }), rng = random.new(1)
+  older_scrap = routes.allocate(if ends_recycling { 32_000 } else { 65_536 })
+  mark = routes.mark()
+  bumped = store_plan(edit routes, 0, 1_000_000)
+  for scrap in [routes.allocate(65_536), older_scrap] { routes.free(scrap) }
+  placed = store_plan(edit routes, 1, 1_000_000)
+
+  var numbers = List.filled_by(500_000, half => half * 2)
+  rng.shuffle(edit numbers)
+  var kept = numbers.flat_map(number => [bumped[number], placed[number]].list())
+  capacity = routes.stats().capacity
+  routes.keep(mark, edit kept)
+  for at, route in kept {
+    check(routes.bytes(route) == plan_route(at % 2, numbers[at / 2]), "a successor has its bytes")
+  }
+
+  stats = routes.stats()
+  check((stats.mode is :bumping) == ends_recycling, "the mode is the one that a rewind leaves")
+  check(stats.live_bytes == 64_000_000 and stats.capacity == capacity, "only the winners are left")
+}
+
+// It would take minutes if a call walked the losers' chunk, or the blocks that are older.
+fn keeping_one_route_again_and_again(is_recycling: Bool) {
+  var routes = Arena.new(Options { id: 0, first_chunk_size: 2 << 30 })
+  older = store_plan(edit routes, 0, 200_000)
+  if is_recycling {
+    for index in 0..older.size by 2 { routes.free(older[index]) }
+  }
+
+  mark = routes.mark()
+  for number in 0..500_000 {
+    _ = routes.allocate(1 << 30)
+    var best = store_plan(edit routes, number, 1)
+    routes.keep(mark, edit best)
+    check_plan(routes, number, best)
+  }
+
+  check(routes.stats().chunks == 1, "the losers' space is used again")
+}
+
 fn main() {
   long_revision()
   long_revision_of_a_tight_plan()
@@ -205,4 +293,9 @@ fn main() {
   one_growing_route()
   one_huge_route_freed_again_and_again()
   routes_beyond_four_gibibytes()
+  keeping_the_best_plan()
+  for flag in [false, true] {
+    keeping_a_million_shuffled_routes(ends_recycling: flag)
+    keeping_one_route_again_and_again(is_recycling: flag)
+  }
 }

@@ -2,7 +2,7 @@
 // chunks, and counts what's reserved as well as what's written. The long ones have a million rounds
 // or more, so keeping a few bytes for each would pass the limit.
 
-import arena { Arena, Options }
+import arena { Arena, Block, Options }
 import random
 import tasks
 
@@ -79,14 +79,106 @@ fn bumping_keeps_no_record() {
   })
 }
 
+type Trials = bumping | recycling | changing_mode
+
+// A trial revises a few routes of the best plan so far, and the planner keeps one of the two plans.
+fn keeping_the_best_plan(trials: Trials) {
+  var routes = Arena.new(Options { id: 0, recycle_after: 1024 }), rng = random.new(1)
+  routes.free(routes.allocate(if trials is :recycling { 1024 } else { 400 }))
+  mark = routes.mark()
+  var best = List.filled_by(8, _ => routes.allocate(rng.below(600)))
+  for _ in 0..1_000_000 {
+    if trials is :changing_mode { routes.free(routes.allocate(1024)) }
+    var trial = copy best
+    for _ in 0..3 {
+      trial[rng.below(trial.size)] = routes.allocate(rng.below(600))
+    }
+
+    if rng.chance(0.5) { best = trial }
+    routes.keep(mark, edit best)
+  }
+
+  changes = match trials {
+    :bumping => 0
+    :recycling => 1
+    :changing_mode => 2_000_000
+  }
+
+  if routes.stats().mode_changes != changes {
+    panic("expected keeping to change mode as a rewind does")
+  }
+}
+
+const large_size = 256 << 20
+
+fn large_route(edit routes: Arena) -> Block {
+  route = routes.allocate(large_size)
+  edit stops = routes.bytes(route)
+  for at in 0..large_size by 8 { stops.store_le64(at, u64(at)) }
+  route
+}
+
+fn check_large_route(routes: Arena, route: Block) {
+  stops = routes.bytes(route)
+  for at in 0..large_size by 8 {
+    if stops.load_le64(at) != u64(at) { panic("expected the successor to have its winner's bytes") }
+  }
+}
+
+fn keeping_a_large_route() {
+  var routes = Arena.new(Options { id: 0, first_chunk_size: 300 << 20 })
+  mark = routes.mark()
+  for _ in 0..1_000_000 { _ = routes.allocate(8) }
+  var kept = [large_route(edit routes)]
+  routes.keep(mark, edit kept)
+  check_large_route(routes, kept[0])
+  if routes.stats().chunks != 1 or routes.stats().live_bytes != 268_435_456 {
+    panic("expected just the large route to be left, in its own chunk")
+  }
+}
+
+// Two winners fill the chunk, and the first starts below the mark, so it has to go to a new one.
+fn keeping_a_large_route_that_lies_across_the_mark() {
+  var routes = Arena.new(Options { id: 0, first_chunk_size: 2 * large_size })
+  below = routes.allocate(8)
+  mark = routes.mark()
+  for block in [below, routes.allocate(large_size)] { routes.free(block) }
+  var kept = [large_route(edit routes), large_route(edit routes)]
+  routes.keep(mark, edit kept)
+  for route in kept { check_large_route(routes, route) }
+}
+
+// A route needs 1 KiB of the chunk and 32 bytes for its handle, and keeping it may take 8 words.
+fn keeping_many_routes() {
+  route_count = 100_000
+  tasks.isolated(limits: tasks.Limits { memory: route_count * (1024 + 32 + 64) }, () => {
+    var routes = Arena.new(Options { id: 0, first_chunk_size: route_count * 1024 })
+    mark = routes.mark()
+    var plan = List.filled_by(route_count, _ => routes.allocate(1024)), rng = random.new(1)
+    rng.shuffle(edit plan)
+    routes.keep(mark, edit plan[1..])
+  })
+}
+
 fn main() {
   bumping_keeps_no_record()
   plans_of_every_size()
+  keeping_many_routes()
+  tasks.isolated(limits: tasks.Limits { memory: 320 << 20 }, () => keeping_a_large_route())
+
+  // The two chunks take 1 GiB of this, and the bits for the freed blocks take 17 MiB.
+  tasks.isolated(
+    limits: tasks.Limits { memory: (1024 + 20) << 20 },
+    () => keeping_a_large_route_that_lies_across_the_mark(),
+  )
 
   limits = tasks.Limits { memory: memory_limit }
   tasks.isolated(limits: limits, () => trials_that_change_mode())
   tasks.isolated(limits: limits, () => trials_that_only_bump())
   tasks.isolated(limits: limits, () => revisions(route_count: 500, largest_route: 600))
+  for trials in Trials.all {
+    tasks.isolated(limits: limits, () => keeping_the_best_plan(trials))
+  }
 
   // These leave holes that are too large for the size lists.
   tasks.isolated(limits: limits, () => revisions(route_count: 6, largest_route: 80_000))
