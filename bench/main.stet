@@ -70,6 +70,35 @@ fn arena_trials(sizes: [u32], is_recycling: Bool) -> Int {
   routes.stats().capacity
 }
 
+type Ending = rewinding | copying_out | keeping
+
+// Each trial stores two plans, and the second one wins.
+fn trials_with_a_winner(sizes: [u32], route_count: Size, count: Int, ending: Ending) -> Int {
+  var routes = Arena.new(Options { id: 0 }), plan = List<Block>()
+  stops = [u8(1); 120]
+  mark = routes.mark()
+  for _ in 0..count by route_count {
+    for _ in 0..2 {
+      plan.clear()
+      for index in 0..route_count {
+        plan.push(routes.store(stops[..sizes[index % routes_per_trial]]))
+      }
+    }
+
+    match ending {
+      :rewinding => routes.rewind(mark)
+      :copying_out => {
+        copies = plan.map(route => routes.bytes(route).list())
+        routes.rewind(mark)
+        for index, bytes in copies { plan[index] = routes.store(bytes) }
+      }
+      :keeping => routes.keep(mark, edit plan)
+    }
+  }
+
+  routes.stats().capacity
+}
+
 fn list_revisions(sizes: [u32], live_count: Int, revision_count: Int) -> Int {
   var rng = random.new(2)
   var routes = List.filled_by(live_count, index => list_route(sizes[index % routes_per_trial]))
@@ -139,6 +168,17 @@ fn main() {
   time("trials, a List for each route", blocks, () => list_trials(sizes))
   time("trials, bumping", blocks, () => arena_trials(sizes, false))
   time("trials, recycling", blocks, () => arena_trials(sizes, true))
+
+  for route_count in [5000, 500_000] {
+    for ending in Ending.all {
+      winners = 20_000_000
+      time(
+        "two plans of {route_count.with_commas()} routes, {ending.name.replace("_", " ")}",
+        winners,
+        () => trials_with_a_winner(sizes, route_count, winners, ending),
+      )
+    }
+  }
 
   for (live, count) in [(5000, 100_000_000), (5_000_000, 10_000_000)] {
     title = "revising {live.with_commas()} routes"

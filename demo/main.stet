@@ -1,5 +1,5 @@
-// A school bus planner. It tries thousands of random plans and discards them together, and then
-// revises the best one. A route is a block with a byte for each stop, and a plan has one per bus.
+// A school bus planner. It tries thousands of random plans, keeps the best one and then revises
+// that. A route is a block with a byte for each stop, and a plan has one per bus.
 
 import arena { Arena, Block, Options }
 import random { Rng }
@@ -34,12 +34,10 @@ fn random_plan(edit routes: Arena, edit rng: Rng) -> List<Block> {
 fn best_of_trials(edit routes: Arena, edit rng: Rng, trial_count: Size) -> List<Block> {
   before_trials = routes.mark()
   trials = List.filled_by(trial_count, _ => random_plan(edit routes, edit rng))
-  best = trials.min_by(plan => plan_length(routes, plan)) else panic("there's at least one trial")
-
-  // The winner is copied out, so that one rewind can discard them all.
-  kept = best.map(route => routes.bytes(route).list())
-  routes.rewind(before_trials)
-  kept.map(stops => routes.store(stops))
+  var best =
+    copy (trials.min_by(plan => plan_length(routes, plan)) else panic("there's at least one trial"))
+  routes.keep(before_trials, edit best)  // This discards all of the other plans at once.
+  best
 }
 
 // Moves a random stop to a random place, and keeps the change unless the plan gets longer.
