@@ -448,25 +448,11 @@ pub fn Arena.keep(edit self, mark: Mark, edit blocks: [Block]) fails Gone {
 
   if not blocks.all(block => @has(block)) { fail Gone {} }
 
+  // A plan that's listed just as it was built needs no sorting, and so no memory.
+  if are_winners_in_order(blocks, mark) { return @keep_winners(mark, edit blocks) }
+
   var winners = Winners.among(blocks, mark)
-  if winners.blocks.is_empty() { return @rewind(mark) }
-
-  floor = @bumper.floor(mark.bumped)
-  if @recycler is none {
-    @rewind_and_bump(mark)
-    @slide_winners(edit winners.blocks)
-  } else if @stays_recycling(floor) {
-    @keep_and_recycle(mark, floor, edit winners.blocks)
-  } else {
-    @rewind_and_bump(mark)
-    @bump_scattered_winners(edit winners.blocks)
-
-    // The change of mode is listed with the statistics that the call leaves.
-    after = @stats()
-    edit change = @history.last() else damaged()
-    change.after = after
-  }
-
+  @keep_winners(mark, edit winners.blocks)
   for index, rank in winners.ranks {
     if rank is some(found) { blocks[index] = winners.blocks[found] }
   }

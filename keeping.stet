@@ -24,12 +24,37 @@ fn Winners.among(listed: [Block], mark: Mark) -> Winners {
   Winners { blocks, ranks }
 }
 
+fn are_winners_in_order(listed: [Block], mark: Mark) -> Bool {
+  var previous = -1
+  for block in listed {
+    if block.start <= previous or not block.is_newer_than(mark) { return false }
+    previous = block.start
+  }
+
+  true
+}
+
 inline fn Block.is_newer_than(self, mark: Mark) -> Bool {
   if @issuer == issuer(mark.arena_id, :recycling) { return @stamp >= mark.next_serial }
   (Int(@stamp), @start) >= (mark.bumped.stamp, mark.bumped.cursor)
 }
 
 inline fn Block.span(self) -> Span { span_at(@start, footprint(@size)) }
+
+// Rewinds, and replaces each winner with its successor. They have to be in order of address.
+fn Arena.keep_winners(edit self, mark: Mark, edit winners: [Block]) {
+  floor = @bumper.floor(mark.bumped)
+  if winners.is_empty() {
+    @rewind(mark)
+  } else if @recycler is none {
+    @rewind_and_bump(mark)
+    @slide_winners(edit winners)
+  } else if @stays_recycling(floor) {
+    @keep_and_recycle(mark, floor, edit winners)
+  } else {
+    @keep_and_stop_recycling(mark, edit winners)
+  }
+}
 
 // Each successor takes over its winner's space, which is never a hole in between, since a hole's
 // tags would overwrite its bytes.
@@ -78,6 +103,16 @@ fn Arena.slide_winners(edit self, edit winners: [Block]) {
     winner = @bump(winner.size)
     @memory.move(source, winner.start, winner.size)
   }
+}
+
+fn Arena.keep_and_stop_recycling(edit self, mark: Mark, edit winners: [Block]) {
+  @rewind_and_bump(mark)
+  @bump_scattered_winners(edit winners)
+
+  // The change of mode is listed with the statistics that the call leaves.
+  after = @stats()
+  edit change = @history.last() else damaged()
+  change.after = after
 }
 
 // Bumps successors for winners that may lie anywhere, since some were placed in holes. Those that
