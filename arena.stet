@@ -6,7 +6,7 @@ pub module
 must only panic explicitly
 must terminate
 
-part keeping, rules, proofs/arena
+part keeping, rules, proofs/arena, proofs/keeping
 
 import ./internals/bumper { Bumped, Bumper, Stamp }
 import ./internals/chunks {
@@ -113,8 +113,8 @@ pub unique type Arena {
       and @recycle_after == old @recycle_after
       and @listed_changes == old @listed_changes
   }
-  // Only a block that needs room can take a chunk, and `allocate` and `store` say when it may.
-  claim every pub method except [allocate, store, bytes] {
+  // Only a block that needs room can take a chunk, and the calls that make one say when it may.
+  claim every pub method except [allocate, store, keep, bytes] {
     @chunk_count() == (old self).chunk_count() and @capacity() == (old self).capacity()
   }
   // Only a free can start the recycling.
@@ -364,6 +364,7 @@ pub inline fn Arena.rewind(edit self, mark: Mark) {
   require mark.arena_id == @id
   claim if (old self).is_intact() and (old self).knows(mark) { damaged never called }
   claim if (old self).is_intact() and (old self).knows(mark) { @has_rewound(old self, mark) }
+  claim if (old self).is_intact() and (old self).knows(mark) { @has_mode_of_rewind(old self, mark) }
 
   proof if @is_intact() { bumper.knows_its_ends(@bumper) }
   if edit @recycler is some(recycler) and mark.bumped == @bumper.position() {
@@ -430,6 +431,7 @@ inline fn Arena.rewind_and_bump(edit self, mark: Mark) {
   claim if is_sound { damaged never called }
   claim if is_sound { @has_only_dropped(old self) }
   claim if is_sound { @has_parts_rewound(old self, mark) }
+  claim @recycler is none
 
   @bumper.rewind(mark.bumped)
   if @recycler is not none { @change_mode(none) }
@@ -444,17 +446,32 @@ inline fn Arena.rewind_and_bump(edit self, mark: Mark) {
 // *winner*. It's gone after this, and its place in the list has a *successor*, which is a new block
 // with the same bytes. If any of the blocks is already gone, this fails and changes nothing.
 pub fn Arena.keep(edit self, mark: Mark, edit blocks: [Block]) fails Gone {
+  spec is_sound = (old self).is_intact()
+    and (old self).knows(mark)
+    and every block in old blocks { (old @issued).has(block) }
+
   require mark.arena_id == @id
+  claim if is_sound { damaged never called }
+  claim fails == any block in old blocks { not (old self).has(block) }
+  claim if fails { identical(self, old self) and identical(blocks, old blocks) }
+  claim if is_sound and succeeds { @has_kept(old self, mark, old blocks, blocks) }
+  claim if is_sound and succeeds { @has_mode_of_rewind(old self, mark) }
+  claim if is_sound and @mode() == (old self).mode() { @memory.has_size_of(old @memory) }
+  claim if @mode() != (old self).mode() { @mode_changes().last()?.after == @stats() }
 
   if not blocks.all(block => @has(block)) { fail Gone {} }
+
+  proof if is_sound { live_blocks_are_apart(self) }
 
   // A plan that's listed just as it was built needs no sorting, and so no memory.
   if are_winners_in_order(blocks, mark) { return @keep_winners(mark, edit blocks) }
 
   var winners = Winners.among(blocks, mark)
+  spec ranked = winners
   @keep_winners(mark, edit winners.blocks)
-  for index, rank in winners.ranks {
-    if rank is some(found) { blocks[index] = winners.blocks[found] }
+  winners.put_back(edit blocks)
+  proof if is_sound {
+    ranking_keeps(old self, self, mark, old blocks, ranked, winners.blocks, blocks)
   }
 }
 

@@ -6,17 +6,28 @@ part of arena
 type Winners { blocks: List<Block>, ranks: List<Size?> }
 
 fn Winners.among(listed: [Block], mark: Mark) -> Winners {
-  var order = List<Size>()
-  order.reserve(listed.size)
-  for index, block in listed {
-    if block.is_newer_than(mark) { order.push(index) }
-  }
+  claim result.ranks.size == listed.size and result.are_ranked(listed, mark)
+  claim if have_own_starts(listed) { are_ascending(result.blocks) }
 
-  order.sort_by_int(index => listed[index].start)
-
+  order = winner_indexes(listed, mark)
   var blocks = List<Block>(), ranks = List<Size?>.filled(listed.size, none)
   blocks.reserve(order.size)
-  for index in order {
+  for at, index in order {
+    invariant ranks.size == listed.size and blocks.is_empty() == (at == 0)
+    invariant at == 0 or blocks[blocks.size - 1] == listed[order[at - 1]]
+    invariant every other in 0..listed.size {
+      if ranks[other] is some(rank) {
+        rank < blocks.size and blocks[rank] == listed[other] and listed[other].is_newer_than(mark)
+      }
+    }
+
+    invariant every done in 0..at { ranks[order[done]] is not none }
+    invariant every block in blocks {
+      any done in 0..at { listed[order[done]] == block }
+    }
+
+    invariant if have_own_starts(listed) { are_ascending(blocks) }
+
     if blocks.last() != listed[index] { blocks.push(listed[index]) }
     ranks[index] = blocks.size - 1
   }
@@ -24,9 +35,69 @@ fn Winners.among(listed: [Block], mark: Mark) -> Winners {
   Winners { blocks, ranks }
 }
 
+// Puts each of the blocks in the places of the list that its winner came from.
+fn Winners.put_back(self, edit listed: [Block]) {
+  proved require @ranks.size == listed.size
+  proved require every rank in @ranks {
+    if rank is some(found) { found < @blocks.size }
+  }
+
+  claim every index in 0..listed.size {
+    listed[index] == if @ranks[index] is some(rank) { @blocks[rank] } else { (old listed)[index] }
+  }
+
+  for index, rank in @ranks {
+    invariant every other in 0..listed.size {
+      listed[other]
+        == if other < index and @ranks[other] is some(found) {
+          @blocks[found]
+        } else {
+          (old listed)[other]
+        }
+    }
+
+    if rank is some(found) { listed[index] = @blocks[found] }
+  }
+}
+
+// Where the winners are in the list, in order of their addresses.
+fn winner_indexes(listed: [Block], mark: Mark) -> List<Size> {
+  claim every index in result { index < listed.size and listed[index].is_newer_than(mark) }
+  claim every index in 0..listed.size {
+    if listed[index].is_newer_than(mark) { result.has(index) }
+  }
+
+  claim every later in 0..result.size, earlier in 0..later {
+    listed[result[earlier]].start <= listed[result[later]].start
+  }
+
+  var order = List<Size>()
+  order.reserve(listed.size)
+  for index, block in listed {
+    invariant every other in order { other < listed.size and listed[other].is_newer_than(mark) }
+    invariant every other in 0..index {
+      if listed[other].is_newer_than(mark) { order.has(other) }
+    }
+
+    if block.is_newer_than(mark) { order.push(index) }
+  }
+
+  order.sort_by_int(index => listed[index].start)
+  order
+}
+
 fn are_winners_in_order(listed: [Block], mark: Mark) -> Bool {
+  claim if result {
+    are_ascending(listed) and every block in listed { block.is_newer_than(mark) }
+  }
+
   var previous = -1
-  for block in listed {
+  for at, block in listed {
+    invariant are_ascending(listed[..at])
+    invariant every done in 0..at {
+      listed[done].start <= previous and listed[done].is_newer_than(mark)
+    }
+
     if block.start <= previous or not block.is_newer_than(mark) { return false }
     previous = block.start
   }
@@ -35,23 +106,34 @@ fn are_winners_in_order(listed: [Block], mark: Mark) -> Bool {
 }
 
 inline fn Block.is_newer_than(self, mark: Mark) -> Bool {
-  if @issuer == issuer(mark.arena_id, :recycling) { return @stamp >= mark.next_serial }
-  (Int(@stamp), @start) >= (mark.bumped.stamp, mark.bumped.cursor)
+  claim result == not @is_older_than(mark)
+
+  if @issuer != issuer(mark.arena_id, :bumping) { return @stamp >= mark.next_serial }
+  @stamp > mark.bumped.stamp or @stamp == mark.bumped.stamp and @start >= mark.bumped.cursor
 }
 
 inline fn Block.span(self) -> Span { span_at(@start, footprint(@size)) }
 
 // Rewinds, and replaces each winner with its successor. They have to be in order of address.
 fn Arena.keep_winners(edit self, mark: Mark, edit winners: [Block]) {
+  spec is_sound = (old self).can_keep(mark, old winners)
+
+  require mark.arena_id == @id
+  claim if is_sound { damaged never called }
+  claim if is_sound { @has_replaced(old self, mark, old winners, winners) }
+  claim if is_sound { @has_mode_of_rewind(old self, mark) }
+  claim if is_sound and @mode() == (old self).mode() { @memory.has_size_of(old @memory) }
+
   floor = @bumper.floor(mark.bumped)
   if winners.is_empty() {
     @rewind(mark)
+    proof if is_sound { blocks_keep_their_bytes(old self, self) }
   } else if @recycler is none {
-    @rewind_and_bump(mark)
-    @slide_winners(edit winners)
+    @keep_and_bump(mark, edit winners)
   } else if @stays_recycling(floor) {
     @keep_and_recycle(mark, floor, edit winners)
   } else {
+    proof if is_sound { mark_predates_recycling(self, mark, floor) }
     @keep_and_stop_recycling(mark, edit winners)
   }
 }
@@ -59,55 +141,299 @@ fn Arena.keep_winners(edit self, mark: Mark, edit winners: [Block]) {
 // Each successor takes over its winner's space, which is never a hole in between, since a hole's
 // tags would overwrite its bytes.
 fn Arena.keep_and_recycle(edit self, mark: Mark, floor: Address, edit winners: [Block]) {
+  spec is_sound = (old self).can_keep(mark, old winners) and (old self).will_recycle(mark, floor)
+
+  claim if is_sound { damaged never called }
+  claim if is_sound { @has_replaced(old self, mark, old winners, winners) }
+  claim @memory.has_size_of(old @memory) and @mode() == (old self).mode()
+
+  proof if is_sound { winners_are_in_place(self, mark, floor, winners) }
+  @recycle_losers(mark, floor, winners)
+  proof if is_sound { rewinding_around_is_exact(old self, self, mark, winners) }
+  spec rewound = self
+  for at in 0..winners.size {
+    invariant identical(@memory, rewound.memory) and @mode() == rewound.mode()
+    invariant every later in at..winners.size { winners[later] == (old winners)[later] }
+    invariant every done in 0..at {
+      winners[done].start == (old winners)[done].start
+        and winners[done].size == (old winners)[done].size
+    }
+
+    invariant if is_sound { @has_sound_space_around((old winners)[at..]) }
+    invariant if is_sound { @has_added(rewound, winners[..at]) }
+
+    spec before = self
+    spec done = winners[..at]
+    winners[at] = @adopt(winners[at], proof_only((old winners)[at + 1..].list()))
+    proof if is_sound {
+      adding_twice(rewound, before, self, done, [winners[at]], winners[..at + 1])
+    }
+  }
+
+  proof if is_sound {
+    adopting_replaces(old self, rewound, self, mark, old winners, winners)
+  }
+}
+
+// Rewinds, and makes holes of all that's freed but the winners.
+inline fn Arena.recycle_losers(edit self, mark: Mark, floor: Address, winners: [Block]) {
+  spec is_sound = (old self).can_keep(mark, winners)
+    and (old self).will_recycle(mark, floor)
+    and (old self).has_in_place(winners, floor)
+
+  claim if is_sound { damaged never called }
+  claim @memory.has_size_of(old @memory) and @mode() == (old self).mode()
+  claim if is_sound { @has_rewound_around(old self, mark, winners) }
+
   edit recycler = @recycler else return
+  spec earlier = old @recycler else recycler
   var next = floor
-  for winner in winners {
+  for at, winner in winners {
+    invariant @memory.has_chunks_of(old @memory)
+    invariant if is_sound {
+      recycler.is_valid(@memory) and recycler.holes.covers_writes(old @memory, @memory)
+    }
+
+    invariant if is_sound {
+      recycler.placements.keeps_older(earlier.placements, mark.next_serial)
+    }
+
+    invariant if is_sound { floor <= next and @bumper.can_stop_at(next) }
+    invariant if is_sound {
+      every later in at..winners.size {
+        if (old self).was_bumped(winners[later]) {
+          next <= winners[later].start
+        } else {
+          recycler.placements.is_used(winners[later].slot)
+        }
+      }
+    }
+
+    invariant if is_sound {
+      every done in 0..at {
+        if (old self).was_bumped(winners[done]) { winners[done].end() <= next }
+      }
+    }
+
+    invariant if is_sound {
+      every address: Address {
+        recycler.manages(address)
+          == (@memory.layout.has(address)
+            and not (@bumper.holds(address) and not floor <= address < next)
+            and not any done in 0..at { winners[done].takes_up(address) })
+      }
+    }
+
     if winner.issuer == issuer(@id, :bumping) {
       handover.recycle_blocks_between(next, winner.start, @bumper, edit recycler, edit @memory)
       next = winner.span().end
     } else {
-      recycler.release(winner.slot, winner.span())
+      recycler.release(@memory, winner.slot, winner.span())
     }
   }
 
-  @rewind_and_recycle(mark, next)
-  for edit winner in winners { winner = @adopt(winner) }
+  handover.recycle_blocks_between(next, @bumper.cursor, @bumper, edit recycler, edit @memory)
+  @bumper.rewind(mark.bumped)
+  prove if is_sound {
+    every address: Address {
+      recycler.manages(address)
+        == (@memory.layout.has(address)
+          and not @bumper.holds(address)
+          and not take_up(winners, address))
+    }
+  }
+
+  recycler.rewind(edit @memory, mark.next_serial)
 }
 
-inline fn Arena.adopt(edit self, winner: Block) -> Block {
+// Makes a recycled block of a winner's space. The others are the winners that still wait for this.
+inline fn Arena.adopt(edit self, winner: Block, others: ProofOnly<List<Block>>) -> Block {
+  spec is_sound = (old self).has_every_block_on_record()
+    and (old self).has_sound_space_around([winner] + others)
+    and (every other in others { winner.is_apart_from(other) })
+    and winner.lies_in(old @memory.layout)
+
+  claim if is_sound { damaged never called }
+  claim result.start == winner.start and result.size == winner.size
+  claim identical(@memory, old @memory) and @mode() == (old self).mode()
+  claim if is_sound {
+    @has_sound_space_around(others) and @has_added(old self, [result])
+  }
+
   edit recycler = @recycler else damaged()
-  slot = recycler.adopt(winner.span(), @next_serial)
+  slot = recycler.adopt(@memory, winner.span(), @next_serial)
   block = Block { ..winner, stamp: @next_serial, slot, issuer: issuer(@id, :recycling) }
   @next_serial += 1
   @issued = proof_only(@issued + [block])
+  proof if is_sound { placing_adds(old self, self, block) }
   block
+}
+
+inline fn Arena.keep_and_bump(edit self, mark: Mark, edit winners: [Block]) {
+  spec is_sound = (old self).can_keep(mark, old winners) and old @recycler is none
+
+  claim if is_sound { damaged never called }
+  claim if is_sound { @has_replaced(old self, mark, old winners, winners) }
+  claim if is_sound { @memory.has_size_of(old @memory) }
+
+  proof if is_sound {
+    winners_are_in_place(self, mark, @bumper.floor(mark.bumped), winners)
+  }
+
+  @rewind_and_bump(mark)
+  proof if is_sound { rewinding_is_exact(old self, self, mark) }
+  spec rewound = self
+  @slide_winners(edit winners)
+  proof if is_sound {
+    bumping_replaces(old self, rewound, self, mark, old winners, winners)
+  }
 }
 
 // Bumps a successor for each of these winners, which have been rewound and lie ahead of the cursor
 // in this order. Each would fit where it lies, so the cursor never overtakes one or needs a new
 // chunk.
 fn Arena.slide_winners(edit self, edit winners: [Block]) {
+  spec is_sound = (old self).is_bumping()
+    and are_in_a_row(old winners)
+    and every winner in old winners { (old self).will_reach(winner, chunk_of(old @bumper.cursor)) }
+
+  claim if is_sound { damaged never called }
+  claim if is_sound {
+    @has_bumped(old self, winners) and @memory.has_size_of(old @memory)
+  }
+
+  claim if is_sound {
+    every at in 0..winners.size { winners[at].is_copy(@memory, (old winners)[at], old @memory) }
+  }
+
   // Entering a spare gives it the next number. The winners' addresses still have its old one.
   var old_number: Size = chunk_of(@bumper.cursor)
-  for edit winner in winners {
-    if not @bumper.has_room(footprint(winner.size)) {
-      old_number = @memory.next_to_open(footprint(winner.size))
-      @enter_chunk(footprint(winner.size))
+  proof if is_sound { bumping_nothing(self) }
+  for at in 0..winners.size {
+    invariant every later in at..winners.size { winners[later] == (old winners)[later] }
+    invariant if is_sound {
+      @has_bumped(old self, winners[..at]) and @memory.has_size_of(old @memory)
     }
 
-    var source = winner.start
-    if chunk_of(source) == old_number {
-      source = chunk_start(chunk_of(@bumper.cursor)) + offset_of(source)
+    invariant if is_sound {
+      every done in 0..at {
+        winners[done].is_copy(@memory, (old winners)[done], old @memory)
+      }
     }
 
-    winner = @bump(winner.size)
-    @memory.move(source, winner.start, winner.size)
+    invariant if is_sound {
+      every later in at..winners.size { @will_reach((old winners)[later], old_number) }
+    }
+
+    invariant if is_sound {
+      every later in at..winners.size, address: Address {
+        if (old winners)[later].takes_up(address) {
+          @memory.byte(@renumbered(address, old_number)) == (old @memory).byte(address)
+        }
+      }
+    }
+
+    spec before = self
+    spec done = winners[..at]
+    winners[at] = @slide_winner(winners[at], edit old_number)
+    proof if is_sound {
+      bumping_twice(old self, before, self, done, [winners[at]], winners[..at + 1])
+    }
   }
 }
 
+inline fn Arena.slide_winner(edit self, winner: Block, edit old_number: Size) -> Block {
+  spec is_sound = (old self).is_bumping() and (old self).will_reach(winner, old old_number)
+
+  claim if is_sound { damaged never called }
+  claim if is_sound {
+    @has_bumped(old self, [result]) and @memory.has_size_of(old @memory)
+  }
+
+  claim result.size == winner.size
+  claim if is_sound {
+    every address: Address {
+      if result.takes_up(address) {
+        @memory.byte(address) == (old @memory).byte(
+          (old self).renumbered(address - result.start + winner.start, old old_number)
+        )
+      }
+    }
+  }
+
+  claim if is_sound {
+    every later: Block {
+      if later.start >= winner.end() and (old self).will_reach(later, old old_number) {
+        @will_reach(later, old_number)
+      }
+    }
+  }
+
+  claim if is_sound {
+    every address: Address {
+      if address >= winner.end() {
+        @memory.byte(@renumbered(address, old_number))
+          == (old @memory).byte((old self).renumbered(address, old old_number))
+      }
+    }
+  }
+
+  if not @bumper.has_room(footprint(winner.size)) {
+    old_number = @memory.next_to_open(footprint(winner.size))
+    prove if is_sound { @memory.in_use <= old_number <= chunk_of(winner.start) }
+    @enter_chunk(footprint(winner.size))
+  }
+
+  var source = winner.start
+  if chunk_of(source) == old_number {
+    source = chunk_start(chunk_of(@bumper.cursor)) + offset_of(source)
+  }
+
+  spec roomy = self
+  successor = @bump_copy(source, winner.size)
+  proof if is_sound { entering_and_bumping(old self, roomy, self, successor) }
+  successor
+}
+
+// Bumps a block, and moves the bytes at the source into it.
+inline fn Arena.bump_copy(edit self, source: Address, size: BlockSize) -> Block {
+  spec is_sound = (old self).is_bumping() and (old @memory).has_space(source, footprint(size))
+
+  require @bumper.has_room(footprint(size))
+  claim if is_sound { damaged never called }
+  claim result.size == size and result.start == old @bumper.cursor
+  claim @bumper.cursor == result.end() and @bumper.limit == old @bumper.limit
+  claim @memory.has_rooms_of(old @memory)
+    and @memory.has_moved(old @memory, source, result.start, footprint(size))
+  claim if is_sound { @has_bumped(old self, [result]) }
+
+  block = @bump(size)
+  spec blank = self
+  @memory.move(source, block.start, footprint(size))
+  proof if is_sound { filling_bumps(old self, blank, self, block) }
+  block
+}
+
 fn Arena.keep_and_stop_recycling(edit self, mark: Mark, edit winners: [Block]) {
+  spec is_sound = (old self).can_keep(mark, old winners)
+    and old @recycler is not none
+    and total_below(old @bumper.freed.spans, (old @bumper).floor(mark.bumped)) < old @recycle_after
+    and every slot: u32 { not 0 <= (old self).serial_in(slot) < mark.next_serial }
+
+  claim if is_sound { damaged never called }
+  claim if is_sound { @has_replaced(old self, mark, old winners, winners) }
+
+  proof if is_sound {
+    winners_are_in_place(self, mark, @bumper.floor(mark.bumped), winners)
+  }
+
   @rewind_and_bump(mark)
+  proof if is_sound { rewinding_is_exact(old self, self, mark) }
+  spec rewound = self
   @bump_scattered_winners(edit winners)
+  proof if is_sound {
+    bumping_replaces(old self, rewound, self, mark, old winners, winners)
+  }
 
   // The change of mode is listed with the statistics that the call leaves.
   after = @stats()
@@ -118,64 +444,219 @@ fn Arena.keep_and_stop_recycling(edit self, mark: Mark, edit winners: [Block]) {
 // Bumps successors for winners that may lie anywhere, since some were placed in holes. Those that
 // start below the cursor are out of its way, so they go last, and only they can need a chunk.
 fn Arena.bump_scattered_winners(edit self, edit winners: [Block]) {
-  floor = @bumper.cursor
-  var low_count = winners.partition_point(winner => winner.start < floor), tail = chunks.no_span
+  spec is_sound = (old self).can_bump_scattered(old winners)
 
-  // A hole can reach both sides of the mark, and so can one winner.
-  if low_count > 0 and winners[low_count - 1].span().end > floor {
-    end = winners.partition_point(winner => chunk_of(winner.start) <= chunk_of(floor))
-    tail = clear_the_way(edit @memory, floor, edit winners[low_count - 1..end])
-    if tail.size() == 0 {
-      low_count -= 1
-    } else {
-      @bumper.enter(Span { start: floor, end: tail.start })
-    }
+  claim if is_sound { damaged never called }
+  claim if is_sound { @has_copied(old self, old winners, winners) }
+
+  floor = @bumper.cursor
+  parting = part_winners(edit @memory, floor, edit winners)
+  Parting { low_count, tail } = parting
+  if tail.size() > 0 { @bumper.enter(Span { start: floor, end: tail.start }) }
+  proof if is_sound {
+    parting_clears_the_way(old self, self, parting, old winners, winners)
   }
 
+  spec parted = self
+  spec sources = winners
   @slide_winners(edit winners[low_count..])
+  spec slid = self
   @fetch_winners(edit winners[..low_count])
+  proof if is_sound {
+    sliding_and_fetching(parted, slid, self, low_count, sources, winners)
+  }
+
+  proof if is_sound { added_blocks_are_apart(parted, self, winners) }
+
+  spec fetched = self
   if tail.size() > 0 {
-    successor = winners[low_count - 1].span()
+    successor = (winners.get(low_count - 1) else damaged()).span()
+    if tail.size() > successor.size() { damaged() }
     @memory.move(tail.start, successor.end - tail.size(), tail.size())
+  }
+
+  proof if is_sound {
+    rejoining_copies(old self, parted, fetched, self, parting, old winners, sources, winners)
   }
 }
 
-// The first of these winners lies across the floor, and the others are above it in the same chunk.
-// If they all fit above the floor, this moves them there, and returns an empty span. Otherwise the
-// first will have to leave the chunk, and its *tail*, the part above the floor, is in the others'
-// way. This then packs them from the floor, and returns where it has put the tail, just after them.
-fn clear_the_way(edit memory: Chunks, floor: Address, edit winners: [Block]) -> Span {
+// The first `low_count` winners start below the floor. A hole can reach both sides of a mark, so
+// the last of those may have had a *tail* above the floor. This says where that is now, or is
+// empty.
+type Parting { low_count: Size, tail: Span = chunks.no_span }
+
+// Sees to it that the winners above the floor can slide down to it without overwriting another.
+inline fn part_winners(edit memory: Chunks, floor: Address, edit winners: [Block]) -> Parting {
+  spec is_sound = are_scattered(old winners, old memory) and floor % chunks.granule == 0
+
+  claim if is_sound { damaged never called }
+  claim result.low_count <= winners.size
+  claim if is_sound {
+    result.describes(floor, winners, memory, old winners, old memory)
+  }
+
+  low_count = winners.partition_point(winner => winner.start < floor)
+  prove if is_sound {
+    every at in 0..winners.size { (winners[at].start < floor) == (at < low_count) }
+  }
+
+  if low_count == 0 or winners[low_count - 1].span().end <= floor { return Parting { low_count } }
+
+  first = low_count - 1
+  end = winners.partition_point(winner => chunk_of(winner.start) <= chunk_of(floor))
+  prove if is_sound {
+    every at in 0..winners.size {
+      (chunk_of(winners[at].start) <= chunk_of(floor)) == (at < end)
+    }
+  }
+
+  if end <= first { damaged() }
+  tail = clear_the_way(edit memory, floor, edit winners[first..end])
+    else return Parting { low_count: first }
+  Parting { low_count, tail }
+}
+
+// The first of these winners lies across the floor, and the others follow it in the same chunk. If
+// they all fit above the floor, this moves them there. Otherwise the first will have to leave the
+// chunk, so this packs the others from the floor, and returns where its tail is, just after them.
+fn clear_the_way(edit memory: Chunks, floor: Address, edit winners: [Block]) -> Span? {
+  spec is_sound = are_scattered(old winners, old memory)
+    and floor % chunks.granule == 0
+    and (old winners)[0].start < floor < (old winners)[0].end()
+    and every winner in old winners { chunk_of(winner.start) == chunk_of(floor) }
+
+  proved require winners.size > 0
+  claim if is_sound { damaged never called }
+  claim if is_sound {
+    if result is some(tail) {
+      tail.size() > 0
+        and Parting { low_count: 1, tail }.describes(
+          floor,
+          winners,
+          memory,
+          old winners,
+          old memory,
+        )
+    } else {
+      Parting { low_count: 0 }.describes(floor, winners, memory, old winners, old memory)
+    }
+  }
+
   first = winners[0].span()
   end = pack(edit memory, first.end, edit winners[1..])
-  if memory.has_space(floor, end - first.start) {
-    memory.move(first.start, floor, end - first.start)
-    for edit winner in winners { winner.start += floor - first.start }
-    return chunks.no_span
+  if not first.start < floor < first.end <= end { damaged() }
+  size = BlockSize.of(end - first.start) else damaged()
+  prove if is_sound { are_in_a_row(winners) }
+  prove if is_sound {
+    every at in 0..winners.size {
+      first.start <= winners[at].start
+        and winners[at].end() <= end
+        and winners[at].is_copy(memory, (old winners)[at], old memory)
+    }
+  }
+
+  if memory.has_space(floor, size) {
+    memory.move(first.start, floor, size)
+    shift(edit winners, floor - first.start)
+    return none
   }
 
   tail_size = first.end - floor
   memory.rotate(Span { start: floor, end }, tail_size)
-  for edit winner in winners[1..] { winner.start -= tail_size }
+  shift(edit winners[1..], -tail_size)
   Span { start: end - tail_size, end }
 }
 
 // Moves the winners down, to lie in a row from this address, and returns where the row ends.
 fn pack(edit memory: Chunks, start: Address, edit winners: [Block]) -> Address {
+  spec is_sound = are_scattered(old winners, old memory)
+    and start % chunks.granule == 0
+    and (old memory).has_space(start, 0)
+    and every winner in old winners {
+      winner.start >= start and chunk_of(winner.start) == chunk_of(start)
+    }
+
+  claim if is_sound { damaged never called }
+  claim if is_sound {
+    are_packed(winners, memory, Span { start, end: result }, old winners, old memory)
+  }
+
   var end = start
-  for edit winner in winners {
-    memory.move(winner.start, end, footprint(winner.size))
-    winner.start = end
-    end = winner.span().end
+  for at in 0..winners.size {
+    invariant every later in at..winners.size { winners[later] == (old winners)[later] }
+    invariant if is_sound {
+      every later in at..winners.size { end <= (old winners)[later].start }
+    }
+
+    invariant if is_sound {
+      are_packed(winners[..at], memory, Span { start, end }, old winners, old memory)
+    }
+
+    memory.move(winners[at].start, end, footprint(winners[at].size))
+    winners[at].start = end
+    end = winners[at].span().end
   }
 
   end
 }
 
+type Distance = Int where -chunks.address_limit < it < chunks.address_limit
+
+// Notes that the winners' bytes have been moved this far.
+fn shift(edit winners: [Block], distance: Distance) {
+  claim if every winner in old winners { 0 <= winner.start + distance < chunks.address_limit } {
+    damaged never called
+  }
+
+  claim every at in 0..winners.size {
+    winners[at].start == (old winners)[at].start + distance
+      and winners[at].size == (old winners)[at].size
+  }
+
+  for edit winner in winners {
+    winner.start = Address.of(winner.start + distance) else damaged()
+  }
+}
+
 // Bumps a successor for each of these winners, which lie where the cursor won't come.
 fn Arena.fetch_winners(edit self, edit winners: [Block]) {
-  for edit winner in winners {
-    source = winner.start
-    winner = @allocate(winner.size)
-    @memory.move(source, winner.start, footprint(winner.size))
+  spec is_sound = (old self).is_bumping()
+    and every winner in old winners { winner.lies_in(old @memory.layout) }
+
+  claim if is_sound { damaged never called }
+  claim if is_sound { @has_bumped(old self, winners) }
+  claim if is_sound {
+    every at in 0..winners.size { @has_fetched(winners[at], old self, (old winners)[at]) }
   }
+
+  proof if is_sound { bumping_nothing(self) }
+  for at in 0..winners.size {
+    invariant every later in at..winners.size { winners[later] == (old winners)[later] }
+    invariant if is_sound { @has_bumped(old self, winners[..at]) }
+    invariant if is_sound {
+      every done in 0..at { @has_fetched(winners[done], old self, (old winners)[done]) }
+    }
+
+    spec before = self
+    spec done = winners[..at]
+    winners[at] = @fetch_winner(winners[at])
+    proof if is_sound {
+      bumping_twice(old self, before, self, done, [winners[at]], winners[..at + 1])
+    }
+  }
+}
+
+inline fn Arena.fetch_winner(edit self, winner: Block) -> Block {
+  spec is_sound = (old self).is_bumping() and winner.lies_in(old @memory.layout)
+
+  claim if is_sound { damaged never called }
+  claim if is_sound {
+    @has_bumped(old self, [result]) and result.is_copy(@memory, winner, old @memory)
+  }
+
+  if not @bumper.has_room(footprint(winner.size)) { @enter_chunk(footprint(winner.size)) }
+  spec roomy = self
+  successor = @bump_copy(winner.start, winner.size)
+  proof if is_sound { entering_and_bumping(old self, roomy, self, successor) }
+  successor
 }

@@ -25,7 +25,11 @@ pub unique type Session { real: Arena, records: List<Record> = [], marks: List<S
   // The arena's own checks never fail.
   claim every method { damaged never called }
   // These carry the proof from one call to the next.
-  claim @real.is_intact() and @real.issued_blocks() == @records.map(record => record.block)
+  claim @real.is_intact()
+  claim every record in @records { @real.issued_blocks().has(record.block) }
+  claim every block in @real.issued_blocks() {
+    any record in @records { record.block == block }
+  }
   claim every later in 0..@records.size, earlier in 0..later {
     @records[earlier].block != @records[later].block
   }
@@ -98,6 +102,89 @@ pub fn Session.rewind(edit self, which: Size) {
   @real.rewind(saved.mark)
   proof blocks_keep_their_bytes(old @real, @real)
   for edit record in @records[saved.older_count..] { record.is_live = false }
+}
+
+// Lists the blocks that have these indexes, in any order and with any repeats.
+pub fn Session.keep(edit self, which: Size, indexes: [Size]) -> List<Block> {
+  require which < @marks.size and every index in indexes { index < @records.size }
+  claim fails == any index in indexes { not (old @records)[index].is_live }
+  claim if succeeds { result.size == indexes.size }
+
+  // An older block comes back as it is, and a winner as a new block. Both have their old bytes.
+  claim if succeeds {
+    every at, index in indexes {
+      record = (old @records)[index]
+      @real.has(result[at])
+        and @real.contents(result[at]) == record.contents
+        and (result[at] == record.block) == (index < @marks[which].older_count)
+    }
+  }
+
+  // A block that's listed twice comes back as one, and no others do.
+  claim if succeeds {
+    every one in 0..indexes.size, other in 0..indexes.size {
+      (result[one] == result[other]) == (indexes[one] == indexes[other])
+    }
+  }
+
+  saved = @marks[which]
+  listed = indexes.map(index => @records[index].block)
+  var kept = copy listed
+  @real.keep(saved.mark, edit kept)
+  successors = successor_records(@records, saved.older_count, indexes, kept)
+  for edit record in @records[saved.older_count..] { record.is_live = false }
+  @records.append(successors)
+  kept
+}
+
+// Each winner has one successor, with the winner's bytes.
+fn successor_records(
+  records: [Record],
+  older_count: Size,
+  indexes: [Size],
+  kept: [Block],
+) -> List<Record> {
+  require kept.size == indexes.size and every index in indexes { index < records.size }
+  claim every record in result {
+    record.is_live and any at in 0..kept.size {
+      indexes[at] >= older_count
+        and record.block == kept[at]
+        and record.contents == records[indexes[at]].contents
+    }
+  }
+
+  claim every at in 0..kept.size {
+    indexes[at] < older_count or any record in result { record.block == kept[at] }
+  }
+
+  claim every later in 0..result.size, earlier in 0..later {
+    result[earlier].block != result[later].block
+  }
+
+  var successors = List<Record>()
+  for at, index in indexes {
+    invariant every record in successors {
+      record.is_live and any done in 0..at {
+        indexes[done] >= older_count
+          and record.block == kept[done]
+          and record.contents == records[indexes[done]].contents
+      }
+    }
+
+    invariant every done in 0..at {
+      indexes[done] < older_count or any record in successors { record.block == kept[done] }
+    }
+
+    invariant every later in 0..successors.size, earlier in 0..later {
+      successors[earlier].block != successors[later].block
+    }
+
+    if index >= older_count and not successors.any(record => record.block == kept[at]) {
+      successors.push(Record { block: kept[at], is_live: true, contents: records[index].contents })
+    }
+  }
+
+  successors
 }
 
 pub fn Session.reset(edit self) {

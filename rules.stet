@@ -205,6 +205,69 @@ spec fn Arena.has_rewound(self, earlier: Arena, mark: Mark) -> Bool {
   }
 }
 
+// Whether it's still recycling just if half of the threshold is freed below the mark.
+spec fn Arena.has_mode_of_rewind(self, earlier: Arena, mark: Mark) -> Bool {
+  freed_bytes = total_below(earlier.bumper.freed.spans, earlier.bumper.floor(mark.bumped))
+  (@mode() is :recycling)
+    == (earlier.mode() is :recycling and freed_bytes * 2 >= earlier.recycle_after)
+}
+
+// Whether the arena has been rewound, and `kept` has a block for each one that was listed.
+internal spec fn Arena.has_kept(
+  self,
+  earlier: Arena,
+  mark: Mark,
+  listed: [Block],
+  kept: [Block],
+) -> Bool {
+  @has_rewound_and_added(earlier, mark)
+    and kept.size == listed.size
+    and (every at in 0..listed.size {
+      if listed[at].is_older_than(mark) {
+        kept[at] == listed[at]
+      } else {
+        @is_successor(kept[at], earlier, listed[at])
+      }
+    })
+    and (every one in 0..listed.size, other in 0..listed.size {
+      (kept[one] == kept[other]) == (listed[one] == listed[other])
+    })
+    and every block in @issued { earlier.issued.has(block) or kept.has(block) }
+}
+
+// Whether the blocks that are newer than the mark have gone, and the older ones have their bytes.
+// Any block that has been added is live, and is newer than every mark.
+spec fn Arena.has_rewound_and_added(self, earlier: Arena, mark: Mark) -> Bool {
+  @is_intact() and @extends(earlier) and every block in earlier.issued {
+    @has(block) == (earlier.has(block) and block.is_older_than(mark))
+      and (not @has(block) or @contents(block) == earlier.contents(block))
+  }
+}
+
+// Whether it has all of the earlier marks and blocks on record, and any other block is live and
+// new.
+spec fn Arena.extends(self, earlier: Arena) -> Bool {
+  @id == earlier.id
+    and (every mark: Mark {
+      if earlier.knows(mark) { @knows(mark) }
+    })
+    and (every block in earlier.issued { @issued.has(block) })
+    and every block in @issued {
+      earlier.issued.has(block)
+        or @has(block) and every mark: Mark {
+          if earlier.knows(mark) { not block.is_older_than(mark) }
+        }
+    }
+}
+
+// Whether the block is a new one, with the size and the bytes that the winner had.
+spec fn Arena.is_successor(self, block: Block, earlier: Arena, winner: Block) -> Bool {
+  @issued.has(block)
+    and not earlier.issued.has(block)
+    and block.size == winner.size
+    and @contents(block) == earlier.contents(winner)
+}
+
 internal spec fn Arena.issued_blocks(self) -> [Block] { @issued }
 
 internal spec fn Arena.chunk_count(self) -> Int { @memory.count() }

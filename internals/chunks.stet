@@ -108,6 +108,12 @@ pub fn Chunks.bytes(self, start: Address, size: BlockSize) -> edit [u8] {
 
 // Copies bytes from one place to another. They may overlap, and either may be in a spare.
 pub inline fn Chunks.move(edit self, from: Address, to: Address, size: BlockSize) {
+  claim if (old self).has_space(from, size) and (old self).has_space(to, size) {
+    damaged never called
+  }
+
+  claim @has_rooms_of(old self) and @has_moved(old self, from, to, size)
+
   if from == to { return }
   if not (@has_space(from, size) and @has_space(to, size)) { damaged() }
 
@@ -124,6 +130,21 @@ pub inline fn Chunks.move(edit self, from: Address, to: Address, size: BlockSize
 
 // Moves the first `count` bytes of a span to its end, and the others down to its start.
 pub fn Chunks.rotate(edit self, span: Span, count: Size) {
+  claim if count <= span.size() and (old self).has_space(span.start, span.size()) {
+    damaged never called
+  }
+
+  claim @has_rooms_of(old self)
+  claim every address: Address {
+    source = if address + count < span.end {
+      address + count
+    } else {
+      address + count - span.size()
+    }
+
+    @byte(address) == (old self).byte(if span.has(address) { source } else { address })
+  }
+
   if not (count <= span.size() and @has_space(span.start, span.size())) { damaged() }
   offset = offset_of(span.start)
   @all[chunk_of(span.start)][offset..offset + span.size()].rotate_left(count)
@@ -136,6 +157,9 @@ pub inline fn Chunks.has_space(self, start: Address, size: Int) -> Bool {
 
 // The number of the chunk that `open` would use, which is one past the last if it's a new one.
 pub inline fn Chunks.next_to_open(self, size: BlockSize) -> Size {
+  claim @in_use <= result <= @count() and (result == @count() or @room_in(result) >= size)
+  claim every chunk in @in_use..result { @room_in(chunk) < size }
+
   spare = @all[@in_use..].find_where(chunk => chunk.size >= size) else return @all.size
   @in_use + spare
 }
@@ -151,6 +175,10 @@ pub fn Chunks.open(edit self, size: BlockSize, growth: Growth) -> Span {
   claim every address: Address { @has_added(old self, address) == result.has(address) }
   claim every address: Address {
     if (old @layout).has(address) { @byte(address) == (old self).byte(address) }
+  }
+
+  claim if (old self).next_to_open(size) < old @count() {
+    @has_opened_spare(old self, (old self).next_to_open(size))
   }
 
   spare = @next_to_open(size)
@@ -185,6 +213,7 @@ pub fn Chunks.close_after(edit self, address: Address) -> Span {
     and @layout.sizes == (old @layout.sizes)[..chunk_of(address) + 1]
   claim result.start == address and result.end == @layout.end_of(chunk_of(address))
   claim @has_size_of(old self)
+  claim every chunk: ChunkNumber { @room_in(chunk) == (old self).room_in(chunk) }
   claim every other: Int { @byte(other) == (old self).byte(other) }
 
   if chunk_of(address) >= @in_use { damaged() }
@@ -263,6 +292,38 @@ pub spec fn Chunks.has_chunks_of(self, other: Chunks) -> Bool {
 
 pub spec fn Chunks.has_size_of(self, other: Chunks) -> Bool {
   @count() == other.count() and @capacity == other.capacity
+}
+
+// The size of a chunk, which may be a spare, or 0 if there's none.
+pub spec fn Chunks.room_in(self, chunk: Int) -> Int {
+  if 0 <= chunk < @all.size { @all[chunk].size } else { 0 }
+}
+
+// Whether the two differ at most in their bytes, and even have their spares in the same order.
+pub spec fn Chunks.has_rooms_of(self, other: Chunks) -> Bool {
+  @has_chunks_of(other) and every chunk: ChunkNumber { @room_in(chunk) == other.room_in(chunk) }
+}
+
+pub spec fn Chunks.has_moved(self, earlier: Chunks, from: Int, to: Int, size: Int) -> Bool {
+  every address: Address {
+    @byte(address)
+      == earlier.byte(if to <= address < to + size { address - to + from } else { address })
+  }
+}
+
+// Whether the spare that had this number is the last chunk in use, and the later ones are
+// untouched.
+pub spec fn Chunks.has_opened_spare(self, earlier: Chunks, spare: Int) -> Bool {
+  @has_size_of(earlier)
+    and @room_in(earlier.in_use) == earlier.room_in(spare)
+    and (every chunk: ChunkNumber { chunk <= spare or @room_in(chunk) == earlier.room_in(chunk) })
+    and every address: Address {
+      if chunk_of(address) == earlier.in_use {
+        @byte(address) == earlier.byte(spare * chunk_start(1) + offset_of(address))
+      } else {
+        chunk_of(address) <= spare or @byte(address) == earlier.byte(address)
+      }
+    }
 }
 
 // Whether it has taken no chunk, or the one that's right for a block of this size.

@@ -1,7 +1,7 @@
 // Hands the space that a bumper has no more use for to a recycler.
 
 import ./bumper { Bumper, freed_blocks_were_passed }
-import ./chunks { Address, ChunkNumber, Chunks, Span, address_limit, chunk_of }
+import ./chunks { Address, ChunkNumber, Chunks, Span, address_limit, chunk_of, granule }
 import ./damage { damaged }
 import ./placements { Slot }
 import ./recycler { Recycler, recycler_survives }
@@ -113,7 +113,14 @@ pub fn recycle_blocks_between(
   edit recycler: Recycler,
   edit memory: Chunks,
 ) {
-  spec is_sound = shares_memory(bumper, old recycler, old memory) and bumper.can_stop_at(floor)
+  spec is_sound = bumper.is_valid()
+    and bumper.lies_in(old memory.layout)
+    and (old recycler).is_valid(old memory)
+    and bumper.can_stop_at(floor)
+    and ceiling % granule == 0
+    and every address: Address {
+      not (address >= floor and bumper.holds(address) and (old recycler).manages(address))
+    }
 
   claim if is_sound { damaged never called }
   claim memory.has_chunks_of(old memory) and identical(recycler.placements, old recycler.placements)
@@ -124,7 +131,8 @@ pub fn recycle_blocks_between(
   claim if is_sound {
     every address: Address {
       recycler.holes.covers(address)
-        == ((old recycler).holes.covers(address) or bumper.holds(address) and address >= floor)
+        == ((old recycler).holes.covers(address)
+          or bumper.holds(address) and floor <= address < ceiling)
     }
   }
 
@@ -140,7 +148,7 @@ pub fn recycle_blocks_between(
       next >= floor and bumper.can_stop_at(next) and every address: Address {
         recycler.holes.covers(address)
           == ((old recycler).holes.covers(address)
-            or bumper.holds(address) and floor <= address < next)
+            or bumper.holds(address) and floor <= address < min(next, ceiling))
       }
     }
 

@@ -78,17 +78,48 @@ pub inline fn Recycler.place(
 }
 
 // Places a block in space that's out of the recycler's care, and leaves its bytes as they are.
-pub inline fn Recycler.adopt(edit self, span: Span, serial: Serial) -> Slot {
-  require span.size() >= 0
+pub inline fn Recycler.adopt(edit self, memory: Chunks, span: Span, serial: Serial) -> Slot {
+  spec is_sound = (old self).can_take(memory, span)
+    and span.size() > 0
+    and (old @placements).is_all_before(serial)
 
-  @placements.add(serial, span)
+  require span.size() >= 0
+  claim if is_sound { damaged never called }
+  claim if is_sound {
+    @is_valid(memory)
+      and not (old @placements).is_used(result)
+      and @placements.serial(result) == serial
+      and @placements.span(result) == span
+      and @placements.matches_apart_from(result, old @placements)
+  }
+
+  claim if is_sound {
+    every address: Address {
+      @manages(address) == ((old self).manages(address) or span.has(address))
+    }
+  }
+
+  slot = @placements.add(serial, span)
+  proof if is_sound { placing_keeps_valid(old self, self, memory, slot, span) }
+  slot
 }
 
 // Takes a block's space out of the recycler's care, and leaves its bytes as they are.
-pub inline fn Recycler.release(edit self, slot: Slot, span: Span) {
+pub inline fn Recycler.release(edit self, memory: Chunks, slot: Slot, span: Span) {
+  spec is_sound = (old self).is_valid(memory)
+    and (old @placements).is_used(slot)
+    and (old @placements).span(slot) == span
+
   require span.size() >= 0
+  claim if is_sound { damaged never called }
+  claim identical(@holes, old @holes)
+  claim if is_sound { @has_released(old self, memory, span) }
+  claim if is_sound {
+    not @placements.is_used(slot) and @placements.matches_apart_from(slot, old @placements)
+  }
 
   @placements.remove(slot, span.size())
+  proof if is_sound { removing_keeps_valid(old self, self, memory, slot) }
 }
 
 // Takes this many bytes out of the recycler's care, and returns their start.

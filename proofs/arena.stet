@@ -12,20 +12,22 @@ spec fn Arena.keeps_all_but(self, earlier: Arena, block: Block) -> Bool {
 
 // Whether the parts are sound after a change that added no block.
 spec fn Arena.has_only_dropped(self, earlier: Arena) -> Bool {
-  @has_sound_space()
-    and @id == earlier.id
+  @has_sound_space() and @has_dropped_records(earlier) and every address: Address {
+    if @is_taken(address) and earlier.memory.layout.has(address) {
+      @memory.byte(address) == earlier.memory.byte(address)
+    }
+  }
+}
+
+spec fn Arena.has_dropped_records(self, earlier: Arena) -> Bool {
+  @id == earlier.id
     and @issued == earlier.issued
     and @next_serial == earlier.next_serial
     and @bumper.blocks == earlier.bumper.blocks
     and @bumper.knows_marks_of(earlier.bumper)
-    and (every slot: u32 {
+    and every slot: u32 {
       @serial_in(slot) < 0
         or @serial_in(slot) == earlier.serial_in(slot) and @span_in(slot) == earlier.span_in(slot)
-    })
-    and every address: Address {
-      if @is_taken(address) and earlier.memory.layout.has(address) {
-        @memory.byte(address) == earlier.memory.byte(address)
-      }
     }
 }
 
@@ -73,19 +75,27 @@ proof fn block_is_in_place(arena: Arena, block: Block, span: Span) {
   }
 }
 
+// Whether the records differ in just this recycled block, which is new.
+spec fn Arena.has_recorded(self, earlier: Arena, block: Block) -> Bool {
+  @id == earlier.id
+    and identical(@bumper, earlier.bumper)
+    and @issued == earlier.issued + [block]
+    and @next_serial == earlier.next_serial + 1
+    and block.issuer == issuer(earlier.id, :recycling)
+    and block.stamp == earlier.next_serial
+    and earlier.serial_in(block.slot) < 0
+    and @serial_in(block.slot) == block.stamp
+    and block.fills(@span_in(block.slot))
+    and every slot: u32 {
+      slot == block.slot
+        or @serial_in(slot) == earlier.serial_in(slot)
+          and (@serial_in(slot) < 0 or @span_in(slot) == earlier.span_in(slot))
+    }
+}
+
 proof fn placing_allocates(earlier: Arena, later: Arena, block: Block) {
   require earlier.is_intact(), later.has_sound_space(), earlier.recycler is not none
-  require later.id == earlier.id, identical(later.bumper, earlier.bumper)
-  require later.issued == earlier.issued + [block], later.next_serial == earlier.next_serial + 1
-  require block.issuer == issuer(earlier.id, :recycling), block.stamp == earlier.next_serial
-  require earlier.serial_in(block.slot) < 0, later.serial_in(block.slot) == block.stamp
-  require block.fills(later.span_in(block.slot))
-  require every slot: u32 {
-    slot == block.slot
-      or later.serial_in(slot) == earlier.serial_in(slot)
-        and (later.serial_in(slot) < 0 or later.span_in(slot) == earlier.span_in(slot))
-  }
-
+  require later.has_recorded(earlier, block)
   require every address: Address {
     if earlier.is_taken(address) { later.memory.byte(address) == earlier.memory.byte(address) }
   }
