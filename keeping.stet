@@ -1,4 +1,5 @@
-// How `keep` gives its winners their successors, without a second copy of their bytes.
+// How `keep` gives its winners their successors, without a second copy of their bytes. The *floor*
+// is where the rewind leaves the cursor.
 
 part of arena
 
@@ -13,7 +14,6 @@ fn Winners.among(listed: [Block], mark: Mark) -> Winners {
   var blocks = List<Block>(), ranks = List<Size?>.filled(listed.size, none)
   blocks.reserve(order.size)
   for at, index in order {
-    invariant ranks.size == listed.size and blocks.is_empty() == (at == 0)
     invariant at == 0 or blocks[blocks.size - 1] == listed[order[at - 1]]
     invariant every other in 0..listed.size {
       if ranks[other] is some(rank) {
@@ -22,11 +22,6 @@ fn Winners.among(listed: [Block], mark: Mark) -> Winners {
     }
 
     invariant every done in 0..at { ranks[order[done]] is not none }
-    invariant every block in blocks {
-      any done in 0..at { listed[order[done]] == block }
-    }
-
-    invariant if have_own_starts(listed) { are_ascending(blocks) }
 
     if blocks.last() != listed[index] { blocks.push(listed[index]) }
     ranks[index] = blocks.size - 1
@@ -47,15 +42,6 @@ fn Winners.put_back(self, edit listed: [Block]) {
   }
 
   for index, rank in @ranks {
-    invariant every other in 0..listed.size {
-      listed[other]
-        == if other < index and @ranks[other] is some(found) {
-          @blocks[found]
-        } else {
-          (old listed)[other]
-        }
-    }
-
     if rank is some(found) { listed[index] = @blocks[found] }
   }
 }
@@ -74,11 +60,6 @@ fn winner_indexes(listed: [Block], mark: Mark) -> List<Size> {
   var order = List<Size>()
   order.reserve(listed.size)
   for index, block in listed {
-    invariant every other in order { other < listed.size and listed[other].is_newer_than(mark) }
-    invariant every other in 0..index {
-      if listed[other].is_newer_than(mark) { order.has(other) }
-    }
-
     if block.is_newer_than(mark) { order.push(index) }
   }
 
@@ -92,12 +73,7 @@ fn are_winners_in_order(listed: [Block], mark: Mark) -> Bool {
   }
 
   var previous = -1
-  for at, block in listed {
-    invariant are_ascending(listed[..at])
-    invariant every done in 0..at {
-      listed[done].start <= previous and listed[done].is_newer_than(mark)
-    }
-
+  for block in listed {
     if block.start <= previous or not block.is_newer_than(mark) { return false }
     previous = block.start
   }
@@ -152,13 +128,7 @@ fn Arena.keep_and_recycle(edit self, mark: Mark, floor: Address, edit winners: [
   proof if is_sound { rewinding_around_is_exact(old self, self, mark, winners) }
   spec rewound = self
   for at in 0..winners.size {
-    invariant identical(@memory, rewound.memory) and @mode() == rewound.mode()
     invariant every later in at..winners.size { winners[later] == (old winners)[later] }
-    invariant every done in 0..at {
-      winners[done].start == (old winners)[done].start
-        and winners[done].size == (old winners)[done].size
-    }
-
     invariant if is_sound { @has_sound_space_around((old winners)[at..]) }
     invariant if is_sound { @has_added(rewound, winners[..at]) }
 
@@ -189,7 +159,6 @@ inline fn Arena.recycle_losers(edit self, mark: Mark, floor: Address, winners: [
   spec earlier = old @recycler else recycler
   var next = floor
   for at, winner in winners {
-    invariant @memory.has_chunks_of(old @memory)
     invariant if is_sound {
       recycler.is_valid(@memory) and recycler.holes.covers_writes(old @memory, @memory)
     }
@@ -215,6 +184,7 @@ inline fn Arena.recycle_losers(edit self, mark: Mark, floor: Address, winners: [
       }
     }
 
+    // The recycler has gained the bumped losers so far, and has lost the placed winners.
     invariant if is_sound {
       every address: Address {
         recycler.manages(address)
@@ -308,9 +278,7 @@ fn Arena.slide_winners(edit self, edit winners: [Block]) {
 
   // Entering a spare gives it the next number. The winners' addresses still have its old one.
   var old_number: Size = chunk_of(@bumper.cursor)
-  proof if is_sound { bumping_nothing(self) }
   for at in 0..winners.size {
-    invariant every later in at..winners.size { winners[later] == (old winners)[later] }
     invariant if is_sound {
       @has_bumped(old self, winners[..at]) and @memory.has_size_of(old @memory)
     }
@@ -321,6 +289,7 @@ fn Arena.slide_winners(edit self, edit winners: [Block]) {
       }
     }
 
+    // The winners that are left are still ahead of the cursor, and still have their bytes.
     invariant if is_sound {
       every later in at..winners.size { @will_reach((old winners)[later], old_number) }
     }
@@ -452,6 +421,8 @@ fn Arena.bump_scattered_winners(edit self, edit winners: [Block]) {
   floor = @bumper.cursor
   parting = part_winners(edit @memory, floor, edit winners)
   Parting { low_count, tail } = parting
+
+  // The cursor has to stop short of a tail, until that has been moved.
   if tail.size() > 0 { @bumper.enter(Span { start: floor, end: tail.start }) }
   proof if is_sound {
     parting_clears_the_way(old self, self, parting, old winners, winners)
@@ -468,6 +439,7 @@ fn Arena.bump_scattered_winners(edit self, edit winners: [Block]) {
 
   proof if is_sound { added_blocks_are_apart(parted, self, winners) }
 
+  // The last of those only got the right bytes from below the floor.
   spec fetched = self
   if tail.size() > 0 {
     successor = (winners.get(low_count - 1) else damaged()).span()
@@ -629,7 +601,6 @@ fn Arena.fetch_winners(edit self, edit winners: [Block]) {
     every at in 0..winners.size { @has_fetched(winners[at], old self, (old winners)[at]) }
   }
 
-  proof if is_sound { bumping_nothing(self) }
   for at in 0..winners.size {
     invariant every later in at..winners.size { winners[later] == (old winners)[later] }
     invariant if is_sound { @has_bumped(old self, winners[..at]) }

@@ -163,22 +163,6 @@ fn successor_records(
 
   var successors = List<Record>()
   for at, index in indexes {
-    invariant every record in successors {
-      record.is_live and any done in 0..at {
-        indexes[done] >= older_count
-          and record.block == kept[done]
-          and record.contents == records[indexes[done]].contents
-      }
-    }
-
-    invariant every done in 0..at {
-      indexes[done] < older_count or any record in successors { record.block == kept[done] }
-    }
-
-    invariant every later in 0..successors.size, earlier in 0..later {
-      successors[earlier].block != successors[later].block
-    }
-
     if index >= older_count and not successors.any(record => record.block == kept[at]) {
       successors.push(Record { block: kept[at], is_live: true, contents: records[index].contents })
     }

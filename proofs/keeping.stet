@@ -89,10 +89,6 @@ proof fn ranking_keeps(
   }
 
   claim later.has_kept(earlier, mark, listed, kept)
-
-  prove every rank in 0..successors.size { kept.has(successors[rank]) } by {
-    prove listed.has(winners.blocks[rank])
-  }
 }
 
 // Whether just these blocks are new, and no other has come or gone. It says nothing about space.
@@ -159,7 +155,7 @@ proof fn winner_is_in_place(arena: Arena, mark: Mark, floor: Address, winner: Bl
   }
 }
 
-// The rest of this half is about an arena that goes on recycling.
+// These are about an arena that goes on recycling.
 
 spec fn Arena.will_recycle(self, mark: Mark, floor: Address) -> Bool {
   @recycler is not none
@@ -225,8 +221,6 @@ proof fn placing_adds(earlier: Arena, later: Arena, block: Block) {
   require every slot: u32 { earlier.serial_in(slot) < earlier.next_serial }
   require later.has_recorded(earlier, block)
   claim later.has_added(earlier, [block])
-
-  prove later.has_every_block_on_record()
 }
 
 proof fn adopting_replaces(
@@ -247,11 +241,6 @@ proof fn adopting_replaces(
 
   claim later.has_replaced(earlier, mark, winners, successors)
 
-  prove later.is_intact()
-  prove every at in 0..winners.size {
-    successors[at].is_copy(later.memory, winners[at], earlier.memory)
-  }
-
   prove every block in earlier.issued {
     if rewound.has(block) { block.is_copy(later.memory, block, earlier.memory) }
   } by {
@@ -270,13 +259,6 @@ proof fn block_is_still_taken(earlier: Arena, later: Arena, mark: Mark, block: B
   }
 
   bumper.blocks_are_held(later.bumper)
-  if earlier.was_bumped(block) {
-    prove any bumped in later.bumper.blocks {
-      block.is_same_as(bumped) and later.bumper.is_alive(bumped)
-    }
-  } else {
-    prove later.serial_in(block.slot) == block.stamp and block.fills(later.span_in(block.slot))
-  }
 }
 
 proof fn live_block_is_taken(arena: Arena, block: Block) {
@@ -308,17 +290,10 @@ proof fn copies_replace(
 
   claim later.has_replaced(earlier, mark, winners, successors)
 
-  prove later.extends(earlier)
   prove every at in 0..winners.size {
     later.contents(successors[at]) == earlier.contents(winners[at])
   } by {
     copy_has_contents(earlier, later, winners[at], successors[at])
-  }
-
-  prove every block in earlier.issued {
-    if later.has(block) { later.contents(block) == earlier.contents(block) }
-  } by {
-    copy_has_contents(earlier, later, block, block)
   }
 }
 
@@ -332,7 +307,7 @@ proof fn copy_has_contents(earlier: Arena, later: Arena, original: Block, block:
   live_blocks_are_apart(later)
 }
 
-// The rest is about an arena that bumps its successors.
+// These are about an arena that bumps its successors.
 
 spec fn Arena.is_bumping(self) -> Bool { @is_intact() and @recycler is none }
 
@@ -405,11 +380,6 @@ spec fn Arena.has_copied(self, earlier: Arena, winners: [Block], successors: [Bl
     }
 }
 
-proof fn bumping_nothing(arena: Arena) {
-  require arena.is_bumping()
-  claim arena.has_bumped(arena, [])
-}
-
 proof fn bumping_twice(
   first: Arena,
   second: Arena,
@@ -439,10 +409,6 @@ proof fn entering_and_bumping(earlier: Arena, roomy: Arena, later: Arena, block:
 
   require later.has_bumped(roomy, [block])
   claim later.has_bumped(earlier, [block])
-
-  prove roomy.has_added(earlier, [])
-
-  bumping_twice(earlier, roomy, later, [], [block], [block])
 }
 
 proof fn filling_bumps(earlier: Arena, blank: Arena, filled: Arena, block: Block) {
@@ -472,9 +438,6 @@ proof fn bumping_replaces(
     if rewound.has(block) { block.is_copy(later.memory, block, earlier.memory) }
   } by {
     live_block_is_taken(rewound, block)
-    prove every address: Address {
-      if rewound.is_taken(address) { address < rewound.bumper.cursor }
-    }
   }
 
   copies_replace(earlier, rewound, later, mark, winners, successors)
@@ -648,11 +611,6 @@ proof fn sliding_and_fetching(
   claim fetched.has_slid_and_fetched(parted, low_count, sources, winners)
 
   bumping_twice(parted, slid, fetched, winners[low_count..], winners[..low_count], winners)
-  prove every at in low_count..winners.size {
-    winners[at].is_copy(fetched.memory, sources[at], parted.memory)
-  } by {
-    prove winners[low_count..][at - low_count] == winners[at]
-  }
 }
 
 proof fn rejoining_copies(
