@@ -1,7 +1,7 @@
 # arena
 An arena allocator, as a Stet package. It hands out blocks of bytes by bumping a cursor. Once enough bytes have been freed individually, it sorts the holes into size lists and reuses them. In either mode, rewinding to a mark frees everything that's newer, wherever it was placed.
 
-Add it to a program with `stet add PATH/TO/THIS/FOLDER depot/arena`, where `depot` is any scope that you like. **The first build of a program that imports it can take over two minutes,** and much of that wait may come in `stet add`. Stet keeps what it has proved about the package, so later builds take seconds.
+Add it to a program with `stet add PATH/TO/THIS/FOLDER depot/arena`, where `depot` is any scope that you like. **The first build of a program that imports it can take four minutes or more,** and much of that wait may come in `stet add`. Stet keeps what it has proved about the package, so later builds take seconds.
 
 ```stet
 import depot/arena { Arena, Options }
@@ -33,15 +33,43 @@ demo/main.stet is a small school bus planner. Build and run it with `stet build 
 | `has(block)` | Says whether the block is still live. |
 | `free(block)` | Frees one block. |
 | `mark()`, `rewind(mark)` | Saves a moment, and frees the blocks that were allocated since. Marks nest, can be reused, and needn't be released. |
+| `keep(mark, edit blocks)` | Rewinds to the mark, and keeps what's in these blocks. The newer ones are replaced in the list. |
 | `reset()` | Frees every block. |
 | `mode()`, `stats()` | Give the mode, and counts of bytes, chunks and changes of mode. |
 | `mode_changes()`, `take_mode_changes()` | List the latest `listed_changes` changes of mode, each with its number and the statistics at that time. Taking the list empties it. |
 
-`bytes` and `free` fail with `Gone` if the block has been freed or rewound, even after its space has been reused. **If you have several arenas, at once or one after another, give each its own `id`.** An arena can't recognize a block or a mark from another with the same id. Using one may read or free one of its own blocks with no error, or panic.
+`bytes`, `free` and `keep` fail with `Gone` if a block has been freed or rewound, even after its space has been reused. **If you have several arenas, at once or one after another, give each its own `id`.** An arena can't recognize a block or a mark from another with the same id. Using one may read or free one of its own blocks with no error, or panic.
 
 An arena starts recycling when it holds `recycle_after` bytes of individually freed blocks. From then on it merges holes that touch, and puts each block in the smallest hole that fits. It goes back to bumping when it's rewound to a mark from before the recycling, if that leaves less than half of `recycle_after` freed. Each start of the recycling visits every freed block, so it's slow to change mode in every trial while many small blocks stay freed. At worst that's about 0.1 ms a trial with the default threshold, and 34 ms with one of 16 MiB. It also visits each chunk, at about 20 ns apiece.
 
 A chunk that's taken while bumping doubles the capacity. While recycling, one is only taken if no hole fits, and it adds an eighth. Either is as large as its block if that's more. Chunks are kept until the arena is dropped, and a block can't span two. So a single route that never stops growing leaves a trail of chunks that are too small for it, and the capacity can reach 11.4 times its size.
+
+## Keeping the best plan so far
+Make one mark, and after each trial keep whichever plan is better. Everything else goes at once, including the plan that was just beaten.
+
+```stet
+import depot/arena { Arena, Block, Options }
+
+fn length(plan: [Block]) -> Int { plan.sum(route => route.size) }
+
+fn main() {
+  var routes = Arena.new(Options { id: 0 }), best = List<Block>()
+  mark = routes.mark()
+  for trial in ["Elm Oak School|Ash Fir School", "Elm School|Ash Oak", "Oak Elm Ash|Fir School"] {
+    plan = trial.split('|').map(stops => routes.store(stops))
+    if best.is_empty() or length(plan) < length(best) { best = plan }
+    routes.keep(mark, edit best)
+  }
+
+  for route in best { Console.print(routes.bytes(route).utf8_lossy()) }  // Elm School, then Ash Oak
+}
+```
+
+A listed block that's newer than the mark is a *winner*. The rewind frees it like any other, and its place in the list gets a *successor*, a new block with the same bytes. **So use the blocks in the list from then on, since any other copy of a winner is gone.** An older block stays as it is. The list may be in any order, and a winner that's listed twice has one successor. If a listed block is gone or is from another arena, the call fails and changes nothing.
+
+Apart from its chunks, the arena is then as if it had been rewound and had allocated the successors, so a rewind to any earlier mark frees them. Keeping never starts the recycling. While bumping, the winners slide down to the mark and leave no holes, and while recycling they stay where they are. It only takes a chunk if it ends the recycling, and a winner that lay in a hole below the mark has no room.
+
+It costs what the rewind would, plus time for the listed blocks and their bytes, of which it makes no second copy. It needs up to seven words for each listed block while it runs, or none if the list is all winners, in the order that they were bumped.
 
 ## Speed
 Bumping keeps no record of a block, and a rewind drops any number of untouched blocks at once. These are nanoseconds per block on one busy machine, from bench/main.stet, for routes of 8 to 120 bytes. Each includes writing to the block, keeping its handle and freeing it.
@@ -54,6 +82,14 @@ Bumping keeps no record of a block, and a rewind drops any number of untouched b
 | Revising one of 5,000,000 | 400 | 240 | |
 
 Recycling is slower than the general allocator, since it also tracks each block's age and merges holes. A billion revisions of 5,000 routes took the same memory as a million did.
+
+In this workload each trial stores two plans, and the second one wins. The times are nanoseconds for each of the winner's routes, and cover the whole trial. Keeping a shuffled list takes 150 to 250 ns a block, from 500,000 blocks to 30 million.
+
+| How the trial ends | 5,000 routes | 500,000 routes | Peak with 500,000 |
+|-|-:|-:|-:|
+| A rewind, which keeps nothing | 26 | 40 | 88 MB |
+| Copying the winners out and storing them again | 55 | 140 | 172 MB |
+| `keep` | 45 | 75 | 121 MB, as it holds the last winner too |
 
 bench/day.stet is a planner's whole day in one arena, and is the load that the package is tuned on. It writes each route in full and reads it back, and over half of its time goes to the planner's own code. Build and run it with `stet build bench/day.stet -o tmp/day && tmp/day`.
 
@@ -69,29 +105,32 @@ Its peak is 82 MB, of which 44 are the routes and 16 are the planner's `Block`s,
 ## What's proved
 These hold for any sequence of calls on a new arena, with any options, **as long as it's only given its own blocks and marks.** proved.stet states them against a plain list of blocks, and rules.stet defines the words that the claims in arena.stet use. They say what a call has done when it returns, and don't rule out the stops in the last section.
 - **A rewind frees exactly the blocks allocated since its mark,** in either mode and wherever they were placed, even if the mark has been rewound past. `reset` frees them all.
-- **A live block keeps its bytes,** whatever is allocated, freed, rewound or written in other blocks, and no two live blocks share a byte. `store` copies its contents in full.
+- **`keep` gives each winner a new block with exactly its bytes,** in either mode and wherever the two lie, and returns older blocks as they are. It frees what a rewind would, the successors are the only new blocks, and a rewind to any earlier mark frees them. Two places in the list get the same block just if they had the same one.
+- `keep` leaves the mode that a rewind would, and takes no chunk unless that ends the recycling.
+- **A live block keeps its bytes,** whatever is allocated, freed, rewound, kept or written in other blocks, and no two live blocks share a byte. `store` copies its contents in full.
 - **No chunk is taken while recycling if the block fits anywhere between the live blocks,** and it then goes at the start of a smallest gap that fits.
-- **`has` is right about every block that was ever allocated,** so one that's gone stays gone. `bytes` and `free` succeed for just the live ones. `free` frees no other block, and allocating frees none.
+- **`has` is right about every block that was ever allocated,** so one that's gone stays gone. `bytes`, `free` and `keep` succeed for just the live ones. `free` frees no other block, and allocating frees none.
 - The checks on the arena's own indexes and addresses never fail.
 
 These hold for every call that returns, even after another arena's block has been used.
-- A block's `size` is the one that was asked for, and a refused `free` changes nothing.
+- A block's `size` is the one that was asked for, and a refused `free` changes nothing. Nor does a refused `keep`, even in its list.
 - `free` refuses a block that an arena with another id allocated.
-- Freeing and rewinding never take a chunk.
+- `free`, `rewind` and `reset` never take a chunk.
 - **Allocating takes one chunk at most, of just the size that's given above for its mode.** The capacity in the statistics is the total of the chunks.
 - An arena can't run out of numbers for its chunks before it has outgrown the address space.
 - `id`, `recycle_after` and `listed_changes` stay as they were given.
-- The recycling starts with just the `free` that brings the arena's count of freed bytes up to `recycle_after`. A rewind never starts it, and allocating never changes the mode.
-- Each change of mode is counted and added to the list, and nothing else is. A change only leaves the list when it's taken, or is no longer among the latest `listed_changes`.
+- The recycling starts with just the `free` that brings the arena's count of freed bytes up to `recycle_after`. Neither a rewind nor `keep` ever starts it, and allocating never changes the mode.
+- Each change of mode is counted and added to the list, and nothing else is. One that `keep` makes is listed with the statistics that the call leaves. A change only leaves the list when it's taken, or is no longer among the latest `listed_changes`.
 
-Every loop is proved to end, and every index and sum is either proved safe or leads to one of the panics below. `stet add` still counts four loops and some guards, because they need the package's claims, which `stet prove deps` proves.
+Every loop is proved to end, and every index and sum is either proved safe or leads to one of the panics below. `stet add` still counts four loops and some guards, because they need the package's claims, which `stet prove deps` proves. The proofs take std's sort on trust, which `keep` uses.
 
 ## What's only tested
-- The live bytes and hole bytes in the statistics, that the count of freed bytes is the one that the statistics describe, when a rewind goes back to bumping, where a bumped block goes, when bumping takes a chunk, and how large the first chunk is. tests/model.tests compares these, and the rules above, with a plain list of blocks after every step of generated, exhaustive and long random sequences, of a small planner's day, and of an arena with 70 chunks.
-- Memory stays level. test/level_memory.stet runs millions of trials, revisions and changes of mode under a limit of 2 MiB, which counts the bookkeeping too. It also checks that memory is in proportion to the live blocks, from 100 of them to a million. A plan that fills nine tenths of its chunks grows by an eighth at most in 20 million revisions (test/at_scale.stet).
+- The live bytes and hole bytes in the statistics, that the count of freed bytes is the one that the statistics describe, when a rewind goes back to bumping, where a bumped block goes, when bumping takes a chunk, and how large the first chunk is. So are that bumped successors leave no holes, and that `keep` takes one chunk at most, of the usual size and only for winners from below the mark. tests/model.tests compares these, and the rules above, with a plain list of blocks after every step of generated, exhaustive and long random sequences, of a small planner's day, and of an arena with 70 chunks.
+- Memory stays level. test/level_memory.stet runs millions of trials, revisions, changes of mode and rounds of keeping the best plan under a limit of 2 MiB, which counts the bookkeeping too. It also checks that memory is in proportion to the live blocks, from 100 of them to a million. A plan that fills nine tenths of its chunks grows by an eighth at most in 20 million revisions (test/at_scale.stet).
+- Keeping makes no second copy of a winner of 256 MiB, and takes no more than eight words for each of 100,000 listed blocks (test/level_memory.stet). It stays quick with a million shuffled winners, or with a loser of 1 GiB (test/at_scale.stet).
 - Bumping a million blocks takes no memory but their chunk. That the bump itself never allocates is proved.
 - Calls stay quick with 200,000 holes, a million nested marks or a block of 1 GiB, and blocks work beyond 4 GiB in a chunk, and in over 150 chunks (test/at_scale.stet). That `stats` and a rewind are as quick with 100 chunks as with 10 is only measured, by bench/main.stet.
-- An arena won't read the blocks of one with another id, or rewind to its marks.
+- An arena won't read or keep the blocks of one with another id, or rewind to its marks.
 - A program doesn't compile if it makes an arena without an id, or copies one (test/misuse.sh).
 
 ## What's checked at run time
