@@ -1,7 +1,7 @@
 # Notes
 
 ## Open questions
-None.
+- Is it all right that an arena which never recycles can still gain 16 bytes a rewind? While bumping, it keeps that much for each rewind that leaves newer blocks behind than the last one did, until a rewind drops them. It needs them even once those blocks' chunk has been given back, since a mark that has been rewound past has to bring the count of freed bytes back to just the right number (rule 4). The blocks count toward `recycle_after`, so that's 128 KiB at most by default. With a threshold that's never reached, rule 12 allows for it. The other choice is to let that count be wrong after a rewind to such a mark.
 
 ## Rules that must always hold
 1. A rewind frees exactly the blocks allocated since the mark, wherever they were placed and however many chunks there are.
@@ -14,9 +14,13 @@ None.
 8. When `keep` rewinds, every successor has exactly its winner's bytes, wherever the two lie, and blocks older than the mark keep theirs.
 9. After keeping, the only live blocks newer than the mark are the successors, and later rewinds are still exact. A successor is newer than every mark that was made before the call returned.
 10. Keeping the best plan for hours takes no more memory than keeping it for a minute.
+11. After `trim`, every chunk but the first holds a live block, and the capacity has fallen by just what the call returned. No block moves, and the mode next changes when it would have.
+12. An arena can grow and give back any number of times, and doing so all day takes no more memory than doing so for a minute. The open question has the one allowance.
 
 ## Other rules
-- A chunk never moves or shrinks, and is kept for reuse until the arena is dropped.
+- A chunk never moves or shrinks, and is kept for reuse until `trim` gives it back or the arena is dropped.
+- Blocks that were freed individually still count toward the threshold once their chunk has been given back, until a rewind to a mark from before them.
+- Only a rewind takes the cursor back to the unused end of an earlier chunk. So if the cursor's chunk has been given back, or a rewind ends in such a chunk, the next block that's bumped starts a spare or a new chunk.
 - A chunk that's taken while bumping is as large as all the others together. One that's taken while recycling is an eighth of that, rounded up to a multiple of 8 bytes. Either is the block's own rounded size if that's larger.
 - An arena never stops for having too many chunks. If the system can't supply one, the program stops as out of memory.
 - A rewind to before the recycling takes an arena back to bumping, if less than half of `recycle_after` is still freed below the mark. A trial may therefore change mode twice, and the owner accepts that cost.
@@ -27,6 +31,6 @@ None.
 - A mark that has been rewound past still stands for its moment, so rewinding to it frees whatever has been allocated since.
 - `keep` replaces the winners in the planner's own list. If it fails, it changes neither the list nor the arena. A mark from another arena stops the program even if the list would have been refused.
 - Keeping leaves the mode that a plain rewind would. Neither winners nor losers count as freed individually.
-- If keeping leaves the arena recycling, each successor lies where its winner did, and is a recycled block. Otherwise the successors are bumped from the mark in the order of their addresses, and not of the list. Those that lay in holes below the mark come last.
+- If keeping leaves the arena recycling, each successor lies where its winner did, and is a recycled block. Otherwise the successors are bumped from the mark in the order that they lay in the arena, and not that of the list. Those that lay in holes below the mark come last.
 - Keeping takes no chunk, unless it ends the recycling and a winner that lay in a hole below the mark has no room. That change of mode is listed with the statistics as they are when the call returns.
 - A winner that lay across the mark, in a hole that reached both sides of it, counts as below the mark. It stays in its chunk if it fits above the mark beside that chunk's other winners. If not, the space that it leaves is an unused end of that chunk.
