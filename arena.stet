@@ -8,16 +8,16 @@ must terminate
 
 part keeping, rules, proofs/arena, proofs/keeping
 
-import ./internals/bumper { Bumped, Bumper, Stamp }
+import ./internals/bumper { Bumped, Bumper }
 import ./internals/chunks {
   Address, Chunks, Span, chunk_of, chunk_start, footprint, offset_of, span_at,
 }
 import ./internals/copying { copy_bytes }
-import ./internals/damage { damaged }
-import ./internals/freed_blocks { total_below }
+import ./internals/damage { Distance, as_distance, damaged }
 import ./internals/handover { is_bumping_through, shares_memory }
 import ./internals/holes
 import ./internals/recycler { Recycler }
+import ./internals/runs { Stamp }
 
 // A number of bytes from 0 to 2^47, which is all the address space that a process has.
 pub type BlockSize = chunks.BlockSize
@@ -51,8 +51,8 @@ fn issuer(arena_id: u16, mode: Mode) -> Issuer { u32(arena_id) + (u32(Int(mode))
 pub type Block {
   start: Address,
   pub readonly size: BlockSize,
-  // A bumped block has its run's stamp and index, and a recycled one has its own serial number and
-  // slot.
+  // A bumped block has the stamp and its run's index, and a recycled one has its own serial number
+  // and slot.
   stamp: Stamp,
   slot: u32,
   issuer: Issuer,
@@ -177,8 +177,8 @@ inline fn Arena.bump(edit self, size: BlockSize) -> Block {
   block = Block {
     start,
     size,
-    stamp: @bumper.stamp,
-    slot: @bumper.run,
+    stamp: @bumper.runs.stamp,
+    slot: @bumper.runs.index,
     issuer: issuer(@id, :bumping),
   }
 
@@ -271,7 +271,7 @@ pub fn Arena.free(edit self, block: Block) fails Gone {
   claim if succeeds {
     (@mode() is :recycling)
       == ((old self).mode() is :recycling
-        or old @bumper.freed.bytes + footprint(block.size) >= old @recycle_after)
+        or old @bumper.freed_bytes + footprint(block.size) >= old @recycle_after)
   }
 
   claim if (old self).is_intact() and (old @issued).has(block) {
@@ -300,7 +300,7 @@ inline fn Arena.free_bumped(edit self, block: Block, span: Span) {
   claim if is_sound { @keeps_all_but(old self, block) }
 
   proof if is_sound { block_is_in_place(self, block, span) }
-  @bumper.free(span, @memory.chunk_at(span.start).size)
+  @bumper.free(block.stamp, span, @memory.chunk_at(span.start).size)
   prove if is_sound {
     @bumper.is_valid() and @bumper.lies_in(@memory.layout) and @bumper.knows_marks_of(old @bumper)
   }
@@ -314,7 +314,7 @@ inline fn Arena.free_bumped(edit self, block: Block, span: Span) {
   prove if is_sound { @keeps_all_but(old self, block) }
   if edit @recycler is some(recycler) {
     recycler.add_hole(edit @memory, span)
-  } else if @bumper.freed.bytes >= @recycle_after {
+  } else if @bumper.freed_bytes >= @recycle_after {
     @start_recycling()
   }
 }
@@ -332,7 +332,7 @@ inline fn Arena.free_placed(edit self, block: Block, span: Span) {
 
 fn Arena.start_recycling(edit self) {
   spec is_sound =
-    is_bumping_through(old @bumper, old @memory) and old @bumper.freed.bytes >= old @recycle_after
+    is_bumping_through(old @bumper, old @memory) and old @bumper.freed_bytes >= old @recycle_after
 
   claim if is_sound { damaged never called }
   claim if is_sound { @has_only_dropped(old self) }
@@ -347,7 +347,7 @@ fn Arena.change_mode(edit self, take recycler: Recycler?) {
   @recycler = recycler
   @change_count += 1
   if @history.size / 2 >= @listed_changes { @history.remove_range(0, @listed_changes) }
-  @history.push(ModeChange { freed_bytes: @bumper.freed.bytes, after: @stats() })
+  @history.push(ModeChange { freed_bytes: @bumper.freed_bytes, after: @stats() })
 }
 
 pub fn Arena.mark(self) -> Mark {
@@ -367,7 +367,7 @@ pub inline fn Arena.rewind(edit self, mark: Mark) {
   claim if (old self).is_intact() and (old self).knows(mark) { @has_mode_of_rewind(old self, mark) }
 
   proof if @is_intact() { bumper.knows_its_ends(@bumper) }
-  if edit @recycler is some(recycler) and mark.bumped == @bumper.position() {
+  if edit @recycler is some(recycler) and @bumper.is_at(mark.bumped) {
     recycler.rewind(edit @memory, mark.next_serial)
   } else {
     @rewind_bumped(mark)
@@ -400,23 +400,23 @@ fn Arena.rewind_bumped(edit self, mark: Mark) {
 // Stopping at half the threshold keeps an arena that's near it from changing mode on every trial.
 // Only dropping bumped blocks can take the count that low, and then the mark is older than every
 // recycled block, so they can all go with the recycler.
-inline fn Arena.stays_recycling(self, floor: Address) -> Bool {
-  @bumper.freed.bytes_below(floor) * 2 >= @recycle_after
+inline fn Arena.stays_recycling(self, floor: Distance) -> Bool {
+  @bumper.freed_bytes_below(floor) * 2 >= @recycle_after
 }
 
-inline fn Arena.rewind_and_recycle(edit self, mark: Mark, floor: Address) {
+inline fn Arena.rewind_and_recycle(edit self, mark: Mark, floor: Distance) {
   spec is_sound = (old self).is_intact()
     and (old self).knows(mark)
     and old @recycler is not none
     and floor == (old @bumper).floor(mark.bumped)
-    and total_below(old @bumper.freed.spans, floor) * 2 >= old @recycle_after
+    and (old @bumper).freed_below(floor) * 2 >= old @recycle_after
 
   claim if is_sound { damaged never called }
   claim if is_sound { @has_only_dropped(old self) }
   claim if is_sound { @has_parts_rewound(old self, mark) }
 
   edit recycler = @recycler else return
-  handover.recycle_blocks_between(floor, @bumper.cursor, @bumper, edit recycler, edit @memory)
+  handover.recycle_blocks_between(floor, @bumper.distance(), @bumper, edit recycler, edit @memory)
   @bumper.rewind(mark.bumped)
   prove if is_sound { shares_memory(@bumper, recycler, @memory) }
   recycler.rewind(edit @memory, mark.next_serial)
@@ -425,7 +425,7 @@ inline fn Arena.rewind_and_recycle(edit self, mark: Mark, floor: Address) {
 inline fn Arena.rewind_and_bump(edit self, mark: Mark) {
   spec is_sound = (old self).is_intact()
     and (old self).knows(mark)
-    and total_below(old @bumper.freed.spans, (old @bumper).floor(mark.bumped)) < old @recycle_after
+    and (old @bumper).freed_below((old @bumper).floor(mark.bumped)) < old @recycle_after
     and every slot: u32 { not 0 <= (old self).serial_in(slot) < mark.next_serial }
 
   claim if is_sound { damaged never called }
@@ -437,7 +437,7 @@ inline fn Arena.rewind_and_bump(edit self, mark: Mark) {
   if @recycler is not none { @change_mode(none) }
   rest = @memory.close_after(@bumper.cursor)
   prove if is_sound { @bumper.lies_in(@memory.layout) }
-  @bumper.enter(rest)
+  @bumper.resume(rest.end)
   prove @recycler is none
   prove if is_sound { is_bumping_through(@bumper, @memory) }
 }
@@ -499,7 +499,7 @@ pub fn Arena.stats(self) -> Stats {
     mode: @mode(),
     mode_changes: @change_count,
     live_bytes,
-    hole_bytes: if @recycler is none { @bumper.freed.bytes } else { capacity - live_bytes },
+    hole_bytes: if @recycler is none { @bumper.freed_bytes } else { capacity - live_bytes },
     chunks: @memory.count(),
     capacity,
   }

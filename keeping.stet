@@ -1,5 +1,5 @@
 // How `keep` gives its winners their successors, without a second copy of their bytes. The *floor*
-// is where the rewind leaves the cursor.
+// is where the rewind leaves the cursor, as a distance or as an address.
 
 part of arena
 
@@ -116,7 +116,7 @@ fn Arena.keep_winners(edit self, mark: Mark, edit winners: [Block]) {
 
 // Each successor takes over its winner's space, which is never a hole in between, since a hole's
 // tags would overwrite its bytes.
-fn Arena.keep_and_recycle(edit self, mark: Mark, floor: Address, edit winners: [Block]) {
+fn Arena.keep_and_recycle(edit self, mark: Mark, floor: Distance, edit winners: [Block]) {
   spec is_sound = (old self).can_keep(mark, old winners) and (old self).will_recycle(mark, floor)
 
   claim if is_sound { damaged never called }
@@ -146,7 +146,7 @@ fn Arena.keep_and_recycle(edit self, mark: Mark, floor: Address, edit winners: [
 }
 
 // Rewinds, and makes holes of all that's freed but the winners.
-inline fn Arena.recycle_losers(edit self, mark: Mark, floor: Address, winners: [Block]) {
+inline fn Arena.recycle_losers(edit self, mark: Mark, floor: Distance, winners: [Block]) {
   spec is_sound = (old self).can_keep(mark, winners)
     and (old self).will_recycle(mark, floor)
     and (old self).has_in_place(winners, floor)
@@ -171,7 +171,7 @@ inline fn Arena.recycle_losers(edit self, mark: Mark, floor: Address, winners: [
     invariant if is_sound {
       every later in at..winners.size {
         if (old self).was_bumped(winners[later]) {
-          next <= winners[later].start
+          next <= @bumper.distance_of(winners[later].start)
         } else {
           recycler.placements.is_used(winners[later].slot)
         }
@@ -180,7 +180,7 @@ inline fn Arena.recycle_losers(edit self, mark: Mark, floor: Address, winners: [
 
     invariant if is_sound {
       every done in 0..at {
-        if (old self).was_bumped(winners[done]) { winners[done].end() <= next }
+        if (old self).was_bumped(winners[done]) { (old self).distance_after(winners[done]) <= next }
       }
     }
 
@@ -189,20 +189,21 @@ inline fn Arena.recycle_losers(edit self, mark: Mark, floor: Address, winners: [
       every address: Address {
         recycler.manages(address)
           == (@memory.layout.has(address)
-            and not (@bumper.holds(address) and not floor <= address < next)
+            and not (@bumper.holds(address) and not floor <= @bumper.distance_of(address) < next)
             and not any done in 0..at { winners[done].takes_up(address) })
       }
     }
 
     if winner.issuer == issuer(@id, :bumping) {
-      handover.recycle_blocks_between(next, winner.start, @bumper, edit recycler, edit @memory)
-      next = winner.span().end
+      start = @bumper.distance_to(winner.start)
+      handover.recycle_blocks_between(next, start, @bumper, edit recycler, edit @memory)
+      next = as_distance(start + footprint(winner.size))
     } else {
       recycler.release(@memory, winner.slot, winner.span())
     }
   }
 
-  handover.recycle_blocks_between(next, @bumper.cursor, @bumper, edit recycler, edit @memory)
+  handover.recycle_blocks_between(next, @bumper.distance(), @bumper, edit recycler, edit @memory)
   @bumper.rewind(mark.bumped)
   prove if is_sound {
     every address: Address {
@@ -386,7 +387,7 @@ inline fn Arena.bump_copy(edit self, source: Address, size: BlockSize) -> Block 
 fn Arena.keep_and_stop_recycling(edit self, mark: Mark, edit winners: [Block]) {
   spec is_sound = (old self).can_keep(mark, old winners)
     and old @recycler is not none
-    and total_below(old @bumper.freed.spans, (old @bumper).floor(mark.bumped)) < old @recycle_after
+    and (old @bumper).freed_below((old @bumper).floor(mark.bumped)) < old @recycle_after
     and every slot: u32 { not 0 <= (old self).serial_in(slot) < mark.next_serial }
 
   claim if is_sound { damaged never called }
@@ -423,7 +424,7 @@ fn Arena.bump_scattered_winners(edit self, edit winners: [Block]) {
   Parting { low_count, tail } = parting
 
   // The cursor has to stop short of a tail, until that has been moved.
-  if tail.size() > 0 { @bumper.enter(Span { start: floor, end: tail.start }) }
+  if tail.size() > 0 { @bumper.resume(tail.start) }
   proof if is_sound {
     parting_clears_the_way(old self, self, parting, old winners, winners)
   }
@@ -572,10 +573,10 @@ fn pack(edit memory: Chunks, start: Address, edit winners: [Block]) -> Address {
   end
 }
 
-type Distance = Int where -chunks.address_limit < it < chunks.address_limit
+type Shift = Int where -chunks.address_limit < it < chunks.address_limit
 
 // Notes that the winners' bytes have been moved this far.
-fn shift(edit winners: [Block], distance: Distance) {
+fn shift(edit winners: [Block], distance: Shift) {
   claim if every winner in old winners { 0 <= winner.start + distance < chunks.address_limit } {
     damaged never called
   }

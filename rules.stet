@@ -12,11 +12,11 @@ internal spec fn Arena.is_intact(self) -> Bool {
 
 spec fn Arena.has_sound_space(self) -> Bool {
   recycler = @recycler
-    else return is_bumping_through(@bumper, @memory) and @bumper.freed.bytes < @recycle_after
+    else return is_bumping_through(@bumper, @memory) and @bumper.freed_bytes < @recycle_after
 
   shares_memory(@bumper, recycler, @memory)
     and @bumper.limit == @bumper.cursor
-    and @bumper.freed.bytes * 2 >= @recycle_after
+    and @bumper.freed_bytes * 2 >= @recycle_after
     and recycler.placements.is_all_before(@next_serial)
 }
 
@@ -207,7 +207,7 @@ spec fn Arena.has_rewound(self, earlier: Arena, mark: Mark) -> Bool {
 
 // Whether it's still recycling just if half of the threshold is freed below the mark.
 spec fn Arena.has_mode_of_rewind(self, earlier: Arena, mark: Mark) -> Bool {
-  freed_bytes = total_below(earlier.bumper.freed.spans, earlier.bumper.floor(mark.bumped))
+  freed_bytes = earlier.bumper.freed_below(earlier.bumper.floor(mark.bumped))
   (@mode() is :recycling)
     == (earlier.mode() is :recycling and freed_bytes * 2 >= earlier.recycle_after)
 }

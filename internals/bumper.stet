@@ -1,66 +1,84 @@
 // Hands out space by advancing a cursor, and keeps no record of a block until it's freed.
 //
-// It can still tell exactly which blocks are live. The blocks that are bumped between one rewind
-// and the next are a *run*, and they carry its stamp. A rewind can only cut runs short, so a block
-// has survived if its run is still there, and still reaches past the block's start.
+// The cursor goes through the chunks on its *path*, whose numbers may be in any order. So what puts
+// the blocks in order is their distance along that path, as runs.stet describes.
 
 import ./chunks {
   Address, BlockSize, ChunkNumber, ChunkSize, Layout, Span, chunk_of, chunk_start, granule,
-  is_place, offset_of,
+  is_place, max_chunk_size, offset_of,
 }
-import ./damage { ByteCount, byte_count, damaged }
+import ./damage { Distance, as_distance, damaged }
 import ./freed_blocks { FreedBlocks, total_below }
+import ./runs { Runs, Stamp }
 
-// It's never negative, so it can't match a vacant slot's.
-pub type Stamp = Size
+// A point that the cursor reached while this was the stamp.
+pub type Position {
+  pub readonly stamp: Int,
+  pub readonly cursor: Address,
+  pub readonly distance: Distance,
+}
 
-// A point that the cursor reached in the run with this stamp. Later ones compare as greater.
-pub type Position { pub readonly stamp: Int, pub readonly cursor: Address }
+pub const origin = Position { stamp: 0, cursor: 0, distance: 0 }
 
-pub Position is Equal, Ordered
+// Later than any stamp.
+const not_entered = Int.max_value()
 
-pub const origin = Position { stamp: 0, cursor: 0 }
+// What the cursor has done in one chunk.
+type Leg {
+  // A block with an older stamp is from an earlier visit, or another chunk that had this number.
+  entered: Int = not_entered,
+  // The distance of the chunk's first byte.
+  base: Distance = 0,
+  // How far the cursor got, if it has gone on to another chunk.
+  used: Size = 0,
+  freed: FreedBlocks,
+}
 
 pub type Bumper {
   pub readonly cursor: Address,
   pub readonly limit: Address,
-  // The current run's stamp, which no other run ever has.
-  pub readonly stamp: Stamp = 0,
-  // The index that the current run will have among the earlier ones.
-  pub readonly run: u32 = 0,
-  // The end of each earlier run, oldest first. None is empty, so rewinding doesn't pile them up.
-  runs: List<Position> = [],
-  // Where the cursor stopped in each chunk before its own.
-  pub readonly stops: List<Address> = [],
-  // The bytes that it passed in those chunks, so that the statistics needn't visit each one.
-  earlier_bytes: ByteCount = 0,
-  pub readonly freed: FreedBlocks,
+  pub readonly runs: Runs,
+  // Every block that has this stamp or a later one is live.
+  untouched: Int = 0,
+  // The cursor is in the last of these.
+  pub readonly path: List<ChunkNumber>,
+  // By the chunk's number.
+  legs: List<Leg>,
+  // The cursor's distance less its offset, so that the statistics needn't visit each chunk.
+  earlier_bytes: Distance = 0,
+  pub readonly freed_bytes: Distance = 0,
   // Every block that was ever bumped.
   pub readonly blocks: ProofOnly<List<Bumped>> = proof_only([]),
 }
-  claim @stops.size <= chunk_of(@cursor)
-  claim @earlier_bytes == @stops.sum(stop => offset_of(stop))
 
 pub data Bumped { run: u32, stamp: Stamp, span: Span }
 
 pub fn Bumper.new(first_chunk: Span) -> Bumper {
-  claim result.blocks.is_empty() and result.freed.bytes == 0 and result.cursor == first_chunk.start
+  claim result.blocks.is_empty() and result.freed_bytes == 0 and result.cursor == first_chunk.start
   claim every layout: Layout {
     if first_chunk.start == 0 and layout.is_end(first_chunk) {
       result.is_valid() and result.lies_in(layout)
     }
   }
 
-  Bumper { cursor: first_chunk.start, limit: first_chunk.end, freed: FreedBlocks.new() }
+  Bumper {
+    cursor: first_chunk.start,
+    limit: first_chunk.end,
+    runs: Runs.new(),
+    path: [0],
+    legs: [Leg { entered: 0, freed: FreedBlocks.new() }],
+  }
 }
+
+inline fn Bumper.leg(self, chunk: ChunkNumber) -> edit Leg { @legs.get(chunk) else damaged() }
 
 pub fn Bumper.has_room(self, size: BlockSize) -> Bool { size <= @limit - @cursor }
 
 pub inline fn Bumper.advance(edit self, size: BlockSize) -> Address {
   spec is_sound = (old self).is_valid() and size > 0 and size % granule == 0
   spec bumped = Bumped {
-    run: old @run,
-    stamp: old @stamp,
+    run: old @runs.index,
+    stamp: old @runs.stamp,
     span: Span { start: old @cursor, end: old @cursor + size },
   }
 
@@ -89,40 +107,59 @@ pub inline fn Bumper.advance(edit self, size: BlockSize) -> Address {
 
   start = @cursor
   @cursor += size
-  @blocks =
-    proof_only(@blocks + [Bumped { run: @run, stamp: @stamp, span: Span { start, end: @cursor } }])
+  @blocks = proof_only(
+    @blocks + [Bumped { run: @runs.index, stamp: @runs.stamp, span: Span { start, end: @cursor } }]
+  )
   start
 }
 
-// Gives the cursor this free space to advance through.
-pub fn Bumper.enter(edit self, space: Span) {
+// Takes the cursor on to the start of a chunk that isn't on its path.
+pub fn Bumper.enter(edit self, chunk: Span) {
+  spec number = chunk_of(chunk.start)
   spec is_sound = (old self).is_valid()
-    and (space.start == old @cursor or space.start == (chunk_of(old @cursor) + 1) * chunk_start(1))
-    and space.start <= space.end
-    and chunk_of(space.end) == chunk_of(space.start)
-    and is_place(space.end)
+    and not (old @path).has(number)
+    and offset_of(chunk.start) == 0
+    and chunk.is_whole()
 
-  claim if space.start >= old @cursor { damaged never called }
-  claim @cursor == space.start and @limit == space.end
+  claim if (old self).is_valid() { damaged never called }
+  claim @cursor == chunk.start and @limit == chunk.end and @path == old @path + [number]
   claim if is_sound {
     @is_valid() and @has_blocks_of(old self) and @knows_marks_of(old self)
   }
 
   claim every layout: Layout {
-    if is_sound and (old self).lies_in(layout) and layout.is_end(space) { @lies_in(layout) }
+    if is_sound and (old self).lies_in(layout) and layout.is_end(chunk) { @lies_in(layout) }
   }
 
-  if space.start < @cursor { damaged() }
-  if chunk_of(space.start) > chunk_of(@cursor) {
-    @stops.push(@cursor)
-    @earlier_bytes = byte_count(@earlier_bytes + offset_of(@cursor))
-  }
-
-  @cursor = space.start
-  @limit = space.end
+  @earlier_bytes = @distance()
+  @leg(chunk_of(@cursor)).used = offset_of(@cursor)
+  @runs.next_stamp()
+  @legs.grow_to(chunk_of(chunk.start) + 1, Leg { freed: FreedBlocks.new() })
+  edit leg = @leg(chunk_of(chunk.start))
+  leg.entered = @runs.stamp
+  leg.base = @earlier_bytes
+  @path.push(chunk_of(chunk.start))
+  @cursor = chunk.start
+  @limit = chunk.end
 }
 
-// Leaves the cursor with no room, until `enter` gives it some.
+// Lets the cursor advance as far as this address in its own chunk.
+pub inline fn Bumper.resume(edit self, limit: Address) {
+  spec is_sound = (old self).is_valid()
+    and old @cursor <= limit
+    and chunk_of(limit) == chunk_of(old @cursor)
+    and is_place(limit)
+
+  claim if (old self).is_valid() { damaged never called }
+  claim identical(self, Bumper { ..old self, limit: @limit })
+  claim @limit == limit or @limit == old @limit
+  claim if is_sound and old @cursor < old @limit { @limit == limit }
+  claim if is_sound { @is_valid() and @knows_marks_of(old self) }
+
+  @limit = limit
+}
+
+// Leaves the cursor with no room, until it's resumed or enters another chunk.
 pub fn Bumper.halt(edit self) {
   claim identical(self, Bumper { ..old self, limit: @cursor })
   claim if (old self).is_valid() { @is_valid() and @knows_marks_of(old self) }
@@ -130,9 +167,33 @@ pub fn Bumper.halt(edit self) {
   @limit = @cursor
 }
 
-pub fn Bumper.position(self) -> Position { Position { stamp: @stamp, cursor: @cursor } }
+pub inline fn Bumper.distance(self) -> Distance { as_distance(@earlier_bytes + offset_of(@cursor)) }
 
-pub inline fn Bumper.is_live(self, run: Int, stamp: Int, start: Address) -> Bool {
+// The address has to be in a chunk that's on the path.
+pub inline fn Bumper.distance_to(self, address: Address) -> Distance {
+  claim if @is_valid() and @has_passed(address) { damaged never called }
+  claim result == @distance_of(address)
+
+  as_distance(@leg(chunk_of(address)).base + offset_of(address))
+}
+
+pub inline fn Bumper.position(self) -> Position {
+  Position { stamp: @runs.stamp, cursor: @cursor, distance: @distance() }
+}
+
+// Whether there has been no bump and no rewind since the cursor was at this position.
+pub inline fn Bumper.is_at(self, mark: Position) -> Bool {
+  claim if @is_valid() and @knows(mark) and result { @floor(mark) == mark.distance }
+  claim if @is_valid() and @knows(mark) and result {
+    every block in @blocks {
+      if @is_alive(block) { block.is_before(mark) }
+    }
+  }
+
+  mark.stamp >= @runs.first and mark.distance == @earlier_bytes + offset_of(@cursor)
+}
+
+pub inline fn Bumper.is_live(self, run: u32, stamp: Int, start: Address) -> Bool {
   claim if @is_valid() {
     every block in @blocks {
       if block.run == run and block.stamp == stamp and block.span.start == start {
@@ -141,19 +202,33 @@ pub inline fn Bumper.is_live(self, run: Int, stamp: Int, start: Address) -> Bool
     }
   }
 
-  if @freed.has(start) { return false }
-  stamp == @stamp or (@runs.get(run) is some(end) and end.stamp == stamp and start < end.cursor)
+  if stamp >= @untouched { return true }
+
+  @legs.get(chunk_of(start)) is some(leg)
+    and stamp >= leg.entered
+    and not leg.freed.has(start)
+    and @runs.has(run, stamp, leg.base + offset_of(start))
 }
 
-pub inline fn Bumper.free(edit self, span: Span, chunk_size: ChunkSize) {
+pub inline fn Bumper.free(edit self, stamp: Stamp, span: Span, chunk_size: ChunkSize) {
   require span.size() >= granule
-  claim @freed.bytes == old @freed.bytes + span.size()
+  claim if (old self).is_valid()
+      and (old self).has_passed(span.start)
+      and span.is_whole()
+      and offset_of(span.end) <= chunk_size
+      and chunk_size % granule == 0 {
+    damaged never called
+  }
+
+  claim @freed_bytes == old @freed_bytes + span.size()
+  claim every run: u32 { not @is_live(run, stamp, span.start) }
   claim every freed in @blocks, layout: Layout {
     if (old self).is_valid()
         and (old self).lies_in(layout)
         and (old self).is_alive(freed)
+        and freed.stamp == stamp
         and freed.span == span
-        and layout.sizes.get(chunk_of(span.start)) == chunk_size {
+        and layout.size_of(chunk_of(span.start)) == chunk_size {
       @is_valid()
         and @lies_in(layout)
         and @knows_marks_of(old self)
@@ -166,59 +241,145 @@ pub inline fn Bumper.free(edit self, span: Span, chunk_size: ChunkSize) {
     }
   }
 
-  @freed.add(span, chunk_size)
+  @leg(chunk_of(span.start)).freed.add(span, chunk_size)
+  @freed_bytes = as_distance(@freed_bytes + span.size())
+  @untouched = max(@untouched, stamp + 1)
 }
 
-pub fn Bumper.live_bytes(self) -> ByteCount {
-  byte_count(@earlier_bytes + offset_of(@cursor) - @freed.bytes)
-}
+pub fn Bumper.live_bytes(self) -> Distance { as_distance(@distance() - @freed_bytes) }
 
-// Where a rewind to this position would leave the cursor. It may itself have been rewound past.
-pub fn Bumper.floor(self, target: Position) -> Address {
+// The distance that a rewind to this position would go back to. It may itself have been rewound
+// past.
+pub inline fn Bumper.floor(self, target: Position) -> Distance {
   claim if @is_valid() and @knows(target) { @is_floor(target, result) }
 
-  (run, end) = @survivor(target)
-  proof if @is_valid() and @knows(target) { survivor_is_floor(self, target, run, end) }
-  end.cursor
+  @runs.floor(target.stamp, target.distance)
 }
 
-// Returns the space that live blocks take up from this address on, as far as the next freed block
-// or the last block of the chunk, and where to look for more. The space may be empty.
-pub fn Bumper.live_stretch(self, start: Address) -> (Span, Address) {
-  spec is_sound = @is_valid() and @can_stop_at(start) and start < @cursor
+// How far the cursor has got in this chunk.
+pub inline fn Bumper.stop_in(self, chunk: ChunkNumber) -> Address {
+  claim result == @stop(chunk)
+
+  if chunk == chunk_of(@cursor) { return @cursor }
+  chunk_start(chunk) + (@legs.get(chunk)?.used else 0)
+}
+
+// The lowest freed block in this address's chunk, from there on. The address can't be inside one.
+pub inline fn Bumper.freed_from(self, floor: Address) -> Span? {
+  spec is_sound = @is_valid() and @is_boundary(floor)
 
   claim if is_sound { damaged never called }
-  claim if start < @cursor { result.1 > start }
-  claim if is_sound {
-    @can_stop_at(result.1) and (result.0.size() == 0 or result.0.is_whole())
+  claim if result is some(span) { span.end > floor and chunk_of(span.end) == chunk_of(floor) }
+  claim if is_sound and result is some(span) {
+    span.is_whole() and span.start >= floor and @is_boundary(span.end) and every address: Address {
+      if span.has(address) { @has_passed(address) and @has_freed(address) }
+    }
   }
 
   claim if is_sound {
     every address: Address {
-      result.0.has(address) == (@holds(address) and start <= address < result.1)
+      if chunk_of(address) == chunk_of(floor) and address >= floor and @has_freed(address) {
+        result is some(span) and span.start <= address
+      }
     }
   }
 
-  chunk = chunk_of(start)
-  stop = @stops.get(chunk) else @cursor
-  if @freed.first_from(start) is some(freed) and freed.start < stop {
-    return (Span { start, end: freed.start }, freed.end)
+  (try @legs.get(chunk_of(floor))).freed.first_from(floor)
+}
+
+// Where on the path the last chunk is that starts short of this distance, or else the first one.
+inline fn Bumper.rank_at(self, distance: Int) -> Size {
+  claim if @is_valid() { damaged never called }
+  claim @is_rank_at(distance, result)
+
+  if @path.is_empty() { damaged() }
+  for rank in reverse 1..@path.size {
+    invariant every later in rank..@path.size { @base(@path[later]) >= distance }
+
+    if @leg(@path[rank]).base < distance { return rank }
   }
 
-  (
-    Span { start, end: stop },
-    if chunk < chunk_of(@cursor) { chunk_start(chunk + 1) } else { @cursor },
-  )
+  0
+}
+
+// The address that's at this distance, or as near to it as the cursor got in this chunk.
+inline fn Bumper.place_in(self, chunk: ChunkNumber, distance: Distance) -> Address {
+  claim if chunk < @legs.size { damaged never called }
+  claim result == @place(chunk, distance)
+
+  min(chunk_start(chunk) + max(distance - @leg(chunk).base, 0), @stop_in(chunk))
+}
+
+// Returns the space that live blocks take up from this distance on, as far as the ceiling, the next
+// freed block or the last block of the chunk, and where to look for more. The space may be empty.
+pub fn Bumper.live_stretch(self, start: Distance, ceiling: Distance) -> (Span, Distance) {
+  spec is_sound = @is_valid() and @can_stop_at(start) and ceiling % granule == 0
+
+  proved require start < ceiling
+  claim if is_sound { damaged never called }
+  claim result.1 > start
+  claim if is_sound {
+    (result.1 >= ceiling or @can_stop_at(result.1))
+      and (result.0.size() == 0 or result.0.is_whole())
+  }
+
+  claim if is_sound {
+    every address: Address {
+      result.0.has(address) == @holds_between(start, min(result.1, ceiling), address)
+    }
+  }
+
+  rank = @rank_at(start + 1)
+  chunk = @path[rank]
+  space = Span { start: @place_in(chunk, start), end: @place_in(chunk, ceiling) }
+  if @freed_from(space.start) is some(freed) and freed.start < space.end {
+    return (Span { ..space, end: freed.start }, as_distance(start + (freed.end - space.start)))
+  }
+
+  (space, if @path.get(rank + 1) is some(next) { @leg(next).base } else { ceiling })
+}
+
+// The count of freed bytes that a rewind to this floor would leave.
+pub fn Bumper.freed_bytes_below(self, floor: Distance) -> Distance {
+  spec is_sound = @is_valid() and @can_stop_at(floor)
+
+  claim if is_sound { damaged never called }
+  claim if is_sound { result == @freed_below(floor) }
+
+  rank = @rank_at(floor)
+  place = @place_in(@path[rank], floor)
+  freed_here = @leg(@path[rank]).freed.bytes_below(place)
+  as_distance(@freed_before_chunk(rank, floor, place) + freed_here)
+}
+
+// The same, apart from what has been freed in the floor's own chunk. Whatever lies above the floor
+// and isn't live has been freed, so this needn't visit a block.
+inline fn Bumper.freed_before_chunk(self, rank: Size, floor: Distance, place: Address) -> Distance {
+  proved require rank < @path.size
+  claim if @is_valid() { damaged never called }
+  claim result == @freed_outside(rank, floor, place)
+
+  var live: Distance = 0
+  for later in rank + 1..@path.size {
+    invariant live == @path[rank + 1..later].sum(chunk => @live_in(chunk))
+
+    chunk = @path[later]
+    live = as_distance(live + @stop_in(chunk) - chunk_start(chunk) - @leg(chunk).freed.bytes)
+  }
+
+  beyond = as_distance(@distance() - floor - (@stop_in(@path[rank]) - place))
+  as_distance(as_distance(@freed_bytes - @leg(@path[rank]).freed.bytes) - (beyond - live))
 }
 
 // Drops the blocks that were bumped after this position, and leaves the cursor halted.
 pub fn Bumper.rewind(edit self, target: Position) {
   spec is_sound = (old self).is_valid() and (old self).knows(target)
+  spec end = (old self).floor(target)
 
   claim if is_sound { damaged never called }
-  claim @limit == @cursor and @cursor == (old self).floor(target)
+  claim @limit == @cursor and @path.is_prefix_of(old @path)
   claim if is_sound { @is_valid() and @knows_marks_of(old self) }
-  claim if is_sound { @freed.bytes == total_below(old @freed.spans, @cursor) }
+  claim if is_sound { @freed_bytes == (old self).freed_below(end) }
   claim if is_sound {
     every block in @blocks {
       @is_alive(block) == ((old self).is_alive(block) and block.is_before(target))
@@ -226,9 +387,7 @@ pub fn Bumper.rewind(edit self, target: Position) {
   }
 
   claim if is_sound {
-    every address: Address {
-      @holds(address) == ((old self).holds(address) and address < @cursor)
-    }
+    every address: Address { @holds(address) == (old self).holds_between(0, end, address) }
   }
 
   claim if is_sound {
@@ -237,41 +396,30 @@ pub fn Bumper.rewind(edit self, target: Position) {
     }
   }
 
-  (run, end) = @survivor(target)
-  proof if is_sound { survivor_is_floor(self, target, run, end) }
-  @runs.truncate(run)
-  if end.cursor > (@runs.last() else origin).cursor { @runs.push(end) }
-  @stamp += 1
-  @run = u32.of(@runs.size) else out_of_memory()
-  @freed.drop_from(end.cursor)
-  if chunk_of(end.cursor) < @stops.size { @drop_stops_from(chunk_of(end.cursor)) }
-  @cursor = end.cursor
-  @halt()
+  floor = @floor(target)
+  rank = @rank_at(floor)
+  place = @place_in(@path[rank], floor)
+  freed_before = @freed_before_chunk(rank, floor, place)
+  if rank + 1 < @path.size { leave(edit @legs, @path[rank + 1..]) }
+  edit leg = @leg(@path[rank])
+  leg.freed.drop_from(place)
+  @freed_bytes = as_distance(freed_before + leg.freed.bytes)
+  @path.truncate(rank + 1)
+  @earlier_bytes = as_distance(floor - offset_of(place))
+  @cursor = place
+  @limit = place
+  @runs.cut(floor)
+  @untouched = @runs.stamp
 }
 
-fn Bumper.drop_stops_from(edit self, chunk: ChunkNumber) {
-  require chunk <= @stops.size
-
-  @earlier_bytes = byte_count(@earlier_bytes - @stops[chunk..].sum(stop => offset_of(stop)))
-  @stops.truncate(chunk)
-}
-
-// The last position up to the target that hasn't been rewound past, and the index of its run.
-inline fn Bumper.survivor(self, target: Position) -> (Size, Position) {
-  claim @is_survivor(target, result.0, result.1)
-
-  var run = @runs.size, end = @position()
-  while end.stamp > target.stamp {
-    // Every run after this one is newer than the target.
-    invariant 0 <= run <= @runs.size and end == @end_of(run)
-    invariant every later in run + 1..=@runs.size { @end_of(later).stamp > target.stamp }
-
-    if run == 0 { return (0, origin) }
-    run -= 1
-    end = @runs[run]
+// Forgets the blocks in these chunks, and keeps their trees of bits for the next visit.
+fn leave(edit legs: [Leg], dropped: [ChunkNumber]) {
+  for chunk in dropped {
+    edit leg = legs.get(chunk) else damaged()
+    leg.freed.drop_from(chunk_start(chunk))
+    leg.entered = not_entered
+    leg.used = 0
   }
-
-  (run, if target < end { target } else { end })
 }
 
 // The rest is only for claims.
@@ -280,45 +428,106 @@ pub spec fn Bumped.is_before(self, mark: Position) -> Bool {
   @stamp < mark.stamp or @stamp == mark.stamp and @span.start < mark.cursor
 }
 
-// Where the run with this index ends. The current one is the last.
-spec fn Bumper.end_of(self, run: Int) -> Position {
-  if 0 <= run < @runs.size { @runs[run] } else { Position { stamp: @stamp, cursor: @cursor } }
+spec fn Bumper.entered(self, chunk: ChunkNumber) -> Int {
+  if chunk < @legs.size { @legs[chunk].entered } else { not_entered }
 }
 
-// Whether the block hasn't been rewound, though it may have been freed.
+spec fn Bumper.base(self, chunk: ChunkNumber) -> Int {
+  if chunk < @legs.size { @legs[chunk].base } else { 0 }
+}
+
+spec fn Bumper.freed_in(self, chunk: ChunkNumber) -> [Span] {
+  if chunk < @legs.size { @legs[chunk].freed.spans } else { [] }
+}
+
+pub spec fn Bumper.stop(self, chunk: ChunkNumber) -> Int {
+  if chunk == chunk_of(@cursor) { return @cursor }
+  chunk_start(chunk) + if chunk < @legs.size { @legs[chunk].used } else { 0 }
+}
+
+pub spec fn Bumper.distance_of(self, address: Address) -> Int {
+  @base(chunk_of(address)) + offset_of(address)
+}
+
+// The distance at which the cursor stopped in this chunk.
+spec fn Bumper.end_of(self, chunk: ChunkNumber) -> Int {
+  @base(chunk) + @stop(chunk) - chunk_start(chunk)
+}
+
+pub spec fn Bumper.length(self) -> Int { @earlier_bytes + offset_of(@cursor) }
+
+spec fn Bumper.place(self, chunk: ChunkNumber, distance: Int) -> Int {
+  min(chunk_start(chunk) + max(distance - @base(chunk), 0), @stop(chunk))
+}
+
+spec fn Bumper.is_rank_at(self, distance: Int, rank: Int) -> Bool {
+  0 <= rank < @path.size
+    and (rank == 0 or @base(@path[rank]) < distance)
+    and every later in rank + 1..@path.size { @base(@path[later]) >= distance }
+}
+
+spec fn Bumper.live_in(self, chunk: ChunkNumber) -> Int {
+  @stop(chunk) - chunk_start(chunk) - if chunk < @legs.size { @legs[chunk].freed.bytes } else { 0 }
+}
+
+spec fn Bumper.freed_outside(self, rank: Int, floor: Int, place: Int) -> Int {
+  if not 0 <= rank < @path.size { return 0 }
+  live_above = @path[rank + 1..].sum(chunk => @live_in(chunk))
+  @freed_bytes
+    - (@length() - floor)
+    + live_above
+    + @live_in(@path[rank])
+    - (place - chunk_start(@path[rank]))
+}
+
+// The count of freed bytes, less whatever lies above the floor and isn't live.
+pub spec fn Bumper.freed_below(self, floor: Int) -> Int {
+  opaque
+
+  rank = @path.find_last_where(chunk => @base(chunk) < floor) else 0
+  chunk = @path.get(rank) else return 0
+  place = @place(chunk, floor)
+  @freed_outside(rank, floor, place) + total_below(@freed_in(chunk), place)
+}
+
+// Whether the block is in a chunk on the path and hasn't been rewound, though it may have been
+// freed.
 pub spec fn Bumper.survives(self, block: Bumped) -> Bool {
-  block.run <= @runs.size
-    and @end_of(block.run).stamp == block.stamp
-    and block.span.start < @end_of(block.run).cursor
+  block.stamp >= @entered(chunk_of(block.span.start))
+    and @distance_of(block.span.start) < @runs.reach(block.stamp)
 }
 
 pub spec fn Bumper.is_alive(self, block: Bumped) -> Bool {
-  @survives(block) and not @freed.spans.has(block.span)
+  @survives(block) and not @freed_in(chunk_of(block.span.start)).has(block.span)
 }
 
-// How far the cursor has got in this chunk.
-pub spec fn Bumper.stop_in(self, chunk: ChunkNumber) -> Int {
-  if chunk < @stops.size { @stops[chunk] } else if chunk == @stops.size { @cursor } else { 0 }
-}
+pub spec fn Bumper.has_passed(self, address: Address) -> Bool { address < @stop(chunk_of(address)) }
 
-pub spec fn Bumper.has_passed(self, address: Address) -> Bool {
-  address < @stop_in(chunk_of(address))
+pub spec fn Bumper.has_freed(self, address: Address) -> Bool {
+  any span in @freed_in(chunk_of(address)) { span.has(address) }
 }
 
 // Whether the byte is in a live bumped block.
 pub spec fn Bumper.holds(self, address: Address) -> Bool {
-  @has_passed(address) and not @freed.covers(address)
+  @has_passed(address) and not @has_freed(address)
 }
 
-// Whether the cursor has been here, and it's not inside a freed block.
-pub spec fn Bumper.can_stop_at(self, address: Address) -> Bool {
-  address <= @stop_in(chunk_of(address)) and @freed.is_boundary(address)
+pub spec fn Bumper.holds_between(self, floor: Int, ceiling: Int, address: Address) -> Bool {
+  @holds(address) and floor <= @distance_of(address) < ceiling
 }
 
-// Whether the cursor has been here, between two blocks.
-spec fn Bumper.is_cut(self, address: Address) -> Bool {
-  address % granule == 0 and address <= @stop_in(chunk_of(address)) and every block in @blocks {
-    not (@survives(block) and block.span.start < address < block.span.end)
+// Whether the address isn't inside a freed block.
+pub spec fn Bumper.is_boundary(self, address: Address) -> Bool {
+  address % granule == 0
+    and every span in @freed_in(chunk_of(address)) { not span.start < address < span.end }
+}
+
+// The same, for a distance.
+pub spec fn Bumper.can_stop_at(self, distance: Int) -> Bool {
+  distance % granule == 0 and every chunk: ChunkNumber {
+    every span in @freed_in(chunk) {
+      not @distance_of(span.start) < distance < @distance_of(span.start) + span.size()
+    }
   }
 }
 
@@ -331,13 +540,11 @@ pub spec fn Bumper.has_blocks_of(self, earlier: Bumper) -> Bool {
 pub spec fn Bumper.knows(self, mark: Position) -> Bool {
   opaque
 
-  0 <= mark.stamp <= @stamp
-    and (mark.stamp < @stamp or mark.cursor <= @cursor)
-    and every run in 0..=@runs.size {
-      if @end_of(run).stamp == mark.stamp and mark.cursor <= @end_of(run).cursor {
-        @is_cut(mark.cursor) and every earlier in 0..run { @runs[earlier].cursor <= mark.cursor }
-      }
-    }
+  floor = min(mark.distance, @runs.reach(mark.stamp))
+  0 <= mark.stamp <= @runs.stamp
+    and (mark.stamp < @runs.stamp or mark.cursor <= @cursor)
+    and @is_floor(mark, floor)
+    and (floor == @length() or any block in @blocks { not block.is_before(mark) })
 }
 
 pub spec fn Bumper.knows_marks_of(self, earlier: Bumper) -> Bool {
@@ -346,72 +553,72 @@ pub spec fn Bumper.knows_marks_of(self, earlier: Bumper) -> Bool {
   }
 }
 
-// Whether the blocks from before the mark end by this address, and the others start from it.
-pub spec fn Bumper.is_floor(self, mark: Position, floor: Address) -> Bool {
-  floor <= @cursor and @can_stop_at(floor) and every block in @blocks {
+// Whether the blocks from before the mark end by this distance, and the others start from it.
+pub spec fn Bumper.is_floor(self, mark: Position, floor: Int) -> Bool {
+  floor <= @length() and floor % granule == 0 and every block in @blocks {
+    start = @distance_of(block.span.start)
     if @survives(block) {
-      if block.is_before(mark) { block.span.end <= floor } else { block.span.start >= floor }
+      if block.is_before(mark) { start + block.span.size() <= floor } else { start >= floor }
     }
   }
-}
-
-spec fn Bumper.is_survivor(self, target: Position, run: Int, end: Position) -> Bool {
-  whole = @end_of(run)
-  0 <= run <= @runs.size
-    and (every later in run + 1..=@runs.size { @end_of(later).stamp > target.stamp })
-    and if whole.stamp > target.stamp {
-      run == 0 and end == origin
-    } else if whole.stamp == target.stamp and target.cursor < whole.cursor {
-      end == target
-    } else {
-      end == whole
-    }
 }
 
 pub spec fn Bumper.is_valid(self) -> Bool {
   opaque
 
-  @freed.is_valid() and @has_valid_stops() and @has_valid_runs() and @has_valid_blocks()
+  @has_valid_path() and @has_valid_legs() and @has_valid_blocks()
 }
 
-spec fn Bumper.has_valid_stops(self) -> Bool {
-  @stops.size == chunk_of(@cursor)
-    and is_place(@cursor)
+spec fn Bumper.has_valid_path(self) -> Bool {
+  @path.size > 0
+    and @path[0] == 0
+    and @base(0) == 0
+    and @path[@path.size - 1] == chunk_of(@cursor)
+    and (every chunk: ChunkNumber { @path.has(chunk) == (@entered(chunk) != not_entered) })
+    and (every later in 0..@path.size, rank in 0..later {
+      @path[rank] != @path[later] and @end_of(@path[rank]) <= @base(@path[later])
+    })
     and @cursor <= @limit
     and chunk_of(@limit) == chunk_of(@cursor)
     and is_place(@limit)
-    and every chunk, stop in @stops { chunk_of(stop) == chunk and is_place(stop) }
+    and @earlier_bytes % granule == 0
+    and @earlier_bytes >= @base(chunk_of(@cursor))
+    and (@earlier_bytes == @base(chunk_of(@cursor)) or @limit == @cursor)
+    and @runs.end_by(@length())
 }
 
-spec fn Bumper.has_valid_runs(self) -> Bool {
-  @run == @runs.size
-    and (every run in 0..@runs.size { @runs[run].stamp >= 0 and @is_cut(@runs[run].cursor) })
-    and every run in 0..@runs.size, later in run + 1..=@runs.size {
-      @runs[run].stamp < @end_of(later).stamp and @runs[run].cursor <= @end_of(later).cursor
-    }
+spec fn Bumper.has_valid_legs(self) -> Bool {
+  every chunk: ChunkNumber {
+    used = @stop(chunk) - chunk_start(chunk)
+    (chunk >= @legs.size or @legs[chunk].freed.is_valid(chunk))
+      and @base(chunk) % granule == 0
+      and used % granule == 0
+      and used <= max_chunk_size
+      and if @entered(chunk) == not_entered { used == 0 } else { @entered(chunk) <= @runs.stamp }
+  }
 }
 
-// The blocks that haven't been rewound fill the space that the cursor has passed, in order of age.
+// The blocks that survive fill the space that the cursor has passed.
 spec fn Bumper.has_valid_blocks(self) -> Bool {
-  (every block in @blocks {
-    block.span.is_whole()
-      and block.stamp <= @stamp
-      and (block.stamp < @stamp or @survives(block))
-      and every run in 0..=@runs.size {
-        if @end_of(run).stamp == block.stamp { run == block.run }
-      }
-  })
+  (@length() == 0 or not @blocks.is_empty())
+    and @untouched <= @runs.stamp + 1
     and (every block in @blocks {
-      if @survives(block) {
-        block.span.end <= min(@end_of(block.run).cursor, @stop_in(chunk_of(block.span.start)))
-          and every earlier in 0..block.run { @runs[earlier].cursor <= block.span.start }
-      }
+      block.span.is_whole()
+        and block.stamp <= @runs.stamp
+        and (block.stamp < @runs.stamp or block.span.end <= @cursor)
+        and (block.stamp < @untouched or @is_alive(block))
+        and (block.stamp < @entered(chunk_of(block.span.start))
+          or @runs.can_find(block.run, block.stamp, @distance_of(block.span.start)))
+        and (not @survives(block) or block.span.end <= @stop(chunk_of(block.span.start)))
     })
     and (every one in @blocks, other in @blocks {
       if @survives(one) and @survives(other) { one == other or one.span.is_apart_from(other.span) }
     })
-    and (every span in @freed.spans {
-      any block in @blocks { @survives(block) and block.span == span }
+    and (every chunk: ChunkNumber {
+      every span in @freed_in(chunk) {
+        chunk_of(span.start) == chunk
+          and any block in @blocks { @survives(block) and block.span == span }
+      }
     })
     and every address: Address {
       if @has_passed(address) {
@@ -421,10 +628,12 @@ spec fn Bumper.has_valid_blocks(self) -> Bool {
 }
 
 pub spec fn Bumper.lies_in(self, layout: Layout) -> Bool {
-  @freed.lies_in(layout)
-    and chunk_of(@cursor) < layout.sizes.size
-    and @cursor <= @limit <= layout.end_of(chunk_of(@cursor))
-    and every stop in @stops { stop <= layout.end_of(chunk_of(stop)) }
+  @cursor <= @limit <= layout.end_of(chunk_of(@cursor))
+    and (every rank, chunk in @path { chunk == rank and layout.size_of(chunk) > 0 })
+    and every chunk: ChunkNumber {
+      @stop(chunk) <= layout.end_of(chunk)
+        and (chunk >= @legs.size or @legs[chunk].freed.suits(layout.size_of(chunk)))
+    }
 }
 
 // The live blocks are apart, and are just the bytes that the bumper holds.
@@ -442,24 +651,10 @@ pub proof fn blocks_are_held(bumper: Bumper) {
   }
 }
 
-pub proof fn freed_blocks_were_passed(bumper: Bumper) {
-  require bumper.is_valid()
-  claim bumper.freed.is_valid()
-  claim every address: Address {
-    if bumper.freed.covers(address) { bumper.has_passed(address) }
-  }
-}
-
 pub proof fn knows_its_ends(bumper: Bumper) {
   require bumper.is_valid()
   claim bumper.knows(origin) and bumper.knows(bumper.position())
   claim every block in bumper.blocks {
     block.is_before(bumper.position()) and not block.is_before(origin)
   }
-}
-
-proof fn survivor_is_floor(bumper: Bumper, target: Position, run: Int, end: Position) {
-  require bumper.is_valid(), bumper.knows(target), bumper.is_survivor(target, run, end)
-  claim bumper.is_floor(target, end.cursor) and bumper.is_cut(end.cursor)
-  claim every earlier in 0..run { bumper.runs[earlier].cursor <= end.cursor }
 }

@@ -5,8 +5,8 @@ test "rewinding many times doesn't pile up runs" {
     mark = bumper.position()
     if trial % 2 == 0 { _ = bumper.advance(8) }
     bumper.rewind(mark)
-    bumper.enter(Span { start: 8, end: 64 })
+    bumper.resume(64)
   }
 
-  expect bumper.runs.size == 1
+  expect runs.earlier_count(bumper.runs) == 1
 }

@@ -252,9 +252,9 @@ pub spec type Layout { pub readonly sizes: List<Int> }
 
 pub spec fn is_chunk_size(size: Int) -> Bool { 0 < size <= max_chunk_size and size % granule == 0 }
 
-pub spec fn Layout.end_of(self, chunk: ChunkNumber) -> Int {
-  chunk_start(chunk) + (@sizes.get(chunk) else 0)
-}
+pub spec fn Layout.size_of(self, chunk: ChunkNumber) -> Int { @sizes.get(chunk) else 0 }
+
+pub spec fn Layout.end_of(self, chunk: ChunkNumber) -> Int { chunk_start(chunk) + @size_of(chunk) }
 
 pub spec fn Layout.has(self, address: Address) -> Bool { address < @end_of(chunk_of(address)) }
 

@@ -1,16 +1,21 @@
-// The blocks below the cursor that were bumped, and then freed individually.
+// The blocks of one chunk that were bumped, and then freed individually.
 //
 // Such a block's first four bytes and its last four are its *edges*. Read upward, the edges are
 // therefore a start, an end, a start and so on.
 
-import ./chunks { Address, ChunkSize, Layout, Span, address_limit, chunk_of, offset_of }
+import ./bit_tree { BitTree, no_bits }
+import ./chunks {
+  Address, ChunkNumber, ChunkSize, Span, address_limit, chunk_of, chunk_start, max_chunk_size,
+  offset_of,
+}
 import ./damage { ByteCount, byte_count, damaged }
-import ./edges { Edges, edge_size }
 
+const edge_size = 4
 const no_bottom = address_limit - 1
 
 pub type FreedBlocks {
-  edges: Edges,
+  // A bit for every four bytes of the chunk, from the first time that a block is freed.
+  edges: BitTree = no_bits,
   // No freed block ends above this, which spares the bits while nothing new has been freed.
   top: Address = 0,
   // None starts below this.
@@ -18,45 +23,48 @@ pub type FreedBlocks {
   pub readonly bytes: ByteCount = 0,
   pub readonly spans: ProofOnly<List<Span>> = proof_only([]),
 }
+  claim @edges.size * edge_size <= max_chunk_size
+  claim every bit: Size {
+    if @edges.has(bit) { bit < @edges.size }
+  }
 
 pub fn FreedBlocks.new() -> FreedBlocks {
-  claim result.is_valid() and result.spans.is_empty() and result.bytes == 0
+  claim result.spans.is_empty() and result.bytes == 0
+  claim every chunk: ChunkNumber { result.is_valid(chunk) }
 
-  FreedBlocks { edges: Edges.new() }
+  FreedBlocks {}
 }
 
 // The address has to be the start of a bumped block.
 pub inline fn FreedBlocks.has(self, start: Address) -> Bool {
-  claim if @is_valid() and start % 8 == 0 {
+  claim if @is_valid(chunk_of(start)) and start % 8 == 0 {
     result == any span in @spans { span.start == start }
   }
 
-  start < @top and @edges.has(start)
+  start < @top and @edges.has(bit_of(start))
 }
 
 pub inline fn FreedBlocks.add(edit self, span: Span, chunk_size: ChunkSize) {
+  spec fits = span.is_whole() and offset_of(span.end) <= chunk_size and chunk_size % 8 == 0
+
   require span.size() >= edge_size
-  claim if span.is_whole() and offset_of(span.end) <= chunk_size and chunk_size % edge_size == 0 {
-    damaged never called
+  claim if fits { damaged never called }
+  claim @spans == old @spans + [span] and @bytes == old @bytes + span.size() and @has(span.start)
+  claim if fits
+      and (old self).is_valid(chunk_of(span.start))
+      and (old self).suits(chunk_size)
+      and every other in old @spans { other.is_apart_from(span) } {
+    @is_valid(chunk_of(span.start)) and @suits(chunk_size)
   }
 
-  claim @spans == old @spans + [span] and @bytes == old @bytes + span.size()
-  claim every layout: Layout {
-    if (old self).is_valid()
-        and (old self).lies_in(layout)
-        and layout.fits(span)
-        and layout.sizes[chunk_of(span.start)] == chunk_size
-        and every other in old @spans { other.is_apart_from(span) } {
-      @is_valid() and @lies_in(layout)
-    }
+  // A tree of another size is empty.
+  if @edges.size != chunk_size / edge_size { @edges = BitTree.new(chunk_size / edge_size) }
+
+  for edge in [span.start, span.end - edge_size] {
+    if bit_of(edge) >= @edges.size { damaged() }
+    @edges.add(bit_of(edge))
   }
 
-  // A tree of another size is empty, since only spare chunks change places.
-  chunk = chunk_of(span.start)
-  if @edges.room_in(chunk) != chunk_size { @edges.make_room(chunk, chunk_size) }
-
-  @edges.add(span.start)
-  @edges.add(span.end - edge_size)
   @top = max(@top, span.end)
   @bottom = min(@bottom, span.start)
   @bytes = byte_count(@bytes + span.size())
@@ -65,9 +73,12 @@ pub inline fn FreedBlocks.add(edit self, span: Span, chunk_size: ChunkSize) {
 
 // The lowest block at this address or above. The address can't be inside one.
 pub inline fn FreedBlocks.first_from(self, floor: Address) -> Span? {
-  claim if @is_valid() and @is_boundary(floor) { damaged never called }
-  claim if result is some(span) { span.end > floor and span.size() >= edge_size }
-  claim if @is_valid() and @is_boundary(floor) {
+  claim if @can_cut_at(floor) { damaged never called }
+  claim if result is some(span) {
+    span.end > floor and span.size() >= edge_size and chunk_of(span.end) == chunk_of(floor)
+  }
+
+  claim if @can_cut_at(floor) {
     (if result is some(span) { @spans.has(span) and span.start >= floor })
       and every other in @spans {
         if other.start >= floor { result is some(span) and span.start <= other.start }
@@ -76,16 +87,16 @@ pub inline fn FreedBlocks.first_from(self, floor: Address) -> Span? {
 
   if floor >= @top { return none }
 
-  start = try @edges.first_from(floor)
-  last = @edges.first_from(start + edge_size) else damaged()
-  Span { start, end: last + edge_size }
+  first = try @edges.first_from(bit_of(floor))
+  last = @edges.first_from(first + 1) else damaged()
+  origin = chunk_start(chunk_of(floor))
+  Span { start: origin + first * edge_size, end: origin + (last + 1) * edge_size }
 }
 
-pub fn FreedBlocks.bytes_below(self, floor: Address) -> ByteCount {
-  spec is_sound = @is_valid() and @is_boundary(floor)
-
-  claim if is_sound { damaged never called }
-  claim if is_sound { result == total_below(@spans, floor) }
+pub inline fn FreedBlocks.bytes_below(self, floor: Address) -> ByteCount {
+  claim if @can_cut_at(floor) { damaged never called }
+  claim if @can_cut_at(floor) { result == total_below(@spans, floor) }
+  claim result <= @bytes
 
   // Often a whole trial is discarded, with every block that has been freed.
   if floor <= @bottom { return 0 }
@@ -93,12 +104,11 @@ pub fn FreedBlocks.bytes_below(self, floor: Address) -> ByteCount {
   var bytes: ByteCount = @bytes, next: Address = floor
   while @first_from(next) is some(span) {
     decreases address_limit - next
-    invariant if is_sound {
-      @is_boundary(next)
-        and bytes == @bytes + total_below(@spans, floor) - total_below(@spans, next)
+    invariant if @can_cut_at(floor) {
+      @can_cut_at(next) and bytes == @bytes + total_below(@spans, floor) - total_below(@spans, next)
     }
 
-    proof if is_sound { total_past(@spans, next, span) }
+    proof if @can_cut_at(floor) { total_past(@spans, next, span) }
     bytes = byte_count(bytes - span.size())
     next = span.end
   }
@@ -108,70 +118,75 @@ pub fn FreedBlocks.bytes_below(self, floor: Address) -> ByteCount {
 
 // Forgets the blocks at this address and above.
 pub inline fn FreedBlocks.drop_from(edit self, floor: Address) {
-  claim if (old self).is_valid() and (old self).is_boundary(floor) { damaged never called }
-  claim if (old self).is_valid() and (old self).is_boundary(floor) {
-    @is_part_below(old self, floor)
-  }
+  claim if (old self).can_cut_at(floor) { damaged never called }
+  claim if (old self).can_cut_at(floor) { @is_part_below(old self, floor) }
 
   if floor < @top { @drain_from(floor) }
 }
 
 fn FreedBlocks.drain_from(edit self, floor: Address) {
-  spec is_sound = (old self).is_valid() and (old self).is_boundary(floor)
-
-  claim if is_sound { damaged never called }
-  claim if is_sound { @is_part_below(old self, floor) }
+  claim if (old self).can_cut_at(floor) { damaged never called }
+  claim if (old self).can_cut_at(floor) { @is_part_below(old self, floor) }
 
   @bytes = @bytes_below(floor)
-  @edges.remove_from(floor)
+  @edges.remove_from(bit_of(floor))
   @spans = proof_only(spans_below(@spans, floor))
   @top = if @bytes == 0 { 0 } else { floor }
   if floor <= @bottom { @bottom = no_bottom }
 }
 
+fn bit_of(address: Address) -> Size { offset_of(address) / edge_size }
+
 // The rest is only for claims.
 
-// The bits, the count of bytes, `top` and `bottom` all agree with `spans`.
-pub spec fn FreedBlocks.is_valid(self) -> Bool {
+// The bits, the count of bytes, `top` and `bottom` all agree with `spans`, which are in this chunk.
+pub spec fn FreedBlocks.is_valid(self, chunk: ChunkNumber) -> Bool {
+  opaque
+
   are_apart(@spans)
     and @bytes == @spans.sum(span => span.end - span.start)
     and (every span in @spans {
-      @bottom <= span.start
+      chunk_of(span.start) == chunk
+        and @bottom <= span.start
         and span.end <= @top
-        and @edges.holds(span.start)
-        and @edges.holds(span.end - edge_size)
+        and @has_edge(span.start)
+        and @has_edge(span.end - edge_size)
     })
-    and every edge: Address {
-      if @edges.holds(edge) {
+    and every bit: Size {
+      edge = chunk_start(chunk) + bit * edge_size
+      if @edges.has(bit) {
         any span in @spans { edge == span.start or edge == span.end - edge_size }
       }
     }
 }
+
+spec fn FreedBlocks.has_edge(self, address: Address) -> Bool { @edges.has(bit_of(address)) }
 
 pub spec fn are_apart(spans: [Span]) -> Bool {
   (every span in spans { span.is_whole() })
     and every i in 0..spans.size, j in 0..spans.size { i == j or spans[i].is_apart_from(spans[j]) }
 }
 
-// Each chunk that has a freed block has a tree of its own size.
-pub spec fn FreedBlocks.lies_in(self, layout: Layout) -> Bool {
-  every span in @spans {
-    layout.fits(span) and @edges.room_in(chunk_of(span.start)) == layout.sizes[chunk_of(span.start)]
-  }
+// Whether its tree is for a chunk of this size, if it needs one.
+pub spec fn FreedBlocks.suits(self, chunk_size: Int) -> Bool {
+  @spans.is_empty() or @edges.size * edge_size == chunk_size
 }
 
 pub spec fn FreedBlocks.covers(self, address: Address) -> Bool {
   any span in @spans { span.has(address) }
 }
 
-pub spec fn FreedBlocks.is_boundary(self, address: Address) -> Bool {
-  address % 8 == 0 and every span in @spans { not span.start < address < span.end }
+// Whether the address is in their chunk, and isn't inside any of them.
+pub spec fn FreedBlocks.can_cut_at(self, address: Address) -> Bool {
+  @is_valid(chunk_of(address))
+    and address % 8 == 0
+    and every span in @spans { not span.start < address < span.end }
 }
 
 // Whether these are just the blocks of `whole` that lie below the floor.
 pub spec fn FreedBlocks.is_part_below(self, whole: FreedBlocks, floor: Address) -> Bool {
-  @is_valid()
-    and @edges.has_rooms_of(whole.edges)
+  @is_valid(chunk_of(floor))
+    and @edges.size == whole.edges.size
     and @bytes == total_below(whole.spans, floor)
     and every span: Span {
       @spans.has(span) == (whole.spans.has(span) and span.start < floor)

@@ -1,5 +1,4 @@
 import random
-import ./chunks { chunk_start, offset_of }
 
 fn FreedBlocks.list_from(self, floor: Address) -> List<Span> {
   var spans = List<Span>()
@@ -10,23 +9,19 @@ fn FreedBlocks.list_from(self, floor: Address) -> List<Span> {
 // These reach across a word of the first level of bits, and across one of the second.
 const block_sizes: List<Int> = [8, 8, 16, 248, 256, 264, 16_376, 16_384, 40_000]
 
-test "the freed blocks are those of a plain list, wherever the floor is" (seed: u32) {
+test "the freed blocks are those of a plain list, wherever the floor is" (seed: u32, chunk: u8) {
   var rng = random.new(seed), freed = FreedBlocks.new(), blocks = List<Span>(), plain = List<Span>()
   for _ in 0..5 {
-    // A chunk that has been dropped may come back with another size.
-    first_chunk = blocks.last().map(block => chunk_of(block.start) + 1) else 0
-    for chunk in first_chunk..first_chunk + 3 {
-      var end = chunk_start(chunk), doomed = List<Span>()
-      for _ in 0..1 + rng.below(8) {
-        blocks.push(Span { start: end, end: end + block_sizes[rng.below(block_sizes.size)] })
-        end = blocks[blocks.size - 1].end
-        if rng.chance(0.4) { doomed.push(blocks[blocks.size - 1]) }
-      }
-
-      plain.extend(doomed)
-      rng.shuffle(edit doomed)
-      for block in doomed { freed.add(block, offset_of(end)) }
+    var end = blocks.last()?.end else chunk_start(chunk), doomed = List<Span>()
+    for _ in 0..1 + rng.below(24) {
+      blocks.push(Span { start: end, end: end + block_sizes[rng.below(block_sizes.size)] })
+      end = blocks[blocks.size - 1].end
+      if rng.chance(0.4) { doomed.push(blocks[blocks.size - 1]) }
     }
+
+    plain.extend(doomed)
+    rng.shuffle(edit doomed)
+    for block in doomed { freed.add(block, 5 * 24 * 40_000) }
 
     for block in blocks { expect freed.has(block.start) == plain.has(block) }
     floor = blocks[rng.below(blocks.size)].start
@@ -36,6 +31,7 @@ test "the freed blocks are those of a plain list, wherever the floor is" (seed: 
     plain.retain(block => block.start < floor)
     expect freed.bytes_below(floor) == plain.sum(block => block.size())
     freed.drop_from(floor)
-    expect freed.list_from(0) == plain and freed.bytes == plain.sum(block => block.size())
+    expect freed.list_from(chunk_start(chunk)) == plain
+    expect freed.bytes == plain.sum(block => block.size())
   }
 }

@@ -1,8 +1,10 @@
 // Hands the space that a bumper has no more use for to a recycler.
 
-import ./bumper { Bumper, freed_blocks_were_passed }
-import ./chunks { Address, ChunkNumber, Chunks, Span, address_limit, chunk_of, granule }
-import ./damage { damaged }
+import ./bumper { Bumper }
+import ./chunks {
+  Address, ChunkNumber, Chunks, Span, address_limit, chunk_of, chunk_start, granule,
+}
+import ./damage { Distance, damaged }
 import ./placements { Slot }
 import ./recycler { Recycler, recycler_survives }
 
@@ -19,7 +21,6 @@ pub fn recycle_free_space(bumper: Bumper, edit memory: Chunks) -> Recycler {
     shares_memory(bumper, result, memory) and result.holes.covers_writes(old memory, memory)
   }
 
-  proof if is_sound { freed_blocks_were_passed(bumper) }
   var recycler = recycle_freed_blocks(bumper, edit memory)
   for chunk in 0..memory.count() {
     invariant memory.has_size_of(old memory) and memory.has_grown_from(old memory)
@@ -34,7 +35,7 @@ pub fn recycle_free_space(bumper: Bumper, edit memory: Chunks) -> Recycler {
         is_unused = chunk_of(address) < chunk
           and memory.layout.has(address)
           and not bumper.has_passed(address)
-        recycler.holes.covers(address) == (bumper.freed.covers(address) or is_unused)
+        recycler.holes.covers(address) == (bumper.has_freed(address) or is_unused)
       }
     }
 
@@ -48,7 +49,7 @@ pub fn recycle_free_space(bumper: Bumper, edit memory: Chunks) -> Recycler {
 }
 
 fn recycle_freed_blocks(bumper: Bumper, edit memory: Chunks) -> Recycler {
-  spec is_sound = bumper.freed.is_valid() and bumper.freed.lies_in(old memory.layout)
+  spec is_sound = bumper.is_valid() and bumper.lies_in(old memory.layout)
 
   claim if is_sound { damaged never called }
   claim memory.has_chunks_of(old memory)
@@ -58,24 +59,39 @@ fn recycle_freed_blocks(bumper: Bumper, edit memory: Chunks) -> Recycler {
   }
 
   claim if is_sound {
-    every address: Address { result.holes.covers(address) == bumper.freed.covers(address) }
+    every address: Address { result.holes.covers(address) == bumper.has_freed(address) }
   }
 
-  var recycler = Recycler.new(), next: Address = 0
-  while bumper.freed.first_from(next) is some(span) {
-    decreases address_limit - next
+  var recycler = Recycler.new()
+  for at, chunk in bumper.path {
     invariant if is_sound {
       recycler.is_valid(memory) and recycler.holes.covers_writes(old memory, memory)
     }
 
     invariant if is_sound {
-      bumper.freed.is_boundary(next) and every address: Address {
-        recycler.holes.covers(address) == (bumper.freed.covers(address) and address < next)
+      every address: Address {
+        recycler.holes.covers(address)
+          == (bumper.has_freed(address) and bumper.path[..at].has(chunk_of(address)))
       }
     }
 
-    recycler.add_hole(edit memory, span)
-    next = span.end
+    var next = chunk_start(chunk)
+    while bumper.freed_from(next) is some(span) {
+      decreases address_limit - next
+      invariant if is_sound {
+        recycler.is_valid(memory) and recycler.holes.covers_writes(old memory, memory)
+      }
+
+      invariant if is_sound {
+        chunk_of(next) == chunk and bumper.is_boundary(next) and every address: Address {
+          is_done = bumper.path[..at].has(chunk_of(address)) or chunk_start(chunk) <= address < next
+          recycler.holes.covers(address) == (bumper.has_freed(address) and is_done)
+        }
+      }
+
+      recycler.add_hole(edit memory, span)
+      next = span.end
+    }
   }
 
   recycler
@@ -102,13 +118,13 @@ inline fn unused_end(chunk: ChunkNumber, bumper: Bumper, edit memory: Chunks) ->
   }
 
   if chunk >= memory.in_use { return memory.open(0, :eighth) }
-  memory.rest_of_chunk(bumper.stops.get(chunk) else bumper.cursor)
+  memory.rest_of_chunk(bumper.stop_in(chunk))
 }
 
 // Makes holes of the live bumped blocks from the floor up to the ceiling.
 pub fn recycle_blocks_between(
-  floor: Address,
-  ceiling: Address,
+  floor: Distance,
+  ceiling: Distance,
   bumper: Bumper,
   edit recycler: Recycler,
   edit memory: Chunks,
@@ -119,7 +135,7 @@ pub fn recycle_blocks_between(
     and bumper.can_stop_at(floor)
     and ceiling % granule == 0
     and every address: Address {
-      not (address >= floor and bumper.holds(address) and (old recycler).manages(address))
+      not (bumper.holds_between(floor, ceiling, address) and (old recycler).manages(address))
     }
 
   claim if is_sound { damaged never called }
@@ -131,13 +147,12 @@ pub fn recycle_blocks_between(
   claim if is_sound {
     every address: Address {
       recycler.holes.covers(address)
-        == ((old recycler).holes.covers(address)
-          or bumper.holds(address) and floor <= address < ceiling)
+        == ((old recycler).holes.covers(address) or bumper.holds_between(floor, ceiling, address))
     }
   }
 
-  var next: Address = floor
-  while next < min(ceiling, bumper.cursor) {
+  var next = floor
+  while next < ceiling {
     invariant memory.has_chunks_of(old memory)
       and identical(recycler.placements, old recycler.placements)
     invariant if is_sound {
@@ -145,19 +160,19 @@ pub fn recycle_blocks_between(
     }
 
     invariant if is_sound {
-      next >= floor and bumper.can_stop_at(next) and every address: Address {
+      next >= floor and (next >= ceiling or bumper.can_stop_at(next)) and every address: Address {
         recycler.holes.covers(address)
           == ((old recycler).holes.covers(address)
-            or bumper.holds(address) and floor <= address < min(next, ceiling))
+            or bumper.holds_between(floor, min(next, ceiling), address))
       }
     }
 
-    (stretch, after) = bumper.live_stretch(next)
+    (stretch, after) = bumper.live_stretch(next, ceiling)
     prove if is_sound and stretch.size() != 0 { memory.layout.fits(stretch) } by {
       prove bumper.holds(stretch.end - 1)
     }
 
-    recycler.add_hole(edit memory, Span { ..stretch, end: min(stretch.end, ceiling) })
+    recycler.add_hole(edit memory, stretch)
     next = after
   }
 }

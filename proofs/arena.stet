@@ -55,12 +55,11 @@ proof fn rewinding_is_exact(earlier: Arena, later: Arena, mark: Mark) {
   dropping_follows(earlier, later)
 }
 
-proof fn mark_predates_recycling(arena: Arena, mark: Mark, floor: Address) {
+proof fn mark_predates_recycling(arena: Arena, mark: Mark, floor: Distance) {
   require arena.is_intact(), arena.knows(mark), arena.bumper.is_floor(mark.bumped, floor)
-  require total_below(arena.bumper.freed.spans, floor) != arena.bumper.freed.bytes
+  require arena.bumper.freed_below(floor) != arena.bumper.freed_bytes
   claim every slot: u32 { not 0 <= arena.serial_in(slot) < mark.next_serial }
 
-  prove any span in arena.bumper.freed.spans { span.start >= floor }
   prove any bumped in arena.bumper.blocks { not bumped.is_before(mark.bumped) }
 }
 

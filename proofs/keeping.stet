@@ -116,16 +116,20 @@ proof fn adding_twice(
   claim third.has_added(first, all)
 }
 
+spec fn Arena.distance_after(self, block: Block) -> Int {
+  @bumper.distance_of(block.start) + footprint(block.size)
+}
+
 // Where the winners are, going by the arena's parts.
-spec fn Arena.has_in_place(self, winners: [Block], floor: Address) -> Bool {
+spec fn Arena.has_in_place(self, winners: [Block], floor: Distance) -> Bool {
   are_in_a_row(winners) and every winner in winners { @has_winner_in_place(winner, floor) }
 }
 
-spec fn Arena.has_winner_in_place(self, winner: Block, floor: Address) -> Bool {
+spec fn Arena.has_winner_in_place(self, winner: Block, floor: Distance) -> Bool {
   winner.lies_in(@memory.layout)
     and if @was_bumped(winner) {
-      floor <= winner.start
-        and @bumper.can_stop_at(winner.start + footprint(winner.size))
+      floor <= @bumper.distance_of(winner.start)
+        and @bumper.can_stop_at(@distance_after(winner))
         and every address: Address {
           if winner.takes_up(address) { @bumper.holds(address) }
         }
@@ -134,7 +138,7 @@ spec fn Arena.has_winner_in_place(self, winner: Block, floor: Address) -> Bool {
     }
 }
 
-proof fn winners_are_in_place(arena: Arena, mark: Mark, floor: Address, winners: [Block]) {
+proof fn winners_are_in_place(arena: Arena, mark: Mark, floor: Distance, winners: [Block]) {
   require arena.can_keep(mark, winners), arena.bumper.is_floor(mark.bumped, floor)
   claim are_in_a_row(winners)
   claim every winner in winners { arena.has_winner_in_place(winner, floor) } by {
@@ -144,7 +148,7 @@ proof fn winners_are_in_place(arena: Arena, mark: Mark, floor: Address, winners:
   live_blocks_are_apart(arena)
 }
 
-proof fn winner_is_in_place(arena: Arena, mark: Mark, floor: Address, winner: Block) {
+proof fn winner_is_in_place(arena: Arena, mark: Mark, floor: Distance, winner: Block) {
   require arena.is_intact(), arena.knows(mark), arena.bumper.is_floor(mark.bumped, floor)
   require arena.issued.has(winner), arena.has(winner), not winner.is_older_than(mark)
   claim arena.has_winner_in_place(winner, floor)
@@ -157,10 +161,10 @@ proof fn winner_is_in_place(arena: Arena, mark: Mark, floor: Address, winner: Bl
 
 // These are about an arena that goes on recycling.
 
-spec fn Arena.will_recycle(self, mark: Mark, floor: Address) -> Bool {
+spec fn Arena.will_recycle(self, mark: Mark, floor: Distance) -> Bool {
   @recycler is not none
     and floor == @bumper.floor(mark.bumped)
-    and total_below(@bumper.freed.spans, floor) * 2 >= @recycle_after
+    and @bumper.freed_below(floor) * 2 >= @recycle_after
 }
 
 // Whether the space is sound, but for that of these blocks, which is in nobody's care.
@@ -172,7 +176,7 @@ spec fn Arena.has_sound_space_around(self, loose: [Block]) -> Bool {
     and recycler.is_valid(@memory)
     and @memory.in_use == @memory.count()
     and @bumper.limit == @bumper.cursor
-    and @bumper.freed.bytes * 2 >= @recycle_after
+    and @bumper.freed_bytes * 2 >= @recycle_after
     and recycler.placements.is_all_before(@next_serial)
     and (every address: Address { not (@bumper.holds(address) and take_up(loose, address)) })
     and every address: Address {
@@ -552,7 +556,7 @@ spec fn Arena.has_parted(
     and @bumper.knows_marks_of(earlier.bumper)
     and @bumper.has_blocks_of(earlier.bumper)
     and @bumper.blocks == earlier.bumper.blocks
-    and @bumper.freed.bytes == earlier.bumper.freed.bytes
+    and @bumper.freed_bytes == earlier.bumper.freed_bytes
     and @bumper.cursor == earlier.bumper.cursor
     and @bumper.limit
       == if parting.tail.size() > 0 { parting.tail.start } else { earlier.bumper.limit }
