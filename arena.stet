@@ -16,6 +16,7 @@ import ./internals/copying { copy_bytes }
 import ./internals/damage { Distance, as_distance, damaged }
 import ./internals/handover { is_bumping_through, shares_memory }
 import ./internals/holes
+import ./internals/order { Order }
 import ./internals/recycler { Recycler }
 import ./internals/runs { Stamp }
 
@@ -216,7 +217,7 @@ fn Arena.enter_chunk(edit self, size: BlockSize) {
   claim @bumper.has_room(size)
   claim if (old self).is_intact() and old @recycler is none { @has_blocks_of(old self) }
 
-  chunk = @memory.open(size, :double)
+  chunk = @memory.open(@bumper.path.size, size)
   prove if (old self).is_intact() and @recycler is none {
     @bumper.lies_in(@memory.layout) and @memory.layout.is_end(chunk)
   }
@@ -435,9 +436,7 @@ inline fn Arena.rewind_and_bump(edit self, mark: Mark) {
 
   @bumper.rewind(mark.bumped)
   if @recycler is not none { @change_mode(none) }
-  rest = @memory.close_after(@bumper.cursor)
-  prove if is_sound { @bumper.lies_in(@memory.layout) }
-  @bumper.resume(rest.end)
+  @bumper.resume(@memory.rest_of_chunk(@bumper.cursor).end)
   prove @recycler is none
   prove if is_sound { is_bumping_through(@bumper, @memory) }
 }
@@ -464,9 +463,9 @@ pub fn Arena.keep(edit self, mark: Mark, edit blocks: [Block]) fails Gone {
   proof if is_sound { live_blocks_are_apart(self) }
 
   // A plan that's listed just as it was built needs no sorting, and so no memory.
-  if are_winners_in_order(blocks, mark) { return @keep_winners(mark, edit blocks) }
+  if are_winners_in_order(blocks, mark, @memory.order) { return @keep_winners(mark, edit blocks) }
 
-  var winners = Winners.among(blocks, mark)
+  var winners = Winners.among(blocks, mark, @memory.order)
   spec ranked = winners
   @keep_winners(mark, edit winners.blocks)
   winners.put_back(edit blocks)
@@ -500,7 +499,7 @@ pub fn Arena.stats(self) -> Stats {
     mode_changes: @change_count,
     live_bytes,
     hole_bytes: if @recycler is none { @bumper.freed_bytes } else { capacity - live_bytes },
-    chunks: @memory.count(),
+    chunks: @memory.count,
     capacity,
   }
 }

@@ -27,9 +27,9 @@ test "a chunk is filled to its last byte before another is taken" {
   var arena = small_arena()
   first = arena.store("Elm Road")
   _ = arena.allocate(248)
-  expect arena.memory.count() == 1
+  expect arena.memory.count == 1
   _ = arena.allocate(1)
-  expect arena.memory.count() == 2 and arena.bytes(first) == "Elm Road".bytes
+  expect arena.memory.count == 2 and arena.bytes(first) == "Elm Road".bytes
 }
 
 test "a block can be larger than any chunk so far" {
@@ -277,13 +277,16 @@ test "the latest changes of mode are listed, and all of them are counted" {
   expect arena.take_mode_changes().size == listed_changes and arena.mode_changes().is_empty()
 }
 
-// The model in tests/ sees an arena's layout through these three.
-pub fn chunk_and_offset(block: Block) -> (Int, Int) {
-  (chunks.chunk_of(block.start), chunks.offset_of(block.start))
+// The model in tests/ sees an arena's layout through these three. It knows a chunk by its rank.
+pub fn chunk_and_offset(arena: Arena, block: Block) -> (Int, Int) {
+  (arena.memory.order.rank_of(chunk_of(block.start)), offset_of(block.start))
 }
 
 pub fn chunk_sizes(arena: Arena) -> List<Int> {
-  List.filled_by(arena.memory.count(), chunk => arena.memory.span_of(chunk).size())
+  List.filled_by(
+    arena.memory.count,
+    rank => arena.memory.span_of(arena.memory.order.chunk_at(rank)).size(),
+  )
 }
 
 pub fn listed_bytes(arena: Arena) -> Int? {

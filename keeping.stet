@@ -3,25 +3,26 @@
 
 part of arena
 
-// The winners in order of address, each one once, and where each listed block is among them.
+// The winners in the order that they lie in, each one once, and where each listed block is among
+// them.
 type Winners { blocks: List<Block>, ranks: List<Size?> }
 
-fn Winners.among(listed: [Block], mark: Mark) -> Winners {
+fn Winners.among(listed: [Block], mark: Mark, order: Order) -> Winners {
   claim result.ranks.size == listed.size and result.are_ranked(listed, mark)
-  claim if have_own_starts(listed) { are_ascending(result.blocks) }
+  claim if have_own_starts(listed) { are_ascending(result.blocks, order) }
 
-  order = winner_indexes(listed, mark)
+  indexes = winner_indexes(listed, mark, order)
   var blocks = List<Block>(), ranks = List<Size?>.filled(listed.size, none)
-  blocks.reserve(order.size)
-  for at, index in order {
-    invariant at == 0 or blocks[blocks.size - 1] == listed[order[at - 1]]
+  blocks.reserve(indexes.size)
+  for at, index in indexes {
+    invariant at == 0 or blocks[blocks.size - 1] == listed[indexes[at - 1]]
     invariant every other in 0..listed.size {
       if ranks[other] is some(rank) {
         rank < blocks.size and blocks[rank] == listed[other] and listed[other].is_newer_than(mark)
       }
     }
 
-    invariant every done in 0..at { ranks[order[done]] is not none }
+    invariant every done in 0..at { ranks[indexes[done]] is not none }
 
     if blocks.last() != listed[index] { blocks.push(listed[index]) }
     ranks[index] = blocks.size - 1
@@ -46,36 +47,37 @@ fn Winners.put_back(self, edit listed: [Block]) {
   }
 }
 
-// Where the winners are in the list, in order of their addresses.
-fn winner_indexes(listed: [Block], mark: Mark) -> List<Size> {
+// Where the winners are in the list, in the order that they lie in.
+fn winner_indexes(listed: [Block], mark: Mark, order: Order) -> List<Size> {
   claim every index in result { index < listed.size and listed[index].is_newer_than(mark) }
   claim every index in 0..listed.size {
     if listed[index].is_newer_than(mark) { result.has(index) }
   }
 
   claim every later in 0..result.size, earlier in 0..later {
-    listed[result[earlier]].start <= listed[result[later]].start
+    order.key(listed[result[earlier]].start) <= order.key(listed[result[later]].start)
   }
 
-  var order = List<Size>()
-  order.reserve(listed.size)
+  var indexes = List<Size>()
+  indexes.reserve(listed.size)
   for index, block in listed {
-    if block.is_newer_than(mark) { order.push(index) }
+    if block.is_newer_than(mark) { indexes.push(index) }
   }
 
-  order.sort_by_int(index => listed[index].start)
-  order
+  indexes.sort_by_int(index => order.key(listed[index].start))
+  indexes
 }
 
-fn are_winners_in_order(listed: [Block], mark: Mark) -> Bool {
+fn are_winners_in_order(listed: [Block], mark: Mark, order: Order) -> Bool {
   claim if result {
-    are_ascending(listed) and every block in listed { block.is_newer_than(mark) }
+    are_ascending(listed, order) and every block in listed { block.is_newer_than(mark) }
   }
 
   var previous = -1
   for block in listed {
-    if block.start <= previous or not block.is_newer_than(mark) { return false }
-    previous = block.start
+    key = order.key(block.start)
+    if key <= previous or not block.is_newer_than(mark) { return false }
+    previous = key
   }
 
   true
@@ -90,7 +92,12 @@ inline fn Block.is_newer_than(self, mark: Mark) -> Bool {
 
 inline fn Block.span(self) -> Span { span_at(@start, footprint(@size)) }
 
-// Rewinds, and replaces each winner with its successor. They have to be in order of address.
+inline fn Block.lies_across(self, address: Address) -> Bool {
+  @start < address < @start + footprint(@size)
+}
+
+// Rewinds, and replaces each winner with its successor. They have to be in the order that they lie
+// in.
 fn Arena.keep_winners(edit self, mark: Mark, edit winners: [Block]) {
   spec is_sound = (old self).can_keep(mark, old winners)
 
@@ -265,8 +272,8 @@ inline fn Arena.keep_and_bump(edit self, mark: Mark, edit winners: [Block]) {
 // chunk.
 fn Arena.slide_winners(edit self, edit winners: [Block]) {
   spec is_sound = (old self).is_bumping()
-    and are_in_a_row(old winners)
-    and every winner in old winners { (old self).will_reach(winner, chunk_of(old @bumper.cursor)) }
+    and are_in_order(old winners, old @memory.order)
+    and every winner in old winners { (old self).will_reach(winner) }
 
   claim if is_sound { damaged never called }
   claim if is_sound {
@@ -277,9 +284,8 @@ fn Arena.slide_winners(edit self, edit winners: [Block]) {
     every at in 0..winners.size { winners[at].is_copy(@memory, (old winners)[at], old @memory) }
   }
 
-  // Entering a spare gives it the next number. The winners' addresses still have its old one.
-  var old_number: Size = chunk_of(@bumper.cursor)
   for at in 0..winners.size {
+    invariant every later in at..winners.size { winners[later] == (old winners)[later] }
     invariant if is_sound {
       @has_bumped(old self, winners[..at]) and @memory.has_size_of(old @memory)
     }
@@ -292,75 +298,62 @@ fn Arena.slide_winners(edit self, edit winners: [Block]) {
 
     // The winners that are left are still ahead of the cursor, and still have their bytes.
     invariant if is_sound {
-      every later in at..winners.size { @will_reach((old winners)[later], old_number) }
+      every later in at..winners.size { @will_reach((old winners)[later]) }
+    }
+
+    invariant if is_sound {
+      every last in at..winners.size, later in at..last {
+        (old winners)[later].precedes((old winners)[last], @memory.order)
+      }
     }
 
     invariant if is_sound {
       every later in at..winners.size, address: Address {
         if (old winners)[later].takes_up(address) {
-          @memory.byte(@renumbered(address, old_number)) == (old @memory).byte(address)
+          @memory.byte(address) == (old @memory).byte(address)
         }
       }
     }
 
     spec before = self
     spec done = winners[..at]
-    winners[at] = @slide_winner(winners[at], edit old_number)
+    winners[at] = @slide_winner(winners[at])
     proof if is_sound {
       bumping_twice(old self, before, self, done, [winners[at]], winners[..at + 1])
     }
   }
 }
 
-inline fn Arena.slide_winner(edit self, winner: Block, edit old_number: Size) -> Block {
-  spec is_sound = (old self).is_bumping() and (old self).will_reach(winner, old old_number)
+inline fn Arena.slide_winner(edit self, winner: Block) -> Block {
+  spec is_sound = (old self).is_bumping() and (old self).will_reach(winner)
 
   claim if is_sound { damaged never called }
   claim if is_sound {
     @has_bumped(old self, [result]) and @memory.has_size_of(old @memory)
   }
 
-  claim result.size == winner.size
-  claim if is_sound {
-    every address: Address {
-      if result.takes_up(address) {
-        @memory.byte(address) == (old @memory).byte(
-          (old self).renumbered(address - result.start + winner.start, old old_number)
-        )
-      }
-    }
-  }
-
+  claim if is_sound { result.is_copy(@memory, winner, old @memory) }
   claim if is_sound {
     every later: Block {
-      if later.start >= winner.end() and (old self).will_reach(later, old old_number) {
-        @will_reach(later, old_number)
+      if winner.precedes(later, old @memory.order) and (old self).will_reach(later) {
+        @will_reach(later) and later.is_copy(@memory, later, old @memory)
       }
     }
   }
 
+  // The chunks after the winner's keep their ranks, and its own can only come earlier.
   claim if is_sound {
-    every address: Address {
-      if address >= winner.end() {
-        @memory.byte(@renumbered(address, old_number))
-          == (old @memory).byte((old self).renumbered(address, old old_number))
-      }
+    every chunk: chunks.ChunkNumber {
+      rank = (old @memory.order).rank_of(chunk)
+      own = (old @memory.order).rank_of(chunk_of(winner.start))
+      (rank <= own or @memory.order.rank_of(chunk) == rank)
+        and (rank != own or @memory.order.rank_of(chunk) <= rank)
     }
   }
 
-  if not @bumper.has_room(footprint(winner.size)) {
-    old_number = @memory.next_to_open(footprint(winner.size))
-    prove if is_sound { @memory.in_use <= old_number <= chunk_of(winner.start) }
-    @enter_chunk(footprint(winner.size))
-  }
-
-  var source = winner.start
-  if chunk_of(source) == old_number {
-    source = chunk_start(chunk_of(@bumper.cursor)) + offset_of(source)
-  }
-
+  if not @bumper.has_room(footprint(winner.size)) { @enter_chunk(footprint(winner.size)) }
   spec roomy = self
-  successor = @bump_copy(source, winner.size)
+  successor = @bump_copy(winner.start, winner.size)
   proof if is_sound { entering_and_bumping(old self, roomy, self, successor) }
   successor
 }
@@ -373,7 +366,7 @@ inline fn Arena.bump_copy(edit self, source: Address, size: BlockSize) -> Block 
   claim if is_sound { damaged never called }
   claim result.size == size and result.start == old @bumper.cursor
   claim @bumper.cursor == result.end() and @bumper.limit == old @bumper.limit
-  claim @memory.has_rooms_of(old @memory)
+  claim @memory.has_chunks_of(old @memory)
     and @memory.has_moved(old @memory, source, result.start, footprint(size))
   claim if is_sound { @has_bumped(old self, [result]) }
 
@@ -468,18 +461,24 @@ inline fn part_winners(edit memory: Chunks, floor: Address, edit winners: [Block
     result.describes(floor, winners, memory, old winners, old memory)
   }
 
-  low_count = winners.partition_point(winner => winner.start < floor)
-  prove if is_sound {
-    every at in 0..winners.size { (winners[at].start < floor) == (at < low_count) }
-  }
-
-  if low_count == 0 or winners[low_count - 1].span().end <= floor { return Parting { low_count } }
-
-  first = low_count - 1
-  end = winners.partition_point(winner => chunk_of(winner.start) <= chunk_of(floor))
+  low_count =
+    winners.partition_point(winner => memory.order.key(winner.start) < memory.order.key(floor))
   prove if is_sound {
     every at in 0..winners.size {
-      (chunk_of(winners[at].start) <= chunk_of(floor)) == (at < end)
+      (memory.order.key(winners[at].start) < memory.order.key(floor)) == (at < low_count)
+    }
+  }
+
+  if low_count == 0 or not winners[low_count - 1].lies_across(floor) {
+    return Parting { low_count }
+  }
+
+  first = low_count - 1
+  rank = memory.order.rank_of(chunk_of(floor))
+  end = winners.partition_point(winner => memory.order.rank_of(chunk_of(winner.start)) <= rank)
+  prove if is_sound {
+    every at in 0..winners.size {
+      (memory.order.rank_of(chunk_of(winners[at].start)) <= rank) == (at < end)
     }
   }
 
@@ -495,7 +494,7 @@ inline fn part_winners(edit memory: Chunks, floor: Address, edit winners: [Block
 fn clear_the_way(edit memory: Chunks, floor: Address, edit winners: [Block]) -> Span? {
   spec is_sound = are_scattered(old winners, old memory)
     and floor % chunks.granule == 0
-    and (old winners)[0].start < floor < (old winners)[0].end()
+    and (old winners)[0].lies_across(floor)
     and every winner in old winners { chunk_of(winner.start) == chunk_of(floor) }
 
   proved require winners.size > 0

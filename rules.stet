@@ -133,12 +133,10 @@ internal spec fn Arena.is_best_place_for(self, block: Block) -> Bool {
   }
 }
 
-// While recycling there are no spare chunks, so this covers all of the arena's memory.
 internal spec fn Arena.has_reused_a_hole(self, earlier: Arena, block: Block) -> Bool {
-  earlier.memory.in_use == earlier.memory.count()
-    and if earlier.has_room_for(block.size) {
-      @memory.has_chunks_of(earlier.memory) and earlier.is_best_place_for(block)
-    }
+  if earlier.has_room_for(block.size) {
+    @memory.has_chunks_of(earlier.memory) and earlier.is_best_place_for(block)
+  }
 }
 
 // Whether a block of this size took no memory, or one chunk of just the size that its mode allows.
@@ -270,7 +268,7 @@ spec fn Arena.is_successor(self, block: Block, earlier: Arena, winner: Block) ->
 
 internal spec fn Arena.issued_blocks(self) -> [Block] { @issued }
 
-internal spec fn Arena.chunk_count(self) -> Int { @memory.count() }
+internal spec fn Arena.chunk_count(self) -> Int { @memory.count }
 
 internal spec fn Arena.capacity(self) -> Int { @memory.capacity }
 

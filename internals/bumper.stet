@@ -128,7 +128,12 @@ pub fn Bumper.enter(edit self, chunk: Span) {
   }
 
   claim every layout: Layout {
-    if is_sound and (old self).lies_in(layout) and layout.is_end(chunk) { @lies_in(layout) }
+    if is_sound
+        and (old self).lies_in(layout)
+        and layout.is_end(chunk)
+        and layout.order.rank_of(number) == (old @path).size {
+      @lies_in(layout)
+    }
   }
 
   @earlier_bytes = @distance()
@@ -629,7 +634,9 @@ spec fn Bumper.has_valid_blocks(self) -> Bool {
 
 pub spec fn Bumper.lies_in(self, layout: Layout) -> Bool {
   @cursor <= @limit <= layout.end_of(chunk_of(@cursor))
-    and (every rank, chunk in @path { chunk == rank and layout.size_of(chunk) > 0 })
+    and (every rank, chunk in @path {
+      layout.order.rank_of(chunk) == rank and layout.size_of(chunk) > 0
+    })
     and every chunk: ChunkNumber {
       @stop(chunk) <= layout.end_of(chunk)
         and (chunk >= @legs.size or @legs[chunk].freed.suits(layout.size_of(chunk)))

@@ -1,6 +1,7 @@
 // An arena's memory, and the addresses that point into it.
 
 import ./damage { damaged }
+import ./order { Order }
 
 // Every block and every hole starts and ends on a multiple of this many bytes.
 pub const granule = 1 << granule_bits
@@ -56,41 +57,44 @@ pub fn footprint(size: BlockSize) -> BlockSize {
 // How much a new chunk adds to the capacity, unless its block needs more.
 pub type Growth = double | eighth
 
-// The first `in_use` chunks may hold blocks, and the rest are spares.
 pub type Chunks {
+  // By number. One that no chunk has is empty.
   all: List<List<u8>>,
-  pub readonly in_use: Size,
+  pub readonly order: Order,
+  pub readonly count: Size,
   pub readonly capacity: Size,
   // Claims that don't depend on any bytes read this, so that a write leaves them alone.
   pub readonly layout: ProofOnly<Layout>,
 }
-  claim 1 <= @in_use <= @all.size <= max_chunks
-  claim every chunk in @all { is_chunk_size(chunk.size) }
+  claim 1 <= @count <= max_chunks and @all.size <= max_chunks
   claim @capacity == @all.sum(chunk => chunk.size)
-  claim @capacity % granule == 0 and @capacity >= least_capacity(@all.size)
-  claim @layout.sizes.size == @in_use
-  claim every chunk in 0..@in_use { @layout.sizes[chunk] == @all[chunk].size }
+  claim @capacity % granule == 0 and @capacity >= least_capacity(@count)
+  claim identical(@layout.order, @order) and @layout.sizes.size == @all.size
+  claim every chunk in 0..@all.size { @layout.sizes[chunk] == @all[chunk].size }
+  claim every chunk: ChunkNumber {
+    (@layout.size_of(chunk) > 0) == (@order.rank_of(chunk) < @count)
+  }
 
 pub fn Chunks.new(first_size: BlockSize) -> Chunks {
-  claim result.count() == 1 and result.layout.sizes == [footprint(first_size)]
+  claim result.count == 1 and result.order.rank_of(0) == 0
+  claim result.layout.size_of(0) == footprint(first_size)
 
   size = ChunkSize.of(footprint(first_size)) else out_of_memory()
+  order = Order.new()
   Chunks {
     all: [List.filled(size, u8(0))],
-    in_use: 1,
+    order,
+    count: 1,
     capacity: size,
-    layout: proof_only(Layout { sizes: [size] }),
+    layout: proof_only(Layout { sizes: [size], order }),
   }
 }
-
-pub fn Chunks.count(self) -> Size { @all.size }
 
 pub fn Chunks.span_of(self, chunk: ChunkNumber) -> Span { @rest_of_chunk(chunk_start(chunk)) }
 
 pub fn Chunks.rest_of_chunk(self, start: Address) -> Span {
-  claim if chunk_of(start) < @in_use { damaged never called }
-  claim result.start == start
-  claim if chunk_of(start) < @in_use { result.end == @layout.end_of(chunk_of(start)) }
+  claim if @layout.size_of(chunk_of(start)) > 0 { damaged never called }
+  claim result.start == start and result.end == @layout.end_of(chunk_of(start))
 
   Span { start, end: chunk_start(chunk_of(start)) + @chunk_at(start).size }
 }
@@ -106,13 +110,13 @@ pub fn Chunks.bytes(self, start: Address, size: BlockSize) -> edit [u8] {
   chunk[offset..offset + size]
 }
 
-// Copies bytes from one place to another. They may overlap, and either may be in a spare.
+// Copies bytes from one place to another. They may overlap.
 pub inline fn Chunks.move(edit self, from: Address, to: Address, size: BlockSize) {
   claim if (old self).has_space(from, size) and (old self).has_space(to, size) {
     damaged never called
   }
 
-  claim @has_rooms_of(old self) and @has_moved(old self, from, to, size)
+  claim @has_chunks_of(old self) and @has_moved(old self, from, to, size)
 
   if from == to { return }
   if not (@has_space(from, size) and @has_space(to, size)) { damaged() }
@@ -134,7 +138,7 @@ pub fn Chunks.rotate(edit self, span: Span, count: Size) {
     damaged never called
   }
 
-  claim @has_rooms_of(old self)
+  claim @has_chunks_of(old self)
   claim every address: Address {
     source = if address + count < span.end {
       address + count
@@ -150,49 +154,76 @@ pub fn Chunks.rotate(edit self, span: Span, count: Size) {
   @all[chunk_of(span.start)][offset..offset + span.size()].rotate_left(count)
 }
 
-// Whether these bytes are all in one chunk, which may be a spare.
+// Whether these bytes are all in one chunk.
 pub inline fn Chunks.has_space(self, start: Address, size: Int) -> Bool {
   @all.get(chunk_of(start)) is some(chunk) and size <= chunk.size - offset_of(start)
 }
 
-// The number of the chunk that `open` would use, which is one past the last if it's a new one.
-pub inline fn Chunks.next_to_open(self, size: BlockSize) -> Size {
-  claim @in_use <= result <= @count() and (result == @count() or @room_in(result) >= size)
-  claim every chunk in @in_use..result { @room_in(chunk) < size }
-
-  spare = @all[@in_use..].find_where(chunk => chunk.size >= size) else return @all.size
-  @in_use + spare
-}
-
-// Starts using one more chunk, of at least this size, and prefers a spare. The system only commits
-// a new one's pages as they're written.
-pub fn Chunks.open(edit self, size: BlockSize, growth: Growth) -> Span {
-  claim damaged never called
-  claim @in_use == old @in_use + 1 and @layout.sizes == old @layout.sizes + [result.size()]
-  claim result.start == chunk_start(old @in_use) and result.size() >= size
-  claim if size == 0 and old @in_use < old @count() { @count() == old @count() }
-  claim @has_grown_by(old self, growth, size)
+// Takes a chunk of at least this size, and ranks it last. The system only commits its pages as
+// they're written.
+pub fn Chunks.add(edit self, size: BlockSize, growth: Growth) -> Span {
+  claim @count == old @count + 1 and @has_grown_by(old self, growth, size)
+  claim @has_grown_from(old self) and @order.rank_of(chunk_of(result.start)) == old @count
+  claim offset_of(result.start) == 0 and @layout.is_end(result) and result.size() >= size
   claim every address: Address { @has_added(old self, address) == result.has(address) }
   claim every address: Address {
     if (old @layout).has(address) { @byte(address) == (old self).byte(address) }
   }
 
-  claim if (old self).next_to_open(size) < old @count() {
-    @has_opened_spare(old self, (old self).next_to_open(size))
+  new_size = next_size(@capacity, growth, size)
+  proof has_room_for_a_chunk(@count, @capacity, new_size)
+  chunk = @order.chunk_at(@count)
+  @all.grow_to(chunk + 1, [])
+  @all[chunk] = List.filled(new_size, u8(0))
+  @count += 1
+  @capacity += new_size
+  @layout = proof_only(Layout { sizes: @all.map(bytes => bytes.size), order: @order })
+  span_at(chunk_start(chunk), new_size)
+}
+
+// Gives this rank to a chunk of at least this size. The chunks from that rank on are *spares*, and
+// it prefers the first of them that will do.
+pub fn Chunks.open(edit self, rank: Size, size: BlockSize) -> Span {
+  claim if rank <= old @count { damaged never called }
+  claim @has_grown_by(old self, :double, size) and @layout.has_sizes_of(old @layout)
+  claim offset_of(result.start) == 0 and @layout.is_end(result) and result.size() >= size
+  claim @has_opened(old self, chunk_of(result.start), rank, size)
+  claim every address: Address {
+    if (old @layout).has(address) { @byte(address) == (old self).byte(address) }
   }
 
-  spare = @next_to_open(size)
-  if spare == @all.size {
-    new_size = next_size(@capacity, growth, size)
-    proof has_room_for_a_chunk(@all.size, @capacity, new_size)
-    @all.push(List.filled(new_size, u8(0)))
-    @capacity += new_size
+  if rank > @count { damaged() }
+  chunk = @find_spare(rank, size) else @add(size, :double)
+  @order.swap(rank, @order.rank_of(chunk_of(chunk.start)))
+  @layout = proof_only(Layout { ..@layout, order: @order })
+  chunk
+}
+
+inline fn Chunks.find_spare(self, first: Size, size: BlockSize) -> Span? {
+  claim damaged never called
+  claim if result is some(span) {
+    offset_of(span.start) == 0
+      and @layout.is_end(span)
+      and span.size() >= size
+      and first <= @order.rank_of(chunk_of(span.start))
   }
 
-  @all.swap(@in_use, spare)
-  @layout = proof_only(Layout { sizes: @layout.sizes + [@all[@in_use].size] })
-  @in_use += 1
-  @span_of(@in_use - 1)
+  claim every chunk: ChunkNumber {
+    if first <= @order.rank_of(chunk) < @count and @layout.size_of(chunk) >= size {
+      result is some(span) and @order.rank_of(chunk_of(span.start)) <= @order.rank_of(chunk)
+    }
+  }
+
+  for rank in first..@count {
+    invariant every chunk: ChunkNumber {
+      if first <= @order.rank_of(chunk) < rank { @layout.size_of(chunk) < size }
+    }
+
+    spare = @span_of(@order.chunk_at(rank))
+    if spare.size() >= size { return spare }
+  }
+
+  none
 }
 
 // This only gives up on what the address space couldn't hold.
@@ -204,22 +235,6 @@ fn next_size(capacity: Size, growth: Growth, size: BlockSize) -> ChunkSize {
   whole = BlockSize.of(capacity) else out_of_memory()
   step = if growth is :double { whole } else { whole.ceil_div(8) }
   ChunkSize.of(footprint(max(size, step))) else out_of_memory()
-}
-
-// Makes spares of the chunks after this address's, and returns the rest of its own chunk.
-pub fn Chunks.close_after(edit self, address: Address) -> Span {
-  claim if chunk_of(address) < old @in_use { damaged never called }
-  claim chunk_of(address) < old @in_use
-    and @layout.sizes == (old @layout.sizes)[..chunk_of(address) + 1]
-  claim result.start == address and result.end == @layout.end_of(chunk_of(address))
-  claim @has_size_of(old self)
-  claim every chunk: ChunkNumber { @room_in(chunk) == (old self).room_in(chunk) }
-  claim every other: Int { @byte(other) == (old self).byte(other) }
-
-  if chunk_of(address) >= @in_use { damaged() }
-  @in_use = chunk_of(address) + 1
-  @layout = proof_only(Layout { sizes: @layout.sizes[..@in_use] })
-  @rest_of_chunk(address)
 }
 
 // The rest is only for claims.
@@ -246,9 +261,9 @@ spec fn Growth.step(self, capacity: Int) -> Int {
   if self is :double { capacity } else { capacity.ceil_div(8 * granule) * granule }
 }
 
-// The sizes of the chunks that are in use.
-pub spec type Layout { pub readonly sizes: List<Int> }
-  claim 1 <= @sizes.size <= max_chunks and every size in @sizes { is_chunk_size(size) }
+// The sizes of the chunks by number, with 0 where there's none, and their order.
+pub spec type Layout { sizes: List<Int>, pub readonly order: Order }
+  claim every size in @sizes { size == 0 or is_chunk_size(size) }
 
 pub spec fn is_chunk_size(size: Int) -> Bool { 0 < size <= max_chunk_size and size % granule == 0 }
 
@@ -256,11 +271,17 @@ pub spec fn Layout.size_of(self, chunk: ChunkNumber) -> Int { @sizes.get(chunk) 
 
 pub spec fn Layout.end_of(self, chunk: ChunkNumber) -> Int { chunk_start(chunk) + @size_of(chunk) }
 
+pub spec fn Layout.has_sizes_of(self, earlier: Layout) -> Bool {
+  every chunk: ChunkNumber {
+    earlier.size_of(chunk) == 0 or @size_of(chunk) == earlier.size_of(chunk)
+  }
+}
+
 pub spec fn Layout.has(self, address: Address) -> Bool { address < @end_of(chunk_of(address)) }
 
-// Whether the span runs to the end of a chunk that's in use.
+// Whether the span runs to the end of a chunk.
 pub spec fn Layout.is_end(self, span: Span) -> Bool {
-  chunk_of(span.start) < @sizes.size and span.end == @end_of(chunk_of(span.start))
+  @size_of(chunk_of(span.start)) > 0 and span.end == @end_of(chunk_of(span.start))
 }
 
 pub spec fn Layout.fits(self, span: Span) -> Bool {
@@ -287,21 +308,11 @@ pub spec fn Span.is_apart_from(self, other: Span) -> Bool {
 
 // Whether the two differ at most in their bytes.
 pub spec fn Chunks.has_chunks_of(self, other: Chunks) -> Bool {
-  @layout == other.layout and @has_size_of(other)
+  identical(@layout, other.layout) and @has_size_of(other)
 }
 
 pub spec fn Chunks.has_size_of(self, other: Chunks) -> Bool {
-  @count() == other.count() and @capacity == other.capacity
-}
-
-// The size of a chunk, which may be a spare, or 0 if there's none.
-pub spec fn Chunks.room_in(self, chunk: Int) -> Int {
-  if 0 <= chunk < @all.size { @all[chunk].size } else { 0 }
-}
-
-// Whether the two differ at most in their bytes, and even have their spares in the same order.
-pub spec fn Chunks.has_rooms_of(self, other: Chunks) -> Bool {
-  @has_chunks_of(other) and every chunk: ChunkNumber { @room_in(chunk) == other.room_in(chunk) }
+  @count == other.count and @capacity == other.capacity
 }
 
 pub spec fn Chunks.has_moved(self, earlier: Chunks, from: Int, to: Int, size: Int) -> Bool {
@@ -311,32 +322,37 @@ pub spec fn Chunks.has_moved(self, earlier: Chunks, from: Int, to: Int, size: In
   }
 }
 
-// Whether the spare that had this number is the last chunk in use, and the later ones are
-// untouched.
-pub spec fn Chunks.has_opened_spare(self, earlier: Chunks, spare: Int) -> Bool {
-  @has_size_of(earlier)
-    and @room_in(earlier.in_use) == earlier.room_in(spare)
-    and (every chunk: ChunkNumber { chunk <= spare or @room_in(chunk) == earlier.room_in(chunk) })
-    and every address: Address {
-      if chunk_of(address) == earlier.in_use {
-        @byte(address) == earlier.byte(spare * chunk_start(1) + offset_of(address))
-      } else {
-        chunk_of(address) <= spare or @byte(address) == earlier.byte(address)
-      }
+// Whether this chunk has changed places with the one that had the rank, and is the first spare that
+// was large enough if any was.
+pub spec fn Chunks.has_opened(
+  self,
+  earlier: Chunks,
+  opened: ChunkNumber,
+  rank: Int,
+  size: Int,
+) -> Bool {
+  spare = earlier.order.rank_of(opened)
+  rank <= spare
+    and @order.rank_of(opened) == rank
+    and (spare >= earlier.count or @has_size_of(earlier))
+    and every chunk: ChunkNumber {
+      former = earlier.order.rank_of(chunk)
+      (not rank <= former < spare or earlier.layout.size_of(chunk) < max(size, 1))
+        and (chunk == opened
+          or @order.rank_of(chunk) == if former == rank { spare } else { former })
     }
 }
 
 // Whether it has taken no chunk, or the one that's right for a block of this size.
 pub spec fn Chunks.has_grown_by(self, earlier: Chunks, growth: Growth, size: BlockSize) -> Bool {
   @has_size_of(earlier)
-    or @count() == earlier.count() + 1
+    or @count == earlier.count + 1
       and @capacity == earlier.capacity + max(growth.step(earlier.capacity), footprint(size))
 }
 
-// Whether this has all of the chunks that were in use earlier, and no more spares.
+// Whether this has all of the earlier chunks, in the same order.
 pub spec fn Chunks.has_grown_from(self, earlier: Chunks) -> Bool {
-  earlier.layout.sizes.is_prefix_of(@layout.sizes)
-    and @count() - @in_use <= earlier.count() - earlier.in_use
+  @layout.has_sizes_of(earlier.layout) and identical(@order, earlier.order)
 }
 
 pub spec fn Chunks.has_added(self, earlier: Chunks, address: Address) -> Bool {

@@ -6,7 +6,7 @@ import ./chunks {
 }
 import ./damage { Distance, damaged }
 import ./placements { Slot }
-import ./recycler { Recycler, recycler_survives }
+import ./recycler { Recycler }
 
 // Sorts all of the free space into size lists: the freed blocks, the unused end of each chunk, and
 // the spare chunks.
@@ -14,17 +14,15 @@ pub fn recycle_free_space(bumper: Bumper, edit memory: Chunks) -> Recycler {
   spec is_sound = is_bumping_through(bumper, old memory)
 
   claim if is_sound { damaged never called }
-  claim memory.has_size_of(old memory) and memory.in_use == memory.count()
-  claim memory.has_grown_from(old memory)
+  claim memory.has_chunks_of(old memory)
     and every slot: Slot { not result.placements.is_used(slot) }
   claim if is_sound {
     shares_memory(bumper, result, memory) and result.holes.covers_writes(old memory, memory)
   }
 
   var recycler = recycle_freed_blocks(bumper, edit memory)
-  for chunk in 0..memory.count() {
-    invariant memory.has_size_of(old memory) and memory.has_grown_from(old memory)
-    invariant memory.in_use == max(chunk, old memory.in_use)
+  for rank in 0..memory.count {
+    invariant memory.has_chunks_of(old memory)
     invariant every slot: Slot { not recycler.placements.is_used(slot) }
     invariant if is_sound {
       recycler.is_valid(memory) and recycler.holes.covers_writes(old memory, memory)
@@ -32,16 +30,14 @@ pub fn recycle_free_space(bumper: Bumper, edit memory: Chunks) -> Recycler {
 
     invariant if is_sound {
       every address: Address {
-        is_unused = chunk_of(address) < chunk
+        is_unused = memory.order.rank_of(chunk_of(address)) < rank
           and memory.layout.has(address)
           and not bumper.has_passed(address)
         recycler.holes.covers(address) == (bumper.has_freed(address) or is_unused)
       }
     }
 
-    spec before = memory
-    unused = unused_end(chunk, bumper, edit memory)
-    proof if is_sound { recycler_survives(recycler, before, memory) }
+    unused = memory.rest_of_chunk(bumper.stop_in(memory.order.chunk_at(rank)))
     recycler.add_hole(edit memory, unused)
   }
 
@@ -95,30 +91,6 @@ fn recycle_freed_blocks(bumper: Bumper, edit memory: Chunks) -> Recycler {
   }
 
   recycler
-}
-
-// The part of a chunk that the cursor hasn't been through. A spare comes into use for it.
-inline fn unused_end(chunk: ChunkNumber, bumper: Bumper, edit memory: Chunks) -> Span {
-  require chunk <= memory.in_use and chunk < memory.count()
-  claim memory.has_size_of(old memory) and memory.has_grown_from(old memory)
-  claim memory.in_use == max(chunk + 1, old memory.in_use)
-  claim every address: Address {
-    if (old memory).layout.has(address) { memory.byte(address) == (old memory).byte(address) }
-  }
-
-  claim if bumper.is_valid()
-      and bumper.lies_in(old memory.layout)
-      and (chunk < old memory.in_use) == (chunk <= chunk_of(bumper.cursor)) {
-    (result.size() == 0 or memory.layout.fits(result)) and every address: Address {
-      result.has(address)
-        == (chunk_of(address) == chunk
-          and memory.layout.has(address)
-          and not bumper.has_passed(address))
-    }
-  }
-
-  if chunk >= memory.in_use { return memory.open(0, :eighth) }
-  memory.rest_of_chunk(bumper.stop_in(chunk))
 }
 
 // Makes holes of the live bumped blocks from the floor up to the ceiling.
@@ -179,11 +151,8 @@ pub fn recycle_blocks_between(
 
 // The rest is only for claims.
 
-// Whether the cursor is in the last of the chunks that are in use.
 pub spec fn is_bumping_through(bumper: Bumper, memory: Chunks) -> Bool {
-  bumper.is_valid()
-    and bumper.lies_in(memory.layout)
-    and memory.in_use == chunk_of(bumper.cursor) + 1
+  bumper.is_valid() and bumper.lies_in(memory.layout)
 }
 
 // Whether each byte of each chunk is in just one of a live bumped block, a placed block or a hole.
@@ -191,7 +160,6 @@ pub spec fn shares_memory(bumper: Bumper, recycler: Recycler, memory: Chunks) ->
   bumper.is_valid()
     and bumper.lies_in(memory.layout)
     and recycler.is_valid(memory)
-    and memory.in_use == memory.count()
     and every address: Address {
       recycler.manages(address) == (memory.layout.has(address) and not bumper.holds(address))
     }

@@ -313,7 +313,9 @@ proof fn adding_keeps_valid(
     before.open == no_hole,
     after.open == no_hole,
     after.rest == before.rest
-  require memory.layout == untagged.layout, memory.layout.fits(span), has_tags(memory, span, id)
+  require identical(memory.layout, untagged.layout),
+    memory.layout.fits(span),
+    has_tags(memory, span, id)
   require every address: Int {
     span.has(address) or memory.byte(address) == untagged.byte(address)
   }

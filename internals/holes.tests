@@ -36,7 +36,7 @@ test "a block whose bytes look like a hole's id isn't merged or changed" {
 
 test "holes in different chunks aren't merged" {
   var memory = Chunks.new(32), holes = Holes.new()
-  second = memory.open(32, :double)
+  second = memory.add(32, :double)
   holes.add(edit memory, Span { start: 0, end: 32 })
   holes.add(edit memory, second)
   expect holes.carve(edit memory, 40) is none

@@ -50,7 +50,7 @@ pub inline fn Recycler.place(
     and size % granule == 0
 
   claim if is_sound { damaged never called }
-  claim before Chunks.open(_, needed, _) { Holes.carve(size: needed) returned none }
+  claim before Chunks.add(_, needed, _) { Holes.carve(size: needed) returned none }
   claim memory.has_grown_by(old memory, :eighth, size)
   claim if is_sound { @is_valid(memory) and memory.has_grown_from(old memory) }
   claim if is_sound {
@@ -172,7 +172,7 @@ fn Recycler.take_chunk(edit self, edit memory: Chunks, size: BlockSize) -> Addre
     }
   }
 
-  chunk = memory.open(size, :eighth)
+  chunk = memory.add(size, :eighth)
   proof if is_sound { recycler_survives(self, old memory, memory) }
   @add_hole(edit memory, Span { start: chunk.start + size, end: chunk.end })
   chunk.start

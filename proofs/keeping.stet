@@ -24,8 +24,21 @@ spec fn have_own_starts(blocks: [Block]) -> Bool {
   every one in blocks, other in blocks { one == other or one.start != other.start }
 }
 
-spec fn are_ascending(blocks: [Block]) -> Bool {
-  every later in 0..blocks.size, earlier in 0..later { blocks[earlier].start < blocks[later].start }
+spec fn are_ascending(blocks: [Block], order: Order) -> Bool {
+  every later in 0..blocks.size, earlier in 0..later {
+    order.key(blocks[earlier].start) < order.key(blocks[later].start)
+  }
+}
+
+spec fn Block.precedes(self, other: Block, order: Order) -> Bool {
+  if chunk_of(@start) == chunk_of(other.start) { return @end() <= other.start }
+  order.rank_of(chunk_of(@start)) < order.rank_of(chunk_of(other.start))
+}
+
+spec fn are_in_order(blocks: [Block], order: Order) -> Bool {
+  every later in 0..blocks.size, earlier in 0..later {
+    blocks[earlier].precedes(blocks[later], order)
+  }
 }
 
 spec fn are_in_a_row(blocks: [Block]) -> Bool {
@@ -53,9 +66,12 @@ spec fn Winners.are_ranked(self, listed: [Block], mark: Mark) -> Bool {
 }
 
 spec fn Arena.can_keep(self, mark: Mark, winners: [Block]) -> Bool {
-  @is_intact() and @knows(mark) and are_ascending(winners) and every winner in winners {
-    @issued.has(winner) and @has(winner) and not winner.is_older_than(mark)
-  }
+  @is_intact()
+    and @knows(mark)
+    and are_ascending(winners, @memory.order)
+    and every winner in winners {
+      @issued.has(winner) and @has(winner) and not winner.is_older_than(mark)
+    }
 }
 
 spec fn Arena.has_replaced(
@@ -82,7 +98,7 @@ proof fn ranking_keeps(
   kept: [Block],
 ) {
   require every block in listed { earlier.issued.has(block) }
-  require winners.are_ranked(listed, mark), are_ascending(winners.blocks)
+  require winners.are_ranked(listed, mark), are_ascending(winners.blocks, earlier.memory.order)
   require later.has_replaced(earlier, mark, winners.blocks, successors), kept.size == listed.size
   require every index in 0..listed.size {
     kept[index] == if winners.ranks[index] is some(rank) { successors[rank] } else { listed[index] }
@@ -122,7 +138,8 @@ spec fn Arena.distance_after(self, block: Block) -> Int {
 
 // Where the winners are, going by the arena's parts.
 spec fn Arena.has_in_place(self, winners: [Block], floor: Distance) -> Bool {
-  are_in_a_row(winners) and every winner in winners { @has_winner_in_place(winner, floor) }
+  are_in_order(winners, @memory.order)
+    and every winner in winners { @has_winner_in_place(winner, floor) }
 }
 
 spec fn Arena.has_winner_in_place(self, winner: Block, floor: Distance) -> Bool {
@@ -140,7 +157,7 @@ spec fn Arena.has_winner_in_place(self, winner: Block, floor: Distance) -> Bool 
 
 proof fn winners_are_in_place(arena: Arena, mark: Mark, floor: Distance, winners: [Block]) {
   require arena.can_keep(mark, winners), arena.bumper.is_floor(mark.bumped, floor)
-  claim are_in_a_row(winners)
+  claim are_in_order(winners, arena.memory.order)
   claim every winner in winners { arena.has_winner_in_place(winner, floor) } by {
     winner_is_in_place(arena, mark, floor, winner)
   }
@@ -174,7 +191,6 @@ spec fn Arena.has_sound_space_around(self, loose: [Block]) -> Bool {
   @bumper.is_valid()
     and @bumper.lies_in(@memory.layout)
     and recycler.is_valid(@memory)
-    and @memory.in_use == @memory.count()
     and @bumper.limit == @bumper.cursor
     and @bumper.freed_bytes * 2 >= @recycle_after
     and recycler.placements.is_all_before(@next_serial)
@@ -315,10 +331,12 @@ proof fn copy_has_contents(earlier: Arena, later: Arena, original: Block, block:
 
 spec fn Arena.is_bumping(self) -> Bool { @is_intact() and @recycler is none }
 
-// Whether the byte is in a chunk that's in use, but not in the room that the cursor has left.
+// Whether the byte is in a chunk on the cursor's path, but not in the room that the cursor has
+// left.
 spec fn Arena.is_behind(self, address: Int) -> Bool {
   0 <= address < chunks.address_limit
     and @memory.layout.has(address)
+    and @memory.order.rank_of(chunk_of(address)) < @bumper.path.size
     and not @bumper.cursor <= address < @bumper.limit
 }
 
@@ -326,7 +344,7 @@ spec fn Arena.is_behind(self, address: Int) -> Bool {
 spec fn Arena.has_bumped(self, earlier: Arena, blocks: [Block]) -> Bool {
   @is_bumping()
     and @has_added(earlier, blocks)
-    and earlier.memory.layout.sizes.is_prefix_of(@memory.layout.sizes)
+    and @memory.layout.has_sizes_of(earlier.memory.layout)
     and (every address: Address {
       if earlier.is_behind(address) {
         @is_behind(address) and @memory.byte(address) == earlier.memory.byte(address)
@@ -337,25 +355,13 @@ spec fn Arena.has_bumped(self, earlier: Arena, blocks: [Block]) -> Bool {
     }
 }
 
-// Where a byte is now, given the number that the cursor's chunk used to have.
-spec fn Arena.renumbered(self, address: Int, old_number: Int) -> Int {
-  old_start = old_number * chunk_start(1)
-  if old_start <= address < old_start + chunk_start(1) {
-    address - old_start + chunk_start(chunk_of(@bumper.cursor))
-  } else {
-    address
-  }
-}
-
-// Whether the winner lies in the cursor's room, or in a later chunk than that one was.
-spec fn Arena.will_reach(self, winner: Block, old_number: Int) -> Bool {
-  chunk_of(@bumper.cursor) <= old_number
-    and if chunk_of(winner.start) == old_number {
-      start = chunk_start(chunk_of(@bumper.cursor)) + offset_of(winner.start)
-      @bumper.cursor <= start and start + footprint(winner.size) <= @bumper.limit
+// Whether the winner lies in the cursor's room, or in a spare.
+spec fn Arena.will_reach(self, winner: Block) -> Bool {
+  @memory.has_space(winner.start, footprint(winner.size))
+    and if chunk_of(winner.start) == chunk_of(@bumper.cursor) {
+      @bumper.cursor <= winner.start and winner.end() <= @bumper.limit
     } else {
-      chunk_of(winner.start) > old_number
-        and @memory.has_space(winner.start, footprint(winner.size))
+      @memory.order.rank_of(chunk_of(winner.start)) >= @bumper.path.size
     }
 }
 
@@ -378,7 +384,7 @@ spec fn Arena.has_copied(self, earlier: Arena, winners: [Block], successors: [Bl
       successors[at].is_copy(@memory, winners[at], earlier.memory)
     })
     and every address: Address {
-      if address < earlier.bumper.cursor and earlier.memory.layout.has(address) {
+      if earlier.bumper.has_passed(address) {
         @memory.byte(address) == earlier.memory.byte(address)
       }
     }
@@ -404,7 +410,7 @@ proof fn entering_and_bumping(earlier: Arena, roomy: Arena, later: Arena, block:
     roomy.has_blocks_of(earlier),
     roomy.recycler is none,
     roomy.issued == earlier.issued
-  require earlier.memory.layout.sizes.is_prefix_of(roomy.memory.layout.sizes)
+  require roomy.memory.layout.has_sizes_of(earlier.memory.layout)
   require every address: Address {
     if earlier.is_behind(address) {
       roomy.is_behind(address) and roomy.memory.byte(address) == earlier.memory.byte(address)
@@ -450,7 +456,7 @@ proof fn bumping_replaces(
 // The rest is about winners that may lie on either side of the cursor.
 
 spec fn are_scattered(winners: [Block], memory: Chunks) -> Bool {
-  are_in_a_row(winners) and every winner in winners {
+  are_in_order(winners, memory.order) and every winner in winners {
     winner.start % chunks.granule == 0 and memory.has_space(winner.start, footprint(winner.size))
   }
 }
@@ -469,7 +475,7 @@ spec fn are_packed(
   originals: [Block],
   earlier: Chunks,
 ) -> Bool {
-  memory.has_rooms_of(earlier)
+  memory.has_chunks_of(earlier)
     and row.size() >= 0
     and row.end % chunks.granule == 0
     and memory.has_space(row.start, row.size())
@@ -495,7 +501,7 @@ spec fn Parting.describes(
 ) -> Bool {
   @low_count <= winners.size
     and winners.size == originals.size
-    and memory.has_rooms_of(earlier)
+    and memory.has_chunks_of(earlier)
     and (every address: Address {
       if address < floor or chunk_of(address) > chunk_of(floor) {
         memory.byte(address) == earlier.byte(address)
@@ -503,20 +509,20 @@ spec fn Parting.describes(
     })
     and (every at in 0..@low_count {
       winners[at] == originals[at]
-        and originals[at].start < floor
-        and (originals[at].end() <= floor or at == @low_count - 1 and @tail.size() > 0)
+        and memory.order.key(originals[at].start) < memory.order.key(floor)
+        and (not originals[at].lies_across(floor) or at == @low_count - 1 and @tail.size() > 0)
     })
     and (every at in @low_count..winners.size {
       winner = winners[at]
       winner.is_copy(memory, originals[at], earlier)
-        and winner.start >= floor
+        and memory.order.key(winner.start) >= memory.order.key(floor)
         and memory.has_space(winner.start, footprint(winner.size))
         and (@tail.size() == 0
-          or chunk_of(winner.start) > chunk_of(floor)
+          or chunk_of(winner.start) != chunk_of(floor)
           or winner.end() <= @tail.start)
     })
     and (every later in @low_count..winners.size, at in @low_count..later {
-      winners[at].end() <= winners[later].start
+      winners[at].precedes(winners[later], memory.order)
     })
     and (@tail.size() == 0 or @has_tail(floor, memory, originals, earlier))
 }
@@ -530,6 +536,7 @@ spec fn Parting.has_tail(
 ) -> Bool {
   0 < @low_count <= originals.size
     and @tail.size() > 0
+    and originals[@low_count - 1].lies_across(floor)
     and @tail.size() == originals[@low_count - 1].end() - floor
     and @tail.start >= floor
     and @tail.start % chunks.granule == 0
@@ -573,9 +580,7 @@ proof fn parting_clears_the_way(
     later.has_parted(earlier, parting, originals, winners)
   claim later.is_bumping() and later.has_added(earlier, [])
   claim every at in 0..parting.low_count { winners[at].lies_in(later.memory.layout) }
-  claim every at in parting.low_count..winners.size {
-    later.will_reach(winners[at], chunk_of(later.bumper.cursor))
-  }
+  claim every at in parting.low_count..winners.size { later.will_reach(winners[at]) }
 
   prove later.has_every_block_on_record()
 }

@@ -42,7 +42,7 @@ fn Pair.new(options: Options) -> Pair {
 fn Pair.gaps(self) -> List<Gap> {
   var gaps = List<Gap>(), taken = List<(Int, Int, Int)>()
   for record in @records {
-    (chunk, offset) = chunk_and_offset(record.block)
+    (chunk, offset) = chunk_and_offset(@real, record.block)
     if record.is_live() { taken.push((chunk, offset, rounded(record.contents.size))) }
   }
 
@@ -69,7 +69,7 @@ fn Pair.freed_bytes(self) -> Int {
 // Where the last block that hasn't been rewound ends.
 fn Pair.cursor(self) -> (Int, Int) {
   last = @records.last_where(record => not record.is_rewound) else return (0, 0)
-  (chunk, offset) = chunk_and_offset(last.block)
+  (chunk, offset) = chunk_and_offset(@real, last.block)
   (chunk, offset + rounded(last.contents.size))
 }
 
@@ -87,7 +87,7 @@ fn Pair.allocate(edit self, size: Int) {
   contents =
     List.filled_by(size, at => u8(if at % 4 == 0 { (@records.size + at / 4) % 13 } else { 0 }))
   block = @real.store(contents)
-  place = chunk_and_offset(block)
+  place = chunk_and_offset(@real, block)
 
   // The chunks keep their sizes, though a spare may change places.
   step = if @mode is :recycling { rounded(sizes_before.sum() / 8) } else { sizes_before.sum() }
@@ -137,6 +137,7 @@ fn Pair.keep(edit self, mark: Mark, older_count: Int, indexes: [Int]) {
   }
 
   sizes_before = chunk_sizes(@real)
+  places_before = listed.map(block => chunk_and_offset(@real, block))
   mode_before = @mode
   @real.keep(mark, edit kept)
   @drop_records_from(older_count)
@@ -151,14 +152,14 @@ fn Pair.keep(edit self, mark: Mark, older_count: Int, indexes: [Int]) {
       expect kept[at] == kept[first]
     } else {
       successor = Record { block: kept[at], contents, was_bumped: @mode is :bumping }
-      successors.push((successor, chunk_and_offset(block) < floor))
+      successors.push((successor, places_before[at] < floor))
     }
   }
 
-  successors.sort_by(((successor, _)) => chunk_and_offset(successor.block))
+  successors.sort_by(((successor, _)) => chunk_and_offset(@real, successor.block))
   for (successor, _) in successors {
     (chunk, offset) = @cursor()
-    place = chunk_and_offset(successor.block)
+    place = chunk_and_offset(@real, successor.block)
     if @mode is :bumping { expect place == (chunk, offset) or place == (chunk + 1, 0) }
     @records.push(successor)
   }
@@ -168,7 +169,7 @@ fn Pair.keep(edit self, mark: Mark, older_count: Int, indexes: [Int]) {
     new_chunk = @cursor().0
     expect @mode != mode_before and chunk_sizes(@real)[new_chunk] == sizes_before.sum()
     for (successor, was_below_mark) in successors {
-      expect was_below_mark or chunk_and_offset(successor.block).0 < new_chunk
+      expect was_below_mark or chunk_and_offset(@real, successor.block).0 < new_chunk
     }
 
     expect chunk_sizes(@real).sorted() == (sizes_before + [sizes_before.sum()]).sorted()
