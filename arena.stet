@@ -10,7 +10,7 @@ part keeping, rules, proofs/arena, proofs/keeping
 
 import ./internals/bumper { Bumped, Bumper }
 import ./internals/chunks {
-  Address, Chunks, Span, chunk_of, chunk_start, footprint, offset_of, span_at,
+  Address, ChunkNumber, Chunks, Span, chunk_of, chunk_start, footprint, offset_of, span_at,
 }
 import ./internals/copying { copy_bytes }
 import ./internals/damage { Distance, as_distance, damaged }
@@ -79,7 +79,7 @@ pub data Stats {
   live_bytes: Int,
   // While bumping, this is what has been freed individually. While recycling, it's all free space.
   hole_bytes: Int,
-  // The chunks that have been taken from the system, and their total size.
+  // The chunks that have been taken from the system and not given back, and their total size.
   chunks: Int,
   capacity: Int,
 }
@@ -115,8 +115,12 @@ pub unique type Arena {
       and @listed_changes == old @listed_changes
   }
   // Only a block that needs room can take a chunk, and the calls that make one say when it may.
-  claim every pub method except [allocate, store, keep, bytes] {
+  // Only `trim` gives any back.
+  claim every pub method except [allocate, store, keep, trim, bytes] {
     @chunk_count() == (old self).chunk_count() and @capacity() == (old self).capacity()
+  }
+  claim every pub method except [trim, bytes] {
+    @chunk_count() >= (old self).chunk_count() and @capacity() >= (old self).capacity()
   }
   // Only a free can start the recycling.
   claim every pub method except [bytes, free] {
@@ -483,6 +487,32 @@ pub fn Arena.reset(edit self) {
 
   proof if @is_intact() { bumper.knows_its_ends(@bumper) }
   @rewind(Mark { bumped: bumper.origin, next_serial: 0, arena_id: @id })
+}
+
+// Gives back every chunk that holds no live block, apart from the first, and returns how many bytes
+// that was. No block moves, and the mode changes just when it would have.
+pub fn Arena.trim(edit self) -> Int {
+  claim if (old self).is_intact() { damaged never called }
+  claim result == (old self).capacity() - @capacity() and result >= 0
+  claim result > 0 or identical(self, old self)
+  claim @mode() == (old self).mode() and @bumper.freed_bytes == old @bumper.freed_bytes
+  claim if (old self).is_intact() { @has_blocks_of(old self) and @has_trimmed(old self) }
+
+  capacity = @memory.capacity
+  for rank in reverse 1..@memory.count { @trim_chunk(@memory.order.chunk_at(rank)) }
+  capacity - @memory.capacity
+}
+
+fn Arena.trim_chunk(edit self, chunk: ChunkNumber) {
+  is_empty = if edit @recycler is some(recycler) {
+    recycler.release_chunk(@memory, @memory.span_of(chunk))
+  } else {
+    not @bumper.holds_any_in(chunk)
+  }
+
+  if not is_empty { return }
+  @bumper.forget(chunk)
+  @memory.remove(chunk)
 }
 
 pub fn Arena.mode(self) -> Mode {

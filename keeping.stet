@@ -343,7 +343,7 @@ inline fn Arena.slide_winner(edit self, winner: Block) -> Block {
 
   // The chunks after the winner's keep their ranks, and its own can only come earlier.
   claim if is_sound {
-    every chunk: chunks.ChunkNumber {
+    every chunk: ChunkNumber {
       rank = (old @memory.order).rank_of(chunk)
       own = (old @memory.order).rank_of(chunk_of(winner.start))
       (rank <= own or @memory.order.rank_of(chunk) == rank)
@@ -412,7 +412,9 @@ fn Arena.bump_scattered_winners(edit self, edit winners: [Block]) {
   claim if is_sound { damaged never called }
   claim if is_sound { @has_copied(old self, old winners, winners) }
 
-  floor = @bumper.cursor
+  // If the cursor is in a gap, all of its chunk is below the mark.
+  cursor = @bumper.cursor
+  floor = if @bumper.has_room(1) { cursor } else { @memory.rest_of_chunk(cursor).end }
   parting = part_winners(edit @memory, floor, edit winners)
   Parting { low_count, tail } = parting
 

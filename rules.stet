@@ -210,6 +210,14 @@ spec fn Arena.has_mode_of_rewind(self, earlier: Arena, mark: Mark) -> Bool {
     == (earlier.mode() is :recycling and freed_bytes * 2 >= earlier.recycle_after)
 }
 
+// Whether the chunks that are left are just the first one and those that hold a live block.
+internal spec fn Arena.has_trimmed(self, earlier: Arena) -> Bool {
+  every chunk: ChunkNumber {
+    stays = chunk == 0 or any block in @issued { @has(block) and chunk_of(block.start) == chunk }
+    @memory.layout.size_of(chunk) == if stays { earlier.memory.layout.size_of(chunk) } else { 0 }
+  }
+}
+
 // Whether the arena has been rewound, and `kept` has a block for each one that was listed.
 internal spec fn Arena.has_kept(
   self,

@@ -2,10 +2,13 @@
 //
 // The cursor goes through the chunks on its *path*, whose numbers may be in any order. So what puts
 // the blocks in order is their distance along that path, as runs.stet describes.
+//
+// A chunk that's given back leaves the path, but no distance changes. So there's a *gap* where it
+// lay, all of which has been freed. Gaps that touch are one, and none needs a record.
 
 import ./chunks {
-  Address, BlockSize, ChunkNumber, ChunkSize, Layout, Span, chunk_of, chunk_start, granule,
-  is_place, max_chunk_size, offset_of,
+  Address, BlockSize, ChunkNumber, ChunkSize, Layout, Span, address_limit, chunk_of, chunk_start,
+  granule, is_place, max_chunk_size, offset_of,
 }
 import ./damage { Distance, as_distance, damaged }
 import ./freed_blocks { FreedBlocks, total_below }
@@ -44,7 +47,7 @@ pub type Bumper {
   pub readonly path: List<ChunkNumber>,
   // By the chunk's number.
   legs: List<Leg>,
-  // The cursor's distance less its offset, so that the statistics needn't visit each chunk.
+  // The cursor's distance less its offset. In a gap, it stays at the last block before that.
   earlier_bytes: Distance = 0,
   pub readonly freed_bytes: Distance = 0,
   // Every block that was ever bumped.
@@ -148,7 +151,7 @@ pub fn Bumper.enter(edit self, chunk: Span) {
   @limit = chunk.end
 }
 
-// Lets the cursor advance as far as this address in its own chunk.
+// Lets the cursor advance as far as this address in its own chunk, unless it's in a gap.
 pub inline fn Bumper.resume(edit self, limit: Address) {
   spec is_sound = (old self).is_valid()
     and old @cursor <= limit
@@ -161,7 +164,7 @@ pub inline fn Bumper.resume(edit self, limit: Address) {
   claim if is_sound and old @cursor < old @limit { @limit == limit }
   claim if is_sound { @is_valid() and @knows_marks_of(old self) }
 
-  @limit = limit
+  if @earlier_bytes == @leg(chunk_of(@cursor)).base { @limit = limit }
 }
 
 // Leaves the cursor with no room, until it's resumed or enters another chunk.
@@ -415,6 +418,56 @@ pub fn Bumper.rewind(edit self, target: Position) {
   @limit = place
   @runs.cut(floor)
   @untouched = @runs.stamp
+}
+
+// Whether any block in this chunk is live.
+pub fn Bumper.holds_any_in(self, chunk: ChunkNumber) -> Bool {
+  claim if @is_valid() { damaged never called }
+  claim if @is_valid() {
+    result == any address: Address { chunk_of(address) == chunk and @holds(address) }
+  }
+
+  var next = chunk_start(chunk)
+  while @freed_from(next) is some(freed) and freed.start == next {
+    decreases address_limit - next
+    invariant if @is_valid() {
+      chunk_of(next) == chunk and @is_boundary(next) and every address: Address {
+        not (chunk_start(chunk) <= address < next and @holds(address))
+      }
+    }
+
+    next = freed.end
+  }
+
+  prove if @is_valid() and next < @stop(chunk) { @holds(next) }
+  next < @stop_in(chunk)
+}
+
+// Forgets a chunk that has no live block, so that another can have its number.
+pub fn Bumper.forget(edit self, chunk: ChunkNumber) {
+  spec is_sound = (old self).is_valid() and chunk != 0 and every address: Address {
+    not (chunk_of(address) == chunk and (old self).holds(address))
+  }
+
+  claim if is_sound { damaged never called }
+  claim old @limit != old @cursor or @limit == @cursor
+  claim if is_sound {
+    @is_valid() and @has_blocks_of(old self) and @knows_marks_of(old self)
+  }
+
+  claim every before: Layout, after: Layout {
+    if is_sound and (old self).lies_in(before) and after.has_lost(before, chunk) { @lies_in(after) }
+  }
+
+  if chunk < @legs.size { @legs[chunk] = Leg { freed: FreedBlocks.new() } }
+  _ = @path.remove(@path.find(chunk) else return)
+  if chunk != chunk_of(@cursor) { return }
+
+  stop = @stop_in(@path.last() else damaged())
+  @earlier_bytes = as_distance(@distance() - offset_of(stop))
+  @cursor = stop
+  @limit = stop
+  @runs.next_stamp()
 }
 
 // Forgets the blocks in these chunks, and keeps their trees of bits for the next visit.

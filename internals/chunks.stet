@@ -164,7 +164,7 @@ pub inline fn Chunks.has_space(self, start: Address, size: Int) -> Bool {
 pub fn Chunks.add(edit self, size: BlockSize, growth: Growth) -> Span {
   claim @count == old @count + 1 and @has_grown_by(old self, growth, size)
   claim @has_grown_from(old self) and @order.rank_of(chunk_of(result.start)) == old @count
-  claim offset_of(result.start) == 0 and @layout.is_end(result) and result.size() >= size
+  claim @layout.is_chunk(result) and result.size() >= size
   claim every address: Address { @has_added(old self, address) == result.has(address) }
   claim every address: Address {
     if (old @layout).has(address) { @byte(address) == (old self).byte(address) }
@@ -186,7 +186,7 @@ pub fn Chunks.add(edit self, size: BlockSize, growth: Growth) -> Span {
 pub fn Chunks.open(edit self, rank: Size, size: BlockSize) -> Span {
   claim if rank <= old @count { damaged never called }
   claim @has_grown_by(old self, :double, size) and @layout.has_sizes_of(old @layout)
-  claim offset_of(result.start) == 0 and @layout.is_end(result) and result.size() >= size
+  claim @layout.is_chunk(result) and result.size() >= size
   claim @has_opened(old self, chunk_of(result.start), rank, size)
   claim every address: Address {
     if (old @layout).has(address) { @byte(address) == (old self).byte(address) }
@@ -199,13 +199,23 @@ pub fn Chunks.open(edit self, rank: Size, size: BlockSize) -> Span {
   chunk
 }
 
+// Gives a chunk back to the system. The next one that's taken will have its number.
+pub fn Chunks.remove(edit self, chunk: ChunkNumber) {
+  claim if 0 < (old @order).rank_of(chunk) < old @count { damaged never called }
+  claim @has_lost(old self, chunk)
+
+  rank = @order.rank_of(chunk)
+  if not 0 < rank < @count { damaged() }
+  @capacity -= replace(edit @all[chunk], []).size
+  @count -= 1
+  @order.demote(rank, @count)
+  @layout = proof_only(Layout { sizes: @layout.sizes.with_item_at(chunk, 0), order: @order })
+}
+
 inline fn Chunks.find_spare(self, first: Size, size: BlockSize) -> Span? {
   claim damaged never called
   claim if result is some(span) {
-    offset_of(span.start) == 0
-      and @layout.is_end(span)
-      and span.size() >= size
-      and first <= @order.rank_of(chunk_of(span.start))
+    @layout.is_chunk(span) and span.size() >= size and first <= @order.rank_of(chunk_of(span.start))
   }
 
   claim every chunk: ChunkNumber {
@@ -284,6 +294,10 @@ pub spec fn Layout.is_end(self, span: Span) -> Bool {
   @size_of(chunk_of(span.start)) > 0 and span.end == @end_of(chunk_of(span.start))
 }
 
+pub spec fn Layout.is_chunk(self, span: Span) -> Bool {
+  offset_of(span.start) == 0 and @is_end(span)
+}
+
 pub spec fn Layout.fits(self, span: Span) -> Bool {
   span.is_whole() and span.end <= @end_of(chunk_of(span.start))
 }
@@ -341,6 +355,29 @@ pub spec fn Chunks.has_opened(
         and (chunk == opened
           or @order.rank_of(chunk) == if former == rank { spare } else { former })
     }
+}
+
+// Whether just this chunk has gone, and the others have their bytes and are in the same order.
+pub spec fn Chunks.has_lost(self, earlier: Chunks, lost: ChunkNumber) -> Bool {
+  @count == earlier.count - 1
+    and @capacity == earlier.capacity - earlier.layout.size_of(lost)
+    and earlier.layout.size_of(lost) > 0
+    and @layout.has_lost(earlier.layout, lost)
+    and every address: Address {
+      chunk_of(address) == lost or @byte(address) == earlier.byte(address)
+    }
+}
+
+pub spec fn Layout.has_lost(self, earlier: Layout, lost: ChunkNumber) -> Bool {
+  @size_of(lost) == 0 and every chunk: ChunkNumber {
+    rank = earlier.order.rank_of(chunk)
+    if chunk != lost {
+      @size_of(chunk) == earlier.size_of(chunk)
+        and (@size_of(chunk) == 0
+          or @order.rank_of(chunk)
+            == if rank > earlier.order.rank_of(lost) { rank - 1 } else { rank })
+    }
+  }
 }
 
 // Whether it has taken no chunk, or the one that's right for a block of this size.

@@ -11,7 +11,7 @@
 import ./chunks { Address, BlockSize, Chunks, Span, chunk_of, granule, no_span, span_at }
 import ./damage { damaged }
 import ./size_lists { HoleId, SizeLists, large_size, no_hole }
-import ./tags { has_tags, tags_around, write_tags }
+import ./tags { first_tag, has_tags, tags_around, write_tags }
 
 pub type Holes {
   lists: SizeLists,
@@ -116,6 +116,32 @@ pub inline fn Holes.give_back(edit self, edit memory: Chunks, span: Span) {
     @open = no_hole
     @rest = no_span
   }
+}
+
+// Removes the hole that fills this chunk, and returns whether there was one.
+pub fn Holes.remove_whole(edit self, memory: Chunks, chunk: Span) -> Bool {
+  spec is_sound = (old self).is_valid(memory) and memory.layout.is_chunk(chunk)
+
+  claim if is_sound { damaged never called }
+  claim result or identical(self, old self)
+  claim if is_sound {
+    result == every address: Address {
+      if chunk.has(address) { (old self).covers(address) }
+    }
+  }
+
+  claim if is_sound and result {
+    @is_valid(memory) and every address: Address {
+      @covers(address) == ((old self).covers(address) and not chunk.has(address))
+    }
+  }
+
+  // The open hole's list still has the blocks that have been carved from it.
+  id = @lists.id_from(first_tag(memory, chunk))
+  if id == @open or @lists.span(id) != chunk { return false }
+
+  @lists.remove(id)
+  true
 }
 
 // Takes this many bytes from the start of the smallest hole that has them.

@@ -27,6 +27,25 @@ pub inline fn Order.key(self, address: Address) -> Address {
   chunk_start(@rank_of(chunk_of(address))) + offset_of(address)
 }
 
+// Moves a chunk back to a later rank, and those in between forward.
+pub fn Order.demote(edit self, from: Rank, to: Rank) {
+  proved require from <= to
+  claim every chunk: ChunkNumber {
+    rank = (old self).rank_of(chunk)
+    @rank_of(chunk) == if rank == from { to } else if from < rank <= to { rank - 1 } else { rank }
+  }
+
+  for reached in from..to {
+    invariant every chunk: ChunkNumber {
+      rank = (old self).rank_of(chunk)
+      @rank_of(chunk)
+        == if rank == from { reached } else if from < rank <= reached { rank - 1 } else { rank }
+    }
+
+    @swap(reached, reached + 1)
+  }
+}
+
 pub fn Order.swap(edit self, one: Rank, other: Rank) {
   claim every chunk: ChunkNumber {
     rank = (old self).rank_of(chunk)

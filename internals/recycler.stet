@@ -122,6 +122,23 @@ pub inline fn Recycler.release(edit self, memory: Chunks, slot: Slot, span: Span
   proof if is_sound { removing_keeps_valid(old self, self, memory, slot) }
 }
 
+// Takes a chunk out of the recycler's care if it's all free, and returns whether it was.
+pub fn Recycler.release_chunk(edit self, memory: Chunks, chunk: Span) -> Bool {
+  spec is_sound = (old self).is_valid(memory) and memory.layout.is_chunk(chunk)
+
+  claim if is_sound { damaged never called }
+  claim identical(@placements, old @placements) and (result or identical(self, old self))
+  claim if is_sound {
+    result == every address: Address {
+      if chunk.has(address) { (old @holes).covers(address) }
+    }
+  }
+
+  claim if is_sound and result { @has_released(old self, memory, chunk) }
+
+  @holes.remove_whole(memory, chunk)
+}
+
 // Takes this many bytes out of the recycler's care, and returns their start.
 inline fn Recycler.find_room(edit self, edit memory: Chunks, size: BlockSize) -> Address {
   spec is_sound = (old self).is_valid(old memory) and size > 0 and size % granule == 0

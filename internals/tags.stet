@@ -34,6 +34,14 @@ pub inline fn tags_around(memory: Chunks, span: Span) -> (u32, u32) {
   (chunk.le32(offset_of(span.start) - tag_size) else 0, chunk.le32(offset_of(span.end)) else 0)
 }
 
+// The first four bytes of a span.
+pub fn first_tag(memory: Chunks, span: Span) -> u32 {
+  claim if memory.layout.fits(span) { damaged never called }
+  claim if memory.layout.fits(span) { result == tag_at(memory, span.start) }
+
+  memory.chunk_at(span.start).le32(offset_of(span.start)) else damaged()
+}
+
 pub spec fn has_tags(memory: Chunks, hole: Span, id: u32) -> Bool {
   tag_at(memory, hole.start) == id and tag_at(memory, hole.end - tag_size) == id
 }
