@@ -12,6 +12,7 @@ data Record {
   was_bumped: Bool,
   is_freed: Bool = false,
   is_rewound: Bool = false,
+  has_lost_its_chunk: Bool = false,
 }
 
 fn Record.is_live(self) -> Bool { not @is_freed and not @is_rewound }
@@ -66,9 +67,16 @@ fn Pair.freed_bytes(self) -> Int {
   })
 }
 
-// Where the last block that hasn't been rewound ends.
+// Where the last block that hasn't been rewound ends. If its chunk has gone, that's past the end of
+// the one before.
 fn Pair.cursor(self) -> (Int, Int) {
   last = @records.last_where(record => not record.is_rewound) else return (0, 0)
+  if last.has_lost_its_chunk {
+    before = @records.last_where(record => not record.is_rewound and not record.has_lost_its_chunk)
+    chunk = before.map(record => chunk_and_offset(@real, record.block).0) else 0
+    return (chunk, chunk_sizes(@real)[chunk])
+  }
+
   (chunk, offset) = chunk_and_offset(@real, last.block)
   (chunk, offset + rounded(last.contents.size))
 }
@@ -180,6 +188,28 @@ fn Pair.keep(edit self, mark: Mark, older_count: Int, indexes: [Int]) {
   if @mode != mode_before { expect @real.mode_changes().last()?.after == @real.stats() }
 }
 
+// The first chunk stays, and so do those with a live block. Nothing else changes.
+fn Pair.trim(edit self) {
+  sizes_before = chunk_sizes(@real)
+  var stays = List.filled_by(sizes_before.size, chunk => chunk == 0)
+  for record in @records {
+    if record.is_live() { stays[chunk_and_offset(@real, record.block).0] = true }
+  }
+
+  for edit record in @records {
+    if record.is_rewound or record.has_lost_its_chunk { continue }
+    record.has_lost_its_chunk = not stays[chunk_and_offset(@real, record.block).0]
+  }
+
+  var sizes = List<Int>()
+  for chunk, size in sizes_before {
+    if stays[chunk] { sizes.push(size) }
+  }
+
+  expect @real.trim() == sizes_before.sum() - sizes.sum()
+  expect chunk_sizes(@real) == sizes
+}
+
 // A step's number counts back from the newest block or mark.
 type Step =
   | allocate(u8)
@@ -192,6 +222,7 @@ type Step =
   | keep_any(u8, List<u8>)
   | keep_all(u8)
   | reset
+  | trim
 
 fn count_back(size: Int, pick: u8) -> Int? {
   if size == 0 { none } else { size - 1 - Int(pick) % size }
@@ -234,6 +265,7 @@ fn Pair.step(edit self, step: Step) {
       @real.reset()
       @drop_records_from(0)
     }
+    :trim => @trim()
   }
 
   @compare()
@@ -277,6 +309,7 @@ test "every short sequence agrees with the plain version" {
     :rewind(0),
     :rewind(1),
     :keep_live(0, [0, 2]),
+    :trim,
   ]
   length = 5
   for number in 0..steps.size.pow(length) {
@@ -288,9 +321,9 @@ test "every short sequence agrees with the plain version" {
   }
 }
 
-fn random_step(edit rng: random.Rng, has_large_blocks: Bool) -> Step {
+fn random_step(edit rng: random.Rng, has_large_blocks: Bool, trims: Bool) -> Step {
   pick = u8(rng.below(256))
-  match rng.below(215) {
+  match rng.below(if trims { 230 } else { 215 }) {
     0..=14 if has_large_blocks => :allocate_large(u16(rng.below(65_536)))
     0..=99 => :allocate(pick % 80)
     100..=159 => :free_live(pick)
@@ -301,15 +334,16 @@ fn random_step(edit rng: random.Rng, has_large_blocks: Bool) -> Step {
     199..=208 => :keep_live(pick % 3, rng.bytes(rng.below(12)).map(back => back % 16))
     209..=210 => :keep_any(pick, rng.bytes(rng.below(3)))
     211..=213 => :keep_all(pick)
-    else => :reset
+    214 => :reset
+    else => :trim
   }
 }
 
-test "a long run agrees with the plain version" (seed: u32, has_large_blocks: Bool) {
+test "a long run agrees with the plain version" (seed: u32, has_large_blocks: Bool, trims: Bool) {
   var rng = random.new(seed)
   var pair =
     Pair.new(Options { id: 0, first_chunk_size: rng.below(500), recycle_after: 1 + rng.below(800) })
-  for _ in 0..400 { pair.step(random_step(edit rng, has_large_blocks)) }
+  for _ in 0..400 { pair.step(random_step(edit rng, has_large_blocks, trims)) }
 }
 
 // Each trial frees enough to start the recycling, and then fills the holes on both sides of its
@@ -332,19 +366,50 @@ test "keeping that ends the recycling agrees with the plain version" (seed: u32)
     pair.keep_through(0, listed)
     expect pair.mode == :bumping
     pair.compare()
-    for _ in 0..5 { pair.step(random_step(edit rng, has_large_blocks: false)) }
+    for _ in 0..5 {
+      pair.step(random_step(edit rng, has_large_blocks: false, trims: false))
+    }
   }
 }
 
 // After a reset, it bumps through the small chunks that it took while recycling.
-test "an arena with many chunks agrees with the plain version" (seed: u32, is_reset: Bool) {
+test "an arena with many chunks agrees with the plain version" (
+  seed: u32,
+  is_reset: Bool,
+  trims: Bool,
+) {
   var rng = random.new(seed)
   var pair = Pair.new(Options { id: 0, first_chunk_size: 8, recycle_after: 64 })
   for step in [Step.mark, :allocate(64), :free_live(0), :mark] { pair.step(step) }
   while pair.real.stats().chunks < 70 { pair.allocate(pair.real.stats().capacity / 8) }
 
   if is_reset { pair.step(:reset) }
-  for _ in 0..200 { pair.step(random_step(edit rng, has_large_blocks: true)) }
+  for _ in 0..200 {
+    pair.step(random_step(edit rng, has_large_blocks: true, trims))
+  }
+}
+
+// Few blocks stay live, so chunks keep going and their numbers are reused. The marks then lie in
+// chunks that have gone, and the winners lie in chunks whose numbers are out of order.
+test "an arena that keeps giving back agrees with the plain version" (seed: u32, bumps_on: Bool) {
+  var rng = random.new(seed)
+  recycle_after = if bumps_on { Int.max_value() } else { 1 + rng.below(3000) }
+  var pair = Pair.new(Options { id: 0, first_chunk_size: rng.below(100), recycle_after })
+  for _ in 0..300 {
+    pick = u8(rng.below(256))
+    capacity = min(pair.real.stats().capacity, 2000)
+    pair.step(match rng.below(100) {
+      0..=19 => :allocate(pick % 40)
+      20..=31 => :allocate_large(u16(rng.below(capacity)))
+      32..=63 => :free_live(pick)
+      64..=73 => :mark
+      74..=77 => :rewind(pick % 8)
+      78..=82 => :keep_all(pick % 8)
+      83 => :keep_all(pick)
+      84..=85 => :free_any(pick)
+      else => :trim
+    })
+  }
 }
 
 fn Pair.build_route(edit self, edit rng: random.Rng) {
