@@ -8,7 +8,7 @@
 
 import ./chunks {
   Address, BlockSize, ChunkNumber, ChunkSize, Layout, Span, address_limit, chunk_of, chunk_start,
-  granule, is_place, max_chunk_size, offset_of,
+  granule, is_place, max_chunk_size, offset_of, span_at,
 }
 import ./damage { Distance, as_distance, damaged }
 import ./freed_blocks { FreedBlocks, total_below }
@@ -405,19 +405,38 @@ pub fn Bumper.rewind(edit self, target: Position) {
   }
 
   floor = @floor(target)
+  chunk = chunk_of(@cursor)
+  base = @leg(chunk).base
+  if base == @earlier_bytes and (base < floor or chunk == 0) {
+    @retreat_in_chunk(span_at(chunk_start(chunk), Size.of(floor - base) else damaged()).end)
+  } else {
+    @retreat_along_path(floor)
+  }
+
+  @limit = @cursor
+  @runs.cut(floor)
+  @untouched = @runs.stamp
+}
+
+inline fn Bumper.retreat_in_chunk(edit self, place: Address) {
+  edit freed = @leg(chunk_of(@cursor)).freed
+  freed_elsewhere = @freed_bytes - freed.bytes
+  freed.drop_from(place)
+  @freed_bytes = as_distance(freed_elsewhere + freed.bytes)
+  @cursor = place
+}
+
+fn Bumper.retreat_along_path(edit self, floor: Distance) {
   rank = @rank_at(floor)
   place = @place_in(@path[rank], floor)
-  freed_before = @freed_before_chunk(rank, floor, place)
-  if rank + 1 < @path.size { leave(edit @legs, @path[rank + 1..]) }
-  edit leg = @leg(@path[rank])
-  leg.freed.drop_from(place)
-  @freed_bytes = as_distance(freed_before + leg.freed.bytes)
+  freed_elsewhere = @freed_before_chunk(rank, floor, place)
+  leave(edit @legs, @path[rank + 1..])
+  edit freed = @leg(@path[rank]).freed
+  freed.drop_from(place)
+  @freed_bytes = as_distance(freed_elsewhere + freed.bytes)
   @path.truncate(rank + 1)
   @earlier_bytes = as_distance(floor - offset_of(place))
   @cursor = place
-  @limit = place
-  @runs.cut(floor)
-  @untouched = @runs.stamp
 }
 
 // Whether any block in this chunk is live.

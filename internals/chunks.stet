@@ -75,7 +75,7 @@ pub type Chunks {
     (@layout.size_of(chunk) > 0) == (@order.rank_of(chunk) < @count)
   }
 
-pub fn Chunks.new(first_size: BlockSize) -> Chunks {
+pub inline fn Chunks.new(first_size: BlockSize) -> Chunks {
   claim result.count == 1 and result.order.rank_of(0) == 0
   claim result.layout.size_of(0) == footprint(first_size)
 
@@ -92,7 +92,7 @@ pub fn Chunks.new(first_size: BlockSize) -> Chunks {
 
 pub fn Chunks.span_of(self, chunk: ChunkNumber) -> Span { @rest_of_chunk(chunk_start(chunk)) }
 
-pub fn Chunks.rest_of_chunk(self, start: Address) -> Span {
+pub inline fn Chunks.rest_of_chunk(self, start: Address) -> Span {
   claim if @layout.size_of(chunk_of(start)) > 0 { damaged never called }
   claim result.start == start and result.end == @layout.end_of(chunk_of(start))
 

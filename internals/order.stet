@@ -10,12 +10,20 @@ pub type Order { numbers: [u8; max_chunks], ranks: [u8; max_chunks] }
   claim every rank: Rank { @ranks[@numbers[rank]] == rank }
   claim every chunk: ChunkNumber { @numbers[@ranks[chunk]] == chunk }
 
-pub fn Order.new() -> Order {
-  claim every chunk: ChunkNumber { result.rank_of(chunk) == chunk }
+const ascending = every_number()
+
+fn every_number() -> [u8; max_chunks] {
+  claim every rank: Rank { result[rank] == rank }
 
   var numbers = [u8(0); max_chunks]
   for rank in 0..max_chunks { numbers[rank] = u8(rank) }
-  Order { numbers, ranks: numbers }
+  numbers
+}
+
+pub inline fn Order.new() -> Order {
+  claim every chunk: ChunkNumber { result.rank_of(chunk) == chunk }
+
+  Order { numbers: ascending, ranks: ascending }
 }
 
 pub inline fn Order.chunk_at(self, rank: Rank) -> ChunkNumber { @numbers[rank] }

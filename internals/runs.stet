@@ -75,23 +75,32 @@ pub inline fn Runs.cut(edit self, floor: Distance) {
     }
   }
 
-  var first = @first
-  while @earlier.last() is some(run) and run.end >= floor {
-    decreases @earlier.size
-    invariant @earlier.is_prefix_of(old @earlier)
-    invariant first == ((old @earlier).get(@earlier.size)?.first else @first)
-    invariant every dropped in @earlier.size..(old @earlier).size {
-      (old @earlier)[dropped].end >= floor
+  // Trials are often rewound to the same place again and again.
+  if (@earlier.last()?.end else 0) != floor {
+    shorten(edit @earlier, @first, floor)
+    @index = u32.of(@earlier.size) else out_of_memory()
+  }
+
+  @stamp += 1
+  @first = @stamp
+}
+
+// Makes the runs end at the floor. The current one joins them if the others fall short of it.
+inline fn shorten(edit earlier: List<Run>, current: Stamp, floor: Distance) {
+  var first = current
+  while earlier.last() is some(run) and run.end >= floor {
+    decreases earlier.size
+    invariant earlier.is_prefix_of(old earlier)
+    invariant first == ((old earlier).get(earlier.size)?.first else current)
+    invariant every dropped in earlier.size..(old earlier).size {
+      (old earlier)[dropped].end >= floor
     }
 
     first = run.first
-    _ = @earlier.pop()
+    _ = earlier.pop()
   }
 
-  if floor > 0 { @earlier.push(Run { first, end: floor }) }
-  @index = u32.of(@earlier.size) else out_of_memory()
-  @stamp += 1
-  @first = @stamp
+  if floor > 0 { earlier.push(Run { first, end: floor }) }
 }
 
 // The rest is only for claims.
