@@ -283,6 +283,60 @@ fn keeping_one_route_again_and_again(is_recycling: Bool) {
   check(routes.stats().chunks == 1, "the losers' space is used again")
 }
 
+// The newest chunk is always in use, so the chunks' numbers have to be reused out of order. The
+// routes are never written, and together they're larger than the address space.
+fn giving_back_a_trail_of_chunks() {
+  var routes = Arena.new(Options { id: 0, first_chunk_size: 8, recycle_after: Int.max_value() })
+  first = routes.allocate(1 << 32)
+  var route = copy first, marks = List<(Mark, Int)>(), passed = first.size
+  while passed < 1 << 48 {
+    marks.push((routes.mark(), passed))
+    routes.free(replace(edit route, routes.allocate(routes.stats().capacity)))
+    passed += route.size
+    check(routes.trim() > 0 and routes.stats().chunks == 2, "each route's chunk goes with it")
+    check(routes.has(route) and not routes.has(first), "a block that's gone stays gone")
+  }
+
+  for (mark, freed_bytes) in reverse marks {
+    routes.rewind(mark)
+    check(
+      routes.stats().hole_bytes == freed_bytes,
+      "a rewind leaves what was freed before its mark",
+    )
+  }
+}
+
+// Every other chunk goes, again and again, and small ones make up for them.
+fn giving_back_among_many_chunks() {
+  var routes = Arena.new(Options { id: 0, first_chunk_size: 8, recycle_after: 8 })
+  routes.free(routes.allocate(8))
+  _ = routes.allocate(8)
+  var blocks = List<(Block, u64)>(), number: u64 = 0
+  for _ in 0..100 {
+    while routes.stats().capacity < 1 << 32 {
+      block = routes.allocate(max(routes.stats().capacity / 8, 8))
+      routes.bytes(block).store_le64(0, number)
+      blocks.push((block, number))
+      number += 1
+    }
+
+    var given_back = 0
+    for index in reverse 0..blocks.size {
+      if index % 2 == 1 or index > blocks.size - 20 {
+        (block, _) = blocks.remove(index)
+        routes.free(block)
+        given_back += block.size.round_up(8)
+      }
+    }
+
+    check(routes.trim() == given_back, "just the freed routes' chunks go")
+    check(routes.stats().chunks == blocks.size + 1, "each live route keeps its chunk")
+    for (block, own) in blocks {
+      check(routes.bytes(block).le64(0) == own, "live blocks keep their bytes")
+    }
+  }
+}
+
 fn main() {
   long_revision()
   long_revision_of_a_tight_plan()
@@ -293,6 +347,8 @@ fn main() {
   one_growing_route()
   one_huge_route_freed_again_and_again()
   routes_beyond_four_gibibytes()
+  giving_back_a_trail_of_chunks()
+  giving_back_among_many_chunks()
   keeping_the_best_plan()
   for flag in [false, true] {
     keeping_a_million_shuffled_routes(ends_recycling: flag)

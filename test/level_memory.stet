@@ -160,11 +160,62 @@ fn keeping_many_routes() {
   })
 }
 
+fn two_arenas_take_turns() {
+  var arenas = [u16(1), 2].map(id => Arena.new(Options { id }))
+  for _ in 0..10 {
+    for edit routes in arenas {
+      for _ in 0..204_800 { routes.bytes(routes.allocate(1024)).fill(1) }
+      routes.reset()
+      if routes.trim() != 268_419_072 { panic("expected all but the first chunk to go") }
+    }
+  }
+}
+
+// Each job takes two chunks, and they go in the order that they came, or the other way around. The
+// depot holds on to a chunk that's older than all of them.
+fn growing_and_giving_back(recycle_after: Int) {
+  var routes = Arena.new(Options { id: 0, first_chunk_size: 8, recycle_after })
+  depot = routes.store("Depot, by the river")
+  for job in 0..1_000_000 {
+    blocks = [routes.allocate(40), routes.allocate(80)]
+    for index in [job % 2, 1 - job % 2] {
+      routes.free(blocks[index])
+      if routes.trim() != blocks[index].size { panic("expected the block's chunk to go") }
+    }
+  }
+
+  stats = routes.stats()
+  if routes.bytes(depot) != "Depot, by the river".bytes or stats.capacity != 32 {
+    panic("expected just the depot to be left")
+  }
+
+  if stats.mode is :bumping and stats.hole_bytes != 120_000_000 {
+    panic("expected every freed byte to count")
+  }
+}
+
+// Each trial gives back a chunk while bumping, and another while recycling.
+fn giving_back_in_trials_that_change_mode() {
+  var routes = Arena.new(Options { id: 0, first_chunk_size: 8, recycle_after: 1024 })
+  for _ in 0..1_000_000 {
+    mark = routes.mark()
+    for _ in 0..2 {
+      routes.free(routes.allocate(512))
+      if routes.trim() != 512 { panic("expected the block's chunk to go") }
+    }
+
+    routes.rewind(mark)
+  }
+
+  if routes.stats().mode_changes != 2_000_000 { panic("expected the mode to change as usual") }
+}
+
 fn main() {
   bumping_keeps_no_record()
   plans_of_every_size()
   keeping_many_routes()
   tasks.isolated(limits: tasks.Limits { memory: 320 << 20 }, () => keeping_a_large_route())
+  tasks.isolated(limits: tasks.Limits { memory: 320 << 20 }, () => two_arenas_take_turns())
 
   // The two chunks take 1 GiB of this, and the bits for the freed blocks take 17 MiB.
   tasks.isolated(
@@ -178,6 +229,11 @@ fn main() {
   tasks.isolated(limits: limits, () => revisions(route_count: 500, largest_route: 600))
   for trials in Trials.all {
     tasks.isolated(limits: limits, () => keeping_the_best_plan(trials))
+  }
+
+  tasks.isolated(limits: limits, () => giving_back_in_trials_that_change_mode())
+  for recycle_after in [8, 65_536, Int.max_value()] {
+    tasks.isolated(limits: limits, () => growing_and_giving_back(recycle_after))
   }
 
   // These leave holes that are too large for the size lists.
