@@ -74,6 +74,10 @@ fn main() {
   var plan = best_of_trials(edit routes, edit rng, 2000)
   report(routes, "best of 2,000 trials is {plan_length(routes, plan)} long")
 
+  // The revisions won't need the room that the trials took.
+  given_back = routes.trim()
+  report(routes, "after giving back {given_back} bytes")
+
   for _ in 0..50_000 { revise(edit routes, edit rng, edit plan) }
   report(routes, "after 50,000 revisions it's {plan_length(routes, plan)} long")
 
