@@ -115,13 +115,11 @@ pub unique type Arena {
       and @listed_changes == old @listed_changes
   }
   // Only a block that needs room can take a chunk, and the calls that make one say when it may.
-  // Only `trim` gives any back.
   claim every pub method except [allocate, store, keep, trim, bytes] {
     @chunk_count() == (old self).chunk_count() and @capacity() == (old self).capacity()
   }
-  claim every pub method except [trim, bytes] {
-    @chunk_count() >= (old self).chunk_count() and @capacity() >= (old self).capacity()
-  }
+  // Only `trim` gives any back.
+  claim every pub method except [trim, bytes] { Chunks.remove never called }
   // Only a free can start the recycling.
   claim every pub method except [bytes, free] {
     @mode() is :bumping or (old self).mode() is :recycling
@@ -205,6 +203,7 @@ inline fn Arena.allocate_elsewhere(edit self, size: BlockSize) -> Block {
     block = Block { start, size, stamp: serial, slot, issuer: issuer(@id, :recycling) }
     @issued = proof_only(@issued + [block])
     proof if (old self).is_intact() {
+      bumper.path_outlasts_growth(@bumper, old @memory.layout, @memory.layout)
       placing_allocates(old self, self, block)
       placing_reuses_a_hole(old self, self, block)
     }
@@ -221,9 +220,16 @@ fn Arena.enter_chunk(edit self, size: BlockSize) {
   claim @bumper.has_room(size)
   claim if (old self).is_intact() and old @recycler is none { @has_blocks_of(old self) }
 
+  proof if @is_intact() { path_is_ranked_first(self) }
   chunk = @memory.open(@bumper.path.size, size)
+  proof if (old self).is_intact() {
+    bumper.path_outlasts_growth(@bumper, old @memory.layout, @memory.layout)
+  }
+
   prove if (old self).is_intact() and @recycler is none {
-    @bumper.lies_in(@memory.layout) and @memory.layout.is_end(chunk)
+    @bumper.lies_in(@memory.layout)
+      and not @bumper.path.has(chunk_of(chunk.start))
+      and chunk.is_whole()
   }
 
   @bumper.enter(chunk)
@@ -371,7 +377,10 @@ pub inline fn Arena.rewind(edit self, mark: Mark) {
   claim if (old self).is_intact() and (old self).knows(mark) { @has_rewound(old self, mark) }
   claim if (old self).is_intact() and (old self).knows(mark) { @has_mode_of_rewind(old self, mark) }
 
-  proof if @is_intact() { bumper.knows_its_ends(@bumper) }
+  proof if @is_intact() and @knows(mark) {
+    bumper.rewinding_frees_nothing(@bumper, @bumper.floor(mark.bumped))
+  }
+
   if edit @recycler is some(recycler) and @bumper.is_at(mark.bumped) {
     recycler.rewind(edit @memory, mark.next_serial)
   } else {
@@ -390,6 +399,10 @@ fn Arena.rewind_bumped(edit self, mark: Mark) {
   claim if is_sound { damaged never called }
   claim if is_sound {
     @has_only_dropped(old self) and @has_parts_rewound(old self, mark)
+  }
+
+  proof if is_sound {
+    bumper.rewinding_frees_nothing(@bumper, @bumper.floor(mark.bumped))
   }
 
   if @recycler is not none {
@@ -421,6 +434,7 @@ inline fn Arena.rewind_and_recycle(edit self, mark: Mark, floor: Distance) {
   claim if is_sound { @has_parts_rewound(old self, mark) }
 
   edit recycler = @recycler else return
+  proof if is_sound { bumper.stays_on_its_path(@bumper) }
   handover.recycle_blocks_between(floor, @bumper.distance(), @bumper, edit recycler, edit @memory)
   @bumper.rewind(mark.bumped)
   prove if is_sound { shares_memory(@bumper, recycler, @memory) }
@@ -437,9 +451,14 @@ inline fn Arena.rewind_and_bump(edit self, mark: Mark) {
   claim if is_sound { @has_only_dropped(old self) }
   claim if is_sound { @has_parts_rewound(old self, mark) }
   claim @recycler is none
+  claim if is_sound {
+    @has_full_room() and @has_gone_back(old self, (old @bumper).floor(mark.bumped))
+  }
 
   @bumper.rewind(mark.bumped)
   if @recycler is not none { @change_mode(none) }
+  proof if is_sound { bumper.stays_on_its_path(@bumper) }
+  prove if is_sound { @memory.layout.size_of(chunk_of(@bumper.cursor)) > 0 }
   @bumper.resume(@memory.rest_of_chunk(@bumper.cursor).end)
   prove @recycler is none
   prove if is_sound { is_bumping_through(@bumper, @memory) }
@@ -498,21 +517,47 @@ pub fn Arena.trim(edit self) -> Int {
   claim @mode() == (old self).mode() and @bumper.freed_bytes == old @bumper.freed_bytes
   claim if (old self).is_intact() { @has_blocks_of(old self) and @has_trimmed(old self) }
 
+  proof if @is_intact() { bumper.stays_on_its_path(@bumper) }
   capacity = @memory.capacity
-  for rank in reverse 1..@memory.count { @trim_chunk(@memory.order.chunk_at(rank)) }
+  for rank in reverse 1..@memory.count {
+    invariant @memory.capacity < capacity or identical(self, old self)
+    invariant @mode() == (old self).mode()
+    invariant if (old self).is_intact() { @has_blocks_of(old self) and rank <= @memory.count }
+    invariant if (old self).is_intact() { @has_trimmed_from(old self, rank) }
+
+    @trim_chunk(@memory.order.chunk_at(rank))
+  }
+
   capacity - @memory.capacity
 }
 
+// Gives back this chunk if it holds no live block.
 fn Arena.trim_chunk(edit self, chunk: ChunkNumber) {
+  spec is_sound =
+    (old self).is_intact() and 0 < (old @memory.order).rank_of(chunk) < old @memory.count
+
+  claim if is_sound { damaged never called }
+  claim @memory.has_lost(old @memory, chunk) or identical(self, old self)
+  claim @mode() == (old self).mode()
+  claim if is_sound { @has_blocks_of(old self) }
+  claim if is_sound {
+    (@memory.count == old @memory.count) == (old self).has_block_in(chunk)
+  }
+
+  proof if is_sound { chunk_is_taken(self, chunk) }
   is_empty = if edit @recycler is some(recycler) {
     recycler.release_chunk(@memory, @memory.span_of(chunk))
   } else {
     not @bumper.holds_any_in(chunk)
   }
 
+  prove if is_sound { is_empty == not (old self).has_block_in(chunk) }
   if not is_empty { return }
+
+  spec released = self
   @bumper.forget(chunk)
   @memory.remove(chunk)
+  proof if is_sound { trimming_keeps_blocks(old self, released, self, chunk) }
 }
 
 pub fn Arena.mode(self) -> Mode {

@@ -162,6 +162,7 @@ inline fn Arena.recycle_losers(edit self, mark: Mark, floor: Distance, winners: 
   claim @memory.has_size_of(old @memory) and @mode() == (old self).mode()
   claim if is_sound { @has_rewound_around(old self, mark, winners) }
 
+  proof if is_sound { bumper.stays_on_its_path(@bumper) }
   edit recycler = @recycler else return
   spec earlier = old @recycler else recycler
   var next = floor
@@ -254,12 +255,19 @@ inline fn Arena.keep_and_bump(edit self, mark: Mark, edit winners: [Block]) {
   claim if is_sound { @has_replaced(old self, mark, old winners, winners) }
   claim if is_sound { @memory.has_size_of(old @memory) }
 
+  spec floor = @bumper.floor(mark.bumped)
   proof if is_sound {
-    winners_are_in_place(self, mark, @bumper.floor(mark.bumped), winners)
+    winners_are_in_place(self, mark, floor, winners)
+    bumper.rewinding_frees_nothing(@bumper, floor)
   }
 
   @rewind_and_bump(mark)
-  proof if is_sound { rewinding_is_exact(old self, self, mark) }
+  proof if is_sound {
+    rewinding_is_exact(old self, self, mark)
+    winners_are_ahead(old self, self, floor, winners)
+    passed_bytes_are_behind(self)
+  }
+
   spec rewound = self
   @slide_winners(edit winners)
   proof if is_sound {
@@ -351,6 +359,7 @@ inline fn Arena.slide_winner(edit self, winner: Block) -> Block {
     }
   }
 
+  proof if is_sound { path_is_ranked_first(self) }
   if not @bumper.has_room(footprint(winner.size)) { @enter_chunk(footprint(winner.size)) }
   spec roomy = self
   successor = @bump_copy(winner.start, winner.size)
@@ -370,6 +379,7 @@ inline fn Arena.bump_copy(edit self, source: Address, size: BlockSize) -> Block 
     and @memory.has_moved(old @memory, source, result.start, footprint(size))
   claim if is_sound { @has_bumped(old self, [result]) }
 
+  proof if is_sound { path_is_ranked_first(self) }
   block = @bump(size)
   spec blank = self
   @memory.move(source, block.start, footprint(size))
@@ -411,6 +421,11 @@ fn Arena.bump_scattered_winners(edit self, edit winners: [Block]) {
 
   claim if is_sound { damaged never called }
   claim if is_sound { @has_copied(old self, old winners, winners) }
+
+  proof if is_sound {
+    path_is_ranked_first(self)
+    bumper.stays_on_its_path(@bumper)
+  }
 
   // If the cursor is in a gap, all of its chunk is below the mark.
   cursor = @bumper.cursor
@@ -627,6 +642,7 @@ inline fn Arena.fetch_winner(edit self, winner: Block) -> Block {
     @has_bumped(old self, [result]) and result.is_copy(@memory, winner, old @memory)
   }
 
+  proof if is_sound { path_is_ranked_first(self) }
   if not @bumper.has_room(footprint(winner.size)) { @enter_chunk(footprint(winner.size)) }
   spec roomy = self
   successor = @bump_copy(winner.start, winner.size)

@@ -176,6 +176,16 @@ pub fn Session.reset(edit self) {
   for edit record in @records { record.is_live = false }
 }
 
+// No record changes, so every block is as live as it was, and has the same bytes.
+pub fn Session.trim(edit self) -> Int {
+  claim result == (old @real).capacity() - @real.capacity()
+  claim @real.has_trimmed(old @real)
+
+  given_back = @real.trim()
+  proof blocks_keep_their_bytes(old @real, @real)
+  given_back
+}
+
 pub fn Session.take_mode_changes(edit self) { _ = @real.take_mode_changes() }
 
 // No two live blocks share a byte.

@@ -210,10 +210,14 @@ spec fn Arena.has_mode_of_rewind(self, earlier: Arena, mark: Mark) -> Bool {
     == (earlier.mode() is :recycling and freed_bytes * 2 >= earlier.recycle_after)
 }
 
+spec fn Arena.has_block_in(self, chunk: ChunkNumber) -> Bool {
+  any block in @issued { @has(block) and chunk_of(block.start) == chunk }
+}
+
 // Whether the chunks that are left are just the first one and those that hold a live block.
 internal spec fn Arena.has_trimmed(self, earlier: Arena) -> Bool {
   every chunk: ChunkNumber {
-    stays = chunk == 0 or any block in @issued { @has(block) and chunk_of(block.start) == chunk }
+    stays = chunk == 0 or @has_block_in(chunk)
     @memory.layout.size_of(chunk) == if stays { earlier.memory.layout.size_of(chunk) } else { 0 }
   }
 }

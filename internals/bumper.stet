@@ -6,11 +6,13 @@
 // A chunk that's given back leaves the path, but no distance changes. So there's a *gap* where it
 // lay, all of which has been freed. Gaps that touch are one, and none needs a record.
 
+part proofs/bumper
+
 import ./chunks {
-  Address, BlockSize, ChunkNumber, ChunkSize, Layout, Span, address_limit, chunk_of, chunk_start,
-  granule, is_place, max_chunk_size, offset_of, span_at,
+  Address, BlockSize, ChunkNumber, ChunkSize, Layout, Offset, Span, address_limit, chunk_of,
+  chunk_start, granule, is_place, max_chunk_size, offset_of,
 }
-import ./damage { Distance, as_distance, damaged }
+import ./damage { Distance, as_distance, damaged, miscounted }
 import ./freed_blocks { FreedBlocks, total_below }
 import ./runs { Runs, Stamp }
 
@@ -26,14 +28,18 @@ pub const origin = Position { stamp: 0, cursor: 0, distance: 0 }
 // Later than any stamp.
 const not_entered = Int.max_value()
 
+// The distance of a chunk's first byte. The rest of the chunk is then at a `Distance` too.
+type Base = Int where 0 <= it < 1 << 61
+
+inline fn as_base(distance: Int) -> Base { Base.of(distance) else miscounted() }
+
 // What the cursor has done in one chunk.
 type Leg {
   // A block with an older stamp is from an earlier visit, or another chunk that had this number.
   entered: Int = not_entered,
-  // The distance of the chunk's first byte.
-  base: Distance = 0,
+  base: Base = 0,
   // How far the cursor got, if it has gone on to another chunk.
-  used: Size = 0,
+  used: Offset = 0,
   freed: FreedBlocks,
 }
 
@@ -48,7 +54,7 @@ pub type Bumper {
   // By the chunk's number.
   legs: List<Leg>,
   // The cursor's distance less its offset. In a gap, it stays at the last block before that.
-  earlier_bytes: Distance = 0,
+  earlier_bytes: Base = 0,
   pub readonly freed_bytes: Distance = 0,
   // Every block that was ever bumped.
   pub readonly blocks: ProofOnly<List<Bumped>> = proof_only([]),
@@ -59,7 +65,7 @@ pub data Bumped { run: u32, stamp: Stamp, span: Span }
 pub fn Bumper.new(first_chunk: Span) -> Bumper {
   claim result.blocks.is_empty() and result.freed_bytes == 0 and result.cursor == first_chunk.start
   claim every layout: Layout {
-    if first_chunk.start == 0 and layout.is_end(first_chunk) {
+    if first_chunk.start == 0 and layout.is_end(first_chunk) and layout.rank_of(0) == 0 {
       result.is_valid() and result.lies_in(layout)
     }
   }
@@ -113,6 +119,11 @@ pub inline fn Bumper.advance(edit self, size: BlockSize) -> Address {
   @blocks = proof_only(
     @blocks + [Bumped { run: @runs.index, stamp: @runs.stamp, span: Span { start, end: @cursor } }]
   )
+  proof if is_sound {
+    legs_are_alike(old self, self)
+    advancing_keeps_valid(old self, self, bumped)
+  }
+
   start
 }
 
@@ -134,12 +145,12 @@ pub fn Bumper.enter(edit self, chunk: Span) {
     if is_sound
         and (old self).lies_in(layout)
         and layout.is_end(chunk)
-        and layout.order.rank_of(number) == (old @path).size {
+        and layout.rank_of(number) == (old @path).size {
       @lies_in(layout)
     }
   }
 
-  @earlier_bytes = @distance()
+  @earlier_bytes = as_base(@distance())
   @leg(chunk_of(@cursor)).used = offset_of(@cursor)
   @runs.next_stamp()
   @legs.grow_to(chunk_of(chunk.start) + 1, Leg { freed: FreedBlocks.new() })
@@ -149,6 +160,7 @@ pub fn Bumper.enter(edit self, chunk: Span) {
   @path.push(chunk_of(chunk.start))
   @cursor = chunk.start
   @limit = chunk.end
+  proof if is_sound { entering_keeps_valid(old self, self, chunk) }
 }
 
 // Lets the cursor advance as far as this address in its own chunk, unless it's in a gap.
@@ -160,8 +172,7 @@ pub inline fn Bumper.resume(edit self, limit: Address) {
 
   claim if (old self).is_valid() { damaged never called }
   claim identical(self, Bumper { ..old self, limit: @limit })
-  claim @limit == limit or @limit == old @limit
-  claim if is_sound and old @cursor < old @limit { @limit == limit }
+  claim @limit == if @is_in_gap() { old @limit } else { limit }
   claim if is_sound { @is_valid() and @knows_marks_of(old self) }
 
   if @earlier_bytes == @leg(chunk_of(@cursor)).base { @limit = limit }
@@ -175,14 +186,14 @@ pub fn Bumper.halt(edit self) {
   @limit = @cursor
 }
 
-pub inline fn Bumper.distance(self) -> Distance { as_distance(@earlier_bytes + offset_of(@cursor)) }
+pub inline fn Bumper.distance(self) -> Distance { @earlier_bytes + offset_of(@cursor) }
 
 // The address has to be in a chunk that's on the path.
 pub inline fn Bumper.distance_to(self, address: Address) -> Distance {
   claim if @is_valid() and @has_passed(address) { damaged never called }
   claim result == @distance_of(address)
 
-  as_distance(@leg(chunk_of(address)).base + offset_of(address))
+  @leg(chunk_of(address)).base + offset_of(address)
 }
 
 pub inline fn Bumper.position(self) -> Position {
@@ -198,7 +209,7 @@ pub inline fn Bumper.is_at(self, mark: Position) -> Bool {
     }
   }
 
-  mark.stamp >= @runs.first and mark.distance == @earlier_bytes + offset_of(@cursor)
+  mark.stamp >= @runs.first and mark.distance == @distance()
 }
 
 pub inline fn Bumper.is_live(self, run: u32, stamp: Int, start: Address) -> Bool {
@@ -247,11 +258,26 @@ pub inline fn Bumper.free(edit self, stamp: Stamp, span: Span, chunk_size: Chunk
           @holds(address) == ((old self).holds(address) and not span.has(address))
         }
     }
+  } by {
+    if (old self).is_valid()
+        and (old self).lies_in(layout)
+        and (old self).is_alive(freed)
+        and freed.stamp == stamp
+        and freed.span == span
+        and layout.size_of(chunk_of(span.start)) == chunk_size {
+      live_block_can_be_freed(old self, freed)
+      prove @has_valid_bits(chunk_of(span.start)) and @room_in(chunk_of(span.start)) == chunk_size
+      freeing_keeps_valid(old self, self, freed, chunk_size)
+    }
   }
 
   @leg(chunk_of(span.start)).freed.add(span, chunk_size)
   @freed_bytes = as_distance(@freed_bytes + span.size())
   @untouched = max(@untouched, stamp + 1)
+  prove every chunk: ChunkNumber {
+    @has_visit_of(old self, chunk)
+      and (chunk == chunk_of(span.start) or @has_freed_of(old self, chunk))
+  }
 }
 
 pub fn Bumper.live_bytes(self) -> Distance { as_distance(@distance() - @freed_bytes) }
@@ -259,8 +285,9 @@ pub fn Bumper.live_bytes(self) -> Distance { as_distance(@distance() - @freed_by
 // The distance that a rewind to this position would go back to. It may itself have been rewound
 // past.
 pub inline fn Bumper.floor(self, target: Position) -> Distance {
-  claim if @is_valid() and @knows(target) { @is_floor(target, result) }
+  claim if @is_valid() and @knows(target) { @is_floor(target, result) and @can_stop_at(result) }
 
+  proof if @is_valid() and @knows(target) { floor_is_a_stop(self, target) }
   @runs.floor(target.stamp, target.distance)
 }
 
@@ -340,6 +367,12 @@ pub fn Bumper.live_stretch(self, start: Distance, ceiling: Distance) -> (Span, D
   rank = @rank_at(start + 1)
   chunk = @path[rank]
   space = Span { start: @place_in(chunk, start), end: @place_in(chunk, ceiling) }
+  proof if is_sound {
+    place_is_a_boundary(self, chunk, start)
+    only_one_chunk_is_near(self, rank, start)
+    freed_blocks_were_passed(self)
+  }
+
   if @freed_from(space.start) is some(freed) and freed.start < space.end {
     return (Span { ..space, end: freed.start }, as_distance(start + (freed.end - space.start)))
   }
@@ -404,21 +437,46 @@ pub fn Bumper.rewind(edit self, target: Position) {
     }
   }
 
+  claim if is_sound {
+    every address: Address {
+      if (old self).has_passed(address) and (old self).distance_of(address) >= end {
+        @is_ahead(address)
+      }
+    }
+  }
+
   floor = @floor(target)
   chunk = chunk_of(@cursor)
   base = @leg(chunk).base
   if base == @earlier_bytes and (base < floor or chunk == 0) {
-    @retreat_in_chunk(span_at(chunk_start(chunk), Size.of(floor - base) else damaged()).end)
+    @retreat_in_chunk(floor)
   } else {
     @retreat_along_path(floor)
   }
 
+  proof if is_sound { cutting_retreats(old self, self, floor) }
+  spec retreated = self
   @limit = @cursor
   @runs.cut(floor)
   @untouched = @runs.stamp
+  proof if is_sound {
+    legs_are_alike(retreated, self)
+    rewinding_keeps_valid(old self, self, target, floor)
+    retreating_keeps_layout(old self, self, floor)
+  }
 }
 
-inline fn Bumper.retreat_in_chunk(edit self, place: Address) {
+// This is all that most rewinds need.
+inline fn Bumper.retreat_in_chunk(edit self, floor: Distance) {
+  spec is_sound = (old self).can_retreat_to(floor)
+    and not (old self).is_in_gap()
+    and (old self).is_rank_at(floor, old @path.size - 1)
+
+  claim if is_sound { damaged never called }
+  claim if is_sound { @has_cut(old self, floor) }
+
+  place = Address.of(chunk_start(chunk_of(@cursor)) + floor - @earlier_bytes) else damaged()
+  proof if is_sound { place_is_a_boundary(self, chunk_of(@cursor), floor) }
   edit freed = @leg(chunk_of(@cursor)).freed
   freed_elsewhere = @freed_bytes - freed.bytes
   freed.drop_from(place)
@@ -427,15 +485,21 @@ inline fn Bumper.retreat_in_chunk(edit self, place: Address) {
 }
 
 fn Bumper.retreat_along_path(edit self, floor: Distance) {
+  spec is_sound = (old self).can_retreat_to(floor)
+
+  claim if is_sound { damaged never called }
+  claim if is_sound { @has_cut(old self, floor) }
+
   rank = @rank_at(floor)
   place = @place_in(@path[rank], floor)
+  proof if is_sound { place_is_a_boundary(self, @path[rank], floor) }
   freed_elsewhere = @freed_before_chunk(rank, floor, place)
   leave(edit @legs, @path[rank + 1..])
   edit freed = @leg(@path[rank]).freed
   freed.drop_from(place)
   @freed_bytes = as_distance(freed_elsewhere + freed.bytes)
   @path.truncate(rank + 1)
-  @earlier_bytes = as_distance(floor - offset_of(place))
+  @earlier_bytes = as_base(floor - offset_of(place))
   @cursor = place
 }
 
@@ -475,23 +539,46 @@ pub fn Bumper.forget(edit self, chunk: ChunkNumber) {
   }
 
   claim every before: Layout, after: Layout {
-    if is_sound and (old self).lies_in(before) and after.has_lost(before, chunk) { @lies_in(after) }
+    if is_sound
+        and (old self).lies_in(before)
+        and after.has_lost(before, chunk)
+        and before.has_own_ranks() {
+      @lies_in(after)
+    }
+  } by {
+    if is_sound
+        and (old self).lies_in(before)
+        and after.has_lost(before, chunk)
+        and before.has_own_ranks() {
+      forgetting_keeps_layout(old self, self, chunk, before, after)
+    }
   }
 
   if chunk < @legs.size { @legs[chunk] = Leg { freed: FreedBlocks.new() } }
-  _ = @path.remove(@path.find(chunk) else return)
-  if chunk != chunk_of(@cursor) { return }
+  if @path.find(chunk) is some(rank) { _ = @path.remove(rank) }
+  if chunk == chunk_of(@cursor) {
+    stop = @stop_in(@path.last() else damaged())
+    @earlier_bytes = as_base(@distance() - offset_of(stop))
+    @cursor = stop
+    @limit = stop
+    @runs.next_stamp()
+  }
 
-  stop = @stop_in(@path.last() else damaged())
-  @earlier_bytes = as_distance(@distance() - offset_of(stop))
-  @cursor = stop
-  @limit = stop
-  @runs.next_stamp()
+  proof if is_sound { forgetting_keeps_valid(old self, self, chunk) }
 }
 
 // Forgets the blocks in these chunks, and keeps their trees of bits for the next visit.
 fn leave(edit legs: [Leg], dropped: [ChunkNumber]) {
-  for chunk in dropped {
+  spec is_sound = every chunk in dropped {
+    chunk < (old legs).size and (old legs)[chunk].freed.is_valid(chunk)
+  }
+
+  claim if is_sound { damaged never called }
+  claim if is_sound { have_left(legs, old legs, dropped) }
+
+  for at, chunk in dropped {
+    invariant if is_sound { have_left(legs, old legs, dropped[..at]) }
+
     edit leg = legs.get(chunk) else damaged()
     leg.freed.drop_from(chunk_start(chunk))
     leg.entered = not_entered
@@ -506,18 +593,43 @@ pub spec fn Bumped.is_before(self, mark: Position) -> Bool {
 }
 
 spec fn Bumper.entered(self, chunk: ChunkNumber) -> Int {
+  opaque
+
   if chunk < @legs.size { @legs[chunk].entered } else { not_entered }
 }
 
 spec fn Bumper.base(self, chunk: ChunkNumber) -> Int {
+  opaque
+
+  claim result >= 0
+
   if chunk < @legs.size { @legs[chunk].base } else { 0 }
 }
 
 spec fn Bumper.freed_in(self, chunk: ChunkNumber) -> [Span] {
+  opaque
+
   if chunk < @legs.size { @legs[chunk].freed.spans } else { [] }
 }
 
+spec fn Bumper.has_valid_bits(self, chunk: ChunkNumber) -> Bool {
+  opaque
+
+  chunk >= @legs.size or @legs[chunk].freed.is_valid(chunk)
+}
+
+spec fn Bumper.room_in(self, chunk: ChunkNumber) -> Int {
+  opaque
+
+  if chunk < @legs.size { @legs[chunk].freed.room() } else { 0 }
+}
+
 pub spec fn Bumper.stop(self, chunk: ChunkNumber) -> Int {
+  opaque
+
+  claim 0 <= result - chunk_start(chunk) < chunk_start(1)
+  claim chunk != chunk_of(@cursor) or result == @cursor
+
   if chunk == chunk_of(@cursor) { return @cursor }
   chunk_start(chunk) + if chunk < @legs.size { @legs[chunk].used } else { 0 }
 }
@@ -530,8 +642,6 @@ pub spec fn Bumper.distance_of(self, address: Address) -> Int {
 spec fn Bumper.end_of(self, chunk: ChunkNumber) -> Int {
   @base(chunk) + @stop(chunk) - chunk_start(chunk)
 }
-
-pub spec fn Bumper.length(self) -> Int { @earlier_bytes + offset_of(@cursor) }
 
 spec fn Bumper.place(self, chunk: ChunkNumber, distance: Int) -> Int {
   min(chunk_start(chunk) + max(distance - @base(chunk), 0), @stop(chunk))
@@ -551,7 +661,7 @@ spec fn Bumper.freed_outside(self, rank: Int, floor: Int, place: Int) -> Int {
   if not 0 <= rank < @path.size { return 0 }
   live_above = @path[rank + 1..].sum(chunk => @live_in(chunk))
   @freed_bytes
-    - (@length() - floor)
+    - (@distance() - floor)
     + live_above
     + @live_in(@path[rank])
     - (place - chunk_start(@path[rank]))
@@ -579,6 +689,14 @@ pub spec fn Bumper.is_alive(self, block: Bumped) -> Bool {
 }
 
 pub spec fn Bumper.has_passed(self, address: Address) -> Bool { address < @stop(chunk_of(address)) }
+
+pub spec fn Bumper.is_in_gap(self) -> Bool { @earlier_bytes != @base(chunk_of(@cursor)) }
+
+// Whether the cursor could still come to this address.
+pub spec fn Bumper.is_ahead(self, address: Address) -> Bool {
+  if chunk_of(address) != chunk_of(@cursor) { return not @path.has(chunk_of(address)) }
+  address >= @cursor and not @is_in_gap()
+}
 
 pub spec fn Bumper.has_freed(self, address: Address) -> Bool {
   any span in @freed_in(chunk_of(address)) { span.has(address) }
@@ -621,7 +739,7 @@ pub spec fn Bumper.knows(self, mark: Position) -> Bool {
   0 <= mark.stamp <= @runs.stamp
     and (mark.stamp < @runs.stamp or mark.cursor <= @cursor)
     and @is_floor(mark, floor)
-    and (floor == @length() or any block in @blocks { not block.is_before(mark) })
+    and (floor == @distance() or any block in @blocks { not block.is_before(mark) })
 }
 
 pub spec fn Bumper.knows_marks_of(self, earlier: Bumper) -> Bool {
@@ -632,7 +750,7 @@ pub spec fn Bumper.knows_marks_of(self, earlier: Bumper) -> Bool {
 
 // Whether the blocks from before the mark end by this distance, and the others start from it.
 pub spec fn Bumper.is_floor(self, mark: Position, floor: Int) -> Bool {
-  floor <= @length() and floor % granule == 0 and every block in @blocks {
+  floor <= @distance() and floor % granule == 0 and every block in @blocks {
     start = @distance_of(block.span.start)
     if @survives(block) {
       if block.is_before(mark) { start + block.span.size() <= floor } else { start >= floor }
@@ -660,14 +778,14 @@ spec fn Bumper.has_valid_path(self) -> Bool {
     and is_place(@limit)
     and @earlier_bytes % granule == 0
     and @earlier_bytes >= @base(chunk_of(@cursor))
-    and (@earlier_bytes == @base(chunk_of(@cursor)) or @limit == @cursor)
-    and @runs.end_by(@length())
+    and (not @is_in_gap() or @limit == @cursor)
+    and @runs.end_by(@distance())
 }
 
 spec fn Bumper.has_valid_legs(self) -> Bool {
   every chunk: ChunkNumber {
     used = @stop(chunk) - chunk_start(chunk)
-    (chunk >= @legs.size or @legs[chunk].freed.is_valid(chunk))
+    @has_valid_bits(chunk)
       and @base(chunk) % granule == 0
       and used % granule == 0
       and used <= max_chunk_size
@@ -677,7 +795,7 @@ spec fn Bumper.has_valid_legs(self) -> Bool {
 
 // The blocks that survive fill the space that the cursor has passed.
 spec fn Bumper.has_valid_blocks(self) -> Bool {
-  (@length() == 0 or not @blocks.is_empty())
+  (@distance() == 0 or not @blocks.is_empty())
     and @untouched <= @runs.stamp + 1
     and (every block in @blocks {
       block.span.is_whole()
@@ -706,34 +824,9 @@ spec fn Bumper.has_valid_blocks(self) -> Bool {
 
 pub spec fn Bumper.lies_in(self, layout: Layout) -> Bool {
   @cursor <= @limit <= layout.end_of(chunk_of(@cursor))
-    and (every rank, chunk in @path {
-      layout.order.rank_of(chunk) == rank and layout.size_of(chunk) > 0
-    })
+    and (every rank, chunk in @path { layout.rank_of(chunk) == rank and layout.size_of(chunk) > 0 })
     and every chunk: ChunkNumber {
       @stop(chunk) <= layout.end_of(chunk)
-        and (chunk >= @legs.size or @legs[chunk].freed.suits(layout.size_of(chunk)))
+        and (@freed_in(chunk).is_empty() or @room_in(chunk) == layout.size_of(chunk))
     }
-}
-
-// The live blocks are apart, and are just the bytes that the bumper holds.
-pub proof fn blocks_are_held(bumper: Bumper) {
-  require bumper.is_valid()
-  claim every one in bumper.blocks, other in bumper.blocks {
-    if bumper.is_alive(one) and bumper.is_alive(other) {
-      one == other or one.span.is_apart_from(other.span)
-    }
-  }
-
-  claim every address: Address {
-    bumper.holds(address)
-      == any block in bumper.blocks { bumper.is_alive(block) and block.span.has(address) }
-  }
-}
-
-pub proof fn knows_its_ends(bumper: Bumper) {
-  require bumper.is_valid()
-  claim bumper.knows(origin) and bumper.knows(bumper.position())
-  claim every block in bumper.blocks {
-    block.is_before(bumper.position()) and not block.is_before(origin)
-  }
 }

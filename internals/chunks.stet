@@ -14,12 +14,13 @@ const offset_bits = 47
 // No system could supply more, and it keeps the end of one chunk from being the start of the next.
 pub const max_chunk_size = address_space - granule
 
-// Each chunk adds an eighth to the capacity or more, so the address space runs out before this
-// does.
+// Each chunk is at least an eighth of the older ones that are still there, so the address space
+// runs out before this does.
 pub const max_chunks = 256
 
 pub type BlockSize = Int where 0 <= it <= address_space
 pub type ChunkSize = Int where 0 <= it <= max_chunk_size
+pub type Offset = Int where 0 <= it < address_space
 pub type ChunkNumber = Int where 0 <= it < max_chunks
 
 // A chunk's number in the high bits, and an offset into that chunk in the low ones.
@@ -65,11 +66,18 @@ pub type Chunks {
   pub readonly capacity: Size,
   // Claims that don't depend on any bytes read this, so that a write leaves them alone.
   pub readonly layout: ProofOnly<Layout>,
+  // The chunks in the order that they were taken.
+  taken: ProofOnly<List<Taken>>,
 }
   claim 1 <= @count <= max_chunks and @all.size <= max_chunks
   claim @capacity == @all.sum(chunk => chunk.size)
-  claim @capacity % granule == 0 and @capacity >= least_capacity(@count)
-  claim identical(@layout.order, @order) and @layout.sizes.size == @all.size
+  claim @capacity % granule == 0
+  claim @taken.size == @count and @capacity == total_of(@taken) and grow_by_eighths(@taken)
+  claim every chunk: ChunkNumber {
+    @layout.size_of(chunk) == 0
+      or any one in @taken { one.chunk == chunk and one.size == @layout.size_of(chunk) }
+  }
+  claim identical(@layout.ranks, @order.ranks) and @layout.sizes.size == @all.size
   claim every chunk in 0..@all.size { @layout.sizes[chunk] == @all[chunk].size }
   claim every chunk: ChunkNumber {
     (@layout.size_of(chunk) > 0) == (@order.rank_of(chunk) < @count)
@@ -86,7 +94,8 @@ pub inline fn Chunks.new(first_size: BlockSize) -> Chunks {
     order,
     count: 1,
     capacity: size,
-    layout: proof_only(Layout { sizes: [size], order }),
+    layout: proof_only(Layout { sizes: [size], ranks: order.ranks }),
+    taken: proof_only([Taken { chunk: 0, size }]),
   }
 }
 
@@ -171,13 +180,15 @@ pub fn Chunks.add(edit self, size: BlockSize, growth: Growth) -> Span {
   }
 
   new_size = next_size(@capacity, growth, size)
-  proof has_room_for_a_chunk(@count, @capacity, new_size)
+  proof has_room_for_a_chunk(@taken)
   chunk = @order.chunk_at(@count)
   @all.grow_to(chunk + 1, [])
   @all[chunk] = List.filled(new_size, u8(0))
   @count += 1
   @capacity += new_size
-  @layout = proof_only(Layout { sizes: @all.map(bytes => bytes.size), order: @order })
+  @layout = proof_only(Layout { sizes: @all.map(bytes => bytes.size), ranks: @order.ranks })
+  proof taking_keeps_growth(@taken, Taken { chunk, size: new_size })
+  @taken = proof_only(@taken + [Taken { chunk, size: new_size }])
   span_at(chunk_start(chunk), new_size)
 }
 
@@ -195,7 +206,7 @@ pub fn Chunks.open(edit self, rank: Size, size: BlockSize) -> Span {
   if rank > @count { damaged() }
   chunk = @find_spare(rank, size) else @add(size, :double)
   @order.swap(rank, @order.rank_of(chunk_of(chunk.start)))
-  @layout = proof_only(Layout { ..@layout, order: @order })
+  @layout = proof_only(Layout { ..@layout, ranks: @order.ranks })
   chunk
 }
 
@@ -206,10 +217,13 @@ pub fn Chunks.remove(edit self, chunk: ChunkNumber) {
 
   rank = @order.rank_of(chunk)
   if not 0 < rank < @count { damaged() }
+  spec lost = Taken { chunk, size: @all[chunk].size }
+  proof losing_keeps_growth(@taken, @taken.find(lost) else 0)
+  @taken = proof_only(@taken.without(@taken.find(Taken { chunk, size: @all[chunk].size }) else 0))
   @capacity -= replace(edit @all[chunk], []).size
   @count -= 1
   @order.demote(rank, @count)
-  @layout = proof_only(Layout { sizes: @layout.sizes.with_item_at(chunk, 0), order: @order })
+  @layout = proof_only(Layout { sizes: @layout.sizes.with_item_at(chunk, 0), ranks: @order.ranks })
 }
 
 inline fn Chunks.find_spare(self, first: Size, size: BlockSize) -> Span? {
@@ -258,12 +272,53 @@ spec fn least_capacity(count: Int) -> Int {
   earlier + earlier.ceil_div(8 * granule) * granule
 }
 
-// The address space runs out before the chunks' numbers do.
-proof fn has_room_for_a_chunk(count: Int, capacity: Int, size: Int) {
-  require 1 <= count <= max_chunks, least_capacity(count) <= capacity <= address_space
-  require size % granule == 0, size * 8 >= capacity
-  claim count < max_chunks and least_capacity(count + 1) <= capacity + size
+data Taken { chunk: ChunkNumber, size: Size }
 
+spec fn total_of(taken: [Taken]) -> Int { taken.sum(one => one.size) }
+
+// Whether each chunk is at least an eighth of those before it.
+spec fn grow_by_eighths(taken: [Taken]) -> Bool {
+  opaque
+
+  every at in 0..taken.size {
+    is_chunk_size(taken[at].size) and taken[at].size * 8 >= total_of(taken[..at])
+  }
+}
+
+proof fn taking_keeps_growth(taken: [Taken], next: Taken) {
+  require grow_by_eighths(taken), is_chunk_size(next.size), next.size * 8 >= total_of(taken)
+  claim grow_by_eighths(taken + [next])
+}
+
+proof fn losing_keeps_growth(taken: [Taken], lost: Int) {
+  require grow_by_eighths(taken), 0 <= lost < taken.size
+  claim grow_by_eighths(taken.without(lost))
+
+  prove every at in 0..taken.size - 1 {
+    total_of(taken.without(lost)[..at]) <= total_of(taken[..if at < lost { at } else { at + 1 }])
+  } by {
+    if at >= lost {
+      prove taken.without(lost)[..at] == taken[..at + 1].without(lost)
+    } else {
+      prove taken.without(lost)[..at] == taken[..at]
+    }
+  }
+}
+
+proof fn growth_adds_up(taken: [Taken], count: Int) {
+  require grow_by_eighths(taken), 1 <= count <= taken.size
+  decreases count
+  claim total_of(taken[..count]) >= least_capacity(count)
+
+  if count > 1 { growth_adds_up(taken, count - 1) }
+}
+
+// The address space runs out before the chunks' numbers do.
+proof fn has_room_for_a_chunk(taken: [Taken]) {
+  require grow_by_eighths(taken), 1 <= taken.size <= max_chunks, total_of(taken) <= address_space
+  claim taken.size < max_chunks
+
+  growth_adds_up(taken, taken.size)
   prove least_capacity(max_chunks) > address_space
 }
 
@@ -271,13 +326,19 @@ spec fn Growth.step(self, capacity: Int) -> Int {
   if self is :double { capacity } else { capacity.ceil_div(8 * granule) * granule }
 }
 
-// The sizes of the chunks by number, with 0 where there's none, and their order.
-pub spec type Layout { sizes: List<Int>, pub readonly order: Order }
+// The sizes of the chunks by number, with 0 where there's none, and their ranks.
+pub spec type Layout { sizes: List<Int>, ranks: [u8; max_chunks] }
   claim every size in @sizes { size == 0 or is_chunk_size(size) }
 
 pub spec fn is_chunk_size(size: Int) -> Bool { 0 < size <= max_chunk_size and size % granule == 0 }
 
 pub spec fn Layout.size_of(self, chunk: ChunkNumber) -> Int { @sizes.get(chunk) else 0 }
+
+pub spec fn Layout.rank_of(self, chunk: ChunkNumber) -> Int { @ranks[chunk] }
+
+pub spec fn Layout.has_own_ranks(self) -> Bool {
+  every one: ChunkNumber, other: ChunkNumber { one == other or @rank_of(one) != @rank_of(other) }
+}
 
 pub spec fn Layout.end_of(self, chunk: ChunkNumber) -> Int { chunk_start(chunk) + @size_of(chunk) }
 
@@ -370,12 +431,11 @@ pub spec fn Chunks.has_lost(self, earlier: Chunks, lost: ChunkNumber) -> Bool {
 
 pub spec fn Layout.has_lost(self, earlier: Layout, lost: ChunkNumber) -> Bool {
   @size_of(lost) == 0 and every chunk: ChunkNumber {
-    rank = earlier.order.rank_of(chunk)
+    rank = earlier.rank_of(chunk)
     if chunk != lost {
       @size_of(chunk) == earlier.size_of(chunk)
         and (@size_of(chunk) == 0
-          or @order.rank_of(chunk)
-            == if rank > earlier.order.rank_of(lost) { rank - 1 } else { rank })
+          or @rank_of(chunk) == if rank > earlier.rank_of(lost) { rank - 1 } else { rank })
     }
   }
 }

@@ -52,9 +52,9 @@ pub inline fn FreedBlocks.add(edit self, span: Span, chunk_size: ChunkSize) {
   claim @spans == old @spans + [span] and @bytes == old @bytes + span.size() and @has(span.start)
   claim if fits
       and (old self).is_valid(chunk_of(span.start))
-      and (old self).suits(chunk_size)
+      and (old @spans.is_empty() or (old self).room() == chunk_size)
       and every other in old @spans { other.is_apart_from(span) } {
-    @is_valid(chunk_of(span.start)) and @suits(chunk_size)
+    @is_valid(chunk_of(span.start)) and @room() == chunk_size
   }
 
   // A tree of another size is empty.
@@ -90,6 +90,26 @@ pub inline fn FreedBlocks.first_from(self, floor: Address) -> Span? {
   first = try @edges.first_from(bit_of(floor))
   last = @edges.first_from(first + 1) else damaged()
   origin = chunk_start(chunk_of(floor))
+  prove if @can_cut_at(floor) {
+    every span in @spans {
+      if span.start >= floor { span.start >= origin + first * edge_size }
+    }
+  }
+
+  prove if @can_cut_at(floor) {
+    @is_edge(origin + first * edge_size) and @is_edge(origin + last * edge_size)
+  }
+
+  prove if @can_cut_at(floor) {
+    any span in @spans { span.start == origin + first * edge_size }
+  }
+
+  prove if @can_cut_at(floor) {
+    every span in @spans {
+      if span.start == origin + first * edge_size { span.end >= origin + (last + 1) * edge_size }
+    }
+  }
+
   Span { start: origin + first * edge_size, end: origin + (last + 1) * edge_size }
 }
 
@@ -133,6 +153,16 @@ fn FreedBlocks.drain_from(edit self, floor: Address) {
   @spans = proof_only(spans_below(@spans, floor))
   @top = if @bytes == 0 { 0 } else { floor }
   if floor <= @bottom { @bottom = no_bottom }
+  prove if (old self).can_cut_at(floor) {
+    every bit: Size {
+      if @edges.has(bit) { @is_edge(chunk_start(chunk_of(floor)) + bit * edge_size) }
+    }
+  } by {
+    prove every bit: Size {
+      edge = chunk_start(chunk_of(floor)) + bit * edge_size
+      if @edges.has(bit) { (old self).is_edge(edge) and edge < floor }
+    }
+  }
 }
 
 fn bit_of(address: Address) -> Size { offset_of(address) / edge_size }
@@ -153,11 +183,12 @@ pub spec fn FreedBlocks.is_valid(self, chunk: ChunkNumber) -> Bool {
         and @has_edge(span.end - edge_size)
     })
     and every bit: Size {
-      edge = chunk_start(chunk) + bit * edge_size
-      if @edges.has(bit) {
-        any span in @spans { edge == span.start or edge == span.end - edge_size }
-      }
+      if @edges.has(bit) { @is_edge(chunk_start(chunk) + bit * edge_size) }
     }
+}
+
+spec fn FreedBlocks.is_edge(self, address: Int) -> Bool {
+  any span in @spans { address == span.start or address == span.end - edge_size }
 }
 
 spec fn FreedBlocks.has_edge(self, address: Address) -> Bool { @edges.has(bit_of(address)) }
@@ -167,14 +198,8 @@ pub spec fn are_apart(spans: [Span]) -> Bool {
     and every i in 0..spans.size, j in 0..spans.size { i == j or spans[i].is_apart_from(spans[j]) }
 }
 
-// Whether its tree is for a chunk of this size, if it needs one.
-pub spec fn FreedBlocks.suits(self, chunk_size: Int) -> Bool {
-  @spans.is_empty() or @edges.size * edge_size == chunk_size
-}
-
-pub spec fn FreedBlocks.covers(self, address: Address) -> Bool {
-  any span in @spans { span.has(address) }
-}
+// The size of chunk that its tree was made for.
+pub spec fn FreedBlocks.room(self) -> Int { @edges.size * edge_size }
 
 // Whether the address is in their chunk, and isn't inside any of them.
 pub spec fn FreedBlocks.can_cut_at(self, address: Address) -> Bool {
@@ -186,7 +211,7 @@ pub spec fn FreedBlocks.can_cut_at(self, address: Address) -> Bool {
 // Whether these are just the blocks of `whole` that lie below the floor.
 pub spec fn FreedBlocks.is_part_below(self, whole: FreedBlocks, floor: Address) -> Bool {
   @is_valid(chunk_of(floor))
-    and @edges.size == whole.edges.size
+    and @room() == whole.room()
     and @bytes == total_below(whole.spans, floor)
     and every span: Span {
       @spans.has(span) == (whole.spans.has(span) and span.start < floor)
@@ -215,4 +240,12 @@ proof fn total_past(spans: [Span], from: Address, first: Span) {
     == total_below(spans, from) + if spans.has(first) { first.size() } else { 0 }
 
   if spans.size > 0 { total_past(spans[..spans.size - 1], from, first) }
+}
+
+pub proof fn count_covers(freed: FreedBlocks, chunk: ChunkNumber, floor: Address) {
+  require freed.is_valid(chunk)
+  claim total_below(freed.spans, floor) <= freed.bytes
+  claim if every span in freed.spans { span.start < floor } {
+    total_below(freed.spans, floor) == freed.bytes
+  }
 }

@@ -1,6 +1,6 @@
 // Hands the space that a bumper has no more use for to a recycler.
 
-import ./bumper { Bumper }
+import ./bumper { Bumper, stays_on_its_path }
 import ./chunks {
   Address, ChunkNumber, Chunks, Span, address_limit, chunk_of, chunk_start, granule,
 }
@@ -20,6 +20,7 @@ pub fn recycle_free_space(bumper: Bumper, edit memory: Chunks) -> Recycler {
     shares_memory(bumper, result, memory) and result.holes.covers_writes(old memory, memory)
   }
 
+  proof if is_sound { stays_on_its_path(bumper) }
   var recycler = recycle_freed_blocks(bumper, edit memory)
   for rank in 0..memory.count {
     invariant memory.has_chunks_of(old memory)
@@ -38,6 +39,16 @@ pub fn recycle_free_space(bumper: Bumper, edit memory: Chunks) -> Recycler {
     }
 
     unused = memory.rest_of_chunk(bumper.stop_in(memory.order.chunk_at(rank)))
+    prove if is_sound { unused.size() == 0 or memory.layout.fits(unused) }
+    prove if is_sound {
+      every address: Address {
+        unused.has(address)
+          == (memory.order.rank_of(chunk_of(address)) == rank
+            and memory.layout.has(address)
+            and not bumper.has_passed(address))
+      }
+    }
+
     recycler.add_hole(edit memory, unused)
   }
 
@@ -58,6 +69,7 @@ fn recycle_freed_blocks(bumper: Bumper, edit memory: Chunks) -> Recycler {
     every address: Address { result.holes.covers(address) == bumper.has_freed(address) }
   }
 
+  proof if is_sound { stays_on_its_path(bumper) }
   var recycler = Recycler.new()
   for at, chunk in bumper.path {
     invariant if is_sound {
@@ -71,6 +83,7 @@ fn recycle_freed_blocks(bumper: Bumper, edit memory: Chunks) -> Recycler {
       }
     }
 
+    prove if is_sound { not bumper.path[..at].has(chunk) }
     var next = chunk_start(chunk)
     while bumper.freed_from(next) is some(span) {
       decreases address_limit - next
@@ -85,6 +98,8 @@ fn recycle_freed_blocks(bumper: Bumper, edit memory: Chunks) -> Recycler {
         }
       }
 
+      prove if is_sound { memory.layout.fits(span) } by { prove bumper.has_passed(span.end - 1) }
+      prove if is_sound { recycler.can_take(memory, span) }
       recycler.add_hole(edit memory, span)
       next = span.end
     }

@@ -8,7 +8,9 @@
 // hole is needed, so the next blocks can be bumped from it. If they're all given back, as when a
 // revision is discarded, the lists never change at all.
 
-import ./chunks { Address, BlockSize, Chunks, Span, chunk_of, granule, no_span, span_at }
+import ./chunks {
+  Address, BlockSize, ChunkNumber, Chunks, Span, chunk_of, granule, no_span, span_at,
+}
 import ./damage { damaged }
 import ./size_lists { HoleId, SizeLists, large_size, no_hole }
 import ./tags { first_tag, has_tags, tags_around, write_tags }
@@ -131,7 +133,7 @@ pub fn Holes.remove_whole(edit self, memory: Chunks, chunk: Span) -> Bool {
   }
 
   claim if is_sound and result {
-    @is_valid(memory) and every address: Address {
+    @is_valid(memory) and @avoid(chunk_of(chunk.start)) and every address: Address {
       @covers(address) == ((old self).covers(address) and not chunk.has(address))
     }
   }
@@ -232,6 +234,13 @@ spec fn Holes.hole(self, id: HoleId) -> Span {
 
 pub spec fn Holes.covers(self, address: Address) -> Bool {
   any id: HoleId { @hole(id).has(address) }
+}
+
+// Whether no list has a hole in this chunk, even one that's open and has nothing left.
+pub spec fn Holes.avoid(self, chunk: ChunkNumber) -> Bool {
+  every id: HoleId {
+    @lists.listed(id) == no_span or chunk_of(@lists.listed(id).start) != chunk
+  }
 }
 
 spec fn Holes.has_holes_of(self, other: Holes) -> Bool {
@@ -372,6 +381,13 @@ pub proof fn holes_survive(holes: Holes, before: Chunks, after: Chunks) {
     if holes.covers(address) { after.byte(address) == before.byte(address) }
   }
 
+  claim holes.is_valid(after)
+}
+
+// They also outlast a chunk that none of them is in.
+pub proof fn holes_outlast(holes: Holes, before: Chunks, after: Chunks, lost: ChunkNumber) {
+  require holes.is_valid(before), after.has_lost(before, lost)
+  require holes.avoid(lost)
   claim holes.is_valid(after)
 }
 

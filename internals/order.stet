@@ -6,7 +6,7 @@ import ./chunks { Address, ChunkNumber, chunk_of, chunk_start, max_chunks, offse
 pub type Rank = Int where 0 <= it < max_chunks
 
 // Every number has a rank. Those that no chunk has come last.
-pub type Order { numbers: [u8; max_chunks], ranks: [u8; max_chunks] }
+pub type Order { numbers: [u8; max_chunks], pub readonly ranks: [u8; max_chunks] }
   claim every rank: Rank { @ranks[@numbers[rank]] == rank }
   claim every chunk: ChunkNumber { @numbers[@ranks[chunk]] == chunk }
 

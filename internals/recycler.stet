@@ -1,8 +1,8 @@
 // Places blocks in holes, and makes holes of them again. All of the arena's free space is here.
 
-import ./chunks { Address, BlockSize, Chunks, Span, chunk_of, granule, span_at }
+import ./chunks { Address, BlockSize, ChunkNumber, Chunks, Span, chunk_of, granule, span_at }
 import ./damage { damaged }
-import ./holes { Holes, best_fit_is_free, holes_survive }
+import ./holes { Holes, best_fit_is_free, holes_outlast, holes_survive }
 import ./placements { Placements, Serial, Slot }
 
 pub type Recycler { pub readonly holes: Holes, pub readonly placements: Placements }
@@ -134,7 +134,9 @@ pub fn Recycler.release_chunk(edit self, memory: Chunks, chunk: Span) -> Bool {
     }
   }
 
-  claim if is_sound and result { @has_released(old self, memory, chunk) }
+  claim if is_sound and result {
+    @has_released(old self, memory, chunk) and @holes.avoid(chunk_of(chunk.start))
+  }
 
   @holes.remove_whole(memory, chunk)
 }
@@ -318,7 +320,7 @@ pub spec fn Recycler.has_taken(
     and @holes.covers_writes(before, after)
 }
 
-spec fn Recycler.has_released(self, earlier: Recycler, memory: Chunks, span: Span) -> Bool {
+pub spec fn Recycler.has_released(self, earlier: Recycler, memory: Chunks, span: Span) -> Bool {
   @can_take(memory, span) and span.size() > 0 and every address: Address {
     (@manages(address) or span.has(address)) == earlier.manages(address)
   }
@@ -359,6 +361,27 @@ pub proof fn recycler_survives(recycler: Recycler, before: Chunks, after: Chunks
 
   // Only the holes depend on any bytes.
   holes_survive(recycler.holes, before, after)
+}
+
+pub proof fn recycler_outlasts(
+  recycler: Recycler,
+  before: Chunks,
+  after: Chunks,
+  lost: ChunkNumber,
+) {
+  require recycler.is_valid(before), after.has_lost(before, lost), recycler.holes.avoid(lost)
+  require every address: Address {
+    not (chunk_of(address) == lost and recycler.manages(address))
+  }
+
+  claim recycler.is_valid(after)
+
+  holes_outlast(recycler.holes, before, after, lost)
+  prove every slot: Slot {
+    if recycler.placements.is_used(slot) {
+      recycler.has_placed(recycler.placements.span(slot).start)
+    }
+  }
 }
 
 proof fn placing_keeps_valid(

@@ -36,8 +36,7 @@ pub fn Runs.new() -> Runs {
 
 // Makes the blocks to come newer than every mark so far, wherever they lie.
 pub inline fn Runs.next_stamp(edit self) {
-  claim identical(self, Runs { ..old self, stamp: @stamp }) and @stamp == old @stamp + 1
-  claim every stamp: Int { @reach(stamp) == (old self).reach(stamp) }
+  claim @stamp == old @stamp + 1 and @is_like(old self)
 
   @stamp += 1
 }
@@ -60,20 +59,7 @@ pub inline fn Runs.floor(self, stamp: Int, distance: Distance) -> Distance {
 
 // Drops the blocks from this distance on, and starts a new run.
 pub inline fn Runs.cut(edit self, floor: Distance) {
-  claim @stamp == old @stamp + 1 and @first == @stamp
-  claim every stamp: Int {
-    if 0 <= stamp < @stamp { @reach(stamp) == min((old self).reach(stamp), floor) }
-  }
-
-  claim every distance: Int {
-    if (old self).end_by(distance) and floor % granule == 0 { @end_by(floor) }
-  }
-
-  claim every index: u32, stamp: Int, distance: Int {
-    if (old self).can_find(index, stamp, distance) and stamp < @stamp {
-      @can_find(index, stamp, distance)
-    }
-  }
+  claim @has_cut(old self, floor)
 
   // Trials are often rewound to the same place again and again.
   if (@earlier.last()?.end else 0) != floor {
@@ -123,6 +109,32 @@ pub spec fn Runs.reach(self, stamp: Int) -> Int {
 // Whether each earlier run ends on a granule, at this distance or less.
 pub spec fn Runs.end_by(self, distance: Int) -> Bool {
   every run in @earlier { run.end <= distance and run.end % granule == 0 }
+}
+
+// Whether the two differ at most in the current stamp.
+pub spec fn Runs.is_like(self, other: Runs) -> Bool {
+  @first == other.first
+    and (every stamp: Int { @reach(stamp) == other.reach(stamp) })
+    and (every distance: Int { @end_by(distance) == other.end_by(distance) })
+    and every index: u32, stamp: Int, distance: Int {
+      @can_find(index, stamp, distance) == other.can_find(index, stamp, distance)
+    }
+}
+
+pub spec fn Runs.has_cut(self, other: Runs, floor: Int) -> Bool {
+  @stamp == other.stamp + 1
+    and @first == @stamp
+    and (every stamp: Int {
+      if 0 <= stamp < @stamp { @reach(stamp) == min(other.reach(stamp), floor) }
+    })
+    and (every distance: Int {
+      if other.end_by(distance) and floor % granule == 0 { @end_by(floor) }
+    })
+    and every index: u32, stamp: Int, distance: Int {
+      if other.can_find(index, stamp, distance) and stamp < @stamp {
+        @can_find(index, stamp, distance)
+      }
+    }
 }
 
 // Whether the block has the right index, if it has survived.

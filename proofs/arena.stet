@@ -56,10 +56,11 @@ proof fn rewinding_is_exact(earlier: Arena, later: Arena, mark: Mark) {
 }
 
 proof fn mark_predates_recycling(arena: Arena, mark: Mark, floor: Distance) {
-  require arena.is_intact(), arena.knows(mark), arena.bumper.is_floor(mark.bumped, floor)
+  require arena.is_intact(), arena.knows(mark), floor == arena.bumper.floor(mark.bumped)
   require arena.bumper.freed_below(floor) != arena.bumper.freed_bytes
   claim every slot: u32 { not 0 <= arena.serial_in(slot) < mark.next_serial }
 
+  bumper.rewinding_frees_nothing(arena.bumper, floor)
   prove any bumped in arena.bumper.blocks { not bumped.is_before(mark.bumped) }
 }
 
@@ -231,4 +232,77 @@ proof fn filling_allocates(earlier: Arena, blank: Arena, filled: Arena, block: B
   live_blocks_are_apart(blank)
 
   prove every address: Address { not (block.takes_up(address) and earlier.is_taken(address)) }
+}
+
+// Whether the empty chunks have gone from this rank on, and the earlier ones are as they were.
+spec fn Arena.has_trimmed_from(self, earlier: Arena, first: Int) -> Bool {
+  every chunk: ChunkNumber {
+    rank = earlier.memory.layout.rank_of(chunk)
+    stays = rank < first or earlier.has_block_in(chunk)
+    @memory.layout.size_of(chunk) == (if stays { earlier.memory.layout.size_of(chunk) } else { 0 })
+      and (rank >= first or @memory.layout.rank_of(chunk) == rank)
+  }
+}
+
+proof fn chunk_is_taken(arena: Arena, chunk: ChunkNumber) {
+  require arena.is_intact()
+  claim chunk != 0 or arena.memory.order.rank_of(chunk) == 0
+  claim arena.has_block_in(chunk)
+    == any address: Address { chunk_of(address) == chunk and arena.is_taken(address) }
+
+  bumper.stays_on_its_path(arena.bumper)
+  live_blocks_are_taken(arena)
+  live_blocks_are_apart(arena)
+  prove every block in arena.issued {
+    if arena.has(block) { arena.is_taken(block.start) }
+  }
+}
+
+proof fn trimming_keeps_blocks(earlier: Arena, released: Arena, later: Arena, chunk: ChunkNumber) {
+  require earlier.is_intact(), later.memory.has_lost(earlier.memory, chunk)
+  require every address: Address {
+    not (chunk_of(address) == chunk and earlier.is_taken(address))
+  }
+
+  require identical(released, Arena { ..earlier, recycler: released.recycler })
+  require identical(later, Arena { ..released, bumper: later.bumper, memory: later.memory })
+  require if earlier.recycler is some(before) {
+    later.recycler is some(after)
+      and identical(after.placements, before.placements)
+      and after.has_released(before, earlier.memory, earlier.memory.span_of(chunk))
+      and after.holes.avoid(chunk)
+      and later.bumper.limit == later.bumper.cursor
+  } else {
+    later.recycler is none
+  }
+
+  require later.bumper.is_valid(), later.bumper.lies_in(later.memory.layout)
+  require later.bumper.has_blocks_of(earlier.bumper), later.bumper.knows_marks_of(earlier.bumper)
+  require later.bumper.blocks == earlier.bumper.blocks,
+    later.bumper.freed_bytes == earlier.bumper.freed_bytes
+  claim later.has_blocks_of(earlier)
+
+  if later.recycler is some(recycling) {
+    recycler.recycler_outlasts(recycling, earlier.memory, later.memory, chunk)
+  }
+
+  prove later.has_sound_space()
+  prove every address: Address { later.is_taken(address) == earlier.is_taken(address) }
+  dropping_follows(earlier, later)
+}
+
+// The chunks on the cursor's path come first, and the rest are the spares.
+proof fn path_is_ranked_first(arena: Arena) {
+  require arena.is_intact()
+  claim arena.bumper.path.size <= arena.memory.count
+  claim arena.memory.order.rank_of(chunk_of(arena.bumper.cursor)) == arena.bumper.path.size - 1
+  claim every chunk: ChunkNumber {
+    arena.bumper.path.has(chunk) == (arena.memory.order.rank_of(chunk) < arena.bumper.path.size)
+  } by {
+    rank = arena.memory.order.rank_of(chunk)
+    prove rank >= arena.bumper.path.size
+      or arena.memory.order.rank_of(arena.bumper.path[rank]) == rank
+  }
+
+  bumper.stays_on_its_path(arena.bumper)
 }

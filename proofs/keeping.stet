@@ -139,7 +139,17 @@ spec fn Arena.distance_after(self, block: Block) -> Int {
 // Where the winners are, going by the arena's parts.
 spec fn Arena.has_in_place(self, winners: [Block], floor: Distance) -> Bool {
   are_in_order(winners, @memory.order)
+    and @has_by_distance(winners)
     and every winner in winners { @has_winner_in_place(winner, floor) }
+}
+
+// Whether those that were bumped are in order of distance.
+spec fn Arena.has_by_distance(self, winners: [Block]) -> Bool {
+  every later in 0..winners.size, earlier in 0..later {
+    if @was_bumped(winners[earlier]) and @was_bumped(winners[later]) {
+      @distance_after(winners[earlier]) <= @bumper.distance_of(winners[later].start)
+    }
+  }
 }
 
 spec fn Arena.has_winner_in_place(self, winner: Block, floor: Distance) -> Bool {
@@ -147,8 +157,14 @@ spec fn Arena.has_winner_in_place(self, winner: Block, floor: Distance) -> Bool 
     and if @was_bumped(winner) {
       floor <= @bumper.distance_of(winner.start)
         and @bumper.can_stop_at(@distance_after(winner))
+        and @bumper.has_passed(winner.start)
+        and @bumper.distance_of(winner.start) % chunks.granule == 0
         and every address: Address {
-          if winner.takes_up(address) { @bumper.holds(address) }
+          winner.takes_up(address) == @bumper.holds_between(
+            @bumper.distance_of(winner.start),
+            @distance_after(winner),
+            address,
+          )
         }
     } else {
       @serial_in(winner.slot) == winner.stamp and winner.fills(@span_in(winner.slot))
@@ -162,7 +178,32 @@ proof fn winners_are_in_place(arena: Arena, mark: Mark, floor: Distance, winners
     winner_is_in_place(arena, mark, floor, winner)
   }
 
+  claim arena.has_by_distance(winners) by {
+    prove are_in_order(winners, arena.memory.order)
+    prove every later in 0..winners.size, earlier in 0..later {
+      if arena.was_bumped(winners[earlier]) and arena.was_bumped(winners[later]) {
+        arena.distance_after(winners[earlier]) <= arena.bumper.distance_of(winners[later].start)
+      }
+    } by {
+      pair_is_by_distance(arena, winners[earlier], winners[later])
+    }
+  }
+
   live_blocks_are_apart(arena)
+}
+
+proof fn pair_is_by_distance(arena: Arena, one: Block, other: Block) {
+  require arena.is_intact(), one.precedes(other, arena.memory.order)
+  require arena.issued.has(one), arena.has(one), arena.was_bumped(one)
+  require arena.issued.has(other), arena.has(other), arena.was_bumped(other)
+  claim arena.distance_after(one) <= arena.bumper.distance_of(other.start)
+
+  live_blocks_are_apart(arena)
+  block_is_in_place(arena, one, Span { start: one.start, end: one.end() })
+  block_is_in_place(arena, other, Span { start: other.start, end: other.end() })
+  bumper.ranks_give_distances(arena.bumper, arena.memory.layout)
+  prove arena.bumper.has_passed(one.end() - 1) and arena.bumper.has_passed(other.start)
+  prove arena.bumper.distance_of(one.end() - 1) == arena.distance_after(one) - 1
 }
 
 proof fn winner_is_in_place(arena: Arena, mark: Mark, floor: Distance, winner: Block) {
@@ -172,7 +213,13 @@ proof fn winner_is_in_place(arena: Arena, mark: Mark, floor: Distance, winner: B
 
   live_blocks_are_apart(arena)
   if arena.was_bumped(winner) {
-    block_is_in_place(arena, winner, Span { start: winner.start, end: winner.end() })
+    span = Span { start: winner.start, end: winner.end() }
+    block_is_in_place(arena, winner, span)
+    bumper.block_has_own_distances(arena.bumper, Bumped {
+      run: winner.slot,
+      stamp: winner.stamp,
+      span,
+    })
   }
 }
 
@@ -390,6 +437,36 @@ spec fn Arena.has_copied(self, earlier: Arena, winners: [Block], successors: [Bl
     }
 }
 
+proof fn passed_bytes_are_behind(arena: Arena) {
+  require arena.is_intact()
+  claim every address: Address {
+    if arena.bumper.has_passed(address) { arena.is_behind(address) }
+  }
+
+  path_is_ranked_first(arena)
+  bumper.stays_on_its_path(arena.bumper)
+}
+
+// Whether the cursor could still come to each byte that was bumped from this floor on.
+spec fn Arena.has_gone_back(self, earlier: Arena, floor: Distance) -> Bool {
+  every address: Address {
+    if earlier.bumper.has_passed(address) and earlier.bumper.distance_of(address) >= floor {
+      @bumper.is_ahead(address)
+    }
+  }
+}
+
+proof fn winners_are_ahead(earlier: Arena, later: Arena, floor: Distance, winners: [Block]) {
+  require earlier.has_in_place(winners, floor), earlier.recycler is none
+  require later.is_bumping(), later.has_full_room(), later.has_gone_back(earlier, floor)
+  require identical(later.memory, earlier.memory)
+  claim every winner in winners { later.will_reach(winner) } by {
+    prove earlier.was_bumped(winner) and later.bumper.is_ahead(winner.start)
+  }
+
+  path_is_ranked_first(later)
+}
+
 proof fn bumping_twice(
   first: Arena,
   second: Arena,
@@ -461,10 +538,23 @@ spec fn are_scattered(winners: [Block], memory: Chunks) -> Bool {
   }
 }
 
+// Whether the cursor may use all the rest of its chunk, or is in a gap.
+spec fn Arena.has_full_room(self) -> Bool {
+  end = @memory.layout.end_of(chunk_of(@bumper.cursor))
+  @bumper.limit == if @bumper.is_in_gap() { @bumper.cursor } else { end }
+}
+
+// Where the space begins that the cursor can come to.
+spec fn Arena.parting_floor(self) -> Address {
+  if @bumper.cursor < @bumper.limit {
+    @bumper.cursor
+  } else {
+    @memory.layout.end_of(chunk_of(@bumper.cursor))
+  }
+}
+
 spec fn Arena.can_bump_scattered(self, winners: [Block]) -> Bool {
-  @is_bumping()
-    and @bumper.limit == @memory.layout.end_of(chunk_of(@bumper.cursor))
-    and are_scattered(winners, @memory)
+  @is_bumping() and @has_full_room() and are_scattered(winners, @memory)
 }
 
 // Whether these are copies of the first of the originals, and nothing outside the row has changed.
@@ -556,7 +646,7 @@ spec fn Arena.has_parted(
   originals: [Block],
   winners: [Block],
 ) -> Bool {
-  parting.describes(earlier.bumper.cursor, winners, @memory, originals, earlier.memory)
+  parting.describes(earlier.parting_floor(), winners, @memory, originals, earlier.memory)
     and identical(self, Arena { ..earlier, memory: @memory, bumper: @bumper })
     and @bumper.is_valid()
     and @bumper.lies_in(@memory.layout)
@@ -565,6 +655,7 @@ spec fn Arena.has_parted(
     and @bumper.blocks == earlier.bumper.blocks
     and @bumper.freed_bytes == earlier.bumper.freed_bytes
     and @bumper.cursor == earlier.bumper.cursor
+    and @bumper.path == earlier.bumper.path
     and @bumper.limit
       == if parting.tail.size() > 0 { parting.tail.start } else { earlier.bumper.limit }
 }
@@ -582,6 +673,7 @@ proof fn parting_clears_the_way(
   claim every at in 0..parting.low_count { winners[at].lies_in(later.memory.layout) }
   claim every at in parting.low_count..winners.size { later.will_reach(winners[at]) }
 
+  path_is_ranked_first(earlier)
   prove later.has_every_block_on_record()
 }
 
@@ -646,6 +738,8 @@ proof fn rejoining_copies(
   )
   claim later.has_copied(earlier, originals, winners)
 
+  path_is_ranked_first(earlier)
+  bumper.stays_on_its_path(earlier.bumper)
   adding_twice(earlier, parted, fetched, [], winners, winners)
   writing_adds_nothing(fetched, later)
   adding_twice(earlier, fetched, later, winners, [], winners)
