@@ -514,7 +514,10 @@ pub fn Arena.trim(edit self) -> Int {
   claim if (old self).is_intact() { damaged never called }
   claim result == (old self).capacity() - @capacity() and result >= 0
   claim result > 0 or identical(self, old self)
-  claim @mode() == (old self).mode() and @bumper.freed_bytes == old @bumper.freed_bytes
+  claim @mode() == (old self).mode()
+
+  // The mode only changes by these counts.
+  claim if (old self).is_intact() { @bumper.has_counts_of(old @bumper) }
   claim if (old self).is_intact() { @has_blocks_of(old self) and @has_trimmed(old self) }
 
   proof if @is_intact() { bumper.stays_on_its_path(@bumper) }
@@ -523,6 +526,10 @@ pub fn Arena.trim(edit self) -> Int {
     invariant @memory.capacity < capacity or identical(self, old self)
     invariant @mode() == (old self).mode()
     invariant if (old self).is_intact() { @has_blocks_of(old self) and rank <= @memory.count }
+    invariant if (old self).is_intact() {
+      @bumper.has_counts_of(old @bumper) and @bumper.knows_marks_of(old @bumper)
+    }
+
     invariant if (old self).is_intact() { @has_trimmed_from(old self, rank) }
 
     @trim_chunk(@memory.order.chunk_at(rank))
@@ -540,6 +547,10 @@ fn Arena.trim_chunk(edit self, chunk: ChunkNumber) {
   claim @memory.has_lost(old @memory, chunk) or identical(self, old self)
   claim @mode() == (old self).mode()
   claim if is_sound { @has_blocks_of(old self) }
+  claim if is_sound {
+    @bumper.has_counts_of(old @bumper) and @bumper.knows_marks_of(old @bumper)
+  }
+
   claim if is_sound {
     (@memory.count == old @memory.count) == (old self).has_block_in(chunk)
   }

@@ -389,6 +389,11 @@ pub fn Bumper.freed_bytes_below(self, floor: Distance) -> Distance {
 
   rank = @rank_at(floor)
   place = @place_in(@path[rank], floor)
+  proof if is_sound {
+    place_is_a_boundary(self, @path[rank], floor)
+    freed_below_goes_by_rank(self, floor, rank)
+  }
+
   freed_here = @leg(@path[rank]).freed.bytes_below(place)
   as_distance(@freed_before_chunk(rank, floor, place) + freed_here)
 }
@@ -538,6 +543,7 @@ pub fn Bumper.forget(edit self, chunk: ChunkNumber) {
     @is_valid() and @has_blocks_of(old self) and @knows_marks_of(old self)
   }
 
+  claim if is_sound { @has_counts_of(old self) }
   claim every before: Layout, after: Layout {
     if is_sound
         and (old self).lies_in(before)
@@ -564,7 +570,10 @@ pub fn Bumper.forget(edit self, chunk: ChunkNumber) {
     @runs.next_stamp()
   }
 
-  proof if is_sound { forgetting_keeps_valid(old self, self, chunk) }
+  proof if is_sound {
+    forgetting_keeps_valid(old self, self, chunk)
+    forgetting_keeps_counts(old self, self, chunk)
+  }
 }
 
 // Forgets the blocks in these chunks, and keeps their trees of bits for the next visit.
@@ -671,10 +680,26 @@ spec fn Bumper.freed_outside(self, rank: Int, floor: Int, place: Int) -> Int {
 pub spec fn Bumper.freed_below(self, floor: Int) -> Int {
   opaque
 
-  rank = @path.find_last_where(chunk => @base(chunk) < floor) else 0
-  chunk = @path.get(rank) else return 0
+  @freed_bytes - (@distance() - floor) + @path.sum(chunk => @live_from(chunk, floor))
+}
+
+// How many of this chunk's live bytes are at this distance or beyond.
+spec fn Bumper.live_from(self, chunk: ChunkNumber, floor: Int) -> Int {
+  opaque
+
   place = @place(chunk, floor)
-  @freed_outside(rank, floor, place) + total_below(@freed_in(chunk), place)
+  @live_in(chunk) - (place - chunk_start(chunk) - total_below(@freed_in(chunk), place))
+}
+
+// Whether the count of freed bytes is the same, and would be after any rewind.
+pub spec fn Bumper.has_counts_of(self, earlier: Bumper) -> Bool {
+  opaque
+
+  @freed_bytes == earlier.freed_bytes and every mark: Position {
+    if earlier.knows(mark) {
+      @freed_below(@floor(mark)) == earlier.freed_below(earlier.floor(mark))
+    }
+  }
 }
 
 // Whether the block is in a chunk on the path and hasn't been rewound, though it may have been

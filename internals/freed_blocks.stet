@@ -245,7 +245,27 @@ proof fn total_past(spans: [Span], from: Address, first: Span) {
 pub proof fn count_covers(freed: FreedBlocks, chunk: ChunkNumber, floor: Address) {
   require freed.is_valid(chunk)
   claim total_below(freed.spans, floor) <= freed.bytes
+  claim if floor <= chunk_start(chunk) { total_below(freed.spans, floor) == 0 }
   claim if every span in freed.spans { span.start < floor } {
     total_below(freed.spans, floor) == freed.bytes
+  }
+}
+
+// Blocks that fill their chunk as far as some address add up to its offset.
+pub proof fn row_adds_up(freed: FreedBlocks, chunk: ChunkNumber, end: Address) {
+  require chunk_of(end) == chunk, freed.can_cut_at(end)
+  require every address: Address {
+    if chunk_start(chunk) <= address < end {
+      any span in freed.spans { span.has(address) }
+    }
+  }
+
+  decreases end
+  claim total_below(freed.spans, end) == offset_of(end)
+
+  count_covers(freed, chunk, end)
+  if offset_of(end) > 0 and freed.spans.first_where(span => span.has(end - 1)) is some(last) {
+    row_adds_up(freed, chunk, last.start)
+    total_past(freed.spans, last.start, last)
   }
 }

@@ -425,10 +425,36 @@ proof fn cutting_retreats(earlier: Bumper, later: Bumper, floor: Int) {
 }
 
 proof fn freed_below_goes_by_rank(bumper: Bumper, floor: Int, rank: Int) {
-  require bumper.is_rank_at(floor, rank)
+  require bumper.is_valid(), bumper.is_rank_at(floor, rank), floor >= 0
   claim bumper.freed_below(floor)
     == bumper.freed_outside(rank, floor, bumper.place(bumper.path[rank], floor))
       + total_below(bumper.freed_in(bumper.path[rank]), bumper.place(bumper.path[rank], floor))
+
+  spec lower = bumper.path[..rank]
+  spec upper = bumper.path[rank + 1..]
+  prove every chunk in lower { bumper.live_from(chunk, floor) == 0 } by {
+    whole_chunk_counts(bumper, chunk, floor)
+  }
+
+  prove every chunk in upper { bumper.live_from(chunk, floor) == bumper.live_in(chunk) } by {
+    whole_chunk_counts(bumper, chunk, floor)
+  }
+
+  prove lower.sum(chunk => bumper.live_from(chunk, floor)) == 0
+  sum_same(upper, chunk => bumper.live_from(chunk, floor), chunk => bumper.live_in(chunk))
+  prove bumper.path.sum(chunk => bumper.live_from(chunk, floor))
+    == lower.sum(chunk => bumper.live_from(chunk, floor))
+      + bumper.live_from(bumper.path[rank], floor)
+      + upper.sum(chunk => bumper.live_from(chunk, floor))
+}
+
+proof fn whole_chunk_counts(bumper: Bumper, chunk: ChunkNumber, floor: Int) {
+  require bumper.is_valid(), bumper.path.has(chunk)
+  claim if bumper.end_of(chunk) <= floor { bumper.live_from(chunk, floor) == 0 }
+  claim if bumper.base(chunk) >= floor { bumper.live_from(chunk, floor) == bumper.live_in(chunk) }
+
+  freed_blocks_were_passed(bumper)
+  freed_blocks.count_covers(bumper.legs[chunk].freed, chunk, bumper.place(chunk, floor))
 }
 
 proof fn rewinding_keeps_valid(earlier: Bumper, later: Bumper, target: Position, floor: Distance) {
@@ -548,4 +574,63 @@ proof fn forgetting_keeps_layout(
     prove before.rank_of(lost) >= earlier.path.size
       or before.rank_of(earlier.path[before.rank_of(lost)]) == before.rank_of(lost)
   }
+}
+
+proof fn forgetting_keeps_counts(earlier: Bumper, later: Bumper, lost: ChunkNumber) {
+  require earlier.is_valid(), later.is_valid(), later.has_forgotten(earlier, lost)
+  require later.freed_bytes == earlier.freed_bytes
+  require every address: Address { not (chunk_of(address) == lost and earlier.holds(address)) }
+  claim later.has_counts_of(earlier)
+
+  prove every mark: Position {
+    if earlier.knows(mark) {
+      later.freed_below(earlier.floor(mark)) == earlier.freed_below(earlier.floor(mark))
+    }
+  } by {
+    forgetting_keeps_count(earlier, later, lost, earlier.floor(mark))
+  }
+}
+
+proof fn forgetting_keeps_count(earlier: Bumper, later: Bumper, lost: ChunkNumber, floor: Int) {
+  require earlier.is_valid(), later.is_valid(), later.has_forgotten(earlier, lost)
+  require later.freed_bytes == earlier.freed_bytes, earlier.can_stop_at(floor)
+  require every address: Address { not (chunk_of(address) == lost and earlier.holds(address)) }
+  claim later.freed_below(floor) == earlier.freed_below(floor)
+
+  prove every chunk in later.path {
+    later.live_from(chunk, floor) == earlier.live_from(chunk, floor)
+  } by {
+    prove chunk != lost and earlier.is_on_path(chunk) and later.is_on_path(chunk)
+    prove later.live_in(chunk) == earlier.live_in(chunk) by {
+      whole_chunk_counts(earlier, chunk, earlier.end_of(chunk))
+      whole_chunk_counts(later, chunk, earlier.end_of(chunk))
+    }
+  }
+
+  sum_same(
+    later.path,
+    chunk => later.live_from(chunk, floor),
+    chunk => earlier.live_from(chunk, floor),
+  )
+  if earlier.path.find(lost) is some(rank) {
+    empty_chunk_counts(earlier, lost, floor)
+    sum_without(earlier.path, rank, chunk => earlier.live_from(chunk, floor))
+  }
+}
+
+// Where no block is live, the freed ones add up to all that the cursor passed.
+proof fn empty_chunk_counts(bumper: Bumper, chunk: ChunkNumber, floor: Int) {
+  require bumper.is_valid(), bumper.path.has(chunk), bumper.can_stop_at(floor)
+  require every address: Address { not (chunk_of(address) == chunk and bumper.holds(address)) }
+  claim bumper.live_from(chunk, floor) == 0
+
+  freed_blocks_were_passed(bumper)
+  place_is_a_boundary(bumper, chunk, floor)
+  whole_chunk_counts(bumper, chunk, bumper.end_of(chunk))
+  prove every address: Address {
+    if chunk_start(chunk) <= address < bumper.stop(chunk) { bumper.has_freed(address) }
+  }
+
+  freed_blocks.row_adds_up(bumper.legs[chunk].freed, chunk, bumper.place(chunk, floor))
+  freed_blocks.row_adds_up(bumper.legs[chunk].freed, chunk, bumper.stop(chunk))
 }
