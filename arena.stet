@@ -248,6 +248,9 @@ pub inline fn Arena.store(edit self, contents: [u8]) -> Block {
 
   block = @allocate(BlockSize.of(contents.size) else out_of_memory())
   spec blank = self
+
+  // The block lies inside its chunk.
+  proof if was_intact { live_blocks_are_apart(self) }
   copy_bytes(edit @memory.bytes(block.start, block.size), contents)
   prove @has_only_written(blank, block)
   proof if was_intact { filling_allocates(old self, blank, self, block) }
@@ -409,6 +412,7 @@ fn Arena.rewind_bumped(edit self, mark: Mark) {
     floor = @bumper.floor(mark.bumped)
     if @stays_recycling(floor) { return @rewind_and_recycle(mark, floor) }
 
+    // The count has fallen, so no recycled block is older than the mark.
     proof if is_sound { mark_predates_recycling(self, mark, floor) }
   }
 
@@ -522,9 +526,9 @@ pub fn Arena.trim(edit self) -> Int {
 
   proof if @is_intact() { bumper.stays_on_its_path(@bumper) }
   capacity = @memory.capacity
+
+  // Giving a chunk back only changes the ranks after its own.
   for rank in reverse 1..@memory.count {
-    invariant @memory.capacity < capacity or identical(self, old self)
-    invariant @mode() == (old self).mode()
     invariant if (old self).is_intact() { @has_blocks_of(old self) and rank <= @memory.count }
     invariant if (old self).is_intact() {
       @bumper.has_counts_of(old @bumper) and @bumper.knows_marks_of(old @bumper)

@@ -287,7 +287,6 @@ pub fn Bumper.live_bytes(self) -> Distance { as_distance(@distance() - @freed_by
 pub inline fn Bumper.floor(self, target: Position) -> Distance {
   claim if @is_valid() and @knows(target) { @is_floor(target, result) and @can_stop_at(result) }
 
-  proof if @is_valid() and @knows(target) { floor_is_a_stop(self, target) }
   @runs.floor(target.stamp, target.distance)
 }
 
@@ -329,8 +328,6 @@ inline fn Bumper.rank_at(self, distance: Int) -> Size {
 
   if @path.is_empty() { damaged() }
   for rank in reverse 1..@path.size {
-    invariant every later in rank..@path.size { @base(@path[later]) >= distance }
-
     if @leg(@path[rank]).base < distance { return rank }
   }
 
@@ -407,6 +404,7 @@ inline fn Bumper.freed_before_chunk(self, rank: Size, floor: Distance, place: Ad
 
   var live: Distance = 0
   for later in rank + 1..@path.size {
+    // These chunks lie wholly above the floor.
     invariant live == @path[rank + 1..later].sum(chunk => @live_in(chunk))
 
     chunk = @path[later]

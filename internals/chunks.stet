@@ -239,10 +239,6 @@ inline fn Chunks.find_spare(self, first: Size, size: BlockSize) -> Span? {
   }
 
   for rank in first..@count {
-    invariant every chunk: ChunkNumber {
-      if first <= @order.rank_of(chunk) < rank { @layout.size_of(chunk) < size }
-    }
-
     spare = @span_of(@order.chunk_at(rank))
     if spare.size() >= size { return spare }
   }
@@ -296,12 +292,6 @@ proof fn losing_keeps_growth(taken: [Taken], lost: Int) {
 
   prove every at in 0..taken.size - 1 {
     total_of(taken.without(lost)[..at]) <= total_of(taken[..if at < lost { at } else { at + 1 }])
-  } by {
-    if at >= lost {
-      prove taken.without(lost)[..at] == taken[..at + 1].without(lost)
-    } else {
-      prove taken.without(lost)[..at] == taken[..at]
-    }
   }
 }
 

@@ -263,7 +263,6 @@ pub proof fn row_adds_up(freed: FreedBlocks, chunk: ChunkNumber, end: Address) {
   decreases end
   claim total_below(freed.spans, end) == offset_of(end)
 
-  count_covers(freed, chunk, end)
   if offset_of(end) > 0 and freed.spans.first_where(span => span.has(end - 1)) is some(last) {
     row_adds_up(freed, chunk, last.start)
     total_past(freed.spans, last.start, last)

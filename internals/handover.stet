@@ -73,10 +73,6 @@ fn recycle_freed_blocks(bumper: Bumper, edit memory: Chunks) -> Recycler {
   var recycler = Recycler.new()
   for at, chunk in bumper.path {
     invariant if is_sound {
-      recycler.is_valid(memory) and recycler.holes.covers_writes(old memory, memory)
-    }
-
-    invariant if is_sound {
       every address: Address {
         recycler.holes.covers(address)
           == (bumper.has_freed(address) and bumper.path[..at].has(chunk_of(address)))

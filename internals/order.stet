@@ -43,15 +43,7 @@ pub fn Order.demote(edit self, from: Rank, to: Rank) {
     @rank_of(chunk) == if rank == from { to } else if from < rank <= to { rank - 1 } else { rank }
   }
 
-  for reached in from..to {
-    invariant every chunk: ChunkNumber {
-      rank = (old self).rank_of(chunk)
-      @rank_of(chunk)
-        == if rank == from { reached } else if from < rank <= reached { rank - 1 } else { rank }
-    }
-
-    @swap(reached, reached + 1)
-  }
+  for reached in from..to { @swap(reached, reached + 1) }
 }
 
 pub fn Order.swap(edit self, one: Rank, other: Rank) {

@@ -76,7 +76,6 @@ inline fn shorten(edit earlier: List<Run>, current: Stamp, floor: Distance) {
   var first = current
   while earlier.last() is some(run) and run.end >= floor {
     decreases earlier.size
-    invariant earlier.is_prefix_of(old earlier)
     invariant first == ((old earlier).get(earlier.size)?.first else current)
     invariant every dropped in earlier.size..(old earlier).size {
       (old earlier)[dropped].end >= floor

@@ -61,7 +61,6 @@ proof fn mark_predates_recycling(arena: Arena, mark: Mark, floor: Distance) {
   claim every slot: u32 { not 0 <= arena.serial_in(slot) < mark.next_serial }
 
   bumper.rewinding_frees_nothing(arena.bumper, floor)
-  prove any bumped in arena.bumper.blocks { not bumped.is_before(mark.bumped) }
 }
 
 proof fn block_is_in_place(arena: Arena, block: Block, span: Span) {
@@ -250,12 +249,8 @@ proof fn chunk_is_taken(arena: Arena, chunk: ChunkNumber) {
   claim arena.has_block_in(chunk)
     == any address: Address { chunk_of(address) == chunk and arena.is_taken(address) }
 
-  bumper.stays_on_its_path(arena.bumper)
   live_blocks_are_taken(arena)
   live_blocks_are_apart(arena)
-  prove every block in arena.issued {
-    if arena.has(block) { arena.is_taken(block.start) }
-  }
 }
 
 proof fn trimming_keeps_blocks(earlier: Arena, released: Arena, later: Arena, chunk: ChunkNumber) {

@@ -203,7 +203,6 @@ proof fn pair_is_by_distance(arena: Arena, one: Block, other: Block) {
   block_is_in_place(arena, other, Span { start: other.start, end: other.end() })
   bumper.ranks_give_distances(arena.bumper, arena.memory.layout)
   prove arena.bumper.has_passed(one.end() - 1) and arena.bumper.has_passed(other.start)
-  prove arena.bumper.distance_of(one.end() - 1) == arena.distance_after(one) - 1
 }
 
 proof fn winner_is_in_place(arena: Arena, mark: Mark, floor: Distance, winner: Block) {
@@ -211,7 +210,6 @@ proof fn winner_is_in_place(arena: Arena, mark: Mark, floor: Distance, winner: B
   require arena.issued.has(winner), arena.has(winner), not winner.is_older_than(mark)
   claim arena.has_winner_in_place(winner, floor)
 
-  live_blocks_are_apart(arena)
   if arena.was_bumped(winner) {
     span = Span { start: winner.start, end: winner.end() }
     block_is_in_place(arena, winner, span)
@@ -460,9 +458,7 @@ proof fn winners_are_ahead(earlier: Arena, later: Arena, floor: Distance, winner
   require earlier.has_in_place(winners, floor), earlier.recycler is none
   require later.is_bumping(), later.has_full_room(), later.has_gone_back(earlier, floor)
   require identical(later.memory, earlier.memory)
-  claim every winner in winners { later.will_reach(winner) } by {
-    prove earlier.was_bumped(winner) and later.bumper.is_ahead(winner.start)
-  }
+  claim every winner in winners { later.will_reach(winner) }
 
   path_is_ranked_first(later)
 }

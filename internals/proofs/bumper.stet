@@ -49,7 +49,6 @@ pub proof fn stays_on_its_path(bumper: Bumper) {
     }
   }
 
-  freed_blocks_were_passed(bumper)
   legs_are_apart(bumper)
 }
 
@@ -81,7 +80,6 @@ pub proof fn block_has_own_distances(bumper: Bumper, block: Bumped) {
   }
 
   legs_are_apart(bumper)
-  freed_blocks_were_passed(bumper)
   live_block_can_be_freed(bumper, block)
 }
 
@@ -93,7 +91,6 @@ pub proof fn rewinding_frees_nothing(bumper: Bumper, floor: Distance) {
 
   rank = bumper.path.find_last_where(chunk => bumper.base(chunk) < floor) else 0
   chunk = bumper.path[rank]
-  prove bumper.is_rank_at(floor, rank)
   freed_below_goes_by_rank(bumper, floor, rank)
   freed_blocks_were_passed(bumper)
   legs_are_apart(bumper)
@@ -117,14 +114,8 @@ proof fn live_bytes_fit(bumper: Bumper, rank: Int) {
     chunk = bumper.path[rank]
     live_bytes_fit(bumper, rank + 1)
     legs_are_apart(bumper)
-    freed_blocks_were_passed(bumper)
     freed_blocks.count_covers(bumper.legs[chunk].freed, chunk, chunk_start(chunk))
-    prove bumper.stop(chunk) > chunk_start(chunk) or bumper.freed_in(chunk).is_empty() by {
-      prove bumper.freed_in(chunk).is_empty() or bumper.freed_in(chunk)[0].is_whole()
-    }
-
-    prove live
-      == bumper.live_in(chunk) + bumper.path[rank + 1..].sum(later => bumper.live_in(later))
+    prove bumper.stop(chunk) > chunk_start(chunk) or bumper.freed_in(chunk).is_empty()
   }
 }
 
@@ -134,11 +125,6 @@ pub proof fn path_outlasts_growth(bumper: Bumper, before: Layout, after: Layout)
   claim bumper.lies_in(after)
 
   freed_blocks_were_passed(bumper)
-  prove every chunk: ChunkNumber {
-    bumper.freed_in(chunk).is_empty() or before.size_of(chunk) > 0
-  } by {
-    prove bumper.freed_in(chunk).is_empty() or bumper.freed_in(chunk)[0].is_whole()
-  }
 }
 
 // No two chunks on the path have a distance in common.
@@ -157,19 +143,12 @@ proof fn legs_are_apart(bumper: Bumper) {
 
 spec fn Bumper.is_on_path(self, chunk: ChunkNumber) -> Bool { @entered(chunk) != not_entered }
 
-proof fn floor_is_a_stop(bumper: Bumper, mark: Position) {
-  require bumper.is_valid(), bumper.knows(mark)
-  claim bumper.can_stop_at(min(mark.distance, bumper.runs.reach(mark.stamp)))
-}
-
 proof fn place_is_a_boundary(bumper: Bumper, chunk: ChunkNumber, distance: Int) {
   require bumper.is_valid(), bumper.can_stop_at(distance)
   claim chunk_of(bumper.place(chunk, distance)) == chunk
   claim bumper.is_boundary(bumper.place(chunk, distance))
   claim chunk >= bumper.legs.size
     or bumper.legs[chunk].freed.can_cut_at(bumper.place(chunk, distance))
-
-  freed_blocks_were_passed(bumper)
 }
 
 // From this distance up to the next chunk on the path, the cursor has only passed one chunk.
@@ -412,15 +391,11 @@ proof fn cutting_retreats(earlier: Bumper, later: Bumper, floor: Int) {
   freed_blocks_were_passed(earlier)
   freed_below_goes_by_rank(earlier, floor, rank)
   prove chunk_of(later.cursor) == later.path[rank]
-  prove every chunk: ChunkNumber { later.stop(chunk) == earlier.place(chunk, floor) } by {
-    cases chunk == later.path[rank]
-  }
+  prove every chunk: ChunkNumber { later.stop(chunk) == earlier.place(chunk, floor) }
 
   prove every chunk: ChunkNumber, span: Span {
     later.freed_in(chunk).has(span)
       == (earlier.freed_in(chunk).has(span) and span.start < later.stop(chunk))
-  } by {
-    cases chunk == later.path[rank]
   }
 }
 
@@ -436,16 +411,7 @@ proof fn freed_below_goes_by_rank(bumper: Bumper, floor: Int, rank: Int) {
     whole_chunk_counts(bumper, chunk, floor)
   }
 
-  prove every chunk in upper { bumper.live_from(chunk, floor) == bumper.live_in(chunk) } by {
-    whole_chunk_counts(bumper, chunk, floor)
-  }
-
-  prove lower.sum(chunk => bumper.live_from(chunk, floor)) == 0
   sum_same(upper, chunk => bumper.live_from(chunk, floor), chunk => bumper.live_in(chunk))
-  prove bumper.path.sum(chunk => bumper.live_from(chunk, floor))
-    == lower.sum(chunk => bumper.live_from(chunk, floor))
-      + bumper.live_from(bumper.path[rank], floor)
-      + upper.sum(chunk => bumper.live_from(chunk, floor))
 }
 
 proof fn whole_chunk_counts(bumper: Bumper, chunk: ChunkNumber, floor: Int) {
@@ -453,7 +419,6 @@ proof fn whole_chunk_counts(bumper: Bumper, chunk: ChunkNumber, floor: Int) {
   claim if bumper.end_of(chunk) <= floor { bumper.live_from(chunk, floor) == 0 }
   claim if bumper.base(chunk) >= floor { bumper.live_from(chunk, floor) == bumper.live_in(chunk) }
 
-  freed_blocks_were_passed(bumper)
   freed_blocks.count_covers(bumper.legs[chunk].freed, chunk, bumper.place(chunk, floor))
 }
 
@@ -543,7 +508,6 @@ proof fn forgetting_keeps_valid(earlier: Bumper, later: Bumper, lost: ChunkNumbe
     if chunk_of(block.span.start) == lost { not earlier.is_alive(block) }
   } by {
     blocks_are_held(earlier)
-    prove not earlier.holds(block.span.start) or chunk_of(block.span.start) != lost
   }
 
   prove every block in earlier.blocks {
@@ -600,7 +564,6 @@ proof fn forgetting_keeps_count(earlier: Bumper, later: Bumper, lost: ChunkNumbe
   prove every chunk in later.path {
     later.live_from(chunk, floor) == earlier.live_from(chunk, floor)
   } by {
-    prove chunk != lost and earlier.is_on_path(chunk) and later.is_on_path(chunk)
     prove later.live_in(chunk) == earlier.live_in(chunk) by {
       whole_chunk_counts(earlier, chunk, earlier.end_of(chunk))
       whole_chunk_counts(later, chunk, earlier.end_of(chunk))
@@ -612,10 +575,7 @@ proof fn forgetting_keeps_count(earlier: Bumper, later: Bumper, lost: ChunkNumbe
     chunk => later.live_from(chunk, floor),
     chunk => earlier.live_from(chunk, floor),
   )
-  if earlier.path.find(lost) is some(rank) {
-    empty_chunk_counts(earlier, lost, floor)
-    sum_without(earlier.path, rank, chunk => earlier.live_from(chunk, floor))
-  }
+  if earlier.path.find(lost) is some(rank) { empty_chunk_counts(earlier, lost, floor) }
 }
 
 // Where no block is live, the freed ones add up to all that the cursor passed.
@@ -627,9 +587,6 @@ proof fn empty_chunk_counts(bumper: Bumper, chunk: ChunkNumber, floor: Int) {
   freed_blocks_were_passed(bumper)
   place_is_a_boundary(bumper, chunk, floor)
   whole_chunk_counts(bumper, chunk, bumper.end_of(chunk))
-  prove every address: Address {
-    if chunk_start(chunk) <= address < bumper.stop(chunk) { bumper.has_freed(address) }
-  }
 
   freed_blocks.row_adds_up(bumper.legs[chunk].freed, chunk, bumper.place(chunk, floor))
   freed_blocks.row_adds_up(bumper.legs[chunk].freed, chunk, bumper.stop(chunk))
