@@ -1,7 +1,9 @@
 # Notes
 
 ## Open questions
-- Is it all right that an arena which never recycles can still gain 16 bytes a rewind? While bumping, it keeps that much for each rewind that leaves newer blocks behind than the last one did, until a rewind drops them. It needs them even once those blocks' chunk has been given back, since a mark that has been rewound past has to bring the count of freed bytes back to just the right number (rule 4). The blocks count toward `recycle_after`, so that's 128 KiB at most by default. With a threshold that's never reached, rule 12 allows for it. The other choice is to let that count be wrong after a rewind to such a mark.
+- Is it all right that an arena which never reaches its threshold can still grow, however often it gives back? With the default threshold both causes soon stop, since the recycling starts.
+  - It keeps 16 bytes for each rewind that leaves newer blocks behind than the last one did, until a rewind drops them. That's 128 KiB at most for freed blocks by default. It needs them even once the blocks' chunk has gone, since a rewind to a mark that has been rewound past has to leave just the right count of freed bytes (rule 4). The other choice is to let that count be wrong.
+  - A chunk that's taken while bumping is as large as all the others together. So if a route is always replaced before it's freed, each chunk is larger than the last by the size of the first. The other choice is to depart from the usual sizes.
 
 ## Rules that must always hold
 1. A rewind frees exactly the blocks allocated since the mark, wherever they were placed and however many chunks there are.
@@ -15,7 +17,7 @@
 9. After keeping, the only live blocks newer than the mark are the successors, and later rewinds are still exact. A successor is newer than every mark that was made before the call returned.
 10. Keeping the best plan for hours takes no more memory than keeping it for a minute.
 11. After `trim`, every chunk but the first holds a live block, and the capacity has fallen by just what the call returned. No block moves, and the mode next changes when it would have.
-12. An arena can grow and give back any number of times, and doing so all day takes no more memory than doing so for a minute. The open question has the one allowance.
+12. An arena can grow and give back any number of times, and doing so all day takes no more memory than doing so for a minute. The open question has the allowances.
 
 ## Other rules
 - A chunk never moves or shrinks, and is kept for reuse until `trim` gives it back or the arena is dropped.

@@ -35,6 +35,7 @@ demo/main.stet is a small school bus planner. Build and run it with `stet build 
 | `mark()`, `rewind(mark)` | Saves a moment, and frees the blocks that were allocated since. Marks nest, can be reused, and needn't be released. |
 | `keep(mark, edit blocks)` | Rewinds to the mark, and keeps what's in these blocks. The newer ones are replaced in the list. |
 | `reset()` | Frees every block. |
+| `trim()` | Gives back the chunks that hold no live block, apart from the first, and returns how many bytes that was. |
 | `mode()`, `stats()` | Give the mode, and counts of bytes, chunks and changes of mode. |
 | `mode_changes()`, `take_mode_changes()` | List the latest `listed_changes` changes of mode, each with its number and the statistics at that time. Taking the list empties it. |
 
@@ -42,7 +43,7 @@ demo/main.stet is a small school bus planner. Build and run it with `stet build 
 
 An arena starts recycling when it holds `recycle_after` bytes of individually freed blocks. From then on it merges holes that touch, and puts each block in the smallest hole that fits. It goes back to bumping when it's rewound to a mark from before the recycling, if that leaves less than half of `recycle_after` freed. Each start of the recycling visits every freed block, so it's slow to change mode in every trial while many small blocks stay freed. At worst that's about 0.1 ms a trial with the default threshold, and 34 ms with one of 16 MiB. It also visits each chunk, at about 20 ns apiece.
 
-A chunk that's taken while bumping doubles the capacity. While recycling, one is only taken if no hole fits, and it adds an eighth. Either is as large as its block if that's more. Chunks are kept until the arena is dropped, and a block can't span two. So a single route that never stops growing leaves a trail of chunks that are too small for it, and the capacity can reach 11.4 times its size.
+A chunk that's taken while bumping doubles the capacity. While recycling, one is only taken if no hole fits, and it adds an eighth. Either is as large as its block if that's more. Chunks are kept until `trim` gives them back, and a block can't span two. So a single route that never stops growing leaves a trail of chunks that are too small for it, and without `trim` the capacity can reach 11.4 times its size.
 
 ## Keeping the best plan so far
 Make one mark, and after each trial keep whichever plan is better. Everything else goes at once, including the plan that was just beaten.
@@ -70,6 +71,30 @@ A listed block that's newer than the mark is a *winner*. The rewind frees it lik
 Apart from its chunks, the arena is then as if it had been rewound and had allocated the successors, so a rewind to any earlier mark frees them. Keeping never starts the recycling. While bumping, the winners slide down to the mark and leave no holes, and while recycling they stay where they are. It only takes a chunk if it ends the recycling, and a winner that lay in a hole below the mark has no room.
 
 It costs what the rewind would, plus time for the listed blocks and their bytes, of which it makes no second copy. It needs up to seven words for each listed block while it runs, or none if the list is all winners, in the order that they were bumped.
+
+## Giving memory back
+An arena keeps its chunks for the next job. `trim` gives back the ones that hold nothing, so that the rest of the program can use the memory.
+
+```stet
+import depot/arena { Arena, Options }
+
+fn main() {
+  var routes = Arena.new(Options { id: 0 })
+  depot = routes.store("Depot")
+  mark = routes.mark()
+  for _ in 0..10_000 { _ = routes.allocate(64) }
+  routes.rewind(mark)
+
+  Console.print("{routes.trim()} {routes.stats().capacity}")  // 1032192 16384
+  Console.print(routes.bytes(depot).utf8_lossy())  // Depot
+}
+```
+
+**It's worth calling between jobs, when the next one needs much less than the last:** after the trials and before hours of revising, or after a route has outgrown its chunks. A `capacity` that's far above `live_bytes` is the sign. **Don't call it between trials of the same size,** since each would have to take its chunks from the system again. No block moves, so a single live block holds its whole chunk, even one of size 0. Call it after a `keep` or a rewind, which leave the later chunks empty.
+
+Blocks and marks work as before, and the mode changes just when it would have. So while bumping, `hole_bytes` still counts what was freed in a chunk that has gone, and can be more than the capacity. Later chunks go by the capacity that's left, and none is taken until a block needs it. The call visits each chunk, and while bumping it also visits the freed blocks at the start of each.
+
+An arena whose `recycle_after` is never reached can still grow. Each of its new chunks is as large as those that are left, and it keeps 16 bytes for each rewind that leaves newer blocks behind than the last one did, even once they've been freed and given back.
 
 ## Speed
 Bumping keeps no record of a block, and a rewind drops any number of untouched blocks at once. These are nanoseconds per block on one busy machine, from bench/main.stet, for routes of 8 to 120 bytes. Each includes writing to the block, keeping its handle and freeing it.
@@ -107,7 +132,8 @@ These hold for any sequence of calls on a new arena, with any options, **as long
 - **A rewind frees exactly the blocks allocated since its mark,** in either mode and wherever they were placed, even if the mark has been rewound past. `reset` frees them all.
 - **`keep` gives each winner a new block with exactly its bytes,** in either mode and wherever the two lie, and returns older blocks as they are. It frees what a rewind would, the successors are the only new blocks, and a rewind to any earlier mark frees them. Two places in the list get the same block just if they had the same one.
 - `keep` leaves the mode that a rewind would, and takes no chunk unless that ends the recycling.
-- **A live block keeps its bytes,** whatever is allocated, freed, rewound, kept or written in other blocks, and no two live blocks share a byte. `store` copies its contents in full.
+- **`trim` leaves just the first chunk and those that hold a live block,** and frees no block. It leaves the count of freed bytes as it was, and so the count that a rewind to any mark would leave, which are what decide the next change of mode.
+- **A live block keeps its bytes,** whatever is allocated, freed, rewound, kept, given back or written in other blocks, and no two live blocks share a byte. `store` copies its contents in full.
 - **No chunk is taken while recycling if the block fits anywhere between the live blocks,** and it then goes at the start of a smallest gap that fits.
 - **`has` is right about every block that was ever allocated,** so one that's gone stays gone. `bytes`, `free` and `keep` succeed for just the live ones. `free` frees no other block, and allocating frees none.
 - The checks on the arena's own indexes and addresses never fail.
@@ -115,18 +141,20 @@ These hold for any sequence of calls on a new arena, with any options, **as long
 These hold for every call that returns, even after another arena's block has been used.
 - A block's `size` is the one that was asked for, and a refused `free` changes nothing. Nor does a refused `keep`, even in its list.
 - `free` refuses a block that an arena with another id allocated.
-- `free`, `rewind` and `reset` never take a chunk.
+- `free`, `rewind` and `reset` never take a chunk, and only `trim` gives one back.
+- **`trim` returns just what the capacity has fallen by,** and never changes the mode. If it returns 0, it has changed nothing.
 - **Allocating takes one chunk at most, of just the size that's given above for its mode.** The capacity in the statistics is the total of the chunks.
-- An arena can't run out of numbers for its chunks before it has outgrown the address space.
+- An arena can't run out of numbers for its chunks before it has outgrown the address space, however often it grows and gives back.
 - `id`, `recycle_after` and `listed_changes` stay as they were given.
 - The recycling starts with just the `free` that brings the arena's count of freed bytes up to `recycle_after`. Neither a rewind nor `keep` ever starts it, and allocating never changes the mode.
 - Each change of mode is counted and added to the list, and nothing else is. One that `keep` makes is listed with the statistics that the call leaves. A change only leaves the list when it's taken, or is no longer among the latest `listed_changes`.
 
-Every loop is proved to end, and every index and sum is either proved safe or leads to one of the panics below. `stet add` still counts four loops and some guards, because they need the package's claims, which `stet prove deps` proves. The proofs take std's sort on trust, which `keep` uses.
+Every loop is proved to end, and every index and sum is either proved safe or leads to one of the panics below. `stet add` still counts five loops and some guards, because they need the package's claims, which `stet prove deps` proves. The proofs take std's sort on trust, which `keep` uses.
 
 ## What's only tested
-- The live bytes and hole bytes in the statistics, that the count of freed bytes is the one that the statistics describe, when a rewind goes back to bumping, where a bumped block goes, when bumping takes a chunk, and how large the first chunk is. So are that bumped successors leave no holes, and that `keep` takes one chunk at most, of the usual size and only for winners from below the mark. tests/model.tests compares these, and the rules above, with a plain list of blocks after every step of generated, exhaustive and long random sequences, of a small planner's day, and of an arena with 70 chunks.
+- The live bytes and hole bytes in the statistics, that the count of freed bytes is the one that the statistics describe, when a rewind goes back to bumping, where a bumped block goes, when bumping takes a chunk, and how large the first chunk is. So are that bumped successors leave no holes, and that `keep` takes one chunk at most, of the usual size and only for winners from below the mark. tests/model.tests compares these, and the rules above, with a plain list of blocks after every step of generated, exhaustive and long random sequences, of a small planner's day, of an arena with 70 chunks, and of one that keeps giving chunks back.
 - Memory stays level. test/level_memory.stet runs millions of trials, revisions, changes of mode and rounds of keeping the best plan under a limit of 2 MiB, which counts the bookkeeping too. It also checks that memory is in proportion to the live blocks, from 100 of them to a million. A plan that fills nine tenths of its chunks grows by an eighth at most in 20 million revisions (test/at_scale.stet).
+- A chunk that's given back can be used by another arena, and a million rounds of growing and giving back fit in 2 MiB, while bumping, recycling or changing mode every round (test/level_memory.stet). The counts stay right after 256 TiB have been bumped and given back (test/at_scale.stet).
 - Keeping makes no second copy of a winner of 256 MiB, and takes no more than eight words for each of 100,000 listed blocks (test/level_memory.stet). It stays quick with a million shuffled winners, or with a loser of 1 GiB (test/at_scale.stet).
 - Bumping a million blocks takes no memory but their chunk. That the bump itself never allocates is proved.
 - Calls stay quick with 200,000 holes, a million nested marks or a block of 1 GiB, and blocks work beyond 4 GiB in a chunk, and in over 150 chunks (test/at_scale.stet). That `stats` and a rewind are as quick with 100 chunks as with 10 is only measured, by bench/main.stet.
@@ -134,4 +162,4 @@ Every loop is proved to end, and every index and sum is either proved safe or le
 - A program doesn't compile if it makes an arena without an id, or copies one (test/misuse.sh).
 
 ## What's checked at run time
-An arena panics on a size that's negative or over 2^47, on a mark from an arena with another id, and after 2^56 rewinds or recycled blocks. It also panics if it notices that it has been damaged by a block or a mark from an arena with the same id, or if a count of bytes goes out of range. That the counts stay in range is only tested. The program stops as out of memory if the system can't supply a chunk or the bookkeeping, or if the arena would have to keep track of 2^32 recycled blocks, holes or runs of bumped blocks at once.
+An arena panics on a size that's negative or over 2^47, on a mark from an arena with another id, and after 2^56 rewinds, changes of chunk or recycled blocks. It also panics if it notices that it has been damaged by a block or a mark from an arena with the same id, or if a count of bytes goes out of range. That includes bumping 2^61 bytes with no rewind and no recycling. That the counts otherwise stay in range is only tested. The program stops as out of memory if the system can't supply a chunk or the bookkeeping, or if the arena would have to keep track of 2^32 recycled blocks, holes or runs of bumped blocks at once.
