@@ -90,7 +90,7 @@ fn main() {
 }
 ```
 
-**It's worth calling between jobs, when the next one needs much less than the last:** after the trials and before hours of revising, or after a route has outgrown its chunks. A `capacity` that's far above `live_bytes` is the sign. **Don't call it between trials of the same size,** since each would have to take its chunks from the system again. No block moves, so a single live block holds its whole chunk, even one of size 0. Call it after a `keep` or a rewind, which leave the later chunks empty.
+**It's worth calling between jobs, when the next one needs much less than the last:** after the trials and before hours of revising, or after a route has outgrown its chunks. A `capacity` that's far above `live_bytes` is the sign. **Don't call it between trials of the same size,** since each would have to take its chunks from the system again. No block moves, so a single live block holds its whole chunk, even one of size 0. Call it after a rewind or a `keep`. While recycling, though, `keep` leaves its winners where they are, so a few scattered ones can hold every chunk. A recycling arena also keeps its bookkeeping at its peak until the recycling ends. That's 24 bytes a block, which `trim` doesn't give back and `capacity` doesn't count.
 
 Blocks and marks work as before, and the mode changes just when it would have. So while bumping, `hole_bytes` still counts what was freed in a chunk that has gone, and can be more than the capacity. Later chunks go by the capacity that's left, and none is taken until a block needs it. The call visits each chunk, and while bumping it also visits the freed blocks at the start of each.
 
@@ -128,31 +128,36 @@ bench/day.stet is a planner's whole day in one arena, and is the load that the p
 Its peak is 82 MB, of which 44 are the routes and 16 are the planner's `Block`s, at 32 bytes each. The arena keeps 24 bytes for each block that it has placed in a hole, and two bits for every 8 bytes of a chunk in which a bumped block has been freed.
 
 ## What's proved
-These hold for any sequence of calls on a new arena, with any options, **as long as it's only given its own blocks and marks.** proved.stet states them against a plain list of blocks, and rules.stet defines the words that the claims in arena.stet use. They say what a call has done when it returns, and don't rule out the stops in the last section.
+These hold for any sequence of calls on a new arena, with any options, **as long as it's only given its own blocks and marks.** proved.stet states them against a plain list of blocks, and rules.stet defines the words that the claims in arena.stet use. They say what a call has done when it returns, and don't rule out the stops in the last section. None of them limits the memory that the bookkeeping takes.
 - **A rewind frees exactly the blocks allocated since its mark,** in either mode and wherever they were placed, even if the mark has been rewound past. `reset` frees them all.
-- **`keep` gives each winner a new block with exactly its bytes,** in either mode and wherever the two lie, and returns older blocks as they are. It frees what a rewind would, the successors are the only new blocks, and a rewind to any earlier mark frees them. Two places in the list get the same block just if they had the same one.
+- **`keep` gives each winner a new block with exactly its bytes,** in either mode and wherever the two lie, and leaves older blocks as they are. It frees what a rewind would. The successors are the only new blocks, and a rewind to any earlier mark frees them. A winner that's listed twice gets one successor, and different winners get different ones.
 - `keep` leaves the mode that a rewind would, and takes no chunk unless that ends the recycling.
-- **`trim` leaves just the first chunk and those that hold a live block,** and frees no block. It leaves the count of freed bytes as it was, and so the count that a rewind to any mark would leave, which are what decide the next change of mode.
+- **`trim` leaves just the first chunk and those that hold a live block,** and frees no block. It doesn't alter the count of freed bytes that decides when the mode changes, either now or after a rewind to any mark.
 - **A live block keeps its bytes,** whatever is allocated, freed, rewound, kept, given back or written in other blocks, and no two live blocks share a byte. `store` copies its contents in full.
-- **No chunk is taken while recycling if the block fits anywhere between the live blocks,** and it then goes at the start of a smallest gap that fits.
-- **`has` is right about every block that was ever allocated,** so one that's gone stays gone. `bytes`, `free` and `keep` succeed for just the live ones. `free` frees no other block, and allocating frees none.
+- **No chunk is taken while recycling if the block fits in any free space of a chunk.** It then goes at the start of the smallest gap that fits, or of one that's as small.
+- **`has` is right about every block that was ever allocated,** so one that's gone stays gone. `bytes`, `free` and `keep` succeed for live blocks, and refuse all others. `free` frees no other block, and allocating frees none.
 - The checks on the arena's own indexes and addresses never fail.
 
-These hold for every call that returns, even after another arena's block has been used.
-- A block's `size` is the one that was asked for, and a refused `free` changes nothing. Nor does a refused `keep`, even in its list.
+The next ones hold for every call that returns, even after another arena's block has been used.
+- A block's `size` is the one that was asked for, and a refused `free` or `keep` changes nothing, not even the list that `keep` was given.
 - `free` refuses a block that an arena with another id allocated.
 - `free`, `rewind` and `reset` never take a chunk, and only `trim` gives one back.
 - **`trim` returns just what the capacity has fallen by,** and never changes the mode. If it returns 0, it has changed nothing.
 - **Allocating takes one chunk at most, of just the size that's given above for its mode.** The capacity in the statistics is the total of the chunks.
 - An arena can't run out of numbers for its chunks before it has outgrown the address space, however often it grows and gives back.
 - `id`, `recycle_after` and `listed_changes` stay as they were given.
-- The recycling starts with just the `free` that brings the arena's count of freed bytes up to `recycle_after`. Neither a rewind nor `keep` ever starts it, and allocating never changes the mode.
-- Each change of mode is counted and added to the list, and nothing else is. One that `keep` makes is listed with the statistics that the call leaves. A change only leaves the list when it's taken, or is no longer among the latest `listed_changes`.
+- The recycling starts exactly when a `free` brings the arena's count of freed bytes up to `recycle_after`. Neither a rewind nor `keep` ever starts it, and allocating never changes the mode.
+- Each change of mode is counted, and listed with its number and the new mode. Nothing else is listed. A change only leaves the list when it's taken, or is no longer among the latest `listed_changes`. One that `keep` makes has the statistics that the call leaves. The other figures in the list are only tested.
 
-Every loop is proved to end, and every index and sum is either proved safe or leads to one of the panics below. `stet add` still counts five loops and some guards, because they need the package's claims, which `stet prove deps` proves. The proofs take std's sort on trust, which `keep` uses.
+Every loop is proved to end, and every index and sum is either proved safe or leads to one of the panics below. `stet add` still reports five loops and some guards as unproved, because it leaves the package's claims to `stet prove deps`. The proofs take std's sort on trust, which `keep` uses.
 
 ## What's only tested
-- The live bytes and hole bytes in the statistics, that the count of freed bytes is the one that the statistics describe, when a rewind goes back to bumping, where a bumped block goes, when bumping takes a chunk, and how large the first chunk is. So are that bumped successors leave no holes, and that `keep` takes one chunk at most, of the usual size and only for winners from below the mark. tests/model.tests compares these, and the rules above, with a plain list of blocks after every step of generated, exhaustive and long random sequences, of a small planner's day, of an arena with 70 chunks, and of one that keeps giving chunks back.
+- tests/model.tests compares the arena with a plain list of blocks after every step of generated, exhaustive and long random sequences, of a small planner's day, of an arena with 70 chunks, and of one that keeps giving chunks back. Besides the rules above, it checks:
+  - the live bytes and hole bytes in the statistics
+  - that the count of freed bytes, which the proved rules about the mode go by, is what has really been freed
+  - when a rewind goes back to bumping
+  - where a bumped block goes, when bumping takes a chunk, and how large the first chunk is
+  - that bumped successors leave no holes, and that `keep` takes one chunk at most, of the usual size and only for winners from below the mark
 - Memory stays level. test/level_memory.stet runs millions of trials, revisions, changes of mode and rounds of keeping the best plan under a limit of 2 MiB, which counts the bookkeeping too. It also checks that memory is in proportion to the live blocks, from 100 of them to a million. A plan that fills nine tenths of its chunks grows by an eighth at most in 20 million revisions (test/at_scale.stet).
 - A chunk that's given back can be used by another arena, and a million rounds of growing and giving back fit in 2 MiB, while bumping, recycling or changing mode every round (test/level_memory.stet). The counts stay right after 256 TiB have been bumped and given back (test/at_scale.stet).
 - Keeping makes no second copy of a winner of 256 MiB, and takes no more than eight words for each of 100,000 listed blocks (test/level_memory.stet). It stays quick with a million shuffled winners, or with a loser of 1 GiB (test/at_scale.stet).
