@@ -1,6 +1,6 @@
 // Runs large jobs, gives back, and measures all that the arena still holds, in chunks or not.
 
-import arena { Arena, Block, Options }
+import arena { Arena, Block, Mark, Options }
 import runtime
 import tasks
 
@@ -102,7 +102,67 @@ fn keeping_a_few_recycled_blocks() {
   check(routes.stats().live_bytes == 0, "a rewind frees the plan")
 }
 
+data Trial { left: Block, mark: Mark, discarded: Block }
+
+// Returns the first thousand trials and the last. Each leaves one more block behind.
+fn run_trials(edit routes: Arena) -> List<Trial> {
+  count = 10_000_000
+  var trials = List<Trial>()
+  for number in 0..count {
+    left = filled(edit routes, 8, number)
+    mark = routes.mark()
+    discarded = filled(edit routes, 8, number + 1)
+    routes.rewind(mark)
+    if number < 1000 or number == count - 1 { trials.push(Trial { left, mark, discarded }) }
+  }
+
+  trials
+}
+
+fn resetting_after_trials() {
+  var routes = Arena.new(Options { id: 0 })
+  _ = run_trials(edit routes)
+  routes.reset()
+  check(routes.trim() == 134_201_344, "the trials' chunks go")
+  check_held(mebibyte)
+
+  stats = routes.stats()
+  check(stats.mode is :bumping and stats.chunks == 1 and stats.live_bytes == 0, "nothing is left")
+}
+
+fn resetting_after_trials_in_the_first_chunk() {
+  var routes = Arena.new(Options { id: 0, first_chunk_size: 128 * mebibyte })
+  _ = run_trials(edit routes)
+  routes.reset()
+  before = routes.stats()
+  check(routes.trim() == 0, "no chunk goes")
+  check_held(129 * mebibyte)
+  check(routes.stats() == before, "the statistics are as they were")
+}
+
+fn rewinding_to_an_early_trial() {
+  var routes = Arena.new(Options { id: 0 })
+  trials = run_trials(edit routes)
+  routes.rewind(trials[999].mark)
+  check(routes.trim() == 134_201_344, "the later trials' chunks go")
+  check_held(mebibyte)
+
+  check(routes.stats().live_bytes == 8000, "the early trials' blocks are left")
+  for number, trial in trials[..1000] {
+    check(routes.bytes(trial.left) == [u8.wrap(number); 8], "they have their bytes")
+    check(not routes.has(trial.discarded), "a discarded block stays gone")
+  }
+
+  oak = routes.store("Oak")
+  routes.rewind(trials[1000].mark)
+  check(not routes.has(oak), "a mark that has been rewound past still stands for its moment")
+  check(routes.stats().live_bytes == 8000, "it frees nothing older")
+}
+
 fn main() {
+  tasks.isolated(limits: limits, () => resetting_after_trials())
+  tasks.isolated(limits: limits, () => resetting_after_trials_in_the_first_chunk())
+  tasks.isolated(limits: limits, () => rewinding_to_an_early_trial())
   tasks.isolated(limits: limits, () => rewinding_recycled_blocks())
   tasks.isolated(limits: limits, () => freeing_blocks_one_by_one())
   tasks.isolated(limits: limits, () => keeping_a_few_recycled_blocks())
