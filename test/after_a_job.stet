@@ -1,6 +1,7 @@
 // Runs large jobs, gives back, and measures all that the arena still holds, in chunks or not.
 
 import arena { Arena, Block, Mark, Options }
+import random
 import runtime
 import tasks
 
@@ -159,7 +160,92 @@ fn rewinding_to_an_early_trial() {
   check(routes.stats().live_bytes == 8000, "it frees nothing older")
 }
 
+type Work = filling | filling_large_blocks | freeing | trials | changing_mode | keeping | trimming
+type Ending = rewinding | resetting | freeing
+
+// Leaves none of its blocks live, and returns how many of its rewinds may still be on record.
+fn run_job(edit routes: Arena, edit rng: random.Rng, options: Options, ending: Ending) -> Int {
+  start = routes.mark()
+  var blocks = List<Block>(), rewinds = 0
+  for _ in 0..rng.between(2, 7) {
+    count = rng.below(100_000)
+    match Work.all[rng.below(Work.all.size)] {
+      :filling => for _ in 0..count { blocks.push(routes.allocate(rng.below(100))) }
+      :filling_large_blocks => for _ in 0..1 << rng.below(15) {
+        blocks.push(routes.allocate(32_768 + rng.below(3) * 8))
+      }
+      :freeing => {
+        rng.shuffle(edit blocks)
+        for block in blocks.split_off(blocks.size / 2) { routes.free(block) }
+      }
+      :trials => for _ in 0..count {
+        blocks.push(routes.allocate(8))
+        mark = routes.mark()
+        _ = routes.allocate(8)
+        routes.rewind(mark)
+        rewinds += 1
+      }
+      :changing_mode => for _ in 0..count / 8 {
+        mark = routes.mark()
+        routes.free(routes.allocate(min(options.recycle_after, 65_536)))
+        routes.rewind(mark)
+      }
+      :keeping => {
+        blocks.retain(_ => rng.chance(0.5))
+        routes.keep(start, edit blocks)
+      }
+      :trimming => _ = routes.trim()
+    }
+  }
+
+  rng.shuffle(edit blocks)
+  match ending {
+    :rewinding => routes.rewind(start)
+    :resetting => routes.reset()
+    :freeing => for block in blocks { routes.free(block) }
+  }
+
+  if ending is :freeing { rewinds } else { 0 }
+}
+
+// Gives back, and returns what the arena then holds outside its chunks.
+fn bookkeeping(edit routes: Arena) -> Int {
+  _ = routes.take_mode_changes()
+  _ = routes.trim()
+  held() - routes.stats().capacity
+}
+
+// Whatever the jobs do, the arena ends up holding little more than it did before them.
+fn any_jobs(seed: Int) {
+  var rng = random.new(seed)
+  options = Options {
+    id: 0,
+    first_chunk_size: [8, 16_384, 64 * mebibyte][rng.below(3)],
+    recycle_after: [8, 65_536, Int.max_value()][rng.below(3)],
+    listed_changes: [1024, 1_000_000][rng.below(2)],
+  }
+
+  var routes = Arena.new(options), has_freed = rng.chance(0.5)
+  if has_freed { routes.free(routes.allocate(65_536)) }
+  for _ in 0..[0, 1, 100_000][rng.below(3)] { _ = routes.allocate(rng.below(100)) }
+
+  for job in 0..2 {
+    before = bookkeeping(edit routes)
+    ending = Ending.all[rng.below(Ending.all.size)]
+    rewinds = run_job(edit routes, edit rng, options, ending)
+    after = bookkeeping(edit routes)
+
+    // These are the allowances in README.md.
+    has_freed = ending is :freeing or has_freed and ending is :rewinding
+    needed = 16 * rewinds + if ending is :resetting { 0 } else { before }
+    bits = if has_freed { routes.stats().capacity / 31 } else { 0 }
+    most = needed + needed / 8 + bits + (256 << 10)
+    check(after < most, "job {job} of seed {seed} leaves under {most} bytes, and not {after}")
+  }
+}
+
 fn main() {
+  for seed in 0..300 { tasks.isolated(limits: limits, () => any_jobs(seed)) }
   tasks.isolated(limits: limits, () => resetting_after_trials())
   tasks.isolated(limits: limits, () => resetting_after_trials_in_the_first_chunk())
   tasks.isolated(limits: limits, () => rewinding_to_an_early_trial())
