@@ -18,6 +18,7 @@ import ./internals/handover { is_bumping_through, shares_memory }
 import ./internals/holes
 import ./internals/order { Order }
 import ./internals/recycler { Recycler }
+import ./internals/room { Room, no_room }
 import ./internals/runs { Stamp }
 
 // A number of bytes from 0 to 2^47, which is all the address space that a process has.
@@ -105,6 +106,7 @@ pub unique type Arena {
   // This has up to twice as many changes as are listed, so that the old ones are dropped in
   // batches.
   history: List<ModeChange> = [],
+  history_room: Room = no_room,
   // Every block that the arena has ever returned.
   issued: ProofOnly<List<Block>> = proof_only([]),
 }
@@ -361,7 +363,10 @@ fn Arena.change_mode(edit self, take recycler: Recycler?) {
   @recycler = recycler
   @change_count += 1
   if @history.size / 2 >= @listed_changes { @history.remove_range(0, @listed_changes) }
-  @history.push(ModeChange { freed_bytes: @bumper.freed_bytes, after: @stats() })
+  @history_room.push(edit @history, ModeChange {
+    freed_bytes: @bumper.freed_bytes,
+    after: @stats(),
+  })
 }
 
 pub fn Arena.mark(self) -> Mark {
@@ -513,11 +518,12 @@ pub fn Arena.reset(edit self) {
 }
 
 // Gives back every chunk that holds no live block, apart from the first, and returns how many bytes
-// that was. No block moves, and the mode changes just when it would have.
+// that was. It also gives back the bookkeeping that's no longer needed, which that doesn't count.
+// No block moves, and the mode changes just when it would have.
 pub fn Arena.trim(edit self) -> Int {
   claim if (old self).is_intact() { damaged never called }
   claim result == (old self).capacity() - @capacity() and result >= 0
-  claim result > 0 or identical(self, old self)
+  claim result > 0 or @memory.has_chunks_of(old @memory) and @stats() == (old self).stats()
   claim @mode() == (old self).mode()
 
   // The mode only changes by these counts.
@@ -539,7 +545,26 @@ pub fn Arena.trim(edit self) -> Int {
     @trim_chunk(@memory.order.chunk_at(rank))
   }
 
+  @trim_bookkeeping()
   capacity - @memory.capacity
+}
+
+fn Arena.trim_bookkeeping(edit self) {
+  spec is_sound = (old self).is_intact()
+
+  claim if is_sound { damaged never called }
+  claim @memory.has_chunks_of(old @memory) and @stats() == (old self).stats()
+  claim @mode_changes() == (old self).mode_changes()
+  claim if is_sound {
+    @has_blocks_of(old self) and @bumper.has_counts_of(old @bumper)
+  }
+
+  @bumper.trim()
+
+  // The changes that are no longer listed still go in batches, though smaller ones.
+  unlisted = @history.size - @listed_changes
+  if unlisted > @listed_changes / 16 { @history.remove_range(0, unlisted) }
+  @history_room.trim(edit @history)
 }
 
 // Gives back this chunk if it holds no live block.

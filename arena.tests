@@ -266,10 +266,12 @@ test "the statistics show each change of mode" {
 
 test "the latest changes of mode are listed, and all of them are counted" {
   listed_changes = each(1, 2, 5)
+  trims = each(false, true)
   var arena = Arena.new(Options { id: 0, recycle_after: 8, listed_changes })
   for count in 1..=30 {
     if count % 2 == 1 { arena.free(arena.allocate(8)) } else { arena.reset() }
     expected = List.filled_by(count, index => index + 1).last_items(listed_changes).list()
+    if trims and count % 3 == 0 { expect arena.trim() == 0 }
     expect arena.mode_changes().map(change => change.after.mode_changes) == expected
     expect arena.stats().mode_changes == count and arena.history.size <= 2 * listed_changes
   }

@@ -574,6 +574,24 @@ pub fn Bumper.forget(edit self, chunk: ChunkNumber) {
   }
 }
 
+// Gives back the bookkeeping that no block or mark needs.
+pub fn Bumper.trim(edit self) {
+  spec is_sound = (old self).is_valid()
+
+  claim @cursor == old @cursor and @limit == old @limit
+  claim @distance() == (old self).distance() and @freed_bytes == old @freed_bytes
+  claim if is_sound {
+    @is_valid() and @has_blocks_of(old self) and @knows_marks_of(old self)
+  }
+
+  claim if is_sound { @has_counts_of(old self) }
+  claim every layout: Layout {
+    if is_sound and (old self).lies_in(layout) { @lies_in(layout) }
+  }
+
+  @runs.trim()
+}
+
 // Forgets the blocks in these chunks, and keeps their trees of bits for the next visit.
 fn leave(edit legs: [Leg], dropped: [ChunkNumber]) {
   spec is_sound = every chunk in dropped {

@@ -7,6 +7,7 @@
 
 import ./chunks { granule }
 import ./damage { Distance }
+import ./room { Room, no_room }
 
 // It's never negative, so it can't match a vacant slot's.
 pub type Stamp = Size
@@ -21,6 +22,7 @@ pub type Runs {
   pub readonly index: u32 = 0,
   // Oldest first. None is empty, so rewinding doesn't pile them up.
   earlier: List<Run> = [],
+  room: Room = no_room,
 }
   claim @first <= @stamp and @index == @earlier.size
   claim every run in @earlier { run.first < @first }
@@ -63,7 +65,7 @@ pub inline fn Runs.cut(edit self, floor: Distance) {
 
   // Trials are often rewound to the same place again and again.
   if (@earlier.last()?.end else 0) != floor {
-    shorten(edit @earlier, @first, floor)
+    shorten(edit @earlier, edit @room, @first, floor)
     @index = u32.of(@earlier.size) else out_of_memory()
   }
 
@@ -72,7 +74,7 @@ pub inline fn Runs.cut(edit self, floor: Distance) {
 }
 
 // Makes the runs end at the floor. The current one joins them if the others fall short of it.
-inline fn shorten(edit earlier: List<Run>, current: Stamp, floor: Distance) {
+inline fn shorten(edit earlier: List<Run>, edit room: Room, current: Stamp, floor: Distance) {
   var first = current
   while earlier.last() is some(run) and run.end >= floor {
     decreases earlier.size
@@ -85,7 +87,14 @@ inline fn shorten(edit earlier: List<Run>, current: Stamp, floor: Distance) {
     _ = earlier.pop()
   }
 
-  if floor > 0 { earlier.push(Run { first, end: floor }) }
+  if floor > 0 { room.push(edit earlier, Run { first, end: floor }) }
+}
+
+// Gives back the memory of the runs that have been dropped.
+pub fn Runs.trim(edit self) {
+  claim @stamp == old @stamp and @is_like(old self)
+
+  @room.trim(edit @earlier)
 }
 
 // The rest is only for claims.
