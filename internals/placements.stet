@@ -8,6 +8,7 @@
 
 import ./chunks { Span, granule, granule_bits, no_span, span_at }
 import ./damage { ByteCount, byte_count, damaged }
+import ./room { Room, no_room }
 
 pub type Slot = u32
 
@@ -25,7 +26,7 @@ const size_mask = (1 << size_bits) - 1
 
 type Packed = u64
 
-// A vacant entry has no serial number, and its `older` means nothing.
+// A vacant entry has no serial number. Its links only give its place in the ring.
 type Entry {
   serial: Int = no_serial,
   packed: Packed = 0,
@@ -36,6 +37,7 @@ type Entry {
 
 pub type Placements {
   entries: List<Entry>,
+  room: Room = no_room,
   // By slot, the sizes that are too large to pack. It only grows when there's such a block.
   large_sizes: List<Size> = [],
   pub readonly newest: Slot = anchor,
@@ -82,14 +84,15 @@ pub inline fn Placements.add(edit self, serial: Serial, span: Span) -> Slot {
   entry.serial = serial
   entry.packed = (u64(span.start >> granule_bits) << size_bits) + u64(granules)
   entry.span = proof_only(span)
-  entry.older = replace(edit @newest, slot)
+  @newest = slot
   slot
 }
 
 fn Placements.add_vacancy(edit self) -> Slot {
   slot = Slot.of(@entries.size) else out_of_memory()
-  @entries.push(Entry {})
+  @room.push(edit @entries, Entry { older: @newest })
   @entry(@newest).newer = slot
+  @entry(anchor).older = slot
   slot
 }
 
@@ -105,14 +108,37 @@ pub inline fn Placements.remove(edit self, slot: Slot, size: Size) {
     @is_valid() and not @is_used(slot) and @matches_apart_from(slot, old self)
   }
 
+  if slot == @newest { @newest = @entry(slot).older }
+  @unlink(slot)
+
+  first_vacant = replace(edit @entry(@newest).newer, slot)
+  @entry(first_vacant).older = slot
+  @entry(slot) = Entry { older: @newest, newer: first_vacant }
+  @bytes = byte_count(@bytes - size)
+}
+
+inline fn Placements.unlink(edit self, slot: Slot) {
   Entry { older, newer, .. } = @entry(slot)
   @entry(older).newer = newer
   @entry(newer).older = older
-  if slot == @newest { @newest = older }
+}
 
-  first_vacant = replace(edit @entry(@newest).newer, slot)
-  @entry(slot) = Entry { newer: first_vacant }
-  @bytes = byte_count(@bytes - size)
+// Gives back the vacant entries at the end. A block's handle has its slot, so no block can move.
+pub fn Placements.trim(edit self) {
+  claim if (old self).is_valid() { damaged never called }
+  claim @bytes == old @bytes and @has_blocks_of(old self)
+  claim if (old self).is_valid() { @is_valid() }
+
+  while @entries.size > 1 and @entries[@entries.size - 1].serial == no_serial {
+    decreases @entries.size
+    invariant @has_blocks_of(old self)
+    invariant if (old self).is_valid() { @is_valid() }
+
+    @unlink(Slot.of(@entries.size - 1) else damaged())
+    _ = @entries.pop()
+  }
+
+  @room.trim(edit @entries)
 }
 
 // Whether any block has this serial number or a later one.
@@ -168,6 +194,12 @@ pub spec fn Placements.is_all_before(self, serial: Int) -> Bool {
   every slot: Slot { @serial(slot) < serial }
 }
 
+pub spec fn Placements.has_blocks_of(self, other: Placements) -> Bool {
+  every slot: Slot {
+    @serial(slot) == other.serial(slot) and (not @is_used(slot) or @span(slot) == other.span(slot))
+  }
+}
+
 // Whether every other slot is used by the same block in both, or by none.
 pub spec fn Placements.matches_apart_from(self, changed: Slot, other: Placements) -> Bool {
   every slot: Slot {
@@ -198,12 +230,14 @@ pub spec fn Placements.is_valid(self) -> Bool {
   }
 }
 
-// No two entries are followed by the same one.
+// The links agree in both directions.
 spec fn is_ring(entries: [Entry]) -> Bool {
-  (every entry in entries { entry.newer < entries.size and entry.older < entries.size })
-    and every i in 0..entries.size, j in 0..entries.size {
-      i == j or entries[i].newer != entries[j].newer
-    }
+  entries.size <= 1 << 32 and every slot, entry in entries {
+    entry.newer < entries.size
+      and entry.older < entries.size
+      and entries[entry.newer].older == slot
+      and entries[entry.older].newer == slot
+  }
 }
 
 // From the anchor, the ring goes through all of the blocks by age, and then through vacant entries.
@@ -216,13 +250,10 @@ spec fn is_in_order(entries: [Entry], newest: Slot) -> Bool {
     and (every slot, entry in entries {
       has_blocks_after = (slot == anchor or entry.serial >= 0) and slot != newest
       (entries[entry.newer].serial >= 0) == has_blocks_after
-        and (not has_blocks_after or entries[entry.newer].older == slot)
         and no_serial <= entry.serial <= entries[newest].serial
     })
     and (every slot, entry in entries {
-      if entry.serial >= 0 {
-        entries[entry.older].newer == slot and entries[entry.older].serial < entry.serial
-      }
+      if entry.serial >= 0 { entries[entry.older].serial < entry.serial }
     })
     and every i in 0..entries.size, j in 0..entries.size {
       if i != j and 0 <= entries[i].serial <= entries[j].serial {

@@ -55,3 +55,27 @@ test "blocks stay in order of age as slots are vacated and reused" (picks: List<
   for (_, span) in reverse live { expect placements.pop() == span }
   expect not placements.has_any_from(0) and placements.entries.size == most_live + 1
 }
+
+test "trimming leaves the slots up to the last live block, and the others are made afresh" (
+  picks: List<u8>,
+) {
+  var placements = Placements.new(), live = List<(Slot, Span)>(), gone = List<(Slot, Serial)>()
+  for serial, pick in picks {
+    if pick % 4 == 0 and not live.is_empty() {
+      (slot, span) = live.remove(Int(pick / 4) % live.size)
+      placements.remove(slot, span.size())
+      gone.push((slot, span.start / 8))
+    } else if pick % 4 == 1 {
+      placements.trim()
+      expect placements.slot_count() == Int(live.map(block => block.0).max() else anchor) + 1
+    } else {
+      span = Span { start: serial * 8, end: serial * 8 + 8 }
+      live.push((placements.add(serial, span), span))
+    }
+
+    expect not gone.any(((slot, own)) => placements.has(slot, own))
+  }
+
+  for (_, span) in reverse live { expect placements.pop() == span }
+  expect not placements.has_any_from(0)
+}

@@ -141,6 +141,17 @@ pub fn Recycler.release_chunk(edit self, memory: Chunks, chunk: Span) -> Bool {
   @holes.remove_whole(memory, chunk)
 }
 
+// Gives back the bookkeeping that no block or hole needs.
+pub fn Recycler.trim(edit self, memory: Chunks) {
+  spec is_sound = (old self).is_valid(memory)
+
+  claim if is_sound { damaged never called }
+  claim @live_bytes() == (old self).live_bytes() and @placements.has_blocks_of(old @placements)
+  claim if is_sound { @has_made_holes(old self, memory, memory) }
+
+  @placements.trim()
+}
+
 // Takes this many bytes out of the recycler's care, and returns their start.
 inline fn Recycler.find_room(edit self, edit memory: Chunks, size: BlockSize) -> Address {
   spec is_sound = (old self).is_valid(old memory) and size > 0 and size % granule == 0
