@@ -20,11 +20,21 @@ pub type Serial = Size
 const no_serial = -1
 
 // An entry packs a block's start and size into one word, both in granules. The start needs the
-// other 52 bits.
+// other 52 bits. A block that's too large for that has a size of 0, and in place of its start, its
+// index among the large ones.
 const size_bits = 12
 const size_mask = (1 << size_bits) - 1
 
 type Packed = u64
+
+inline fn pack(place: Int, granules: Int) -> Packed {
+  require 0 <= place < 1 << (64 - size_bits) and 0 <= granules <= size_mask
+
+  (u64(place) << size_bits) + u64(granules)
+}
+
+inline fn place_of(packed: Packed) -> Size { Int(packed >> size_bits) }
+inline fn granules_of(packed: Packed) -> Size { Int(packed & size_mask) }
 
 // A vacant entry has no serial number. Its links only give its place in the ring.
 type Entry {
@@ -35,11 +45,14 @@ type Entry {
   span: ProofOnly<Span> = proof_only(no_span),
 }
 
+type Large { slot: Slot, span: Span }
+
 pub type Placements {
   entries: List<Entry>,
   room: Room = no_room,
-  // By slot, the sizes that are too large to pack. It only grows when there's such a block.
-  large_sizes: List<Size> = [],
+  // The live blocks that are too large to pack, in no order.
+  large: List<Large> = [],
+  large_room: Room = no_room,
   pub readonly newest: Slot = anchor,
   pub readonly bytes: ByteCount = 0,
 }
@@ -72,17 +85,19 @@ pub inline fn Placements.add(edit self, serial: Serial, span: Span) -> Slot {
       and @matches_apart_from(result, old self)
   }
 
-  var slot = @entry(@newest).newer, granules = span.size() >> granule_bits
+  var slot = @entry(@newest).newer
   @bytes = byte_count(@bytes + span.size())
   if slot == anchor { slot = @add_vacancy() }
-  if granules > size_mask {
-    @set_large_size(slot, span.size())
-    granules = 0
+  granules = span.size() >> granule_bits
+  packed = if granules > size_mask {
+    @add_large(slot, span)
+  } else {
+    pack(span.start >> granule_bits, granules)
   }
 
   edit entry = @entry(slot)
   entry.serial = serial
-  entry.packed = (u64(span.start >> granule_bits) << size_bits) + u64(granules)
+  entry.packed = packed
   entry.span = proof_only(span)
   @newest = slot
   slot
@@ -96,9 +111,17 @@ fn Placements.add_vacancy(edit self) -> Slot {
   slot
 }
 
-fn Placements.set_large_size(edit self, slot: Slot, size: Size) {
-  @large_sizes.grow_to(Int(slot) + 1, 0)
-  @large_sizes[slot] = size
+fn Placements.add_large(edit self, slot: Slot, span: Span) -> Packed {
+  packed = pack(@large.size, 0)
+  @large_room.push(edit @large, Large { slot, span })
+  packed
+}
+
+// The last of the large blocks takes this one's index.
+fn Placements.remove_large(edit self, index: Size) -> Span {
+  if index >= @large.size { damaged() }
+  @entry(@large[@large.size - 1].slot).packed = pack(index, 0)
+  @large.swap_remove(index).span
 }
 
 // The size has to be that of the span that was added.
@@ -108,7 +131,9 @@ pub inline fn Placements.remove(edit self, slot: Slot, size: Size) {
     @is_valid() and not @is_used(slot) and @matches_apart_from(slot, old self)
   }
 
-  if slot == @newest { @newest = @entry(slot).older }
+  Entry { packed, older, .. } = @entry(slot)
+  if granules_of(packed) == 0 { _ = @remove_large(place_of(packed)) }
+  if slot == @newest { @newest = older }
   @unlink(slot)
 
   first_vacant = replace(edit @entry(@newest).newer, slot)
@@ -139,6 +164,7 @@ pub fn Placements.trim(edit self) {
   }
 
   @room.trim(edit @entries)
+  @large_room.trim(edit @large)
 }
 
 // Whether any block has this serial number or a later one.
@@ -168,16 +194,15 @@ pub inline fn Placements.pop(edit self) -> Span {
   entry.serial = no_serial
   @newest = entry.older
 
-  granules = Int(entry.packed & size_mask)
-  start = Int(entry.packed >> size_bits) << granule_bits
-  size = if granules == 0 {
-    @large_sizes.get(slot) else damaged()
+  packed = entry.packed
+  span = if granules_of(packed) == 0 {
+    @remove_large(place_of(packed))
   } else {
-    granules << granule_bits
+    span_at(place_of(packed) << granule_bits, granules_of(packed) << granule_bits)
   }
 
-  @bytes = byte_count(@bytes - size)
-  span_at(start, size)
+  @bytes = byte_count(@bytes - span.size())
+  span
 }
 
 // The rest is only for claims.
@@ -225,9 +250,7 @@ pub spec fn Placements.span(self, slot: Slot) -> Span {
 pub spec fn Placements.is_valid(self) -> Bool {
   opaque
 
-  is_ring(@entries) and is_in_order(@entries, @newest) and every slot, entry in @entries {
-    entry.serial < 0 or is_packed(entry, @large_sizes.get(slot) else 0)
-  }
+  is_ring(@entries) and is_in_order(@entries, @newest) and are_packed(@entries, @large)
 }
 
 // The links agree in both directions.
@@ -262,9 +285,24 @@ spec fn is_in_order(entries: [Entry], newest: Slot) -> Bool {
     }
 }
 
-spec fn is_packed(entry: Entry, large_size: Int) -> Bool {
-  granules = Int(entry.packed % (1 << size_bits))
-  entry.span.is_whole()
-    and Int(entry.packed / (1 << size_bits)) * granule == entry.span.start
-    and entry.span.size() == if granules == 0 { large_size } else { granules * granule }
+// Each block's entry leads to its span, and each large block is on the list just once.
+spec fn are_packed(entries: [Entry], large: [Large]) -> Bool {
+  (every slot, entry in entries {
+    place = place_of(entry.packed)
+    granules = granules_of(entry.packed)
+    if entry.serial >= 0 {
+      entry.span.is_whole()
+        and if granules == 0 {
+          place < large.size and large[place].slot == slot and large[place].span == entry.span
+        } else {
+          entry.span.start == place * granule and entry.span.size() == granules * granule
+        }
+    }
+  })
+    and every index, block in large {
+      block.slot < entries.size
+        and entries[block.slot].serial >= 0
+        and granules_of(entries[block.slot].packed) == 0
+        and place_of(entries[block.slot].packed) == index
+    }
 }

@@ -69,10 +69,11 @@ test "trimming leaves the slots up to the last live block, and the others are ma
       placements.trim()
       expect placements.slot_count() == Int(live.map(block => block.0).max() else anchor) + 1
     } else {
-      span = Span { start: serial * 8, end: serial * 8 + 8 }
+      span = span_at(serial * 8, if pick % 4 == 2 { 8 } else { 32_760 + Int(pick / 4) * 8 })
       live.push((placements.add(serial, span), span))
     }
 
+    expect placements.large.size == live.count(((_, span)) => span.size() >= 32_768)
     expect not gone.any(((slot, own)) => placements.has(slot, own))
   }
 
