@@ -19,6 +19,12 @@ pub type HoleId = u32
 // This ends a list. It has an entry, which spares the tests for it when links are written.
 pub const no_hole: HoleId = 0
 
+// Holes only get new ids once there are more entries than this, and there are never fewer again.
+const least_entries = 4096
+
+// A large hole's size, what decides between those of that size, and its id.
+type LargeKey = (Int, Int, HoleId)
+
 // An entry that's not in use has an empty span, and its `next` is the next such entry.
 type Hole {
   span: Span = no_span,
@@ -74,7 +80,7 @@ pub type SizeLists {
   vacant: HoleId = no_hole,
   heads: Box<[HoleId; list_count]>,
   occupied: Occupied = Occupied {},
-  large: SortedMap<(Int, HoleId), ()>,
+  large: SortedMap<LargeKey, ()>,
   // The large hole that changed last is kept out of the set, since it's likely to change again.
   recent_large: HoleId = no_hole,
   clock: ProofOnly<Tick> = proof_only(Tick { count: 0 }),
@@ -87,6 +93,12 @@ pub fn SizeLists.new() -> SizeLists {
 }
 
 fn SizeLists.entry(self, id: HoleId) -> edit Hole { @holes.get(id) else damaged() }
+
+// Holes of the same size go by their ids while those can't change, and then by their addresses. So
+// new ids make no difference to where a block goes.
+inline fn SizeLists.key(self, id: HoleId, span: Span) -> LargeKey {
+  (span.size(), if @holes.size < least_entries { 0 } else { span.start }, id)
+}
 
 // The span is empty if the id isn't in use.
 pub inline fn SizeLists.span(self, id: HoleId) -> Span {
@@ -145,28 +157,28 @@ fn SizeLists.best_large_fit(self, size: BlockSize) -> HoleId? {
 
   prove if @is_valid() {
     every id: HoleId {
-      if @size_of(id) >= large_size and id != @recent_large { @large.has((@size_of(id), id)) }
+      if @is_in_set(id) { @large.has(@key(id, @listed(id))) }
     }
   }
 
   recent_size = @entry(@recent_large).span.size()
-  if @best_in_set(size) is some((set_size, id)) and not size <= recent_size <= set_size {
+  if @best_in_set(size) is some((set_size, _, id)) and not size <= recent_size <= set_size {
     return id
   }
 
   if recent_size >= size { @recent_large } else { none }
 }
 
-fn SizeLists.best_in_set(self, size: Int) -> (Int, HoleId)? {
+fn SizeLists.best_in_set(self, size: Int) -> LargeKey? {
   claim if @large.is_valid() {
-    (if result is some(key) { @large.has(key) and key.0 >= size }) and every other: (Int, HoleId) {
+    (if result is some(key) { @large.has(key) and key.0 >= size }) and every other: LargeKey {
       if @large.has(other) and other.0 >= size { result is some(key) and key.0 <= other.0 }
     }
   }
 
   smallest = (try @large.first()).key
   if smallest.0 >= size { return smallest }
-  for entry in @large.iter().at_least((size, no_hole)) { return entry.key }
+  for entry in @large.iter().at_least((size, Int.min_value(), no_hole)) { return entry.key }
   none
 }
 
@@ -194,6 +206,26 @@ fn SizeLists.add_vacancy(edit self) {
 
   @vacant = HoleId.of(@holes.size) else out_of_memory()
   @holes.push(Hole {})
+  if @holes.size == least_entries { @sort_by_address() }
+}
+
+fn SizeLists.sort_by_address(edit self) {
+  proved require @holes.size == least_entries
+  claim identical(self, SizeLists { ..old self, large: @large })
+  claim @large.is_valid() and every key: LargeKey {
+    @large.has(key) == (@is_in_set(key.2) and key == @key(key.2, @listed(key.2)))
+  }
+
+  @large = SortedMap.new()
+  for id, hole in @holes {
+    invariant @large.is_valid() and every key: LargeKey {
+      @large.has(key) == (key.2 < id and @is_in_set(key.2) and key == @key(key.2, @listed(key.2)))
+    }
+
+    if hole.span.size() >= large_size and id != @recent_large {
+      _ = @large.put(@key(HoleId(id), hole.span), ())
+    }
+  }
 }
 
 pub inline fn SizeLists.remove(edit self, id: HoleId) {
@@ -236,7 +268,7 @@ inline fn SizeLists.link(edit self, id: HoleId, span: Span) {
 
 fn SizeLists.link_large(edit self, id: HoleId, span: Span) {
   if @recent_large != no_hole {
-    _ = @large.put((@span(@recent_large).size(), @recent_large), ())
+    _ = @large.put(@key(@recent_large, @span(@recent_large)), ())
   }
 
   @recent_large = id
@@ -250,7 +282,7 @@ inline fn SizeLists.unlink(edit self, id: HoleId) {
   }
 
   Hole { span, previous, next, .. } = @entry(id)
-  list = ListIndex.of(span.size() >> granule_bits) else return @unlink_large(id, span.size())
+  list = ListIndex.of(span.size() >> granule_bits) else return @unlink_large(id, span)
 
   // Every link is written, even to `no_hole`, which is quicker than guessing which are needed.
   @entry(next).previous = previous
@@ -261,8 +293,8 @@ inline fn SizeLists.unlink(edit self, id: HoleId) {
   @occupied.remove_if(list, head == no_hole)
 }
 
-fn SizeLists.unlink_large(edit self, id: HoleId, size: Int) {
-  if id == @recent_large { @recent_large = no_hole } else { _ = @large.remove((size, id)) }
+fn SizeLists.unlink_large(edit self, id: HoleId, span: Span) {
+  if id == @recent_large { @recent_large = no_hole } else { _ = @large.remove(@key(id, span)) }
 }
 
 // The rest is only for claims.
@@ -342,13 +374,14 @@ spec fn SizeLists.has_large_set(self, loose: HoleId) -> Bool {
   @large.is_valid()
     and (@recent_large == no_hole
       or @recent_large != loose and @size_of(@recent_large) >= large_size)
-    and every key: (Int, HoleId) {
+    and every key: LargeKey {
       @large.has(key)
-        == (key.1 != loose
-          and key.1 != @recent_large
-          and key.0 == @size_of(key.1)
-          and key.0 >= large_size)
+        == (key.2 != loose and @is_in_set(key.2) and key == @key(key.2, @listed(key.2)))
     }
+}
+
+spec fn SizeLists.is_in_set(self, id: HoleId) -> Bool {
+  @size_of(id) >= large_size and id != @recent_large
 }
 
 spec fn SizeLists.is_vacant(self, id: HoleId, loose: HoleId) -> Bool {

@@ -59,3 +59,19 @@ test "the best fit is the one that a search of every hole finds" (seed: u32) {
     expect lists.holes.size == most_holes + 1
   }
 }
+
+test "large holes of the same size go by their ids, and by address once there are many entries" {
+  var lists = SizeLists.new()
+  ids = [2, 1, 3].map(mebibytes => lists.add(chunks.span_at(mebibytes << 20, large_size)))
+  _ = lists.add(chunks.span_at(4 << 20, 2 * large_size))
+  while lists.holes.size < least_entries - 1 { _ = lists.add(span_of_size(8)) }
+  expect lists.best_fit(large_size) == ids[0]
+
+  _ = lists.add(span_of_size(8))
+  for index in [1, 0, 2] {
+    expect lists.best_fit(large_size) == ids[index]
+    lists.remove(ids[index])
+  }
+
+  expect lists.large.is_empty()
+}
