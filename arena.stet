@@ -560,7 +560,7 @@ fn Arena.trim_bookkeeping(edit self) {
   }
 
   @bumper.trim()
-  if edit @recycler is some(recycler) { recycler.trim(@memory) }
+  if edit @recycler is some(recycler) { recycler.trim(edit @memory) }
 
   // The changes that are no longer listed still go in batches, though smaller ones.
   unlisted = @history.size - @listed_changes

@@ -146,6 +146,44 @@ pub fn Holes.remove_whole(edit self, memory: Chunks, chunk: Span) -> Bool {
   true
 }
 
+// Gives back the entries that no hole needs, by moving the last holes into them.
+pub fn Holes.trim(edit self, edit memory: Chunks) {
+  spec is_sound = (old self).is_valid(old memory)
+
+  claim if is_sound { damaged never called }
+  claim memory.has_chunks_of(old memory)
+  claim if is_sound {
+    @has_gained(old self, no_span) and @is_valid(memory) and @covers_writes(old memory, memory)
+  }
+
+  while @lists.can_shrink() {
+    decreases @lists.entry_count()
+    invariant memory.has_chunks_of(old memory)
+    invariant if is_sound {
+      @has_gained(old self, no_span) and @is_valid(memory) and @covers_writes(old memory, memory)
+    }
+
+    @drop_last_entry(edit memory)
+  }
+
+  @lists.trim()
+}
+
+fn Holes.drop_last_entry(edit self, edit memory: Chunks) {
+  spec is_sound = (old self).is_valid(old memory)
+
+  proved require @lists.can_shrink()
+  claim if is_sound { damaged never called }
+  claim memory.has_chunks_of(old memory) and @lists.entry_count() < (old @lists).entry_count()
+  claim if is_sound {
+    @has_gained(old self, no_span) and @is_valid(memory) and @covers_writes(old memory, memory)
+  }
+
+  last = HoleId.of(@lists.entry_count() - 1) else damaged()
+  id = @lists.shrink(last) else return
+  if last == @open { @open = id } else { write_tags(edit memory, @lists.span(id), id) }
+}
+
 // Takes this many bytes from the start of the smallest hole that has them.
 pub inline fn Holes.carve(edit self, edit memory: Chunks, size: BlockSize) -> Address? {
   spec is_sound = (old self).is_valid(old memory) and size > 0 and size % granule == 0

@@ -142,13 +142,15 @@ pub fn Recycler.release_chunk(edit self, memory: Chunks, chunk: Span) -> Bool {
 }
 
 // Gives back the bookkeeping that no block or hole needs.
-pub fn Recycler.trim(edit self, memory: Chunks) {
-  spec is_sound = (old self).is_valid(memory)
+pub fn Recycler.trim(edit self, edit memory: Chunks) {
+  spec is_sound = (old self).is_valid(old memory)
 
   claim if is_sound { damaged never called }
+  claim memory.has_chunks_of(old memory)
   claim @live_bytes() == (old self).live_bytes() and @placements.has_blocks_of(old @placements)
-  claim if is_sound { @has_made_holes(old self, memory, memory) }
+  claim if is_sound { @has_made_holes(old self, old memory, memory) }
 
+  @holes.trim(edit memory)
   @placements.trim()
 }
 

@@ -8,6 +8,7 @@ import sorted { SortedMap }
 import ./bits { is_set, lowest, lowest_from, with_bit, without_bit_if }
 import ./chunks { BlockSize, Span, granule, granule_bits, no_span }
 import ./damage { damaged }
+import ./room { Room, no_room }
 
 const list_count = 64 * 64
 pub const large_size = list_count * granule
@@ -25,7 +26,8 @@ const least_entries = 4096
 // A large hole's size, what decides between those of that size, and its id.
 type LargeKey = (Int, Int, HoleId)
 
-// An entry that's not in use has an empty span, and its `next` is the next such entry.
+// An entry that's not in use has an empty span, and is linked to the others that aren't. The first
+// of those has no `previous` that means anything.
 type Hole {
   span: Span = no_span,
   previous: HoleId = no_hole,
@@ -77,6 +79,7 @@ inline fn Occupied.first_from(self, list: ListIndex) -> ListIndex? {
 
 pub type SizeLists {
   holes: List<Hole>,
+  room: Room = no_room,
   vacant: HoleId = no_hole,
   heads: Box<[HoleId; list_count]>,
   occupied: Occupied = Occupied {},
@@ -205,7 +208,7 @@ fn SizeLists.add_vacancy(edit self) {
   }
 
   @vacant = HoleId.of(@holes.size) else out_of_memory()
-  @holes.push(Hole {})
+  @room.push(edit @holes, Hole {})
   if @holes.size == least_entries { @sort_by_address() }
 }
 
@@ -236,7 +239,70 @@ pub inline fn SizeLists.remove(edit self, id: HoleId) {
 
   @unlink(id)
   @entry(id) = Hole { next: @vacant }
+  @entry(@vacant).previous = id
   @vacant = id
+}
+
+pub inline fn SizeLists.entry_count(self) -> Size { @holes.size }
+
+pub inline fn SizeLists.can_shrink(self) -> Bool {
+  @vacant != no_hole and @holes.size > least_entries
+}
+
+// Drops the last entry. If that has a hole, this moves it to a vacant one, and returns its new id.
+pub fn SizeLists.shrink(edit self, last: HoleId) -> HoleId? {
+  proved require @can_shrink() and last == @entry_count() - 1
+  claim if (old self).is_valid() { damaged never called }
+  claim @entry_count() == last and (result is none) == ((old self).listed(last) == no_span)
+  claim if (old self).is_valid() {
+    @is_valid()
+      and if result is some(id) {
+        id != no_hole and (old self).listed(id) == no_span and @has_moved(old self, last, id)
+      } else {
+        every id: HoleId { @listed(id) == (old self).listed(id) }
+      }
+  }
+
+  hole = @holes[last]
+  if hole.span == no_span {
+    @unlink_vacant(last)
+    _ = @holes.pop()
+    return none
+  }
+
+  id = @vacant
+  @unlink_vacant(id)
+  @entry(id) = hole
+  if ListIndex.of(hole.span.size() >> granule_bits) is some(list) {
+    // It keeps its place in its list, which decides when it's used.
+    @entry(hole.next).previous = id
+    if hole.previous == no_hole { @heads[list] = id } else { @entry(hole.previous).next = id }
+  } else if last == @recent_large {
+    @recent_large = id
+  } else {
+    _ = @large.remove(@key(last, hole.span))
+    _ = @large.put(@key(id, hole.span), ())
+  }
+
+  _ = @holes.pop()
+  id
+}
+
+inline fn SizeLists.unlink_vacant(edit self, id: HoleId) {
+  Hole { previous, next, .. } = @entry(id)
+  if id == @vacant {
+    @vacant = next
+  } else {
+    @entry(previous).next = next
+    @entry(next).previous = previous
+  }
+}
+
+// Gives back the memory of the entries that have been dropped.
+pub fn SizeLists.trim(edit self) {
+  claim identical(self, SizeLists { ..old self, room: @room })
+
+  @room.trim(edit @holes)
 }
 
 pub inline fn SizeLists.resize(edit self, id: HoleId, span: Span) {
@@ -318,6 +384,17 @@ pub spec fn SizeLists.is_changed(self, before: SizeLists, changed: HoleId, span:
   }
 }
 
+pub spec fn SizeLists.has_moved(self, before: SizeLists, from: HoleId, to: HoleId) -> Bool {
+  every id: HoleId {
+    @listed(id)
+      == if id == from {
+        no_span
+      } else {
+        before.listed(if id == to { from } else { id })
+      }
+  }
+}
+
 pub spec fn SizeLists.is_valid(self) -> Bool {
   opaque
 
@@ -326,7 +403,7 @@ pub spec fn SizeLists.is_valid(self) -> Bool {
 
 // The loose entry is being moved, and is on no list.
 spec fn SizeLists.is_valid_without(self, loose: HoleId) -> Bool {
-  loose < @holes.size
+  loose < @holes.size <= 1 << 32
     and @listed(no_hole) == no_span
     and (every id: HoleId { @listed(id) == no_span or @listed(id).is_whole() })
     and @has_small_lists(loose)
@@ -390,13 +467,20 @@ spec fn SizeLists.is_vacant(self, id: HoleId, loose: HoleId) -> Bool {
 
 spec fn SizeLists.has_vacant_list(self, loose: HoleId) -> Bool {
   (@vacant == no_hole or @is_vacant(@vacant, loose)) and every id: HoleId {
-    if @is_vacant(id, loose) and @holes[id].next != no_hole {
-      next = @holes[id].next
-      @is_vacant(next, loose) and next != @vacant and every other: HoleId {
-        if @is_vacant(other, loose) and other != id { @holes[other].next != next }
-      }
+    if @is_vacant(id, loose) {
+      hole = @holes[id]
+      (id == @vacant or @is_vacant_link(hole.previous, id, loose))
+        and (hole.next == no_hole or @is_vacant_link(id, hole.next, loose))
     }
   }
+}
+
+spec fn SizeLists.is_vacant_link(self, first: HoleId, second: HoleId, loose: HoleId) -> Bool {
+  @is_vacant(first, loose)
+    and @is_vacant(second, loose)
+    and second != @vacant
+    and @holes[first].next == second
+    and @holes[second].previous == first
 }
 
 // No small hole is on a loop that its list's head doesn't lead to.

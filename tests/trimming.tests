@@ -1,6 +1,7 @@
 // Examples of `trim`, through the calls that a planner has.
 
-import arena { Arena, Block, Gone, Options, Stats }
+import arena { Arena, Block, Gone, Mark, Options, Stats, chunk_and_offset }
+import random
 
 fn extent(routes: Arena) -> (Int, Int) { (routes.stats().chunks, routes.stats().capacity) }
 
@@ -142,4 +143,59 @@ test "a chunk with a reused number still holds the newest blocks" {
 
   routes.rewind(mark)
   expect not routes.has(kept[0]) and routes.bytes(blocks[2]) == route(128, 128)
+}
+
+// Two arenas get the same calls, but only the second is trimmed. Each block has a handle in both.
+unique type Twins { arenas: List<Arena>, blocks: List<([Block; 2], Int)> = [], count: Int = 0 }
+
+fn Twins.allocate(edit self, size: Int) {
+  pair = [@arenas[0].allocate(size), @arenas[1].allocate(size)]
+  expect chunk_and_offset(@arenas[0], pair[0]) == chunk_and_offset(@arenas[1], pair[1])
+
+  // Its ends could be mistaken for the ids of holes.
+  @count += 1
+  for at in [0, size - 4] { @arenas[1].bytes(pair[1]).store_le32(at, u32(@count)) }
+  @blocks.push((pair, @count))
+}
+
+fn Twins.free(edit self, index: Int) {
+  (pair, number) = @blocks.swap_remove(index)
+  stops = @arenas[1].bytes(pair[1])
+  expect stops.le32(0) == u32(number) and stops.le32(stops.size - 4) == u32(number)
+  for twin, block in pair { @arenas[twin].free(block) }
+}
+
+// There are enough holes for them to get new ids, and many are alike, both small and large.
+test "a trim that returns 0 makes no difference to any later block" (seed: u32) {
+  set_time_limit(120s)
+  var rng = random.new(seed)
+  options = Options { id: 0, first_chunk_size: 8 << 20, recycle_after: 8 }
+  var twins = Twins { arenas: [Arena.new(options), Arena.new(options)] }
+  var marks = List<[Mark; 2]>()
+  twins.allocate(8)
+  twins.free(0)
+  for goal in [24_000, 2000, 6000, 0] {
+    marks.push([twins.arenas[0].mark(), twins.arenas[1].mark()])
+    while twins.blocks.size != goal {
+      grows = twins.blocks.size < goal
+      if twins.blocks.is_empty() or rng.chance(if grows { 0.98 } else { 0.1 }) {
+        twins.allocate(if rng.chance(0.003) { 32_768 } else { 8 + 8 * rng.below(2) })
+      } else {
+        twins.free(rng.below(twins.blocks.size))
+      }
+
+      if rng.chance(0.01) { expect twins.arenas[1].trim() == 0 }
+    }
+
+    if rng.chance(0.3) {
+      for twin, mark in marks[rng.below(marks.size)] { twins.arenas[twin].rewind(mark) }
+      for (pair, _) in twins.blocks {
+        expect twins.arenas[0].has(pair[0]) == twins.arenas[1].has(pair[1])
+      }
+
+      twins.blocks.retain(((pair, _)) => twins.arenas[0].has(pair[0]))
+    }
+
+    expect twins.arenas[0].stats() == twins.arenas[1].stats()
+  }
 }
