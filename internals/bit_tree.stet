@@ -66,6 +66,37 @@ pub fn BitTree.remove_from(edit self, floor: Size) {
   }
 }
 
+// Returns a tree of this many words, whose members are this one's, moved up by a number of words.
+// Those that don't fit are left out.
+pub fn BitTree.moved(self, shift: Int, word_count: Int) -> BitTree {
+  require -(1 << 40) <= shift <= 1 << 40 and 0 <= word_count <= 1 << 40
+  claim result.size == word_count * 64
+  claim every number: Size {
+    result.has(number) == (number < word_count * 64 and is_set(@words, number - shift * 64))
+  }
+
+  var tree = BitTree.new(word_count * 64), next: Size = 0
+  while @first_from(next) is some(member) {
+    decreases @words.size * 64 - next
+    invariant next % 64 == 0 and is_summarized(tree.words, tree.summaries)
+    invariant tree.size == word_count * 64 and word_count <= tree.words.size <= word_count + 1
+    invariant every number: Size {
+      source = number - shift * 64
+      is_set(tree.words, number)
+        == (number < word_count * 64 and source < next and is_set(@words, source))
+    }
+
+    index = member / 64
+    if 0 <= index + shift < word_count {
+      write_word(edit tree.words, edit tree.summaries, index + shift, @words[index])
+    }
+
+    next = (index + 1) * 64
+  }
+
+  tree
+}
+
 // The lowest member that isn't below this number.
 pub inline fn BitTree.first_from(self, number: Size) -> Size? {
   claim if result is some(found) { found >= number and @has(found) }
