@@ -266,8 +266,8 @@ pub inline fn Bumper.free(edit self, stamp: Stamp, span: Span, chunk_size: Chunk
         and freed.span == span
         and layout.size_of(chunk_of(span.start)) == chunk_size {
       live_block_can_be_freed(old self, freed)
-      prove @has_valid_bits(chunk_of(span.start)) and @room_in(chunk_of(span.start)) == chunk_size
-      freeing_keeps_valid(old self, self, freed, chunk_size)
+      prove @has_valid_bits(chunk_of(span.start))
+      freeing_keeps_valid(old self, self, freed)
     }
   }
 
@@ -590,9 +590,10 @@ pub fn Bumper.trim(edit self) {
   }
 
   @runs.trim()
+  for edit leg in @legs { leg.freed.trim() }
 }
 
-// Forgets the blocks in these chunks, and keeps their trees of bits for the next visit.
+// Forgets the blocks in these chunks, and keeps the memory of their bits for the next visit.
 fn leave(edit legs: [Leg], dropped: [ChunkNumber]) {
   spec is_sound = every chunk in dropped {
     chunk < (old legs).size and (old legs)[chunk].freed.is_valid(chunk)
@@ -641,12 +642,6 @@ spec fn Bumper.has_valid_bits(self, chunk: ChunkNumber) -> Bool {
   opaque
 
   chunk >= @legs.size or @legs[chunk].freed.is_valid(chunk)
-}
-
-spec fn Bumper.room_in(self, chunk: ChunkNumber) -> Int {
-  opaque
-
-  if chunk < @legs.size { @legs[chunk].freed.room() } else { 0 }
 }
 
 pub spec fn Bumper.stop(self, chunk: ChunkNumber) -> Int {
@@ -866,8 +861,5 @@ spec fn Bumper.has_valid_blocks(self) -> Bool {
 pub spec fn Bumper.lies_in(self, layout: Layout) -> Bool {
   @cursor <= @limit <= layout.end_of(chunk_of(@cursor))
     and (every rank, chunk in @path { layout.rank_of(chunk) == rank and layout.size_of(chunk) > 0 })
-    and every chunk: ChunkNumber {
-      @stop(chunk) <= layout.end_of(chunk)
-        and (@freed_in(chunk).is_empty() or @room_in(chunk) == layout.size_of(chunk))
-    }
+    and every chunk: ChunkNumber { @stop(chunk) <= layout.end_of(chunk) }
 }

@@ -3,7 +3,7 @@
 // Such a block's first four bytes and its last four are its *edges*. Read upward, the edges are
 // therefore a start, an end, a start and so on.
 
-import ./bit_tree { BitTree, no_bits }
+import ./bit_window { BitWindow, no_window }
 import ./chunks {
   Address, ChunkNumber, ChunkSize, Span, address_limit, chunk_of, chunk_start, max_chunk_size,
   offset_of,
@@ -14,8 +14,8 @@ const edge_size = 4
 const no_bottom = address_limit - 1
 
 pub type FreedBlocks {
-  // A bit for every four bytes of the chunk, from the first time that a block is freed.
-  edges: BitTree = no_bits,
+  // A bit for every four bytes, in the part of the chunk where blocks have been freed.
+  edges: BitWindow = no_window,
   // No freed block ends above this, which spares the bits while nothing new has been freed.
   top: Address = 0,
   // None starts below this.
@@ -23,9 +23,8 @@ pub type FreedBlocks {
   pub readonly bytes: ByteCount = 0,
   pub readonly spans: ProofOnly<List<Span>> = proof_only([]),
 }
-  claim @edges.size * edge_size <= max_chunk_size
   claim every bit: Size {
-    if @edges.has(bit) { bit < @edges.size }
+    if @edges.has(bit) { bit * edge_size < max_chunk_size }
   }
 
 pub fn FreedBlocks.new() -> FreedBlocks {
@@ -52,17 +51,14 @@ pub inline fn FreedBlocks.add(edit self, span: Span, chunk_size: ChunkSize) {
   claim @spans == old @spans + [span] and @bytes == old @bytes + span.size() and @has(span.start)
   claim if fits
       and (old self).is_valid(chunk_of(span.start))
-      and (old @spans.is_empty() or (old self).room() == chunk_size)
       and every other in old @spans { other.is_apart_from(span) } {
-    @is_valid(chunk_of(span.start)) and @room() == chunk_size
+    @is_valid(chunk_of(span.start))
   }
 
-  // A tree of another size is empty.
-  if @edges.size != chunk_size / edge_size { @edges = BitTree.new(chunk_size / edge_size) }
-
+  limit = chunk_size / edge_size
   for edge in [span.start, span.end - edge_size] {
-    if bit_of(edge) >= @edges.size { damaged() }
-    @edges.add(bit_of(edge))
+    if bit_of(edge) >= limit { damaged() }
+    @edges.add(bit_of(edge), limit)
   }
 
   @top = max(@top, span.end)
@@ -165,6 +161,16 @@ fn FreedBlocks.drain_from(edit self, floor: Address) {
   }
 }
 
+// Gives back the bits of the blocks that have been forgotten.
+pub fn FreedBlocks.trim(edit self) {
+  claim @spans == old @spans and @bytes == old @bytes
+  claim every chunk: ChunkNumber {
+    if (old self).is_valid(chunk) { @is_valid(chunk) }
+  }
+
+  @edges.trim(bit_of(@top))
+}
+
 fn bit_of(address: Address) -> Size { offset_of(address) / edge_size }
 
 // The rest is only for claims.
@@ -179,6 +185,7 @@ pub spec fn FreedBlocks.is_valid(self, chunk: ChunkNumber) -> Bool {
       chunk_of(span.start) == chunk
         and @bottom <= span.start
         and span.end <= @top
+        and chunk_of(@top) == chunk
         and @has_edge(span.start)
         and @has_edge(span.end - edge_size)
     })
@@ -198,9 +205,6 @@ pub spec fn are_apart(spans: [Span]) -> Bool {
     and every i in 0..spans.size, j in 0..spans.size { i == j or spans[i].is_apart_from(spans[j]) }
 }
 
-// The size of chunk that its tree was made for.
-pub spec fn FreedBlocks.room(self) -> Int { @edges.size * edge_size }
-
 // Whether the address is in their chunk, and isn't inside any of them.
 pub spec fn FreedBlocks.can_cut_at(self, address: Address) -> Bool {
   @is_valid(chunk_of(address))
@@ -210,12 +214,9 @@ pub spec fn FreedBlocks.can_cut_at(self, address: Address) -> Bool {
 
 // Whether these are just the blocks of `whole` that lie below the floor.
 pub spec fn FreedBlocks.is_part_below(self, whole: FreedBlocks, floor: Address) -> Bool {
-  @is_valid(chunk_of(floor))
-    and @room() == whole.room()
-    and @bytes == total_below(whole.spans, floor)
-    and every span: Span {
-      @spans.has(span) == (whole.spans.has(span) and span.start < floor)
-    }
+  @is_valid(chunk_of(floor)) and @bytes == total_below(whole.spans, floor) and every span: Span {
+    @spans.has(span) == (whole.spans.has(span) and span.start < floor)
+  }
 }
 
 pub spec fn total_below(spans: [Span], floor: Address) -> Int {

@@ -31,6 +31,7 @@ test "the freed blocks are those of a plain list, wherever the floor is" (seed: 
     plain.retain(block => block.start < floor)
     expect freed.bytes_below(floor) == plain.sum(block => block.size())
     freed.drop_from(floor)
+    if rng.chance(0.5) { freed.trim() }
     expect freed.list_from(chunk_start(chunk)) == plain
     expect freed.bytes == plain.sum(block => block.size())
   }

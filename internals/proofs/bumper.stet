@@ -168,7 +168,6 @@ proof fn only_one_chunk_is_near(bumper: Bumper, rank: Int, start: Int) {
 spec fn Bumper.has_freed_of(self, earlier: Bumper, chunk: ChunkNumber) -> Bool {
   @freed_in(chunk) == earlier.freed_in(chunk)
     and @has_valid_bits(chunk) == earlier.has_valid_bits(chunk)
-    and @room_in(chunk) == earlier.room_in(chunk)
 }
 
 spec fn Bumper.has_visit_of(self, earlier: Bumper, chunk: ChunkNumber) -> Bool {
@@ -248,7 +247,7 @@ proof fn live_block_can_be_freed(bumper: Bumper, block: Bumped) {
   }
 }
 
-proof fn freeing_keeps_valid(earlier: Bumper, later: Bumper, freed: Bumped, chunk_size: Int) {
+proof fn freeing_keeps_valid(earlier: Bumper, later: Bumper, freed: Bumped) {
   spec own = chunk_of(freed.span.start)
 
   require earlier.is_valid(), earlier.blocks.has(freed), earlier.is_alive(freed)
@@ -261,7 +260,7 @@ proof fn freeing_keeps_valid(earlier: Bumper, later: Bumper, freed: Bumped, chun
 
   require later.untouched == max(earlier.untouched, freed.stamp + 1)
   require later.freed_in(own) == earlier.freed_in(own) + [freed.span]
-  require later.has_valid_bits(own), later.room_in(own) == chunk_size
+  require later.has_valid_bits(own)
   require every chunk: ChunkNumber {
     later.has_visit_of(earlier, chunk) and (chunk == own or later.has_freed_of(earlier, chunk))
   }
@@ -354,7 +353,6 @@ spec fn Bumper.has_retreated(self, earlier: Bumper, floor: Int) -> Bool {
         and @base(chunk) == earlier.base(chunk)
         and @stop(chunk) == earlier.place(chunk, floor)
         and @has_valid_bits(chunk)
-        and (@freed_in(chunk).is_empty() or @room_in(chunk) == earlier.room_in(chunk))
     })
     and every chunk: ChunkNumber, span: Span {
       @freed_in(chunk).has(span)
@@ -464,12 +462,6 @@ proof fn retreating_keeps_layout(earlier: Bumper, later: Bumper, floor: Distance
   require later.has_retreated(earlier, floor), later.limit == later.cursor
   claim every layout: Layout {
     if earlier.lies_in(layout) { later.lies_in(layout) }
-  }
-
-  prove every chunk: ChunkNumber {
-    later.freed_in(chunk).is_empty() or not earlier.freed_in(chunk).is_empty()
-  } by {
-    prove later.freed_in(chunk).is_empty() or earlier.freed_in(chunk).has(later.freed_in(chunk)[0])
   }
 }
 
