@@ -9,8 +9,8 @@
 part proofs/bumper
 
 import ./chunks {
-  Address, BlockSize, ChunkNumber, ChunkSize, Layout, Offset, Span, address_limit, chunk_of,
-  chunk_start, granule, is_place, max_chunk_size, offset_of,
+  Address, BlockSize, ChunkNumber, ChunkSize, Layout, Offset, Span, chunk_of, chunk_start, granule,
+  is_place, max_chunk_size, offset_of,
 }
 import ./damage { Distance, as_distance, damaged, miscounted }
 import ./freed_blocks { FreedBlocks, total_below }
@@ -506,27 +506,15 @@ fn Bumper.retreat_along_path(edit self, floor: Distance) {
   @cursor = place
 }
 
-// Whether any block in this chunk is live.
+// Whether any block in this chunk is live. The counts say so, without a visit to any block.
 pub fn Bumper.holds_any_in(self, chunk: ChunkNumber) -> Bool {
   claim if @is_valid() { damaged never called }
   claim if @is_valid() {
     result == any address: Address { chunk_of(address) == chunk and @holds(address) }
   }
 
-  var next = chunk_start(chunk)
-  while @freed_from(next) is some(freed) and freed.start == next {
-    decreases address_limit - next
-    invariant if @is_valid() {
-      chunk_of(next) == chunk and @is_boundary(next) and every address: Address {
-        not (chunk_start(chunk) <= address < next and @holds(address))
-      }
-    }
-
-    next = freed.end
-  }
-
-  prove if @is_valid() and next < @stop(chunk) { @holds(next) }
-  next < @stop_in(chunk)
+  proof if @is_valid() { live_bytes_are_held(self, chunk) }
+  @stop_in(chunk) - chunk_start(chunk) > (@legs.get(chunk)?.freed.bytes else 0)
 }
 
 // Forgets a chunk that has no live block, so that another can have its number.

@@ -269,3 +269,25 @@ pub proof fn row_adds_up(freed: FreedBlocks, chunk: ChunkNumber, end: Address) {
     total_past(freed.spans, last.start, last)
   }
 }
+
+// They add up to no more than that in any case, and to less if they leave a byte out.
+pub proof fn broken_row_falls_short(freed: FreedBlocks, chunk: ChunkNumber, end: Address) {
+  require chunk_of(end) == chunk, freed.can_cut_at(end)
+  decreases end
+  claim total_below(freed.spans, end) <= offset_of(end)
+  claim every address: Address {
+    if chunk_start(chunk) <= address < end and total_below(freed.spans, end) == offset_of(end) {
+      any span in freed.spans { span.has(address) }
+    }
+  }
+
+  if offset_of(end) == 0 {
+    count_covers(freed, chunk, end)
+  } else if freed.spans.first_where(span => span.has(end - 1)) is some(last) {
+    broken_row_falls_short(freed, chunk, last.start)
+    total_past(freed.spans, last.start, last)
+  } else {
+    broken_row_falls_short(freed, chunk, end - 8)
+    total_past(freed.spans, end - 8, Span { start: end - 8, end })
+  }
+}

@@ -275,7 +275,7 @@ spec fn is_in_order(entries: [Entry], newest: Slot) -> Bool {
       (entries[entry.newer].serial >= 0) == has_blocks_after
         and no_serial <= entry.serial <= entries[newest].serial
     })
-    and (every slot, entry in entries {
+    and (every entry in entries {
       if entry.serial >= 0 { entries[entry.older].serial < entry.serial }
     })
     and every i in 0..entries.size, j in 0..entries.size {

@@ -583,3 +583,22 @@ proof fn empty_chunk_counts(bumper: Bumper, chunk: ChunkNumber, floor: Int) {
   freed_blocks.row_adds_up(bumper.legs[chunk].freed, chunk, bumper.place(chunk, floor))
   freed_blocks.row_adds_up(bumper.legs[chunk].freed, chunk, bumper.stop(chunk))
 }
+
+// A chunk's count of live bytes is above zero just if it holds some.
+proof fn live_bytes_are_held(bumper: Bumper, chunk: ChunkNumber) {
+  require bumper.is_valid()
+  claim (bumper.live_in(chunk) > 0)
+    == any address: Address { chunk_of(address) == chunk and bumper.holds(address) }
+
+  freed_blocks_were_passed(bumper)
+  if chunk < bumper.legs.size {
+    freed = bumper.legs[chunk].freed
+    stop = bumper.stop(chunk)
+    freed_blocks.count_covers(freed, chunk, stop)
+    if any address: Address { chunk_of(address) == chunk and bumper.holds(address) } {
+      freed_blocks.broken_row_falls_short(freed, chunk, stop)
+    } else {
+      freed_blocks.row_adds_up(freed, chunk, stop)
+    }
+  }
+}
