@@ -55,12 +55,12 @@ pub inline fn FreedBlocks.add(edit self, span: Span, chunk_size: ChunkSize) {
     @is_valid(chunk_of(span.start))
   }
 
+  first = bit_of(span.start)
+  last = bit_of(span.end - edge_size)
   limit = chunk_size / edge_size
-  for edge in [span.start, span.end - edge_size] {
-    if bit_of(edge) >= limit { damaged() }
-    @edges.add(bit_of(edge), limit)
-  }
-
+  if not first <= last < limit { damaged() }
+  @edges.add(first, limit)
+  @edges.add(last, limit)
   @top = max(@top, span.end)
   @bottom = min(@bottom, span.start)
   @bytes = byte_count(@bytes + span.size())
