@@ -523,7 +523,7 @@ pub fn Arena.reset(edit self) {
 pub fn Arena.trim(edit self) -> Int {
   claim if (old self).is_intact() { damaged never called }
   claim result == (old self).capacity() - @capacity() and result >= 0
-  claim result > 0 or @memory.has_chunks_of(old @memory) and @stats() == (old self).stats()
+  claim result > 0 or @has_figures_of(old self)
   claim @mode() == (old self).mode()
 
   // The mode only changes by these counts.
@@ -553,7 +553,7 @@ fn Arena.trim_bookkeeping(edit self) {
   spec is_sound = (old self).is_intact()
 
   claim if is_sound { damaged never called }
-  claim @memory.has_chunks_of(old @memory) and @stats() == (old self).stats()
+  claim @has_figures_of(old self)
   claim @mode_changes() == (old self).mode_changes()
   claim if is_sound {
     @has_blocks_of(old self) and @bumper.has_counts_of(old @bumper)

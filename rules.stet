@@ -214,6 +214,16 @@ spec fn Arena.has_block_in(self, chunk: ChunkNumber) -> Bool {
   any block in @issued { @has(block) and chunk_of(block.start) == chunk }
 }
 
+// Whether it has the same chunks, and the same of all else that `stats` reads.
+internal spec fn Arena.has_figures_of(self, earlier: Arena) -> Bool {
+  @memory.has_chunks_of(earlier.memory)
+    and @mode() == earlier.mode()
+    and @change_count == earlier.change_count
+    and @bumper.distance() == earlier.bumper.distance()
+    and @bumper.freed_bytes == earlier.bumper.freed_bytes
+    and @recycler?.placements.bytes == earlier.recycler?.placements.bytes
+}
+
 // Whether the chunks that are left are just the first one and those that hold a live block.
 internal spec fn Arena.has_trimmed(self, earlier: Arena) -> Bool {
   every chunk: ChunkNumber {

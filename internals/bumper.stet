@@ -578,7 +578,13 @@ pub fn Bumper.trim(edit self) {
   }
 
   @runs.trim()
-  for edit leg in @legs { leg.freed.trim() }
+  for at in 0..@legs.size {
+    invariant have_been_trimmed(@legs, old @legs)
+
+    @legs[at].freed.trim()
+  }
+
+  proof if is_sound { trimming_keeps_valid(old self, self) }
 }
 
 // Forgets the blocks in these chunks, and keeps the memory of their bits for the next visit.

@@ -180,12 +180,12 @@ pub spec fn FreedBlocks.is_valid(self, chunk: ChunkNumber) -> Bool {
   opaque
 
   are_apart(@spans)
+    and (@top == 0 or chunk_of(@top) == chunk)
     and @bytes == @spans.sum(span => span.end - span.start)
     and (every span in @spans {
       chunk_of(span.start) == chunk
         and @bottom <= span.start
         and span.end <= @top
-        and chunk_of(@top) == chunk
         and @has_edge(span.start)
         and @has_edge(span.end - edge_size)
     })

@@ -182,6 +182,9 @@ fn Holes.drop_last_entry(edit self, edit memory: Chunks) {
   last = HoleId.of(@lists.entry_count() - 1) else damaged()
   id = @lists.shrink(last) else return
   if last == @open { @open = id } else { write_tags(edit memory, @lists.span(id), id) }
+  proof if is_sound {
+    moving_keeps_valid(old self, old memory, self, memory, last, id)
+  }
 }
 
 // Takes this many bytes from the start of the smallest hole that has them.
@@ -397,6 +400,32 @@ proof fn adding_keeps_valid(
   require after.lists.is_valid(), after.lists.is_changed(before.lists, id, span)
   require id != no_hole, before.lists.listed(id) == no_span
   claim after.is_valid(memory), after.has_gained(before, span)
+}
+
+proof fn moving_keeps_valid(
+  before: Holes,
+  untagged: Chunks,
+  after: Holes,
+  memory: Chunks,
+  from: HoleId,
+  to: HoleId,
+) {
+  spec span = before.lists.listed(from)
+
+  require before.is_valid(untagged), identical(memory.layout, untagged.layout)
+  require span != no_span, to != no_hole, before.lists.listed(to) == no_span
+  require after.lists.is_valid(), after.lists.has_moved(before.lists, from, to)
+  require after.open == if from == before.open { to } else { before.open }
+  require after.rest == before.rest, after.open_start == before.open_start
+  require from == before.open or has_tags(memory, span, to)
+  require every address: Int {
+    from != before.open and span.has(address) or memory.byte(address) == untagged.byte(address)
+  }
+
+  claim after.is_valid(memory), after.has_gained(before, no_span)
+  claim after.covers_writes(untagged, memory)
+
+  prove to != before.open and after.hole(to) == before.hole(from)
 }
 
 proof fn losing_uncovers(before: Holes, after: Holes, memory: Chunks, id: HoleId, size: Int) {

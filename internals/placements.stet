@@ -29,6 +29,7 @@ type Packed = u64
 
 inline fn pack(place: Int, granules: Int) -> Packed {
   require 0 <= place < 1 << (64 - size_bits) and 0 <= granules <= size_mask
+  claim place_of(result) == place and granules_of(result) == granules
 
   (u64(place) << size_bits) + u64(granules)
 }
@@ -131,15 +132,45 @@ pub inline fn Placements.remove(edit self, slot: Slot, size: Size) {
     @is_valid() and not @is_used(slot) and @matches_apart_from(slot, old self)
   }
 
-  Entry { packed, older, .. } = @entry(slot)
+  packed = @entry(slot).packed
+  @vacate(slot)
+  prove if (old self).is_valid() and (old self).is_used(slot) {
+    every other, entry in @entries {
+      if entry.serial >= 0 {
+        (old @entries)[other].serial >= 0
+          and (granules_of(entry.packed) > 0
+            or granules_of(packed) > 0
+            or place_of(entry.packed) != place_of(packed))
+      }
+    }
+  }
+
   if granules_of(packed) == 0 { _ = @remove_large(place_of(packed)) }
-  if slot == @newest { @newest = older }
+  @bytes = byte_count(@bytes - size)
+}
+
+// Makes this the first of the vacant entries.
+inline fn Placements.vacate(edit self, slot: Slot) {
+  spec is_sound =
+    is_ring(old @entries) and is_in_order(old @entries, old @newest) and (old self).is_used(slot)
+
+  claim if is_sound { damaged never called }
+  claim if is_sound { is_ring(@entries) and is_in_order(@entries, @newest) }
+  claim not @is_used(slot) and @entries.size == old @entries.size
+  claim every other, entry in @entries {
+    former = (old @entries)[other]
+    other == slot
+      or entry.serial == former.serial
+        and entry.packed == former.packed
+        and entry.span == former.span
+  }
+
+  if slot == @newest { @newest = @entry(slot).older }
   @unlink(slot)
 
   first_vacant = replace(edit @entry(@newest).newer, slot)
   @entry(first_vacant).older = slot
   @entry(slot) = Entry { older: @newest, newer: first_vacant }
-  @bytes = byte_count(@bytes - size)
 }
 
 inline fn Placements.unlink(edit self, slot: Slot) {

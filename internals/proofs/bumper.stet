@@ -602,3 +602,45 @@ proof fn live_bytes_are_held(bumper: Bumper, chunk: ChunkNumber) {
     }
   }
 }
+
+// These are about bookkeeping that's given back.
+
+spec fn have_been_trimmed(legs: [Leg], earlier: [Leg]) -> Bool {
+  legs.size == earlier.size and every chunk: ChunkNumber {
+    if chunk < legs.size {
+      leg = legs[chunk]
+      former = earlier[chunk]
+      leg.entered == former.entered
+        and leg.base == former.base
+        and leg.used == former.used
+        and leg.freed.spans == former.freed.spans
+        and leg.freed.bytes == former.freed.bytes
+        and (leg.freed.is_valid(chunk) or not former.freed.is_valid(chunk))
+    }
+  }
+}
+
+proof fn trimming_keeps_valid(earlier: Bumper, later: Bumper) {
+  require earlier.is_valid(), have_been_trimmed(later.legs, earlier.legs)
+  require identical(later, Bumper { ..earlier, runs: later.runs, legs: later.legs })
+  require later.runs.stamp == earlier.runs.stamp, later.runs.is_like(earlier.runs)
+  claim later.is_valid() and later.has_blocks_of(earlier) and later.knows_marks_of(earlier)
+  claim later.has_counts_of(earlier)
+  claim every chunk: ChunkNumber { later.stop(chunk) == earlier.stop(chunk) }
+
+  prove every chunk: ChunkNumber {
+    later.has_visit_of(earlier, chunk) and later.has_freed_of(earlier, chunk)
+  }
+
+  prove every block in earlier.blocks { later.survives(block) == earlier.survives(block) }
+  prove later.has_valid_path()
+  prove later.has_valid_legs()
+  prove later.has_valid_blocks()
+  prove every floor: Int { later.freed_below(floor) == earlier.freed_below(floor) } by {
+    sum_same(
+      later.path,
+      chunk => later.live_from(chunk, floor),
+      chunk => earlier.live_from(chunk, floor),
+    )
+  }
+}
