@@ -78,8 +78,6 @@ pub fn BitTree.moved(self, shift: Int, word_count: Int) -> BitTree {
   var tree = BitTree.new(word_count * 64), next: Size = 0
   while @first_from(next) is some(member) {
     decreases @words.size * 64 - next
-    invariant next % 64 == 0 and is_summarized(tree.words, tree.summaries)
-    invariant tree.size == word_count * 64 and word_count <= tree.words.size <= word_count + 1
     invariant every number: Size {
       source = number - shift * 64
       is_set(tree.words, number)

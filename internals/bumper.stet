@@ -578,12 +578,7 @@ pub fn Bumper.trim(edit self) {
   }
 
   @runs.trim()
-  for at in 0..@legs.size {
-    invariant have_been_trimmed(@legs, old @legs)
-
-    @legs[at].freed.trim()
-  }
-
+  for at in 0..@legs.size { @legs[at].freed.trim() }
   proof if is_sound { trimming_keeps_valid(old self, self) }
 }
 

@@ -97,10 +97,6 @@ pub inline fn FreedBlocks.first_from(self, floor: Address) -> Span? {
   }
 
   prove if @can_cut_at(floor) {
-    any span in @spans { span.start == origin + first * edge_size }
-  }
-
-  prove if @can_cut_at(floor) {
     every span in @spans {
       if span.start == origin + first * edge_size { span.end >= origin + (last + 1) * edge_size }
     }
@@ -281,13 +277,10 @@ pub proof fn broken_row_falls_short(freed: FreedBlocks, chunk: ChunkNumber, end:
     }
   }
 
-  if offset_of(end) == 0 {
-    count_covers(freed, chunk, end)
-  } else if freed.spans.first_where(span => span.has(end - 1)) is some(last) {
+  if freed.spans.first_where(span => span.has(end - 1)) is some(last) {
     broken_row_falls_short(freed, chunk, last.start)
     total_past(freed.spans, last.start, last)
-  } else {
+  } else if offset_of(end) > 0 {
     broken_row_falls_short(freed, chunk, end - 8)
-    total_past(freed.spans, end - 8, Span { start: end - 8, end })
   }
 }

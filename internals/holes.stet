@@ -158,7 +158,6 @@ pub fn Holes.trim(edit self, edit memory: Chunks) {
 
   while @lists.can_shrink() {
     decreases @lists.entry_count()
-    invariant memory.has_chunks_of(old memory)
     invariant if is_sound {
       @has_gained(old self, no_span) and @is_valid(memory) and @covers_writes(old memory, memory)
     }

@@ -187,7 +187,6 @@ pub fn Placements.trim(edit self) {
 
   while @entries.size > 1 and @entries[@entries.size - 1].serial == no_serial {
     decreases @entries.size
-    invariant @has_blocks_of(old self)
     invariant if (old self).is_valid() { @is_valid() }
 
     @unlink(Slot.of(@entries.size - 1) else damaged())

@@ -245,8 +245,9 @@ pub inline fn Recycler.rewind(edit self, edit memory: Chunks, serial: Serial) {
   var row = @pop(memory, serial)
   for popped in 0..@placements.slot_count() {
     invariant @placements.count() <= (old @placements).slot_count() - popped
-    invariant memory.has_chunks_of(old memory)
     invariant if is_sound { @can_take(memory, row) and row.size() > 0 }
+
+    // Only blocks that are newer than the serial number have been popped.
     invariant if is_sound { @placements.keeps_older(old @placements, serial) }
     invariant if is_sound { @holes.covers_writes(old memory, memory) }
     invariant if is_sound {

@@ -211,9 +211,6 @@ internal proof fn writing_is_harmless(earlier: Arena, later: Arena, block: Block
 
   live_blocks_are_apart(earlier)
   live_blocks_are_taken(earlier)
-  prove every address: Address {
-    if block.takes_up(address) { earlier.is_taken(address) }
-  }
 
   if earlier.recycler is some(recycling) {
     recycler.recycler_survives(recycling, earlier.memory, later.memory)

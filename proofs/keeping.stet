@@ -442,7 +442,6 @@ proof fn passed_bytes_are_behind(arena: Arena) {
   }
 
   path_is_ranked_first(arena)
-  bumper.stays_on_its_path(arena.bumper)
 }
 
 // Whether the cursor could still come to each byte that was bumped from this floor on.

@@ -123,8 +123,6 @@ pub proof fn path_outlasts_growth(bumper: Bumper, before: Layout, after: Layout)
   require bumper.is_valid(), bumper.lies_in(before), after.has_sizes_of(before)
   require every chunk in bumper.path { after.rank_of(chunk) == before.rank_of(chunk) }
   claim bumper.lies_in(after)
-
-  freed_blocks_were_passed(bumper)
 }
 
 // No two chunks on the path have a distance in common.
@@ -386,7 +384,6 @@ proof fn cutting_retreats(earlier: Bumper, later: Bumper, floor: Int) {
 
   spec rank = later.path.size - 1
   floor_parts_the_path(earlier, floor, rank)
-  freed_blocks_were_passed(earlier)
   freed_below_goes_by_rank(earlier, floor, rank)
   prove chunk_of(later.cursor) == later.path[rank]
   prove every chunk: ChunkNumber { later.stop(chunk) == earlier.place(chunk, floor) }
