@@ -1,9 +1,8 @@
 # Notes
 
 ## Open questions
-- Is it all right that an arena which never reaches its threshold can still grow, however often it gives back? With the default threshold both causes soon stop, since the recycling starts.
-  - It keeps 16 bytes for each rewind that leaves newer blocks behind than the last one did, until a rewind drops them. That's 128 KiB at most for freed blocks by default. It needs them even once the blocks' chunk has gone, since a rewind to a mark that has been rewound past has to leave just the right count of freed bytes (rule 4). The other choice is to let that count be wrong.
-  - A chunk that's taken while bumping is as large as all the others together. So if a route is always replaced before it's freed, each chunk is larger than the last by the size of the first. The other choice is to depart from the usual sizes.
+- Is it all right that `trim` leaves the bits that say which bumped blocks have been freed, in a chunk that stays? They're about a thirty-second of that chunk at most, and go after a rewind to before those blocks. So a job that's bumped in a first chunk of 128 MiB and freed block by block can leave 4 MiB. This was taken to be within rule 13's "little more than its capacity", though it isn't one of the two allowances. The other choice is a second way to record freed blocks, which reading a block would have to look at too.
+- Is it all right that the choice among equal holes of 32 KiB or more has changed, for an arena that has had over 4,000 holes at once? It can affect `chunks` and `capacity`, though they were to stay as they were. The old choice depended on bookkeeping that rule 13 gives back, so keeping it would have broken rule 13 or rule 14.
 
 ## Rules that must always hold
 1. A rewind frees exactly the blocks allocated since the mark, wherever they were placed and however many chunks there are.
@@ -17,7 +16,12 @@
 9. After keeping, the only live blocks newer than the mark are the successors, and later rewinds are still exact. A successor is newer than every mark that was made before the call returned.
 10. Keeping the best plan for hours takes no more memory than keeping it for a minute.
 11. After `trim`, every chunk but the first holds a live block, and the capacity has fallen by just what the call returned. No block moves, and the mode next changes when it would have.
-12. An arena can grow and give back any number of times, and doing so all day takes no more memory than doing so for a minute. The open question has the allowances.
+12. An arena can grow and give back any number of times, and doing so all day takes no more memory than doing so for a minute. One that never reaches its threshold was told not to reuse its holes, and may still grow for two reasons:
+    - It keeps 16 bytes for each rewind that leaves newer blocks behind than the last one did, until there's a rewind to before those blocks. It needs them even once the blocks' chunk has gone, since a rewind to a mark that has been rewound past has to leave just the right count of freed bytes (rule 4).
+    - A chunk that's taken while bumping is as large as all the others together. So if a route is always replaced before it's freed, each chunk is larger than the last by the size of the first.
+13. Once a job's blocks and all later ones are gone, `trim` leaves the arena holding little more than its capacity and what its live blocks need, in chunks or not. With any threshold, the 16 bytes for a rewind may stay until there's a rewind to before the blocks that it left, even if they've been freed.
+14. `trim` never changes whether a block is live, what it holds, or what a rewind to any mark frees. If it returns 0, no other call's answer changes.
+15. `trim` is no slower for the number of blocks that have been freed, beyond the time to release their memory.
 
 ## Other rules
 - A chunk never moves or shrinks, and is kept for reuse until `trim` gives it back or the arena is dropped.

@@ -35,7 +35,7 @@ demo/main.stet is a small school bus planner. Build and run it with `stet build 
 | `mark()`, `rewind(mark)` | Saves a moment, and frees the blocks that were allocated since. Marks nest, can be reused, and needn't be released. |
 | `keep(mark, edit blocks)` | Rewinds to the mark, and keeps what's in these blocks. The newer ones are replaced in the list. |
 | `reset()` | Frees every block. |
-| `trim()` | Gives back the chunks that hold no live block, apart from the first, and returns how many bytes that was. |
+| `trim()` | Gives back the chunks that hold no live block, apart from the first, and returns how many bytes that was. It also gives back spare bookkeeping. |
 | `mode()`, `stats()` | Give the mode, and counts of bytes, chunks and changes of mode. |
 | `mode_changes()`, `take_mode_changes()` | List the latest `listed_changes` changes of mode, each with its number and the statistics at that time. Taking the list empties it. |
 
@@ -73,7 +73,7 @@ Apart from its chunks, the arena is then as if it had been rewound and had alloc
 It costs what the rewind would, plus time for the listed blocks and their bytes, of which it makes no second copy. It needs up to seven words for each listed block while it runs, or none if the list is all winners, in the order that they were bumped.
 
 ## Giving memory back
-An arena keeps its chunks for the next job. `trim` gives back the ones that hold nothing, so that the rest of the program can use the memory.
+An arena keeps its chunks for the next job. `trim` gives back the ones that hold nothing, so that the rest of the program can use the memory. It also gives back the bookkeeping that a job took, which neither `capacity` nor its result counts.
 
 ```stet
 import depot/arena { Arena, Options }
@@ -90,11 +90,17 @@ fn main() {
 }
 ```
 
-**It's worth calling between jobs, when the next one needs much less than the last:** after the trials and before hours of revising, or after a route has outgrown its chunks. A `capacity` that's far above `live_bytes` is the sign. **Don't call it between trials of the same size,** since each would have to take its chunks from the system again. No block moves, so a single live block holds its whole chunk, even one of size 0. Call it after a rewind or a `keep`. While recycling, though, `keep` leaves its winners where they are, so a few scattered ones can hold every chunk. A recycling arena also keeps its bookkeeping at its peak until the recycling ends. That's 24 bytes a block, which `trim` doesn't give back and `capacity` doesn't count.
+**It's worth calling between jobs, when the next one needs much less than the last:** after the trials and before hours of revising, or after a route has outgrown its chunks. A `capacity` that's far above `live_bytes` is the sign. **Don't call it between trials of the same size,** since each would have to take its chunks from the system again. No block moves, so a single live block holds its whole chunk, even one of size 0. Call it after a rewind or a `keep`. While recycling, though, `keep` leaves its winners where they are, so a few scattered ones can hold every chunk.
 
-Blocks and marks work as before, and the mode changes just when it would have. So while bumping, `hole_bytes` still counts what was freed in a chunk that has gone, and can be more than the capacity. Later chunks go by the capacity that's left, and none is taken until a block needs it. The call visits each chunk, and while bumping it also visits the freed blocks at the start of each.
+Once a job's blocks and all later ones are gone, `trim` leaves the arena holding little more than its capacity and what its live blocks need. There are two allowances:
+- **A live block that was allocated during or after the job may hold on to some of the job's bookkeeping,** as it holds its chunk. That's up to 24 bytes for each block that the job had while recycling.
+- **The 16 bytes for a rewind may stay until there's a rewind to before the blocks that it left,** even if they've been freed. Only a rewind that leaves newer blocks behind than the last one did takes them, and `reset` drops them all.
 
-An arena whose `recycle_after` is never reached can still grow. Each of its new chunks is as large as those that are left, and it keeps 16 bytes for each rewind that leaves newer blocks behind than the last one did, even once they've been freed and given back.
+The little more is up to 256 KiB, an eighth on top of the bookkeeping that's still needed, and about a thirty-second of any chunk that stays and has a bumped block that was freed and not rewound. The process may take a few seconds to shrink, since Stet keeps freed memory for reuse.
+
+Blocks and marks work as before, and the mode changes just when it would have. So while bumping, `hole_bytes` still counts what was freed in a chunk that has gone, and can be more than the capacity. Later chunks go by the capacity that's left, and none is taken until a block needs it. The call visits each chunk, and is no slower for the blocks that have been freed, beyond the time to release their memory. That was 40 ms after rewinding 10 million recycled blocks, and 200 ms after freeing them at random. When the bookkeeping has grown or shrunk by a sixteenth, the call copies what's left of it.
+
+An arena whose `recycle_after` is never reached can still grow. Each of its new chunks is as large as those that are left, and it keeps the 16 bytes for a rewind even once the blocks have been freed and given back.
 
 ## Speed
 Bumping keeps no record of a block, and a rewind drops any number of untouched blocks at once. These are nanoseconds per block on one busy machine, from bench/main.stet, for routes of 8 to 120 bytes. Each includes writing to the block, keeping its handle and freeing it.
@@ -125,7 +131,7 @@ bench/day.stet is a planner's whole day in one arena, and is the load that the p
 | 30 million revisions of 5,000 routes | 4.3 |
 | 10 million revisions of 500,000 routes | 4.6 |
 
-Its peak is 82 MB, of which 44 are the routes and 16 are the planner's `Block`s, at 32 bytes each. The arena keeps 24 bytes for each block that it has placed in a hole, and two bits for every 8 bytes of a chunk in which a bumped block has been freed.
+Its peak is 82 MB, of which 44 are the routes and 16 are the planner's `Block`s, at 32 bytes each. The arena keeps 24 bytes for each block that it has placed in a hole, and up to two bits for every 8 bytes of a chunk in which a bumped block has been freed.
 
 ## What's proved
 These hold for any sequence of calls on a new arena, with any options, **as long as it's only given its own blocks and marks.** proved.stet states them against a plain list of blocks, and rules.stet defines the words that the claims in arena.stet use. They say what a call has done when it returns, and don't rule out the stops in the last section. None of them limits the memory that the bookkeeping takes.
@@ -142,7 +148,7 @@ The next ones hold for every call that returns, even after another arena's block
 - A block's `size` is the one that was asked for, and a refused `free` or `keep` changes nothing, not even the list that `keep` was given.
 - `free` refuses a block that an arena with another id allocated.
 - `free`, `rewind` and `reset` never take a chunk, and only `trim` gives one back.
-- **`trim` returns just what the capacity has fallen by,** and never changes the mode. If it returns 0, it has changed nothing.
+- **`trim` returns just what the capacity has fallen by,** and never changes the mode. If it returns 0, the chunks and the counts behind the statistics are as they were.
 - **Allocating takes one chunk at most, of just the size that's given above for its mode.** The capacity in the statistics is the total of the chunks.
 - An arena can't run out of numbers for its chunks before it has outgrown the address space, however often it grows and gives back.
 - `id`, `recycle_after` and `listed_changes` stay as they were given.
@@ -160,6 +166,7 @@ Every loop is proved to end, and every index and sum is either proved safe or le
   - that bumped successors leave no holes, and that `keep` takes one chunk at most, of the usual size and only for winners from below the mark
 - Memory stays level. test/level_memory.stet runs millions of trials, revisions, changes of mode and rounds of keeping the best plan under a limit of 2 MiB, which counts the bookkeeping too. It also checks that memory is in proportion to the live blocks, from 100 of them to a million. A plan that fills nine tenths of its chunks grows by an eighth at most in 20 million revisions (test/at_scale.stet).
 - A chunk that's given back can be used by another arena, and a million rounds of growing and giving back fit in 2 MiB, while bumping, recycling or changing mode every round (test/level_memory.stet). The counts stay right after 256 TiB have been bumped and given back (test/at_scale.stet).
+- `trim` gives back a job's bookkeeping. test/after_a_job.stet measures all that an arena holds after jobs of up to 10 million blocks, and after 600 random ones. It stays quick after a million frees, in either mode and in four orders (test/quick_trims.sh). After a `trim` that returns 0, each later block goes just where it would have (tests/trimming.tests).
 - Keeping makes no second copy of a winner of 256 MiB, and takes no more than eight words for each of 100,000 listed blocks (test/level_memory.stet). It stays quick with a million shuffled winners, or with a loser of 1 GiB (test/at_scale.stet).
 - Bumping a million blocks takes no memory but their chunk. That the bump itself never allocates is proved.
 - Calls stay quick with 200,000 holes, a million nested marks or a block of 1 GiB, and blocks work beyond 4 GiB in a chunk, and in over 150 chunks (test/at_scale.stet). That `stats` and a rewind are as quick with 100 chunks as with 10 is only measured, by bench/main.stet.

@@ -217,7 +217,7 @@ fn main() {
   tasks.isolated(limits: tasks.Limits { memory: 320 << 20 }, () => keeping_a_large_route())
   tasks.isolated(limits: tasks.Limits { memory: 320 << 20 }, () => two_arenas_take_turns())
 
-  // The two chunks take 1 GiB of this, and the bits for the freed blocks take 17 MiB.
+  // The two chunks take 1 GiB of this, and the bits for the freed blocks take 17 MiB at most.
   tasks.isolated(
     limits: tasks.Limits { memory: (1024 + 20) << 20 },
     () => keeping_a_large_route_that_lies_across_the_mark(),
