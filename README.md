@@ -41,7 +41,14 @@ demo/main.stet is a small school bus planner. Build and run it with `stet build 
 
 `bytes`, `free` and `keep` fail with `Gone` if a block has been freed or rewound, even after its space has been reused. **If you have several arenas, at once or one after another, give each its own `id`.** An arena can't recognize a block or a mark from another with the same id. Using one may read or free one of its own blocks with no error, or panic.
 
-An arena starts recycling when it holds `recycle_after` bytes of individually freed blocks. From then on it merges holes that touch, and puts each block in the smallest hole that fits. It goes back to bumping when it's rewound to a mark from before the recycling, if that leaves less than half of `recycle_after` freed. Each start of the recycling visits every freed block, so it's slow to change mode in every trial while many small blocks stay freed. At worst that's about 0.1 ms a trial with the default threshold, and 34 ms with one of 16 MiB. It also visits each chunk, at about 20 ns apiece.
+An arena starts recycling when it holds `recycle_after` bytes of individually freed blocks. From then on it merges holes that touch, and puts each block in the smallest hole that fits. It goes back to bumping when it's rewound to a mark from before the recycling, if that leaves less than half of `recycle_after` freed. Each start of the recycling visits every freed block, so it's slow to change mode in every trial while many small blocks stay freed. **That cost grows with the plan,** as the freed blocks lie farther apart. These are times for one trial, with just under half of the threshold freed in blocks of 8 bytes that are spread evenly through the plan. A start also visits each chunk, at about 20 ns apiece.
+
+| `recycle_after` | Blocks in the plan | Milliseconds |
+|-|-:|-:|
+| 64 KiB, the default | 10,000 | 0.1 |
+| | 10 million | 0.3 to 0.4 |
+| 16 MiB | 2.5 million | 35 |
+| | 20 million | 110 on one machine, and over 200 on another |
 
 A chunk that's taken while bumping doubles the capacity. While recycling, one is only taken if no hole fits, and it adds an eighth. Either is as large as its block if that's more. Chunks are kept until `trim` gives them back, and a block can't span two. So a single route that never stops growing leaves a trail of chunks that are too small for it, and without `trim` the capacity can reach 11.4 times its size.
 
@@ -90,7 +97,7 @@ fn main() {
 }
 ```
 
-**It's worth calling between jobs, when the next one needs much less than the last:** after the trials and before hours of revising, or after a route has outgrown its chunks. A `capacity` that's far above `live_bytes` is the sign. **Don't call it between trials of the same size,** since each would have to take its chunks from the system again. No block moves, so a single live block holds its whole chunk, even one of size 0. Call it after a rewind or a `keep`. While recycling, though, `keep` leaves its winners where they are, so a few scattered ones can hold every chunk.
+**It's worth calling between jobs, when the next one needs much less than the last:** after the trials and before hours of revising, or after a route has outgrown its chunks. A `capacity` that's far above `live_bytes` is the sign. **Don't call it between trials of the same size,** since each would have to take its chunks from the system again. No block moves, so a single live block holds its whole chunk, even one of size 0. Call it after a rewind or a `keep`. **In either mode, though, `keep` can leave a small plan holding large chunks.** While recycling it leaves its winners where they are, so a few scattered ones can hold every chunk. While bumping they slide into the chunks that come next after the mark, however large those are. If a scratch block of 200 MiB came before 5,000 routes of 64 bytes, keeping the routes and giving back leaves a capacity of 210 MB.
 
 Once a job's blocks and all later ones are gone, `trim` leaves the arena holding little more than its capacity and what its live blocks need. There are two allowances:
 - **A live block that was allocated during or after the job may hold on to some of the job's bookkeeping,** as it holds its chunk. That's up to 24 bytes for each block that the job had while recycling.
