@@ -5,5 +5,5 @@ set -eu
 mkdir -p tmp
 program=tmp/quick_trims
 trap 'rm -f $program' EXIT
-stet build test/timed/quick_trims.stet -o $program
+stet build bench/quick_trims.stet -o $program
 $program

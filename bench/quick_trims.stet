@@ -1,4 +1,4 @@
-// Gives back in every round of a long job, under a limit on time.
+// Gives back in every round of a long job, under limits on time. test/quick_trims.sh runs this.
 
 import arena { Arena, Block, Options, Stats }
 import random
