@@ -103,7 +103,7 @@ Once a job's blocks and all later ones are gone, `trim` leaves the arena holding
 - **A live block that was allocated during or after the job may hold on to some of the job's bookkeeping,** as it holds its chunk. That's up to 24 bytes for each block that the job had while recycling.
 - **The 16 bytes for a rewind may stay until there's a rewind to before the blocks that it left,** even if they've been freed. Only a rewind that leaves newer blocks behind than the last one did takes them, and `reset` drops them all.
 
-The little more is up to 256 KiB, an eighth on top of the bookkeeping that's still needed, and about a thirty-second of any chunk that stays and has a bumped block that was freed and not rewound. The process may take a few seconds to shrink, since Stet keeps freed memory for reuse.
+The little more is up to 256 KiB, the listed changes of mode, an eighth on top of the bookkeeping that's still needed, and about a thirty-second of any chunk that stays and has a bumped block that was freed and not rewound. The process may take a few seconds to shrink, since Stet keeps freed memory for reuse.
 
 Blocks and marks work as before, and the mode changes just when it would have. So while bumping, `hole_bytes` still counts what was freed in a chunk that has gone, and can be more than the capacity. Later chunks go by the capacity that's left, and none is taken until a block needs it. The call visits each chunk, and is no slower for the blocks that have been freed, beyond the time to release their memory. That was 40 ms after rewinding 10 million recycled blocks, and 200 ms after freeing them at random. When the bookkeeping has grown or shrunk by a sixteenth, the call copies what's left of it.
 
@@ -162,7 +162,7 @@ The next ones hold for every call that returns, even after another arena's block
 - The recycling starts exactly when a `free` brings the arena's count of freed bytes up to `recycle_after`. Neither a rewind nor `keep` ever starts it, and allocating never changes the mode.
 - Each change of mode is counted, and listed with its number and the new mode. Nothing else is listed. A change only leaves the list when it's taken, or is no longer among the latest `listed_changes`. One that `keep` makes has the statistics that the call leaves. The other figures in the list are only tested.
 
-Every loop is proved to end, and every index and sum is either proved safe or leads to one of the panics below. `stet add` still reports five loops and some guards as unproved, because it leaves the package's claims to `stet prove deps`. The proofs take std's sort on trust, which `keep` uses.
+Every loop is proved to end, and every index and sum is either proved safe or leads to one of the panics below. `stet add` still reports six loops and some guards as unproved, because it leaves the package's claims to `stet prove deps`. The proofs take std's sort on trust, which `keep` uses.
 
 ## What's only tested
 - tests/model.tests compares the arena with a plain list of blocks after every step of generated, exhaustive and long random sequences, of a small planner's day, of an arena with 70 chunks, and of one that keeps giving chunks back. Besides the rules above, it checks:
