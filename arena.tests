@@ -23,6 +23,21 @@ test "a block can be changed in place, and its neighbor isn't" {
   expect arena.bytes(first) == "Ash Road".bytes and arena.bytes(second) == "Oak Lane".bytes
 }
 
+test "a route that's copied through a list is a block of its own, in either mode" {
+  var arena = Arena.new(Options { id: 0 })
+  if each(false, true) { arena.free(arena.allocate(64 << 10)) }
+  original = arena.store("Elm, Oak")
+  mark = arena.mark()
+  revised = arena.store(arena.bytes(original).list())
+  arena.bytes(original)[..3].copy_from("Ash")
+  expect arena.bytes(revised) == "Elm, Oak".bytes
+
+  arena.rewind(mark)
+  expect arena.bytes(original) == "Ash, Oak".bytes and arena.stats().live_bytes == 8
+  expect arena.free(revised) fails Gone {}
+  expect "{Gone {}}" == "the block has been freed, or is from another arena"
+}
+
 test "a chunk is filled to its last byte before another is taken" {
   var arena = small_arena()
   first = arena.store("Elm Road")
@@ -337,4 +352,13 @@ test "a block that's outside an arena with the same id panics, and isn't read" {
   sim.allow_panics(1)
   stray = Arena.new(Options { id: 0 }).allocate(each(300, 100_000))
   expect tasks.isolated(() => small_arena().bytes(stray).list()) fails tasks.StopReport { .. }
+}
+
+test "a size that turns out to be negative or over 2^47 panics" {
+  sim.allow_panics(1)
+  size = each(-1, (1 << 47) + 1)
+  expect tasks.isolated(() => {
+    var arena = Arena.new(Options { id: 0 })
+    arena.allocate(size)
+  }) fails tasks.StopReport { .. }
 }

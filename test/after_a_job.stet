@@ -81,6 +81,19 @@ fn freeing_blocks_one_by_one() {
   check(routes.stats().chunks == 1, "the rest of the first chunk is one hole")
 }
 
+fn freeing_bumped_blocks_in_the_first_chunk() {
+  var routes =
+    Arena.new(Options { id: 0, first_chunk_size: 128 * mebibyte, recycle_after: 10.pow(15) })
+  for _ in 0..2_097_152 { routes.free(routes.allocate(64)) }
+  check(routes.trim() == 0, "no chunk goes")
+  check(routes.stats().chunks == 1 and routes.stats().hole_bytes == 134_217_728, "it's all holes")
+  check_held(133 * mebibyte)
+
+  routes.reset()
+  check(routes.trim() == 0, "no chunk goes with the bits")
+  check_held(129 * mebibyte)
+}
+
 fn stops(number: Int) -> Text { "Route {number}".pad_end(64) }
 
 fn keeping_a_few_recycled_blocks() {
@@ -251,5 +264,6 @@ fn main() {
   tasks.isolated(limits: limits, () => rewinding_to_an_early_trial())
   tasks.isolated(limits: limits, () => rewinding_recycled_blocks())
   tasks.isolated(limits: limits, () => freeing_blocks_one_by_one())
+  tasks.isolated(limits: limits, () => freeing_bumped_blocks_in_the_first_chunk())
   tasks.isolated(limits: limits, () => keeping_a_few_recycled_blocks())
 }

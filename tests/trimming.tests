@@ -145,6 +145,53 @@ test "a chunk with a reused number still holds the newest blocks" {
   expect not routes.has(kept[0]) and routes.bytes(blocks[2]) == route(128, 128)
 }
 
+test "once the cursor's chunk has gone, only a rewind takes it back to the first chunk" {
+  var routes = Arena.new(Options { id: 0 })
+  _ = routes.store("Depot")
+  mark = routes.mark()
+  routes.free(routes.allocate(20_000))
+  expect routes.trim() == 20_000
+  _ = routes.store("Oak")
+  expect routes.mode() == :bumping and extent(routes) == (2, 32_768)
+  expect live_and_holes(routes) == (16, 20_000)
+
+  routes.rewind(mark)
+  expect routes.trim() == 16_384
+  _ = routes.store("Oak")
+  expect routes.stats().chunks == 1 and live_and_holes(routes) == (16, 0)
+}
+
+test "a winner holds its chunk while recycling, and slides out of it while bumping" {
+  var routes = small_arena(recycle_after: 8)
+  is_recycling = each(false, true)
+  if is_recycling { routes.free(routes.allocate(8)) }
+  mark = routes.mark()
+  for number, size in [64, 8, 16] { _ = routes.store(route(size, number)) }
+  var kept = [routes.store(route(16, 3))]
+  routes.keep(mark, edit kept)
+  if is_recycling {
+    expect routes.trim() == 24 and extent(routes) == (2, 80) and live_and_holes(routes) == (16, 64)
+  } else {
+    expect routes.trim() == 64 and extent(routes) == (1, 64) and live_and_holes(routes) == (16, 0)
+  }
+
+  expect routes.bytes(kept[0]) == route(16, 3)
+}
+
+test "a kept plan holds a scratch block's chunk just if it overflows the first" {
+  var routes = Arena.new(Options { id: 0 })
+  mark = routes.mark()
+  routes.bytes(routes.allocate(1 << 20)).fill(1)
+  var plan = List.filled_by(each(256, 257), number => routes.store(route(64, number)))
+  routes.keep(mark, edit plan)
+  if plan.size == 256 {
+    expect routes.trim() == 2_113_536 and routes.stats().chunks == 1
+  } else {
+    expect routes.trim() == 1_064_960 and extent(routes) == (2, 1_064_960)
+    expect routes.stats().live_bytes == 16_448
+  }
+}
+
 // Two arenas get the same calls, but only the second is trimmed. Each block has a handle in both.
 unique type Twins { arenas: List<Arena>, blocks: List<([Block; 2], Int)> = [], count: Int = 0 }
 
