@@ -147,7 +147,7 @@ These hold for any sequence of calls on a new arena, with any options, **as long
 - `keep` leaves the mode that a rewind would, and takes no chunk unless that ends the recycling.
 - **`trim` leaves just the first chunk and those that hold a live block,** and frees no block. It doesn't alter the count of freed bytes that decides when the mode changes, either now or after a rewind to any mark.
 - **A live block keeps its bytes,** whatever is allocated, freed, rewound, kept, given back or written in other blocks, and no two live blocks share a byte. `store` copies its contents in full.
-- **No chunk is taken while recycling if the block fits in any free space of a chunk.** It then goes at the start of the smallest gap that fits, or of one that's as small.
+- **No chunk is taken while recycling if the block fits in any free space of a chunk.** It then goes at the start of the smallest free stretch that fits, or of one that's as small.
 - **`has` is right about every block that was ever allocated,** so one that's gone stays gone. `bytes`, `free` and `keep` succeed for live blocks, and refuse all others. `free` frees no other block, and allocating frees none.
 - The checks on the arena's own indexes and addresses never fail.
 

@@ -498,11 +498,11 @@ pub fn Arena.keep(edit self, mark: Mark, edit blocks: [Block]) fails Gone {
   if are_winners_in_order(blocks, mark, @memory.order) { return @keep_winners(mark, edit blocks) }
 
   var winners = Winners.among(blocks, mark, @memory.order)
-  spec ranked = winners
+  spec originals = winners
   @keep_winners(mark, edit winners.blocks)
   winners.put_back(edit blocks)
   proof if is_sound {
-    ranking_keeps(old self, self, mark, old blocks, ranked, winners.blocks, blocks)
+    putting_back_keeps(old self, self, mark, old blocks, originals, winners.blocks, blocks)
   }
 }
 

@@ -1,49 +1,55 @@
 // How `keep` gives its winners their successors, without a second copy of their bytes. The *floor*
-// is where the rewind leaves the cursor, as a distance or as an address.
+// is where the rewind leaves the cursor, as a distance.
 
 part of arena
 
-// The winners in the order that they lie in, each one once, and where each listed block is among
-// them.
-type Winners { blocks: List<Block>, ranks: List<Size?> }
+type Winners {
+  // Each winner once, in the order that they lie in.
+  blocks: List<Block>,
+  // For each listed block, its index in `blocks`, or none if it's older than the mark.
+  winner_of: List<Size?>,
+}
 
 fn Winners.among(listed: [Block], mark: Mark, order: Order) -> Winners {
-  claim result.ranks.size == listed.size and result.are_ranked(listed, mark)
+  claim result.winner_of.size == listed.size and result.are_those_of(listed, mark)
   claim if have_own_starts(listed) { are_ascending(result.blocks, order) }
 
   indexes = winner_indexes(listed, mark, order)
-  var blocks = List<Block>(), ranks = List<Size?>.filled(listed.size, none)
+  var blocks = List<Block>(), winner_of = List<Size?>.filled(listed.size, none)
   blocks.reserve(indexes.size)
   for at, index in indexes {
     invariant at == 0 or blocks[blocks.size - 1] == listed[indexes[at - 1]]
     invariant every other in 0..listed.size {
-      if ranks[other] is some(rank) {
-        rank < blocks.size and blocks[rank] == listed[other] and listed[other].is_newer_than(mark)
+      if winner_of[other] is some(winner) {
+        winner < blocks.size
+          and blocks[winner] == listed[other]
+          and listed[other].is_newer_than(mark)
       }
     }
 
-    invariant every done in 0..at { ranks[indexes[done]] is not none }
+    invariant every done in 0..at { winner_of[indexes[done]] is not none }
 
     if blocks.last() != listed[index] { blocks.push(listed[index]) }
-    ranks[index] = blocks.size - 1
+    winner_of[index] = blocks.size - 1
   }
 
-  Winners { blocks, ranks }
+  Winners { blocks, winner_of }
 }
 
 // Puts each of the blocks in the places of the list that its winner came from.
 fn Winners.put_back(self, edit listed: [Block]) {
-  proved require @ranks.size == listed.size
-  proved require every rank in @ranks {
-    if rank is some(found) { found < @blocks.size }
+  proved require @winner_of.size == listed.size
+  proved require every winner in @winner_of {
+    if winner is some(found) { found < @blocks.size }
   }
 
   claim every index in 0..listed.size {
-    listed[index] == if @ranks[index] is some(rank) { @blocks[rank] } else { (old listed)[index] }
+    listed[index]
+      == if @winner_of[index] is some(winner) { @blocks[winner] } else { (old listed)[index] }
   }
 
-  for index, rank in @ranks {
-    if rank is some(found) { listed[index] = @blocks[found] }
+  for index, winner in @winner_of {
+    if winner is some(found) { listed[index] = @blocks[found] }
   }
 }
 
@@ -429,8 +435,8 @@ fn Arena.bump_scattered_winners(edit self, edit winners: [Block]) {
 
   // If the cursor is in a gap, all of its chunk is below the mark.
   cursor = @bumper.cursor
-  floor = if @bumper.has_room(1) { cursor } else { @memory.rest_of_chunk(cursor).end }
-  parting = part_winners(edit @memory, floor, edit winners)
+  mark_address = if @bumper.has_room(1) { cursor } else { @memory.rest_of_chunk(cursor).end }
+  parting = part_winners(edit @memory, mark_address, edit winners)
   Parting { low_count, tail } = parting
 
   // The cursor has to stop short of a tail, until that has been moved.
@@ -450,7 +456,7 @@ fn Arena.bump_scattered_winners(edit self, edit winners: [Block]) {
 
   proof if is_sound { added_blocks_are_apart(parted, self, winners) }
 
-  // The last of those only got the right bytes from below the floor.
+  // The last of those only got the right bytes from below the mark.
   spec fetched = self
   if tail.size() > 0 {
     successor = (winners.get(low_count - 1) else damaged()).span()
@@ -463,35 +469,40 @@ fn Arena.bump_scattered_winners(edit self, edit winners: [Block]) {
   }
 }
 
-// The first `low_count` winners start below the floor. A hole can reach both sides of a mark, so
-// the last of those may have had a *tail* above the floor. This says where that is now, or is
+// The first `low_count` winners start below the mark. A hole can reach both sides of a mark, so
+// the last of those may have had a *tail* above the mark. This says where that is now, or is
 // empty.
 type Parting { low_count: Size, tail: Span = chunks.no_span }
 
-// Sees to it that the winners above the floor can slide down to it without overwriting another.
-inline fn part_winners(edit memory: Chunks, floor: Address, edit winners: [Block]) -> Parting {
-  spec is_sound = are_scattered(old winners, old memory) and floor % chunks.granule == 0
+// Sees to it that the winners above the mark can slide down to it without overwriting another.
+inline fn part_winners(
+  edit memory: Chunks,
+  mark_address: Address,
+  edit winners: [Block],
+) -> Parting {
+  spec is_sound = are_scattered(old winners, old memory) and mark_address % chunks.granule == 0
 
   claim if is_sound { damaged never called }
   claim result.low_count <= winners.size
   claim if is_sound {
-    result.describes(floor, winners, memory, old winners, old memory)
+    result.describes(mark_address, winners, memory, old winners, old memory)
   }
 
-  low_count =
-    winners.partition_point(winner => memory.order.key(winner.start) < memory.order.key(floor))
+  low_count = winners.partition_point(
+    winner => memory.order.key(winner.start) < memory.order.key(mark_address)
+  )
   prove if is_sound {
     every at in 0..winners.size {
-      (memory.order.key(winners[at].start) < memory.order.key(floor)) == (at < low_count)
+      (memory.order.key(winners[at].start) < memory.order.key(mark_address)) == (at < low_count)
     }
   }
 
-  if low_count == 0 or not winners[low_count - 1].lies_across(floor) {
+  if low_count == 0 or not winners[low_count - 1].lies_across(mark_address) {
     return Parting { low_count }
   }
 
   first = low_count - 1
-  rank = memory.order.rank_of(chunk_of(floor))
+  rank = memory.order.rank_of(chunk_of(mark_address))
   end = winners.partition_point(winner => memory.order.rank_of(chunk_of(winner.start)) <= rank)
   prove if is_sound {
     every at in 0..winners.size {
@@ -500,19 +511,19 @@ inline fn part_winners(edit memory: Chunks, floor: Address, edit winners: [Block
   }
 
   if end <= first { damaged() }
-  tail = clear_the_way(edit memory, floor, edit winners[first..end])
+  tail = clear_the_way(edit memory, mark_address, edit winners[first..end])
     else return Parting { low_count: first }
   Parting { low_count, tail }
 }
 
-// The first of these winners lies across the floor, and the others follow it in the same chunk. If
-// they all fit above the floor, this moves them there. Otherwise the first will have to leave the
-// chunk, so this packs the others from the floor, and returns where its tail is, just after them.
-fn clear_the_way(edit memory: Chunks, floor: Address, edit winners: [Block]) -> Span? {
+// The first of these winners lies across the mark, and the others follow it in the same chunk. If
+// they all fit above the mark, this moves them there. Otherwise the first will have to leave the
+// chunk, so this packs the others from the mark, and returns where its tail is, just after them.
+fn clear_the_way(edit memory: Chunks, mark_address: Address, edit winners: [Block]) -> Span? {
   spec is_sound = are_scattered(old winners, old memory)
-    and floor % chunks.granule == 0
-    and (old winners)[0].lies_across(floor)
-    and every winner in old winners { chunk_of(winner.start) == chunk_of(floor) }
+    and mark_address % chunks.granule == 0
+    and (old winners)[0].lies_across(mark_address)
+    and every winner in old winners { chunk_of(winner.start) == chunk_of(mark_address) }
 
   proved require winners.size > 0
   claim if is_sound { damaged never called }
@@ -520,20 +531,20 @@ fn clear_the_way(edit memory: Chunks, floor: Address, edit winners: [Block]) -> 
     if result is some(tail) {
       tail.size() > 0
         and Parting { low_count: 1, tail }.describes(
-          floor,
+          mark_address,
           winners,
           memory,
           old winners,
           old memory,
         )
     } else {
-      Parting { low_count: 0 }.describes(floor, winners, memory, old winners, old memory)
+      Parting { low_count: 0 }.describes(mark_address, winners, memory, old winners, old memory)
     }
   }
 
   first = winners[0].span()
   end = pack(edit memory, first.end, edit winners[1..])
-  if not first.start < floor < first.end <= end { damaged() }
+  if not first.start < mark_address < first.end <= end { damaged() }
   size = BlockSize.of(end - first.start) else damaged()
   prove if is_sound { are_in_a_row(winners) }
   prove if is_sound {
@@ -544,14 +555,14 @@ fn clear_the_way(edit memory: Chunks, floor: Address, edit winners: [Block]) -> 
     }
   }
 
-  if memory.has_space(floor, size) {
-    memory.move(first.start, floor, size)
-    shift(edit winners, floor - first.start)
+  if memory.has_space(mark_address, size) {
+    memory.move(first.start, mark_address, size)
+    shift(edit winners, mark_address - first.start)
     return none
   }
 
-  tail_size = first.end - floor
-  memory.rotate(Span { start: floor, end }, tail_size)
+  tail_size = first.end - mark_address
+  memory.rotate(Span { start: mark_address, end }, tail_size)
   shift(edit winners[1..], -tail_size)
   Span { start: end - tail_size, end }
 }

@@ -115,20 +115,20 @@ internal spec fn Arena.has_room_for(self, size: BlockSize) -> Bool {
 }
 
 // Whether the span is free, and reaches a live block or the edge of its chunk on both sides.
-spec fn Arena.is_gap(self, span: Span) -> Bool {
+spec fn Arena.is_free_stretch(self, span: Span) -> Bool {
   span.size() > 0 and every address: Address {
     if span.start - 1 <= address <= span.end { @is_free(address) == span.has(address) }
   }
 }
 
-// Whether the block starts the smallest gap that's large enough for it.
+// Whether the block starts the smallest free stretch that's large enough for it.
 internal spec fn Arena.is_best_place_for(self, block: Block) -> Bool {
   any best: Span {
-    @is_gap(best)
+    @is_free_stretch(best)
       and best.start == block.start
       and best.size() >= footprint(block.size)
-      and every gap: Span {
-        not (@is_gap(gap) and footprint(block.size) <= gap.size() < best.size())
+      and every stretch: Span {
+        not (@is_free_stretch(stretch) and footprint(block.size) <= stretch.size() < best.size())
       }
   }
 }

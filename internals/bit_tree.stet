@@ -48,16 +48,16 @@ pub fn BitTree.add(edit self, number: Size) {
 }
 
 // Removes the members from this number upward, a word at a time.
-pub fn BitTree.remove_from(edit self, floor: Size) {
+pub fn BitTree.remove_from(edit self, least: Size) {
   claim @size == old @size
-  claim every number: Size { @has(number) == ((old self).has(number) and number < floor) }
+  claim every number: Size { @has(number) == ((old self).has(number) and number < least) }
 
-  var next: Size = floor
+  var next: Size = least
   while @first_from(next) is some(member) {
     decreases @words.size * 64 - next
-    invariant next >= floor and is_summarized(@words, @summaries) and @words.size == old @words.size
+    invariant next >= least and is_summarized(@words, @summaries) and @words.size == old @words.size
     invariant every number: Size {
-      is_set(@words, number) == (is_set(old @words, number) and not floor <= number < next)
+      is_set(@words, number) == (is_set(old @words, number) and not least <= number < next)
     }
 
     index = member / 64

@@ -1,7 +1,7 @@
 import random
 
-fn BitTree.list_from(self, floor: Size) -> List<Int> {
-  var members = List<Int>(), next = floor
+fn BitTree.list_from(self, least: Size) -> List<Int> {
+  var members = List<Int>(), next = least
   while @first_from(next) is some(member) {
     members.push(member)
     next = member + 1
@@ -25,14 +25,14 @@ test "a tree has the members of a plain list, in order" (seed: u32) {
       plain.push_unique(number)
       plain.sort()
     } else {
-      floor = edges[rng.below(edges.size)]
-      tree.remove_from(floor)
-      plain.retain(member => member < floor)
+      least = edges[rng.below(edges.size)]
+      tree.remove_from(least)
+      plain.retain(member => member < least)
     }
 
-    for floor in edges {
-      expect tree.list_from(floor) == plain.filter(member => member >= floor)
-      expect tree.has(floor) == plain.has(floor)
+    for least in edges {
+      expect tree.list_from(least) == plain.filter(member => member >= least)
+      expect tree.has(least) == plain.has(least)
     }
   }
 

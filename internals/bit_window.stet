@@ -53,14 +53,14 @@ fn BitWindow.widen(edit self, number: Member, limit: Limit) {
   )
 }
 
-// Narrows the window if it's mostly unused. No member may be as high as the ceiling. A window that
+// Narrows the window if it's mostly unused. No member may be as high as the bound. A window that
 // has only just doubled is left alone.
-pub fn BitWindow.trim(edit self, ceiling: Limit) {
+pub fn BitWindow.trim(edit self, bound: Limit) {
   claim every number: Size {
-    @has(number) == (old self).has(number) or number >= ceiling and not @has(number)
+    @has(number) == (old self).has(number) or number >= bound and not @has(number)
   }
 
-  end = ceiling.ceil_div(64)
+  end = bound.ceil_div(64)
   first = min(@first_from(0).map(lowest => lowest / 64) else end, end)
   if @word_count() > 4 * (end - first + least_reach) { @cover(first, end) }
 }
@@ -78,10 +78,10 @@ fn BitWindow.cover(edit self, first: WordCount, end: WordCount) {
 }
 
 // Removes the members from this number upward.
-pub inline fn BitWindow.remove_from(edit self, floor: Size) {
-  claim every number: Size { @has(number) == ((old self).has(number) and number < floor) }
+pub inline fn BitWindow.remove_from(edit self, least: Size) {
+  claim every number: Size { @has(number) == ((old self).has(number) and number < least) }
 
-  @tree.remove_from(max(floor - @start(), 0))
+  @tree.remove_from(max(least - @start(), 0))
 }
 
 // The lowest member that isn't below this number.

@@ -1,8 +1,8 @@
 import random
 
-fn BitWindow.list_from(self, floor: Size) -> List<Int> {
+fn BitWindow.list_from(self, least: Size) -> List<Int> {
   var members = List<Int>()
-  while @first_from(members.last().map(last => last + 1) else floor) is some(member) {
+  while @first_from(members.last().map(last => last + 1) else least) is some(member) {
     members.push(member)
   }
 

@@ -299,26 +299,26 @@ pub inline fn Bumper.stop_in(self, chunk: ChunkNumber) -> Address {
 }
 
 // The lowest freed block in this address's chunk, from there on. The address can't be inside one.
-pub inline fn Bumper.freed_from(self, floor: Address) -> Span? {
-  spec is_sound = @is_valid() and @is_boundary(floor)
+pub inline fn Bumper.freed_from(self, place: Address) -> Span? {
+  spec is_sound = @is_valid() and @is_boundary(place)
 
   claim if is_sound { damaged never called }
-  claim if result is some(span) { span.end > floor and chunk_of(span.end) == chunk_of(floor) }
+  claim if result is some(span) { span.end > place and chunk_of(span.end) == chunk_of(place) }
   claim if is_sound and result is some(span) {
-    span.is_whole() and span.start >= floor and @is_boundary(span.end) and every address: Address {
+    span.is_whole() and span.start >= place and @is_boundary(span.end) and every address: Address {
       if span.has(address) { @has_passed(address) and @has_freed(address) }
     }
   }
 
   claim if is_sound {
     every address: Address {
-      if chunk_of(address) == chunk_of(floor) and address >= floor and @has_freed(address) {
+      if chunk_of(address) == chunk_of(place) and address >= place and @has_freed(address) {
         result is some(span) and span.start <= address
       }
     }
   }
 
-  (try @legs.get(chunk_of(floor))).freed.first_from(floor)
+  (try @legs.get(chunk_of(place))).freed.first_from(place)
 }
 
 // Where on the path the last chunk is that starts short of this distance, or else the first one.

@@ -68,35 +68,35 @@ pub inline fn FreedBlocks.add(edit self, span: Span, chunk_size: ChunkSize) {
 }
 
 // The lowest block at this address or above. The address can't be inside one.
-pub inline fn FreedBlocks.first_from(self, floor: Address) -> Span? {
-  claim if @can_cut_at(floor) { damaged never called }
+pub inline fn FreedBlocks.first_from(self, place: Address) -> Span? {
+  claim if @can_cut_at(place) { damaged never called }
   claim if result is some(span) {
-    span.end > floor and span.size() >= edge_size and chunk_of(span.end) == chunk_of(floor)
+    span.end > place and span.size() >= edge_size and chunk_of(span.end) == chunk_of(place)
   }
 
-  claim if @can_cut_at(floor) {
-    (if result is some(span) { @spans.has(span) and span.start >= floor })
+  claim if @can_cut_at(place) {
+    (if result is some(span) { @spans.has(span) and span.start >= place })
       and every other in @spans {
-        if other.start >= floor { result is some(span) and span.start <= other.start }
+        if other.start >= place { result is some(span) and span.start <= other.start }
       }
   }
 
-  if floor >= @top { return none }
+  if place >= @top { return none }
 
-  first = try @edges.first_from(bit_of(floor))
+  first = try @edges.first_from(bit_of(place))
   last = @edges.first_from(first + 1) else damaged()
-  origin = chunk_start(chunk_of(floor))
-  prove if @can_cut_at(floor) {
+  origin = chunk_start(chunk_of(place))
+  prove if @can_cut_at(place) {
     every span in @spans {
-      if span.start >= floor { span.start >= origin + first * edge_size }
+      if span.start >= place { span.start >= origin + first * edge_size }
     }
   }
 
-  prove if @can_cut_at(floor) {
+  prove if @can_cut_at(place) {
     @is_edge(origin + first * edge_size) and @is_edge(origin + last * edge_size)
   }
 
-  prove if @can_cut_at(floor) {
+  prove if @can_cut_at(place) {
     every span in @spans {
       if span.start == origin + first * edge_size { span.end >= origin + (last + 1) * edge_size }
     }
@@ -105,22 +105,22 @@ pub inline fn FreedBlocks.first_from(self, floor: Address) -> Span? {
   Span { start: origin + first * edge_size, end: origin + (last + 1) * edge_size }
 }
 
-pub inline fn FreedBlocks.bytes_below(self, floor: Address) -> ByteCount {
-  claim if @can_cut_at(floor) { damaged never called }
-  claim if @can_cut_at(floor) { result == total_below(@spans, floor) }
+pub inline fn FreedBlocks.bytes_below(self, place: Address) -> ByteCount {
+  claim if @can_cut_at(place) { damaged never called }
+  claim if @can_cut_at(place) { result == total_below(@spans, place) }
   claim result <= @bytes
 
   // Often a whole trial is discarded, with every block that has been freed.
-  if floor <= @bottom { return 0 }
+  if place <= @bottom { return 0 }
 
-  var bytes: ByteCount = @bytes, next: Address = floor
+  var bytes: ByteCount = @bytes, next: Address = place
   while @first_from(next) is some(span) {
     decreases address_limit - next
-    invariant if @can_cut_at(floor) {
-      @can_cut_at(next) and bytes == @bytes + total_below(@spans, floor) - total_below(@spans, next)
+    invariant if @can_cut_at(place) {
+      @can_cut_at(next) and bytes == @bytes + total_below(@spans, place) - total_below(@spans, next)
     }
 
-    proof if @can_cut_at(floor) { total_past(@spans, next, span) }
+    proof if @can_cut_at(place) { total_past(@spans, next, span) }
     bytes = byte_count(bytes - span.size())
     next = span.end
   }
@@ -129,30 +129,30 @@ pub inline fn FreedBlocks.bytes_below(self, floor: Address) -> ByteCount {
 }
 
 // Forgets the blocks at this address and above.
-pub inline fn FreedBlocks.drop_from(edit self, floor: Address) {
-  claim if (old self).can_cut_at(floor) { damaged never called }
-  claim if (old self).can_cut_at(floor) { @is_part_below(old self, floor) }
+pub inline fn FreedBlocks.drop_from(edit self, place: Address) {
+  claim if (old self).can_cut_at(place) { damaged never called }
+  claim if (old self).can_cut_at(place) { @is_part_below(old self, place) }
 
-  if floor < @top { @drain_from(floor) }
+  if place < @top { @drain_from(place) }
 }
 
-fn FreedBlocks.drain_from(edit self, floor: Address) {
-  claim if (old self).can_cut_at(floor) { damaged never called }
-  claim if (old self).can_cut_at(floor) { @is_part_below(old self, floor) }
+fn FreedBlocks.drain_from(edit self, place: Address) {
+  claim if (old self).can_cut_at(place) { damaged never called }
+  claim if (old self).can_cut_at(place) { @is_part_below(old self, place) }
 
-  @bytes = @bytes_below(floor)
-  @edges.remove_from(bit_of(floor))
-  @spans = proof_only(spans_below(@spans, floor))
-  @top = if @bytes == 0 { 0 } else { floor }
-  if floor <= @bottom { @bottom = no_bottom }
-  prove if (old self).can_cut_at(floor) {
+  @bytes = @bytes_below(place)
+  @edges.remove_from(bit_of(place))
+  @spans = proof_only(spans_below(@spans, place))
+  @top = if @bytes == 0 { 0 } else { place }
+  if place <= @bottom { @bottom = no_bottom }
+  prove if (old self).can_cut_at(place) {
     every bit: Size {
-      if @edges.has(bit) { @is_edge(chunk_start(chunk_of(floor)) + bit * edge_size) }
+      if @edges.has(bit) { @is_edge(chunk_start(chunk_of(place)) + bit * edge_size) }
     }
   } by {
     prove every bit: Size {
-      edge = chunk_start(chunk_of(floor)) + bit * edge_size
-      if @edges.has(bit) { (old self).is_edge(edge) and edge < floor }
+      edge = chunk_start(chunk_of(place)) + bit * edge_size
+      if @edges.has(bit) { (old self).is_edge(edge) and edge < place }
     }
   }
 }
@@ -208,25 +208,25 @@ pub spec fn FreedBlocks.can_cut_at(self, address: Address) -> Bool {
     and every span in @spans { not span.start < address < span.end }
 }
 
-// Whether these are just the blocks of `whole` that lie below the floor.
-pub spec fn FreedBlocks.is_part_below(self, whole: FreedBlocks, floor: Address) -> Bool {
-  @is_valid(chunk_of(floor)) and @bytes == total_below(whole.spans, floor) and every span: Span {
-    @spans.has(span) == (whole.spans.has(span) and span.start < floor)
+// Whether these are just the blocks of `whole` that lie below the place.
+pub spec fn FreedBlocks.is_part_below(self, whole: FreedBlocks, place: Address) -> Bool {
+  @is_valid(chunk_of(place)) and @bytes == total_below(whole.spans, place) and every span: Span {
+    @spans.has(span) == (whole.spans.has(span) and span.start < place)
   }
 }
 
-pub spec fn total_below(spans: [Span], floor: Address) -> Int {
-  spans.sum(span => if span.start < floor { span.end - span.start } else { 0 })
+pub spec fn total_below(spans: [Span], place: Address) -> Int {
+  spans.sum(span => if span.start < place { span.end - span.start } else { 0 })
 }
 
-spec fn spans_below(spans: [Span], floor: Address) -> [Span] {
-  claim every span: Span { result.has(span) == (spans.has(span) and span.start < floor) }
-  claim result.sum(span => span.end - span.start) == total_below(spans, floor)
+spec fn spans_below(spans: [Span], place: Address) -> [Span] {
+  claim every span: Span { result.has(span) == (spans.has(span) and span.start < place) }
+  claim result.sum(span => span.end - span.start) == total_below(spans, place)
   claim if are_apart(spans) { are_apart(result) }
 
   last = spans.last() else return []
-  earlier = spans_below(spans[..spans.size - 1], floor)
-  if last.start < floor { earlier + [last] } else { earlier }
+  earlier = spans_below(spans[..spans.size - 1], place)
+  if last.start < place { earlier + [last] } else { earlier }
 }
 
 // Going past the first span from some address adds just that span's size.
@@ -239,12 +239,12 @@ proof fn total_past(spans: [Span], from: Address, first: Span) {
   if spans.size > 0 { total_past(spans[..spans.size - 1], from, first) }
 }
 
-pub proof fn count_covers(freed: FreedBlocks, chunk: ChunkNumber, floor: Address) {
+pub proof fn count_covers(freed: FreedBlocks, chunk: ChunkNumber, place: Address) {
   require freed.is_valid(chunk)
-  claim total_below(freed.spans, floor) <= freed.bytes
-  claim if floor <= chunk_start(chunk) { total_below(freed.spans, floor) == 0 }
-  claim if every span in freed.spans { span.start < floor } {
-    total_below(freed.spans, floor) == freed.bytes
+  claim total_below(freed.spans, place) <= freed.bytes
+  claim if place <= chunk_start(chunk) { total_below(freed.spans, place) == 0 }
+  claim if every span in freed.spans { span.start < place } {
+    total_below(freed.spans, place) == freed.bytes
   }
 }
 

@@ -5,7 +5,7 @@
 // id is therefore only believed if that hole's own entry says that it touches the block.
 //
 // The hole that was carved last is *open*. Its list and its tags aren't updated until some other
-// hole is needed, so the next blocks can be bumped from it. If they're all given back, as when a
+// hole is needed, so the next blocks can be bumped from it. If they're all freed again, as when a
 // revision is discarded, the lists never change at all.
 
 import ./chunks {
@@ -102,7 +102,7 @@ inline fn Holes.absorb_neighbors(edit self, memory: Chunks, span: Span) -> Span 
 }
 
 // This does what `add` does for a span that isn't empty, and is quicker if it was carved last.
-pub inline fn Holes.give_back(edit self, edit memory: Chunks, span: Span) {
+pub inline fn Holes.add_recent(edit self, edit memory: Chunks, span: Span) {
   claim if (old self).can_take(old memory, span) and span.size() > 0 { damaged never called }
   claim memory.has_chunks_of(old memory)
   claim if (old self).can_take(old memory, span) and span.size() > 0 {
@@ -311,7 +311,7 @@ pub spec fn Holes.is_best_fit(self, size: Int, found: Address?) -> Bool {
 }
 
 // Whether the span is all free, and the bytes on either side of it aren't.
-pub spec fn Holes.is_gap(self, span: Span) -> Bool {
+pub spec fn Holes.is_free_stretch(self, span: Span) -> Bool {
   span.size() > 0 and every address: Address {
     if span.start - 1 <= address <= span.end { @covers(address) == span.has(address) }
   }
@@ -472,22 +472,24 @@ pub proof fn finds_any_room(holes: Holes, memory: Chunks, size: Int, room: Span)
   }
 }
 
-pub proof fn finds_smallest_gap(holes: Holes, memory: Chunks, size: Int, start: Address) {
+pub proof fn finds_smallest_stretch(holes: Holes, memory: Chunks, size: Int, start: Address) {
   require holes.is_valid(memory), holes.is_best_fit(size, start), size > 0
   claim any best: Span {
-    holes.is_gap(best)
+    holes.is_free_stretch(best)
       and best.start == start
       and best.size() >= size
-      and every gap: Span { not (holes.is_gap(gap) and size <= gap.size() < best.size()) }
+      and every stretch: Span {
+        not (holes.is_free_stretch(stretch) and size <= stretch.size() < best.size())
+      }
   }
 
-  prove every gap: Span {
-    if holes.is_gap(gap) {
-      any id: HoleId { holes.hole(id) == gap }
+  prove every stretch: Span {
+    if holes.is_free_stretch(stretch) {
+      any id: HoleId { holes.hole(id) == stretch }
     }
   } by {
-    prove holes.covers(gap.start) and not holes.covers(gap.end)
-    prove gap.start == 0 or not holes.covers(gap.start - 1)
+    prove holes.covers(stretch.start) and not holes.covers(stretch.end)
+    prove stretch.start == 0 or not holes.covers(stretch.start - 1)
   }
 }
 

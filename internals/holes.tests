@@ -43,24 +43,24 @@ test "holes in different chunks aren't merged" {
   expect total_size(holes) == 64
 }
 
-test "a hole that's given back whole still merges on both sides, whatever was written in it" {
+test "a hole that's carved and freed whole still merges on both sides, whatever was written in it" {
   var memory = Chunks.new(32), holes = Holes.new()
   holes.add(edit memory, Span { start: 8, end: 24 })
   count = each(1, 2)
   for index in 1..=count { expect holes.carve(edit memory, 8) == piece(index).start }
   memory.bytes(8, count * 8).fill(255)
-  for index in reverse 1..=count { holes.give_back(edit memory, piece(index)) }
+  for index in reverse 1..=count { holes.add_recent(edit memory, piece(index)) }
 
   for index in [0, 3] { holes.add(edit memory, piece(index)) }
   expect holes.carve(edit memory, 32) == 0
 }
 
-test "a hole that's given back in part still merges with the block above it" {
+test "a hole that's carved and freed in part still merges with the block above it" {
   var memory = Chunks.new(32), holes = Holes.new()
   holes.add(edit memory, Span { start: 0, end: 24 })
   for index in 0..3 { expect holes.carve(edit memory, 8) == piece(index).start }
   memory.bytes(0, 24).fill(255)
-  holes.give_back(edit memory, Span { start: 8, end: 24 })
+  holes.add_recent(edit memory, Span { start: 8, end: 24 })
 
   holes.add(edit memory, piece(3))
   expect holes.carve(edit memory, 24) == 8

@@ -1,7 +1,7 @@
 // The live blocks that were placed in holes, linked in order of age.
 //
-// Such a block's address says nothing about its age, so a rewind finds it here. Freeing one gives
-// its slot back, where a log of allocations would grow for as long as the arena was in use.
+// Such a block's address says nothing about its age, so a rewind finds it here. Freeing one vacates
+// its slot, where a log of allocations would grow for as long as the arena was in use.
 //
 // The vacant entries follow the newest block on the same list. Adding a block or popping one
 // therefore only moves that boundary, and touches no entry but its own.

@@ -4,14 +4,14 @@ test "blocks come back newest first, without the one that was removed" {
   var placements = Placements.new(), popped = List<Span>()
   slots = List.filled_by(5, serial => placements.add(serial, span_for(serial)))
   removed = each(0..5)
-  floor = each(0..6)
+  first_serial = each(0..6)
   placements.remove(slots[removed], 8)
-  while placements.has_any_from(floor) { popped.push(placements.pop()) }
+  while placements.has_any_from(first_serial) { popped.push(placements.pop()) }
 
-  expected = [4, 3, 2, 1, 0].filter(serial => serial >= floor and serial != removed)
+  expected = [4, 3, 2, 1, 0].filter(serial => serial >= first_serial and serial != removed)
   expect popped == expected.map(span_for)
   for serial, slot in slots {
-    expect placements.has(slot, serial) == (serial < floor and serial != removed)
+    expect placements.has(slot, serial) == (serial < first_serial and serial != removed)
   }
 }
 

@@ -28,14 +28,14 @@ pub fn Recycler.add_hole(edit self, edit memory: Chunks, span: Span) {
 }
 
 // This does what `add_hole` does for a span that isn't empty, and is quicker if it was placed last.
-inline fn Recycler.give_back(edit self, edit memory: Chunks, span: Span) {
+inline fn Recycler.add_recent_hole(edit self, edit memory: Chunks, span: Span) {
   claim if (old self).can_take(old memory, span) and span.size() > 0 { damaged never called }
   claim memory.has_chunks_of(old memory) and identical(@placements, old @placements)
   claim if (old self).can_take(old memory, span) and span.size() > 0 {
     @has_taken(old self, span, old memory, memory)
   }
 
-  @holes.give_back(edit memory, span)
+  @holes.add_recent(edit memory, span)
 }
 
 pub inline fn Recycler.place(
@@ -261,11 +261,11 @@ pub inline fn Recycler.rewind(edit self, edit memory: Chunks, serial: Serial) {
     if span.end == row.start {
       row.start = span.start
     } else {
-      @give_back(edit memory, replace(edit row, span))
+      @add_recent_hole(edit memory, replace(edit row, span))
     }
   }
 
-  @give_back(edit memory, row)
+  @add_recent_hole(edit memory, row)
 }
 
 // Takes the newest block's space out of the recycler's care.

@@ -130,7 +130,10 @@ proof fn placing_reuses_a_hole(earlier: Arena, later: Arena, block: Block) {
   if earlier.recycler is some(recycler) {
     // The holes are all of the space between the live blocks.
     prove every address: Address { earlier.is_free(address) == recycler.holes.covers(address) }
-    prove every gap: Span { earlier.is_gap(gap) == recycler.holes.is_gap(gap) }
+    prove every stretch: Span {
+      earlier.is_free_stretch(stretch) == recycler.holes.is_free_stretch(stretch)
+    }
+
     if recycler.holes.is_best_fit(size, none) {
       prove every room: Span {
         if every address: Address {
@@ -142,7 +145,7 @@ proof fn placing_reuses_a_hole(earlier: Arena, later: Arena, block: Block) {
         holes.finds_any_room(recycler.holes, earlier.memory, size, room)
       }
     } else {
-      holes.finds_smallest_gap(recycler.holes, earlier.memory, size, block.start)
+      holes.finds_smallest_stretch(recycler.holes, earlier.memory, size, block.start)
     }
   }
 }

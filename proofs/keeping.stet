@@ -51,12 +51,12 @@ spec fn are_distinct(blocks: [Block]) -> Bool {
   every later in 0..blocks.size, earlier in 0..later { blocks[earlier] != blocks[later] }
 }
 
-spec fn Winners.are_ranked(self, listed: [Block], mark: Mark) -> Bool {
-  @ranks.size == listed.size
+spec fn Winners.are_those_of(self, listed: [Block], mark: Mark) -> Bool {
+  @winner_of.size == listed.size
     and (every index in 0..listed.size {
-      if @ranks[index] is some(rank) {
-        rank < @blocks.size
-          and @blocks[rank] == listed[index]
+      if @winner_of[index] is some(winner) {
+        winner < @blocks.size
+          and @blocks[winner] == listed[index]
           and not listed[index].is_older_than(mark)
       } else {
         listed[index].is_older_than(mark)
@@ -88,7 +88,7 @@ spec fn Arena.has_replaced(
     and every block in @issued { earlier.issued.has(block) or successors.has(block) }
 }
 
-proof fn ranking_keeps(
+proof fn putting_back_keeps(
   earlier: Arena,
   later: Arena,
   mark: Mark,
@@ -98,10 +98,11 @@ proof fn ranking_keeps(
   kept: [Block],
 ) {
   require every block in listed { earlier.issued.has(block) }
-  require winners.are_ranked(listed, mark), are_ascending(winners.blocks, earlier.memory.order)
+  require winners.are_those_of(listed, mark), are_ascending(winners.blocks, earlier.memory.order)
   require later.has_replaced(earlier, mark, winners.blocks, successors), kept.size == listed.size
   require every index in 0..listed.size {
-    kept[index] == if winners.ranks[index] is some(rank) { successors[rank] } else { listed[index] }
+    kept[index]
+      == if winners.winner_of[index] is some(winner) { successors[winner] } else { listed[index] }
   }
 
   claim later.has_kept(earlier, mark, listed, kept)
@@ -540,7 +541,7 @@ spec fn Arena.has_full_room(self) -> Bool {
 }
 
 // Where the space begins that the cursor can come to.
-spec fn Arena.parting_floor(self) -> Address {
+spec fn Arena.mark_address(self) -> Address {
   if @bumper.cursor < @bumper.limit {
     @bumper.cursor
   } else {
@@ -578,7 +579,7 @@ spec fn are_packed(
 
 spec fn Parting.describes(
   self,
-  floor: Address,
+  mark_address: Address,
   winners: [Block],
   memory: Chunks,
   originals: [Block],
@@ -588,47 +589,48 @@ spec fn Parting.describes(
     and winners.size == originals.size
     and memory.has_chunks_of(earlier)
     and (every address: Address {
-      if address < floor or chunk_of(address) > chunk_of(floor) {
+      if address < mark_address or chunk_of(address) > chunk_of(mark_address) {
         memory.byte(address) == earlier.byte(address)
       }
     })
     and (every at in 0..@low_count {
       winners[at] == originals[at]
-        and memory.order.key(originals[at].start) < memory.order.key(floor)
-        and (not originals[at].lies_across(floor) or at == @low_count - 1 and @tail.size() > 0)
+        and memory.order.key(originals[at].start) < memory.order.key(mark_address)
+        and (not originals[at].lies_across(mark_address)
+          or at == @low_count - 1 and @tail.size() > 0)
     })
     and (every at in @low_count..winners.size {
       winner = winners[at]
       winner.is_copy(memory, originals[at], earlier)
-        and memory.order.key(winner.start) >= memory.order.key(floor)
+        and memory.order.key(winner.start) >= memory.order.key(mark_address)
         and memory.has_space(winner.start, footprint(winner.size))
         and (@tail.size() == 0
-          or chunk_of(winner.start) != chunk_of(floor)
+          or chunk_of(winner.start) != chunk_of(mark_address)
           or winner.end() <= @tail.start)
     })
     and (every later in @low_count..winners.size, at in @low_count..later {
       winners[at].precedes(winners[later], memory.order)
     })
-    and (@tail.size() == 0 or @has_tail(floor, memory, originals, earlier))
+    and (@tail.size() == 0 or @has_tail(mark_address, memory, originals, earlier))
 }
 
 spec fn Parting.has_tail(
   self,
-  floor: Address,
+  mark_address: Address,
   memory: Chunks,
   originals: [Block],
   earlier: Chunks,
 ) -> Bool {
   0 < @low_count <= originals.size
     and @tail.size() > 0
-    and originals[@low_count - 1].lies_across(floor)
-    and @tail.size() == originals[@low_count - 1].end() - floor
-    and @tail.start >= floor
+    and originals[@low_count - 1].lies_across(mark_address)
+    and @tail.size() == originals[@low_count - 1].end() - mark_address
+    and @tail.start >= mark_address
     and @tail.start % chunks.granule == 0
-    and memory.has_space(floor, @tail.end - floor)
+    and memory.has_space(mark_address, @tail.end - mark_address)
     and every address: Address {
       if @tail.has(address) {
-        memory.byte(address) == earlier.byte(address - @tail.start + floor)
+        memory.byte(address) == earlier.byte(address - @tail.start + mark_address)
       }
     }
 }
@@ -641,7 +643,7 @@ spec fn Arena.has_parted(
   originals: [Block],
   winners: [Block],
 ) -> Bool {
-  parting.describes(earlier.parting_floor(), winners, @memory, originals, earlier.memory)
+  parting.describes(earlier.mark_address(), winners, @memory, originals, earlier.memory)
     and identical(self, Arena { ..earlier, memory: @memory, bumper: @bumper })
     and @bumper.is_valid()
     and @bumper.lies_in(@memory.layout)

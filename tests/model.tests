@@ -1,5 +1,5 @@
 // Runs an arena beside a plain version, which is a list of every block that was ever allocated.
-// The plain version finds holes by looking at the gaps between the live blocks.
+// The plain version finds holes by looking at the stretches between the live blocks.
 
 import arena {
   Arena, Block, Gone, Mark, Mode, Options, chunk_and_offset, chunk_sizes, listed_bytes,
@@ -21,7 +21,7 @@ fn rounded(size: Int) -> Int {
   if size == 0 { 8 } else { size.ceil_div(8) * 8 }
 }
 
-data Gap { chunk: Int, offset: Int, size: Int }
+data Stretch { chunk: Int, offset: Int, size: Int }
 
 unique type Pair {
   real: Arena,
@@ -40,8 +40,8 @@ fn Pair.new(options: Options) -> Pair {
 }
 
 // This also checks that the live blocks lie inside their chunks, and that none overlap.
-fn Pair.gaps(self) -> List<Gap> {
-  var gaps = List<Gap>(), taken = List<(Int, Int, Int)>()
+fn Pair.free_stretches(self) -> List<Stretch> {
+  var stretches = List<Stretch>(), taken = List<(Int, Int, Int)>()
   for record in @records {
     (chunk, offset) = chunk_and_offset(@real, record.block)
     if record.is_live() { taken.push((chunk, offset, rounded(record.contents.size))) }
@@ -52,12 +52,15 @@ fn Pair.gaps(self) -> List<Gap> {
     for (_, offset, size) in taken.filter(span => span.0 == chunk).sorted()
         + [(chunk, chunk_size, 0)] {
       expect offset >= end
-      if offset > end { gaps.push(Gap { chunk, offset: end, size: offset - end }) }
+      if offset > end {
+        stretches.push(Stretch { chunk, offset: end, size: offset - end })
+      }
+
       end = offset + size
     }
   }
 
-  gaps
+  stretches
 }
 
 fn Pair.freed_bytes(self) -> Int {
@@ -88,7 +91,7 @@ fn Pair.change_mode(edit self, mode: Mode) {
 
 fn Pair.allocate(edit self, size: Int) {
   sizes_before = chunk_sizes(@real)
-  fitting = @gaps().filter(gap => gap.size >= rounded(size))
+  fitting = @free_stretches().filter(stretch => stretch.size >= rounded(size))
 
   // The contents are small 32-bit numbers, which the arena could mistake for the ids of holes.
   // They count up, so that bytes which have been moved to the wrong place don't look right.
@@ -110,9 +113,11 @@ fn Pair.allocate(edit self, size: Int) {
     expect place == if has_room { (chunk, offset) } else { (chunk + 1, 0) }
     has_spare = sizes_before[chunk + 1..].any(spare => spare >= rounded(size))
     expect @real.stats().chunks == sizes_before.size + if has_room or has_spare { 0 } else { 1 }
-  } else if fitting.min_by(gap => gap.size) is some(smallest) {
+  } else if fitting.min_by(stretch => stretch.size) is some(smallest) {
     expect chunk_sizes(@real) == sizes_before
-    expect fitting.any(gap => (gap.chunk, gap.offset) == place and gap.size == smallest.size)
+    expect fitting.any(
+      stretch => (stretch.chunk, stretch.offset) == place and stretch.size == smallest.size
+    )
   }
 
   @records.push(Record { block, contents, was_bumped: @mode is :bumping })
@@ -149,7 +154,7 @@ fn Pair.keep(edit self, mark: Mark, older_count: Int, indexes: [Int]) {
   mode_before = @mode
   @real.keep(mark, edit kept)
   @drop_records_from(older_count)
-  floor = @cursor()
+  mark_place = @cursor()
 
   var successors = List<(Record, Bool)>()
   for at, index in indexes {
@@ -160,7 +165,7 @@ fn Pair.keep(edit self, mark: Mark, older_count: Int, indexes: [Int]) {
       expect kept[at] == kept[first]
     } else {
       successor = Record { block: kept[at], contents, was_bumped: @mode is :bumping }
-      successors.push((successor, places_before[at] < floor))
+      successors.push((successor, places_before[at] < mark_place))
     }
   }
 
@@ -282,11 +287,11 @@ fn Pair.compare(self) {
   }
 
   stats = @real.stats()
-  gap_bytes = @gaps().sum(gap => gap.size)
+  free_bytes = @free_stretches().sum(stretch => stretch.size)
   expect stats.mode == @mode and stats.mode_changes == @changes.size
-  expect stats.live_bytes == live_bytes and stats.capacity == live_bytes + gap_bytes
-  expect stats.hole_bytes == if @mode is :recycling { gap_bytes } else { @freed_bytes() }
-  expect listed_bytes(@real) == if @mode is :recycling { some(gap_bytes) } else { none }
+  expect stats.live_bytes == live_bytes and stats.capacity == live_bytes + free_bytes
+  expect stats.hole_bytes == if @mode is :recycling { free_bytes } else { @freed_bytes() }
+  expect listed_bytes(@real) == if @mode is :recycling { some(free_bytes) } else { none }
   expect @real.mode_changes().map(change => (change.after.mode, change.freed_bytes)) == @changes
 }
 
