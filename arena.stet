@@ -17,6 +17,7 @@ import ./internals/damage { Distance, as_distance, damaged }
 import ./internals/handover { is_bumping_through, shares_memory }
 import ./internals/holes
 import ./internals/order { Order }
+import ./internals/placements { Serial }
 import ./internals/recycler { Recycler }
 import ./internals/room { Room, no_room }
 import ./internals/runs { Stamp }
@@ -24,7 +25,10 @@ import ./internals/runs { Stamp }
 // A number of bytes from 0 to 2^47, which is all the address space that a process has.
 pub type BlockSize = chunks.BlockSize
 
+// A number of freed bytes.
 pub type Threshold = Int where it >= 1
+
+pub type ChangeCount = Int where it >= 1
 
 pub data Options {
   // Each later chunk doubles the capacity while bumping, and adds an eighth while recycling. It's
@@ -37,7 +41,7 @@ pub data Options {
   // those of an arena with the same id, so this has no default that two could share by accident.
   id: u16,
   // The arena lists this many of its latest changes of mode, so that the list can't fill memory.
-  listed_changes: Threshold = 1024,
+  listed_changes: ChangeCount = 1024,
 }
 
 pub type Mode = bumping | recycling
@@ -63,7 +67,7 @@ pub type Block {
 pub Block is Equal
 
 // A moment in an arena's life. It costs the arena nothing, so there's no need to release it.
-pub type Mark { bumped: bumper.Position, next_serial: Stamp, arena_id: u16 }
+pub type Mark { bumped: bumper.Position, next_serial: Serial, arena_id: u16 }
 
 // The block has been freed, by itself or by a rewind, or it's from an arena with another id.
 pub data Gone {}
@@ -99,10 +103,10 @@ pub unique type Arena {
   // While there's a recycler the bumper is halted, so every recycled block is newer than every
   // bumped one.
   recycler: Recycler? = none,
-  next_serial: Stamp = 0,
+  next_serial: Serial = 0,
   recycle_after: Threshold,
   change_count: Int = 0,
-  listed_changes: Threshold,
+  listed_changes: ChangeCount,
   // This has up to twice as many changes as are listed, so that the old ones are dropped in
   // batches.
   history: List<ModeChange> = [],

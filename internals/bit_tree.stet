@@ -2,11 +2,12 @@
 // away that is.
 
 import ./bits { is_set, lowest, lowest_from, with_bit, without_bit_if, without_bits_from }
-import ./chunks { BlockSize }
+
+type BitCount = Int where 0 <= it <= 1 << 47
 
 // The first summary has a bit for each word, which is set if that word isn't zero. Each later one
 // does the same for the summary before it, and the last is a single word.
-pub type BitTree { pub readonly size: BlockSize, words: List<u64>, summaries: List<List<u64>> }
+pub type BitTree { pub readonly size: BitCount, words: List<u64>, summaries: List<List<u64>> }
   claim is_summarized(@words, @summaries)
     and @size <= @words.size * 64
     and @words.size <= @size / 64 + 1
@@ -14,7 +15,7 @@ pub type BitTree { pub readonly size: BlockSize, words: List<u64>, summaries: Li
 pub const no_bits = BitTree { size: 0, words: [], summaries: [] }
 
 // The system only commits the pages that are written.
-pub fn BitTree.new(size: BlockSize) -> BitTree {
+pub fn BitTree.new(size: BitCount) -> BitTree {
   claim result.size == size and every number: Size { not result.has(number) }
 
   words = List.filled(size / 64 + 1, u64(0))

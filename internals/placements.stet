@@ -15,6 +15,8 @@ pub type Slot = u32
 // The list is a ring through this slot, which never holds a block.
 const anchor: Slot = 0
 
+// An arena numbers its recycled blocks in the order that it places them. No number is negative, so
+// none can match a vacant slot's.
 pub type Serial = Size
 
 const no_serial = -1

@@ -9,7 +9,7 @@ import ./chunks { granule }
 import ./damage { Distance }
 import ./room { Room, no_room }
 
-// It's never negative, so it can't match a vacant slot's.
+// It goes up with each rewind and each change of chunk.
 pub type Stamp = Size
 
 data Run { first: Stamp, end: Distance }
