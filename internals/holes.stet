@@ -12,7 +12,8 @@ import ./chunks {
   Address, BlockSize, ChunkNumber, Chunks, Span, chunk_of, granule, no_span, span_at,
 }
 import ./damage { damaged }
-import ./size_lists { HoleId, SizeLists, large_size, no_hole }
+import ./hole_table { HoleId, no_hole }
+import ./size_lists { SizeLists, large_size }
 import ./tags { first_tag, has_tags, tags_around, write_tags }
 
 pub type Holes {

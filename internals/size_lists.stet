@@ -8,35 +8,18 @@ import sorted { SortedMap }
 import ./bits { is_set, lowest, lowest_from, with_bit, without_bit_if }
 import ./chunks { BlockSize, Span, granule, granule_bits, no_span }
 import ./damage { damaged }
-import ./room { Room, no_room }
+import ./hole_table { Entry, HoleId, HoleTable, Tick, no_hole }
 
 const list_count = 64 * 64
 pub const large_size = list_count * granule
 
 type ListIndex = Int where 0 <= it < list_count
 
-pub type HoleId = u32
-
-// This ends a list. It has an entry, which spares the tests for it when links are written.
-pub const no_hole: HoleId = 0
-
 // Holes only get new ids once there are more entries than this, and there are never fewer again.
 const least_entries = 4096
 
 // A large hole's size, what decides between those of that size, and its id.
 type LargeKey = (Int, Int, HoleId)
-
-// An entry that's not in use has an empty span, and is linked to the others that aren't. The first
-// of those has no `previous` that means anything.
-type Hole {
-  span: Span = no_span,
-  previous: HoleId = no_hole,
-  next: HoleId = no_hole,
-  // This grows toward the head of a list, which shows that the list has one.
-  linked_at: ProofOnly<Tick> = proof_only(Tick { count: 0 }),
-}
-
-spec data Tick { count: Int }
 
 // The set of lists that have holes. A bit of the summary is set if that word isn't zero.
 type Occupied { words: [u64; 64] = [0; 64], summary: u64 = 0 }
@@ -78,9 +61,7 @@ inline fn Occupied.first_from(self, list: ListIndex) -> ListIndex? {
 }
 
 pub type SizeLists {
-  holes: List<Hole>,
-  room: Room = no_room,
-  vacant: HoleId = no_hole,
+  table: HoleTable,
   heads: Box<[HoleId; list_count]>,
   occupied: Occupied = Occupied {},
   large: SortedMap<LargeKey, ()>,
@@ -92,33 +73,31 @@ pub type SizeLists {
 pub fn SizeLists.new() -> SizeLists {
   claim result.is_valid() and every id: HoleId { result.listed(id) == no_span }
 
-  SizeLists { holes: [Hole {}], heads: Box.of([no_hole; list_count]), large: SortedMap.new() }
+  SizeLists { table: HoleTable.new(), heads: Box.of([no_hole; list_count]), large: SortedMap.new() }
 }
-
-fn SizeLists.entry(self, id: HoleId) -> edit Hole { @holes.get(id) else damaged() }
 
 // Holes of the same size go by their ids while those can't change, and then by their addresses. So
 // new ids make no difference to where a block goes.
 inline fn SizeLists.key(self, id: HoleId, span: Span) -> LargeKey {
-  (span.size(), if @holes.size < least_entries { 0 } else { span.start }, id)
+  (span.size(), if @table.size() < least_entries { 0 } else { span.start }, id)
 }
 
 // The span is empty if the id isn't in use.
 pub inline fn SizeLists.span(self, id: HoleId) -> Span {
-  claim if @is_valid() and (id == no_hole or @listed(id) != no_span) or id < @holes.size {
+  claim if @is_valid() and (id == no_hole or @listed(id) != no_span) or id < @table.size() {
     damaged never called
   }
 
   claim result == @listed(id)
 
-  @entry(id).span
+  @table.entry(id).span
 }
 
 // Returns the number if it's the id of an entry, and otherwise `no_hole`.
 pub inline fn SizeLists.id_from(self, number: u32) -> HoleId {
   claim result == number or result == no_hole and @listed(number) == no_span
 
-  if number < @holes.size { number } else { no_hole }
+  if number < @table.size() { number } else { no_hole }
 }
 
 // Returns the smallest hole of at least this size.
@@ -164,7 +143,7 @@ fn SizeLists.best_large_fit(self, size: BlockSize) -> HoleId? {
     }
   }
 
-  recent_size = @entry(@recent_large).span.size()
+  recent_size = @table.entry(@recent_large).span.size()
   if @best_in_set(size) is some((set_size, _, id)) and not size <= recent_size <= set_size {
     return id
   }
@@ -194,33 +173,33 @@ pub inline fn SizeLists.add(edit self, span: Span) -> HoleId {
       and @is_changed(old self, result, span)
   }
 
-  if @vacant == no_hole { @add_vacancy() }
+  if not @table.has_vacancy() { @add_vacancy() }
 
-  id = @vacant
-  @vacant = @entry(id).next
+  id = @table.take_vacancy()
   @link(id, span)
   id
 }
 
 fn SizeLists.add_vacancy(edit self) {
-  claim if (old self).is_valid() and old @vacant == no_hole {
-    @is_valid() and @vacant != no_hole and every id: HoleId { @listed(id) == (old self).listed(id) }
+  claim if (old self).is_valid() and not (old @table).has_vacancy() {
+    @is_valid()
+      and @table.has_vacancy()
+      and every id: HoleId { @listed(id) == (old self).listed(id) }
   }
 
-  @vacant = HoleId.of(@holes.size) else out_of_memory()
-  @room.push(edit @holes, Hole {})
-  if @holes.size == least_entries { @sort_by_address() }
+  @table.add_vacancy()
+  if @table.size() == least_entries { @sort_by_address() }
 }
 
 fn SizeLists.sort_by_address(edit self) {
-  proved require @holes.size == least_entries
+  proved require @table.size() == least_entries
   claim identical(self, SizeLists { ..old self, large: @large })
   claim @large.is_valid() and every key: LargeKey {
     @large.has(key) == (@is_in_set(key.2) and key == @key(key.2, @listed(key.2)))
   }
 
   @large = SortedMap.new()
-  for id, hole in @holes {
+  for id, hole in @table.entries {
     invariant @large.is_valid() and every key: LargeKey {
       @large.has(key) == (key.2 < id and @is_in_set(key.2) and key == @key(key.2, @listed(key.2)))
     }
@@ -238,15 +217,13 @@ pub inline fn SizeLists.remove(edit self, id: HoleId) {
   }
 
   @unlink(id)
-  @entry(id) = Hole { next: @vacant }
-  @entry(@vacant).previous = id
-  @vacant = id
+  @table.vacate(id)
 }
 
-pub inline fn SizeLists.entry_count(self) -> Size { @holes.size }
+pub inline fn SizeLists.entry_count(self) -> Size { @table.size() }
 
 pub inline fn SizeLists.can_shrink(self) -> Bool {
-  @vacant != no_hole and @holes.size > least_entries
+  @table.has_vacancy() and @table.size() > least_entries
 }
 
 // Drops the last entry. If that has a hole, this moves it to a vacant one, and returns its new id.
@@ -263,20 +240,12 @@ pub fn SizeLists.shrink(edit self, last: HoleId) -> HoleId? {
       }
   }
 
-  hole = @holes[last]
-  if hole.span == no_span {
-    @unlink_vacant(last)
-    _ = @holes.pop()
-    return none
-  }
-
-  id = @vacant
-  @unlink_vacant(id)
-  @entry(id) = hole
+  id = try @table.drop_last(last)
+  hole = @table.entry(id)
   if ListIndex.of(hole.span.size() >> granule_bits) is some(list) {
     // It keeps its place in its list, which decides when it's used.
-    @entry(hole.next).previous = id
-    if hole.previous == no_hole { @heads[list] = id } else { @entry(hole.previous).next = id }
+    @table.entry(hole.next).previous = id
+    if hole.previous == no_hole { @heads[list] = id } else { @table.entry(hole.previous).next = id }
   } else if last == @recent_large {
     @recent_large = id
   } else {
@@ -284,25 +253,14 @@ pub fn SizeLists.shrink(edit self, last: HoleId) -> HoleId? {
     _ = @large.put(@key(id, hole.span), ())
   }
 
-  _ = @holes.pop()
   id
-}
-
-inline fn SizeLists.unlink_vacant(edit self, id: HoleId) {
-  Hole { previous, next, .. } = @entry(id)
-  if id == @vacant {
-    @vacant = next
-  } else {
-    @entry(previous).next = next
-    @entry(next).previous = previous
-  }
 }
 
 // Gives back the memory of the entries that have been dropped.
 pub fn SizeLists.trim(edit self) {
-  claim identical(self, SizeLists { ..old self, room: @room })
+  claim identical(self, SizeLists { ..old self, table: @table }) and @table.is_like(old @table)
 
-  @room.trim(edit @holes)
+  @table.trim()
 }
 
 pub inline fn SizeLists.resize(edit self, id: HoleId, span: Span) {
@@ -327,8 +285,8 @@ inline fn SizeLists.link(edit self, id: HoleId, span: Span) {
   list = ListIndex.of(span.size() >> granule_bits) else return @link_large(id, span)
   next = replace(edit @heads[list], id)
   @clock = proof_only(Tick { count: @clock.count + 1 })
-  @entry(id) = Hole { span, next, linked_at: @clock }
-  @entry(next).previous = id
+  @table.entry(id) = Entry { span, next, linked_at: @clock }
+  @table.entry(next).previous = id
   @occupied.add(list)
 }
 
@@ -338,7 +296,7 @@ fn SizeLists.link_large(edit self, id: HoleId, span: Span) {
   }
 
   @recent_large = id
-  @entry(id).span = span
+  @table.entry(id).span = span
 }
 
 inline fn SizeLists.unlink(edit self, id: HoleId) {
@@ -347,12 +305,12 @@ inline fn SizeLists.unlink(edit self, id: HoleId) {
     @is_valid_without(id) and every other: HoleId { @listed(other) == (old self).listed(other) }
   }
 
-  Hole { span, previous, next, .. } = @entry(id)
+  Entry { span, previous, next, .. } = @table.entry(id)
   list = ListIndex.of(span.size() >> granule_bits) else return @unlink_large(id, span)
 
   // Every link is written, even to `no_hole`, which is quicker than guessing which are needed.
-  @entry(next).previous = previous
-  @entry(previous).next = next
+  @table.entry(next).previous = previous
+  @table.entry(previous).next = next
   old_head = @heads[list]
   head = if previous == no_hole { next } else { old_head }
   @heads[list] = head
@@ -365,9 +323,7 @@ fn SizeLists.unlink_large(edit self, id: HoleId, span: Span) {
 
 // The rest is only for claims.
 
-pub spec fn SizeLists.listed(self, id: HoleId) -> Span {
-  if id < @holes.size { @holes[id].span } else { no_span }
-}
+pub spec fn SizeLists.listed(self, id: HoleId) -> Span { @table.listed(id) }
 
 pub spec fn SizeLists.size_of(self, id: HoleId) -> Int { @listed(id).size() }
 
@@ -403,16 +359,16 @@ pub spec fn SizeLists.is_valid(self) -> Bool {
 
 // The loose entry is being moved, and is on no list.
 spec fn SizeLists.is_valid_without(self, loose: HoleId) -> Bool {
-  loose < @holes.size <= 1 << 32
+  loose < @table.size() <= 1 << 32
     and @listed(no_hole) == no_span
     and (every id: HoleId { @listed(id) == no_span or @listed(id).is_whole() })
     and @has_small_lists(loose)
     and @has_large_set(loose)
-    and @has_vacant_list(loose)
+    and @table.has_vacant_list(loose)
 }
 
 spec fn SizeLists.is_small(self, id: HoleId, loose: HoleId) -> Bool {
-  id < @holes.size and id != loose and 0 < @size_of(id) < large_size
+  id < @table.size() and id != loose and 0 < @size_of(id) < large_size
 }
 
 spec fn SizeLists.has_small_lists(self, loose: HoleId) -> Bool {
@@ -422,11 +378,11 @@ spec fn SizeLists.has_small_lists(self, loose: HoleId) -> Bool {
       and (head == no_hole
         or @is_small(head, loose)
           and @size_of(head) == list * granule
-          and @holes[head].previous == no_hole)
+          and @table.entries[head].previous == no_hole)
   })
     and every id: HoleId {
       if @is_small(id, loose) {
-        hole = @holes[id]
+        hole = @table.entries[id]
         hole.linked_at.count <= @clock.count
           and (if hole.previous == no_hole {
             @heads[@size_of(id) / granule] == id
@@ -442,9 +398,9 @@ spec fn SizeLists.is_link(self, first: HoleId, second: HoleId, loose: HoleId) ->
   @is_small(first, loose)
     and @is_small(second, loose)
     and @size_of(first) == @size_of(second)
-    and @holes[first].next == second
-    and @holes[second].previous == first
-    and @holes[first].linked_at.count > @holes[second].linked_at.count
+    and @table.entries[first].next == second
+    and @table.entries[second].previous == first
+    and @table.entries[first].linked_at.count > @table.entries[second].linked_at.count
 }
 
 spec fn SizeLists.has_large_set(self, loose: HoleId) -> Bool {
@@ -461,28 +417,6 @@ spec fn SizeLists.is_in_set(self, id: HoleId) -> Bool {
   @size_of(id) >= large_size and id != @recent_large
 }
 
-spec fn SizeLists.is_vacant(self, id: HoleId, loose: HoleId) -> Bool {
-  id != no_hole and id != loose and id < @holes.size and @listed(id) == no_span
-}
-
-spec fn SizeLists.has_vacant_list(self, loose: HoleId) -> Bool {
-  (@vacant == no_hole or @is_vacant(@vacant, loose)) and every id: HoleId {
-    if @is_vacant(id, loose) {
-      hole = @holes[id]
-      (id == @vacant or @is_vacant_link(hole.previous, id, loose))
-        and (hole.next == no_hole or @is_vacant_link(id, hole.next, loose))
-    }
-  }
-}
-
-spec fn SizeLists.is_vacant_link(self, first: HoleId, second: HoleId, loose: HoleId) -> Bool {
-  @is_vacant(first, loose)
-    and @is_vacant(second, loose)
-    and second != @vacant
-    and @holes[first].next == second
-    and @holes[second].previous == first
-}
-
 // No small hole is on a loop that its list's head doesn't lead to.
 proof fn lists_have_heads(lists: SizeLists) {
   require lists.is_valid()
@@ -495,8 +429,10 @@ proof fn lists_have_heads(lists: SizeLists) {
 
 proof fn list_has_head(lists: SizeLists, id: HoleId) {
   require lists.is_valid(), lists.is_small(id, no_hole)
-  decreases lists.clock.count - lists.holes[id].linked_at.count
+  decreases lists.clock.count - lists.table.entries[id].linked_at.count
   claim lists.occupied.has(lists.size_of(id) / granule)
 
-  if lists.holes[id].previous != no_hole { list_has_head(lists, lists.holes[id].previous) }
+  if lists.table.entries[id].previous != no_hole {
+    list_has_head(lists, lists.table.entries[id].previous)
+  }
 }

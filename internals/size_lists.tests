@@ -17,7 +17,7 @@ const edge_sizes: List<Int> = [
   1 << 40,
 ]
 
-pub fn total_size(lists: SizeLists) -> Int { lists.holes.sum(hole => hole.span.size()) }
+pub fn total_size(lists: SizeLists) -> Int { lists.table.entries.sum(hole => hole.span.size()) }
 
 fn span_of_size(size: Int) -> Span { Span { start: 64, end: 64 + size } }
 
@@ -56,7 +56,7 @@ test "the best fit is the one that a search of every hole finds" (seed: u32) {
 
     // Entries are reused.
     most_holes = max(most_holes, sizes.size)
-    expect lists.holes.size == most_holes + 1
+    expect lists.entry_count() == most_holes + 1
   }
 }
 
@@ -64,7 +64,7 @@ test "large holes of the same size go by their ids, and by address once there ar
   var lists = SizeLists.new()
   ids = [2, 1, 3].map(mebibytes => lists.add(chunks.span_at(mebibytes << 20, large_size)))
   _ = lists.add(chunks.span_at(4 << 20, 2 * large_size))
-  while lists.holes.size < least_entries - 1 { _ = lists.add(span_of_size(8)) }
+  while lists.entry_count() < least_entries - 1 { _ = lists.add(span_of_size(8)) }
   expect lists.best_fit(large_size) == ids[0]
 
   _ = lists.add(span_of_size(8))
