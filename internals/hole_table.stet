@@ -94,6 +94,13 @@ pub spec fn HoleTable.listed(self, id: HoleId) -> Span {
 
 pub spec fn HoleTable.size_of(self, id: HoleId) -> Int { @listed(id).size() }
 
+// Whether `no_hole` has an empty entry, and every other has a hole or is empty too.
+pub spec fn HoleTable.has_valid_spans(self) -> Bool {
+  0 < @entries.size <= 1 << 32
+    and @listed(no_hole) == no_span
+    and every id: HoleId { @listed(id) == no_span or @listed(id).is_whole() }
+}
+
 // Whether the two differ at most in their spare room.
 pub spec fn HoleTable.is_like(self, other: HoleTable) -> Bool {
   identical(self, HoleTable { ..other, room: @room })

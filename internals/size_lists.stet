@@ -4,22 +4,29 @@
 // A list never mixes sizes, as it would then have to be walked to be sure that nothing fits.
 // Larger holes are few, and are kept in a sorted set.
 
-import sorted { SortedMap }
 import ./bits { is_set, lowest, lowest_from, with_bit, without_bit_if }
 import ./chunks { BlockSize, Span, granule, granule_bits, no_span }
 import ./damage { damaged }
 import ./hole_table { Entry, HoleId, HoleTable, Tick, no_hole }
+import ./large_holes { LargeHoles, Tiebreak, large_size }
 
-const list_count = 64 * 64
-pub const large_size = list_count * granule
+const list_count = large_size / granule
 
 type ListIndex = Int where 0 <= it < list_count
 
-// Holes only get new ids once there are more entries than this, and there are never fewer again.
+// A table with no more entries than this isn't worth shrinking.
 const least_entries = 4096
 
-// A large hole's size, what decides between those of that size, and its id.
-type LargeKey = (Int, Int, HoleId)
+// Shrinking the table gives holes new ids, which mustn't change where a later block goes. So equal
+// large holes go by address from the moment that the table has its least entries. It never has
+// fewer again, so whether it has been shrunk makes no difference to that moment either.
+//
+// Always going by address would be as correct. But the choice decides when a chunk is needed, and
+// arenas went by id before they could shrink, so it would change the `chunks` and `capacity` of
+// programs that never have this many holes.
+inline fn tiebreak_for(entry_count: Size) -> Tiebreak {
+  if entry_count < least_entries { :by_id } else { :by_address }
+}
 
 // The set of lists that have holes. A bit of the summary is set if that word isn't zero.
 type Occupied { words: [u64; 64] = [0; 64], summary: u64 = 0 }
@@ -64,22 +71,18 @@ pub type SizeLists {
   table: HoleTable,
   heads: Box<[HoleId; list_count]>,
   occupied: Occupied = Occupied {},
-  large: SortedMap<LargeKey, ()>,
-  // The large hole that changed last is kept out of the set, since it's likely to change again.
-  recent_large: HoleId = no_hole,
+  large: LargeHoles,
   clock: ProofOnly<Tick> = proof_only(Tick { count: 0 }),
 }
 
 pub fn SizeLists.new() -> SizeLists {
   claim result.is_valid() and every id: HoleId { result.listed(id) == no_span }
 
-  SizeLists { table: HoleTable.new(), heads: Box.of([no_hole; list_count]), large: SortedMap.new() }
-}
-
-// Holes of the same size go by their ids while those can't change, and then by their addresses. So
-// new ids make no difference to where a block goes.
-inline fn SizeLists.key(self, id: HoleId, span: Span) -> LargeKey {
-  (span.size(), if @table.size() < least_entries { 0 } else { span.start }, id)
+  SizeLists {
+    table: HoleTable.new(),
+    heads: Box.of([no_hole; list_count]),
+    large: LargeHoles.new(),
+  }
 }
 
 // The span is empty if the id isn't in use.
@@ -110,7 +113,7 @@ pub inline fn SizeLists.best_fit(self, size: BlockSize) -> HoleId? {
     return @heads[list]
   }
 
-  @best_large_fit(size)
+  @large.best_fit(@table, size)
 }
 
 // Whether one of the lists has a hole of at least this size, and less than the limit.
@@ -125,43 +128,6 @@ pub inline fn SizeLists.has_small_between(self, size: BlockSize, limit: Int) -> 
   size < large_size
     and @occupied.first_from(size / granule) is some(list)
     and list * granule < limit
-}
-
-fn SizeLists.best_large_fit(self, size: BlockSize) -> HoleId? {
-  claim if @is_valid() { damaged never called }
-  claim if @is_valid() and size > 0 {
-    (if result is some(id) { @size_of(id) >= size }) and every other: HoleId {
-      if @size_of(other) >= max(size, large_size) {
-        result is some(id) and @size_of(id) <= @size_of(other)
-      }
-    }
-  }
-
-  prove if @is_valid() {
-    every id: HoleId {
-      if @is_in_set(id) { @large.has(@key(id, @listed(id))) }
-    }
-  }
-
-  recent_size = @table.entry(@recent_large).span.size()
-  if @best_in_set(size) is some((set_size, _, id)) and not size <= recent_size <= set_size {
-    return id
-  }
-
-  if recent_size >= size { @recent_large } else { none }
-}
-
-fn SizeLists.best_in_set(self, size: Int) -> LargeKey? {
-  claim if @large.is_valid() {
-    (if result is some(key) { @large.has(key) and key.0 >= size }) and every other: LargeKey {
-      if @large.has(other) and other.0 >= size { result is some(key) and key.0 <= other.0 }
-    }
-  }
-
-  smallest = (try @large.first()).key
-  if smallest.0 >= size { return smallest }
-  for entry in @large.iter().at_least((size, Int.min_value(), no_hole)) { return entry.key }
-  none
 }
 
 pub inline fn SizeLists.add(edit self, span: Span) -> HoleId {
@@ -188,26 +154,7 @@ fn SizeLists.add_vacancy(edit self) {
   }
 
   @table.add_vacancy()
-  if @table.size() == least_entries { @sort_by_address() }
-}
-
-fn SizeLists.sort_by_address(edit self) {
-  proved require @table.size() == least_entries
-  claim identical(self, SizeLists { ..old self, large: @large })
-  claim @large.is_valid() and every key: LargeKey {
-    @large.has(key) == (@is_in_set(key.2) and key == @key(key.2, @listed(key.2)))
-  }
-
-  @large = SortedMap.new()
-  for id, hole in @table.entries {
-    invariant @large.is_valid() and every key: LargeKey {
-      @large.has(key) == (key.2 < id and @is_in_set(key.2) and key == @key(key.2, @listed(key.2)))
-    }
-
-    if hole.span.size() >= large_size and id != @recent_large {
-      _ = @large.put(@key(HoleId(id), hole.span), ())
-    }
-  }
+  if @large.tiebreak != tiebreak_for(@table.size()) { @large.break_ties_by_address(@table) }
 }
 
 pub inline fn SizeLists.remove(edit self, id: HoleId) {
@@ -246,11 +193,8 @@ pub fn SizeLists.shrink(edit self, last: HoleId) -> HoleId? {
     // It keeps its place in its list, which decides when it's used.
     @table.entry(hole.next).previous = id
     if hole.previous == no_hole { @heads[list] = id } else { @table.entry(hole.previous).next = id }
-  } else if last == @recent_large {
-    @recent_large = id
   } else {
-    _ = @large.remove(@key(last, hole.span))
-    _ = @large.put(@key(id, hole.span), ())
+    @large.renumber(last, id, hole.span)
   }
 
   id
@@ -282,21 +226,12 @@ inline fn SizeLists.link(edit self, id: HoleId, span: Span) {
     @is_valid() and @is_changed(old self, id, span)
   }
 
-  list = ListIndex.of(span.size() >> granule_bits) else return @link_large(id, span)
+  list = ListIndex.of(span.size() >> granule_bits) else return @large.link(edit @table, id, span)
   next = replace(edit @heads[list], id)
   @clock = proof_only(Tick { count: @clock.count + 1 })
   @table.entry(id) = Entry { span, next, linked_at: @clock }
   @table.entry(next).previous = id
   @occupied.add(list)
-}
-
-fn SizeLists.link_large(edit self, id: HoleId, span: Span) {
-  if @recent_large != no_hole {
-    _ = @large.put(@key(@recent_large, @span(@recent_large)), ())
-  }
-
-  @recent_large = id
-  @table.entry(id).span = span
 }
 
 inline fn SizeLists.unlink(edit self, id: HoleId) {
@@ -306,7 +241,7 @@ inline fn SizeLists.unlink(edit self, id: HoleId) {
   }
 
   Entry { span, previous, next, .. } = @table.entry(id)
-  list = ListIndex.of(span.size() >> granule_bits) else return @unlink_large(id, span)
+  list = ListIndex.of(span.size() >> granule_bits) else return @large.unlink(id, span)
 
   // Every link is written, even to `no_hole`, which is quicker than guessing which are needed.
   @table.entry(next).previous = previous
@@ -315,10 +250,6 @@ inline fn SizeLists.unlink(edit self, id: HoleId) {
   head = if previous == no_hole { next } else { old_head }
   @heads[list] = head
   @occupied.remove_if(list, head == no_hole)
-}
-
-fn SizeLists.unlink_large(edit self, id: HoleId, span: Span) {
-  if id == @recent_large { @recent_large = no_hole } else { _ = @large.remove(@key(id, span)) }
 }
 
 // The rest is only for claims.
@@ -359,11 +290,10 @@ pub spec fn SizeLists.is_valid(self) -> Bool {
 
 // The loose entry is being moved, and is on no list.
 spec fn SizeLists.is_valid_without(self, loose: HoleId) -> Bool {
-  loose < @table.size() <= 1 << 32
-    and @listed(no_hole) == no_span
-    and (every id: HoleId { @listed(id) == no_span or @listed(id).is_whole() })
+  loose < @table.size()
     and @has_small_lists(loose)
-    and @has_large_set(loose)
+    and @large.is_valid(@table, loose)
+    and @large.tiebreak == tiebreak_for(@table.size())
     and @table.has_vacant_list(loose)
 }
 
@@ -401,20 +331,6 @@ spec fn SizeLists.is_link(self, first: HoleId, second: HoleId, loose: HoleId) ->
     and @table.entries[first].next == second
     and @table.entries[second].previous == first
     and @table.entries[first].linked_at.count > @table.entries[second].linked_at.count
-}
-
-spec fn SizeLists.has_large_set(self, loose: HoleId) -> Bool {
-  @large.is_valid()
-    and (@recent_large == no_hole
-      or @recent_large != loose and @size_of(@recent_large) >= large_size)
-    and every key: LargeKey {
-      @large.has(key)
-        == (key.2 != loose and @is_in_set(key.2) and key == @key(key.2, @listed(key.2)))
-    }
-}
-
-spec fn SizeLists.is_in_set(self, id: HoleId) -> Bool {
-  @size_of(id) >= large_size and id != @recent_large
 }
 
 // No small hole is on a loop that its list's head doesn't lead to.

@@ -73,5 +73,5 @@ test "large holes of the same size go by their ids, and by address once there ar
     lists.remove(ids[index])
   }
 
-  expect lists.large.is_empty()
+  expect large_holes.has_empty_set(lists.large)
 }
