@@ -13,8 +13,8 @@ import ./chunks {
 }
 import ./damage { damaged }
 import ./hole_table { HoleId, no_hole }
-import ./large_holes { large_size }
 import ./size_lists { SizeLists }
+import ./small_holes { large_size }
 import ./tags { first_tag, has_tags, tags_around, write_tags }
 
 pub type Holes {

@@ -4,8 +4,7 @@ import sorted { SortedMap }
 import ./chunks { BlockSize, Span }
 import ./damage { damaged }
 import ./hole_table { HoleId, HoleTable, no_hole }
-
-pub const large_size = 32 * 1024
+import ./small_holes { large_size }
 
 // What decides between holes of the same size.
 pub type Tiebreak = by_id | by_address
