@@ -15,11 +15,11 @@ import ./internals/chunks {
 import ./internals/copying { copy_bytes }
 import ./internals/damage { Distance, as_distance, damaged }
 import ./internals/handover { is_bumping_through, shares_memory }
+import ./internals/history { History }
 import ./internals/holes
 import ./internals/order { Order }
 import ./internals/placements { Serial }
 import ./internals/recycler { Recycler }
-import ./internals/room { Room, no_room }
 import ./internals/runs { Stamp }
 
 // A number of bytes from 0 to 2^47, which is all the address space that a process has.
@@ -28,7 +28,8 @@ pub type BlockSize = chunks.BlockSize
 // A number of freed bytes.
 pub type Threshold = Int where it >= 1
 
-pub type ChangeCount = Int where it >= 1
+// A number of changes of mode, from 1 up.
+pub type ChangeCount = history.ChangeCount
 
 pub data Options {
   // Each later chunk doubles the capacity while bumping, and adds an eighth while recycling. It's
@@ -105,20 +106,13 @@ pub unique type Arena {
   recycler: Recycler? = none,
   next_serial: Serial = 0,
   recycle_after: Threshold,
-  change_count: Int = 0,
-  listed_changes: ChangeCount,
-  // This has up to twice as many changes as are listed, so that the old ones are dropped in
-  // batches.
-  history: List<ModeChange> = [],
-  history_room: Room = no_room,
+  history: History<ModeChange>,
   // Every block that the arena has ever returned.
   issued: ProofOnly<List<Block>> = proof_only([]),
 }
   // The options that the claims below speak of are still the ones that `new` was given.
   claim every pub method except [bytes] {
-    @id == old @id
-      and @recycle_after == old @recycle_after
-      and @listed_changes == old @listed_changes
+    @id == old @id and @recycle_after == old @recycle_after and @history.limit == old @history.limit
   }
   // Only a block that needs room can take a chunk, and the calls that make one say when it may.
   claim every pub method except [allocate, store, keep, trim, bytes] {
@@ -132,7 +126,7 @@ pub unique type Arena {
   }
   // Each change of mode is counted and recorded, and nothing else is.
   claim every pub method except [bytes] {
-    @change_count == old @change_count + Int(@mode() != (old self).mode())
+    @history.count == old @history.count + Int(@mode() != (old self).mode())
   }
   claim every pub method except [bytes, take_mode_changes] {
     if @mode() == (old self).mode() {
@@ -140,9 +134,8 @@ pub unique type Arena {
     } else {
       @mode_changes().last() is some(change)
         and change.after.mode == @mode()
-        and change.after.mode_changes == @change_count
-        and @mode_changes()
-          == ((old self).mode_changes() + [change]).last_items(old @listed_changes)
+        and change.after.mode_changes == @history.count
+        and @mode_changes() == ((old self).mode_changes() + [change]).last_items(old @history.limit)
     }
   }
 
@@ -150,8 +143,8 @@ pub fn Arena.new(options: Options) -> Arena {
   claim result.is_intact() and result.issued.is_empty() and result.mode() is :bumping
   claim result.id == options.id
     and result.recycle_after == options.recycle_after
-    and result.listed_changes == options.listed_changes
-  claim result.change_count == 0 and result.mode_changes().is_empty()
+    and result.history.limit == options.listed_changes
+  claim result.history.count == 0 and result.mode_changes().is_empty()
 
   memory = Chunks.new(options.first_chunk_size)
   Arena {
@@ -159,7 +152,7 @@ pub fn Arena.new(options: Options) -> Arena {
     bumper: Bumper.new(memory.span_of(0)),
     memory,
     recycle_after: options.recycle_after,
-    listed_changes: options.listed_changes,
+    history: History.new(options.listed_changes),
   }
 }
 
@@ -360,17 +353,14 @@ fn Arena.start_recycling(edit self) {
 
   recycler = handover.recycle_free_space(@bumper, edit @memory)
   @bumper.halt()
-  @change_mode(recycler)
+  @recycler = recycler
+  @record_mode_change()
 }
 
-fn Arena.change_mode(edit self, take recycler: Recycler?) {
-  @recycler = recycler
-  @change_count += 1
-  if @history.size / 2 >= @listed_changes { @history.remove_range(0, @listed_changes) }
-  @history_room.push(edit @history, ModeChange {
-    freed_bytes: @bumper.freed_bytes,
-    after: @stats(),
-  })
+// A call that changes the mode ends with this, so that it lists the statistics that it leaves.
+fn Arena.record_mode_change(edit self) {
+  after = Stats { ..@stats(), mode_changes: @history.count + 1 }
+  @history.add(ModeChange { freed_bytes: @bumper.freed_bytes, after })
 }
 
 pub fn Arena.mark(self) -> Mark {
@@ -417,7 +407,8 @@ fn Arena.rewind_bumped(edit self, mark: Mark) {
     bumper.rewinding_frees_nothing(@bumper, @bumper.floor(mark.bumped))
   }
 
-  if @recycler is not none {
+  was_recycling = @recycler is not none
+  if was_recycling {
     floor = @bumper.floor(mark.bumped)
     if @stays_recycling(floor) { return @rewind_and_recycle(mark, floor) }
 
@@ -426,6 +417,7 @@ fn Arena.rewind_bumped(edit self, mark: Mark) {
   }
 
   @rewind_and_bump(mark)
+  if was_recycling { @record_mode_change() }
 }
 
 // Stopping at half the threshold keeps an arena that's near it from changing mode on every trial.
@@ -454,6 +446,7 @@ inline fn Arena.rewind_and_recycle(edit self, mark: Mark, floor: Distance) {
   recycler.rewind(edit @memory, mark.next_serial)
 }
 
+// If this ends the recycling, the caller has to record that.
 inline fn Arena.rewind_and_bump(edit self, mark: Mark) {
   spec is_sound = (old self).is_intact()
     and (old self).knows(mark)
@@ -469,7 +462,7 @@ inline fn Arena.rewind_and_bump(edit self, mark: Mark) {
   }
 
   @bumper.rewind(mark.bumped)
-  if @recycler is not none { @change_mode(none) }
+  @recycler = none
   proof if is_sound { bumper.stays_on_its_path(@bumper) }
   prove if is_sound { @memory.layout.size_of(chunk_of(@bumper.cursor)) > 0 }
   @bumper.resume(@memory.rest_of_chunk(@bumper.cursor).end)
@@ -565,11 +558,7 @@ fn Arena.trim_bookkeeping(edit self) {
 
   @bumper.trim()
   if edit @recycler is some(recycler) { recycler.trim(edit @memory) }
-
-  // The changes that are no longer listed still go in batches, though smaller ones.
-  unlisted = @history.size - @listed_changes
-  if unlisted > @listed_changes / 16 { @history.remove_range(0, unlisted) }
-  @history_room.trim(edit @history)
+  @history.trim()
 }
 
 // Gives back this chunk if it holds no live block.
@@ -616,7 +605,7 @@ pub fn Arena.stats(self) -> Stats {
   capacity = @memory.capacity
   Stats {
     mode: @mode(),
-    mode_changes: @change_count,
+    mode_changes: @history.count,
     live_bytes,
     hole_bytes: if @recycler is none { @bumper.freed_bytes } else { capacity - live_bytes },
     chunks: @memory.count,
@@ -626,7 +615,7 @@ pub fn Arena.stats(self) -> Stats {
 
 // The latest changes of mode, oldest first, apart from those that have been taken. They're numbered
 // by `after.mode_changes`, which shows whether there were more than `listed_changes`.
-pub fn Arena.mode_changes(self) -> [ModeChange] { @history.last_items(@listed_changes) }
+pub fn Arena.mode_changes(self) -> [ModeChange] { @history.listed() }
 
 // Removes and returns the listed changes. A caller that does this often enough sees them all.
 pub fn Arena.take_mode_changes(edit self) -> List<ModeChange> {

@@ -288,7 +288,8 @@ test "the latest changes of mode are listed, and all of them are counted" {
     expected = List.filled_by(count, index => index + 1).last_items(listed_changes).list()
     if trims and count % 3 == 0 { expect arena.trim() == 0 }
     expect arena.mode_changes().map(change => change.after.mode_changes) == expected
-    expect arena.stats().mode_changes == count and arena.history.size <= 2 * listed_changes
+    expect arena.stats().mode_changes == count
+      and history.stored_count(arena.history) <= 2 * listed_changes
   }
 
   expect arena.take_mode_changes().size == listed_changes and arena.mode_changes().is_empty()

@@ -414,10 +414,7 @@ fn Arena.keep_and_stop_recycling(edit self, mark: Mark, edit winners: [Block]) {
     bumping_replaces(old self, rewound, self, mark, old winners, winners)
   }
 
-  // The change of mode is listed with the statistics that the call leaves.
-  after = @stats()
-  edit change = @history.last() else damaged()
-  change.after = after
+  @record_mode_change()
 }
 
 // Bumps successors for winners that may lie anywhere, since some were placed in holes. Those that

@@ -218,7 +218,7 @@ spec fn Arena.has_block_in(self, chunk: ChunkNumber) -> Bool {
 internal spec fn Arena.has_figures_of(self, earlier: Arena) -> Bool {
   @memory.has_chunks_of(earlier.memory)
     and @mode() == earlier.mode()
-    and @change_count == earlier.change_count
+    and @history.count == earlier.history.count
     and @bumper.distance() == earlier.bumper.distance()
     and @bumper.freed_bytes == earlier.bumper.freed_bytes
     and @recycler?.placements.bytes == earlier.recycler?.placements.bytes
