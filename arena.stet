@@ -1,12 +1,15 @@
 // An arena allocator that hands out space by advancing a cursor, starts recycling once individual
 // frees matter, and still rewinds to saved marks.
+//
+// This file has the public types and calls, and steps/ has their private steps.
 
 pub module
 
 must only panic explicitly
 must terminate
 
-part keeping, rules, proofs/arena, proofs/keeping
+part steps/allocating, steps/freeing, steps/rewinding, steps/keeping, steps/trimming
+part rules, proofs/arena, proofs/keeping
 
 import ./internals/bumper { Bumped, Bumper }
 import ./internals/chunks {
@@ -169,71 +172,6 @@ pub inline fn Arena.allocate(edit self, size: BlockSize) -> Block {
   if @bumper.has_room(footprint(size)) { @bump(size) } else { @allocate_elsewhere(size) }
 }
 
-inline fn Arena.bump(edit self, size: BlockSize) -> Block {
-  require @bumper.has_room(footprint(size))
-  claim never allocates
-  claim result.size == size
-  claim if (old self).is_intact() { @has_allocated(old self, result) }
-
-  start = @bumper.advance(footprint(size))
-  block = Block {
-    start,
-    size,
-    stamp: @bumper.runs.stamp,
-    slot: @bumper.runs.index,
-    issuer: issuer(@id, :bumping),
-  }
-
-  @issued = proof_only(@issued + [block])
-  block
-}
-
-inline fn Arena.allocate_elsewhere(edit self, size: BlockSize) -> Block {
-  claim if (old self).is_intact() { damaged never called }
-  claim result.size == size and @mode() == (old self).mode()
-  claim @has_grown_by_rule(old self, size)
-  claim if (old self).is_intact() { @has_allocated(old self, result) }
-  claim if (old self).is_intact() and @mode() is :recycling { @has_reused_a_hole(old self, result) }
-
-  if edit @recycler is some(recycler) {
-    serial = @next_serial
-    @next_serial += 1
-    (start, slot) = recycler.place(edit @memory, footprint(size), serial)
-    block = Block { start, size, stamp: serial, slot, issuer: issuer(@id, :recycling) }
-    @issued = proof_only(@issued + [block])
-    proof if (old self).is_intact() {
-      bumper.path_outlasts_growth(@bumper, old @memory.layout, @memory.layout)
-      placing_allocates(old self, self, block)
-      placing_reuses_a_hole(old self, self, block)
-    }
-
-    return block
-  }
-
-  @enter_chunk(footprint(size))
-  @bump(size)
-}
-
-fn Arena.enter_chunk(edit self, size: BlockSize) {
-  claim if (old self).is_intact() and old @recycler is none { damaged never called }
-  claim @bumper.has_room(size)
-  claim if (old self).is_intact() and old @recycler is none { @has_blocks_of(old self) }
-
-  proof if @is_intact() { path_is_ranked_first(self) }
-  chunk = @memory.open(@bumper.path.size, size)
-  proof if (old self).is_intact() {
-    bumper.path_outlasts_growth(@bumper, old @memory.layout, @memory.layout)
-  }
-
-  prove if (old self).is_intact() and @recycler is none {
-    @bumper.lies_in(@memory.layout)
-      and not @bumper.path.has(chunk_of(chunk.start))
-      and chunk.is_whole()
-  }
-
-  @bumper.enter(chunk)
-}
-
 // Allocates a block that holds a copy of these bytes.
 pub inline fn Arena.store(edit self, contents: [u8]) -> Block {
   spec was_intact = (old self).is_intact()
@@ -304,65 +242,6 @@ pub fn Arena.free(edit self, block: Block) fails Gone {
   proof if (old self).is_intact() and (old @issued).has(block) { dropping_follows(old self, self) }
 }
 
-inline fn Arena.free_bumped(edit self, block: Block, span: Span) {
-  spec is_sound = (old self).can_free(block, span) and (old self).was_bumped(block)
-
-  require span.size() >= chunks.granule
-  claim if is_sound { damaged never called }
-  claim if is_sound { @has_only_dropped(old self) }
-  claim if is_sound { @keeps_all_but(old self, block) }
-
-  proof if is_sound { block_is_in_place(self, block, span) }
-  @bumper.free(block.stamp, span, @memory.chunk_at(span.start).size)
-  prove if is_sound {
-    @bumper.is_valid() and @bumper.lies_in(@memory.layout) and @bumper.knows_marks_of(old @bumper)
-  }
-
-  prove if is_sound {
-    every address: Address {
-      @bumper.holds(address) == ((old @bumper).holds(address) and not span.has(address))
-    }
-  }
-
-  prove if is_sound { @keeps_all_but(old self, block) }
-  if edit @recycler is some(recycler) {
-    recycler.add_hole(edit @memory, span)
-  } else if @bumper.freed_bytes >= @recycle_after {
-    @start_recycling()
-  }
-}
-
-inline fn Arena.free_placed(edit self, block: Block, span: Span) {
-  spec is_sound = (old self).can_free(block, span) and not (old self).was_bumped(block)
-
-  require span.size() >= 0
-  claim if is_sound { damaged never called }
-  claim if is_sound { @has_only_dropped(old self) }
-  claim if is_sound { @keeps_all_but(old self, block) }
-
-  if edit @recycler is some(recycler) { recycler.free(edit @memory, block.slot, span) }
-}
-
-fn Arena.start_recycling(edit self) {
-  spec is_sound =
-    is_bumping_through(old @bumper, old @memory) and old @bumper.freed_bytes >= old @recycle_after
-
-  claim if is_sound { damaged never called }
-  claim if is_sound { @has_only_dropped(old self) }
-  claim every slot: u32 { @serial_in(slot) < 0 }
-
-  recycler = handover.recycle_free_space(@bumper, edit @memory)
-  @bumper.halt()
-  @recycler = recycler
-  @record_mode_change()
-}
-
-// A call that changes the mode ends with this, so that it lists the statistics that it leaves.
-fn Arena.record_mode_change(edit self) {
-  after = Stats { ..@stats(), mode_changes: @history.count + 1 }
-  @history.add(ModeChange { freed_bytes: @bumper.freed_bytes, after })
-}
-
 pub fn Arena.mark(self) -> Mark {
   claim if @is_intact() {
     @knows(result) and every block in @issued { block.is_older_than(result) }
@@ -392,82 +271,6 @@ pub inline fn Arena.rewind(edit self, mark: Mark) {
   proof if (old self).is_intact() and (old self).knows(mark) {
     rewinding_is_exact(old self, self, mark)
   }
-}
-
-// Rewinds to a mark that may be older than some of the bumped blocks.
-fn Arena.rewind_bumped(edit self, mark: Mark) {
-  spec is_sound = (old self).is_intact() and (old self).knows(mark)
-
-  claim if is_sound { damaged never called }
-  claim if is_sound {
-    @has_only_dropped(old self) and @has_parts_rewound(old self, mark)
-  }
-
-  proof if is_sound {
-    bumper.rewinding_frees_nothing(@bumper, @bumper.floor(mark.bumped))
-  }
-
-  was_recycling = @recycler is not none
-  if was_recycling {
-    floor = @bumper.floor(mark.bumped)
-    if @stays_recycling(floor) { return @rewind_and_recycle(mark, floor) }
-
-    // The count has fallen, so no recycled block is older than the mark.
-    proof if is_sound { mark_predates_recycling(self, mark, floor) }
-  }
-
-  @rewind_and_bump(mark)
-  if was_recycling { @record_mode_change() }
-}
-
-// Stopping at half the threshold keeps an arena that's near it from changing mode on every trial.
-// Only dropping bumped blocks can take the count that low, and then the mark is older than every
-// recycled block, so they can all go with the recycler.
-inline fn Arena.stays_recycling(self, floor: Distance) -> Bool {
-  @bumper.freed_bytes_below(floor) * 2 >= @recycle_after
-}
-
-inline fn Arena.rewind_and_recycle(edit self, mark: Mark, floor: Distance) {
-  spec is_sound = (old self).is_intact()
-    and (old self).knows(mark)
-    and old @recycler is not none
-    and floor == (old @bumper).floor(mark.bumped)
-    and (old @bumper).freed_below(floor) * 2 >= old @recycle_after
-
-  claim if is_sound { damaged never called }
-  claim if is_sound { @has_only_dropped(old self) }
-  claim if is_sound { @has_parts_rewound(old self, mark) }
-
-  edit recycler = @recycler else return
-  proof if is_sound { bumper.stays_on_its_path(@bumper) }
-  handover.recycle_blocks_between(floor, @bumper.distance(), @bumper, edit recycler, edit @memory)
-  @bumper.rewind(mark.bumped)
-  prove if is_sound { shares_memory(@bumper, recycler, @memory) }
-  recycler.rewind(edit @memory, mark.next_serial)
-}
-
-// If this ends the recycling, the caller has to record that.
-inline fn Arena.rewind_and_bump(edit self, mark: Mark) {
-  spec is_sound = (old self).is_intact()
-    and (old self).knows(mark)
-    and (old @bumper).freed_below((old @bumper).floor(mark.bumped)) < old @recycle_after
-    and every slot: u32 { not 0 <= (old self).serial_in(slot) < mark.next_serial }
-
-  claim if is_sound { damaged never called }
-  claim if is_sound { @has_only_dropped(old self) }
-  claim if is_sound { @has_parts_rewound(old self, mark) }
-  claim @recycler is none
-  claim if is_sound {
-    @has_full_room() and @has_gone_back(old self, (old @bumper).floor(mark.bumped))
-  }
-
-  @bumper.rewind(mark.bumped)
-  @recycler = none
-  proof if is_sound { bumper.stays_on_its_path(@bumper) }
-  prove if is_sound { @memory.layout.size_of(chunk_of(@bumper.cursor)) > 0 }
-  @bumper.resume(@memory.rest_of_chunk(@bumper.cursor).end)
-  prove @recycler is none
-  prove if is_sound { is_bumping_through(@bumper, @memory) }
 }
 
 // Rewinds to the mark, and keeps what's in these blocks. Each one that's newer than the mark is a
@@ -546,54 +349,6 @@ pub fn Arena.trim(edit self) -> Int {
   capacity - @memory.capacity
 }
 
-fn Arena.trim_bookkeeping(edit self) {
-  spec is_sound = (old self).is_intact()
-
-  claim if is_sound { damaged never called }
-  claim @has_figures_of(old self)
-  claim @mode_changes() == (old self).mode_changes()
-  claim if is_sound {
-    @has_blocks_of(old self) and @bumper.has_counts_of(old @bumper)
-  }
-
-  @bumper.trim()
-  if edit @recycler is some(recycler) { recycler.trim(edit @memory) }
-  @history.trim()
-}
-
-// Gives back this chunk if it holds no live block.
-fn Arena.trim_chunk(edit self, chunk: ChunkNumber) {
-  spec is_sound =
-    (old self).is_intact() and 0 < (old @memory.order).rank_of(chunk) < old @memory.count
-
-  claim if is_sound { damaged never called }
-  claim @memory.has_lost(old @memory, chunk) or identical(self, old self)
-  claim @mode() == (old self).mode()
-  claim if is_sound { @has_blocks_of(old self) }
-  claim if is_sound {
-    @bumper.has_counts_of(old @bumper) and @bumper.knows_marks_of(old @bumper)
-  }
-
-  claim if is_sound {
-    (@memory.count == old @memory.count) == (old self).has_block_in(chunk)
-  }
-
-  proof if is_sound { chunk_is_taken(self, chunk) }
-  is_empty = if edit @recycler is some(recycler) {
-    recycler.release_chunk(@memory, @memory.span_of(chunk))
-  } else {
-    not @bumper.holds_any_in(chunk)
-  }
-
-  prove if is_sound { is_empty == not (old self).has_block_in(chunk) }
-  if not is_empty { return }
-
-  spec released = self
-  @bumper.forget(chunk)
-  @memory.remove(chunk)
-  proof if is_sound { trimming_keeps_blocks(old self, released, self, chunk) }
-}
-
 pub fn Arena.mode(self) -> Mode {
   if @recycler is none { :bumping } else { :recycling }
 }
@@ -625,4 +380,10 @@ pub fn Arena.take_mode_changes(edit self) -> List<ModeChange> {
   changes = @mode_changes().list()
   @history.clear()
   changes
+}
+
+// A call that changes the mode ends with this, so that it lists the statistics that it leaves.
+fn Arena.record_mode_change(edit self) {
+  after = Stats { ..@stats(), mode_changes: @history.count + 1 }
+  @history.add(ModeChange { freed_bytes: @bumper.freed_bytes, after })
 }
