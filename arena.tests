@@ -1,5 +1,6 @@
 import sim
 import tasks
+import /test/helpers { extent }
 
 fn small_arena() -> Arena {
   Arena.new(Options { id: 0, first_chunk_size: 256, recycle_after: 64 })
@@ -163,8 +164,6 @@ test "a new chunk is only taken once no hole fits" {
   expect arena.stats().chunks == 2
 }
 
-fn Arena.extent(self) -> (Int, Int) { (@stats().chunks, @stats().capacity) }
-
 test "a chunk adds an eighth while recycling, and doubles the capacity while bumping" {
   var arena = Arena.new(Options { id: 0, first_chunk_size: 1024, recycle_after: 8 })
   blocks = List.filled_by(128, _ => arena.allocate(8))
@@ -180,17 +179,17 @@ test "a chunk adds an eighth while recycling, and doubles the capacity while bum
   }
 
   // These take a hole, an exact eighth, an eighth that's rounded up, and the block's rounded size.
-  for (size, extent) in [(112, (2, 1152)), (16, (3, 1296)), (136, (4, 1464)), (1001, (5, 2472))] {
+  for (size, grown) in [(112, (2, 1152)), (16, (3, 1296)), (136, (4, 1464)), (1001, (5, 2472))] {
     _ = arena.allocate(size)
-    expect arena.extent() == extent
+    expect extent(arena) == grown
   }
 
   arena.reset()
-  expect arena.mode() == :bumping and arena.extent() == (5, 2472)
+  expect arena.mode() == :bumping and extent(arena) == (5, 2472)
   _ = arena.allocate(1024)
-  expect arena.extent() == (5, 2472)
+  expect extent(arena) == (5, 2472)
   _ = arena.allocate(1024)
-  expect arena.extent() == (6, 4944)
+  expect extent(arena) == (6, 4944)
 }
 
 test "the end of a chunk that the cursor skipped is a hole too" {

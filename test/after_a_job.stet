@@ -4,12 +4,9 @@ import arena { Arena, Block, Mark, Options }
 import random
 import runtime
 import tasks
+import ./helpers { check, filled }
 
 const mebibyte = 1 << 20
-
-fn check(holds: Bool, rule: Str) {
-  if not holds { panic("expected that {rule}") }
-}
 
 // The runtime only counts a task's memory if it has a limit. This one is never reached.
 const limits = tasks.Limits { memory: 1 << 40 }
@@ -28,12 +25,6 @@ fn recycling_arena() -> Arena {
   var routes = Arena.new(Options { id: 0 })
   routes.free(routes.allocate(64 << 10))
   routes
-}
-
-fn filled(edit routes: Arena, size: Int, number: Int) -> Block {
-  block = routes.allocate(size)
-  routes.bytes(block).fill(u8.wrap(number))
-  block
 }
 
 // Returns the first and the last of them.

@@ -3,16 +3,7 @@
 
 import arena { Arena, Block, Mark, Options, Stats }
 import random
-
-fn check(holds: Bool, rule: Str) {
-  if not holds { panic("expected that {rule}") }
-}
-
-fn numbered(edit routes: Arena, size: Int, number: Int) -> Block {
-  block = routes.allocate(size)
-  routes.bytes(block).fill(u8.wrap(number))
-  block
-}
+import ./helpers { check, filled }
 
 fn check_numbers(routes: Arena, blocks: [Block]) {
   for number, block in blocks {
@@ -22,11 +13,11 @@ fn check_numbers(routes: Arena, blocks: [Block]) {
 
 fn long_revision() {
   var routes = Arena.new(Options { id: 0 }), rng = random.new(1), settled_capacity = 0
-  var blocks = List.filled_by(5000, number => numbered(edit routes, rng.below(600), number))
+  var blocks = List.filled_by(5000, number => filled(edit routes, rng.below(600), number))
   for revision in 0..5_000_000 {
     number = rng.below(blocks.size)
     mark = routes.mark()
-    revised = numbered(edit routes, rng.below(600), number)
+    revised = filled(edit routes, rng.below(600), number)
     if rng.chance(0.5) {
       routes.rewind(mark)
     } else {
@@ -100,7 +91,7 @@ fn many_holes_that_nearly_fit() {
   var routes = Arena.new(Options { id: 0 }), doomed = List<Block>(), walls = List<Block>()
   for number in 0..200_000 {
     doomed.push(routes.allocate(if number % 2 == 0 { 1032 } else { 1024 }))
-    walls.push(numbered(edit routes, 8, number))
+    walls.push(filled(edit routes, 8, number))
   }
 
   for block in doomed { routes.free(block) }
@@ -108,7 +99,7 @@ fn many_holes_that_nearly_fit() {
   mark = routes.mark()
   var placed = 0
   while routes.stats().chunks == before.chunks {
-    _ = numbered(edit routes, 1032, placed)
+    _ = filled(edit routes, 1032, placed)
     placed += 1
   }
 
@@ -130,7 +121,7 @@ fn deeply_nested_marks() {
     }
 
     marks.push(routes.mark())
-    blocks.push(numbered(edit routes, number % 24, number))
+    blocks.push(filled(edit routes, number % 24, number))
   }
 
   for number, mark in reverse marks {
@@ -167,10 +158,10 @@ fn one_huge_route_freed_again_and_again() {
 fn routes_beyond_four_gibibytes() {
   distance = 1 << 32
   var routes = Arena.new(Options { id: 0, first_chunk_size: distance + 8 * 64, recycle_after: 128 })
-  near = List.filled_by(8, number => numbered(edit routes, 64, number))
+  near = List.filled_by(8, number => filled(edit routes, 64, number))
   before_filler = routes.mark()
   filler = routes.allocate(distance - 8 * 64)
-  far = List.filled_by(8, number => numbered(edit routes, 64, 8 + number))
+  far = List.filled_by(8, number => filled(edit routes, 64, 8 + number))
   check_numbers(routes, near + far)
 
   for index in [2, 3] { routes.free(far[index]) }
@@ -180,7 +171,7 @@ fn routes_beyond_four_gibibytes() {
   before_revision = routes.mark()
   older = near + far[..2]
   for size in [64, 128] {
-    revised = numbered(edit routes, size, 99)
+    revised = filled(edit routes, size, 99)
     check(routes.stats().chunks == 1, "the far holes are merged and reused")
     check_numbers(routes, older)
     routes.rewind(before_revision)

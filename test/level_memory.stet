@@ -5,6 +5,7 @@
 import arena { Arena, Block, Options }
 import random
 import tasks
+import ./helpers { check }
 
 const memory_limit = 2 << 20
 
@@ -16,7 +17,7 @@ fn trials_that_change_mode() {
     routes.rewind(mark)
   }
 
-  if routes.stats().mode_changes != 2_000_000 { panic("expected every change to be counted") }
+  check(routes.stats().mode_changes == 2_000_000, "every change is counted")
 }
 
 fn trials_that_only_bump() {
@@ -75,7 +76,7 @@ fn bumping_keeps_no_record() {
       _ = routes.store("Elm Road")
     }
 
-    if routes.stats().live_bytes != chunk_size { panic("expected the chunk to be full") }
+    check(routes.stats().live_bytes == chunk_size, "the chunk is full")
   })
 }
 
@@ -104,9 +105,7 @@ fn keeping_the_best_plan(trials: Trials) {
     :changing_mode => 2_000_000
   }
 
-  if routes.stats().mode_changes != changes {
-    panic("expected keeping to change mode as a rewind does")
-  }
+  check(routes.stats().mode_changes == changes, "keeping changes mode as a rewind does")
 }
 
 const large_size = 256 << 20
@@ -121,7 +120,7 @@ fn large_route(edit routes: Arena) -> Block {
 fn check_large_route(routes: Arena, route: Block) {
   stops = routes.bytes(route)
   for at in 0..large_size by 8 {
-    if stops.load_le64(at) != u64(at) { panic("expected the successor to have its winner's bytes") }
+    check(stops.load_le64(at) == u64(at), "the successor has its winner's bytes")
   }
 }
 
@@ -132,9 +131,10 @@ fn keeping_a_large_route() {
   var kept = [large_route(edit routes)]
   routes.keep(mark, edit kept)
   check_large_route(routes, kept[0])
-  if routes.stats().chunks != 1 or routes.stats().live_bytes != 268_435_456 {
-    panic("expected just the large route to be left, in its own chunk")
-  }
+  check(
+    routes.stats().chunks == 1 and routes.stats().live_bytes == 268_435_456,
+    "just the large route is left, in its own chunk",
+  )
 }
 
 // Two winners fill the chunk, and the first starts below the mark, so it has to go to a new one.
@@ -166,7 +166,7 @@ fn two_arenas_take_turns() {
     for edit routes in arenas {
       for _ in 0..204_800 { routes.bytes(routes.allocate(1024)).fill(1) }
       routes.reset()
-      if routes.trim() != 268_419_072 { panic("expected all but the first chunk to go") }
+      check(routes.trim() == 268_419_072, "every chunk but the first goes")
     }
   }
 }
@@ -180,17 +180,18 @@ fn growing_and_giving_back(recycle_after: Int) {
     blocks = [routes.allocate(40), routes.allocate(80)]
     for index in [job % 2, 1 - job % 2] {
       routes.free(blocks[index])
-      if routes.trim() != blocks[index].size { panic("expected the block's chunk to go") }
+      check(routes.trim() == blocks[index].size, "the block's chunk goes")
     }
   }
 
   stats = routes.stats()
-  if routes.bytes(depot) != "Depot, by the river".bytes or stats.capacity != 32 {
-    panic("expected just the depot to be left")
-  }
+  check(
+    routes.bytes(depot) == "Depot, by the river".bytes and stats.capacity == 32,
+    "just the depot is left",
+  )
 
-  if stats.mode is :bumping and stats.hole_bytes != 120_000_000 {
-    panic("expected every freed byte to count")
+  if stats.mode is :bumping {
+    check(stats.hole_bytes == 120_000_000, "every freed byte counts")
   }
 }
 
@@ -201,13 +202,13 @@ fn giving_back_in_trials_that_change_mode() {
     mark = routes.mark()
     for _ in 0..2 {
       routes.free(routes.allocate(512))
-      if routes.trim() != 512 { panic("expected the block's chunk to go") }
+      check(routes.trim() == 512, "the block's chunk goes")
     }
 
     routes.rewind(mark)
   }
 
-  if routes.stats().mode_changes != 2_000_000 { panic("expected the mode to change as usual") }
+  check(routes.stats().mode_changes == 2_000_000, "the mode changes as usual")
 }
 
 fn main() {

@@ -3,6 +3,7 @@
 import arena { Arena, Block, Gone, Mark, ModeChange, Options, Stats }
 import sim
 import tasks
+import /test/helpers { live_and_holes }
 
 // Returns the list as it is after the call, so that a test still has the old blocks.
 fn keep(edit routes: Arena, mark: Mark, listed: [Block]) -> List<Block> {
@@ -13,10 +14,6 @@ fn keep(edit routes: Arena, mark: Mark, listed: [Block]) -> List<Block> {
 
 fn texts(routes: Arena, blocks: [Block]) -> List<Text> {
   blocks.map(block => routes.bytes(block).utf8_lossy())
-}
-
-fn live_and_holes(routes: Arena) -> (Int, Int) {
-  (routes.stats().live_bytes, routes.stats().hole_bytes)
 }
 
 // No two places in it are alike, and it's unlike one with another seed.

@@ -2,12 +2,7 @@
 
 import arena { Arena, Block, Gone, Mark, Options, Stats, chunk_and_offset }
 import random
-
-fn extent(routes: Arena) -> (Int, Int) { (routes.stats().chunks, routes.stats().capacity) }
-
-fn live_and_holes(routes: Arena) -> (Int, Int) {
-  (routes.stats().live_bytes, routes.stats().hole_bytes)
-}
+import /test/helpers { extent, live_and_holes }
 
 // It starts with its number, so no two are alike.
 fn route(size: Int, number: Int) -> List<u8> {
@@ -16,11 +11,7 @@ fn route(size: Int, number: Int) -> List<u8> {
   stops
 }
 
-fn small_arena(recycle_after: Int) -> Arena {
-  Arena.new(Options { id: 0, first_chunk_size: 64, recycle_after })
-}
-
-// Each of the three fills a chunk, and the second has been freed.
+// Each of the three fills a chunk, if the first has 64 bytes. The second has been freed.
 fn three_chunks(edit routes: Arena) -> List<Block> {
   blocks = [64, 64, 128].map(size => routes.store(route(size, routes.stats().live_bytes)))
   routes.free(blocks[1])
@@ -55,7 +46,7 @@ test "the chunks of a kept plan stay" {
 }
 
 test "a chunk between two others goes while recycling" {
-  var routes = small_arena(recycle_after: 8)
+  var routes = Arena.new(Options { id: 0, first_chunk_size: 64, recycle_after: 8 })
   blocks = three_chunks(edit routes)
   expect routes.trim() == 64
   expect routes.stats() == Stats {
@@ -75,7 +66,7 @@ test "a chunk between two others goes while recycling" {
 }
 
 test "what was freed in a chunk that has gone still counts toward the threshold" {
-  var routes = small_arena(recycle_after: 128)
+  var routes = Arena.new(Options { id: 0, first_chunk_size: 64, recycle_after: 128 })
   blocks = three_chunks(edit routes)
   expect routes.trim() == 64
   expect routes.mode() == :bumping and extent(routes) == (2, 192)
@@ -116,7 +107,7 @@ test "a growing route leaves no trail, in either mode" {
 }
 
 test "a rewind into a chunk that has gone leaves just what was freed before the mark" {
-  var routes = small_arena(recycle_after: 1000)
+  var routes = Arena.new(Options { id: 0, first_chunk_size: 64, recycle_after: 1000 })
   depot = routes.store(route(64, 0))
   older = routes.allocate(24)
   mark = routes.mark()
@@ -132,7 +123,7 @@ test "a rewind into a chunk that has gone leaves just what was freed before the 
 }
 
 test "a chunk with a reused number still holds the newest blocks" {
-  var routes = small_arena(recycle_after: 1000)
+  var routes = Arena.new(Options { id: 0, first_chunk_size: 64, recycle_after: 1000 })
   blocks = three_chunks(edit routes)
   _ = routes.trim()
   mark = routes.mark()
@@ -162,7 +153,7 @@ test "once the cursor's chunk has gone, only a rewind takes it back to the first
 }
 
 test "a winner holds its chunk while recycling, and slides out of it while bumping" {
-  var routes = small_arena(recycle_after: 8)
+  var routes = Arena.new(Options { id: 0, first_chunk_size: 64, recycle_after: 8 })
   is_recycling = each(false, true)
   if is_recycling { routes.free(routes.allocate(8)) }
   mark = routes.mark()

@@ -4,10 +4,7 @@ import arena { Arena, Block, Options, Stats }
 import random
 import runtime
 import tasks
-
-fn check(holds: Bool, rule: Str) {
-  if not holds { panic("expected that {rule}") }
-}
+import /test/helpers { check }
 
 fn replacing_one_route() {
   var routes = Arena.new(Options { id: 0, recycle_after: 10.pow(15) })
