@@ -4,7 +4,7 @@ import arena { Arena, Block, Mark, Options }
 import random
 import runtime
 import tasks
-import ./helpers { check, filled }
+import ./helpers { check, filled, pattern }
 
 const mebibyte = 1 << 20
 
@@ -85,12 +85,10 @@ fn freeing_bumped_blocks_in_the_first_chunk() {
   check_held(129 * mebibyte)
 }
 
-fn stops(number: Int) -> Text { "Route {number}".pad_end(64) }
-
 fn keeping_a_few_recycled_blocks() {
   var routes = recycling_arena()
   mark = routes.mark()
-  var plan = List.filled_by(5000, number => routes.store(stops(number)))
+  var plan = List.filled_by(5000, number => routes.store(pattern(64, number)))
   _ = fill_many(edit routes, 1_000_000, 64)
   routes.keep(mark, edit plan)
   check(routes.trim() == 67_147_360, "the losers' chunks go")
@@ -100,7 +98,7 @@ fn keeping_a_few_recycled_blocks() {
   check(stats.chunks == 14 and stats.capacity == 336_744, "the plan's chunks stay")
   check(stats.live_bytes == 320_000, "just the plan is live")
   for number, route in plan {
-    check(routes.bytes(route) == stops(number).bytes, "it has its bytes")
+    check(routes.bytes(route) == pattern(64, number), "it has its bytes")
   }
 
   routes.rewind(mark)

@@ -3,7 +3,7 @@
 
 import arena { Arena, Block, Mark, Options, Stats }
 import random
-import ./helpers { check, filled }
+import ./helpers { check, filled, pattern }
 
 fn check_numbers(routes: Arena, blocks: [Block]) {
   for number, block in blocks {
@@ -186,22 +186,19 @@ fn routes_beyond_four_gibibytes() {
   check_numbers(routes, near)
 }
 
-fn plan_route(plan_number: Int, route_number: Int) -> [u8; 64] {
-  var stops = [u8(0); 64]
-  for at in 0..64 by 8 {
-    stops.store_le64(at, u64((plan_number << 32) + route_number * 64 + at))
-  }
-
-  stops
-}
+// No plan has more than a million routes, so each route has its own.
+fn route_id(plan_number: Int, index: Int) -> Int { plan_number * 1_000_000 + index }
 
 fn store_plan(edit routes: Arena, plan_number: Int, route_count: Size) -> List<Block> {
-  List.filled_by(route_count, number => routes.store(plan_route(plan_number, number)))
+  List.filled_by(route_count, number => routes.store(pattern(64, route_id(plan_number, number))))
 }
 
 fn check_plan(routes: Arena, plan_number: Int, plan: [Block]) {
   for number, route in plan {
-    check(routes.bytes(route) == plan_route(plan_number, number), "a kept plan has its bytes")
+    check(
+      routes.bytes(route) == pattern(64, route_id(plan_number, number)),
+      "a kept plan has its bytes",
+    )
   }
 }
 
@@ -247,7 +244,8 @@ fn keeping_a_million_shuffled_routes(ends_recycling: Bool) {
   capacity = routes.stats().capacity
   routes.keep(mark, edit kept)
   for at, route in kept {
-    check(routes.bytes(route) == plan_route(at % 2, numbers[at / 2]), "a successor has its bytes")
+    expected = pattern(64, route_id(at % 2, numbers[at / 2]))
+    check(routes.bytes(route) == expected, "a successor has its bytes")
   }
 
   stats = routes.stats()

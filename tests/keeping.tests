@@ -3,7 +3,7 @@
 import arena { Arena, Block, Gone, Mark, ModeChange, Options, Stats }
 import sim
 import tasks
-import /test/helpers { live_and_holes }
+import /test/helpers { live_and_holes, pattern }
 
 // Returns the list as it is after the call, so that a test still has the old blocks.
 fn keep(edit routes: Arena, mark: Mark, listed: [Block]) -> List<Block> {
@@ -16,11 +16,8 @@ fn texts(routes: Arena, blocks: [Block]) -> List<Text> {
   blocks.map(block => routes.bytes(block).utf8_lossy())
 }
 
-// No two places in it are alike, and it's unlike one with another seed.
-fn pattern(size: Int, seed: Int) -> List<u8> { List.filled_by(size, at => u8((seed + at) % 251)) }
-
 fn store_patterns(edit routes: Arena, sizes: [Int]) -> List<Block> {
-  List.filled_by(sizes.size, index => routes.store(pattern(sizes[index], index * 61)))
+  List.filled_by(sizes.size, index => routes.store(pattern(sizes[index], index)))
 }
 
 // Keeps the blocks, and checks that each of those that come back has the right bytes.
@@ -122,7 +119,7 @@ test "winners that fill the holes of a recycling arena need no chunk" {
   mark = routes.mark()
   trial = store_patterns(edit routes, [24, 16, 16])
   kept = keep_and_read(edit routes, mark, [trial[1], trial[2], trial[0]])
-  for index in [1, 3] { expect routes.bytes(older[index]) == pattern(8, index * 61) }
+  for index in [1, 3] { expect routes.bytes(older[index]) == pattern(8, index) }
   expect not trial.any(block => routes.has(block))
   expect routes.mode() == :recycling and routes.stats().chunks == 1
   expect live_and_holes(routes) == (72, 0)
@@ -141,7 +138,7 @@ test "bumped losers become holes around the winners, if the recycling goes on" {
   expect routes.mode() == :recycling and live_and_holes(routes) == (24, 104)
 
   for size in [40, 40, 24] { _ = routes.allocate(size) }
-  expect routes.stats().chunks == 1 and routes.bytes(kept[1]) == pattern(16, 61)
+  expect routes.stats().chunks == 1 and routes.bytes(kept[1]) == pattern(16, 1)
   routes.rewind(mark)
   expect not kept.any(block => routes.has(block)) and live_and_holes(routes) == (0, 128)
 }
@@ -155,7 +152,7 @@ test "a winner below the mark is bumped when keeping ends the recycling" {
   expect routes.mode() == :recycling
   trial = store_patterns(edit routes, [16, 32])
   _ = keep_and_read(edit routes, mark, trial)
-  expect routes.bytes(older[1]) == pattern(16, 61)
+  expect routes.bytes(older[1]) == pattern(16, 1)
 
   after = Stats {
     mode: :bumping,

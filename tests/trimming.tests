@@ -2,18 +2,11 @@
 
 import arena { Arena, Block, Gone, Mark, Options, Stats, chunk_and_offset }
 import random
-import /test/helpers { extent, live_and_holes }
-
-// It starts with its number, so no two are alike.
-fn route(size: Int, number: Int) -> List<u8> {
-  var stops = List.filled_by(size, at => u8((number + at) % 251))
-  stops.store_le64(0, u64(number))
-  stops
-}
+import /test/helpers { extent, live_and_holes, pattern }
 
 // Each of the three fills a chunk, if the first has 64 bytes. The second has been freed.
 fn three_chunks(edit routes: Arena) -> List<Block> {
-  blocks = [64, 64, 128].map(size => routes.store(route(size, routes.stats().live_bytes)))
+  blocks = [64, 64, 128].map(size => routes.store(pattern(size, routes.stats().live_bytes)))
   routes.free(blocks[1])
   blocks
 }
@@ -37,12 +30,12 @@ test "the chunks of a discarded trial go, and later ones double what's left" {
 test "the chunks of a kept plan stay" {
   var routes = Arena.new(Options { id: 0 })
   mark = routes.mark()
-  for number in 0..5000 { _ = routes.store(route(64, number)) }
-  var plan = List.filled_by(5000, number => routes.store(route(64, 5000 + number)))
+  for number in 0..5000 { _ = routes.store(pattern(64, number)) }
+  var plan = List.filled_by(5000, number => routes.store(pattern(64, 5000 + number)))
   routes.keep(mark, edit plan)
   expect routes.trim() == 524_288
   expect extent(routes) == (6, 524_288) and routes.stats().live_bytes == 320_000
-  for number, block in plan { expect routes.bytes(block) == route(64, 5000 + number) }
+  for number, block in plan { expect routes.bytes(block) == pattern(64, 5000 + number) }
 }
 
 test "a chunk between two others goes while recycling" {
@@ -58,7 +51,7 @@ test "a chunk between two others goes while recycling" {
     capacity: 192,
   }
 
-  expect routes.bytes(blocks[0]) == route(64, 0) and routes.bytes(blocks[2]) == route(128, 128)
+  expect routes.bytes(blocks[0]) == pattern(64, 0) and routes.bytes(blocks[2]) == pattern(128, 128)
 
   _ = routes.allocate(8)
   expect extent(routes) == (3, 216) and routes.stats().hole_bytes == 16
@@ -79,7 +72,7 @@ test "what was freed in a chunk that has gone still counts toward the threshold"
 
 test "an empty block holds its chunk, and the cursor's own chunk can go" {
   var routes = Arena.new(Options { id: 0, first_chunk_size: 64 })
-  _ = routes.store(route(64, 0))
+  _ = routes.store(pattern(64, 0))
   empty = routes.store("")
   expect routes.trim() == 0
   routes.free(empty)
@@ -95,7 +88,7 @@ test "an empty block holds its chunk, and the cursor's own chunk can go" {
 
 test "a growing route leaves no trail, in either mode" {
   var routes = Arena.new(Options { id: 0, recycle_after: each(65_536, Int.max_value()) })
-  stops = route(1 << 20, 1)
+  stops = pattern(1 << 20, 1)
   var longest = routes.store(stops[..1024])
   for size in 2048..=stops.size by 1024 {
     routes.free(replace(edit longest, routes.store(stops[..size])))
@@ -108,7 +101,7 @@ test "a growing route leaves no trail, in either mode" {
 
 test "a rewind into a chunk that has gone leaves just what was freed before the mark" {
   var routes = Arena.new(Options { id: 0, first_chunk_size: 64, recycle_after: 1000 })
-  depot = routes.store(route(64, 0))
+  depot = routes.store(pattern(64, 0))
   older = routes.allocate(24)
   mark = routes.mark()
   newer = routes.allocate(16)
@@ -119,7 +112,7 @@ test "a rewind into a chunk that has gone leaves just what was freed before the 
   routes.rewind(mark)
   expect not routes.has(later) and extent(routes) == (2, 192) and live_and_holes(routes) == (64, 24)
   _ = routes.store("Oak")
-  expect extent(routes) == (2, 192) and routes.bytes(depot) == route(64, 0)
+  expect extent(routes) == (2, 192) and routes.bytes(depot) == pattern(64, 0)
 }
 
 test "a chunk with a reused number still holds the newest blocks" {
@@ -127,13 +120,13 @@ test "a chunk with a reused number still holds the newest blocks" {
   blocks = three_chunks(edit routes)
   _ = routes.trim()
   mark = routes.mark()
-  trial = [8, 16].map(size => routes.store(route(size, size)))
+  trial = [8, 16].map(size => routes.store(pattern(size, size)))
   var kept = [trial[1], blocks[2]]
   routes.keep(mark, edit kept)
-  expect routes.bytes(kept[0]) == route(16, 16) and kept[1] == blocks[2]
+  expect routes.bytes(kept[0]) == pattern(16, 16) and kept[1] == blocks[2]
 
   routes.rewind(mark)
-  expect not routes.has(kept[0]) and routes.bytes(blocks[2]) == route(128, 128)
+  expect not routes.has(kept[0]) and routes.bytes(blocks[2]) == pattern(128, 128)
 }
 
 test "once the cursor's chunk has gone, only a rewind takes it back to the first chunk" {
@@ -157,8 +150,8 @@ test "a winner holds its chunk while recycling, and slides out of it while bumpi
   is_recycling = each(false, true)
   if is_recycling { routes.free(routes.allocate(8)) }
   mark = routes.mark()
-  for number, size in [64, 8, 16] { _ = routes.store(route(size, number)) }
-  var kept = [routes.store(route(16, 3))]
+  for number, size in [64, 8, 16] { _ = routes.store(pattern(size, number)) }
+  var kept = [routes.store(pattern(16, 3))]
   routes.keep(mark, edit kept)
   if is_recycling {
     expect routes.trim() == 24 and extent(routes) == (2, 80) and live_and_holes(routes) == (16, 64)
@@ -166,14 +159,14 @@ test "a winner holds its chunk while recycling, and slides out of it while bumpi
     expect routes.trim() == 64 and extent(routes) == (1, 64) and live_and_holes(routes) == (16, 0)
   }
 
-  expect routes.bytes(kept[0]) == route(16, 3)
+  expect routes.bytes(kept[0]) == pattern(16, 3)
 }
 
 test "a kept plan holds a scratch block's chunk just if it overflows the first" {
   var routes = Arena.new(Options { id: 0 })
   mark = routes.mark()
   routes.bytes(routes.allocate(1 << 20)).fill(1)
-  var plan = List.filled_by(each(256, 257), number => routes.store(route(64, number)))
+  var plan = List.filled_by(each(256, 257), number => routes.store(pattern(64, number)))
   routes.keep(mark, edit plan)
   if plan.size == 256 {
     expect routes.trim() == 2_113_536 and routes.stats().chunks == 1
