@@ -16,7 +16,8 @@ import ./internals/chunks {
   Address, ChunkNumber, Chunks, Span, chunk_of, chunk_start, footprint, offset_of, span_at,
 }
 import ./internals/copying { copy_bytes }
-import ./internals/damage { Distance, as_distance, damaged }
+import ./internals/damage { damaged }
+import ./internals/distance { Distance, as_distance }
 import ./internals/handover { is_bumping_through, shares_memory }
 import ./internals/history { History }
 import ./internals/holes

@@ -1,7 +1,7 @@
 // Hands out space by advancing a cursor, and keeps no record of a block until it's freed.
 //
 // The cursor goes through the chunks on its *path*, whose numbers may be in any order. So what puts
-// the blocks in order is their distance along that path, as runs.stet describes.
+// the blocks in order is their distance along that path, as distance.stet describes.
 //
 // A chunk that's given back leaves the path, but no distance changes. So there's a *gap* where it
 // lay, all of which has been freed. Gaps that touch are one, and none needs a record.
@@ -12,7 +12,8 @@ import ./chunks {
   Address, BlockSize, ChunkNumber, ChunkSize, Layout, Offset, Span, chunk_of, chunk_start, granule,
   is_place, max_chunk_size, offset_of,
 }
-import ./damage { Distance, as_distance, damaged, miscounted }
+import ./damage { damaged, miscounted }
+import ./distance { Distance, as_distance }
 import ./freed_blocks { FreedBlocks, total_below }
 import ./runs { Runs, Stamp }
 
@@ -53,8 +54,11 @@ pub type Bumper {
   pub readonly path: List<ChunkNumber>,
   // By the chunk's number.
   legs: List<Leg>,
-  // The cursor's distance less its offset. In a gap, it stays at the last block before that.
+  // The cursor's distance less its offset.
   earlier_bytes: Base = 0,
+  // A gap has no addresses, so a cursor whose distance is in one waits at the end of the last block
+  // before it. It has no room there, since a block would get the wrong distance.
+  pub readonly is_in_gap: Bool = false,
   pub readonly freed_bytes: Distance = 0,
   // Every block that was ever bumped.
   pub readonly blocks: ProofOnly<List<Bumped>> = proof_only([]),
@@ -160,6 +164,7 @@ pub fn Bumper.enter(edit self, chunk: Span) {
   @path.push(chunk_of(chunk.start))
   @cursor = chunk.start
   @limit = chunk.end
+  @is_in_gap = false
   proof if is_sound { entering_keeps_valid(old self, self, chunk) }
 }
 
@@ -172,10 +177,10 @@ pub inline fn Bumper.resume(edit self, limit: Address) {
 
   claim if (old self).is_valid() { damaged never called }
   claim identical(self, Bumper { ..old self, limit: @limit })
-  claim @limit == if @is_in_gap() { old @limit } else { limit }
+  claim @limit == if @is_in_gap { old @limit } else { limit }
   claim if is_sound { @is_valid() and @knows_marks_of(old self) }
 
-  if @earlier_bytes == @leg(chunk_of(@cursor)).base { @limit = limit }
+  if not @is_in_gap { @limit = limit }
 }
 
 // Leaves the cursor with no room, until it's resumed or enters another chunk.
@@ -395,24 +400,43 @@ pub fn Bumper.freed_bytes_below(self, floor: Distance) -> Distance {
   as_distance(@freed_before_chunk(rank, floor, place) + freed_here)
 }
 
-// The same, apart from what has been freed in the floor's own chunk. Whatever lies above the floor
-// and isn't live has been freed, so this needn't visit a block.
+// The same, apart from what has been freed in the floor's own chunk, which has this rank. The place
+// is where the floor is in that chunk.
+//
+// The freed bytes that aren't in that chunk are either below the floor or later than it. This
+// counts the later ones and takes them away, so it only visits the chunks that a rewind would drop.
 inline fn Bumper.freed_before_chunk(self, rank: Size, floor: Distance, place: Address) -> Distance {
   proved require rank < @path.size
   claim if @is_valid() { damaged never called }
   claim result == @freed_outside(rank, floor, place)
 
+  own_chunk = @path[rank]
+  freed_elsewhere = as_distance(@freed_bytes - @leg(own_chunk).freed.bytes)
+
+  // Past the floor's own chunk there are only later chunks and gaps.
+  rest_of_own_chunk = @stop_in(own_chunk) - place
+  bumped_later = as_distance(@distance() - floor - rest_of_own_chunk)
+
+  // Whatever was bumped there and isn't live has been freed, so this needn't visit a block.
+  freed_later = bumped_later - @live_bytes_after(rank)
+  as_distance(freed_elsewhere - freed_later)
+}
+
+// The live bytes of the chunks that come after this rank on the path.
+inline fn Bumper.live_bytes_after(self, rank: Size) -> Distance {
+  proved require rank < @path.size
+  claim if @is_valid() { damaged never called }
+  claim result == @path[rank + 1..].sum(chunk => @live_in(chunk))
+
   var live: Distance = 0
   for later in rank + 1..@path.size {
-    // These chunks lie wholly above the floor.
     invariant live == @path[rank + 1..later].sum(chunk => @live_in(chunk))
 
     chunk = @path[later]
     live = as_distance(live + @stop_in(chunk) - chunk_start(chunk) - @leg(chunk).freed.bytes)
   }
 
-  beyond = as_distance(@distance() - floor - (@stop_in(@path[rank]) - place))
-  as_distance(as_distance(@freed_bytes - @leg(@path[rank]).freed.bytes) - (beyond - live))
+  live
 }
 
 // Drops the blocks that were bumped after this position, and leaves the cursor halted.
@@ -449,13 +473,7 @@ pub fn Bumper.rewind(edit self, target: Position) {
   }
 
   floor = @floor(target)
-  chunk = chunk_of(@cursor)
-  base = @leg(chunk).base
-  if base == @earlier_bytes and (base < floor or chunk == 0) {
-    @retreat_in_chunk(floor)
-  } else {
-    @retreat_along_path(floor)
-  }
+  if @stays_in_chunk(floor) { @retreat_in_chunk(floor) } else { @retreat_along_path(floor) }
 
   proof if is_sound { cutting_retreats(old self, self, floor) }
   spec retreated = self
@@ -469,10 +487,15 @@ pub fn Bumper.rewind(edit self, target: Position) {
   }
 }
 
+// A rewind to the very start of a chunk leaves it for the one before, if there is one.
+inline fn Bumper.stays_in_chunk(self, floor: Distance) -> Bool {
+  not @is_in_gap and (@earlier_bytes < floor or chunk_of(@cursor) == 0)
+}
+
 // This is all that most rewinds need.
 inline fn Bumper.retreat_in_chunk(edit self, floor: Distance) {
   spec is_sound = (old self).can_retreat_to(floor)
-    and not (old self).is_in_gap()
+    and not (old self).is_in_gap
     and (old self).is_rank_at(floor, old @path.size - 1)
 
   claim if is_sound { damaged never called }
@@ -502,8 +525,34 @@ fn Bumper.retreat_along_path(edit self, floor: Distance) {
   freed.drop_from(place)
   @freed_bytes = as_distance(freed_elsewhere + freed.bytes)
   @path.truncate(rank + 1)
-  @earlier_bytes = as_base(floor - offset_of(place))
+  @move_back(place, floor)
+}
+
+// Forgets the blocks in these chunks, and keeps the memory of their bits for the next visit.
+fn leave(edit legs: [Leg], dropped: [ChunkNumber]) {
+  spec is_sound = every chunk in dropped {
+    chunk < (old legs).size and (old legs)[chunk].freed.is_valid(chunk)
+  }
+
+  claim if is_sound { damaged never called }
+  claim if is_sound { have_left(legs, old legs, dropped) }
+
+  for at, chunk in dropped {
+    invariant if is_sound { have_left(legs, old legs, dropped[..at]) }
+
+    edit leg = legs.get(chunk) else damaged()
+    leg.freed.drop_from(chunk_start(chunk))
+    leg.entered = not_entered
+    leg.used = 0
+  }
+}
+
+// Puts the cursor at this place on the path, and at this distance. That's the place's own distance,
+// or else it's in the gap after the place.
+inline fn Bumper.move_back(edit self, place: Address, distance: Distance) {
   @cursor = place
+  @earlier_bytes = as_base(distance - offset_of(place))
+  @is_in_gap = distance != @distance_to(place)
 }
 
 // Whether any block in this chunk is live. The counts say so, without a visit to any block.
@@ -550,8 +599,7 @@ pub fn Bumper.forget(edit self, chunk: ChunkNumber) {
   if @path.find(chunk) is some(rank) { _ = @path.remove(rank) }
   if chunk == chunk_of(@cursor) {
     stop = @stop_in(@path.last() else damaged())
-    @earlier_bytes = as_base(@distance() - offset_of(stop))
-    @cursor = stop
+    @move_back(stop, @distance())
     @limit = stop
     @runs.next_stamp()
   }
@@ -580,25 +628,6 @@ pub fn Bumper.trim(edit self) {
   @runs.trim()
   for at in 0..@legs.size { @legs[at].freed.trim() }
   proof if is_sound { trimming_keeps_valid(old self, self) }
-}
-
-// Forgets the blocks in these chunks, and keeps the memory of their bits for the next visit.
-fn leave(edit legs: [Leg], dropped: [ChunkNumber]) {
-  spec is_sound = every chunk in dropped {
-    chunk < (old legs).size and (old legs)[chunk].freed.is_valid(chunk)
-  }
-
-  claim if is_sound { damaged never called }
-  claim if is_sound { have_left(legs, old legs, dropped) }
-
-  for at, chunk in dropped {
-    invariant if is_sound { have_left(legs, old legs, dropped[..at]) }
-
-    edit leg = legs.get(chunk) else damaged()
-    leg.freed.drop_from(chunk_start(chunk))
-    leg.entered = not_entered
-    leg.used = 0
-  }
 }
 
 // The rest is only for claims.
@@ -715,12 +744,10 @@ pub spec fn Bumper.is_alive(self, block: Bumped) -> Bool {
 
 pub spec fn Bumper.has_passed(self, address: Address) -> Bool { address < @stop(chunk_of(address)) }
 
-pub spec fn Bumper.is_in_gap(self) -> Bool { @earlier_bytes != @base(chunk_of(@cursor)) }
-
 // Whether the cursor could still come to this address.
 pub spec fn Bumper.is_ahead(self, address: Address) -> Bool {
   if chunk_of(address) != chunk_of(@cursor) { return not @path.has(chunk_of(address)) }
-  address >= @cursor and not @is_in_gap()
+  address >= @cursor and not @is_in_gap
 }
 
 pub spec fn Bumper.has_freed(self, address: Address) -> Bool {
@@ -803,8 +830,13 @@ spec fn Bumper.has_valid_path(self) -> Bool {
     and is_place(@limit)
     and @earlier_bytes % granule == 0
     and @earlier_bytes >= @base(chunk_of(@cursor))
-    and (not @is_in_gap() or @limit == @cursor)
+    and @knows_if_in_gap()
+    and (not @is_in_gap or @limit == @cursor)
     and @runs.end_by(@distance())
+}
+
+spec fn Bumper.knows_if_in_gap(self) -> Bool {
+  @is_in_gap == (@earlier_bytes != @base(chunk_of(@cursor)))
 }
 
 spec fn Bumper.has_valid_legs(self) -> Bool {

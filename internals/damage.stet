@@ -12,8 +12,3 @@ pub type ByteCount = Size
 pub fn miscounted() -> never { panic("the arena has miscounted its bytes") }
 
 pub inline fn byte_count(total: Int) -> ByteCount { ByteCount.of(total) else miscounted() }
-
-// A count of bytes that can include those of any number of chunks that have been given back.
-pub type Distance = Int where 0 <= it < 1 << 62
-
-pub inline fn as_distance(total: Int) -> Distance { Distance.of(total) else miscounted() }

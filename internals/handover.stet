@@ -4,7 +4,8 @@ import ./bumper { Bumper, stays_on_its_path }
 import ./chunks {
   Address, ChunkNumber, Chunks, Span, address_limit, chunk_of, chunk_start, granule,
 }
-import ./damage { Distance, damaged }
+import ./damage { damaged }
+import ./distance { Distance }
 import ./placements { Slot }
 import ./recycler { Recycler }
 

@@ -1,12 +1,11 @@
 // Remembers which of the bumped blocks have been rewound, without a record of any of them.
 //
-// A block carries the *stamp* that was current when it was bumped, and lies at some *distance*,
-// which is the number of bytes that had been bumped before it and not rewound. The blocks that are
-// bumped between one rewind and the next are a *run*. A rewind can only cut runs short, so a block
-// has survived if its run is still there, and still reaches past the block's start.
+// A block carries the *stamp* that was current when it was bumped, and lies at some distance. The
+// blocks that are bumped between one rewind and the next are a *run*. A rewind can only cut runs
+// short, so a block has survived if its run is still there, and still reaches past its start.
 
 import ./chunks { granule }
-import ./damage { Distance }
+import ./distance { Distance }
 import ./room { Room, no_room }
 
 // It goes up with each rewind and each change of chunk.

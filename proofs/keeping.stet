@@ -537,7 +537,7 @@ spec fn are_scattered(winners: [Block], memory: Chunks) -> Bool {
 // Whether the cursor may use all the rest of its chunk, or is in a gap.
 spec fn Arena.has_full_room(self) -> Bool {
   end = @memory.layout.end_of(chunk_of(@bumper.cursor))
-  @bumper.limit == if @bumper.is_in_gap() { @bumper.cursor } else { end }
+  @bumper.limit == if @bumper.is_in_gap { @bumper.cursor } else { end }
 }
 
 // Where the space begins that the cursor can come to.

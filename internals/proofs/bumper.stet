@@ -221,7 +221,7 @@ proof fn entering_keeps_valid(earlier: Bumper, later: Bumper, space: Span) {
     offset_of(space.start) == 0,
     space.is_whole()
   require later.has_runs_of(earlier), later.path == earlier.path + [entered]
-  require later.cursor == space.start, later.limit == space.end
+  require later.cursor == space.start, later.limit == space.end, not later.is_in_gap
   require later.entered(entered) == later.runs.stamp, later.base(entered) == earlier.distance()
   require every chunk: ChunkNumber {
     (chunk == entered or later.has_visit_of(earlier, chunk)) and later.has_freed_of(earlier, chunk)
@@ -315,6 +315,7 @@ spec fn Bumper.has_cut(self, earlier: Bumper, floor: Int) -> Bool {
     and @path == earlier.path[..rank + 1]
     and @cursor == earlier.place(@path[rank], floor)
     and @distance() == floor
+    and @knows_if_in_gap()
     and identical(@runs, earlier.runs)
     and @blocks == earlier.blocks
     and @freed_bytes
@@ -344,6 +345,7 @@ spec fn Bumper.has_retreated(self, earlier: Bumper, floor: Int) -> Bool {
     and @path.is_prefix_of(earlier.path)
     and chunk_of(@cursor) == @path[@path.size - 1]
     and @distance() == floor
+    and @knows_if_in_gap()
     and @blocks == earlier.blocks
     and (every chunk: ChunkNumber {
       stays = chunk == 0 or earlier.base(chunk) < floor
@@ -477,6 +479,7 @@ spec fn Bumper.has_forgotten(self, earlier: Bumper, lost: ChunkNumber) -> Bool {
     } else {
       @cursor == earlier.cursor and @limit == earlier.limit
     })
+    and @knows_if_in_gap()
     and not @is_on_path(lost)
     and @base(lost) == 0
     and @stop(lost) == chunk_start(lost)
