@@ -8,6 +8,8 @@ spec fn Block.lies_in(self, layout: chunks.Layout) -> Bool {
   @start % chunks.granule == 0 and @end() <= layout.end_of(chunk_of(@start))
 }
 
+spec fn Block.is_inside(self, memory: Chunks) -> Bool { memory.has_space(@start, footprint(@size)) }
+
 spec fn Block.is_copy(self, memory: Chunks, original: Block, earlier: Chunks) -> Bool {
   @size == original.size and every address: Address {
     if @takes_up(address) {
@@ -403,7 +405,7 @@ spec fn Arena.has_bumped(self, earlier: Arena, blocks: [Block]) -> Bool {
 
 // Whether the winner lies in the cursor's room, or in a spare.
 spec fn Arena.will_reach(self, winner: Block) -> Bool {
-  @memory.has_space(winner.start, footprint(winner.size))
+  winner.is_inside(@memory)
     and if chunk_of(winner.start) == chunk_of(@bumper.cursor) {
       @bumper.cursor <= winner.start and winner.end() <= @bumper.limit
     } else {
@@ -530,7 +532,7 @@ proof fn bumping_replaces(
 
 spec fn are_scattered(winners: [Block], memory: Chunks) -> Bool {
   are_in_order(winners, memory.order) and every winner in winners {
-    winner.start % chunks.granule == 0 and memory.has_space(winner.start, footprint(winner.size))
+    winner.start % chunks.granule == 0 and winner.is_inside(memory)
   }
 }
 
@@ -603,7 +605,7 @@ spec fn Parting.describes(
       winner = winners[at]
       winner.is_copy(memory, originals[at], earlier)
         and memory.order.key(winner.start) >= memory.order.key(mark_address)
-        and memory.has_space(winner.start, footprint(winner.size))
+        and winner.is_inside(memory)
         and (@tail.size() == 0
           or chunk_of(winner.start) != chunk_of(mark_address)
           or winner.end() <= @tail.start)

@@ -275,53 +275,61 @@ inline fn Arena.keep_and_bump(edit self, mark: Mark, edit winners: [Block]) {
   }
 
   spec rewound = self
-  @slide_winners(edit winners)
+  @bump_successors(edit winners)
   proof if is_sound {
     bumping_replaces(old self, rewound, self, mark, old winners, winners)
   }
 }
 
-// Bumps a successor for each of these winners, which have been rewound and lie ahead of the cursor
-// in this order. Each would fit where it lies, so the cursor never overtakes one or needs a new
-// chunk.
-fn Arena.slide_winners(edit self, edit winners: [Block]) {
+// Bumps a successor for each of these winners, which have been rewound. There are two ways in which
+// their bytes can be safe from the earlier successors:
+// - They lie ahead of the cursor in this order, and *slide* down to it. Each would fit where it
+//   lies, so the cursor never overtakes one or needs a new chunk.
+// - They lie behind the cursor, where it won't come, and are *fetched* from there.
+fn Arena.bump_successors(edit self, edit winners: [Block]) {
   spec is_sound = (old self).is_bumping()
+    and every winner in old winners { winner.is_inside(old @memory) }
+  spec can_slide = (old self).is_bumping()
     and are_in_order(old winners, old @memory.order)
     and every winner in old winners { (old self).will_reach(winner) }
 
   claim if is_sound { damaged never called }
+  claim if is_sound { @has_bumped(old self, winners) }
   claim if is_sound {
-    @has_bumped(old self, winners) and @memory.has_size_of(old @memory)
+    every at in 0..winners.size { @has_fetched(winners[at], old self, (old winners)[at]) }
   }
 
-  claim if is_sound {
+  claim if can_slide { @memory.has_size_of(old @memory) }
+  claim if can_slide {
     every at in 0..winners.size { winners[at].is_copy(@memory, (old winners)[at], old @memory) }
   }
 
   for at in 0..winners.size {
     invariant every later in at..winners.size { winners[later] == (old winners)[later] }
+    invariant if is_sound { @has_bumped(old self, winners[..at]) }
     invariant if is_sound {
-      @has_bumped(old self, winners[..at]) and @memory.has_size_of(old @memory)
+      every done in 0..at { @has_fetched(winners[done], old self, (old winners)[done]) }
     }
 
-    invariant if is_sound {
+    invariant if can_slide { @memory.has_size_of(old @memory) }
+    invariant if can_slide {
       every done in 0..at {
         winners[done].is_copy(@memory, (old winners)[done], old @memory)
       }
     }
 
     // The winners that are left are still ahead of the cursor, and still have their bytes.
-    invariant if is_sound {
+    invariant if can_slide {
       every later in at..winners.size { @will_reach((old winners)[later]) }
     }
 
-    invariant if is_sound {
+    invariant if can_slide {
       every last in at..winners.size, later in at..last {
         (old winners)[later].precedes((old winners)[last], @memory.order)
       }
     }
 
-    invariant if is_sound {
+    invariant if can_slide {
       every later in at..winners.size, address: Address {
         if (old winners)[later].takes_up(address) {
           @memory.byte(address) == (old @memory).byte(address)
@@ -331,23 +339,22 @@ fn Arena.slide_winners(edit self, edit winners: [Block]) {
 
     spec before = self
     spec done = winners[..at]
-    winners[at] = @slide_winner(winners[at])
+    winners[at] = @bump_successor(winners[at])
     proof if is_sound {
       bumping_twice(old self, before, self, done, [winners[at]], winners[..at + 1])
     }
   }
 }
 
-inline fn Arena.slide_winner(edit self, winner: Block) -> Block {
-  spec is_sound = (old self).is_bumping() and (old self).will_reach(winner)
+inline fn Arena.bump_successor(edit self, winner: Block) -> Block {
+  spec is_sound = (old self).is_bumping() and winner.is_inside(old @memory)
+  spec can_slide = (old self).is_bumping() and (old self).will_reach(winner)
 
   claim if is_sound { damaged never called }
-  claim if is_sound {
-    @has_bumped(old self, [result]) and @memory.has_size_of(old @memory)
-  }
-
+  claim if is_sound { @has_bumped(old self, [result]) }
   claim if is_sound { result.is_copy(@memory, winner, old @memory) }
-  claim if is_sound {
+  claim if can_slide { @memory.has_size_of(old @memory) }
+  claim if can_slide {
     every later: Block {
       if winner.precedes(later, old @memory.order) and (old self).will_reach(later) {
         @will_reach(later) and later.is_copy(@memory, later, old @memory)
@@ -356,7 +363,7 @@ inline fn Arena.slide_winner(edit self, winner: Block) -> Block {
   }
 
   // The chunks after the winner's keep their ranks, and its own can only come earlier.
-  claim if is_sound {
+  claim if can_slide {
     every chunk: ChunkNumber {
       rank = (old @memory.order).rank_of(chunk)
       own = (old @memory.order).rank_of(chunk_of(winner.start))
@@ -444,9 +451,9 @@ fn Arena.bump_scattered_winners(edit self, edit winners: [Block]) {
 
   spec parted = self
   spec sources = winners
-  @slide_winners(edit winners[low_count..])
+  @bump_successors(edit winners[low_count..])
   spec slid = self
-  @fetch_winners(edit winners[..low_count])
+  @bump_successors(edit winners[..low_count])
   proof if is_sound {
     sliding_and_fetching(parted, slid, self, low_count, sources, winners)
   }
@@ -613,47 +620,4 @@ fn shift(edit winners: [Block], distance: Shift) {
   for edit winner in winners {
     winner.start = Address.of(winner.start + distance) else damaged()
   }
-}
-
-// Bumps a successor for each of these winners, which lie where the cursor won't come.
-fn Arena.fetch_winners(edit self, edit winners: [Block]) {
-  spec is_sound = (old self).is_bumping()
-    and every winner in old winners { winner.lies_in(old @memory.layout) }
-
-  claim if is_sound { damaged never called }
-  claim if is_sound { @has_bumped(old self, winners) }
-  claim if is_sound {
-    every at in 0..winners.size { @has_fetched(winners[at], old self, (old winners)[at]) }
-  }
-
-  for at in 0..winners.size {
-    invariant every later in at..winners.size { winners[later] == (old winners)[later] }
-    invariant if is_sound { @has_bumped(old self, winners[..at]) }
-    invariant if is_sound {
-      every done in 0..at { @has_fetched(winners[done], old self, (old winners)[done]) }
-    }
-
-    spec before = self
-    spec done = winners[..at]
-    winners[at] = @fetch_winner(winners[at])
-    proof if is_sound {
-      bumping_twice(old self, before, self, done, [winners[at]], winners[..at + 1])
-    }
-  }
-}
-
-inline fn Arena.fetch_winner(edit self, winner: Block) -> Block {
-  spec is_sound = (old self).is_bumping() and winner.lies_in(old @memory.layout)
-
-  claim if is_sound { damaged never called }
-  claim if is_sound {
-    @has_bumped(old self, [result]) and result.is_copy(@memory, winner, old @memory)
-  }
-
-  proof if is_sound { path_is_ranked_first(self) }
-  if not @bumper.has_room(footprint(winner.size)) { @enter_chunk(footprint(winner.size)) }
-  spec roomy = self
-  successor = @bump_copy(winner.start, winner.size)
-  proof if is_sound { entering_and_bumping(old self, roomy, self, successor) }
-  successor
 }
