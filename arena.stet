@@ -8,7 +8,8 @@ pub module
 must only panic explicitly
 must terminate
 
-part steps/allocating, steps/freeing, steps/rewinding, steps/keeping, steps/trimming
+part steps/allocating, steps/freeing, steps/rewinding, steps/trimming
+part steps/keeping, steps/parting
 part rules, proofs/arena, proofs/keeping
 
 import ./internals/bumper { Bumped, Bumper }

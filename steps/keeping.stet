@@ -1,5 +1,5 @@
-// How `keep` gives its winners their successors, without a second copy of their bytes. The *floor*
-// is where the rewind leaves the cursor, as a distance.
+// How `keep` gives its winners their successors, without a second copy of their bytes. parting.stet
+// deals with a winner that lies across the mark.
 
 part of arena
 
@@ -97,10 +97,6 @@ inline fn Block.is_newer_than(self, mark: Mark) -> Bool {
 }
 
 inline fn Block.span(self) -> Span { span_at(@start, footprint(@size)) }
-
-inline fn Block.lies_across(self, address: Address) -> Bool {
-  @start < address < @start + footprint(@size)
-}
 
 // Rewinds, and replaces each winner with its successor. They have to be in the order that they lie
 // in.
@@ -460,164 +456,9 @@ fn Arena.bump_scattered_winners(edit self, edit winners: [Block]) {
 
   proof if is_sound { added_blocks_are_apart(parted, self, winners) }
 
-  // The last of those only got the right bytes from below the mark.
   spec fetched = self
-  if tail.size() > 0 {
-    successor = (winners.get(low_count - 1) else damaged()).span()
-    if tail.size() > successor.size() { damaged() }
-    @memory.move(tail.start, successor.end - tail.size(), tail.size())
-  }
-
+  if tail.size() > 0 { rejoin_tail(edit @memory, parting, winners) }
   proof if is_sound {
     rejoining_copies(old self, parted, fetched, self, parting, old winners, sources, winners)
-  }
-}
-
-// The first `low_count` winners start below the mark. A hole can reach both sides of a mark, so
-// the last of those may have had a *tail* above the mark. This says where that is now, or is
-// empty.
-type Parting { low_count: Size, tail: Span = chunks.no_span }
-
-// Sees to it that the winners above the mark can slide down to it without overwriting another.
-inline fn part_winners(
-  edit memory: Chunks,
-  mark_address: Address,
-  edit winners: [Block],
-) -> Parting {
-  spec is_sound = are_scattered(old winners, old memory) and mark_address % chunks.granule == 0
-
-  claim if is_sound { damaged never called }
-  claim result.low_count <= winners.size
-  claim if is_sound {
-    result.describes(mark_address, winners, memory, old winners, old memory)
-  }
-
-  low_count = winners.partition_point(
-    winner => memory.order.key(winner.start) < memory.order.key(mark_address)
-  )
-  prove if is_sound {
-    every at in 0..winners.size {
-      (memory.order.key(winners[at].start) < memory.order.key(mark_address)) == (at < low_count)
-    }
-  }
-
-  if low_count == 0 or not winners[low_count - 1].lies_across(mark_address) {
-    return Parting { low_count }
-  }
-
-  first = low_count - 1
-  rank = memory.order.rank_of(chunk_of(mark_address))
-  end = winners.partition_point(winner => memory.order.rank_of(chunk_of(winner.start)) <= rank)
-  prove if is_sound {
-    every at in 0..winners.size {
-      (memory.order.rank_of(chunk_of(winners[at].start)) <= rank) == (at < end)
-    }
-  }
-
-  if end <= first { damaged() }
-  tail = clear_the_way(edit memory, mark_address, edit winners[first..end])
-    else return Parting { low_count: first }
-  Parting { low_count, tail }
-}
-
-// The first of these winners lies across the mark, and the others follow it in the same chunk. If
-// they all fit above the mark, this moves them there. Otherwise the first will have to leave the
-// chunk, so this packs the others from the mark, and returns where its tail is, just after them.
-fn clear_the_way(edit memory: Chunks, mark_address: Address, edit winners: [Block]) -> Span? {
-  spec is_sound = are_scattered(old winners, old memory)
-    and mark_address % chunks.granule == 0
-    and (old winners)[0].lies_across(mark_address)
-    and every winner in old winners { chunk_of(winner.start) == chunk_of(mark_address) }
-
-  proved require winners.size > 0
-  claim if is_sound { damaged never called }
-  claim if is_sound {
-    if result is some(tail) {
-      tail.size() > 0
-        and Parting { low_count: 1, tail }.describes(
-          mark_address,
-          winners,
-          memory,
-          old winners,
-          old memory,
-        )
-    } else {
-      Parting { low_count: 0 }.describes(mark_address, winners, memory, old winners, old memory)
-    }
-  }
-
-  first = winners[0].span()
-  end = pack(edit memory, first.end, edit winners[1..])
-  if not first.start < mark_address < first.end <= end { damaged() }
-  size = BlockSize.of(end - first.start) else damaged()
-  prove if is_sound { are_in_a_row(winners) }
-  prove if is_sound {
-    every at in 0..winners.size {
-      first.start <= winners[at].start
-        and winners[at].end() <= end
-        and winners[at].is_copy(memory, (old winners)[at], old memory)
-    }
-  }
-
-  if memory.has_space(mark_address, size) {
-    memory.move(first.start, mark_address, size)
-    shift(edit winners, mark_address - first.start)
-    return none
-  }
-
-  tail_size = first.end - mark_address
-  memory.rotate(Span { start: mark_address, end }, tail_size)
-  shift(edit winners[1..], -tail_size)
-  Span { start: end - tail_size, end }
-}
-
-// Moves the winners down, to lie in a row from this address, and returns where the row ends.
-fn pack(edit memory: Chunks, start: Address, edit winners: [Block]) -> Address {
-  spec is_sound = are_scattered(old winners, old memory)
-    and start % chunks.granule == 0
-    and (old memory).has_space(start, 0)
-    and every winner in old winners {
-      winner.start >= start and chunk_of(winner.start) == chunk_of(start)
-    }
-
-  claim if is_sound { damaged never called }
-  claim if is_sound {
-    are_packed(winners, memory, Span { start, end: result }, old winners, old memory)
-  }
-
-  var end = start
-  for at in 0..winners.size {
-    invariant every later in at..winners.size { winners[later] == (old winners)[later] }
-    invariant if is_sound {
-      every later in at..winners.size { end <= (old winners)[later].start }
-    }
-
-    invariant if is_sound {
-      are_packed(winners[..at], memory, Span { start, end }, old winners, old memory)
-    }
-
-    memory.move(winners[at].start, end, footprint(winners[at].size))
-    winners[at].start = end
-    end = winners[at].span().end
-  }
-
-  end
-}
-
-type Shift = Int where -chunks.address_limit < it < chunks.address_limit
-
-// Notes that the winners' bytes have been moved this far.
-fn shift(edit winners: [Block], distance: Shift) {
-  claim if every winner in old winners { 0 <= winner.start + distance < chunks.address_limit } {
-    damaged never called
-  }
-
-  claim every at in 0..winners.size {
-    winners[at].start == (old winners)[at].start + distance
-      and winners[at].size == (old winners)[at].size
-  }
-
-  for edit winner in winners {
-    winner.start = Address.of(winner.start + distance) else damaged()
   }
 }
