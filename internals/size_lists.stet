@@ -9,19 +9,14 @@ import ./hole_table { HoleId, HoleTable, no_hole }
 import ./large_holes { LargeHoles, Tiebreak }
 import ./small_holes { SmallHoles, large_size, list_for, lists_have_heads }
 
-// A table with no more entries than this isn't worth shrinking.
-const least_entries = 4096
-
-// Shrinking the table gives holes new ids, which mustn't change where a later block goes. So equal
-// large holes go by address from the moment that the table has its least entries. It never has
-// fewer again, so whether it has been shrunk makes no difference to that moment either.
+// The table is never shrunk below this many entries, and equal large holes go by address and not
+// by id from the moment that it first has them. The two have to go together. Shrinking gives holes
+// new ids, and mustn't change where a later block goes, or when that moment comes.
 //
 // Always going by address would be as correct. But the choice decides when a chunk is needed, and
 // arenas went by id before they could shrink, so it would change the `chunks` and `capacity` of
 // programs that never have this many holes.
-inline fn tiebreak_for(entry_count: Size) -> Tiebreak {
-  if entry_count < least_entries { :by_id } else { :by_address }
-}
+const least_entries = 4096
 
 pub type SizeLists { table: HoleTable, small: SmallHoles, large: LargeHoles }
 
@@ -55,7 +50,7 @@ pub inline fn SizeLists.best_fit(self, size: BlockSize) -> HoleId? {
   claim if @is_valid() and size > 0 and size % granule == 0 { @is_best_fit(size, result) }
 
   proof if @is_valid() { lists_have_heads(@small, @table) }
-  if @small.best_list(size) is some(list) { return @small.head(list) }
+  if size < large_size and @small.best_list(size) is some(list) { return @small.head(list) }
   @large.best_fit(@table, size)
 }
 
@@ -68,7 +63,7 @@ pub inline fn SizeLists.has_small_between(self, size: BlockSize, limit: Int) -> 
   }
 
   proof if @is_valid() { lists_have_heads(@small, @table) }
-  @small.best_list(size) is some(list) and list * granule < limit
+  size < large_size and @small.best_list(size) is some(list) and list * granule < limit
 }
 
 pub inline fn SizeLists.add(edit self, span: Span) -> HoleId {
@@ -95,7 +90,7 @@ fn SizeLists.add_vacancy(edit self) {
   }
 
   @table.add_vacancy()
-  if @large.tiebreak != tiebreak_for(@table.size()) { @large.break_ties_by_address(@table) }
+  if @table.size() == least_entries { @large.break_ties_by_address(@table) }
 }
 
 pub inline fn SizeLists.remove(edit self, id: HoleId) {
@@ -163,14 +158,14 @@ pub fn SizeLists.shrink(edit self, last: HoleId) -> HoleId? {
   }
 
   id = try @table.drop_last(last)
-  span = @span(id)
-  if list_for(span) is some(list) {
-    @small.renumber(edit @table, list, id)
-  } else {
-    @large.renumber(last, id, span)
-  }
-
+  @renumber(last, id)
   id
+}
+
+inline fn SizeLists.renumber(edit self, from: HoleId, to: HoleId) {
+  span = @span(to)
+  list = list_for(span) else return @large.renumber(from, to, span)
+  @small.renumber(edit @table, list, to)
 }
 
 // Gives back the memory of the entries that have been dropped.
@@ -221,6 +216,6 @@ spec fn SizeLists.is_valid_without(self, loose: HoleId) -> Bool {
   loose < @table.size()
     and @small.is_valid(@table, loose)
     and @large.is_valid(@table, loose)
-    and @large.tiebreak == tiebreak_for(@table.size())
+    and (@large.tiebreak is :by_address) == (@table.size() >= least_entries)
     and @table.has_vacant_list(loose)
 }

@@ -23,7 +23,9 @@ pub inline fn list_for(hole: Span) -> ListIndex? { ListIndex.of(hole.size() >> g
 
 // The list of the smallest holes that have at least this size.
 pub inline fn SmallHoles.best_list(self, size: BlockSize) -> ListIndex? {
-  if size < large_size { @occupied.first_from(size / granule) } else { none }
+  proved require size < large_size
+
+  @occupied.first_from(size / granule)
 }
 
 pub inline fn SmallHoles.head(self, list: ListIndex) -> HoleId { @heads[list] }
