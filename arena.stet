@@ -386,6 +386,6 @@ pub fn Arena.take_mode_changes(edit self) -> List<ModeChange> {
 
 // A call that changes the mode ends with this, so that it lists the statistics that it leaves.
 fn Arena.record_mode_change(edit self) {
-  after = Stats { ..@stats(), mode_changes: @history.count + 1 }
-  @history.add(ModeChange { freed_bytes: @bumper.freed_bytes, after })
+  @history.count_change()
+  @history.add(ModeChange { freed_bytes: @bumper.freed_bytes, after: @stats() })
 }

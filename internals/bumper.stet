@@ -550,6 +550,8 @@ fn leave(edit legs: [Leg], dropped: [ChunkNumber]) {
 // Puts the cursor at this place on the path, and at this distance. That's the place's own distance,
 // or else it's in the gap after the place.
 inline fn Bumper.move_back(edit self, place: Address, distance: Distance) {
+  claim @distance() == distance and @knows_if_in_gap()
+
   @cursor = place
   @earlier_bytes = as_base(distance - offset_of(place))
   @is_in_gap = distance != @distance_to(place)

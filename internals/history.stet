@@ -17,8 +17,10 @@ pub fn History.new(limit: ChangeCount) -> History<Change> { History { limit } }
 
 pub inline fn History.listed(self) -> [Change] { @changes.last_items(@limit) }
 
+// A change is counted before it's added, since it holds the count.
+pub inline fn History.count_change(edit self) { @count += 1 }
+
 pub inline fn History.add(edit self, take change: Change) {
-  @count += 1
   @drop_unlisted(allowed: @limit - 1)
   @room.push(edit @changes, change)
 }

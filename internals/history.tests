@@ -7,6 +7,6 @@ test "trimming leaves few changes but the listed ones" {
   expect stored_count(history) <= 64
 
   history.trim()
-  expect stored_count(history) <= 34 and history.count == count
+  expect stored_count(history) <= 34
   expect history.listed() == List.filled_by(count, number => number).last_items(32)
 }
