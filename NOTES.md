@@ -26,4 +26,5 @@
 - Neither the winners nor the losers of a `keep` count as freed individually.
 - A successor that stays where its winner lay, because the recycling goes on, is a recycled block.
 - Successors that are bumped go in the order that their winners lay in the arena, and not that of the list. Those that lay in holes below the mark come last.
+- `keep` only takes a chunk if it ends the recycling, and a winner that lay in a hole below the mark has no room.
 - A winner that lay across the mark, in a hole that reached both sides of it, counts as below the mark. It stays in its chunk if it fits above the mark beside that chunk's other winners. If not, the space that it leaves is an unused end of that chunk.
