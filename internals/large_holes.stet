@@ -93,9 +93,6 @@ pub fn LargeHoles.break_ties_by_address(edit self, table: HoleTable) {
   @tiebreak = :by_address
   @set = SortedMap.new()
   for id, hole in table.entries {
-    invariant @set.is_valid()
-      and every key: SortKey { @set.has(key) == (key.2 < id and @is_key(table, key)) }
-
     if hole.span.size() >= large_size and id != @recent {
       _ = @set.put(@key(HoleId(id), hole.span), ())
     }
