@@ -111,7 +111,7 @@ These hold for any sequence of calls and any options, **as long as the arena is 
 The next ones hold even after another arena's block has been used.
 - A block has the size that was asked for, and `id`, `recycle_after` and `listed_changes` stay as they were given.
 - `free` refuses a block from an arena with another id. A refused `free` or `keep` changes nothing, not even the list.
-- Allocating takes one chunk at most, of the size that's given above. `free`, `rewind` and `reset` take none, and only `trim` gives any back. `capacity` is the total of the chunks, and an arena never stops for having too many.
+- Bumping a block in the cursor's chunk takes no memory from the system. Allocating takes one chunk at most, of the size that's given above. `free`, `rewind` and `reset` take none, and only `trim` gives any back. `capacity` is the total of the chunks, and an arena never stops for having too many.
 - `trim` returns just what the capacity has fallen by. If that's 0, the chunks and the counts behind the statistics are as they were.
 - The recycling starts exactly when a `free` brings the count of freed bytes up to `recycle_after`. Neither allocating nor `trim` changes the mode.
 - Each change of mode is counted, and is listed with its number and the new mode until it's taken or is no longer among the latest. Nothing else is listed. A change that `keep` makes has the statistics that the call leaves.
